@@ -1,0 +1,113 @@
+// The disks, what can be done to them, and what can go wrong with them.
+import ./column
+import ./layout { Layout, Place }
+
+// A byte is at `columns[offset][disk]`, so a block is one disk's byte from every column.
+pub data Stripe { columns: List<List<u8?>>, is_lost: Bool = false }
+
+// A block is missing if any of it can't be read, which includes one that's only half rebuilt.
+pub fn Stripe.is_missing(self, disk: Int) -> Bool { @columns.any(bytes => bytes[disk] is none) }
+
+pub fn Stripe.is_whole(self) -> Bool { @columns.all(bytes => bytes.all(byte => byte is not none)) }
+
+pub fn Stripe.is_consistent(self) -> Bool { @columns.all(bytes => column.is_consistent(bytes)) }
+
+// What the controller can do to the disks.
+pub type Change =
+  | write(Place, u8)
+  | restore(Place, u8)
+  | replace(disk: Int)
+  | report_lost(stripe: Int)
+
+// What can go wrong. The controller notices the first two, but a flipped bit still reads as data.
+pub type Fault = fail_disk(Int) | spoil_block(stripe: Int, disk: Int) | flip_bit(Place)
+
+// This bit turns most letters into other letters, so the damage is easy to overlook.
+const flipped_bit: u8 = 0b10
+
+pub type Array {
+  pub readonly layout: Layout,
+  pub readonly stripes: List<Stripe>,
+  pub readonly has_failed: List<Bool>,
+}
+  claim @stripes.size == @layout.stripe_count and @has_failed.size == @layout.disk_count
+  claim every stripe in @stripes {
+    stripe.columns.size == @layout.block_size
+      and every bytes in stripe.columns { bytes.size == @layout.disk_count }
+  }
+  // A failed disk holds nothing, so no code could take a byte from it.
+  claim every stripe in @stripes {
+    every bytes in stripe.columns {
+      every disk, has_failed in @has_failed {
+        if has_failed { bytes[disk] is none }
+      }
+    }
+  }
+
+// New disks hold zeros, whose parity is zero too.
+pub fn Array.new(layout: Layout) -> Array {
+  zeros: List<u8?> = List.filled(layout.disk_count, some(u8(0)))
+  stripe = Stripe { columns: List.filled(layout.block_size, zeros) }
+  Array {
+    layout,
+    stripes: List.filled(layout.stripe_count, stripe),
+    has_failed: List.filled(layout.disk_count, false),
+  }
+}
+
+pub fn Array.byte(self, place: Place) -> u8? {
+  @stripes[place.stripe].columns[place.offset][place.disk]
+}
+
+pub fn Array.missing_disks(self, stripe: Int) -> List<Int> {
+  var disks = List<Int>()
+  for disk in 0..@layout.disk_count {
+    if @stripes[stripe].is_missing(disk) { disks.push(disk) }
+  }
+
+  disks
+}
+
+// A byte that's missing takes no ordinary write, and only a rebuild can restore it. If a write
+// could fill it in, a stripe that's beyond repair might look repairable again.
+pub fn Array.apply(edit self, change: Change) {
+  match change {
+    :write(place, value) => if @byte(place) is not none { @set(place, value) }
+    :restore(place, value) => if not @has_failed[place.disk] { @set(place, value) }
+    :replace(disk) => @has_failed[disk] = false
+    :report_lost(stripe) => @stripes[stripe].is_lost = true
+  }
+}
+
+// Returns whether the fault names a part of this array that's still there to be damaged.
+pub fn Array.can_suffer(self, fault: Fault) -> Bool {
+  match fault {
+    :fail_disk(disk) => 0 <= disk < @layout.disk_count and not @has_failed[disk]
+    :spoil_block(stripe, disk) => @layout.has(Place { stripe, offset: 0, disk })
+      and @stripes[stripe].columns.any(bytes => bytes[disk] is not none)
+    :flip_bit(place) => @layout.has(place) and @byte(place) is not none
+  }
+}
+
+pub fn Array.suffer(edit self, fault: Fault) {
+  require @can_suffer(fault)
+
+  match fault {
+    :fail_disk(disk) => {
+      for stripe in 0..@stripes.size { @erase_block(stripe, disk) }
+      @has_failed[disk] = true
+    }
+    :spoil_block(stripe, disk) => @erase_block(stripe, disk)
+    :flip_bit(place) => @set(place, @byte(place).map(byte => byte ^ flipped_bit))
+  }
+}
+
+fn Array.erase_block(edit self, stripe: Int, disk: Int) {
+  for edit bytes in @stripes[stripe].columns { bytes[disk] = none }
+}
+
+fn Array.set(edit self, place: Place, byte: u8?) {
+  proved require byte is none or not @has_failed[place.disk]
+
+  @stripes[place.stripe].columns[place.offset][place.disk] = byte
+}
