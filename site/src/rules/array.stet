@@ -6,7 +6,13 @@ import ./layout { Layout, Place }
 pub data Stripe { columns: List<List<u8?>>, is_lost: Bool = false }
 
 // A block is missing if any of it can't be read, which includes one that's only half rebuilt.
-pub fn Stripe.is_missing(self, disk: Int) -> Bool { @columns.any(bytes => bytes[disk] is none) }
+pub fn Stripe.is_missing(self, disk: Int) -> Bool {
+  require every bytes in @columns { 0 <= disk < bytes.size }
+  claim never panics
+  claim result == any bytes in @columns { bytes[disk] is none }
+
+  @columns.any(bytes => bytes[disk] is none)
+}
 
 pub fn Stripe.is_whole(self) -> Bool { @columns.all(bytes => bytes.all(byte => byte is not none)) }
 
@@ -56,10 +62,30 @@ pub fn Array.new(layout: Layout) -> Array {
 }
 
 pub fn Array.byte(self, place: Place) -> u8? {
+  require @layout.has(place)
+
   @stripes[place.stripe].columns[place.offset][place.disk]
 }
 
+pub spec fn Array.misses_two_blocks(self, stripe: Int) -> Bool {
+  any a in 0..@layout.disk_count {
+    any b in 0..a {
+      @stripes[stripe].is_missing(a) and @stripes[stripe].is_missing(b)
+    }
+  }
+}
+
 pub fn Array.missing_disks(self, stripe: Int) -> List<Int> {
+  claim every disk in result {
+    0 <= disk < @layout.disk_count and @stripes[stripe].is_missing(disk)
+  }
+
+  claim every disk in 0..@layout.disk_count {
+    if @stripes[stripe].is_missing(disk) { result.has(disk) }
+  }
+
+  claim (result.size > 1) == @misses_two_blocks(stripe)
+
   var disks = List<Int>()
   for disk in 0..@layout.disk_count {
     if @stripes[stripe].is_missing(disk) { disks.push(disk) }
@@ -110,4 +136,9 @@ fn Array.set(edit self, place: Place, byte: u8?) {
   proved require byte is none or not @has_failed[place.disk]
 
   @stripes[place.stripe].columns[place.offset][place.disk] = byte
+}
+
+pub fn Array.after(take self, change: Change) -> Array {
+  @apply(change)
+  self
 }

@@ -1,0 +1,114 @@
+// What a whole rebuild achieves. The page makes the same changes as `rebuilt`, a step at a time.
+import ./array { Array, Change, Stripe }
+import ./column
+import ./layout { Place }
+import ./rebuild
+
+// A stripe with consistent parity and one missing block is restored byte for byte, whatever state
+// the other stripes are in.
+pub proof fn one_missing_block_is_restored(original: Stripe, array: Array, stripe: Int, disk: Int) {
+  require 0 <= stripe < array.stripes.size, 0 <= disk < array.layout.disk_count
+  require original.is_consistent(), not array.stripes[stripe].is_lost
+  require lacks_only(array.stripes[stripe], original, disk)
+  claim rebuilt(array).stripes[stripe].columns == original.columns
+  claim not rebuilt(array).stripes[stripe].is_lost
+
+  damaged = array.stripes[stripe]
+  prove is_repairable(array, stripe)
+  prove every offset, bytes in original.columns {
+    rebuilt(array).stripes[stripe].columns[offset] == bytes
+  } by {
+    column.one_byte_differs(bytes, damaged.columns[offset], disk)
+  }
+}
+
+// A stripe that's missing two blocks is reported lost, and not a byte of it is guessed.
+pub proof fn two_missing_blocks_are_reported(array: Array, stripe: Int) {
+  require 0 <= stripe < array.stripes.size, array.misses_two_blocks(stripe)
+  claim rebuilt(array).stripes[stripe].is_lost
+  claim rebuilt(array).stripes[stripe].columns == array.stripes[stripe].columns
+}
+
+// However bad the damage or the parity, a rebuild never changes a byte that survived.
+pub proof fn survivors_are_left_alone(array: Array, place: Place) {
+  require array.layout.has(place)
+  claim if array.byte(place) is some(byte) { rebuilt(array).byte(place) == byte }
+}
+
+pub fn rebuilt(start: Array) -> Array {
+  claim terminates
+  claim never panics except ["deep recursion"]
+  claim result.layout == start.layout and not result.has_failed.has(true)
+  claim every stripe in 0..start.stripes.size { is_on_course(start, result, stripe) }
+  claim every stripe in result.stripes { stripe.is_lost or stripe.is_whole() }
+
+  var array = start
+  while rebuild.next_work(array) is some(work) {
+    invariant array.layout == start.layout
+    invariant every stripe in 0..array.stripes.size { is_on_course(start, array, stripe) }
+    decreases (array.has_failed.count(it => it), array.stripes.sum(work_left))
+
+    spec now = array
+    array.apply(work.changes[0])
+    prove every stripe in 0..array.stripes.size { is_on_course(start, array, stripe) } by {
+      stays_on_course(start, now, array, work.changes[0], stripe)
+    }
+  }
+
+  array
+}
+
+spec fn work_left(stripe: Stripe) -> Int {
+  claim result >= 0
+
+  stripe.columns.sum(bytes => bytes.count(byte => byte is none))
+    + if stripe.is_lost { 0 } else { 1 }
+}
+
+// The two are the same, except that some or all of one disk's block is missing from `damaged`.
+spec fn lacks_only(damaged: Stripe, original: Stripe, disk: Int) -> Bool {
+  damaged.columns.size == original.columns.size and every offset, bytes in damaged.columns {
+    bytes.size == original.columns[offset].size and every other, byte in bytes {
+      byte == original.columns[offset][other] or (other == disk and byte is none)
+    }
+  }
+}
+
+spec fn is_repairable(array: Array, stripe: Int) -> Bool {
+  not array.stripes[stripe].is_lost and not array.misses_two_blocks(stripe)
+}
+
+// Each byte is as it was, unless it was missing and is now the exclusive-or of the others.
+spec fn is_partly_filled(before: [u8?], after: [u8?]) -> Bool {
+  after.size == before.size and every disk, byte in before {
+    after[disk] == byte or (byte is none and after[disk] == column.xor_of(before))
+  }
+}
+
+// What holds of a stripe at every moment of a rebuild that began at `start`.
+spec fn is_on_course(start: Array, now: Array, stripe: Int) -> Bool {
+  (before, after) = (start.stripes[stripe], now.stripes[stripe])
+  if is_repairable(start, stripe) {
+    not after.is_lost
+      and every offset, bytes in before.columns { is_partly_filled(bytes, after.columns[offset]) }
+  } else {
+    after.columns == before.columns and if before.is_lost { after.is_lost }
+  }
+}
+
+proof fn stays_on_course(start: Array, now: Array, next: Array, change: Change, stripe: Int) {
+  require start.layout == now.layout, 0 <= stripe < start.stripes.size
+  require is_on_course(start, now, stripe), rebuild.is_sound(now, change), next == now.after(change)
+  claim is_on_course(start, next, stripe)
+
+  prove every disk in 0..now.layout.disk_count {
+    if now.stripes[stripe].is_missing(disk) { start.stripes[stripe].is_missing(disk) }
+  }
+
+  prove now.misses_two_blocks(stripe) == start.misses_two_blocks(stripe)
+    or start.stripes[stripe].is_lost
+
+  if change is :restore(place, _) and place.stripe == stripe {
+    prove now.stripes[stripe].columns[place.offset] == start.stripes[stripe].columns[place.offset]
+  }
+}
