@@ -67,6 +67,8 @@ pub fn Array.byte(self, place: Place) -> u8? {
   @stripes[place.stripe].columns[place.offset][place.disk]
 }
 
+pub fn Array.column_at(self, place: Place) -> [u8?] { @stripes[place.stripe].columns[place.offset] }
+
 pub spec fn Array.misses_two_blocks(self, stripe: Int) -> Bool {
   any a in 0..@layout.disk_count {
     any b in 0..a {

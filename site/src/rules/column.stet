@@ -29,6 +29,24 @@ pub proof fn one_byte_differs(before: [u8?], after: [u8?], disk: Int) {
   }
 }
 
+pub proof fn two_bytes_differ(before: [u8?], after: [u8?], a: Int, b: Int) {
+  require before.size == after.size, 0 <= a < before.size, 0 <= b < before.size, a != b
+  require every other in 0..before.size {
+    other == a or other == b or before[other] == after[other]
+  }
+
+  claim xor_of(after)
+    == xor_of(before)
+      ^ (before[a] else 0)
+      ^ (after[a] else 0)
+      ^ (before[b] else 0)
+      ^ (after[b] else 0)
+
+  between = before[..a] + [after[a]] + before[a + 1..]
+  one_byte_differs(before, between, a)
+  one_byte_differs(between, after, b)
+}
+
 expect xor_of([]) == 0
 expect xor_of([0b1100, none, 0b1010]) == 0b0110
 expect is_consistent([0b1100, 0b0110, 0b1010])

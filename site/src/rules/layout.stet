@@ -29,6 +29,11 @@ pub fn Layout.parity_disk(self, stripe: Int) -> Int {
   if self == :mirror { 1 } else { @disk_count - 1 - stripe % @disk_count }
 }
 
+// Returns the byte of parity that protects a place.
+pub fn Layout.parity_for(self, place: Place) -> Place {
+  Place { ..place, disk: @parity_disk(place.stripe) }
+}
+
 // The text fills each stripe from left to right, and steps over the parity.
 pub fn Layout.place_of(self, position: Int) -> Place {
   require 0 <= position < capacity

@@ -1,4 +1,4 @@
-import ./guarantees
+import ./rebuild_proof
 
 // The first column holds "A", "B" and "D", whose parity is "G".
 fn sample() -> Array {
@@ -24,14 +24,14 @@ test "any one disk comes back" {
   disk = each(0..4)
   var array = sample()
   array.suffer(:fail_disk(disk))
-  expect guarantees.rebuilt(array) == sample()
+  expect rebuild_proof.rebuilt(array) == sample()
 }
 
 test "a spoiled block and a failed disk lose only the stripe where they meet" {
   var array = sample()
   array.suffer(:fail_disk(0))
   array.suffer(:spoil_block(2, 3))
-  after = guarantees.rebuilt(array)
+  after = rebuild_proof.rebuilt(array)
   expect after.stripes.map(stripe => stripe.is_lost) == [false, false, true, false]
   expect after.stripes[0] == sample().stripes[0]
   expect after.missing_disks(2) == [0, 3]
@@ -41,7 +41,7 @@ test "a flipped bit on a survivor is passed on to the rebuilt byte" {
   var array = sample()
   array.suffer(:flip_bit(Place { stripe: 0, offset: 0, disk: 0 }))
   array.suffer(:fail_disk(2))
-  expect guarantees.rebuilt(array).byte(Place { stripe: 0, offset: 0, disk: 2 }) == 'F'
+  expect rebuild_proof.rebuilt(array).byte(Place { stripe: 0, offset: 0, disk: 2 }) == 'F'
 }
 
 test "healthy disks need no rebuild" { expect next_work(sample()) is none }

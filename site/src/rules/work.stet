@@ -7,7 +7,14 @@ import ./layout { Place }
 // A new byte comes from the text that's being written. Any other is read from its place.
 pub data Operand { place: Place, value: u8, is_new: Bool = false }
 
-pub type Purpose = replace | rebuild | report_lost
+pub type Purpose =
+  | write_column
+  | patch_parity
+  | recalculate_parity
+  | write_unprotected
+  | replace
+  | rebuild
+  | report_lost
 
 pub data Work { purpose: Purpose, operands: List<Operand> = [], changes: List<Change> = [] }
 

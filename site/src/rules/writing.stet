@@ -1,0 +1,137 @@
+// Writing text. The data always reaches its disk a step before the parity does, and a power cut
+// between the two leaves the parity stale. That gap is known as the write hole.
+import ./array { Array, Change }
+import ./column
+import ./layout { Layout, Place }
+import ./work { Operand, Work }
+
+// Each operand is a new byte and the place that it's bound for.
+pub type Request = whole_column(List<Operand>) | one_byte(Operand)
+
+// Returns the requests that put `text` on the disks, given the positions that need writing. Past
+// the end of the text, those positions are cleared to zero.
+pub fn requests(layout: Layout, text: [u8], positions: [Int]) -> List<Request> {
+  var found = List<Request>()
+  for stripe in 0..layout.stripe_count {
+    for offset in 0..layout.block_size {
+      held = positions_in_column(layout, stripe, offset)
+      due = held.filter(position => positions.has(position))
+      if due.is_empty() { continue }
+
+      if held.all(position => due.has(position) or position >= text.size) {
+        found.push(:whole_column(held.map(position => new_byte(layout, text, position))))
+      } else {
+        for position in due { found.push(:one_byte(new_byte(layout, text, position))) }
+      }
+    }
+  }
+
+  found
+}
+
+fn positions_in_column(layout: Layout, stripe: Int, offset: Int) -> List<Int> {
+  List
+    .filled_by(layout.disk_count, disk => Place { stripe, offset, disk })
+    .filter_map(place => layout.position_at(place))
+}
+
+fn new_byte(layout: Layout, text: [u8], position: Int) -> Operand {
+  Operand { place: layout.place_of(position), value: text.get(position) else 0, is_new: true }
+}
+
+pub fn work_for(array: Array, request: Request) -> Work {
+  match request {
+    :whole_column(bytes) => write_column(array.layout, bytes)
+    :one_byte(byte) => write_byte(array, byte)
+  }
+}
+
+// When every byte of a column is new, the parity can be worked out without reading anything.
+fn write_column(layout: Layout, bytes: [Operand]) -> Work {
+  var changes = bytes.map(byte => Change.write(byte.place, byte.value))
+  changes.push(:write(layout.parity_for(bytes[0].place), work.xor_all(bytes)))
+  Work { purpose: :write_column, operands: bytes, changes }
+}
+
+// Whether `parity` is the old parity with the old byte swapped for the new one, or else has been
+// worked out afresh from a column that has no other gap.
+pub spec fn is_new_parity(bytes: [u8?], new: Operand, parity_disk: Int, parity: u8) -> Bool {
+  patched = (bytes[parity_disk] else 0) ^ (bytes[new.place.disk] else 0) ^ new.value
+  has_no_other_gap = every disk, byte in bytes { disk == new.place.disk or byte is not none }
+  (bytes[new.place.disk] is not none and parity == patched)
+    or (has_no_other_gap and parity == patched ^ column.xor_of(bytes))
+}
+
+pub fn write_byte(array: Array, new: Operand) -> Work {
+  require array.layout.has(new.place), new.place != array.layout.parity_for(new.place)
+  spec bytes = array.column_at(new.place)
+  spec parity_place = array.layout.parity_for(new.place)
+  claim 1 <= result.changes.size <= 2 and result.changes[0] == :write(new.place, new.value)
+  claim if result.changes.size == 2 {
+    result.changes[1] is :write(place, parity)
+      and place == parity_place
+      and is_new_parity(bytes, new, place.disk, parity)
+  } else {
+    bytes[parity_place.disk] is none
+      or (bytes[new.place.disk] is none
+        and any disk, byte in bytes { byte is none and disk != new.place.disk })
+  }
+
+  if patch_parity(array, new) is some(patch) { return patch }
+  if recalculate_parity(array, new) is some(recalculation) { return recalculation }
+  Work { purpose: :write_unprotected, operands: [new], changes: [:write(new.place, new.value)] }
+}
+
+// The usual way is to take the old byte out of the parity, and put the new one in. A mirror has no
+// use for that, since it can just write the byte twice.
+fn patch_parity(array: Array, new: Operand) -> Work? {
+  if array.layout == :mirror { return none }
+
+  parity_place = array.layout.parity_for(new.place)
+  old_byte = Operand { place: new.place, value: try array.byte(new.place) }
+  old_parity = Operand { place: parity_place, value: try array.byte(parity_place) }
+  parity = old_byte.value ^ new.value ^ old_parity.value
+  Work {
+    purpose: :patch_parity,
+    operands: [old_byte, new, old_parity],
+    changes: [:write(new.place, new.value), :write(parity_place, parity)],
+  }
+}
+
+// Without the old byte, the parity can be worked out afresh if the rest of the column is there.
+fn recalculate_parity(array: Array, new: Operand) -> Work? {
+  require array.layout.has(new.place), new.place != array.layout.parity_for(new.place)
+  spec bytes = array.column_at(new.place)
+  spec parity_at = array.layout.parity_for(new.place)
+  claim (result is none) == any disk, byte in bytes { byte is none and disk != new.place.disk }
+  claim if result is some(found) {
+    found.changes == [
+      :write(new.place, new.value),
+      :write(
+        parity_at,
+        column.xor_of(bytes)
+          ^ (bytes[new.place.disk] else 0)
+          ^ (bytes[parity_at.disk] else 0)
+          ^ new.value,
+      ),
+    ]
+  }
+
+  (place, parity_place) = (new.place, array.layout.parity_for(new.place))
+  var rest: List<u8?> = copy array.column_at(place)
+  for disk, byte in rest {
+    if byte is none and disk != place.disk { return none }
+  }
+
+  rest[place.disk] = none
+  rest[parity_place.disk] = none
+  proof column.two_bytes_differ(array.column_at(place), rest, place.disk, parity_place.disk)
+  var operands = work.read_column(rest, place.stripe, place.offset)
+  parity = work.xor_all(operands) ^ new.value
+  operands.push(new)
+  Work {
+    purpose: :recalculate_parity,
+    operands,
+    changes: [:write(place, new.value), :write(parity_place, parity)],
+  }
+}
