@@ -15,6 +15,7 @@ pub type Purpose =
   | replace
   | rebuild
   | report_lost
+  | check_parity
 
 pub data Work { purpose: Purpose, operands: List<Operand> = [], changes: List<Change> = [] }
 

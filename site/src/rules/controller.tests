@@ -1,0 +1,124 @@
+import ./layout { Place }
+import ./rebuild_proof
+
+const every_position = List.filled_by(24, position => position)
+
+// Returns how many steps it took.
+fn Controller.finish(edit self) -> ignorable Int {
+  var steps = 0
+  while @is_busy() {
+    _ = @step()
+    steps += 1
+  }
+
+  steps
+}
+
+fn Controller.take_steps(edit self, count: Int) {
+  for _ in 0..count {
+    if @is_busy() { _ = @step() }
+  }
+}
+
+fn filled(layout: Layout) -> Controller {
+  var controller = Controller(layout)
+  controller.start_write(writing.requests(layout, "Payroll is due on Friday".bytes, every_position))
+  controller.finish()
+  controller
+}
+
+// Starts to change the F of "Friday" to an M, which takes two reads, two exclusive-ors and two
+// writes.
+fn patching() -> Controller {
+  var controller = filled(:parity_4)
+  controller.start_write(writing.requests(:parity_4, "Payroll is due on Mriday".bytes, [18]))
+  controller
+}
+
+test "a full write leaves every stripe consistent" (layout: Layout) {
+  expect filled(layout).array.stripes.all(stripe => stripe.is_consistent())
+}
+
+test "a rebuild takes a replacement, and then six steps for each of eight bytes" {
+  var controller = filled(:parity_4)
+  controller.suffer(:fail_disk(0))
+  controller.start_rebuild()
+  expect controller.finish() == 1 + 6 * 8
+  expect controller.array == filled(:parity_4).array
+}
+
+test "a power cut leaves the parity stale only between the two writes" {
+  steps = each(0..6)
+  var controller = patching()
+  controller.take_steps(steps)
+  controller.cut_power()
+  expect controller.array.stripes[3].is_consistent() == (steps != 5)
+}
+
+test "a disk can fail at any step of a write, and the new byte still comes back" {
+  var expected = patching()
+  expected.finish()
+
+  var controller = patching()
+  controller.take_steps(each(0..6))
+  controller.suffer(:fail_disk(each(0..4)))
+  controller.finish()
+  expect rebuild_proof.rebuilt(controller.array) == expected.array
+}
+
+test "a fault elsewhere doesn't make the work start again" {
+  var controller = patching()
+  controller.take_steps(3)
+  controller.suffer(:spoil_block(0, 0))
+  expect controller.finish() == 3
+}
+
+test "a second failure during a rebuild loses just the stripes that weren't finished" {
+  var controller = filled(:parity_4)
+  controller.suffer(:fail_disk(0))
+  controller.start_rebuild()
+  controller.take_steps(1 + 6 * 3 + 5)
+  controller.suffer(:fail_disk(1))
+  controller.finish()
+  expect controller.array.stripes.map(stripe => stripe.is_lost) == [false, true, true, true]
+  expect controller.array.stripes[0] == filled(:parity_4).array.stripes[0]
+
+  // The byte that was about to be written had been worked out from the disk that failed.
+  expect controller.array.byte(Place { stripe: 1, offset: 1, disk: 0 }) is none
+}
+
+test "a scrub mends stale parity, and skips a stripe that it can't check" {
+  var controller = patching()
+  controller.take_steps(5)
+  controller.cut_power()
+  controller.suffer(:spoil_block(0, 0))
+  controller.start_scrub()
+  expect controller.finish() == 6 * 7 + 1
+  expect controller.array.stripes[3].is_consistent()
+  expect controller.array.byte(Place { stripe: 3, offset: 0, disk: 1 }) == 'M'
+}
+
+type Small = Int where 0 <= it < 6
+type Mishap = fail_disk(Small) | spoil_block(Small, Small) | flip_bit(Small, Small, Small)
+
+test "stepping through a rebuild ends where the proved rebuild does, whatever interrupts it" (
+  layout: Layout,
+  mishaps: List<(Mishap, Small)>,
+) {
+  var controller = filled(layout)
+  for (mishap, steps) in mishaps {
+    fault: Fault = match mishap {
+      :fail_disk(disk) => :fail_disk(disk)
+      :spoil_block(stripe, disk) => :spoil_block(stripe, disk)
+      :flip_bit(stripe, offset, disk) => :flip_bit(Place { stripe, offset, disk })
+    }
+
+    if controller.array.can_suffer(fault) { controller.suffer(fault) }
+    if not controller.is_busy() { controller.start_rebuild() }
+
+    var uninterrupted = copy controller
+    uninterrupted.finish()
+    expect uninterrupted.array == rebuild_proof.rebuilt(controller.array)
+    controller.take_steps(steps * steps)
+  }
+}
