@@ -118,7 +118,7 @@ pub fn Array.can_suffer(self, fault: Fault) -> Bool {
 }
 
 pub fn Array.suffer(edit self, fault: Fault) {
-  require @can_suffer(fault)
+  proved require @can_suffer(fault)
 
   match fault {
     :fail_disk(disk) => {

@@ -70,6 +70,8 @@ pub fn Controller.cut_power(edit self) {
 // If the fault makes the current work out of date, that work starts again. Once it has begun to
 // write, though, it goes on, since the parity that it holds is right for what's been written.
 pub fn Controller.suffer(edit self, fault: Fault) {
+  proved require @array.can_suffer(fault)
+
   @array.suffer(fault)
   before = copy @progress else return
   if before.steps_taken().any(step => step is :change(_)) { return }

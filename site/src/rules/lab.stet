@@ -1,0 +1,93 @@
+// The whole experiment at one moment: the controller with its disks, and the ledger beside it.
+import ./array { Array, Fault }
+import ./controller { Controller, Progress }
+import ./layout { Layout }
+import ./ledger { Character, Ledger, Message }
+import ./rebuild
+import ./work { Work }
+import ./writing
+
+pub type Job = write(Message) | rebuild | scrub
+
+// What an apprentice can do.
+pub type Command = start(Job) | cause(Fault) | cut_power
+
+pub type Lab {
+  controller: Controller,
+  pub readonly ledger: Ledger = Ledger(),
+  latest_job: Job? = none,
+}
+
+pub fn Lab.new(layout: Layout) -> Lab { Lab { controller: Controller(layout) } }
+
+pub fn Lab.array(self) -> read Array { @controller.array }
+
+pub fn Lab.characters(self) -> List<Character> { @ledger.characters(@array()) }
+
+pub fn Lab.is_busy(self) -> Bool { @controller.is_busy() }
+
+pub fn Lab.running_job(self) -> Job? {
+  if @is_busy() { @latest_job } else { none }
+}
+
+pub fn Lab.accepts(self, command: Command) -> Bool {
+  match command {
+    :start(job) => not @is_busy() and @has_work_for(job)
+    :cause(fault) => @array().can_suffer(fault)
+    :cut_power => @is_busy()
+  }
+}
+
+fn Lab.has_work_for(self, job: Job) -> Bool {
+  match job {
+    :write(text) => not @ledger.positions_to_write(text).is_empty()
+    :rebuild => rebuild.next_work(@array()) is not none
+    :scrub => @array().stripes.any(stripe => stripe.is_whole())
+  }
+}
+
+pub fn Lab.obey(edit self, command: Command) {
+  require @accepts(command)
+
+  match command {
+    :start(job) => @start(job)
+    :cause(fault) => @controller.suffer(fault)
+    :cut_power => @controller.cut_power()
+  }
+}
+
+fn Lab.start(edit self, job: Job) {
+  @latest_job = job
+  match job {
+    :write(text) => {
+      requests = writing.requests(@array().layout, text.bytes, @ledger.positions_to_write(text))
+      @ledger.begin_write(text)
+      @controller.start_write(requests)
+    }
+    :rebuild => @controller.start_rebuild()
+    :scrub => @controller.start_scrub()
+  }
+}
+
+pub fn Lab.step(edit self) -> ignorable Progress {
+  progress = @controller.step()
+  if progress.is_finished() { @note_finished(progress.work) }
+  progress
+}
+
+pub fn Lab.finish_job(edit self) {
+  while @is_busy() { @step() }
+}
+
+fn Lab.note_finished(edit self, work: Work) {
+  layout = @array().layout
+  for operand in work.operands {
+    if operand.is_new and layout.position_at(operand.place) is some(position) {
+      @ledger.note_write_finished(position)
+    }
+  }
+
+  if work.changes is [:restore(place, _)] and layout.position_at(place) is some(position) {
+    @ledger.note_rebuilt(position)
+  }
+}

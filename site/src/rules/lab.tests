@@ -1,0 +1,141 @@
+import ./layout { Place }
+
+const friday: Message = "Payroll is due on Friday"
+
+fn Lab.run(edit self, job: Job) {
+  if @accepts(:start(job)) { @obey(:start(job)) }
+  @finish_job()
+}
+
+fn holding(text: Message, layout: Layout = :parity_4) -> Lab {
+  var lab = Lab(layout)
+  lab.run(:write(text))
+  lab
+}
+
+fn Lab.interrupt(edit self, job: Job, steps: Int) {
+  @obey(:start(job))
+  for _ in 0..steps { @step() }
+  @obey(:cut_power)
+}
+
+fn Lab.read_back(self) -> Text { @characters().map(it => it.found else "?").join("") }
+
+// Gives a letter for each character's fate, and a dot for one that's intact.
+fn Lab.fates(self) -> Text {
+  @characters()
+    .map(it => if it.fate == :intact { "." } else { it.fate.name.first_bytes(1) })
+    .join("")
+}
+
+test "a failed disk's characters are missing, and then rebuilt" {
+  var lab = holding(friday)
+  lab.obey(:cause(:fail_disk(1)))
+  expect lab.read_back() == "Pa??oll ?? due on ??iday"
+  expect lab.fates() == "..mm....mm........mm...."
+  lab.run(:rebuild)
+  expect lab.read_back() == friday
+  expect lab.fates() == "..rr....rr........rr...."
+}
+
+test "a lost stripe keeps the characters that are on its surviving disks" {
+  var lab = holding(friday)
+  lab.obey(:cause(:fail_disk(1)))
+  lab.obey(:cause(:spoil_block(0, 0)))
+  lab.run(:rebuild)
+  expect lab.fates() == "llll....rr........rr...."
+  expect not lab.accepts(:start(:rebuild))
+}
+
+test "the write hole corrupts a character that nobody was changing" {
+  var lab = holding(friday)
+  lab.interrupt(:write("Payroll is due on Monday"), 5)
+  expect lab.fates() == "...................uu..."
+  lab.obey(:cause(:fail_disk(3)))
+  lab.run(:rebuild)
+
+  // F ^ M is 0x0B, and that turns the "a" in the same column into a "j".
+  expect lab.read_back() == "Payroll is due on Mridjy"
+  expect lab.fates() == "..........rr....rr.uu.wr"
+}
+
+test "a value left by an earlier interrupted write isn't called wrong" {
+  var lab = holding("cat")
+  lab.interrupt(:write("bat"), 5)
+  lab.interrupt(:write("rat"), 0)
+  expect lab.read_back() == "bat"
+  expect lab.fates() == "u.."
+}
+
+test "an interrupted write can be given again, but a finished one has nothing to do" {
+  var lab = Lab(:parity_4)
+  lab.interrupt(:write(friday), 6)
+  expect lab.fates() == ".u.u.uuuuuuuuuuuuuuuuuuu"
+  lab.run(:write(friday))
+  expect lab.read_back() == friday
+  expect not lab.accepts(:start(:write(friday)))
+}
+
+test "a character of several bytes is missing if any of them is" {
+  var lab = holding("aé🙂")
+  lab.obey(:cause(:fail_disk(1)))
+  expect lab.read_back() == "a??"
+  lab.run(:rebuild)
+  expect lab.read_back() == "aé🙂"
+  expect lab.fates() == ".rr"
+}
+
+test "a scrub makes a flipped bit final" {
+  var lab = holding("cat")
+  lab.obey(:cause(:flip_bit(Place { stripe: 0, offset: 0, disk: 0 })))
+  lab.run(:scrub)
+  lab.obey(:cause(:fail_disk(0)))
+  lab.run(:rebuild)
+  expect lab.read_back() == "aat"
+  expect lab.fates() == "wr."
+}
+
+type Steps = Int where 0 <= it < 80
+type Disk = Int where 0 <= it < 5
+
+test "one disk may fail at any step of any write, and the whole text comes back" (
+  layout: Layout,
+  first: Message,
+  rounds: List<(Message, Steps, Disk)>,
+) {
+  var lab = holding(first, layout: layout)
+  for (text, steps, disk) in rounds {
+    if lab.accepts(:start(:write(text))) { lab.obey(:start(:write(text))) }
+    for _ in 0..steps {
+      if lab.is_busy() { lab.step() }
+    }
+
+    lab.obey(:cause(:fail_disk(disk % layout.disk_count)))
+    lab.finish_job()
+    lab.run(:rebuild)
+    expect lab.read_back() == text
+    expect lab.array().stripes.all(stripe => stripe.is_consistent())
+  }
+}
+
+test "after a power cut at any step, a scrub makes it safe to lose any disk" (
+  layout: Layout,
+  first: Message,
+  second: Message,
+  steps: Steps,
+  disk: Disk,
+) {
+  var lab = holding(first, layout: layout)
+  if lab.accepts(:start(:write(second))) { lab.obey(:start(:write(second))) }
+  for _ in 0..steps {
+    if lab.is_busy() { lab.step() }
+  }
+
+  if lab.is_busy() { lab.obey(:cut_power) }
+  before = lab.read_back()
+  lab.run(:scrub)
+  lab.obey(:cause(:fail_disk(disk % layout.disk_count)))
+  lab.run(:rebuild)
+  expect lab.read_back() == before
+  expect lab.characters().all(it => it.fate is :intact | :rebuilt | :unwritten)
+}

@@ -1,0 +1,99 @@
+// The ledger is the apprentice's own record of what should be on the disks. It's used to judge
+// what comes back, and the controller never sees it.
+import ./array { Array }
+import ./layout { capacity }
+
+pub type Message = Text where 1 <= it.size <= capacity
+
+// The cases are in order of how much they matter, so a character takes the last of its bytes'.
+pub table Fate | label: Str {
+  intact       | "Intact"
+  rebuilt      | "Rebuilt"
+  unwritten    | "Not written"
+  wrong        | "Silently wrong"
+  missing      | "Missing"
+  lost         | "Lost"
+}
+
+// Until a write has finished, the array has promised nothing, and may give back an `earlier` value.
+data Entry { wanted: u8 = 0, earlier: List<u8> = [], is_rebuilt: Bool = false }
+
+pub type Ledger {
+  pub readonly text: Text = "",
+  entries: List<Entry> = List.filled(capacity, Entry {}),
+}
+  claim @entries.size == capacity and @text.size <= capacity
+  claim every position in 0..@text.size { @entries[position].wanted == @text[position] }
+
+// A character of the text, whose bytes begin at `position`. `found` is what the disks hold for it.
+pub data Character { key position: Int, wanted: Text, found: Text?, fate: Fate }
+
+pub fn Ledger.new() -> Ledger { Ledger {} }
+
+// Returns the positions that differ from `text`, or whose last write never finished.
+pub fn Ledger.positions_to_write(self, text: Message) -> List<Int> {
+  var positions = List<Int>()
+  for position, entry in @entries {
+    is_settled = entry.earlier.is_empty() and entry.wanted == (text.bytes.get(position) else 0)
+    if not is_settled { positions.push(position) }
+  }
+
+  positions
+}
+
+pub fn Ledger.begin_write(edit self, text: Message) {
+  for position, edit entry in @entries {
+    byte = text.bytes.get(position) else 0
+    if byte != entry.wanted { entry.earlier.push(replace(edit entry.wanted, byte)) }
+  }
+
+  @text = text
+}
+
+pub fn Ledger.note_write_finished(edit self, position: Int) {
+  @entries[position].earlier = []
+  @entries[position].is_rebuilt = false
+}
+
+pub fn Ledger.note_rebuilt(edit self, position: Int) { @entries[position].is_rebuilt = true }
+
+pub fn Ledger.fate_of(self, array: Array, position: Int) -> Fate {
+  require 0 <= position < @text.size
+  spec byte = array.byte(array.layout.place_of(position))
+
+  // A byte is passed as good exactly when the disks hold what was typed.
+  claim (result is :intact | :rebuilt) == (byte == @text[position])
+  claim (result is :missing | :lost) == (byte is none)
+
+  // Once a write has finished, any other value is called wrong.
+  claim if @entries[position].earlier.is_empty() { result != :unwritten }
+
+  place = array.layout.place_of(position)
+  entry = @entries[position]
+  match array.byte(place) {
+    none => if array.stripes[place.stripe].is_lost { :lost } else { :missing }
+    some(found) if found == entry.wanted => if entry.is_rebuilt { :rebuilt } else { :intact }
+    some(found) => if entry.earlier.has(found) { :unwritten } else { :wrong }
+  }
+}
+
+// Reads the text back from the disks, and judges each character.
+pub fn Ledger.characters(self, array: Array) -> List<Character> {
+  var characters = List<Character>(), start = 0
+  for char in @text.chars {
+    wanted = "{char}"
+    positions = List.filled_by(wanted.size, index => start + index)
+    bytes = positions.filter_map(position => array.byte(array.layout.place_of(position)))
+    fates = positions.map(position => @fate_of(array, position))
+    characters.push(Character {
+      position: start,
+      wanted,
+      found: if bytes.size == wanted.size { bytes.utf8_lossy() } else { none },
+      fate: fates.max_by(fate => Int(fate)) else panic("a character has at least one byte"),
+    })
+
+    start += wanted.size
+  }
+
+  characters
+}
