@@ -1,0 +1,92 @@
+// Every moment of an experiment, and a cursor that moves among them. A job's steps are worked out
+// as soon as it starts, so the future can be scrubbed through as freely as the past.
+import ./controller { Progress }
+import ./lab { Command, Lab }
+import ./layout { Layout }
+
+pub type Event = begin | command(Command) | step(Progress)
+
+// The lab as it is just after an event.
+pub data Moment { lab: Lab, event: Event }
+
+// A command, and how many steps go by between the previous command and this one.
+pub data Cue { steps: Int, command: Command }
+
+// The moments are frozen so that the copies kept for Undo can share them.
+pub type Timeline { pub readonly moments: List<Frozen<Moment>>, pub readonly cursor: Int }
+  claim 0 <= @cursor < @moments.size
+
+pub fn Timeline.new(layout: Layout) -> Timeline {
+  Timeline { moments: [Frozen.of(Moment { lab: Lab(layout), event: :begin })], cursor: 0 }
+}
+
+pub fn Timeline.now(self) -> Frozen<Moment> { @moments[@cursor] }
+
+pub fn Timeline.end(self) -> Int { @moments.size - 1 }
+
+// Rewinding changes nothing but the cursor.
+pub fn Timeline.seek(edit self, index: Int) {
+  claim identical(@moments, old @moments)
+
+  @cursor = index.clamp(0, @end())
+}
+
+// A fault strikes at once, but a new job waits for the running one to finish.
+pub fn Timeline.accepts(self, command: Command) -> Bool {
+  var lab = copy @now().lab
+  if command is :start(_) { lab.finish_job() }
+  lab.accepts(command)
+}
+
+// Gives a command at the cursor, which replaces whatever had come after it. The cursor is left on
+// the command. Returns false, and changes nothing, if the command makes no sense just now.
+pub fn Timeline.give(edit self, command: Command) -> ignorable Bool {
+  claim if not result { identical(self, old self) }
+  claim every index in 0..=old @cursor { identical(@moments.get(index), (old @moments).get(index)) }
+
+  if not @accepts(command) { return false }
+
+  @moments.truncate(@cursor + 1)
+  if command is :start(_) { @record_rest_of_job() }
+  var lab = @moments[@end()].lab
+
+  // allow(slow-guard): the check scans a few dozen bytes, once for each click.
+  lab.obey(command)
+  @moments.push(Frozen.of(Moment { lab, event: :command(command) }))
+  @cursor = @end()
+  @record_rest_of_job()
+  true
+}
+
+fn Timeline.record_rest_of_job(edit self) {
+  var lab = @moments[@end()].lab
+  while lab.is_busy() {
+    progress = lab.step()
+    @moments.push(Frozen.of(Moment { lab, event: :step(progress) }))
+  }
+}
+
+// Returns the cues that `play` needs in order to make this timeline again.
+pub fn Timeline.cues(self) -> List<Cue> {
+  var cues = List<Cue>(), steps = 0
+  for moment in @moments {
+    match moment.event {
+      :begin => {}
+      :step(_) => steps += 1
+      :command(command) => cues.push(Cue { steps: replace(edit steps, 0), command })
+    }
+  }
+
+  cues
+}
+
+// Returns none if any of the cues can't be followed. Too many steps just means the end of the job.
+pub fn play(layout: Layout, cues: [Cue]) -> Timeline? {
+  var timeline = Timeline(layout)
+  for cue in cues {
+    timeline.seek(timeline.cursor + cue.steps.clamp(0, timeline.end()))
+    if not timeline.give(cue.command) { return none }
+  }
+
+  timeline
+}
