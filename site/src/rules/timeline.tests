@@ -1,5 +1,3 @@
-import ./array { Fault }
-
 // Writing "Hi" to a mirror takes four steps.
 fn greeting() -> Timeline {
   var timeline = Timeline(:mirror)

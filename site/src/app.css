@@ -1,0 +1,38 @@
+.page {
+  display: grid;
+  gap: 1rem 1.5rem;
+  max-width: 92rem;
+  margin-inline: auto;
+  padding: 1rem 1.5rem 3rem;
+}
+
+header { display: flex; align-items: center; gap: 0.75rem }
+hgroup { flex: 1; margin: 0 }
+h1 { margin: 0; font-size: 1.35rem; line-height: 1.2 }
+hgroup p { margin: 0; color: var(--muted-foreground) }
+
+.logo {
+  flex: none;
+  box-sizing: content-box;
+  width: 1.5rem;
+  height: 1.5rem;
+  padding: 0.55rem;
+  border-radius: 10px;
+  background: var(--bench);
+  color: var(--parity);
+}
+
+main { display: grid; gap: 0.9rem; align-content: start; grid-template-columns: minmax(0, 1fr) }
+
+.bench {
+  display: grid;
+  border: 1px solid var(--seam);
+  border-radius: 14px;
+  background: var(--bench);
+  color: var(--foreground);
+}
+
+@media (width < 40rem) {
+  .page { padding-inline: 0.6rem }
+  h1 { font-size: 1.1rem }
+}

@@ -1,0 +1,27 @@
+// How bytes, characters and the parts of the array are written on the page, counting from one.
+import ./rules/layout { Layout }
+
+pub fn disk_name(disk: Int) -> Text { "Disk {disk + 1}" }
+
+pub fn stripe_name(stripe: Int) -> Text { "Stripe {stripe + 1}" }
+
+pub fn parity_name(layout: Layout) -> Str {
+  if layout == :mirror { "copy" } else { "parity" }
+}
+
+pub fn hex(byte: u8) -> Text { byte.hex(2).upper_ascii() }
+
+// Returns none for a byte that isn't a printable character by itself.
+pub fn glyph(byte: u8) -> Text? {
+  if byte is ' '..='~' { visible("{Char(byte)}") } else { none }
+}
+
+// Gives a space or a control character a shape that can be seen.
+pub fn visible(text: Str) -> Text {
+  if text == " " { return "␣" }
+  if text.bytes.all(byte => byte < ' ' or byte == 0x7f) { "·" } else { text }
+}
+
+expect hex(10) == "0A"
+expect [glyph('a'), glyph(' '), glyph(0), glyph(0xc3)] == ["a", "␣", none, none]
+expect [visible("é"), visible("\n")] == ["é", "·"]

@@ -1,0 +1,16 @@
+// Ways for the page tests to read the screen.
+import test_tabs { BrowserTab, css }
+
+// The characters under "What comes back".
+pub fn read_back(tab: BrowserTab) -> Text {
+  tab.texts(css(".characters b")).join("").replace("␣", " ")
+}
+
+pub fn tally(tab: BrowserTab) -> List<Text> { tab.texts(css(".tally li")) }
+
+// What a disk shows for each of its bytes, from top to bottom. Disks count from one.
+pub fn disk(tab: BrowserTab, number: Int) -> Text {
+  tab.texts(css(".disk:nth-of-type({number + 1}) .byte b")).join(" ")
+}
+
+pub fn health(tab: BrowserTab) -> List<Text> { tab.texts(css(".stripe .health")) }

@@ -1,0 +1,70 @@
+// The disks side by side, with a row for each stripe.
+import icons { Icon }
+import ../notation
+import ../rules/array { Array }
+
+import ../session
+import ./block { Block }
+
+pub view Rack() {
+  live layout = session.array.layout
+
+  <section
+    class="rack"
+    aria-label="Disks"
+    style.grid-template-rows="auto repeat({@layout.stripe_count}, 1fr)"
+  >
+    <div class="margin">
+      <span></span>
+      for stripe in 0..@layout.stripe_count { <StripeLabel stripe={stripe}/> }
+    </div>
+    for disk in 0..@layout.disk_count { <Disk disk={disk}/> }
+  </section>
+}
+
+view StripeLabel(stripe: Int) {
+  live health = health_of(session.array, stripe)
+
+  <div class="stripe" data-health={@health.name}>
+    <b><span class="word">"Stripe "</span>"{stripe + 1}"</b>
+    <small><Icon name={health_icon(@health)}/><span class="health">{@health.label}</span></small>
+  </div>
+}
+
+table Health   | label: Str {
+  consistent   | "Consistent"
+  mismatched   | "Mismatched"
+  one_missing  | "1 missing"
+  many_missing | "2+ missing"
+  lost         | "Lost"
+}
+
+fn health_of(array: Array, stripe: Int) -> Health {
+  if array.stripes[stripe].is_lost { return :lost }
+  match array.missing_disks(stripe).size {
+    0 => if array.stripes[stripe].is_consistent() { :consistent } else { :mismatched }
+    1 => :one_missing
+    else => :many_missing
+  }
+}
+
+fn health_icon(health: Health) -> icons.Drawing {
+  match health {
+    :consistent => icons.check
+    :mismatched => icons.equal_not
+    :one_missing | :many_missing => icons.triangle_alert
+    :lost => icons.x
+  }
+}
+
+view Disk(disk: Int) {
+  live has_failed = session.array.has_failed.get(disk) == true
+
+  <div class="disk" role="group" aria-label={notation.disk_name(disk)} class.failed={@has_failed}>
+    <div class="faceplate">
+      <span class="lamp"></span>
+      <b>{notation.disk_name(disk)}</b>
+    </div>
+    for stripe in 0..session.array.layout.stripe_count { <Block stripe={stripe} disk={disk}/> }
+  </div>
+}
