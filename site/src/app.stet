@@ -1,8 +1,10 @@
 import icons { Icon }
 import site
+import widgets/tooltips
 import ./views/rack { Rack }
 import ./views/readback { Readback }
 import ./views/text_form { TextForm }
+import ./views/transport { Transport }
 
 const config = site.Config { base: "./" }
 
@@ -19,8 +21,10 @@ view Page() {
       <TextForm/>
       <div class="bench dark">
         <Rack/>
+        <Transport/>
       </div>
       <Readback/>
     </main>
+    <tooltips.Tooltips/>
   </div>
 }

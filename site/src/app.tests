@@ -20,6 +20,7 @@ test "a mirror holds the same bytes on both disks" {
   tab = open_tab("/")
   tab.type("Text", "Bay 7")
   tab.type("Layout", "Mirror, 2 disks")
+  tab.click("Skip ahead")
   expect disk(tab, 1).starts_with("B a y ␣ 7 · ·")
   expect disk(tab, 2) == disk(tab, 1)
   expect tab.count(css(".disk")) == 2
@@ -29,6 +30,7 @@ test "a shorter text clears the end of the longer one" {
   tab = open_tab("/")
   tab.type("Text", "Pay")
   tab.click("Write")
+  tab.click("Skip ahead")
   expect read_back(tab) == "Pay"
   expect disk(tab, 2) == "y · · · 00 00 · ·"
 }

@@ -1,4 +1,5 @@
 // How bytes, characters and the parts of the array are written on the page, counting from one.
+import ./rules/lab { Command }
 import ./rules/layout { Layout }
 
 pub fn disk_name(disk: Int) -> Text { "Disk {disk + 1}" }
@@ -7,6 +8,18 @@ pub fn stripe_name(stripe: Int) -> Text { "Stripe {stripe + 1}" }
 
 pub fn parity_name(layout: Layout) -> Str {
   if layout == :mirror { "copy" } else { "parity" }
+}
+
+pub fn command_name(command: Command) -> Text {
+  match command {
+    :start(:write(text)) => "Write “{text}”"
+    :start(:rebuild) => "Start a rebuild"
+    :start(:scrub) => "Start a scrub"
+    :cause(:fail_disk(disk)) => "{disk_name(disk)} fails"
+    :cause(:spoil_block(_, disk)) => "A block goes bad on {disk_name(disk)}"
+    :cause(:flip_bit(place)) => "A bit flips on {disk_name(place.disk)}"
+    :cut_power => "The power is cut"
+  }
 }
 
 pub fn hex(byte: u8) -> Text { byte.hex(2).upper_ascii() }

@@ -14,3 +14,5 @@ pub fn disk(tab: BrowserTab, number: Int) -> Text {
 }
 
 pub fn health(tab: BrowserTab) -> List<Text> { tab.texts(css(".stripe .health")) }
+
+pub fn position(tab: BrowserTab) -> Text { tab.texts(css(".position")).join("") }

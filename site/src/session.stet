@@ -1,4 +1,4 @@
-// The state of the page: the timeline, and the text that's waiting to be written.
+// The state of the page: the timeline, how it's being played, and the text that's being typed.
 import ./rules/lab { Command }
 import ./rules/layout { Layout }
 import ./rules/ledger { Message }
@@ -6,30 +6,69 @@ import ./rules/timeline { Timeline }
 
 const first_text: Message = "Payroll is due on Friday"
 
-pub var experiment = written(:parity_4, first_text)
+pub table Speed | label: Str | step_time: Duration {
+  slow          | "Slow"     | 1500ms
+  normal        | "Normal"   | 450ms
+  fast          | "Fast"     | 80ms
+}
+
+pub var experiment = opening_scene()
 pub var draft: Text = first_text
+pub var is_playing = false
+pub var speed = Speed.normal
 
 pub live moment = @experiment.now()
+pub live is_at_end = @experiment.cursor == @experiment.end()
 pub live array = @moment.lab.array()
 pub live characters = @moment.lab.characters()
 
 // The draft, if it's of a size that can be written.
 pub live message = Message.of(@draft)
 
-fn written(layout: Layout, text: Message) -> Timeline {
-  var fresh = Timeline(layout)
-  fresh.give(:start(:write(text)))
-  fresh.seek(fresh.end())
-  fresh
+fn opening_scene() -> Timeline {
+  var scene = Timeline(:parity_4)
+  scene.give(:start(:write(first_text)))
+  scene.seek(scene.end())
+  scene
+}
+
+task play {
+  run while @is_playing
+  restart on @speed, @experiment.cursor
+
+  // A command stays up for longer than a step, so that there's time to read about it.
+  await sleep(@speed.step_time * if @moment.event is :command(_) { 3 } else { 1 })
+  @experiment.seek(@experiment.cursor + 1)
+  if @is_at_end { @is_playing = false }
 }
 
 pub fn set_draft(text: Str) { @draft = text }
 
+pub fn set_speed(choice: Speed) { @speed = choice }
+
+pub fn pause() { @is_playing = false }
+
+// From the end, this plays the whole experiment again.
+pub fn toggle_playing() {
+  if not @is_playing and @is_at_end { @experiment.seek(0) }
+  @is_playing = not @is_playing and not @is_at_end
+}
+
+pub fn seek(index: Int) {
+  pause()
+  @experiment.seek(index)
+}
+
+pub fn step_by(count: Int) { seek(@experiment.cursor + count) }
+
+// A new job starts playing, but a fault pauses, so that its effect can be seen.
 pub fn give(command: Command) {
-  if @experiment.give(command) { @experiment.seek(@experiment.end()) }
+  if @experiment.give(command) { @is_playing = command is :start(_) }
 }
 
 // Starts again with blank disks, and writes the draft to them if it fits.
 pub fn start_over(layout: Layout) {
-  @experiment = if @message is some(text) { written(layout, text) } else { Timeline(layout) }
+  pause()
+  @experiment = Timeline(layout)
+  if @message is some(text) { give(:start(:write(text))) }
 }

@@ -14,6 +14,8 @@ pub data Progress { work: Work, taken: Int = 0 }
 
 pub fn Progress.steps_taken(self) -> List<Step> { @work.steps()[..@taken] }
 
+pub fn Progress.latest_step(self) -> Step { @work.steps()[@taken - 1] }
+
 pub fn Progress.is_finished(self) -> Bool { @taken == @work.steps().size }
 
 // `progress` belongs to the first task.

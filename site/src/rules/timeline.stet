@@ -9,6 +9,10 @@ pub type Event = begin | command(Command) | step(Progress)
 // The lab as it is just after an event.
 pub data Moment { lab: Lab, event: Event }
 
+pub fn Moment.progress(self) -> Progress? {
+  if @event is :step(progress) { progress } else { none }
+}
+
 // A command, and how many steps go by between the previous command and this one.
 pub data Cue { steps: Int, command: Command }
 
@@ -29,6 +33,18 @@ pub fn Timeline.seek(edit self, index: Int) {
   claim identical(@moments, old @moments)
 
   @cursor = index.clamp(0, @end())
+}
+
+// A landmark is a command, or the end of a job.
+fn Moment.is_landmark(self) -> Bool { @event is not :step(_) or not @lab.is_busy() }
+
+pub fn Timeline.previous_landmark(self) -> Int {
+  @moments[..@cursor].find_last_where(moment => moment.is_landmark()) else 0
+}
+
+pub fn Timeline.next_landmark(self) -> Int {
+  later = @moments[@cursor + 1..].find_where(moment => moment.is_landmark()) else return @end()
+  @cursor + 1 + later
 }
 
 // A fault strikes at once, but a new job waits for the running one to finish.
