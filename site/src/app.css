@@ -26,10 +26,15 @@ main { display: grid; gap: 0.9rem; align-content: start; grid-template-columns: 
 
 .bench {
   display: grid;
+  grid-template-columns: minmax(0, 1fr) 21rem;
   border: 1px solid var(--seam);
   border-radius: 14px;
   background: var(--bench);
   color: var(--foreground);
+}
+
+@media (width < 56rem) {
+  .bench { grid-template-columns: minmax(0, 1fr) }
 }
 
 @media (width < 40rem) {

@@ -1,6 +1,7 @@
 import icons { Icon }
 import site
 import widgets/tooltips
+import ./views/panel { Panel }
 import ./views/rack { Rack }
 import ./views/readback { Readback }
 import ./views/text_form { TextForm }
@@ -21,6 +22,7 @@ view Page() {
       <TextForm/>
       <div class="bench dark">
         <Rack/>
+        <Panel/>
         <Transport/>
       </div>
       <Readback/>

@@ -16,3 +16,15 @@ pub fn disk(tab: BrowserTab, number: Int) -> Text {
 pub fn health(tab: BrowserTab) -> List<Text> { tab.texts(css(".stripe .health")) }
 
 pub fn position(tab: BrowserTab) -> Text { tab.texts(css(".position")).join("") }
+
+pub fn caption(tab: BrowserTab) -> Text { tab.texts(css(".caption > *")).join(": ") }
+
+// Each line of the controller's sum, as its label, its bits and its value in hex.
+pub fn working(tab: BrowserTab) -> List<Text> {
+  List.filled_by(tab.count(css(".working li")), index => {
+    line = ".working li:nth-child({index + 1})"
+    parts =
+      [".label", ".sign", ".bits i", ".hex"].map(part => tab.texts(css("{line} {part}")).join(""))
+    parts.filter(part => not part.is_empty()).join(" ")
+  })
+}

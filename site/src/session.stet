@@ -22,6 +22,14 @@ pub live is_at_end = @experiment.cursor == @experiment.end()
 pub live array = @moment.lab.array()
 pub live characters = @moment.lab.characters()
 
+// A write to a missing byte is skipped, so nothing travels.
+pub live transfer = if @moment.progress()?.latest_transfer() is some(latest)
+    and @array.byte(latest.place) is not none {
+  latest
+} else {
+  none
+}
+
 // The draft, if it's of a size that can be written.
 pub live message = Message.of(@draft)
 

@@ -1,7 +1,7 @@
 // The controller runs one job at a time, a step at a time. It holds the bytes of a write until
 // they're on the disks, and has no other knowledge of the text.
 import ./array { Array, Fault }
-import ./layout { Layout }
+import ./layout { Layout, Place }
 import ./rebuild
 import ./scrub
 import ./work { Step, Work }
@@ -15,6 +15,17 @@ pub data Progress { work: Work, taken: Int = 0 }
 pub fn Progress.steps_taken(self) -> List<Step> { @work.steps()[..@taken] }
 
 pub fn Progress.latest_step(self) -> Step { @work.steps()[@taken - 1] }
+
+// A byte on its way between a disk and the controller.
+pub data Transfer { place: Place, is_write: Bool }
+
+pub fn Progress.latest_transfer(self) -> Transfer? {
+  match @latest_step() {
+    :read(index) => Transfer { place: @work.operands[index].place, is_write: false }
+    :change(:write(place, _) | :restore(place, _)) => Transfer { place, is_write: true }
+    else => none
+  }
+}
 
 pub fn Progress.is_finished(self) -> Bool { @taken == @work.steps().size }
 

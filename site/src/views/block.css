@@ -25,11 +25,22 @@
 }
 
 .byte[data-fate="intact"] { background: #2b3c52 }
+.byte[data-fate="unwritten"] { background: #121b26 }
 .byte b { font-size: 1.2rem; font-weight: 600 }
 .byte small { color: inherit; font-size: 0.68rem; opacity: 0.8 }
 
 .parity .byte:not([data-fate]) { background: #3a3116; color: var(--parity) }
 .parity .byte b:only-child { font-size: 1rem }
+
+.byte[data-activity="in_use"] { box-shadow: inset 0 0 0 1px #ffffff59 }
+.byte[data-activity="reading"] { box-shadow: 0 0 0 2px var(--read), 0 0 14px var(--read) }
+.byte[data-activity="writing"] { box-shadow: 0 0 0 2px var(--write), 0 0 14px var(--write) }
+
+@media (prefers-reduced-motion: no-preference) {
+  .byte[data-activity="writing"] b { animation: land 0.3s ease-out }
+}
+
+@keyframes land { from { opacity: 0; scale: 1.8 } }
 
 @media (width < 40rem) {
   .block { gap: 2px }

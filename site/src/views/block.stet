@@ -21,7 +21,7 @@ view Byte(place: Place) {
   fate = fate_at(place)
   is_parity = @layout.position_at(place) is none
 
-  <span class="byte" data-fate={fate?.name}>
+  <span class="byte" data-fate={fate?.name} data-activity={activity_at(place)?.name}>
     match session.array.byte(place) {
       none => <b>
         if fate == :lost { "×" } else { "?" }
@@ -35,6 +35,23 @@ view Byte(place: Place) {
       }
     }
   </span>
+}
+
+type Activity = reading | writing | in_use
+
+fn activity_at(place: Place) -> Activity? {
+  if session.transfer is some(transfer) and transfer.place == place {
+    return if transfer.is_write { :writing } else { :reading }
+  }
+
+  progress = try session.moment.progress()
+  anchor = (try progress.work.operands.first()).place
+  if (anchor.stripe, anchor.offset) == (place.stripe, place.offset)
+      and session.moment.lab.is_busy() {
+    :in_use
+  } else {
+    none
+  }
 }
 
 // Returns none for a byte that can be read, but is parity or lies past the end of the text.

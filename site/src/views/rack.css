@@ -2,10 +2,9 @@
   display: grid;
   grid-auto-flow: column;
   grid-template-columns: auto;
-  grid-auto-columns: minmax(0, 14rem);
-  justify-content: center;
+  grid-auto-columns: minmax(0, 1fr);
   gap: 0.4rem 0.6rem;
-  padding: 1rem;
+  padding: 1rem 1rem 2.1rem;
 }
 
 .margin, .disk { display: grid; grid-row: 1 / -1; grid-template-rows: subgrid }
@@ -17,7 +16,7 @@
 .stripe:is([data-health$="missing"], [data-health="lost"]) small { color: var(--fault) }
 
 .disk {
-  padding: 0.45rem;
+  padding: 0.45rem 0.45rem 0;
   border: 1px solid var(--seam);
   border-radius: 10px;
   background: linear-gradient(#223041, var(--chassis) 4rem);
@@ -31,13 +30,37 @@
 .faceplate b { flex: 1; font-size: 0.85rem; white-space: nowrap }
 
 .lamp { width: 0.5rem; height: 0.5rem; border-radius: 50%; color: #4ade80; background: currentColor; box-shadow: 0 0 8px }
+.active .lamp { color: var(--read) }
 .failed .lamp { color: var(--fault) }
+
+.cable { --wire: var(--read); position: relative }
+.cable.writing { --wire: var(--write); --flow: reverse }
+.cable i { position: absolute; left: 50%; background: var(--seam) }
+.drop { --heading: 180deg; --travel: 0 12px; top: 1px; width: 3px; height: 0.8rem }
+.bus { --heading: 90deg; --travel: 12px 0; top: 0.8rem; width: calc(100% + 1.5rem + 2px); height: 3px }
+.disk:last-child .bus { width: calc(50% + 1.45rem + 1px) }
+
+.cable .live {
+  z-index: 1;
+  background: linear-gradient(var(--heading), var(--wire) 50%, var(--seam) 0) 0 0 / 12px 12px;
+}
+
+@media (prefers-reduced-motion: no-preference) {
+  .live { animation: flow 0.3s linear 5 var(--flow, normal) }
+}
+
+@keyframes flow { to { background-position: var(--travel) } }
+
+@media (width < 56rem) {
+  .rack { padding-bottom: 0.6rem }
+  .cable i { display: none }
+}
 
 @media (width < 40rem) {
   .rack { gap: 0.3rem; padding: 0.5rem }
   .stripe { width: 1rem; justify-items: center }
   .word, .health { position: absolute; width: 1px; height: 1px; overflow: hidden; clip-path: inset(50%) }
-  .disk { padding: 0.2rem }
+  .disk { padding: 0.2rem 0.2rem 0 }
   .faceplate { gap: 0.2rem; padding: 0.1rem }
   .faceplate b { font-size: 0.72rem }
 }

@@ -12,7 +12,7 @@ pub view Rack() {
   <section
     class="rack"
     aria-label="Disks"
-    style.grid-template-rows="auto repeat({@layout.stripe_count}, 1fr)"
+    style.grid-template-rows="auto repeat({@layout.stripe_count}, 1fr) auto"
   >
     <div class="margin">
       <span></span>
@@ -60,11 +60,28 @@ fn health_icon(health: Health) -> icons.Drawing {
 view Disk(disk: Int) {
   live has_failed = session.array.has_failed.get(disk) == true
 
-  <div class="disk" role="group" aria-label={notation.disk_name(disk)} class.failed={@has_failed}>
+  <div
+    class="disk"
+    class.active={session.transfer?.place.disk == disk}
+    role="group"
+    aria-label={notation.disk_name(disk)}
+    class.failed={@has_failed}
+  >
     <div class="faceplate">
       <span class="lamp"></span>
       <b>{notation.disk_name(disk)}</b>
     </div>
     for stripe in 0..session.array.layout.stripe_count { <Block stripe={stripe} disk={disk}/> }
+    <Cable disk={disk}/>
+  </div>
+}
+
+// Each disk's cable drops to a bus, which runs to the right as far as the controller.
+view Cable(disk: Int) {
+  live sender = session.transfer?.place.disk
+
+  <div class="cable" class.writing={session.transfer?.is_write == true}>
+    <i class="drop" class.live={@sender == disk}></i>
+    <i class="bus" class.live={@sender is some(from) and from <= disk}></i>
   </div>
 }

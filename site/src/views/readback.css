@@ -6,7 +6,7 @@ li { margin: 0 }
 
 .tally { display: flex; flex-wrap: wrap; gap: 0.25rem 1rem; font-size: 0.85rem }
 .tally li { display: flex; align-items: center; gap: 0.35rem }
-.swatch { width: 0.8rem; height: 0.8rem; border: 1px solid var(--input); border-radius: 3px; background: var(--fate-fill) }
+.swatch { width: 0.8rem; height: 0.8rem; border: 1px solid var(--input); border-radius: 50%; background: var(--fate-fill) }
 
 .characters { display: grid; grid-template-columns: repeat(24, minmax(0, 1fr)); gap: 0 3px; font-family: var(--mono) }
 .characters li { display: grid; grid-template-rows: 2.6rem 1.25rem; text-align: center }

@@ -1,0 +1,49 @@
+import test_tabs { css, open_tab }
+import ./screen { caption, working }
+
+with test_tabs
+
+test "the first parity byte is worked out in binary" {
+  tab = open_tab("/")
+  tab.type("Step", "2")
+  expect caption(tab)
+    == "Writing Stripe 1, byte 1: 50 ⊕ 79 = 29. A bit is 1 wherever the two bytes differ."
+  expect working(tab) == [
+    "New “P” 01010000 50",
+    "New “y” ⊕ 01111001 79",
+    "So far = 00101001 29",
+    "New “o” ⊕ 01101111 6F",
+    "Result =",
+  ]
+  tab.click("Step forward")
+  expect working(tab).last() == "Result = 01000110 46"
+  tab.click("Step forward")
+  expect caption(tab) == "Writing Stripe 1, byte 1: Write “P” (50) to Disk 1."
+  expect tab.texts(css(".byte[data-activity=writing] b")) == ["P"]
+  expect tab.count(css(".bus.live")) == 4 and tab.texts(css(".state")) == ["Writing"]
+}
+
+test "changing one character reads, patches and writes its parity" {
+  tab = open_tab("/")
+  tab.type("Text", "Payroll is due on Mriday")
+  tab.click("Write")
+  tab.click("Step forward")
+  expect working(tab)
+    == ["Disk 2 01000110 46", "New “M” ⊕ 01001101 4D", "So far =", "Parity ⊕", "Result ="]
+  expect tab.texts(css(".byte[data-activity=reading] b")) == ["F"]
+
+  var details = List<Text>()
+  for _ in 0..5 {
+    tab.click("Step forward")
+    details.append(tab.texts(css(".caption p")))
+  }
+
+  expect details == [
+    "46 ⊕ 4D = 0B. Those are the bits that the new byte changes.",
+    "Read the parity 4E from Disk 1.",
+    "0B ⊕ 4E = 45. Changing the same bits of the old parity gives the new one.",
+    "Write “M” (4D) to Disk 2.",
+    "Write the parity 45 to Disk 1.",
+  ]
+  expect tab.texts(css(".state")) == ["Idle"]
+}

@@ -1,0 +1,34 @@
+// The controller's panel, which shows and explains the latest step.
+import icons { Icon }
+import ../narration
+import ../session
+import ./worksheet { Worksheet }
+
+pub view Panel() {
+  live caption = narration.caption(session.moment)
+
+  <section aria-label="Controller">
+    <header>
+      <h2><Icon name={icons.cpu}/>"Controller"</h2>
+      <span class="state" class.busy={session.moment.lab.is_busy()}>
+        match session.moment.lab.running_job() {
+          none => "Idle"
+          some(:write(_)) => "Writing"
+          some(:rebuild) => "Rebuilding"
+          some(:scrub) => "Scrubbing"
+        }
+      </span>
+    </header>
+
+    // During playback, the steps come too quickly to be read aloud.
+    <div class="caption" aria-live={if session.is_playing { "off" } else { "polite" }}>
+      <h3>{@caption.title}</h3>
+      <p>{@caption.detail}</p>
+    </div>
+    <div class="working">
+      if session.moment.progress() is some(progress) {
+        <Worksheet progress={progress} layout={session.array.layout}/>
+      }
+    </div>
+  </section>
+}
