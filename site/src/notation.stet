@@ -1,4 +1,5 @@
-// How bytes, characters and the parts of the array are written on the page, counting from one.
+// How bytes, commands and the parts of the array are shown. On the page, counting starts at one.
+import icons
 import ./rules/lab { Command }
 import ./rules/layout { Layout }
 
@@ -20,6 +21,16 @@ pub fn command_name(command: Command) -> Text {
     :cause(:flip_bit(place)) => "A bit flips on {disk_name(place.disk)}"
     :cut_power => "The power is cut"
   }
+}
+
+pub table command_icon(command: Command) -> icons.Drawing {
+  :start(:write(_))          => icons.pen_line
+  :start(:rebuild)           => icons.wrench
+  :start(:scrub)             => icons.scan_search
+  :cause(:fail_disk(_))      => icons.flame
+  :cause(:spoil_block(_, _)) => icons.ban
+  :cause(:flip_bit(_))       => icons.binary
+  :cut_power                 => icons.zap_off
 }
 
 pub fn hex(byte: u8) -> Text { byte.hex(2).upper_ascii() }

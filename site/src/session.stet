@@ -1,4 +1,5 @@
 // The state of the page: the timeline, how it's being played, and the text that's being typed.
+import extra/undo
 import ./rules/lab { Command }
 import ./rules/layout { Layout }
 import ./rules/ledger { Message }
@@ -16,8 +17,10 @@ pub var experiment = opening_scene()
 pub var draft: Text = first_text
 pub var is_playing = false
 pub var speed = Speed.normal
+var history = undo.History<Timeline>.new(max_steps: 100)
 
 pub live moment = @experiment.now()
+pub live can_undo = @history.can_undo()
 pub live is_at_end = @experiment.cursor == @experiment.end()
 pub live array = @moment.lab.array()
 pub live characters = @moment.lab.characters()
@@ -71,12 +74,28 @@ pub fn step_by(count: Int) { seek(@experiment.cursor + count) }
 
 // A new job starts playing, but a fault pauses, so that its effect can be seen.
 pub fn give(command: Command) {
-  if @experiment.give(command) { @is_playing = command is :start(_) }
+  var next = @experiment
+  if not next.give(command) { return }
+
+  switch_to(next)
+  @is_playing = command is :start(_)
 }
 
 // Starts again with blank disks, and writes the draft to them if it fits.
 pub fn start_over(layout: Layout) {
+  var next = Timeline(layout)
+  is_writing = @message is some(text) and next.give(:start(:write(text)))
+  switch_to(next)
+  @is_playing = is_writing
+}
+
+// Brings back the timeline as it was before the last command, including any future it replaced.
+pub fn take_back() {
   pause()
-  @experiment = Timeline(layout)
-  if @message is some(text) { give(:start(:write(text))) }
+  @history.undo(edit @experiment)
+}
+
+fn switch_to(take next: Timeline) {
+  pause()
+  @history.record(replace(edit @experiment, next))
 }

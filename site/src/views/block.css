@@ -9,7 +9,11 @@
   min-height: 2.9rem;
   padding: 0;
   border-radius: 6px;
+  cursor: pointer;
 }
+
+.block:disabled { opacity: 1; cursor: default }
+.block:enabled:hover, .block[aria-expanded="true"] { outline: 2px dashed var(--fault); outline-offset: 1px }
 
 .byte {
   display: grid;
@@ -29,8 +33,8 @@
 .byte b { font-size: 1.2rem; font-weight: 600 }
 .byte small { color: inherit; font-size: 0.68rem; opacity: 0.8 }
 
-.parity .byte:not([data-fate]) { background: #3a3116; color: var(--parity) }
-.parity .byte b:only-child { font-size: 1rem }
+.byte.parity:not([data-fate]) { background: #3a3116; color: var(--parity) }
+.byte.parity b:only-child { font-size: 1rem }
 
 .byte[data-activity="in_use"] { box-shadow: inset 0 0 0 1px #ffffff59 }
 .byte[data-activity="reading"] { box-shadow: 0 0 0 2px var(--read), 0 0 14px var(--read) }
@@ -45,5 +49,5 @@
 @media (width < 40rem) {
   .block { gap: 2px }
   .byte b { font-size: 1rem }
-  .parity .byte b:only-child { font-size: 0.85rem }
+  .byte.parity b:only-child { font-size: 0.85rem }
 }

@@ -1,15 +1,43 @@
 // One disk's block of one stripe, and the bytes in it.
+import icons { Icon }
+import widgets/menus
 import ../notation
+import ../rules/array { Fault }
 import ../rules/layout { Place }
 import ../rules/ledger { Fate }
 import ../session
 
+// Pressing a block offers the ways to spoil it.
 pub view Block(stripe: Int, disk: Int) {
   live layout = session.array.layout
+  live places = List.filled_by(@layout.block_size, offset => Place { stripe, offset, disk })
+  live name = "{notation.disk_name(disk)}, {notation.stripe_name(stripe)}"
 
-  <div class="block" class.parity={@layout.parity_disk(stripe) == disk}>
-    for offset in 0..@layout.block_size { <Byte place={Place { stripe, offset, disk }}/> }
-  </div>
+  <menus.Menu
+    class="plain block"
+    aria-label="Spoil {@name}"
+    popup_label={@name}
+    disabled={not session.array.can_suffer(:spoil_block(stripe, disk))}
+    on.pointerdown={session.pause()}
+  >
+    view label() {
+      for place in @places key place.offset { <Byte place={place}/> }
+    }
+    <Spoiler fault={:spoil_block(stripe, disk)}>"Make this block unreadable"</Spoiler>
+    for place in @places key place.offset {
+      <Spoiler fault={:flip_bit(place)}>"Silently flip a bit in byte {place.offset + 1}"</Spoiler>
+    }
+  </menus.Menu>
+}
+
+view Spoiler(fault: Fault, children: view()) {
+  <menus.MenuItem
+    disabled={not session.array.can_suffer(fault)}
+    on.click={session.give(:cause(fault))}
+  >
+    <Icon name={notation.command_icon(:cause(fault))}/>
+    children()
+  </menus.MenuItem>
 }
 
 view Byte(place: Place) {
@@ -21,7 +49,12 @@ view Byte(place: Place) {
   fate = fate_at(place)
   is_parity = @layout.position_at(place) is none
 
-  <span class="byte" data-fate={fate?.name} data-activity={activity_at(place)?.name}>
+  <span
+    class="byte"
+    class.parity={is_parity}
+    data-fate={fate?.name}
+    data-activity={activity_at(place)?.name}
+  >
     match session.array.byte(place) {
       none => <b>
         if fate == :lost { "×" } else { "?" }

@@ -1,6 +1,8 @@
 // The controller's panel, which shows and explains the latest step.
 import icons { Icon }
 import ../narration
+import ../notation
+import ../rules/lab { Command }
 import ../session
 import ./worksheet { Worksheet }
 
@@ -30,5 +32,30 @@ pub view Panel() {
         <Worksheet progress={progress} layout={session.array.layout}/>
       }
     </div>
+    <div class="orders">
+      <Order
+        command={:start(:rebuild)}
+        class="primary"
+        data-tip="Replace failed disks, and recalculate missing blocks"
+      >
+        "Rebuild"
+      </Order>
+      <Order
+        command={:start(:scrub)}
+        data-tip="Check every stripe, and rewrite parity that doesn't match"
+      >
+        "Scrub"
+      </Order>
+      <Order command={:cut_power} class="hazard" data-tip="Interrupt the job at this step">
+        "Cut power"
+      </Order>
+    </div>
   </section>
+}
+
+view Order(command: Command, children: view(), ...button) {
+  <button ... disabled={not session.experiment.accepts(command)} on.click={session.give(command)}>
+    <Icon name={notation.command_icon(command)}/>
+    children()
+  </button>
 }

@@ -29,6 +29,10 @@
 .faceplate { display: flex; flex-wrap: wrap; align-items: center; gap: 0.25rem 0.4rem; padding-inline-start: 0.2rem }
 .faceplate b { flex: 1; font-size: 0.85rem; white-space: nowrap }
 
+.faceplate button { min-height: 1.5rem; padding: 0 0.5rem; border: 1px solid #ff7a5966; background: none; color: var(--fault) }
+.faceplate button:enabled:hover { background: var(--fault); color: var(--bench) }
+.faceplate button:disabled { border-color: transparent; padding-inline: 0; opacity: 1 }
+
 .lamp { width: 0.5rem; height: 0.5rem; border-radius: 50%; color: #4ade80; background: currentColor; box-shadow: 0 0 8px }
 .active .lamp { color: var(--read) }
 .failed .lamp { color: var(--fault) }
@@ -63,4 +67,5 @@
   .disk { padding: 0.2rem 0.2rem 0 }
   .faceplate { gap: 0.2rem; padding: 0.1rem }
   .faceplate b { font-size: 0.72rem }
+  .faceplate button { flex-basis: 100%; min-height: 1.8rem }
 }

@@ -70,6 +70,14 @@ view Disk(disk: Int) {
     <div class="faceplate">
       <span class="lamp"></span>
       <b>{notation.disk_name(disk)}</b>
+      <button
+        class="small"
+        aria-label="Fail {notation.disk_name(disk)}"
+        disabled={@has_failed}
+        on.click={session.give(:cause(:fail_disk(disk)))}
+      >
+        if @has_failed { "Failed" } else { "Fail" }
+      </button>
     </div>
     for stripe in 0..session.array.layout.stripe_count { <Block stripe={stripe} disk={disk}/> }
     <Cable disk={disk}/>

@@ -39,7 +39,10 @@ pub view TextForm() {
       }
     </select>
     <button type="button" on.click={session.start_over(session.array.layout)}>
-      <Icon name={icons.rotate_ccw}/>"New disks"
+      <Icon name={icons.hard_drive_download}/>"New disks"
+    </button>
+    <button type="button" disabled={not session.can_undo} on.click={session.take_back()}>
+      <Icon name={icons.undo_2}/>"Undo"
     </button>
   </form>
 }

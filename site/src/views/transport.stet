@@ -1,7 +1,6 @@
 // The controls for moving through time, and a track with a tick for every step.
 import icons { Icon }
 import ../notation
-import ../rules/lab { Command }
 import ../rules/timeline { Moment }
 import ../session { Speed }
 
@@ -82,7 +81,7 @@ view Track() {
           data-tip={name}
           on.click={session.seek(index)}
         >
-          <Icon name={command_icon(command)}/>
+          <Icon name={notation.command_icon(command)}/>
         </button>
       }
     }
@@ -104,14 +103,4 @@ fn tick_kind(moment: Moment) -> TickKind {
     }
     :change(_) => :report
   }
-}
-
-table command_icon(command: Command) -> icons.Drawing {
-  :start(:write(_))          => icons.pen_line
-  :start(:rebuild)           => icons.wrench
-  :start(:scrub)             => icons.scan_search
-  :cause(:fail_disk(_))      => icons.flame
-  :cause(:spoil_block(_, _)) => icons.ban
-  :cause(:flip_bit(_))       => icons.binary
-  :cut_power                 => icons.zap_off
 }
