@@ -29,3 +29,6 @@
   --fate: #dde3ea;
   --fate-fill: repeating-linear-gradient(135deg, #1c2129 0 5px, #363e4a 5px 10px);
 }
+
+/* The damage report shows characters in the same type as the disks do. */
+td.glyph { font-family: var(--mono) }

@@ -51,7 +51,12 @@ pub fn Lab.obey(edit self, command: Command) {
 
   match command {
     :start(job) => @start(job)
-    :cause(fault) => @controller.suffer(fault)
+    :cause(fault) => {
+      @controller.suffer(fault)
+      if fault is :flip_bit(place) and @array().layout.position_at(place) is some(position) {
+        @ledger.note_flipped(position)
+      }
+    }
     :cut_power => @controller.cut_power()
   }
 }

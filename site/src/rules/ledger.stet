@@ -1,7 +1,7 @@
 // The ledger is the apprentice's own record of what should be on the disks. It's used to judge
 // what comes back, and the controller never sees it.
 import ./array { Array }
-import ./layout { capacity }
+import ./layout { Place, capacity }
 
 pub type Message = Text where 1 <= it.size <= capacity
 
@@ -26,7 +26,15 @@ pub type Ledger {
   claim every position in 0..@text.size { @entries[position].wanted == @text[position] }
 
 // A character of the text, whose bytes begin at `position`. `found` is what the disks hold for it.
-pub data Character { key position: Int, wanted: Text, found: Text?, fate: Fate }
+// The last three fields describe whichever of its bytes fared worst.
+pub data Character {
+  key position: Int,
+  wanted: Text,
+  found: Text?,
+  fate: Fate,
+  place: Place,
+  is_rebuilt: Bool,
+}
 
 pub fn Ledger.new() -> Ledger { Ledger {} }
 
@@ -57,6 +65,8 @@ pub fn Ledger.note_write_finished(edit self, position: Int) {
 
 pub fn Ledger.note_rebuilt(edit self, position: Int) { @entries[position].is_rebuilt = true }
 
+pub fn Ledger.note_flipped(edit self, position: Int) { @entries[position].is_rebuilt = false }
+
 pub fn Ledger.fate_of(self, array: Array, position: Int) -> Fate {
   require 0 <= position < @text.size
   spec byte = array.byte(array.layout.place_of(position))
@@ -84,12 +94,15 @@ pub fn Ledger.characters(self, array: Array) -> List<Character> {
     wanted = "{char}"
     positions = List.filled_by(wanted.size, index => start + index)
     bytes = positions.filter_map(position => array.byte(array.layout.place_of(position)))
-    fates = positions.map(position => @fate_of(array, position))
+    worst = positions.max_by(position => Int(@fate_of(array, position)))
+      else panic("a character has at least one byte")
     characters.push(Character {
       position: start,
       wanted,
       found: if bytes.size == wanted.size { bytes.utf8_lossy() } else { none },
-      fate: fates.max_by(fate => Int(fate)) else panic("a character has at least one byte"),
+      fate: @fate_of(array, worst),
+      place: array.layout.place_of(worst),
+      is_rebuilt: @entries[worst].is_rebuilt,
     })
 
     start += wanted.size

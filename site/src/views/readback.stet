@@ -2,6 +2,7 @@
 import ../notation
 import ../rules/ledger { Character, Fate }
 import ../session
+import ./report { Report }
 
 pub view Readback() {
   <section aria-label="What comes back">
@@ -21,13 +22,17 @@ pub view Readback() {
     <ol class="characters">
       for character in session.characters { <Tile character={character}/> }
     </ol>
+    if not session.moment.lab.is_busy() { <Report characters={session.characters}/> }
   </section>
 }
 
 // If a character hasn't come back as it was typed, the typed one is shown under it.
 view Tile(character: Character) {
-  <li>
-    <b data-fate={character.fate.name}>
+  <li class.space={character.found == " "}>
+    <b
+      data-fate={character.fate.name}
+      data-tip="{character.fate.label}, on {notation.disk_name(character.place.disk)} in {notation.stripe_name(character.place.stripe)}"
+    >
       match character.found {
         some(found) => "{notation.visible(found)}"
         none => if character.fate == :lost { "×" } else { "?" }

@@ -1,0 +1,60 @@
+import test_tabs { BrowserTab, css, open_tab, wait }
+
+with test_tabs
+
+fn verdict(tab: BrowserTab) -> Text { tab.texts(css(".verdict")).join("") }
+
+fn rebuild(tab: BrowserTab) {
+  tab.click("Rebuild")
+  tab.click("Skip ahead")
+}
+
+test "the verdict follows a disk from failure to recovery, and waits for the rebuild to end" {
+  tab = open_tab("/")
+  expect verdict(tab) == "Every character is on the disks, just as it was typed."
+  tab.click("Fail Disk 3")
+  expect verdict(tab) == "6 characters are missing. Rebuild to see what comes back."
+  tab.click("Rebuild")
+  expect verdict(tab) == ""
+  wait(1m)
+  expect verdict(tab) == "Every character came back, 6 of them from the surviving disks alone."
+  expect tab.count(css("table")) == 0
+  tab.type("Step", "0")
+  expect verdict(tab) == "Nothing has been written yet."
+}
+
+test "the write hole is reported against the character that it hit" {
+  tab = open_tab("/")
+  tab.type("Text", "Payroll is due on Monday")
+  tab.click("Write")
+  for _ in 0..5 { tab.click("Step forward") }
+  tab.click("Cut power")
+  tab.click("Fail Disk 4")
+  rebuild(tab)
+  expect verdict(tab)
+    == "1 character is silently wrong: the array reports no error, and only your own copy shows it. 2 characters are not written, because the power went first."
+  expect tab.texts(css("tbody td"))
+    == ["23", "a", "j", "Disk 4, Stripe 4", "Wrong: rebuilt from a stale or spoiled block"]
+}
+
+test "a bit that flips after a rebuild isn't blamed on the rebuild" {
+  tab = open_tab("/")
+  tab.click("Fail Disk 1")
+  rebuild(tab)
+  tab.click("Spoil Disk 1, Stripe 1")
+  tab.click("Silently flip a bit in byte 1")
+  expect tab.texts(css("tbody td"))
+    == ["1", "P", "R", "Disk 1, Stripe 1", "Wrong: a bit flipped on the disk"]
+}
+
+test "lost characters are counted as characters, and not as bytes" {
+  tab = open_tab("/")
+  tab.type("Text", "é!")
+  tab.type("Layout", "Mirror, 2 disks")
+  tab.click("Fail Disk 1")
+  tab.click("Fail Disk 2")
+  rebuild(tab)
+  expect verdict(tab) == "2 characters are lost, and the array says so."
+  expect tab.texts(css("tbody tr:has(td) td:first-child")) == ["1", "2"]
+  expect tab.texts(css("td.glyph")) == ["é", "nothing", "!", "nothing"]
+}

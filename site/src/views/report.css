@@ -1,0 +1,1 @@
+.verdict { margin: 0; font-weight: 600 }

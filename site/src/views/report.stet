@@ -1,0 +1,81 @@
+// The verdict once the controller is idle, and a row for each character that didn't come back.
+import fields
+import extra/data_table
+import ../notation
+import ../rules/ledger { Character, Fate }
+
+pub data Casualty { number: Int, typed: Text, found: Text, place: Text, cause: Text }
+
+pub Casualty is fields.Fields
+
+pub view Report(characters: List<Character>) {
+  live casualties = casualties_among(characters)
+  live columns = [
+    data_table.column("number", "Character"),
+    data_table.column("typed", "Typed", sortable: false, cell_class: "glyph"),
+    data_table.column("found", "Came back", sortable: false, cell_class: "glyph"),
+    data_table.column("place", "Where"),
+    data_table.column("cause", "Why"),
+  ]
+  live table =
+    data_table.table(@casualties, casualty => "{casualty.number}", @columns, is_paged: false)
+
+  <p class="verdict" role="status">{verdict(characters)}</p>
+  if not @casualties.is_empty() { <data_table.Table table={@table} label="Damage report"/> }
+}
+
+fn verdict(characters: [Character]) -> Text {
+  if characters.is_empty() { return "Nothing has been written yet." }
+
+  var sentences = List<Text>()
+  for fate in reverse Fate.all {
+    count = characters.count(character => character.fate == fate)
+    if count > 0 and problem(fate, count) is some(sentence) { sentences.push(sentence) }
+  }
+
+  if not sentences.is_empty() { return sentences.join(" ") }
+  rebuilt = characters.count(character => character.fate == :rebuilt)
+  if rebuilt == 0 {
+    return "Every character is on the disks, just as it was typed."
+  }
+
+  "Every character came back, {rebuilt} of them from the surviving disks alone."
+}
+
+fn problem(fate: Fate, count: Int) -> Text? {
+  subject = count.with_noun("character is", "characters are")
+  match fate {
+    :intact | :rebuilt => none
+    :lost => "{subject} lost, and the array says so."
+    :missing => "{subject} missing. Rebuild to see what comes back."
+    :wrong =>
+      "{subject} silently wrong: the array reports no error, and only your own copy shows it."
+    :unwritten => "{subject} not written, because the power went first."
+  }
+}
+
+fn casualties_among(characters: [Character]) -> List<Casualty> {
+  var casualties = List<Casualty>()
+  for index, character in characters {
+    if character.fate is not :lost | :wrong { continue }
+    place = character.place
+    casualties.push(Casualty {
+      number: index + 1,
+      typed: notation.visible(character.wanted),
+      found: character.found.map(found => notation.visible(found)) else "nothing",
+      place: "{notation.disk_name(place.disk)}, {notation.stripe_name(place.stripe)}",
+      cause: cause_of(character),
+    })
+  }
+
+  casualties
+}
+
+fn cause_of(character: Character) -> Str {
+  if character.fate == :lost { return "Lost: its stripe is missing more than one block" }
+  if character.is_rebuilt {
+    "Wrong: rebuilt from a stale or spoiled block"
+  } else {
+    "Wrong: a bit flipped on the disk"
+  }
+}
