@@ -37,7 +37,7 @@ fn explain_command(array: Array, command: Command) -> Text {
     :start(:scrub) =>
       "The controller reads every whole stripe, and rewrites any {parity} that doesn't match."
     :cause(fault) => explain_fault(fault)
-    :cut_power => if array.stripes.any(stripe => stripe.is_whole() and not stripe.is_consistent()) {
+    :cut_power => if array.has_mismatch() {
       "The controller has forgotten its job, and doesn't know that a stripe no longer matches its {parity}."
     } else {
       "The controller has forgotten its job. The disks keep whatever had reached them."

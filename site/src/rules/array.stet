@@ -69,6 +69,11 @@ pub fn Array.byte(self, place: Place) -> u8? {
 
 pub fn Array.column_at(self, place: Place) -> [u8?] { @stripes[place.stripe].columns[place.offset] }
 
+// Whether any stripe that can be checked disagrees with its parity.
+pub fn Array.has_mismatch(self) -> Bool {
+  @stripes.any(stripe => stripe.is_whole() and not stripe.is_consistent())
+}
+
 pub spec fn Array.misses_two_blocks(self, stripe: Int) -> Bool {
   any a in 0..@layout.disk_count {
     any b in 0..a {

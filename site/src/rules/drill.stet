@@ -1,0 +1,111 @@
+// Drills: something to bring about, a way to tell that it has happened, and a worked solution.
+import ./lab { Command, Lab }
+import ./layout { Layout, Place }
+import ./ledger { Fate, Message }
+import ./timeline { Cue, Timeline }
+
+pub const sample_text: Message = "Payroll is due on Friday"
+
+pub type Drill = lose_a_disk | mirror | lose_a_stripe | race | rot | write_hole | close_the_hole
+
+// The sample text, fully written.
+pub fn Drill.setup(self) -> Timeline {
+  var scene = Timeline(@layout())
+  scene.give(:start(:write(sample_text)))
+  scene.seek(scene.end())
+  scene
+}
+
+// The setup with the solution ahead of it, ready to be played.
+pub fn Drill.demonstration(self) -> Timeline {
+  start = @setup()
+  var shown = timeline.play(@layout(), start.cues() + @solution()) else panic("a solution is valid")
+  shown.seek(start.cursor)
+  shown
+}
+
+fn Drill.layout(self) -> Layout {
+  if self == :mirror { :mirror } else { :parity_4 }
+}
+
+fn Drill.solution(self) -> List<Cue> {
+  rebuild = after_job(:start(:rebuild))
+  first_byte = Place { stripe: 0, offset: 0, disk: 0 }
+
+  // Five steps into this write, the M is on its disk but its parity isn't.
+  torn_write = [
+    after_job(:start(:write("Payroll is due on Monday"))),
+    Cue { steps: 5, command: :cut_power },
+  ]
+  match self {
+    :lose_a_disk => [fail_disk(1), rebuild]
+    :mirror => [fail_disk(0), rebuild]
+    :lose_a_stripe => [after_job(:cause(:spoil_block(1, 0))), fail_disk(1), rebuild]
+    :race => [fail_disk(0), rebuild, Cue { steps: 25, command: :cause(:fail_disk(2)) }]
+    :rot => [after_job(:cause(:flip_bit(first_byte))), fail_disk(2), rebuild]
+    :write_hole => torn_write + [fail_disk(3), rebuild]
+    :close_the_hole => torn_write + [after_job(:start(:scrub)), fail_disk(3), rebuild]
+  }
+}
+
+fn after_job(command: Command) -> Cue { Cue { steps: Int.max_value(), command } }
+
+fn fail_disk(disk: Int) -> Cue { after_job(:cause(:fail_disk(disk))) }
+
+// Only what has happened up to the cursor counts.
+pub fn Drill.is_met(self, experiment: Timeline) -> Bool {
+  lab = experiment.now().lab
+  if lab.is_busy() { return false }
+
+  past = look_back(experiment)
+  stripes = lab.array().stripes
+  lost_stripes = stripes.count(stripe => stripe.is_lost)
+  is_mirror = lab.array().layout == :mirror
+  is_recovered = past.failed_disks > 0
+    and count(lab, :rebuilt) > 0
+    and count(lab, :wrong) + count(lab, :missing) + count(lab, :lost) == 0
+  match self {
+    :lose_a_disk => is_recovered and count(lab, :unwritten) == 0 and not is_mirror
+    :mirror => is_recovered and count(lab, :unwritten) == 0 and is_mirror
+    :lose_a_stripe => past.failed_disks == 1 and lost_stripes == 1
+    :race =>
+      past.spoiled_blocks == 0 and 0 < lost_stripes < stripes.size and count(lab, :missing) == 0
+    :rot => past.flipped_bits == 1 and not past.has_torn_write and count(lab, :wrong) >= 2
+    :write_hole => past.flipped_bits == 0 and count(lab, :wrong) > 0
+    :close_the_hole => past.has_failed_since_scrub and is_recovered
+  }
+}
+
+fn count(lab: Lab, fate: Fate) -> Int {
+  lab.characters().count(character => character.fate == fate)
+}
+
+data Past {
+  failed_disks: Int = 0,
+  spoiled_blocks: Int = 0,
+  flipped_bits: Int = 0,
+  // These three can only come true in this order.
+  has_torn_write: Bool = false,
+  has_scrubbed_since: Bool = false,
+  has_failed_since_scrub: Bool = false,
+}
+
+fn look_back(experiment: Timeline) -> Past {
+  var past = Past {}
+  for moment in experiment.moments[..experiment.cursor + 1] {
+    :command(command) = moment.event else continue
+    match command {
+      :cause(:fail_disk(_)) => {
+        past.failed_disks += 1
+        past.has_failed_since_scrub = past.has_scrubbed_since
+      }
+      :cause(:spoil_block(_, _)) => past.spoiled_blocks += 1
+      :cause(:flip_bit(_)) => past.flipped_bits += 1
+      :cut_power => if moment.lab.array().has_mismatch() { past.has_torn_write = true }
+      :start(:scrub) => past.has_scrubbed_since = past.has_torn_write
+      :start(_) => {}
+    }
+  }
+
+  past
+}
