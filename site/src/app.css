@@ -1,12 +1,13 @@
 .page {
   display: grid;
-  gap: 1rem 1.5rem;
+  grid-template-columns: 15rem minmax(0, 1fr);
+  gap: 1rem 1.25rem;
   max-width: 92rem;
   margin-inline: auto;
   padding: 1rem 1.5rem 3rem;
 }
 
-header { display: flex; align-items: center; gap: 0.75rem }
+header { display: flex; grid-column: 1 / -1; align-items: center; gap: 0.75rem }
 hgroup { flex: 1; margin: 0 }
 h1 { margin: 0; font-size: 1.35rem; line-height: 1.2 }
 hgroup p { margin: 0; color: var(--muted-foreground) }
@@ -26,11 +27,15 @@ main { display: grid; gap: 0.9rem; align-content: start; grid-template-columns: 
 
 .bench {
   display: grid;
-  grid-template-columns: minmax(0, 1fr) 21rem;
+  grid-template-columns: minmax(0, 1fr) 19.5rem;
   border: 1px solid var(--seam);
   border-radius: 14px;
   background: var(--bench);
   color: var(--foreground);
+}
+
+@media (width < 76rem) {
+  .page { grid-template-columns: minmax(0, 1fr) }
 }
 
 @media (width < 56rem) {

@@ -1,6 +1,7 @@
 import icons { Icon }
 import site
 import widgets/tooltips
+import ./views/drills { Drills }
 import ./views/panel { Panel }
 import ./views/rack { Rack }
 import ./views/readback { Readback }
@@ -18,6 +19,7 @@ view Page() {
         <p>"Write a few words across some toy disks, break them, and see what comes back."</p>
       </hgroup>
     </header>
+    <Drills/>
     <main>
       <TextForm/>
       <div class="bench dark">

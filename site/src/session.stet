@@ -1,11 +1,10 @@
 // The state of the page: the timeline, how it's being played, and the text that's being typed.
 import extra/undo
+import ./rules/drill { Drill }
 import ./rules/lab { Command }
 import ./rules/layout { Layout }
 import ./rules/ledger { Message }
 import ./rules/timeline { Timeline }
-
-const first_text: Message = "Payroll is due on Friday"
 
 pub table Speed | label: Str | step_time: Duration {
   slow          | "Slow"     | 1500ms
@@ -13,10 +12,14 @@ pub table Speed | label: Str | step_time: Duration {
   fast          | "Fast"     | 80ms
 }
 
-pub var experiment = opening_scene()
-pub var draft: Text = first_text
+pub var experiment = Drill.lose_a_disk.setup()
+pub var draft: Text = drill.sample_text
 pub var is_playing = false
 pub var speed = Speed.normal
+
+// Whether the timeline comes from the apprentice's latest command, and not from a load or an undo.
+pub var is_own_work = false
+
 var history = undo.History<Timeline>.new(max_steps: 100)
 
 pub live moment = @experiment.now()
@@ -35,13 +38,6 @@ pub live transfer = if @moment.progress()?.latest_transfer() is some(latest)
 
 // The draft, if it's of a size that can be written.
 pub live message = Message.of(@draft)
-
-fn opening_scene() -> Timeline {
-  var scene = Timeline(:parity_4)
-  scene.give(:start(:write(first_text)))
-  scene.seek(scene.end())
-  scene
-}
 
 task play {
   run while @is_playing
@@ -79,6 +75,7 @@ pub fn give(command: Command) {
 
   switch_to(next)
   @is_playing = command is :start(_)
+  @is_own_work = true
 }
 
 // Starts again with blank disks, and writes the draft to them if it fits.
@@ -89,9 +86,17 @@ pub fn start_over(layout: Layout) {
   @is_playing = is_writing
 }
 
+// Shows a timeline that was made elsewhere, and puts its text in the field.
+pub fn load(take loaded: Timeline) {
+  @draft = loaded.now().lab.ledger.text
+  @is_own_work = false
+  switch_to(loaded)
+}
+
 // Brings back the timeline as it was before the last command, including any future it replaced.
 pub fn take_back() {
   pause()
+  @is_own_work = false
   @history.undo(edit @experiment)
 }
 

@@ -1,0 +1,54 @@
+import test_tabs { BrowserTab, css, open_tab, wait }
+import ./screen { health, position, read_back }
+
+with test_tabs
+
+fn shows_lesson(tab: BrowserTab) -> Bool { tab.is_visible("That's it") }
+
+test "doing a drill shows its lesson, is remembered, and leads to the next" {
+  tab = open_tab("/")
+  tab.click("Fail Disk 1")
+  tab.click("Rebuild")
+  expect not shows_lesson(tab) and tab.is_visible("0 of 7 done")
+  wait(1m)
+  expect shows_lesson(tab) and tab.is_visible("1 of 7 done")
+  tab.click("Next drill")
+  expect not shows_lesson(tab) and tab.count(css(".disk")) == 2
+  tab.reload()
+  expect tab.is_visible("1 of 7 done")
+}
+
+test "a demonstration plays to the lesson, but doesn't count as done" {
+  tab = open_tab("/")
+  tab.click(css("[role=tab]", showing: "Spread the rot"))
+  tab.click("Show me")
+  wait(1m)
+  expect read_back(tab) == "Rayrmll is due on Friday"
+  expect shows_lesson(tab) and tab.is_visible("0 of 7 done")
+}
+
+test "following the write hole's hint does the drill" {
+  tab = open_tab("/")
+  tab.click(css("[role=tab]", showing: "Find the write hole"))
+  tab.type("Text", "Payroll is due on Monday")
+  tab.click("Write")
+  wait(1m)
+  tab.click("Step back")
+  expect health(tab)[3] == "Mismatched"
+  tab.click("Cut power")
+  tab.click("Fail Disk 4")
+  tab.click("Rebuild")
+  wait(1m)
+  expect shows_lesson(tab) and tab.is_visible("1 of 7 done")
+}
+
+test "restarting a drill puts the sample back, and can be undone" {
+  tab = open_tab("/")
+  tab.type("Text", "My own words")
+  tab.click("New disks")
+  wait(1m)
+  tab.click("Restart drill")
+  expect position(tab) == "Step 49 of 49" and tab.value("Text") == "Payroll is due on Friday"
+  tab.click("Undo")
+  expect read_back(tab) == "My own words"
+}
