@@ -1,6 +1,8 @@
 import icons { Icon }
 import site
+import widgets/toasts
 import widgets/tooltips
+import ./sharing
 import ./views/drills { Drills }
 import ./views/panel { Panel }
 import ./views/rack { Rack }
@@ -18,6 +20,9 @@ view Page() {
         <h1>"Rebuilding a Failed Disk"</h1>
         <p>"Write a few words across some toy disks, break them, and see what comes back."</p>
       </hgroup>
+      <button class="ghost" aria-label="Copy link" on.click={sharing.copy_link()}>
+        <Icon name={icons.link}/><span class="wide-only">"Copy link"</span>
+      </button>
     </header>
     <Drills/>
     <main>
@@ -30,5 +35,6 @@ view Page() {
       <Readback/>
     </main>
     <tooltips.Tooltips/>
+    <toasts.ToastList/>
   </div>
 }

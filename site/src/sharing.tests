@@ -1,0 +1,26 @@
+import test_tabs { open_tab }
+import ./screen { position, read_back }
+
+with test_tabs
+
+test "a link opens at the same moment, with the same future" {
+  tab = open_tab("/")
+  tab.click("Fail Disk 2")
+  tab.click("Rebuild")
+  for _ in 0..7 { tab.click("Step forward") }
+  tab.click("Copy link")
+  expect tab.is_visible("Copied a link to this moment.")
+
+  (_, query) = (tab.copied() else "").cut('?')
+  friend = open_tab("/?{query else ""}", browser: "friend")
+  expect position(friend) == "Step 58 of 100"
+  expect read_back(friend) == "Pay?oll ?? due on ??iday"
+  friend.click("Skip ahead")
+  expect read_back(friend) == "Payroll is due on Friday"
+}
+
+test "a damaged link says so, and leaves a page that works" {
+  tab = open_tab("/?replay=parity_4-3-0.fail.9")
+  expect tab.is_visible("That link is damaged, so here's a fresh start.")
+  expect read_back(tab) == "Payroll is due on Friday"
+}
