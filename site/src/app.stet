@@ -1,9 +1,13 @@
 import icons { Icon }
 import site
+import widgets/shortcuts
 import widgets/toasts
 import widgets/tooltips
+import ./keys
+import ./session
 import ./sharing
 import ./views/drills { Drills }
+import ./views/help { Help }
 import ./views/panel { Panel }
 import ./views/rack { Rack }
 import ./views/readback { Readback }
@@ -13,7 +17,18 @@ import ./views/transport { Transport }
 const config = site.Config { base: "./" }
 
 view Page() {
-  <div class="page">
+  var listener = shortcuts.Listener()
+  var is_help_open = false
+
+  fn open_help() {
+    session.pause()
+    @is_help_open = true
+  }
+
+  <div
+    class="page"
+    on.keydown={if @listener.press(event, keys.commands) is some(shortcut) { keys.run(shortcut) }}
+  >
     <header>
       <Icon name={icons.hard_drive} class="logo"/>
       <hgroup>
@@ -22,6 +37,9 @@ view Page() {
       </hgroup>
       <button class="ghost" aria-label="Copy link" on.click={sharing.copy_link()}>
         <Icon name={icons.link}/><span class="wide-only">"Copy link"</span>
+      </button>
+      <button class="ghost" aria-label="Help" on.click={open_help()}>
+        <Icon name={icons.circle_question_mark}/><span class="wide-only">"Help"</span>
       </button>
     </header>
     <Drills/>
@@ -34,6 +52,7 @@ view Page() {
       </div>
       <Readback/>
     </main>
+    if @is_help_open { <Help on.close={@is_help_open = false}/> }
     <tooltips.Tooltips/>
     <toasts.ToastList/>
   </div>

@@ -1,0 +1,40 @@
+// The keyboard shortcuts.
+import widgets/shortcuts { Command }
+import ./session
+
+pub type Shortcut =
+  | play
+  | back
+  | forward
+  | skip_back
+  | skip_ahead
+  | rebuild
+  | scrub
+  | cut_power
+  | undo
+
+pub const commands: List<Command<Shortcut>> = [
+  Command { id: :play, label: "Play or pause", keys: "p" },
+  Command { id: :back, label: "Step back", keys: "left" },
+  Command { id: :forward, label: "Step forward", keys: "right" },
+  Command { id: :skip_back, label: "Skip back", keys: "shift+left" },
+  Command { id: :skip_ahead, label: "Skip ahead", keys: "shift+right" },
+  Command { id: :rebuild, label: "Rebuild", keys: "r" },
+  Command { id: :scrub, label: "Scrub", keys: "s" },
+  Command { id: :cut_power, label: "Cut the power", keys: "c" },
+  Command { id: :undo, label: "Undo", keys: "mod+z" },
+]
+
+pub fn run(shortcut: Shortcut) {
+  match shortcut {
+    :play => session.toggle_playing()
+    :back => session.step_by(-1)
+    :forward => session.step_by(1)
+    :skip_back => session.seek(session.experiment.previous_landmark())
+    :skip_ahead => session.seek(session.experiment.next_landmark())
+    :rebuild => session.give(:start(:rebuild))
+    :scrub => session.give(:start(:scrub))
+    :cut_power => session.give(:cut_power)
+    :undo => session.take_back()
+  }
+}

@@ -1,0 +1,44 @@
+import test_tabs { open_tab, wait }
+import ./screen { caption, position }
+
+with test_tabs
+
+test "the keys step, skip, cut the power and undo" {
+  tab = open_tab("/")
+  tab.press("left")
+  expect position(tab) == "Step 48 of 49"
+  tab.press("c")
+  expect caption(tab).starts_with("The power is cut")
+  tab.press("ctrl+z")
+  tab.press("shift+left")
+  tab.press("right")
+  expect position(tab) == "Step 2 of 49"
+  tab.press("p")
+  wait(1m)
+  expect position(tab) == "Step 49 of 49"
+}
+
+test "a key does nothing when its button is disabled, or while typing" {
+  tab = open_tab("/")
+  tab.press("r")
+  tab.press("c")
+  tab.press_in("Text", "s")
+  tab.press_in("Text", "left")
+  expect position(tab) == "Step 49 of 49" and tab.is_disabled("Undo")
+}
+
+test "an arrow on the slider moves just one step" {
+  tab = open_tab("/")
+  tab.press_in("Step", "left")
+  expect position(tab) == "Step 48 of 49"
+}
+
+test "the help pauses the playback, and closes again" {
+  tab = open_tab("/")
+  tab.click("Replay")
+  tab.click("Help")
+  wait(10s)
+  expect tab.is_visible("Stripes and parity")
+  tab.click("Close")
+  expect not tab.is_visible("Stripes and parity") and position(tab) == "Step 0 of 49"
+}

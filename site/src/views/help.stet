@@ -1,0 +1,43 @@
+// A short guide to the ideas, the colors and the keys.
+import widgets/dialog
+import widgets/shortcuts
+import ../keys
+
+pub view Help(on.close) {
+  <dialog.Dialog class="help" aria-label="How it works" on.close={on.close()}>
+    <header>
+      <h2>"How it works"</h2>
+      <button on.click={on.close()}>"Close"</button>
+    </header>
+    <div class="parts">
+      <div>
+        <h3>"Stripes and parity"</h3>
+        <p>
+          "Your text is cut into blocks and dealt across the disks. Each row is a stripe. A mirror keeps a copy of every block. Rotating parity keeps one extra block for each stripe, on a different disk each time."
+        </p>
+        <p>
+          "Parity is the exclusive-or (⊕) of the other blocks: a bit is 1 wherever an odd number of them have a 1. So any one missing block is the exclusive-or of those that are left. Two missing blocks can't be worked out."
+        </p>
+        <h3>"Breaking things"</h3>
+        <p>
+          "Go to any step, and fail a disk, press a block to spoil it, or cut the power. That replaces whatever came next, and Undo brings it back."
+        </p>
+        <p>
+          "The page marks wrong bytes and mismatched stripes for you. The controller can't see those marks, or the text that you typed."
+        </p>
+      </div>
+      <div>
+        <h3>"On the timeline"</h3>
+        <ul class="dark">
+          <li style.color="var(--read)">"Read"</li>
+          <li style.color="var(--xor)">"Exclusive-or"</li>
+          <li style.color="var(--write)">"Write text"</li>
+          <li style.color="var(--parity)">"Write parity or a copy"</li>
+          <li style.color="var(--fault)">"Fit a disk, or report a loss"</li>
+        </ul>
+        <h3>"Keys"</h3>
+        <shortcuts.Sheet commands={keys.commands}/>
+      </div>
+    </div>
+  </dialog.Dialog>
+}
