@@ -31,4 +31,4 @@
 }
 
 /* The damage report shows characters in the same type as the disks do. */
-td.glyph { font-family: var(--mono) }
+td.symbol { font-family: var(--mono) }

@@ -44,5 +44,9 @@ main { display: grid; gap: 0.9rem; align-content: start; grid-template-columns: 
 
 @media (width < 40rem) {
   .page { padding-inline: 0.6rem }
-  h1 { font-size: 1.1rem }
+  header { gap: 0.3rem }
+  header button { padding-inline: 0.5rem }
+  h1 { font-size: 1.05rem }
+  hgroup p { display: none }
+  .logo { margin-inline-end: 0.3rem; padding: 0.35rem }
 }

@@ -45,3 +45,37 @@ test "a text can't be written if it's unchanged, empty or too long" {
   tab.type("Text", "é")
   expect not tab.is_disabled("Write") and tab.is_visible("2 of 24 bytes")
 }
+
+test "switching layouts leaves nothing of the old one behind" {
+  tab = open_tab("/")
+  for (name, bytes) in [
+    ("Parity, 5 disks", 30), ("Mirror, 2 disks", 48), ("Parity, 3 disks", 36),
+    ("Parity, 5 disks", 30),
+  ] {
+    tab.type("Layout", name)
+    tab.click("Skip ahead")
+    expect tab.count(css(".byte")) == bytes and read_back(tab) == "Payroll is due on Friday"
+  }
+}
+
+test "a screen reader is told what a block holds" {
+  tab = open_tab("/")
+  expect tab.attribute("Spoil Disk 1, Stripe 1", "aria-description") == "P, a"
+  expect tab.attribute("Spoil Disk 4, Stripe 1", "aria-description") == "parity 46, parity 7F"
+}
+
+test "the widest array fits a phone, with its damage report" {
+  tab = open_tab("/")
+  tab.resize(360, 740)
+  tab.type("Layout", "Parity, 5 disks")
+  tab.click("Fail Disk 1")
+  tab.click("Fail Disk 2")
+  tab.click("Rebuild")
+  tab.click("Skip ahead")
+  expect tab.count(css("table")) == 1 and not tab.overflows_horizontally(css("html"))
+}
+
+test "random use never breaks the page" {
+  set_time_limit(120s)
+  open_tab("/").run_random_steps(150)
+}

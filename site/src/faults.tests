@@ -110,3 +110,19 @@ test "reaching for a block pauses the playback" {
   wait(10s)
   expect position(tab) == "Step 0 of 49"
 }
+
+test "the disks mark just the bytes that were rebuilt, wrong or lost" {
+  tab = open_tab("/")
+  tab.click("Spoil Disk 1, Stripe 1")
+  tab.click("Silently flip a bit in byte 1")
+  tab.click("Spoil Disk 3, Stripe 4")
+  tab.click("Make this block unreadable")
+  tab.click("Fail Disk 2")
+  tab.click("Rebuild")
+  tab.click("Skip ahead")
+  expect caption(tab)
+    == "Reporting a loss: Stripe 4 is missing 2 blocks, and can survive losing only one. It's reported lost, and nothing is guessed."
+  expect tab.texts(css(".byte[data-fate=wrong] b")) == ["R", "\{"]
+  expect tab.texts(css(".byte[data-fate=rebuilt] b")) == ["r", "i", "s"]
+  expect disk(tab, 3) == "o l 25 37 ␣ o × ×"
+}

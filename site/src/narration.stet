@@ -109,11 +109,11 @@ fn explain_change(array: Array, change: Change) -> Text {
       "Write {describe(array.layout, place, value)} to {disk_name(place.disk)}."
     :replace(disk) =>
       "{disk_name(disk)} is swapped for an empty one. Its blocks are missing until they're rebuilt."
-    :report_lost(stripe) => "{stripe_name(stripe)} is missing {array.missing_disks(stripe).size} blocks, and only one could be recalculated. It's reported lost, and nothing is guessed."
+    :report_lost(stripe) => "{stripe_name(stripe)} is missing {array.missing_disks(stripe).size} blocks, and can survive losing only one. It's reported lost, and nothing is guessed."
   }
 }
 
 fn describe(layout: Layout, place: Place, value: u8) -> Text {
-  if layout.parity_for(place) == place { return "the {parity_name(layout)} {hex(value)}" }
+  if layout.is_parity(place) { return "the {parity_name(layout)} {hex(value)}" }
   if notation.glyph(value) is some(glyph) { "“{glyph}” ({hex(value)})" } else { hex(value) }
 }

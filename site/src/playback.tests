@@ -71,3 +71,12 @@ test "new disks with no text to write leave nothing to play" {
   tab.click("New disks")
   expect position(tab) == "Step 0 of 0" and tab.is_disabled("Replay")
 }
+
+test "the markers of commands that come together don't cover each other" {
+  tab = open_tab("/")
+  tab.resize(1366, 768)
+  tab.click("Fail Disk 1")
+  tab.press("r")
+  fault = tab.bounding_box("Go to step 50: Disk 1 fails")
+  expect fault.x + fault.width <= tab.bounding_box("Go to step 51: Start a rebuild").x
+}

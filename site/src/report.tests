@@ -13,7 +13,7 @@ test "the verdict follows a disk from failure to recovery, and waits for the reb
   tab = open_tab("/")
   expect verdict(tab) == "Every character is on the disks, just as it was typed."
   tab.click("Fail Disk 3")
-  expect verdict(tab) == "6 characters are missing. Rebuild to see what comes back."
+  expect verdict(tab) == "Missing blocks held 6 characters. Rebuild to see what comes back."
   tab.click("Rebuild")
   expect verdict(tab) == ""
   wait(1m)
@@ -32,7 +32,7 @@ test "the write hole is reported against the character that it hit" {
   tab.click("Fail Disk 4")
   rebuild(tab)
   expect verdict(tab)
-    == "1 character is silently wrong: the array reports no error, and only your own copy shows it. 2 characters are not written, because the power went first."
+    == "1 character is silently wrong: the array reports no error, and only your own copy shows it. 2 characters are not written, because the power was cut."
   expect tab.texts(css("tbody td"))
     == ["23", "a", "j", "Disk 4, Stripe 4", "Wrong: rebuilt from a stale or spoiled block"]
 }
@@ -56,5 +56,5 @@ test "lost characters are counted as characters, and not as bytes" {
   rebuild(tab)
   expect verdict(tab) == "2 characters are lost, and the array says so."
   expect tab.texts(css("tbody tr:has(td) td:first-child")) == ["1", "2"]
-  expect tab.texts(css("td.glyph")) == ["é", "nothing", "!", "nothing"]
+  expect tab.texts(css("td.symbol")) == ["é", "nothing", "!", "nothing"]
 }

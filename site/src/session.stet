@@ -86,9 +86,9 @@ pub fn start_over(layout: Layout) {
   @is_playing = is_writing
 }
 
-// Shows a timeline that was made elsewhere, and puts its text in the field.
+// Shows a timeline that was made elsewhere, and puts its last text in the field.
 pub fn load(take loaded: Timeline) {
-  @draft = loaded.now().lab.ledger.text
+  @draft = loaded.moments[loaded.end()].lab.ledger.text
   @is_own_work = false
   switch_to(loaded)
 }

@@ -29,6 +29,8 @@ pub fn Layout.parity_disk(self, stripe: Int) -> Int {
   if self == :mirror { 1 } else { @disk_count - 1 - stripe % @disk_count }
 }
 
+pub fn Layout.is_parity(self, place: Place) -> Bool { place.disk == @parity_disk(place.stripe) }
+
 // Returns the byte of parity that protects a place.
 pub fn Layout.parity_for(self, place: Place) -> Place {
   Place { ..place, disk: @parity_disk(place.stripe) }

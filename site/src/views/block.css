@@ -34,7 +34,8 @@
 .byte small { color: inherit; font-size: 0.68rem; opacity: 0.8 }
 
 .byte.parity:not([data-fate]) { background: #3a3116; color: var(--parity) }
-.byte.parity b:only-child { font-size: 1rem }
+.byte .hex { font-size: 1rem; line-height: 1.38rem }
+.byte .word { font-family: var(--font-sans) }
 
 .byte[data-activity="in_use"] { box-shadow: inset 0 0 0 1px #ffffff59 }
 .byte[data-activity="reading"] { box-shadow: 0 0 0 2px var(--read), 0 0 14px var(--read) }
@@ -49,5 +50,6 @@
 @media (width < 40rem) {
   .block { gap: 2px }
   .byte b { font-size: 1rem }
-  .byte.parity b:only-child { font-size: 0.85rem }
+  .byte .hex { font-size: 0.85rem }
+  .byte .word { display: none }
 }

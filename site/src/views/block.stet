@@ -16,6 +16,7 @@ pub view Block(stripe: Int, disk: Int) {
   <menus.Menu
     class="plain block"
     aria-label="Spoil {@name}"
+    aria-description={@places.map(place => spoken(place)).join(", ")}
     popup_label={@name}
     disabled={not session.array.can_suffer(:spoil_block(stripe, disk))}
     on.pointerdown={session.pause()}
@@ -43,11 +44,8 @@ view Spoiler(fault: Fault, children: view()) {
 view Byte(place: Place) {
   live layout = session.array.layout
 
-  // A byte of the previous layout may be asked to draw once more before it's removed.
-  if not @layout.has(place) { return }
-
   fate = fate_at(place)
-  is_parity = @layout.position_at(place) is none
+  is_parity = @layout.is_parity(place)
 
   <span
     class="byte"
@@ -60,7 +58,8 @@ view Byte(place: Place) {
         if fate == :lost { "×" } else { "?" }
       </b>
       some(byte) if is_parity and @layout != :mirror => {
-        <b>{notation.hex(byte)}</b>
+        <b class="hex">{notation.hex(byte)}</b>
+        <small class="word">"parity"</small>
       }
       some(byte) => {
         <b>{notation.glyph(byte) else "·"}</b>
@@ -68,6 +67,16 @@ view Byte(place: Place) {
       }
     }
   </span>
+}
+
+// The button's label hides its bytes from a screen reader, so they're given as its description.
+fn spoken(place: Place) -> Text {
+  byte = session.array.byte(place) else return "missing"
+  if session.array.layout.is_parity(place) {
+    return "{notation.parity_name(session.array.layout)} {notation.hex(byte)}"
+  }
+
+  notation.glyph(byte) else notation.hex(byte)
 }
 
 type Activity = reading | writing | in_use
@@ -79,12 +88,8 @@ fn activity_at(place: Place) -> Activity? {
 
   progress = try session.moment.progress()
   anchor = (try progress.work.operands.first()).place
-  if (anchor.stripe, anchor.offset) == (place.stripe, place.offset)
-      and session.moment.lab.is_busy() {
-    :in_use
-  } else {
-    none
-  }
+  is_in_column = anchor.stripe == place.stripe and anchor.offset == place.offset
+  if is_in_column and session.moment.lab.is_busy() { :in_use } else { none }
 }
 
 // Returns none for a byte that can be read, but is parity or lies past the end of the text.

@@ -50,6 +50,13 @@ details { margin: 0; padding: 0; border: 0; color: var(--muted-foreground) }
 summary { padding: 0.1rem 0 }
 .row { --gap: 0.3rem }
 
+@media (40rem <= width < 76rem) {
+  .briefing { grid-template-columns: 1fr auto; gap: 0.2rem 1rem; padding-block: 0.6rem }
+  .briefing > * { grid-column: 1 }
+  .briefing > .row { grid-area: 1 / 2 / span 3; align-self: center }
+  summary { width: fit-content }
+}
+
 @media (width < 76rem) {
   h2 { display: none }
   .drill-list { flex-direction: row; overflow-x: auto }

@@ -9,6 +9,8 @@
 
 .margin, .disk { display: grid; grid-row: 1 / -1; grid-template-rows: subgrid }
 
+.tip { align-self: center; max-width: 6rem; color: var(--dim); font-size: 0.75rem; line-height: 1.2 }
+
 .stripe { display: grid; align-content: center; width: 6rem; line-height: 1.3 }
 .stripe b { font-size: 0.85rem; font-weight: 600 }
 .stripe small { display: flex; align-items: center; gap: 0.2rem; color: var(--dim); font-size: 0.75rem }
@@ -27,9 +29,9 @@
 .disk.failed { border-color: var(--fault); background: #1d1517 }
 
 .faceplate { display: flex; flex-wrap: wrap; align-items: center; gap: 0.25rem 0.4rem; padding-inline-start: 0.2rem }
-.faceplate b { flex: 1; font-size: 0.85rem; white-space: nowrap }
+.faceplate b { flex: 99; font-size: 0.85rem; white-space: nowrap }
 
-.faceplate button { min-height: 1.5rem; padding: 0 0.5rem; border: 1px solid #ff7a5966; background: none; color: var(--fault) }
+.faceplate button { flex: auto; min-height: 1.5rem; padding: 0 0.5rem; border: 1px solid #ff7a5966; background: none; color: var(--fault) }
 .faceplate button:enabled:hover { background: var(--fault); color: var(--bench) }
 .faceplate button:disabled { border-color: transparent; padding-inline: 0; opacity: 1 }
 

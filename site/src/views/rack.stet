@@ -2,7 +2,6 @@
 import icons { Icon }
 import ../notation
 import ../rules/array { Array }
-
 import ../session
 import ./block { Block }
 
@@ -15,7 +14,7 @@ pub view Rack() {
     style.grid-template-rows="auto repeat({@layout.stripe_count}, 1fr) auto"
   >
     <div class="margin">
-      <span></span>
+      <small class="tip"><span class="wide-only">"Press any block to spoil it."</span></small>
       for stripe in 0..@layout.stripe_count { <StripeLabel stripe={stripe}/> }
     </div>
     for disk in 0..@layout.disk_count { <Disk disk={disk}/> }
@@ -58,7 +57,7 @@ fn health_icon(health: Health) -> icons.Drawing {
 }
 
 view Disk(disk: Int) {
-  live has_failed = session.array.has_failed.get(disk) == true
+  live has_failed = session.array.has_failed[disk]
 
   <div
     class="disk"

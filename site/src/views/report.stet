@@ -11,10 +11,10 @@ pub Casualty is fields.Fields
 pub view Report(characters: List<Character>) {
   live casualties = casualties_among(characters)
   live columns = [
-    data_table.column("number", "Character"),
-    data_table.column("typed", "Typed", sortable: false, cell_class: "glyph"),
-    data_table.column("found", "Came back", sortable: false, cell_class: "glyph"),
-    data_table.column("place", "Where"),
+    data_table.column("number", "Character", width: 110),
+    data_table.column("typed", "Typed", sortable: false, width: 110, cell_class: "symbol"),
+    data_table.column("found", "Came back", sortable: false, width: 110, cell_class: "symbol"),
+    data_table.column("place", "Where", width: 160),
     data_table.column("cause", "Why"),
   ]
   live table =
@@ -47,10 +47,10 @@ fn problem(fate: Fate, count: Int) -> Text? {
   match fate {
     :intact | :rebuilt => none
     :lost => "{subject} lost, and the array says so."
-    :missing => "{subject} missing. Rebuild to see what comes back."
+    :missing => "Missing blocks held {count.with_noun("character", "characters")}. Rebuild to see what comes back."
     :wrong =>
       "{subject} silently wrong: the array reports no error, and only your own copy shows it."
-    :unwritten => "{subject} not written, because the power went first."
+    :unwritten => "{subject} not written, because the power was cut."
   }
 }
 

@@ -7,5 +7,8 @@ select { width: auto; margin-inline-start: 1rem }
 
 @media (width < 40rem) {
   .text { flex-basis: 100% }
-  select { flex: 1; margin: 0 }
+  button :global(svg) { display: none }
+  button { padding-inline: 0.55rem }
+  form { gap: 0.5rem 0.3rem }
+  select { flex: 1 1 7rem; margin: 0 }
 }

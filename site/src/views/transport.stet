@@ -1,8 +1,7 @@
-// The controls for moving through time, and a track with a tick for every step.
+// The controls for moving through time.
 import icons { Icon }
-import ../notation
-import ../rules/timeline { Moment }
 import ../session { Speed }
+import ./track { Track }
 
 pub view Transport() {
   live cursor = session.experiment.cursor
@@ -48,59 +47,4 @@ view Move(label: Str, icon: icons.Drawing, to: Int) {
   >
     <Icon name={icon}/>
   </button>
-}
-
-// The slider itself is invisible. It lies over the ticks, and the playhead is drawn in its place.
-view Track() {
-  live moments = session.experiment.moments
-  live tick_width = 100.0 / F64(@moments.size)
-  live playhead = (F64(session.experiment.cursor) + 0.5) * @tick_width
-
-  <div class="track">
-    <div class="ticks" aria-hidden="true">
-      for index, moment in @moments key index { <i data-kind={tick_kind(moment).name}></i> }
-    </div>
-    <div class="future" style.left="{@playhead}%"></div>
-    <input
-      type="range"
-      aria-label="Step"
-      min="0"
-      max={@moments.size - 1}
-      value={session.experiment.cursor}
-      style.width="{100.0 - @tick_width}%"
-      on.input={session.seek(value)}
-    />
-    for index, moment in @moments key index {
-      if moment.event is :command(command) {
-        name = notation.command_name(command)
-        <button
-          class="plain marker"
-          class.fault={command is not :start(_)}
-          style.left="{(F64(index) + 0.5) * @tick_width}%"
-          aria-label="Go to step {index}: {name}"
-          data-tip={name}
-          on.click={session.seek(index)}
-        >
-          <Icon name={notation.command_icon(command)}/>
-        </button>
-      }
-    }
-  </div>
-}
-
-type TickKind = gap | read | xor | write | parity | report
-
-fn tick_kind(moment: Moment) -> TickKind {
-  progress = moment.progress() else return :gap
-  match progress.latest_step() {
-    :read(_) => :read
-    :xor(_) => :xor
-    :change(:write(place, _) | :restore(place, _)) => if moment.lab.array().layout.parity_for(place)
-        == place {
-      :parity
-    } else {
-      :write
-    }
-    :change(_) => :report
-  }
 }

@@ -69,7 +69,7 @@ fn source_of(operand: Operand, layout: Layout) -> Text {
     return if notation.glyph(operand.value) is some(glyph) { "New “{glyph}”" } else { "New byte" }
   }
 
-  if layout != :mirror and layout.parity_for(operand.place) == operand.place {
+  if layout != :mirror and layout.is_parity(operand.place) {
     "Parity"
   } else {
     notation.disk_name(operand.place.disk)
