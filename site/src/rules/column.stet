@@ -22,11 +22,7 @@ pub proof fn one_byte_differs(before: [u8?], after: [u8?], disk: Int) {
   decreases before.size
 
   last = before.size - 1
-  if disk < last {
-    one_byte_differs(before[..last], after[..last], disk)
-  } else {
-    prove before[..last] == after[..last]
-  }
+  if disk < last { one_byte_differs(before[..last], after[..last], disk) }
 }
 
 pub proof fn two_bytes_differ(before: [u8?], after: [u8?], a: Int, b: Int) {

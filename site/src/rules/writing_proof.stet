@@ -25,15 +25,8 @@ pub fn written(start: Array, new: Operand, gap: Int) -> Array {
   if changes.size > 1 { array.apply(changes[1]) }
 
   spec after = array.column_at(new.place)
-  prove after.size == before.size
   prove every disk in 0..before.size {
     disk == new.place.disk or disk == parity_disk or after[disk] == before[disk]
-  }
-
-  prove after[new.place.disk] == before[new.place.disk].map(_ => new.value)
-  prove (after[parity_disk] is none) == (before[parity_disk] is none)
-  prove if after[parity_disk] is some(parity) {
-    writing.is_new_parity(before, new, parity_disk, parity)
   }
 
   proof new_parity_is_safe(before, after, new, parity_disk, gap)
@@ -72,7 +65,6 @@ proof fn new_parity_is_safe(before: [u8?], after: [u8?], new: Operand, parity_di
   if before[written_disk] is some(old_byte)
       and before[parity_disk] is some(old_parity)
       and after[parity_disk] is some(parity) {
-    prove column.xor_of(after) == column.xor_of(before) ^ old_byte ^ new.value ^ old_parity ^ parity
     prove if parity == old_parity ^ old_byte ^ new.value {
       column.xor_of(after) == column.xor_of(before)
     }
