@@ -47,3 +47,19 @@ test "changing one character reads, patches and writes its parity" {
   ]
   expect tab.texts(css(".state")) == ["Idle"]
 }
+
+test "a scrub outlines the column that it's checking, and says whether its parity matches" {
+  tab = open_tab("/")
+  tab.click("Spoil Disk 1, Stripe 1")
+  tab.click("Silently flip a bit in byte 2")
+  tab.click("Scrub")
+  for _ in 0..7 { tab.click("Step forward") }
+  expect caption(tab)
+    == "Checking Stripe 1, byte 1: 46 ⊕ 46 = 00. Zero means that the parity matches."
+  expect tab.texts(css(".byte[data-activity=in_use] b")) == ["P", "y", "o", "46"]
+
+  for _ in 0..7 { tab.click("Step forward") }
+  expect caption(tab)
+    == "Checking Stripe 1, byte 2: 7D ⊕ 7F = 02. That should be zero, so the controller blames the parity."
+  expect tab.texts(css(".byte[data-activity=in_use] b")) == ["c", "r", "l", "7F"]
+}
