@@ -1,5 +1,5 @@
 // The whole experiment at one moment: the controller with its disks, and the ledger beside it.
-import ./array { Array, Fault }
+import ./array { Array, Change, Fault }
 import ./controller { Controller, Progress }
 import ./layout { Layout }
 import ./ledger { Character, Ledger, Message }
@@ -54,7 +54,7 @@ pub fn Lab.obey(edit self, command: Command) {
     :cause(fault) => {
       @controller.suffer(fault)
       if fault is :flip_bit(place) and @array().layout.position_at(place) is some(position) {
-        @ledger.note_flipped(position)
+        @ledger.note_replaced(position)
       }
     }
     :cut_power => @controller.cut_power()
@@ -76,6 +76,7 @@ fn Lab.start(edit self, job: Job) {
 
 pub fn Lab.step(edit self) -> ignorable Progress {
   progress = @controller.step()
+  if progress.latest_step() is :change(change) { @note_change(change) }
   if progress.is_finished() { @note_finished(progress.work) }
   progress
 }
@@ -84,15 +85,22 @@ pub fn Lab.finish_job(edit self) {
   while @is_busy() { @step() }
 }
 
+fn Lab.note_change(edit self, change: Change) {
+  layout = @array().layout
+  match change {
+    :write(place, _) if layout.position_at(place) is some(position) =>
+      @ledger.note_replaced(position)
+    :restore(place, _) if layout.position_at(place) is some(position) =>
+      @ledger.note_rebuilt(position)
+    else => {}
+  }
+}
+
 fn Lab.note_finished(edit self, work: Work) {
   layout = @array().layout
   for operand in work.operands {
     if operand.is_new and layout.position_at(operand.place) is some(position) {
       @ledger.note_write_finished(position)
     }
-  }
-
-  if work.changes is [:restore(place, _)] and layout.position_at(place) is some(position) {
-    @ledger.note_rebuilt(position)
   }
 }

@@ -139,3 +139,14 @@ test "after a power cut at any step, a scrub makes it safe to lose any disk" (
   expect lab.read_back() == before
   expect lab.characters().all(it => it.fate is :intact | :rebuilt | :unwritten)
 }
+
+test "a rebuilt byte that's written over isn't called rebuilt, even if its parity never follows" {
+  var lab = holding("cat")
+  lab.obey(:cause(:fail_disk(0)))
+  lab.run(:rebuild)
+
+  // The fifth step puts the "b" on its disk.
+  steps = each(4, 5)
+  lab.interrupt(:write("bat"), steps)
+  expect lab.fates() == if steps == 5 { ".r." } else { "ur." }
+}

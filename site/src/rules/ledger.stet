@@ -58,14 +58,12 @@ pub fn Ledger.begin_write(edit self, text: Message) {
   @text = text
 }
 
-pub fn Ledger.note_write_finished(edit self, position: Int) {
-  @entries[position].earlier = []
-  @entries[position].is_rebuilt = false
-}
+pub fn Ledger.note_write_finished(edit self, position: Int) { @entries[position].earlier = [] }
 
 pub fn Ledger.note_rebuilt(edit self, position: Int) { @entries[position].is_rebuilt = true }
 
-pub fn Ledger.note_flipped(edit self, position: Int) { @entries[position].is_rebuilt = false }
+// A write or a flipped bit has replaced whatever a rebuild had put here.
+pub fn Ledger.note_replaced(edit self, position: Int) { @entries[position].is_rebuilt = false }
 
 pub fn Ledger.fate_of(self, array: Array, position: Int) -> Fate {
   require 0 <= position < @text.size
