@@ -63,3 +63,30 @@ test "a scrub outlines the column that it's checking, and says whether its parit
     == "Checking Stripe 1, byte 2: 7D ⊕ 7F = 02. That should be zero, so the controller blames the parity."
   expect tab.texts(css(".byte[data-activity=in_use] b")) == ["c", "r", "l", "7F"]
 }
+
+test "a byte for a failed disk is summed with its neighbors, and only the result is written" {
+  tab = open_tab("/")
+  tab.click("Fail Disk 2")
+  tab.type("Text", "Payroll is due on Mriday")
+  tab.click("Write")
+  tab.click("Skip ahead")
+  expect working(tab) == [
+    "Disk 3 01101001 69",
+    "Disk 4 ⊕ 01100001 61",
+    "So far = 00001000 08",
+    "New “M” ⊕ 01001101 4D",
+    "Result = 01000101 45",
+  ]
+  expect caption(tab) == "Working round a gap in Stripe 4, byte 1: Write the parity 45 to Disk 1."
+}
+
+test "a byte whose parity disk has failed is written with no sum" {
+  tab = open_tab("/")
+  tab.click("Fail Disk 1")
+  tab.type("Text", "Payroll is due on Mriday")
+  tab.click("Write")
+  tab.click("Step forward")
+  expect working(tab) == ["New “M” 01001101 4D"]
+  expect caption(tab) == "Writing without parity to Stripe 4, byte 1: Write “M” (4D) to Disk 2."
+  expect tab.texts(css(".state")) == ["Idle"]
+}

@@ -39,15 +39,11 @@ pub fn next_work(array: Array) -> Work? {
     }
   }
 
-  if array.has_failed.find(true) is some(disk) {
-    return Work { purpose: :replace, changes: [:replace(disk)] }
-  }
+  if array.has_failed.find(true) is some(disk) { return Work(:replace, [], [:replace(disk)]) }
 
   stripe = try array.stripes.find_where(stripe => not stripe.is_lost and not stripe.is_whole())
   missing = array.missing_disks(stripe)
-  if missing.size > 1 {
-    return Work { purpose: :report_lost, changes: [:report_lost(stripe)] }
-  }
+  if missing.size > 1 { return Work(:report_lost, [], [:report_lost(stripe)]) }
 
   recalculate_byte(array, stripe, missing[0])
 }
@@ -58,5 +54,5 @@ fn recalculate_byte(array: Array, stripe: Int, disk: Int) -> Work {
   offset = columns.find_where(bytes => bytes[disk] is none) else panic("the block is missing")
   operands = work.read_column(columns[offset], stripe, offset)
   restore = Change.restore(Place { stripe, offset, disk }, work.xor_all(operands))
-  Work { purpose: :rebuild, operands, changes: [restore] }
+  Work(:rebuild, operands, [restore])
 }

@@ -21,5 +21,5 @@ pub fn work_for(array: Array, stripe: Int, offset: Int) -> Work? {
   operands = work.read_column(bytes, stripe, offset)
   difference = work.xor_all(operands)
   changes: List<Change> = if difference == 0 { [] } else { [:write(place, parity ^ difference)] }
-  Work { purpose: :check_parity, operands, changes }
+  Work(:check_parity, operands, changes)
 }

@@ -17,7 +17,36 @@ pub type Purpose =
   | report_lost
   | check_parity
 
-pub data Work { purpose: Purpose, operands: List<Operand> = [], changes: List<Change> = [] }
+pub type Work {
+  pub readonly purpose: Purpose,
+  pub readonly operands: List<Operand>,
+  pub readonly changes: List<Change>,
+}
+  // The sum that the apprentice steps through is what gets written.
+  claim every change in @changes { follows_from(change, @purpose, @operands) }
+
+pub fn Work.new(
+  purpose: Purpose,
+  take operands: List<Operand>,
+  take changes: List<Change>,
+) -> Work {
+  proved require every change in changes { follows_from(change, purpose, operands) }
+
+  Work { purpose, operands, changes }
+}
+
+// A byte that's written is either a new one going to its own place, or the result of the sum. A
+// scrub's sum includes the old parity, so there the result is the bits of it that have to change.
+pub spec fn follows_from(change: Change, purpose: Purpose, operands: [Operand]) -> Bool {
+  match change {
+    :write(place, value) if purpose == :check_parity =>
+      operands.has(Operand { place, value: value ^ xor_all(operands) })
+    :write(place, value) =>
+      value == xor_all(operands) or operands.has(Operand { place, value, is_new: true })
+    :restore(_, value) => value == xor_all(operands)
+    :replace(_) | :report_lost(_) => true
+  }
+}
 
 // A read or an exclusive-or names its operand by index.
 pub type Step = read(Int) | xor(Int) | change(Change)
@@ -41,6 +70,12 @@ pub fn read_column(bytes: [u8?], stripe: Int, offset: Int) -> List<Operand> {
       and bytes[place.disk] == operand.value
   }
 
+  claim every disk, byte in bytes {
+    if byte is some(value) {
+      result.has(Operand { place: Place { stripe, offset, disk }, value })
+    }
+  }
+
   var operands = List<Operand>()
   for disk, byte in bytes {
     if byte is some(value) {
@@ -51,7 +86,41 @@ pub fn read_column(bytes: [u8?], stripe: Int, offset: Int) -> List<Operand> {
   operands
 }
 
+// The sum goes down the operands, and reads each one before it's used.
+spec fn rank(step: Step) -> Int {
+  match step {
+    :read(index) => 2 * index
+    :xor(index) => 2 * index + 1
+    :change(_) => -1
+  }
+}
+
+// Whether `steps` is the whole sum of `operands`, with nothing left out, added or repeated.
+pub spec fn is_sum_of(steps: [Step], operands: [Operand]) -> Bool {
+  is_complete = every index, operand in operands {
+    (operand.is_new or steps.has(:read(index))) and (index == 0 or steps.has(:xor(index)))
+  }
+
+  has_nothing_else = every step in steps {
+    match step {
+      :read(index) => 0 <= index < operands.size and not operands[index].is_new
+      :xor(index) => 0 < index < operands.size
+      :change(_) => false
+    }
+  }
+
+  is_in_order = every at in 1..steps.size { rank(steps[at - 1]) < rank(steps[at]) }
+  is_complete and has_nothing_else and is_in_order
+}
+
+// The whole sum comes first, and then each change in turn.
 pub fn Work.steps(self) -> List<Step> {
+  claim result.size >= @changes.size
+  claim is_sum_of(result[..result.size - @changes.size], @operands)
+  claim every index, change in @changes {
+    result[result.size - @changes.size + index] == :change(change)
+  }
+
   var steps = List<Step>()
   for index, operand in @operands {
     if not operand.is_new { steps.push(:read(index)) }

@@ -5,8 +5,10 @@ import ./column
 import ./layout { Layout, Place }
 import ./work { Operand, Work }
 
-// Each operand is a new byte and the place that it's bound for.
-pub type Request = whole_column(List<Operand>) | one_byte(Operand)
+// A byte of the text, and the place that it's bound for.
+pub type NewByte = Operand where it.is_new
+
+pub type Request = whole_column(List<NewByte>) | one_byte(NewByte)
 
 // Returns the requests that put `text` on the disks, given the positions that need writing. Past
 // the end of the text, those positions are cleared to zero.
@@ -35,7 +37,7 @@ fn positions_in_column(layout: Layout, stripe: Int, offset: Int) -> List<Int> {
     .filter_map(place => layout.position_at(place))
 }
 
-fn new_byte(layout: Layout, text: [u8], position: Int) -> Operand {
+fn new_byte(layout: Layout, text: [u8], position: Int) -> NewByte {
   Operand { place: layout.place_of(position), value: text.get(position) else 0, is_new: true }
 }
 
@@ -47,10 +49,10 @@ pub fn work_for(array: Array, request: Request) -> Work {
 }
 
 // When every byte of a column is new, the parity can be worked out without reading anything.
-fn write_column(layout: Layout, bytes: [Operand]) -> Work {
+fn write_column(layout: Layout, bytes: [NewByte]) -> Work {
   var changes = bytes.map(byte => Change.write(byte.place, byte.value))
   changes.push(:write(layout.parity_for(bytes[0].place), work.xor_all(bytes)))
-  Work { purpose: :write_column, operands: bytes, changes }
+  Work(:write_column, bytes, changes)
 }
 
 // Whether `parity` is the old parity with the old byte swapped for the new one, or else has been
@@ -62,7 +64,7 @@ pub spec fn is_new_parity(bytes: [u8?], new: Operand, parity_disk: Int, parity: 
     or (has_no_other_gap and parity == patched ^ column.xor_of(bytes))
 }
 
-pub fn write_byte(array: Array, new: Operand) -> Work {
+pub fn write_byte(array: Array, new: NewByte) -> Work {
   require array.layout.has(new.place), new.place != array.layout.parity_for(new.place)
   spec bytes = array.column_at(new.place)
   spec parity_place = array.layout.parity_for(new.place)
@@ -79,27 +81,24 @@ pub fn write_byte(array: Array, new: Operand) -> Work {
 
   if patch_parity(array, new) is some(patch) { return patch }
   if recalculate_parity(array, new) is some(recalculation) { return recalculation }
-  Work { purpose: :write_unprotected, operands: [new], changes: [:write(new.place, new.value)] }
+  Work(:write_unprotected, [new], [:write(new.place, new.value)])
 }
 
 // The usual way is to take the old byte out of the parity, and put the new one in. A mirror has no
 // use for that, since it can just write the byte twice.
-fn patch_parity(array: Array, new: Operand) -> Work? {
+fn patch_parity(array: Array, new: NewByte) -> Work? {
   if array.layout == :mirror { return none }
 
   parity_place = array.layout.parity_for(new.place)
   old_byte = Operand { place: new.place, value: try array.byte(new.place) }
   old_parity = Operand { place: parity_place, value: try array.byte(parity_place) }
   parity = old_byte.value ^ new.value ^ old_parity.value
-  Work {
-    purpose: :patch_parity,
-    operands: [old_byte, new, old_parity],
-    changes: [:write(new.place, new.value), :write(parity_place, parity)],
-  }
+  changes: List<Change> = [:write(new.place, new.value), :write(parity_place, parity)]
+  Work(:patch_parity, [old_byte, new, old_parity], changes)
 }
 
 // Without the old byte, the parity can be worked out afresh if the rest of the column is there.
-fn recalculate_parity(array: Array, new: Operand) -> Work? {
+fn recalculate_parity(array: Array, new: NewByte) -> Work? {
   require array.layout.has(new.place), new.place != array.layout.parity_for(new.place)
   spec bytes = array.column_at(new.place)
   spec parity_at = array.layout.parity_for(new.place)
@@ -129,9 +128,5 @@ fn recalculate_parity(array: Array, new: Operand) -> Work? {
   var operands = work.read_column(rest, place.stripe, place.offset)
   parity = work.xor_all(operands) ^ new.value
   operands.push(new)
-  Work {
-    purpose: :recalculate_parity,
-    operands,
-    changes: [:write(place, new.value), :write(parity_place, parity)],
-  }
+  Work(:recalculate_parity, operands, [:write(place, new.value), :write(parity_place, parity)])
 }
