@@ -25,6 +25,31 @@ pub type Change =
   | replace(disk: Int)
   | report_lost(stripe: Int)
 
+// What's left of the column at `at`, once these writes have been applied to it in turn.
+pub spec fn after_writes(bytes: [u8?], at: Place, changes: [Change]) -> [u8?] {
+  claim result.size == bytes.size
+  claim every disk, byte in bytes {
+    place = Place { ..at, disk }
+    is_written = any change in changes { change is :write(to, _) and to == place }
+    if byte is not none and is_written {
+      result[disk] is some(value) and changes.has(:write(place, value))
+    } else {
+      result[disk] == byte
+    }
+  }
+
+  decreases changes.size
+
+  first = changes.first() else return bytes
+  after_writes(after_write(bytes, at, first), at, changes[1..])
+}
+
+pub spec fn after_write(bytes: [u8?], at: Place, change: Change) -> [u8?] {
+  :write(place, value) = change else return bytes
+  if not place.shares_column(at) or not 0 <= place.disk < bytes.size { return bytes }
+  bytes[..place.disk] + [bytes[place.disk].map(_ => value)] + bytes[place.disk + 1..]
+}
+
 // What can go wrong. The controller notices the first two, but a flipped bit still reads as data.
 pub type Fault = fail_disk(Int) | spoil_block(stripe: Int, disk: Int) | flip_bit(Place)
 

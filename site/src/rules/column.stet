@@ -14,6 +14,39 @@ pub fn is_consistent(column: [u8?]) -> Bool {
   column.all(byte => byte is not none) and xor_of(column) == 0
 }
 
+pub spec fn is_mismatched(column: [u8?]) -> Bool { not column.has(none) and xor_of(column) != 0 }
+
+pub spec fn has_other_gap(column: [u8?], disk: Int) -> Bool {
+  any other, byte in column { other != disk and byte is none }
+}
+
+// Whether a column can give nothing but `value` for this disk, either when it's read or when it's
+// rebuilt. It may give nothing at all, if there are two gaps.
+pub spec fn keeps(column: [u8?], disk: Int, value: u8) -> Bool {
+  0 <= disk < column.size and match column[disk] {
+    some(byte) => byte == value and not is_mismatched(column)
+    none => has_other_gap(column, disk) or xor_of(column) == value
+  }
+}
+
+// The two are the same, except that `damaged` may have more gaps.
+pub spec fn is_part_of(damaged: [u8?], whole: [u8?]) -> Bool {
+  damaged.size == whole.size and every disk, byte in damaged { byte is none or byte == whole[disk] }
+}
+
+// A gap can lose a byte, but can't turn it into another.
+pub proof fn gaps_mislead_nobody(damaged: [u8?], whole: [u8?], disk: Int, value: u8) {
+  require is_part_of(damaged, whole)
+  claim if keeps(whole, disk, value) { keeps(damaged, disk, value) }
+  claim if is_mismatched(damaged) { is_mismatched(whole) }
+
+  if 0 <= disk < whole.size and not has_other_gap(damaged, disk) {
+    one_byte_differs(whole, damaged, disk)
+  }
+
+  if not damaged.has(none) { prove damaged == whole }
+}
+
 // Changing one byte changes the exclusive-or by just the bits that differ.
 pub proof fn one_byte_differs(before: [u8?], after: [u8?], disk: Int) {
   require before.size == after.size, 0 <= disk < before.size

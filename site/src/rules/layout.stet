@@ -15,6 +15,10 @@ pub table Layout | label: Str        | disk_count: Int | block_size: Int | strip
 // One byte of one disk. The offset counts from the start of its block.
 pub data Place { stripe: Int, offset: Int, disk: Int }
 
+pub spec fn Place.shares_column(self, other: Place) -> Bool {
+  @stripe == other.stripe and @offset == other.offset
+}
+
 pub fn Layout.has(self, place: Place) -> Bool {
   0 <= place.stripe < @stripe_count
     and 0 <= place.offset < @block_size
@@ -30,6 +34,8 @@ pub fn Layout.parity_disk(self, stripe: Int) -> Int {
 }
 
 pub fn Layout.is_parity(self, place: Place) -> Bool { place.disk == @parity_disk(place.stripe) }
+
+pub spec fn Layout.holds_text(self, place: Place) -> Bool { @has(place) and not @is_parity(place) }
 
 // Returns the byte of parity that protects a place.
 pub fn Layout.parity_for(self, place: Place) -> Place {

@@ -10,6 +10,30 @@ pub type NewByte = Operand where it.is_new
 
 pub type Request = whole_column(List<NewByte>) | one_byte(NewByte)
 
+// A request is for text, and one for a whole column has a byte for each disk but the parity's.
+pub spec fn Request.fits(self, layout: Layout) -> Bool {
+  match self {
+    :one_byte(byte) => layout.holds_text(byte.place)
+    :whole_column(bytes) => bytes.size == layout.disk_count - 1 and every slot, byte in bytes {
+      layout.holds_text(byte.place)
+        and byte.place.shares_column(bytes[0].place)
+        and byte.place.disk
+          == if slot < layout.parity_disk(byte.place.stripe) { slot } else { slot + 1 }
+    }
+  }
+}
+
+pub spec fn Request.new_bytes(self) -> [NewByte] {
+  match self {
+    :whole_column(bytes) => bytes
+    :one_byte(byte) => [byte]
+  }
+}
+
+pub spec fn Request.writes_to(self, place: Place) -> Bool {
+  any byte in @new_bytes() { byte.place == place }
+}
+
 // Returns the requests that put `text` on the disks, given the positions that need writing. Past
 // the end of the text, those positions are cleared to zero.
 pub fn requests(layout: Layout, text: [u8], positions: [Int]) -> List<Request> {
@@ -41,7 +65,34 @@ fn new_byte(layout: Layout, text: [u8], position: Int) -> NewByte {
   Operand { place: layout.place_of(position), value: text.get(position) else 0, is_new: true }
 }
 
+// Whether these changes carry out a request: the new bytes first, and then any parity.
+pub spec fn carries_out(changes: [Change], request: Request, array: Array) -> Bool {
+  match request {
+    :whole_column(bytes) => changes.size == bytes.size + 1
+      and (every slot, byte in bytes { changes[slot] == :write(byte.place, byte.value) })
+      and changes[bytes.size]
+        == :write(array.layout.parity_for(bytes[0].place), work.xor_all(bytes))
+    :one_byte(new) => carries_out_one(changes, new, array)
+  }
+}
+
+spec fn carries_out_one(changes: [Change], new: Operand, array: Array) -> Bool {
+  (bytes, parity_place) = (array.column_at(new.place), array.layout.parity_for(new.place))
+  1 <= changes.size <= 2
+    and changes[0] == :write(new.place, new.value)
+    and if changes.size == 2 {
+      changes[1] is :write(place, parity)
+        and place == parity_place
+        and is_new_parity(bytes, new, place.disk, parity)
+    } else {
+      bytes[parity_place.disk] is none
+        or (bytes[new.place.disk] is none and column.has_other_gap(bytes, new.place.disk))
+    }
+}
+
 pub fn work_for(array: Array, request: Request) -> Work {
+  claim if request.fits(array.layout) { carries_out(result.changes, request, array) }
+
   match request {
     :whole_column(bytes) => write_column(array.layout, bytes)
     :one_byte(byte) => write_byte(array, byte)
@@ -66,18 +117,7 @@ pub spec fn is_new_parity(bytes: [u8?], new: Operand, parity_disk: Int, parity: 
 
 pub fn write_byte(array: Array, new: NewByte) -> Work {
   require array.layout.has(new.place), new.place != array.layout.parity_for(new.place)
-  spec bytes = array.column_at(new.place)
-  spec parity_place = array.layout.parity_for(new.place)
-  claim 1 <= result.changes.size <= 2 and result.changes[0] == :write(new.place, new.value)
-  claim if result.changes.size == 2 {
-    result.changes[1] is :write(place, parity)
-      and place == parity_place
-      and is_new_parity(bytes, new, place.disk, parity)
-  } else {
-    bytes[parity_place.disk] is none
-      or (bytes[new.place.disk] is none
-        and any disk, byte in bytes { byte is none and disk != new.place.disk })
-  }
+  claim carries_out_one(result.changes, new, array)
 
   if patch_parity(array, new) is some(patch) { return patch }
   if recalculate_parity(array, new) is some(recalculation) { return recalculation }

@@ -54,3 +54,11 @@ test "a mirror writes each byte twice" {
   expect carry_out(edit array, "Hi", [0, 1]) == [:write_column, :write_column]
   expect array.stripes[0].columns[..2] == [['H', 'H'], ['i', 'i']]
 }
+
+test "a whole column gets fresh parity over stale, and that covers a byte for a failed disk" {
+  var array = holding_six_letters()
+  array.suffer(:flip_bit(Place { stripe: 0, offset: 0, disk: 3 }))
+  array.suffer(:fail_disk(1))
+  expect carry_out(edit array, "PaQbTd", [0, 2, 4]) == [:write_column]
+  expect first_column(array) == ['P', none, 'T', 'U']
+}
