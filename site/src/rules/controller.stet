@@ -9,6 +9,14 @@ import ./writing { Request }
 
 type Task = write(Request) | scrub(stripe: Int, offset: Int) | rebuild
 
+spec fn Task.fits(self, layout: Layout) -> Bool {
+  match self {
+    :write(request) => request.fits(layout)
+    :scrub(stripe, offset) => layout.has(Place { stripe, offset, disk: 0 })
+    :rebuild => true
+  }
+}
+
 // A piece of work, and how many of its steps have been taken.
 pub data Progress { work: Work, taken: Int = 0 }
 
@@ -35,12 +43,15 @@ pub type Controller {
   tasks: List<Task> = [],
   progress: Progress? = none,
 }
+  claim every task in @tasks { task.fits(@array.layout) }
 
 pub fn Controller.new(layout: Layout) -> Controller { Controller { array: Array(layout) } }
 
 pub fn Controller.is_busy(self) -> Bool { @progress is not none }
 
 pub fn Controller.start_write(edit self, requests: [Request]) {
+  proved require every request in requests { request.fits(@array.layout) }
+
   @start(requests.map(request => Task.write(request)))
 }
 
@@ -95,6 +106,7 @@ pub fn Controller.suffer(edit self, fault: Fault) {
 
 fn Controller.start(edit self, take tasks: List<Task>) {
   require not @is_busy()
+  proved require every task in tasks { task.fits(@array.layout) }
 
   @tasks = tasks
   @plan()
@@ -114,6 +126,8 @@ fn Controller.plan(edit self) {
 }
 
 fn work_for(array: Array, task: Task) -> Work? {
+  proved require task.fits(array.layout)
+
   match task {
     :write(request) => writing.work_for(array, request)
     :scrub(stripe, offset) => scrub.work_for(array, stripe, offset)

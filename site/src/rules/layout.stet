@@ -57,6 +57,8 @@ pub fn Layout.place_of(self, position: Int) -> Place {
 // Returns which byte of the text is kept here, or none if this is parity.
 pub fn Layout.position_at(self, place: Place) -> Int? {
   require @has(place)
+  claim (result is none) == @is_parity(place)
+  claim if result is some(position) { 0 <= position < capacity and @place_of(position) == place }
 
   parity_disk = @parity_disk(place.stripe)
   if place.disk == parity_disk { return none }

@@ -23,7 +23,14 @@ pub type Ledger {
   entries: List<Entry> = List.filled(capacity, Entry {}),
 }
   claim @entries.size == capacity and @text.size <= capacity
-  claim every position in 0..@text.size { @entries[position].wanted == @text[position] }
+  claim every position, entry in @entries { entry.wanted == byte_of(@text, position) }
+
+// Past the end of a text, the disks should hold zeros.
+pub spec fn byte_of(text: Str, position: Int) -> u8 { text.bytes.get(position) else 0 }
+
+pub spec fn Ledger.is_unfinished(self, position: Int) -> Bool {
+  not @entries[position].earlier.is_empty()
+}
 
 // A character of the text, whose bytes begin at `position`. `found` is what the disks hold for it.
 // The last three fields describe whichever of its bytes fared worst.
@@ -38,10 +45,21 @@ pub data Character {
 
 pub fn Ledger.new() -> Ledger { Ledger {} }
 
-// Returns the positions that differ from `text`, or whose last write never finished.
+// Whether a position differs from `text`, or its last write never finished.
+pub spec fn Ledger.needs_writing(self, position: Int, text: Str) -> Bool {
+  @is_unfinished(position) or byte_of(@text, position) != byte_of(text, position)
+}
+
 pub fn Ledger.positions_to_write(self, text: Message) -> List<Int> {
+  claim every position in 0..capacity { result.has(position) == @needs_writing(position, text) }
+  claim every position in result { 0 <= position < capacity }
+
   var positions = List<Int>()
   for position, entry in @entries {
+    invariant every other in 0..capacity {
+      positions.has(other) == (other < position and @needs_writing(other, text))
+    }
+
     is_settled = entry.earlier.is_empty() and entry.wanted == (text.bytes.get(position) else 0)
     if not is_settled { positions.push(position) }
   }

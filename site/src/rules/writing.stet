@@ -2,20 +2,19 @@
 // between the two leaves the parity stale. That gap is known as the write hole.
 import ./array { Array, Change }
 import ./column
-import ./layout { Layout, Place }
+import ./layout { Layout, Place, capacity, no_two_bytes_share_a_place }
 import ./work { Operand, Work }
 
-// A byte of the text, and the place that it's bound for.
-pub type NewByte = Operand where it.is_new
-
-pub type Request = whole_column(List<NewByte>) | one_byte(NewByte)
+// Each operand is a new byte and the place that it's bound for.
+pub type Request = whole_column(List<Operand>) | one_byte(Operand)
 
 // A request is for text, and one for a whole column has a byte for each disk but the parity's.
 pub spec fn Request.fits(self, layout: Layout) -> Bool {
   match self {
-    :one_byte(byte) => layout.holds_text(byte.place)
+    :one_byte(byte) => byte.is_new and layout.holds_text(byte.place)
     :whole_column(bytes) => bytes.size == layout.disk_count - 1 and every slot, byte in bytes {
-      layout.holds_text(byte.place)
+      byte.is_new
+        and layout.holds_text(byte.place)
         and byte.place.shares_column(bytes[0].place)
         and byte.place.disk
           == if slot < layout.parity_disk(byte.place.stripe) { slot } else { slot + 1 }
@@ -23,7 +22,7 @@ pub spec fn Request.fits(self, layout: Layout) -> Bool {
   }
 }
 
-pub spec fn Request.new_bytes(self) -> [NewByte] {
+pub spec fn Request.new_bytes(self) -> [Operand] {
   match self {
     :whole_column(bytes) => bytes
     :one_byte(byte) => [byte]
@@ -34,34 +33,130 @@ pub spec fn Request.writes_to(self, place: Place) -> Bool {
   any byte in @new_bytes() { byte.place == place }
 }
 
+// Each of its bytes is the text's own for that place, and either needs writing or is padding.
+pub spec fn is_called_for(request: Request, layout: Layout, text: [u8], positions: [Int]) -> Bool {
+  every byte in request.new_bytes() {
+    layout.has(byte.place)
+      and layout.position_at(byte.place) is some(position)
+      and byte.value == (text.get(position) else 0)
+      and (positions.has(position) or position >= text.size)
+  }
+}
+
 // Returns the requests that put `text` on the disks, given the positions that need writing. Past
 // the end of the text, those positions are cleared to zero.
 pub fn requests(layout: Layout, text: [u8], positions: [Int]) -> List<Request> {
+  claim every request in result {
+    request.fits(layout) and is_called_for(request, layout, text, positions)
+  }
+
+  claim every position in 0..capacity {
+    if positions.has(position) {
+      any request in result { request.writes_to(layout.place_of(position)) }
+    }
+  }
+
   var found = List<Request>()
   for stripe in 0..layout.stripe_count {
-    for offset in 0..layout.block_size {
-      held = positions_in_column(layout, stripe, offset)
-      due = held.filter(position => positions.has(position))
-      if due.is_empty() { continue }
+    invariant covers(found, layout, positions, stripe, 0)
 
-      if held.all(position => due.has(position) or position >= text.size) {
-        found.push(:whole_column(held.map(position => new_byte(layout, text, position))))
-      } else {
-        for position in due { found.push(:one_byte(new_byte(layout, text, position))) }
-      }
+    for offset in 0..layout.block_size {
+      invariant covers(found, layout, positions, stripe, offset)
+
+      found.append(requests_for_column(layout, text, positions, stripe, offset))
     }
   }
 
   found
 }
 
-fn positions_in_column(layout: Layout, stripe: Int, offset: Int) -> List<Int> {
-  List
-    .filled_by(layout.disk_count, disk => Place { stripe, offset, disk })
-    .filter_map(place => layout.position_at(place))
+// Whether there's a request for each of the positions that come before this column.
+spec fn covers(
+  found: [Request],
+  layout: Layout,
+  positions: [Int],
+  stripe: Int,
+  offset: Int,
+) -> Bool {
+  every position in 0..capacity {
+    place = layout.place_of(position)
+    if positions.has(position)
+        and (place.stripe < stripe or (place.stripe == stripe and place.offset < offset)) {
+      any request in found { request.writes_to(place) }
+    }
+  }
 }
 
-fn new_byte(layout: Layout, text: [u8], position: Int) -> NewByte {
+fn requests_for_column(
+  layout: Layout,
+  text: [u8],
+  positions: [Int],
+  stripe: Int,
+  offset: Int,
+) -> List<Request> {
+  require layout.has(Place { stripe, offset, disk: 0 })
+  claim every request in result {
+    request.fits(layout) and is_called_for(request, layout, text, positions)
+  }
+
+  claim every position in 0..capacity {
+    place = layout.place_of(position)
+    if positions.has(position) and place.stripe == stripe and place.offset == offset {
+      any request in result { request.writes_to(place) }
+    }
+  }
+
+  held = positions_in_column(layout, stripe, offset)
+  prove every position in held { layout.position_at(layout.place_of(position)) == position } by {
+    no_two_bytes_share_a_place(layout, position)
+  }
+
+  due = held.filter(position => positions.has(position))
+  if due.is_empty() { return [] }
+
+  if held.all(position => due.has(position) or position >= text.size) {
+    [:whole_column(held.map(position => new_byte(layout, text, position)))]
+  } else {
+    singles = due.map(position => Request.one_byte(new_byte(layout, text, position)))
+    prove every at, position in due { singles[at].writes_to(layout.place_of(position)) }
+    prove every position in due {
+      any request in singles { request.writes_to(layout.place_of(position)) }
+    }
+
+    prove every position in held {
+      if positions.has(position) { due.has(position) }
+    }
+
+    singles
+  }
+}
+
+fn positions_in_column(layout: Layout, stripe: Int, offset: Int) -> List<Int> {
+  require layout.has(Place { stripe, offset, disk: 0 })
+  claim result.size == layout.disk_count - 1
+  claim every slot, position in result {
+    disk = if slot < layout.parity_disk(stripe) { slot } else { slot + 1 }
+    0 <= position < capacity and layout.place_of(position) == Place { stripe, offset, disk }
+  }
+
+  claim every position in 0..capacity {
+    place = layout.place_of(position)
+    if place.stripe == stripe and place.offset == offset { result.has(position) }
+  }
+
+  var held = List<Int>()
+  for disk in 0..layout.disk_count {
+    invariant held.size == if disk <= layout.parity_disk(stripe) { disk } else { disk - 1 }
+
+    if layout.position_at(Place { stripe, offset, disk }) is some(position) { held.push(position) }
+  }
+
+  held
+}
+
+fn new_byte(layout: Layout, text: [u8], position: Int) -> Operand {
+  require 0 <= position < capacity
+
   Operand { place: layout.place_of(position), value: text.get(position) else 0, is_new: true }
 }
 
@@ -91,7 +186,8 @@ spec fn carries_out_one(changes: [Change], new: Operand, array: Array) -> Bool {
 }
 
 pub fn work_for(array: Array, request: Request) -> Work {
-  claim if request.fits(array.layout) { carries_out(result.changes, request, array) }
+  proved require request.fits(array.layout)
+  claim carries_out(result.changes, request, array)
 
   match request {
     :whole_column(bytes) => write_column(array.layout, bytes)
@@ -100,7 +196,9 @@ pub fn work_for(array: Array, request: Request) -> Work {
 }
 
 // When every byte of a column is new, the parity can be worked out without reading anything.
-fn write_column(layout: Layout, bytes: [NewByte]) -> Work {
+fn write_column(layout: Layout, bytes: [Operand]) -> Work {
+  proved require every byte in bytes { byte.is_new }
+
   var changes = bytes.map(byte => Change.write(byte.place, byte.value))
   changes.push(:write(layout.parity_for(bytes[0].place), work.xor_all(bytes)))
   Work(:write_column, bytes, changes)
@@ -115,7 +213,8 @@ pub spec fn is_new_parity(bytes: [u8?], new: Operand, parity_disk: Int, parity: 
     or (has_no_other_gap and parity == patched ^ column.xor_of(bytes))
 }
 
-pub fn write_byte(array: Array, new: NewByte) -> Work {
+pub fn write_byte(array: Array, new: Operand) -> Work {
+  proved require new.is_new
   require array.layout.has(new.place), new.place != array.layout.parity_for(new.place)
   claim carries_out_one(result.changes, new, array)
 
@@ -126,7 +225,9 @@ pub fn write_byte(array: Array, new: NewByte) -> Work {
 
 // The usual way is to take the old byte out of the parity, and put the new one in. A mirror has no
 // use for that, since it can just write the byte twice.
-fn patch_parity(array: Array, new: NewByte) -> Work? {
+fn patch_parity(array: Array, new: Operand) -> Work? {
+  proved require new.is_new
+
   if array.layout == :mirror { return none }
 
   parity_place = array.layout.parity_for(new.place)
@@ -138,7 +239,8 @@ fn patch_parity(array: Array, new: NewByte) -> Work? {
 }
 
 // Without the old byte, the parity can be worked out afresh if the rest of the column is there.
-fn recalculate_parity(array: Array, new: NewByte) -> Work? {
+fn recalculate_parity(array: Array, new: Operand) -> Work? {
+  proved require new.is_new
   require array.layout.has(new.place), new.place != array.layout.parity_for(new.place)
   spec bytes = array.column_at(new.place)
   spec parity_at = array.layout.parity_for(new.place)

@@ -62,3 +62,12 @@ test "a whole column gets fresh parity over stale, and that covers a byte for a 
   expect carry_out(edit array, "PaQbTd", [0, 2, 4]) == [:write_column]
   expect first_column(array) == ['P', none, 'T', 'U']
 }
+
+test "a column is written whole only if none of its text is to be kept" {
+  var array = holding_six_letters()
+
+  // The first column keeps its "B". In the second, the "a" changes and the rest is cleared.
+  expect carry_out(edit array, "PpB", [0, 1, 3, 4, 5])
+    == [:patch_parity, :patch_parity, :write_column]
+  expect array.stripes[0].columns == [['P', 'B', 0, 0x12], ['p', 0, 0, 'p']]
+}

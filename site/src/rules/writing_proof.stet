@@ -3,11 +3,11 @@ import ./array { Array, Change, after_writes }
 import ./column
 import ./layout { Place }
 import ./work { Operand }
-import ./writing { NewByte, Request }
+import ./writing { Request }
 
 // Writing a whole column leaves it holding the new bytes, with parity that matches, whatever it
 // held before. Where there's one gap, the byte that was bound for it can be rebuilt.
-pub proof fn whole_column_is_kept(array: Array, bytes: List<NewByte>, changes: [Change]) {
+pub proof fn whole_column_is_kept(array: Array, bytes: List<Operand>, changes: [Change]) {
   spec request = Request.whole_column(bytes)
 
   require request.fits(array.layout), writing.carries_out(changes, request, array)
@@ -127,7 +127,8 @@ proof fn one_byte_is_kept(before: [u8?], after: [u8?], new: Operand, parity_disk
 
 // The column gives back the new byte and its old neighbors, even if one disk, `gap`, is missing
 // throughout. Parity that was consistent still is.
-pub fn written(start: Array, new: NewByte, gap: Int) -> Array {
+pub fn written(start: Array, new: Operand, gap: Int) -> Array {
+  require new.is_new
   require start.layout.has(new.place), new.place != start.layout.parity_for(new.place)
   require every disk, byte in start.column_at(new.place) { disk == gap or byte is not none }
   spec before = start.column_at(new.place)
