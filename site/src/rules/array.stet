@@ -126,9 +126,32 @@ pub fn Array.missing_disks(self, stripe: Int) -> List<Int> {
   disks
 }
 
+// Whether `after` is this array with that change made to it, and no other.
+pub spec fn Array.becomes(self, after: Array, change: Change) -> Bool {
+  after.layout == @layout
+    and (every disk, has_failed in @has_failed {
+      after.has_failed[disk] == (has_failed and change != :replace(disk))
+    })
+    and every stripe, before in @stripes {
+      after.stripes[stripe].is_lost == (before.is_lost or change == :report_lost(stripe))
+        and every offset, bytes in before.columns {
+          every disk, byte in bytes {
+            place = Place { stripe, offset, disk }
+            after.byte(place) == match change {
+              :write(to, value) if to == place and byte is not none => value
+              :restore(to, value) if to == place and not @has_failed[disk] => value
+              else => byte
+            }
+          }
+        }
+    }
+}
+
 // A byte that's missing takes no ordinary write, and only a rebuild can restore it. If a write
 // could fill it in, a stripe that's beyond repair might look repairable again.
 pub fn Array.apply(edit self, change: Change) {
+  claim (old self).becomes(self, change)
+
   match change {
     :write(place, value) => if @byte(place) is not none { @set(place, value) }
     :restore(place, value) => if not @has_failed[place.disk] { @set(place, value) }

@@ -1,6 +1,6 @@
 // The controller runs one job at a time, a step at a time. It holds the bytes of a write until
 // they're on the disks, and has no other knowledge of the text.
-import ./array { Array, Fault }
+import ./array { Array, Change, Fault }
 import ./layout { Layout, Place }
 import ./rebuild
 import ./scrub
@@ -22,7 +22,15 @@ pub data Progress { work: Work, taken: Int = 0 }
 
 pub fn Progress.steps_taken(self) -> List<Step> { @work.steps()[..@taken] }
 
-pub fn Progress.latest_step(self) -> Step { @work.steps()[@taken - 1] }
+pub fn Progress.latest_step(self) -> Step {
+  claim @latest_change() == if result is :change(change) { change } else { none }
+
+  @work.steps()[@taken - 1]
+}
+
+pub spec fn Progress.latest_change(self) -> Change? {
+  @work.changes.get(@taken - @work.sum_size() - 1)
+}
 
 // A byte on its way between a disk and the controller.
 pub data Transfer { place: Place, is_write: Bool }
@@ -35,7 +43,11 @@ pub fn Progress.latest_transfer(self) -> Transfer? {
   }
 }
 
-pub fn Progress.is_finished(self) -> Bool { @taken == @work.steps().size }
+pub fn Progress.is_finished(self) -> Bool { @steps_left() == 0 }
+
+fn Progress.steps_left(self) -> Int { @work.sum_size() + @work.changes.size - @taken }
+
+fn Progress.has_begun_writing(self) -> Bool { @taken > @work.sum_size() }
 
 // `progress` belongs to the first task.
 pub type Controller {
@@ -44,6 +56,36 @@ pub type Controller {
   progress: Progress? = none,
 }
   claim every task in @tasks { task.fits(@array.layout) }
+  claim is_in_hand(@progress, @tasks, @array)
+
+// Until the first task's work begins to write, it's right for the disks as they are now, whatever
+// has befallen them. Only a write has more than one change, so only a write is ever half made.
+spec fn is_in_hand(progress: Progress?, tasks: [Task], array: Array) -> Bool {
+  current = progress else return tasks.is_empty()
+  not tasks.is_empty()
+    and current.taken >= 0
+    and current.taken < current.work.sum_size() + current.work.changes.size
+    and if current.has_begun_writing() {
+      tasks[0] is :write(request)
+        and writing.is_made_of(current.work, request)
+        and every change in current.work.changes {
+          change is :write(place, _) and array.layout.has(place)
+        }
+    } else {
+      is_right_for(current.work, tasks[0], array)
+    }
+}
+
+spec fn is_right_for(planned: Work, task: Task, array: Array) -> Bool {
+  only_reads = every operand in planned.operands { not operand.is_new }
+  planned.reads_from(array) and match task {
+    :write(request) =>
+      writing.carries_out(planned.changes, request, array) and writing.is_made_of(planned, request)
+    :scrub(stripe, offset) => only_reads and scrub.mends(planned.changes, array, stripe, offset)
+    :rebuild =>
+      only_reads and planned.changes.size == 1 and rebuild.is_sound(array, planned.changes[0])
+  }
+}
 
 pub fn Controller.new(layout: Layout) -> Controller { Controller { array: Array(layout) } }
 
@@ -68,6 +110,19 @@ pub fn Controller.start_scrub(edit self) {
 
 // Takes one step, and returns the work that it was part of.
 pub fn Controller.step(edit self) -> Progress {
+  require @is_busy()
+
+  // No step is skipped or repeated, and the next work begins at its own first step.
+  claim old @progress is some(before) and result == Progress { ..before, taken: before.taken + 1 }
+  claim if not result.is_finished() { @progress == result }
+  claim if result.is_finished() and @progress is some(next) { next.taken == 0 }
+
+  // The step that's shown is the one that's taken. During a sum, the disks hold what it reads.
+  claim match result.latest_change() {
+    some(change) => (old @array).becomes(@array, change)
+    none => @array == old @array and result.work.reads_from(@array)
+  }
+
   var progress = @progress.take() else panic("only a busy controller can take a step")
   if progress.work.steps()[progress.taken] is :change(change) { @array.apply(change) }
   progress.taken += 1
@@ -75,7 +130,7 @@ pub fn Controller.step(edit self) -> Progress {
   if progress.is_finished() {
     // A rebuild stays at the head of the queue until it finds nothing more to do.
     if @tasks[0] is not :rebuild { _ = @tasks.remove(0) }
-    @plan()
+    @progress = plan(@array, edit @tasks)
   } else {
     @progress = progress
   }
@@ -98,9 +153,9 @@ pub fn Controller.suffer(edit self, fault: Fault) {
 
   @array.suffer(fault)
   before = copy @progress else return
-  if before.steps_taken().any(step => step is :change(_)) { return }
+  if before.has_begun_writing() { return }
 
-  @plan()
+  @progress = plan(@array, edit @tasks)
   if @progress?.work == before.work { @progress = before }
 }
 
@@ -109,24 +164,42 @@ fn Controller.start(edit self, take tasks: List<Task>) {
   proved require every task in tasks { task.fits(@array.layout) }
 
   @tasks = tasks
-  @plan()
+  @progress = plan(@array, edit @tasks)
 }
 
 // Finds the next work, and drops any tasks that turn out to need none.
-fn Controller.plan(edit self) {
-  @progress = none
-  while @tasks.first() is some(task) {
-    if work_for(@array, task) is some(next) {
-      @progress = Progress { work: next }
-      return
-    }
+fn plan(array: Array, edit tasks: List<Task>) -> Progress? {
+  proved require every task in tasks { task.fits(array.layout) }
+  claim drops_only_the_needless(old tasks, tasks, array)
+  claim is_in_hand(result, tasks, array) and if result is some(next) { next.taken == 0 }
 
-    _ = @tasks.remove(0)
+  while tasks.first() is some(task) {
+    if work_for(array, task) is some(next) { return Progress { work: next } }
+    _ = tasks.remove(0)
+  }
+
+  none
+}
+
+spec fn drops_only_the_needless(before: [Task], after: [Task], array: Array) -> Bool {
+  dropped = before.size - after.size
+  dropped >= 0
+    and after == before[dropped..]
+    and every at in 0..dropped { needs_nothing(before[at], array) }
+}
+
+spec fn needs_nothing(task: Task, array: Array) -> Bool {
+  match task {
+    :write(_) => false
+    :scrub(stripe, offset) => array.stripes[stripe].columns[offset].has(none)
+    :rebuild => rebuild.is_over(array)
   }
 }
 
 fn work_for(array: Array, task: Task) -> Work? {
   proved require task.fits(array.layout)
+  claim (result is none) == needs_nothing(task, array)
+  claim if result is some(planned) { is_right_for(planned, task, array) }
 
   match task {
     :write(request) => writing.work_for(array, request)

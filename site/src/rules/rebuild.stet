@@ -23,19 +23,20 @@ pub spec fn is_sound(array: Array, change: Change) -> Bool {
   }
 }
 
+pub spec fn is_over(array: Array) -> Bool {
+  not array.has_failed.has(true) and array.stripes.all(it => it.is_lost or it.is_whole())
+}
+
 // Returns the next piece of work, or none once the rebuild is over.
 pub fn next_work(array: Array) -> Work? {
   claim never panics except ["deep recursion"]
-  claim (result is none)
-    == (not array.has_failed.has(true) and array.stripes.all(it => it.is_lost or it.is_whole()))
+  claim (result is none) == is_over(array)
   claim if result is some(next) { next.changes.size == 1 and is_sound(array, next.changes[0]) }
 
   // Every byte that it uses is read from a disk that's working.
   claim if result is some(next) {
-    every operand in next.operands {
-      not operand.is_new
-        and not array.has_failed[operand.place.disk]
-        and array.byte(operand.place) == operand.value
+    next.reads_from(array) and every operand in next.operands {
+      not operand.is_new and not array.has_failed[operand.place.disk]
     }
   }
 

@@ -23,7 +23,11 @@ pub spec fn mends(changes: [Change], array: Array, stripe: Int, offset: Int) -> 
 pub fn work_for(array: Array, stripe: Int, offset: Int) -> Work? {
   require array.layout.has(Place { stripe, offset, disk: 0 })
   claim (result is none) == array.stripes[stripe].columns[offset].has(none)
-  claim if result is some(check) { mends(check.changes, array, stripe, offset) }
+  claim if result is some(check) {
+    mends(check.changes, array, stripe, offset)
+      and check.reads_from(array)
+      and every operand in check.operands { not operand.is_new }
+  }
 
   // Only parity is ever rewritten.
   claim if result is some(check) {

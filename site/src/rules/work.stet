@@ -1,6 +1,6 @@
 // A piece of work is what the controller does in one go: it takes the exclusive-or of some bytes,
 // and then changes the disks. The page shows it as a row of small steps.
-import ./array { Change }
+import ./array { Array, Change }
 import ./column
 import ./layout { Place }
 
@@ -24,6 +24,7 @@ pub type Work {
 }
   // The sum that the apprentice steps through is what gets written.
   claim every change in @changes { follows_from(change, @purpose, @operands) }
+  claim not @changes.is_empty() or any operand in @operands { not operand.is_new }
 
 pub fn Work.new(
   purpose: Purpose,
@@ -31,6 +32,7 @@ pub fn Work.new(
   take changes: List<Change>,
 ) -> Work {
   proved require every change in changes { follows_from(change, purpose, operands) }
+  proved require not changes.is_empty() or any operand in operands { not operand.is_new }
 
   Work { purpose, operands, changes }
 }
@@ -45,6 +47,14 @@ pub spec fn follows_from(change: Change, purpose: Purpose, operands: [Operand]) 
       value == xor_all(operands) or operands.has(Operand { place, value, is_new: true })
     :restore(_, value) => value == xor_all(operands)
     :replace(_) | :report_lost(_) => true
+  }
+}
+
+// Whether each byte that's said to be read is on the disks, at the place that's given for it.
+pub spec fn Work.reads_from(self, array: Array) -> Bool {
+  every operand in @operands {
+    operand.is_new
+      or (array.layout.has(operand.place) and array.byte(operand.place) == operand.value)
   }
 }
 
@@ -113,20 +123,25 @@ pub spec fn is_sum_of(steps: [Step], operands: [Operand]) -> Bool {
   is_complete and has_nothing_else and is_in_order
 }
 
+// How many reads and exclusive-ors there are.
+pub fn Work.sum_size(self) -> Int {
+  @operands.count(operand => not operand.is_new) + max(@operands.size - 1, 0)
+}
+
 // The whole sum comes first, and then each change in turn.
 pub fn Work.steps(self) -> List<Step> {
-  claim result.size >= @changes.size
-  claim is_sum_of(result[..result.size - @changes.size], @operands)
-  claim every index, change in @changes {
-    result[result.size - @changes.size + index] == :change(change)
-  }
+  claim result.size == @sum_size() + @changes.size and result.size > 0
+  claim is_sum_of(result[..@sum_size()], @operands)
+  claim every index, change in @changes { result[@sum_size() + index] == :change(change) }
 
   var steps = List<Step>()
   for index, operand in @operands {
+    invariant steps.size == @operands[..index].count(it => not it.is_new) + max(index - 1, 0)
+
     if not operand.is_new { steps.push(:read(index)) }
     if index > 0 { steps.push(:xor(index)) }
   }
 
-  for change in @changes { steps.push(:change(change)) }
-  steps
+  prove is_sum_of(steps, @operands)
+  steps + @changes.map(change => Step.change(change))
 }

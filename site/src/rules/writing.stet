@@ -185,9 +185,16 @@ spec fn carries_out_one(changes: [Change], new: Operand, array: Array) -> Bool {
     }
 }
 
+// Whether the work's new bytes are just those of the request.
+pub spec fn is_made_of(planned: Work, request: Request) -> Bool {
+  (every byte in request.new_bytes() { planned.operands.has(byte) })
+    and every operand in planned.operands { not operand.is_new or request.new_bytes().has(operand) }
+}
+
 pub fn work_for(array: Array, request: Request) -> Work {
   proved require request.fits(array.layout)
-  claim carries_out(result.changes, request, array)
+  claim carries_out(result.changes, request, array) and result.reads_from(array)
+  claim is_made_of(result, request)
 
   match request {
     :whole_column(bytes) => write_column(array.layout, bytes)
@@ -216,7 +223,8 @@ pub spec fn is_new_parity(bytes: [u8?], new: Operand, parity_disk: Int, parity: 
 pub fn write_byte(array: Array, new: Operand) -> Work {
   proved require new.is_new
   require array.layout.has(new.place), new.place != array.layout.parity_for(new.place)
-  claim carries_out_one(result.changes, new, array)
+  claim carries_out_one(result.changes, new, array) and result.reads_from(array)
+  claim is_made_of(result, :one_byte(new))
 
   if patch_parity(array, new) is some(patch) { return patch }
   if recalculate_parity(array, new) is some(recalculation) { return recalculation }
@@ -245,6 +253,10 @@ fn recalculate_parity(array: Array, new: Operand) -> Work? {
   spec bytes = array.column_at(new.place)
   spec parity_at = array.layout.parity_for(new.place)
   claim (result is none) == any disk, byte in bytes { byte is none and disk != new.place.disk }
+  claim if result is some(found) {
+    found.reads_from(array) and is_made_of(found, :one_byte(new))
+  }
+
   claim if result is some(found) {
     found.changes == [
       :write(new.place, new.value),
