@@ -14,6 +14,12 @@ pub fn Stripe.is_missing(self, disk: Int) -> Bool {
   @columns.any(bytes => bytes[disk] is none)
 }
 
+spec fn Stripe.misses_two_of(self, disk_count: Int) -> Bool {
+  any a in 0..disk_count {
+    any b in 0..a { @is_missing(a) and @is_missing(b) }
+  }
+}
+
 pub fn Stripe.is_whole(self) -> Bool { @columns.all(bytes => bytes.all(byte => byte is not none)) }
 
 pub fn Stripe.is_consistent(self) -> Bool { @columns.all(bytes => column.is_consistent(bytes)) }
@@ -74,6 +80,10 @@ pub type Array {
       }
     }
   }
+  // A stripe is called lost only for as long as it's missing two blocks.
+  claim every stripe in @stripes {
+    if stripe.is_lost { stripe.misses_two_of(@layout.disk_count) }
+  }
 
 // New disks hold zeros, whose parity is zero too.
 pub fn Array.new(layout: Layout) -> Array {
@@ -100,11 +110,7 @@ pub fn Array.has_mismatch(self) -> Bool {
 }
 
 pub spec fn Array.misses_two_blocks(self, stripe: Int) -> Bool {
-  any a in 0..@layout.disk_count {
-    any b in 0..a {
-      @stripes[stripe].is_missing(a) and @stripes[stripe].is_missing(b)
-    }
-  }
+  @stripes[stripe].misses_two_of(@layout.disk_count)
 }
 
 pub fn Array.missing_disks(self, stripe: Int) -> List<Int> {
@@ -124,6 +130,23 @@ pub fn Array.missing_disks(self, stripe: Int) -> List<Int> {
   }
 
   disks
+}
+
+// A gap may be filled only with the exclusive-or of its column, and only in a stripe that's missing
+// no other block. Only a stripe that's missing two may be reported lost.
+pub spec fn Array.allows(self, change: Change) -> Bool {
+  match change {
+    :write(place, _) => @layout.has(place)
+    :replace(disk) => 0 <= disk < @has_failed.size and @has_failed[disk]
+    :report_lost(stripe) =>
+      0 <= stripe < @stripes.size and not @stripes[stripe].is_lost and @misses_two_blocks(stripe)
+    :restore(place, value) => @layout.has(place)
+      and @byte(place) is none
+      and not @has_failed[place.disk]
+      and not @stripes[place.stripe].is_lost
+      and not @misses_two_blocks(place.stripe)
+      and value == column.xor_of(@stripes[place.stripe].columns[place.offset])
+  }
 }
 
 // Whether `after` is this array with that change made to it, and no other.
@@ -147,10 +170,26 @@ pub spec fn Array.becomes(self, after: Array, change: Change) -> Bool {
     }
 }
 
+// Every change that a rebuild makes lowers this, which is why a rebuild ends.
+pub spec fn Array.repairs_left(self) -> Int {
+  claim result >= 0
+
+  @has_failed.count(it => it) + @stripes.sum(repairs_left_in)
+}
+
+spec fn repairs_left_in(stripe: Stripe) -> Int {
+  claim result >= 0
+
+  stripe.columns.sum(bytes => bytes.count(byte => byte is none))
+    + if stripe.is_lost { 0 } else { 1 }
+}
+
 // A byte that's missing takes no ordinary write, and only a rebuild can restore it. If a write
 // could fill it in, a stripe that's beyond repair might look repairable again.
 pub fn Array.apply(edit self, change: Change) {
+  proved require @allows(change)
   claim (old self).becomes(self, change)
+  claim change is :write(_, _) or @repairs_left() < (old self).repairs_left()
 
   match change {
     :write(place, value) => if @byte(place) is not none { @set(place, value) }
@@ -170,12 +209,50 @@ pub fn Array.can_suffer(self, fault: Fault) -> Bool {
   }
 }
 
+// Whether `after` is this array with that damage done to it, and no other.
+pub spec fn Array.is_damaged_to(self, after: Array, fault: Fault) -> Bool {
+  after.layout == @layout
+    and (every disk, has_failed in @has_failed {
+      after.has_failed[disk] == (has_failed or fault == :fail_disk(disk))
+    })
+    and every stripe, before in @stripes {
+      after.stripes[stripe].is_lost == before.is_lost and every offset, bytes in before.columns {
+        every disk, byte in bytes {
+          place = Place { stripe, offset, disk }
+          is_erased = fault == :fail_disk(disk) or fault == :spoil_block(stripe, disk)
+          after.byte(place)
+            == if is_erased {
+              none
+            } else if fault == :flip_bit(place) {
+              byte.map(it => it ^ flipped_bit)
+            } else {
+              byte
+            }
+        }
+      }
+    }
+}
+
 pub fn Array.suffer(edit self, fault: Fault) {
   proved require @can_suffer(fault)
+  claim (old self).is_damaged_to(self, fault)
 
   match fault {
     :fail_disk(disk) => {
-      for stripe in 0..@stripes.size { @erase_block(stripe, disk) }
+      for stripe in 0..@stripes.size {
+        invariant @layout == old @layout and @has_failed == old @has_failed
+        invariant every at, before in old @stripes {
+          @stripes[at].is_lost == before.is_lost and every offset, bytes in before.columns {
+            every other, byte in bytes {
+              @stripes[at].columns[offset][other]
+                == if at < stripe and other == disk { none } else { byte }
+            }
+          }
+        }
+
+        @erase_block(stripe, disk)
+      }
+
       @has_failed[disk] = true
     }
     :spoil_block(stripe, disk) => @erase_block(stripe, disk)
@@ -184,16 +261,14 @@ pub fn Array.suffer(edit self, fault: Fault) {
 }
 
 fn Array.erase_block(edit self, stripe: Int, disk: Int) {
+  claim (old self).is_damaged_to(self, :spoil_block(stripe, disk))
+
   for edit bytes in @stripes[stripe].columns { bytes[disk] = none }
 }
 
 fn Array.set(edit self, place: Place, byte: u8?) {
   proved require byte is none or not @has_failed[place.disk]
+  proved require @byte(place) is not none or not @stripes[place.stripe].is_lost
 
   @stripes[place.stripe].columns[place.offset][place.disk] = byte
-}
-
-pub fn Array.after(take self, change: Change) -> Array {
-  @apply(change)
-  self
 }

@@ -27,6 +27,7 @@ test "a flipped bit can still be read, and shows only in the parity" {
 
 test "a missing byte can be restored but not written, and a half-restored block is still missing" {
   var array = Array(:parity_4)
+  array.apply(:write(Place { ..place, disk: 0 }, 7))
   array.suffer(:spoil_block(1, 2))
   array.apply(:write(place, 7))
   expect array.byte(place) is none

@@ -2,25 +2,12 @@
 // only work from what survives. It keeps no notes either: each piece of work is chosen by looking
 // at the disks afresh, which is why a rebuild can be interrupted or damaged at any point.
 import ./array { Array, Change }
-import ./column
 import ./layout { Place }
 import ./work { Work }
 
 // Whether a change is one that a rebuild may make to this array.
 pub spec fn is_sound(array: Array, change: Change) -> Bool {
-  match change {
-    :replace(disk) => 0 <= disk < array.has_failed.size and array.has_failed[disk]
-    :report_lost(stripe) => 0 <= stripe < array.stripes.size
-      and not array.stripes[stripe].is_lost
-      and array.misses_two_blocks(stripe)
-    :restore(place, value) => array.layout.has(place)
-      and array.byte(place) is none
-      and not array.has_failed[place.disk]
-      and not array.stripes[place.stripe].is_lost
-      and not array.misses_two_blocks(place.stripe)
-      and value == column.xor_of(array.stripes[place.stripe].columns[place.offset])
-    :write(_, _) => false
-  }
+  array.allows(change) and change is not :write(_, _)
 }
 
 pub spec fn is_over(array: Array) -> Bool {

@@ -8,7 +8,7 @@ import ./rebuild
 // the other stripes are in.
 pub proof fn one_missing_block_is_restored(original: Stripe, array: Array, stripe: Int, disk: Int) {
   require 0 <= stripe < array.stripes.size, 0 <= disk < array.layout.disk_count
-  require original.is_consistent(), not array.stripes[stripe].is_lost
+  require original.is_consistent()
   require lacks_only(array.stripes[stripe], original, disk)
   claim rebuilt(array).stripes[stripe].columns == original.columns
   claim not rebuilt(array).stripes[stripe].is_lost
@@ -46,7 +46,7 @@ pub fn rebuilt(start: Array) -> Array {
   while rebuild.next_work(array) is some(work) {
     invariant array.layout == start.layout
     invariant every stripe in 0..array.stripes.size { is_on_course(start, array, stripe) }
-    decreases (array.has_failed.count(it => it), array.stripes.sum(work_left))
+    decreases array.repairs_left()
 
     spec now = array
     array.apply(work.changes[0])
@@ -56,13 +56,6 @@ pub fn rebuilt(start: Array) -> Array {
   }
 
   array
-}
-
-spec fn work_left(stripe: Stripe) -> Int {
-  claim result >= 0
-
-  stripe.columns.sum(bytes => bytes.count(byte => byte is none))
-    + if stripe.is_lost { 0 } else { 1 }
 }
 
 // The two are the same, except that some or all of one disk's block is missing from `damaged`.
@@ -98,7 +91,7 @@ spec fn is_on_course(start: Array, now: Array, stripe: Int) -> Bool {
 
 proof fn stays_on_course(start: Array, now: Array, next: Array, change: Change, stripe: Int) {
   require start.layout == now.layout, 0 <= stripe < start.stripes.size
-  require is_on_course(start, now, stripe), rebuild.is_sound(now, change), next == now.after(change)
+  require is_on_course(start, now, stripe), rebuild.is_sound(now, change), now.becomes(next, change)
   claim is_on_course(start, next, stripe)
 
   prove every disk in 0..now.layout.disk_count {
@@ -109,6 +102,11 @@ proof fn stays_on_course(start: Array, now: Array, next: Array, change: Change, 
     or start.stripes[stripe].is_lost
 
   if change is :restore(place, _) and place.stripe == stripe {
+    prove is_repairable(start, stripe) and start.stripes[stripe].is_missing(place.disk)
+    prove every disk, byte in start.column_at(place) { now.column_at(place)[disk] == byte } by {
+      prove if byte is none { start.stripes[stripe].is_missing(disk) }
+    }
+
     prove now.stripes[stripe].columns[place.offset] == start.stripes[stripe].columns[place.offset]
   }
 }

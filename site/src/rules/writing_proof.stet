@@ -143,7 +143,8 @@ pub fn written(start: Array, new: Operand, gap: Int) -> Array {
   claim if column.is_consistent(before) { column.is_consistent(result.column_at(new.place)) }
 
   changes = writing.write_byte(start, new).changes
-  var array = start.after(changes[0])
+  var array = start
+  array.apply(changes[0])
   if changes.size > 1 { array.apply(changes[1]) }
 
   spec after = array.column_at(new.place)
