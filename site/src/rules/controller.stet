@@ -56,6 +56,7 @@ pub type Controller {
   progress: Progress? = none,
 }
   claim every task in @tasks { task.fits(@array.layout) }
+  claim not @tasks.has(:rebuild) or @tasks.size == 1
   claim is_in_hand(@progress, @tasks, @array)
 
 // Until the first task's work begins to write, it's right for the disks as they are now, whatever
@@ -91,13 +92,19 @@ pub fn Controller.new(layout: Layout) -> Controller { Controller { array: Array(
 
 pub fn Controller.is_busy(self) -> Bool { @progress is not none }
 
+pub spec fn Controller.is_rebuilding(self) -> Bool { @tasks.first() == :rebuild }
+
 pub fn Controller.start_write(edit self, requests: [Request]) {
   proved require every request in requests { request.fits(@array.layout) }
 
   @start(requests.map(request => Task.write(request)))
 }
 
-pub fn Controller.start_rebuild(edit self) { @start([:rebuild]) }
+pub fn Controller.start_rebuild(edit self) {
+  claim @array == old @array and @is_rebuilding() == not rebuild.is_over(@array)
+
+  @start([:rebuild])
+}
 
 pub fn Controller.start_scrub(edit self) {
   var tasks = List<Task>()
@@ -108,20 +115,49 @@ pub fn Controller.start_scrub(edit self) {
   @start(tasks)
 }
 
+// Whether `next` is this controller one step later, where `shown` is what that step shows.
+pub spec fn Controller.steps_to(self, next: Controller, shown: Progress) -> Bool {
+  before = @progress else return false
+  is_next_step = shown == Progress { ..before, taken: before.taken + 1 }
+
+  // During a sum, the disks hold the bytes that it reads.
+  is_as_shown = match shown.latest_change() {
+    some(change) => @array.becomes(next.array, change)
+    none => next.array == @array and shown.work.reads_from(@array)
+  }
+
+  goes_on = if shown.is_finished() {
+    waiting = if @is_rebuilding() { @tasks } else { @tasks[1..] }
+    drops_only_the_needless(waiting, next.tasks, next.array)
+      and if next.progress is some(first) { first.taken == 0 }
+  } else {
+    next.tasks == @tasks and next.progress == shown
+  }
+
+  is_next_step and is_as_shown and goes_on
+}
+
+// Each step lowers `work_left`, or else `steps_left`, which is why every job ends.
+pub spec fn Controller.work_left(self) -> Int {
+  @tasks.size + if @is_rebuilding() { @array.repairs_left() } else { 0 }
+}
+
+pub spec fn Controller.steps_left(self) -> Int {
+  current = @progress else return 0
+  current.work.sum_size() + current.work.changes.size - current.taken
+}
+
+pub spec fn Controller.is_nearer_its_end(self, before: Controller) -> Bool {
+  (@work_left(), @steps_left()) < (before.work_left(), before.steps_left())
+}
+
 // Takes one step, and returns the work that it was part of.
 pub fn Controller.step(edit self) -> Progress {
   require @is_busy()
-
-  // No step is skipped or repeated, and the next work begins at its own first step.
-  claim old @progress is some(before) and result == Progress { ..before, taken: before.taken + 1 }
-  claim if not result.is_finished() { @progress == result }
-  claim if result.is_finished() and @progress is some(next) { next.taken == 0 }
-
-  // The step that's shown is the one that's taken. During a sum, the disks hold what it reads.
-  claim match result.latest_change() {
-    some(change) => (old @array).becomes(@array, change)
-    none => @array == old @array and result.work.reads_from(@array)
-  }
+  claim never panics except ["deep recursion"]
+  claim terminates
+  claim (old self).steps_to(self, result)
+  claim @is_nearer_its_end(old self)
 
   var progress = @progress.take() else panic("only a busy controller can take a step")
   if progress.work.steps()[progress.taken] is :change(change) { @array.apply(change) }
@@ -146,10 +182,26 @@ pub fn Controller.cut_power(edit self) {
   @progress = none
 }
 
+// Whether `next` is this controller just after a fault.
+pub spec fn Controller.is_damaged_to(self, next: Controller, fault: Fault) -> Bool {
+  @array.is_damaged_to(next.array, fault)
+    and if @is_half_written() {
+      next.tasks == @tasks and next.progress == @progress
+    } else {
+      drops_only_the_needless(@tasks, next.tasks, next.array) and not next.is_half_written()
+    }
+}
+
+// Whether some of a column's writes have been made, and some haven't.
+pub spec fn Controller.is_half_written(self) -> Bool {
+  @progress is some(current) and current.has_begun_writing()
+}
+
 // If the fault makes the current work out of date, that work starts again. Once it has begun to
 // write, though, it goes on, since the parity that it holds is right for what's been written.
 pub fn Controller.suffer(edit self, fault: Fault) {
   proved require @array.can_suffer(fault)
+  claim (old self).is_damaged_to(self, fault)
 
   @array.suffer(fault)
   before = copy @progress else return
@@ -162,6 +214,7 @@ pub fn Controller.suffer(edit self, fault: Fault) {
 fn Controller.start(edit self, take tasks: List<Task>) {
   require not @is_busy()
   proved require every task in tasks { task.fits(@array.layout) }
+  proved require not tasks.has(:rebuild) or tasks.size == 1
 
   @tasks = tasks
   @progress = plan(@array, edit @tasks)
@@ -191,7 +244,8 @@ spec fn drops_only_the_needless(before: [Task], after: [Task], array: Array) -> 
 spec fn needs_nothing(task: Task, array: Array) -> Bool {
   match task {
     :write(_) => false
-    :scrub(stripe, offset) => array.stripes[stripe].columns[offset].has(none)
+    :scrub(stripe, offset) =>
+      task.fits(array.layout) and array.stripes[stripe].columns[offset].has(none)
     :rebuild => rebuild.is_over(array)
   }
 }
@@ -206,4 +260,15 @@ fn work_for(array: Array, task: Task) -> Work? {
     :scrub(stripe, offset) => scrub.work_for(array, stripe, offset)
     :rebuild => rebuild.next_work(array)
   }
+}
+
+// A rebuild's steps are all sound, and it stops only when there's nothing left that it can do.
+pub proof fn rebuild_goes_on(now: Controller, next: Controller, shown: Progress) {
+  require now.is_rebuilding(), now.steps_to(next, shown)
+  claim match shown.latest_change() {
+    some(change) => rebuild.is_sound(now.array, change) and now.array.becomes(next.array, change)
+    none => next.array == now.array
+  }
+
+  claim if next.is_busy() { next.is_rebuilding() } else { rebuild.is_over(next.array) }
 }

@@ -122,3 +122,30 @@ test "stepping through a rebuild ends where the proved rebuild does, whatever in
     controller.take_steps(steps * steps)
   }
 }
+
+test "so does a rebuild that starts from a torn write, wherever it tore and whichever disk failed" {
+  // This text has columns that are written whole, patched, and left alone.
+  (text, positions) = ("P135790 is d2e on Friday", [1, 2, 3, 4, 5, 6, 12])
+  layout = each(Layout.mirror, :parity_3, :parity_4, :parity_5)
+  var writer = filled(layout)
+  writer.start_write(writing.requests(layout, text.bytes, positions))
+  var tears = 0
+  while writer.is_busy() {
+    _ = writer.step()
+    if not writer.array.has_mismatch() { continue }
+
+    tears += 1
+    for disk in 0..layout.disk_count {
+      var torn = copy writer
+      torn.cut_power()
+      torn.suffer(:fail_disk(disk))
+      expected = rebuild_proof.rebuilt(torn.array)
+      torn.start_rebuild()
+      torn.finish()
+      expect torn.array == expected
+    }
+  }
+
+  // The parity is stale after each changed byte has landed.
+  expect tears == positions.size
+}

@@ -13,7 +13,7 @@ pub type Job = write(Message) | rebuild | scrub
 pub type Command = start(Job) | cause(Fault) | cut_power
 
 pub type Lab {
-  controller: Controller,
+  pub readonly controller: Controller,
   pub readonly ledger: Ledger = Ledger(),
   latest_job: Job? = none,
 }
@@ -30,7 +30,13 @@ pub fn Lab.running_job(self) -> Job? {
   if @is_busy() { @latest_job } else { none }
 }
 
+pub spec fn Lab.is_rebuilding(self) -> Bool { @controller.is_rebuilding() }
+
 pub fn Lab.accepts(self, command: Command) -> Bool {
+  claim if command == :start(:rebuild) {
+    result == (not @is_busy() and not rebuild.is_over(@array()))
+  }
+
   match command {
     :start(job) => not @is_busy() and @has_work_for(job)
     :cause(fault) => @array().can_suffer(fault)
@@ -46,8 +52,18 @@ fn Lab.has_work_for(self, job: Job) -> Bool {
   }
 }
 
+// Whether `next` is this lab just after a command.
+pub spec fn Lab.obeys_to(self, next: Lab, command: Command) -> Bool {
+  match command {
+    :start(job) => next.array() == @array() and if job == :rebuild { next.is_rebuilding() }
+    :cause(fault) => @controller.is_damaged_to(next.controller, fault)
+    :cut_power => next.array() == @array() and not next.is_busy()
+  }
+}
+
 pub fn Lab.obey(edit self, command: Command) {
   require @accepts(command)
+  claim (old self).obeys_to(self, command)
 
   match command {
     :start(job) => @start(job)
@@ -74,7 +90,18 @@ fn Lab.start(edit self, job: Job) {
   }
 }
 
+// Whether `next` is this lab one step later.
+pub spec fn Lab.steps_to(self, next: Lab, shown: Progress) -> Bool {
+  @controller.steps_to(next.controller, shown)
+}
+
 pub fn Lab.step(edit self) -> ignorable Progress {
+  require @is_busy()
+  claim never panics except ["deep recursion"]
+  claim terminates
+  claim (old self).steps_to(self, result)
+  claim @controller.is_nearer_its_end(old @controller)
+
   progress = @controller.step()
   if progress.latest_step() is :change(change) { @note_change(change) }
   if progress.is_finished() { @note_finished(progress.work) }
@@ -82,7 +109,14 @@ pub fn Lab.step(edit self) -> ignorable Progress {
 }
 
 pub fn Lab.finish_job(edit self) {
-  while @is_busy() { @step() }
+  claim terminates
+  claim (old self).is_busy() or identical(self, old self)
+
+  while @is_busy() {
+    decreases (@controller.work_left(), @controller.steps_left())
+
+    @step()
+  }
 }
 
 fn Lab.note_change(edit self, change: Change) {

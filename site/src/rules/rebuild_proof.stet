@@ -1,61 +1,84 @@
-// What a whole rebuild achieves. The page makes the same changes as `rebuilt`, a step at a time.
+// What a whole rebuild achieves. `Timeline.give` claims that the page's own is one of these.
 import ./array { Array, Change, Stripe }
 import ./column
 import ./layout { Place }
 import ./rebuild
 
+// Whether `end` is what a rebuild that began at `start` has left, once it's over.
+pub spec fn is_rebuild_of(start: Array, end: Array) -> Bool {
+  is_under_way(start, end) and rebuild.is_over(end)
+}
+
+pub spec fn is_under_way(start: Array, now: Array) -> Bool {
+  now.layout == start.layout
+    and every stripe in 0..start.stripes.size { is_on_course(start, now, stripe) }
+}
+
 // A stripe with consistent parity and one missing block is restored byte for byte, whatever state
 // the other stripes are in.
-pub proof fn one_missing_block_is_restored(original: Stripe, array: Array, stripe: Int, disk: Int) {
+pub proof fn one_missing_block_is_restored(
+  original: Stripe,
+  array: Array,
+  end: Array,
+  stripe: Int,
+  disk: Int,
+) {
+  require is_rebuild_of(array, end)
   require 0 <= stripe < array.stripes.size, 0 <= disk < array.layout.disk_count
   require original.is_consistent()
   require lacks_only(array.stripes[stripe], original, disk)
-  claim rebuilt(array).stripes[stripe].columns == original.columns
-  claim not rebuilt(array).stripes[stripe].is_lost
+  claim end.stripes[stripe].columns == original.columns
+  claim not end.stripes[stripe].is_lost
 
   damaged = array.stripes[stripe]
   prove is_repairable(array, stripe)
   prove every offset, bytes in original.columns {
-    rebuilt(array).stripes[stripe].columns[offset] == bytes
+    end.stripes[stripe].columns[offset] == bytes
   } by {
     column.one_byte_differs(bytes, damaged.columns[offset], disk)
   }
 }
 
 // A stripe that's missing two blocks is reported lost, and not a byte of it is guessed.
-pub proof fn two_missing_blocks_are_reported(array: Array, stripe: Int) {
+pub proof fn two_missing_blocks_are_reported(array: Array, end: Array, stripe: Int) {
+  require is_rebuild_of(array, end)
   require 0 <= stripe < array.stripes.size, array.misses_two_blocks(stripe)
-  claim rebuilt(array).stripes[stripe].is_lost
-  claim rebuilt(array).stripes[stripe].columns == array.stripes[stripe].columns
+  claim end.stripes[stripe].is_lost
+  claim end.stripes[stripe].columns == array.stripes[stripe].columns
 }
 
 // However bad the damage or the parity, a rebuild never changes a byte that survived.
-pub proof fn survivors_are_left_alone(array: Array, place: Place) {
-  require array.layout.has(place)
-  claim if array.byte(place) is some(byte) { rebuilt(array).byte(place) == byte }
+pub proof fn survivors_are_left_alone(array: Array, end: Array, place: Place) {
+  require is_under_way(array, end), array.layout.has(place)
+  claim if array.byte(place) is some(byte) { end.byte(place) == byte }
 }
 
+// A rebuild with no controller, which makes each change at once. Tests compare the page's with it.
 pub fn rebuilt(start: Array) -> Array {
   claim terminates
   claim never panics except ["deep recursion"]
-  claim result.layout == start.layout and not result.has_failed.has(true)
-  claim every stripe in 0..start.stripes.size { is_on_course(start, result, stripe) }
-  claim every stripe in result.stripes { stripe.is_lost or stripe.is_whole() }
+  claim is_rebuild_of(start, result)
 
   var array = start
   while rebuild.next_work(array) is some(work) {
-    invariant array.layout == start.layout
-    invariant every stripe in 0..array.stripes.size { is_on_course(start, array, stripe) }
+    invariant is_under_way(start, array)
     decreases array.repairs_left()
 
     spec now = array
     array.apply(work.changes[0])
-    prove every stripe in 0..array.stripes.size { is_on_course(start, array, stripe) } by {
-      stays_on_course(start, now, array, work.changes[0], stripe)
-    }
+    proof stays_under_way(start, now, array, work.changes[0])
   }
 
   array
+}
+
+pub proof fn stays_under_way(start: Array, now: Array, next: Array, change: Change) {
+  require is_under_way(start, now), rebuild.is_sound(now, change), now.becomes(next, change)
+  claim is_under_way(start, next)
+
+  prove every stripe in 0..start.stripes.size { is_on_course(start, next, stripe) } by {
+    stays_on_course(start, now, next, change, stripe)
+  }
 }
 
 // The two are the same, except that some or all of one disk's block is missing from `damaged`.

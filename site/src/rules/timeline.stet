@@ -3,6 +3,8 @@
 import ./controller { Progress }
 import ./lab { Command, Lab }
 import ./layout { Layout }
+import ./rebuild_proof
+import ./timeline_proof
 
 pub type Event = begin | command(Command) | step(Progress)
 
@@ -19,6 +21,25 @@ pub data Cue { steps: Int, command: Command }
 // The moments are frozen so that the copies kept for Undo can share them.
 pub type Timeline { pub readonly moments: List<Frozen<Moment>>, pub readonly cursor: Int }
   claim 0 <= @cursor < @moments.size
+  claim is_unbroken(@moments)
+  claim not @moments[@moments.size - 1].lab.is_busy()
+
+// Each moment comes from the one before, by just the event that it shows.
+pub spec fn is_unbroken(moments: [Frozen<Moment>]) -> Bool {
+  every index in 1..moments.size {
+    follows(moments[index - 1].lab, moments[index].lab, moments[index].event)
+  }
+}
+
+pub spec fn follows(before: Lab, after: Lab, event: Event) -> Bool {
+  opaque
+
+  match event {
+    :begin => false
+    :command(command) => before.obeys_to(after, command)
+    :step(shown) => before.steps_to(after, shown)
+  }
+}
 
 pub fn Timeline.new(layout: Layout) -> Timeline {
   Timeline { moments: [Frozen.of(Moment { lab: Lab(layout), event: :begin })], cursor: 0 }
@@ -59,26 +80,48 @@ pub fn Timeline.accepts(self, command: Command) -> Bool {
 pub fn Timeline.give(edit self, command: Command) -> ignorable Bool {
   claim if not result { identical(self, old self) }
   claim every index in 0..=old @cursor { identical(@moments.get(index), (old @moments).get(index)) }
+  claim if not (old self).now().lab.is_busy() { result == (old self).now().lab.accepts(command) }
+  claim if result { @now().event == :command(command) }
+
+  // If it starts a rebuild, or damages the disks during one, the timeline ends with that rebuild
+  // done.
+  claim if result
+      and (command == :start(:rebuild)
+        or (command is :cause(_) and (old self).now().lab.is_rebuilding())) {
+    rebuild_proof.is_rebuild_of(@now().lab.array(), @moments[@end()].lab.array())
+  }
 
   if not @accepts(command) { return false }
 
   @moments.truncate(@cursor + 1)
-  if command is :start(_) { @record_rest_of_job() }
-  var lab = @moments[@end()].lab
+  if command is :start(_) { record_rest_of_job(edit @moments) }
+  var lab = @moments[@moments.size - 1].lab
 
   // allow(slow-guard): the check scans a few dozen bytes, once for each click.
   lab.obey(command)
   @moments.push(Frozen.of(Moment { lab, event: :command(command) }))
-  @cursor = @end()
-  @record_rest_of_job()
+  @cursor = @moments.size - 1
+  record_rest_of_job(edit @moments)
+  proof timeline_proof.rebuild_runs_its_course(@moments, @cursor, @moments.size - 1)
   true
 }
 
-fn Timeline.record_rest_of_job(edit self) {
-  var lab = @moments[@end()].lab
+fn record_rest_of_job(edit moments: List<Frozen<Moment>>) {
+  require not moments.is_empty()
+  proved require is_unbroken(moments)
+  claim never panics except ["deep recursion"]
+  claim terminates
+  claim moments.size >= (old moments).size and identical(moments[..(old moments).size], old moments)
+  claim every index in (old moments).size..moments.size { moments[index].event is :step(_) }
+  claim is_unbroken(moments) and not moments[moments.size - 1].lab.is_busy()
+
+  var lab = moments[moments.size - 1].lab
   while lab.is_busy() {
+    invariant lab == moments[moments.size - 1].lab
+    decreases (lab.controller.work_left(), lab.controller.steps_left())
+
     progress = lab.step()
-    @moments.push(Frozen.of(Moment { lab, event: :step(progress) }))
+    moments.push(Frozen.of(Moment { lab, event: :step(progress) }))
   }
 }
 
