@@ -150,3 +150,16 @@ test "a rebuilt byte that's written over isn't called rebuilt, even if its parit
   lab.interrupt(:write("bat"), steps)
   expect lab.fates() == if steps == 5 { ".r." } else { "ur." }
 }
+
+test "a character is told as its worst byte, even if the two are in different stripes" {
+  // The "é" ends Stripe 1 on Disk 3, and begins Stripe 2 on Disk 1.
+  var lab = holding("abcdeé")
+  lab.obey(:cause(:flip_bit(Place { stripe: 0, offset: 1, disk: 2 })))
+  expect lab.fates() == ".....w"
+  lab.obey(:cause(:spoil_block(1, 0)))
+  lab.obey(:cause(:spoil_block(1, 1)))
+  expect lab.fates() == ".....m"
+  lab.run(:rebuild)
+  expect lab.fates() == ".....l"
+  expect lab.characters()[5].place == Place { stripe: 1, offset: 0, disk: 0 }
+}

@@ -28,9 +28,11 @@ pub type Ledger {
 // Past the end of a text, the disks should hold zeros.
 pub spec fn byte_of(text: Str, position: Int) -> u8 { text.bytes.get(position) else 0 }
 
-pub spec fn Ledger.is_unfinished(self, position: Int) -> Bool {
-  not @entries[position].earlier.is_empty()
-}
+// What a position was meant to hold before the writes to it that haven't finished.
+pub spec fn Ledger.earlier_values(self, position: Int) -> [u8] { @entries[position].earlier }
+
+// Whether the latest thing to put a byte at this position was a rebuild.
+pub spec fn Ledger.is_rebuilt(self, position: Int) -> Bool { @entries[position].is_rebuilt }
 
 // A character of the text, whose bytes begin at `position`. `found` is what the disks hold for it.
 // The last three fields describe whichever of its bytes fared worst.
@@ -47,7 +49,7 @@ pub fn Ledger.new() -> Ledger { Ledger {} }
 
 // Whether a position differs from `text`, or its last write never finished.
 pub spec fn Ledger.needs_writing(self, position: Int, text: Str) -> Bool {
-  @is_unfinished(position) or byte_of(@text, position) != byte_of(text, position)
+  not @earlier_values(position).is_empty() or byte_of(@text, position) != byte_of(text, position)
 }
 
 pub fn Ledger.positions_to_write(self, text: Message) -> List<Int> {
@@ -91,8 +93,14 @@ pub fn Ledger.fate_of(self, array: Array, position: Int) -> Fate {
   claim (result is :intact | :rebuilt) == (byte == @text[position])
   claim (result is :missing | :lost) == (byte is none)
 
-  // Once a write has finished, any other value is called wrong.
-  claim if @entries[position].earlier.is_empty() { result != :unwritten }
+  // It's called lost exactly when it's gone and its stripe has been reported.
+  claim (result == :lost)
+    == (byte is none and array.stripes[array.layout.place_of(position).stripe].is_lost)
+  claim (result == :rebuilt) == (byte == @text[position] and @is_rebuilt(position))
+
+  // Any other value is called wrong, unless it was there before a write that hasn't finished.
+  claim (result == :unwritten)
+    == (byte is some(found) and found != @text[position] and @earlier_values(position).has(found))
 
   place = array.layout.place_of(position)
   entry = @entries[position]
@@ -103,26 +111,80 @@ pub fn Ledger.fate_of(self, array: Array, position: Int) -> Fate {
   }
 }
 
+// Whether a character is told as the worst of its bytes, and shown as just what the disks hold.
+pub spec fn Ledger.is_fair(self, character: Character, array: Array) -> Bool {
+  (start, end) = (character.position, character.position + character.wanted.size)
+  0 <= start < end <= @text.size
+    and character.wanted.bytes == @text.bytes[start..end]
+    and (every position in start..end { Int(@fate_of(array, position)) <= Int(character.fate) })
+    and (any position in start..end {
+      @fate_of(array, position) == character.fate
+        and array.layout.place_of(position) == character.place
+        and @is_rebuilt(position) == character.is_rebuilt
+    })
+    and (character.found is none) == (character.fate is :missing | :lost)
+    and if character.fate is :intact | :rebuilt { character.found == character.wanted }
+}
+
 // Reads the text back from the disks, and judges each character.
 pub fn Ledger.characters(self, array: Array) -> List<Character> {
+  claim every character in result { @is_fair(character, array) }
+
+  // No byte of the text is left out, and none is told twice.
+  claim result.flat_map(character => character.wanted.bytes) == @text.bytes
+  claim every position in 0..@text.size {
+    any character in result {
+      character.position <= position < character.position + character.wanted.size
+    }
+  }
+
   var characters = List<Character>(), start = 0
   for char in @text.chars {
-    wanted = "{char}"
-    positions = List.filled_by(wanted.size, index => start + index)
-    bytes = positions.filter_map(position => array.byte(array.layout.place_of(position)))
-    worst = positions.max_by(position => Int(@fate_of(array, position)))
-      else panic("a character has at least one byte")
-    characters.push(Character {
-      position: start,
-      wanted,
-      found: if bytes.size == wanted.size { bytes.utf8_lossy() } else { none },
-      fate: @fate_of(array, worst),
-      place: array.layout.place_of(worst),
-      is_rebuilt: @entries[worst].is_rebuilt,
-    })
+    invariant 0 <= start <= @text.size and _rest.bytes == @text.bytes[start..]
+    invariant characters.flat_map(character => character.wanted.bytes) == @text.bytes[..start]
+    invariant every position in 0..start {
+      any character in characters {
+        character.position <= position < character.position + character.wanted.size
+      }
+    }
 
+    wanted = "{char}"
+    characters.push(@character_at(array, start, wanted))
     start += wanted.size
   }
 
   characters
+}
+
+fn Ledger.character_at(self, array: Array, start: Int, wanted: Str) -> Character {
+  proved require 0 <= start < start + wanted.size <= @text.size
+  proved require wanted.bytes == @text.bytes[start..start + wanted.size]
+  claim result.position == start and result.wanted == wanted and @is_fair(result, array)
+
+  var bytes = List<u8>(), worst = start
+  for position in start..start + wanted.size {
+    invariant start <= worst < start + wanted.size and (worst < position or worst == start)
+    invariant every other in start..position {
+      Int(@fate_of(array, other)) <= Int(@fate_of(array, worst))
+    }
+
+    invariant bytes.size <= position - start
+    invariant position == start
+      or (bytes.size < position - start) == (@fate_of(array, worst) is :missing | :lost)
+    invariant if @fate_of(array, worst) is :intact | :rebuilt {
+      bytes == @text.bytes[start..position]
+    }
+
+    if array.byte(array.layout.place_of(position)) is some(byte) { bytes.push(byte) }
+    if Int(@fate_of(array, position)) > Int(@fate_of(array, worst)) { worst = position }
+  }
+
+  Character {
+    position: start,
+    wanted,
+    found: if bytes.size == wanted.size { bytes.utf8_lossy() } else { none },
+    fate: @fate_of(array, worst),
+    place: array.layout.place_of(worst),
+    is_rebuilt: @entries[worst].is_rebuilt,
+  }
 }
