@@ -111,6 +111,23 @@ pub fn Ledger.fate_of(self, array: Array, position: Int) -> Fate {
   }
 }
 
+// Returns none for a byte that can be read, but is parity or lies past the end of the text.
+pub fn Ledger.fate_at(self, array: Array, place: Place) -> Fate? {
+  require array.layout.has(place)
+  claim (result == :lost) == (array.byte(place) is none and array.stripes[place.stripe].is_lost)
+  claim (result is some(:missing | :lost)) == (array.byte(place) is none)
+  claim if array.layout.position_at(place) is some(position) and position < @text.size {
+    result == @fate_of(array, position)
+  }
+
+  if array.byte(place) is none {
+    return if array.stripes[place.stripe].is_lost { :lost } else { :missing }
+  }
+
+  position = try array.layout.position_at(place)
+  if position < @text.size { @fate_of(array, position) } else { none }
+}
+
 // Whether a character is told as the worst of its bytes, and shown as just what the disks hold.
 pub spec fn Ledger.is_fair(self, character: Character, array: Array) -> Bool {
   (start, end) = (character.position, character.position + character.wanted.size)

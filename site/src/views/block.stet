@@ -4,7 +4,6 @@ import widgets/menus
 import ../notation
 import ../rules/array { Fault }
 import ../rules/layout { Place }
-import ../rules/ledger { Fate }
 import ../session
 
 // Pressing a block offers the ways to spoil it.
@@ -44,7 +43,7 @@ view Spoiler(fault: Fault, children: view()) {
 view Byte(place: Place) {
   live layout = session.array.layout
 
-  fate = fate_at(place)
+  fate = session.moment.lab.ledger.fate_at(session.array, place)
   is_parity = @layout.is_parity(place)
 
   <span
@@ -90,15 +89,4 @@ fn activity_at(place: Place) -> Activity? {
   anchor = (try progress.work.operands.first()).place
   is_in_column = anchor.stripe == place.stripe and anchor.offset == place.offset
   if is_in_column and session.moment.lab.is_busy() { :in_use } else { none }
-}
-
-// Returns none for a byte that can be read, but is parity or lies past the end of the text.
-fn fate_at(place: Place) -> Fate? {
-  (array, ledger) = (session.array, session.moment.lab.ledger)
-  if array.byte(place) is none {
-    return if array.stripes[place.stripe].is_lost { :lost } else { :missing }
-  }
-
-  position = try array.layout.position_at(place)
-  if position < ledger.text.size { ledger.fate_of(array, position) } else { none }
 }

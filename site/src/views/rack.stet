@@ -1,7 +1,7 @@
 // The disks side by side, with a row for each stripe.
 import icons { Icon }
 import ../notation
-import ../rules/array { Array }
+import ../rules/health { Health, health_of }
 import ../session
 import ./block { Block }
 
@@ -28,23 +28,6 @@ view StripeLabel(stripe: Int) {
     <b><span class="word">"Stripe "</span>"{stripe + 1}"</b>
     <small><Icon name={health_icon(@health)}/><span class="health">{@health.label}</span></small>
   </div>
-}
-
-table Health   | label: Str {
-  consistent   | "Consistent"
-  mismatched   | "Mismatched"
-  one_missing  | "1 missing"
-  many_missing | "2+ missing"
-  lost         | "Lost"
-}
-
-fn health_of(array: Array, stripe: Int) -> Health {
-  if array.stripes[stripe].is_lost { return :lost }
-  match array.missing_disks(stripe).size {
-    0 => if array.stripes[stripe].is_consistent() { :consistent } else { :mismatched }
-    1 => :one_missing
-    else => :many_missing
-  }
 }
 
 fn health_icon(health: Health) -> icons.Drawing {
