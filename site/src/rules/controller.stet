@@ -1,6 +1,7 @@
 // The controller runs one job at a time, a step at a time. It holds the bytes of a write until
 // they're on the disks, and has no other knowledge of the text.
 import ./array { Array, Change, Fault }
+import ./column
 import ./layout { Layout, Place }
 import ./rebuild
 import ./scrub
@@ -94,22 +95,53 @@ pub fn Controller.is_busy(self) -> Bool { @progress is not none }
 
 pub spec fn Controller.is_rebuilding(self) -> Bool { @tasks.first() == :rebuild }
 
+// Whether it has nothing to do but scrub, and will come to every column that's mismatched.
+pub spec fn Controller.is_scrubbing(self) -> Bool {
+  (every task in @tasks { task is :scrub(_, _) }) and every stripe, held in @array.stripes {
+    every offset, bytes in held.columns {
+      not column.is_mismatched(bytes) or @tasks.has(:scrub(stripe, offset))
+    }
+  }
+}
+
+pub spec fn Controller.will_write(self, place: Place) -> Bool {
+  any task in @tasks { task is :write(request) and request.writes_to(place) }
+}
+
+pub spec fn Controller.writes_nothing_but(self, place: Place, value: u8) -> Bool {
+  every task in @tasks {
+    if task is :write(request) {
+      every byte in request.new_bytes() { byte.place != place or byte.value == value }
+    }
+  }
+}
+
 pub fn Controller.start_write(edit self, requests: [Request]) {
   proved require every request in requests { request.fits(@array.layout) }
+  claim @array == old @array and not @is_half_written()
+  claim @tasks.size == requests.size
+    and every at, request in requests { @tasks[at] == :write(request) }
 
   @start(requests.map(request => Task.write(request)))
 }
 
 pub fn Controller.start_rebuild(edit self) {
-  claim @array == old @array and @is_rebuilding() == not rebuild.is_over(@array)
+  claim @array == old @array and not @is_half_written()
+  claim @is_rebuilding() == not rebuild.is_over(@array)
 
   @start([:rebuild])
 }
 
 pub fn Controller.start_scrub(edit self) {
+  claim @array == old @array and not @is_half_written() and @is_scrubbing()
+
   var tasks = List<Task>()
   for stripe in 0..@array.layout.stripe_count {
     for offset in 0..@array.layout.block_size { tasks.push(:scrub(stripe, offset)) }
+  }
+
+  prove every stripe in 0..@array.layout.stripe_count {
+    every offset in 0..@array.layout.block_size { tasks.has(:scrub(stripe, offset)) }
   }
 
   @start(tasks)
@@ -215,6 +247,8 @@ fn Controller.start(edit self, take tasks: List<Task>) {
   require not @is_busy()
   proved require every task in tasks { task.fits(@array.layout) }
   proved require not tasks.has(:rebuild) or tasks.size == 1
+  claim @array == old @array and not @is_half_written()
+  claim drops_only_the_needless(old tasks, @tasks, @array)
 
   @tasks = tasks
   @progress = plan(@array, edit @tasks)

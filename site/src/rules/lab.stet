@@ -1,8 +1,8 @@
 // The whole experiment at one moment: the controller with its disks, and the ledger beside it.
 import ./array { Array, Change, Fault }
 import ./controller { Controller, Progress }
-import ./layout { Layout }
-import ./ledger { Character, Ledger, Message }
+import ./layout { Layout, capacity }
+import ./ledger { Character, Ledger, Message, byte_of }
 import ./rebuild
 import ./work { Work }
 import ./writing
@@ -55,9 +55,30 @@ fn Lab.has_work_for(self, job: Job) -> Bool {
 // Whether `next` is this lab just after a command.
 pub spec fn Lab.obeys_to(self, next: Lab, command: Command) -> Bool {
   match command {
-    :start(job) => next.array() == @array() and if job == :rebuild { next.is_rebuilding() }
+    :start(job) => not @is_busy()
+      and next.array() == @array()
+      and not next.controller.is_half_written()
+      and @starts(next, job)
     :cause(fault) => @controller.is_damaged_to(next.controller, fault)
-    :cut_power => next.array() == @array() and not next.is_busy()
+      and next.ledger.text == @ledger.text
+      and every position in 0..capacity {
+        is_flipped = fault == :flip_bit(@array().layout.place_of(position))
+        next.ledger.earlier_values(position) == @ledger.earlier_values(position)
+          and next.ledger.is_rebuilt(position) == (@ledger.is_rebuilt(position) and not is_flipped)
+      }
+    :cut_power => next.array() == @array() and next.ledger == @ledger and not next.is_busy()
+  }
+}
+
+spec fn Lab.starts(self, next: Lab, job: Job) -> Bool {
+  match job {
+    :write(text) => @ledger.begins(next.ledger, text) and every position in 0..capacity {
+      place = @array().layout.place_of(position)
+      next.controller.writes_nothing_but(place, byte_of(text, position))
+        and if @ledger.needs_writing(position, text) { next.controller.will_write(place) }
+    }
+    :rebuild => next.ledger == @ledger and next.is_rebuilding()
+    :scrub => next.ledger == @ledger and next.controller.is_scrubbing()
   }
 }
 
@@ -78,6 +99,9 @@ pub fn Lab.obey(edit self, command: Command) {
 }
 
 fn Lab.start(edit self, job: Job) {
+  proved require @accepts(:start(job))
+  claim (old self).obeys_to(self, :start(job))
+
   @latest_job = job
   match job {
     :write(text) => {
@@ -93,6 +117,18 @@ fn Lab.start(edit self, job: Job) {
 // Whether `next` is this lab one step later.
 pub spec fn Lab.steps_to(self, next: Lab, shown: Progress) -> Bool {
   @controller.steps_to(next.controller, shown)
+    and next.ledger.text == @ledger.text
+    and every position in 0..capacity {
+      place = @array().layout.place_of(position)
+      is_settled = shown.is_finished() and shown.work.has_new_byte_for(place)
+      next.ledger.earlier_values(position)
+          == (if is_settled { [] } else { @ledger.earlier_values(position) })
+        and next.ledger.is_rebuilt(position) == match shown.latest_change() {
+          some(:restore(to, _)) if to == place => true
+          some(:write(to, _)) if to == place => false
+          else => @ledger.is_rebuilt(position)
+        }
+    }
 }
 
 pub fn Lab.step(edit self) -> ignorable Progress {
@@ -131,8 +167,25 @@ fn Lab.note_change(edit self, change: Change) {
 }
 
 fn Lab.note_finished(edit self, work: Work) {
+  claim @controller == old @controller and @ledger.text == old @ledger.text
+  claim every position in 0..capacity {
+    is_settled = work.has_new_byte_for(@array().layout.place_of(position))
+    @ledger.is_rebuilt(position) == (old @ledger).is_rebuilt(position)
+      and @ledger.earlier_values(position)
+        == if is_settled { [] } else { (old @ledger).earlier_values(position) }
+  }
+
   layout = @array().layout
-  for operand in work.operands {
+  for done, operand in work.operands {
+    invariant every position in 0..capacity {
+      is_settled = any other in work.operands[..done] {
+        other.is_new and other.place == layout.place_of(position)
+      }
+
+      @ledger.earlier_values(position)
+        == if is_settled { [] } else { (old @ledger).earlier_values(position) }
+    }
+
     if operand.is_new and layout.position_at(operand.place) is some(position) {
       @ledger.note_write_finished(position)
     }

@@ -45,7 +45,14 @@ pub data Character {
   is_rebuilt: Bool,
 }
 
-pub fn Ledger.new() -> Ledger { Ledger {} }
+pub fn Ledger.new() -> Ledger {
+  claim result.text == ""
+  claim every position in 0..capacity {
+    result.earlier_values(position).is_empty() and not result.is_rebuilt(position)
+  }
+
+  Ledger {}
+}
 
 // Whether a position differs from `text`, or its last write never finished.
 pub spec fn Ledger.needs_writing(self, position: Int, text: Str) -> Bool {
@@ -69,7 +76,23 @@ pub fn Ledger.positions_to_write(self, text: Message) -> List<Int> {
   positions
 }
 
+// Whether `next` is this ledger once a write of `text` has begun.
+pub spec fn Ledger.begins(self, next: Ledger, text: Str) -> Bool {
+  next.text == text and every position in 0..capacity {
+    replaced = byte_of(@text, position)
+    next.is_rebuilt(position) == @is_rebuilt(position)
+      and next.earlier_values(position)
+        == if replaced == byte_of(text, position) {
+          @earlier_values(position)
+        } else {
+          @earlier_values(position) + [replaced]
+        }
+  }
+}
+
 pub fn Ledger.begin_write(edit self, text: Message) {
+  claim (old self).begins(self, text)
+
   for position, edit entry in @entries {
     byte = text.bytes.get(position) else 0
     if byte != entry.wanted { entry.earlier.push(replace(edit entry.wanted, byte)) }

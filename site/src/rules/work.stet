@@ -58,6 +58,10 @@ pub spec fn Work.reads_from(self, array: Array) -> Bool {
   }
 }
 
+pub spec fn Work.has_new_byte_for(self, place: Place) -> Bool {
+  any operand in @operands { operand.is_new and operand.place == place }
+}
+
 // A read or an exclusive-or names its operand by index.
 pub type Step = read(Int) | xor(Int) | change(Change)
 
