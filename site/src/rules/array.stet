@@ -87,12 +87,22 @@ pub type Array {
 
 // New disks hold zeros, whose parity is zero too.
 pub fn Array.new(layout: Layout) -> Array {
+  claim result.layout == layout and result.is_blank()
+
   zeros: List<u8?> = List.filled(layout.disk_count, some(u8(0)))
   stripe = Stripe { columns: List.filled(layout.block_size, zeros) }
   Array {
     layout,
     stripes: List.filled(layout.stripe_count, stripe),
     has_failed: List.filled(layout.disk_count, false),
+  }
+}
+
+pub spec fn Array.is_blank(self) -> Bool {
+  every stripe in @stripes {
+    every bytes in stripe.columns {
+      every byte in bytes { byte == 0 }
+    }
   }
 }
 

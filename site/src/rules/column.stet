@@ -47,6 +47,14 @@ pub proof fn gaps_mislead_nobody(damaged: [u8?], whole: [u8?], disk: Int, value:
   if not damaged.has(none) { prove damaged == whole }
 }
 
+pub proof fn zeros_are_consistent(column: [u8?]) {
+  require every byte in column { byte == 0 }
+  claim is_consistent(column)
+  decreases column.size
+
+  if not column.is_empty() { zeros_are_consistent(column[..column.size - 1]) }
+}
+
 // Changing one byte changes the exclusive-or by just the bits that differ.
 pub proof fn one_byte_differs(before: [u8?], after: [u8?], disk: Int) {
   require before.size == after.size, 0 <= disk < before.size

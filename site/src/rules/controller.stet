@@ -1,12 +1,15 @@
 // The controller runs one job at a time, a step at a time. It holds the bytes of a write until
 // they're on the disks, and has no other knowledge of the text.
-import ./array { Array, Change, Fault }
+import ./array { Array, Change, Fault, after_write, after_writes }
 import ./column
 import ./layout { Layout, Place }
 import ./rebuild
 import ./scrub
 import ./work { Step, Work }
 import ./writing { Request }
+import ./writing_proof
+
+part controller_proof
 
 type Task = write(Request) | scrub(stripe: Int, offset: Int) | rebuild
 
@@ -294,15 +297,4 @@ fn work_for(array: Array, task: Task) -> Work? {
     :scrub(stripe, offset) => scrub.work_for(array, stripe, offset)
     :rebuild => rebuild.next_work(array)
   }
-}
-
-// A rebuild's steps are all sound, and it stops only when there's nothing left that it can do.
-pub proof fn rebuild_goes_on(now: Controller, next: Controller, shown: Progress) {
-  require now.is_rebuilding(), now.steps_to(next, shown)
-  claim match shown.latest_change() {
-    some(change) => rebuild.is_sound(now.array, change) and now.array.becomes(next.array, change)
-    none => next.array == now.array
-  }
-
-  claim if next.is_busy() { next.is_rebuilding() } else { rebuild.is_over(next.array) }
 }

@@ -20,6 +20,12 @@ pub type Lab {
 
 pub fn Lab.new(layout: Layout) -> Lab { Lab { controller: Controller(layout) } }
 
+pub spec fn Lab.is_new(self) -> Bool {
+  not @is_busy() and @array().is_blank() and @ledger.text == "" and every position in 0..capacity {
+    @ledger.earlier_values(position).is_empty() and not @ledger.is_rebuilt(position)
+  }
+}
+
 pub fn Lab.array(self) -> read Array { @controller.array }
 
 pub fn Lab.characters(self) -> List<Character> { @ledger.characters(@array()) }

@@ -45,14 +45,7 @@ pub data Character {
   is_rebuilt: Bool,
 }
 
-pub fn Ledger.new() -> Ledger {
-  claim result.text == ""
-  claim every position in 0..capacity {
-    result.earlier_values(position).is_empty() and not result.is_rebuilt(position)
-  }
-
-  Ledger {}
-}
+pub fn Ledger.new() -> Ledger { Ledger {} }
 
 // Whether a position differs from `text`, or its last write never finished.
 pub spec fn Ledger.needs_writing(self, position: Int, text: Str) -> Bool {

@@ -21,7 +21,7 @@ pub data Cue { steps: Int, command: Command }
 // The moments are frozen so that the copies kept for Undo can share them.
 pub type Timeline { pub readonly moments: List<Frozen<Moment>>, pub readonly cursor: Int }
   claim 0 <= @cursor < @moments.size
-  claim is_unbroken(@moments)
+  claim @moments[0].lab.is_new() and is_unbroken(@moments)
   claim not @moments[@moments.size - 1].lab.is_busy()
 
 // Each moment comes from the one before, by just the event that it shows.
@@ -75,6 +75,11 @@ pub fn Timeline.accepts(self, command: Command) -> Bool {
   lab.accepts(command)
 }
 
+// Whether a command starts a rebuild, or damages the disks during one.
+pub spec fn calls_for_rebuild(lab: Lab, command: Command) -> Bool {
+  command == :start(:rebuild) or (command is :cause(_) and lab.is_rebuilding())
+}
+
 // Gives a command at the cursor, which replaces whatever had come after it. The cursor is left on
 // the command. Returns false, and changes nothing, if the command makes no sense just now.
 pub fn Timeline.give(edit self, command: Command) -> ignorable Bool {
@@ -83,11 +88,8 @@ pub fn Timeline.give(edit self, command: Command) -> ignorable Bool {
   claim if not (old self).now().lab.is_busy() { result == (old self).now().lab.accepts(command) }
   claim if result { @now().event == :command(command) }
 
-  // If it starts a rebuild, or damages the disks during one, the timeline ends with that rebuild
-  // done.
-  claim if result
-      and (command == :start(:rebuild)
-        or (command is :cause(_) and (old self).now().lab.is_rebuilding())) {
+  // The timeline ends with the rebuild done.
+  claim if result and calls_for_rebuild((old self).now().lab, command) {
     rebuild_proof.is_rebuild_of(@now().lab.array(), @moments[@end()].lab.array())
   }
 
@@ -96,12 +98,16 @@ pub fn Timeline.give(edit self, command: Command) -> ignorable Bool {
   @moments.truncate(@cursor + 1)
   if command is :start(_) { record_rest_of_job(edit @moments) }
   var lab = @moments[@moments.size - 1].lab
+  spec before = lab
 
   // allow(slow-guard): the check scans a few dozen bytes, once for each click.
   lab.obey(command)
+  spec after = lab
+  proof timeline_proof.rebuild_is_running(before, after, command)
   @moments.push(Frozen.of(Moment { lab, event: :command(command) }))
   @cursor = @moments.size - 1
   record_rest_of_job(edit @moments)
+  prove @moments[@cursor].lab == after
   proof timeline_proof.rebuild_runs_its_course(@moments, @cursor, @moments.size - 1)
   true
 }

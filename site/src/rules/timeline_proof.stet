@@ -1,8 +1,18 @@
 // What holds of every timeline that the page can show.
 import ./controller
+import ./lab { Command, Lab }
 import ./rebuild
 import ./rebuild_proof
-import ./timeline { Moment, follows, is_unbroken }
+import ./timeline { Moment, calls_for_rebuild, follows, is_unbroken }
+
+pub proof fn rebuild_is_running(before: Lab, after: Lab, command: Command) {
+  require before.obeys_to(after, command)
+  claim if calls_for_rebuild(before, command) { after.is_rebuilding() }
+
+  if command is :cause(fault) {
+    controller.rebuild_outlasts_a_fault(before.controller, after.controller, fault)
+  }
+}
 
 // From any step of a rebuild, and for as long as nobody interferes, the disks stay on course. When
 // the controller stops, the rebuild is done.

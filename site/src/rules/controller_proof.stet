@@ -1,0 +1,170 @@
+// What a step or a fault does to the controller's jobs.
+part of controller
+
+// A rebuild's steps are all sound, and it stops only when there's nothing left that it can do.
+pub proof fn rebuild_goes_on(now: Controller, next: Controller, shown: Progress) {
+  require now.is_rebuilding(), now.steps_to(next, shown)
+  claim match shown.latest_change() {
+    some(change) => rebuild.is_sound(now.array, change) and now.array.becomes(next.array, change)
+    none => next.array == now.array
+  }
+
+  claim if next.is_busy() { next.is_rebuilding() } else { rebuild.is_over(next.array) }
+}
+
+pub proof fn rebuild_outlasts_a_fault(now: Controller, next: Controller, fault: Fault) {
+  require now.is_damaged_to(next, fault)
+  claim if now.is_rebuilding() { next.is_rebuilding() }
+
+  if now.is_rebuilding() {
+    prove not rebuild.is_over(now.array)
+    prove not rebuild.is_over(next.array)
+  }
+}
+
+// The column as it'll be once any write that's half made has been finished.
+spec fn Controller.settled_column(self, place: Place) -> [u8?] {
+  bytes = @array.column_at(place)
+  current = @progress else return bytes
+  made = current.taken - current.work.sum_size()
+  if made > 0 { after_writes(bytes, place, current.work.changes[made..]) } else { bytes }
+}
+
+// Whether a place can only ever give `wanted`, or else `held` until its write has begun.
+pub spec fn Controller.protects(self, place: Place, wanted: u8, held: u8) -> Bool {
+  bytes = @settled_column(place)
+  is_under_way = @is_half_written() and @tasks[0] is :write(request) and request.writes_to(place)
+  @writes_nothing_but(place, wanted)
+    and (column.keeps(bytes, place.disk, wanted)
+      or (not is_under_way and column.keeps(bytes, place.disk, held)))
+}
+
+pub proof fn step_protects(
+  now: Controller,
+  next: Controller,
+  shown: Progress,
+  place: Place,
+  wanted: u8,
+  held: u8,
+) {
+  require now.steps_to(next, shown), now.array.layout.holds_text(place)
+  require now.protects(place, wanted, held)
+  claim next.protects(place, wanted, held)
+  claim if shown.is_finished() and shown.work.has_new_byte_for(place) {
+    next.protects(place, wanted, wanted)
+  }
+
+  prove every task in next.tasks { now.tasks.has(task) }
+  prove next.writes_nothing_but(place, wanted)
+
+  (before, after) = (now.array.column_at(place), next.array.column_at(place))
+  if shown.latest_change() is some(change) {
+    match now.tasks[0] {
+      :write(request) => {
+        write_goes_on(now, next, shown, place)
+        if not now.is_half_written() {
+          writing_proof.write_is_safe(now.array, request, shown.work.changes, place, wanted)
+          writing_proof.write_is_safe(now.array, request, shown.work.changes, place, held)
+        }
+      }
+      else => {
+        prove not now.is_half_written() and not next.is_half_written()
+        repair_keeps(now.array, next.array, change, place, wanted)
+        repair_keeps(now.array, next.array, change, place, held)
+      }
+    }
+  } else {
+    prove not now.is_half_written() and not next.is_half_written()
+  }
+}
+
+// A write is decided by its first change. The later ones only bring the disks to that end.
+proof fn write_goes_on(now: Controller, next: Controller, shown: Progress, place: Place) {
+  require now.steps_to(next, shown), now.array.layout.has(place)
+  require shown.latest_change() is some(:write(_, _))
+  claim next.settled_column(place)
+    == if now.is_half_written() {
+      now.settled_column(place)
+    } else {
+      after_writes(now.array.column_at(place), place, shown.work.changes)
+    }
+
+  made = shown.taken - shown.work.sum_size() - 1
+  left = shown.work.changes[made..]
+  prove next.array.column_at(place) == after_write(now.array.column_at(place), place, left[0])
+  prove left[1..] == shown.work.changes[made + 1..]
+  prove next.settled_column(place) == after_writes(now.array.column_at(place), place, left)
+}
+
+// Neither a rebuild nor a scrub disturbs a byte that its column keeps.
+proof fn repair_keeps(now: Array, next: Array, change: Change, place: Place, value: u8) {
+  require now.layout.holds_text(place), now.allows(change), now.becomes(next, change)
+  require if change is :write(to, _) { column.is_mismatched(now.column_at(to)) }
+
+  spec before = now.column_at(place)
+  spec after = next.column_at(place)
+  claim if column.keeps(before, place.disk, value) { column.keeps(after, place.disk, value) }
+
+  match change {
+    :restore(to, _) if to.shares_column(place) => {
+      prove every disk, byte in before { disk == to.disk or byte is not none } by {
+        prove now.stripes[to.stripe].is_missing(to.disk)
+        prove if byte is none { now.stripes[to.stripe].is_missing(disk) }
+      }
+
+      column.one_byte_differs(before, after, to.disk)
+    }
+    :write(to, _) if to.shares_column(place) => {}
+    else => prove after == before
+  }
+}
+
+// A fault that can be noticed may lose a byte, but never changes it, even in the middle of a write.
+pub proof fn gap_protects(
+  now: Controller,
+  next: Controller,
+  fault: Fault,
+  place: Place,
+  wanted: u8,
+  held: u8,
+) {
+  require now.is_damaged_to(next, fault), fault is not :flip_bit(_), now.array.layout.has(place)
+  require now.protects(place, wanted, held)
+  claim next.protects(place, wanted, held)
+
+  prove every task in next.tasks { now.tasks.has(task) }
+
+  (before, after) = (now.array.column_at(place), next.array.column_at(place))
+  prove column.is_part_of(after, before)
+  if now.progress is some(current) and current.has_begun_writing() {
+    gaps_stay_gaps(
+      after,
+      before,
+      place,
+      current.work.changes[current.taken - current.work.sum_size()..],
+    )
+  }
+
+  column.gaps_mislead_nobody(
+    next.settled_column(place),
+    now.settled_column(place),
+    place.disk,
+    wanted,
+  )
+  column.gaps_mislead_nobody(
+    next.settled_column(place),
+    now.settled_column(place),
+    place.disk,
+    held,
+  )
+}
+
+proof fn gaps_stay_gaps(damaged: [u8?], whole: [u8?], at: Place, changes: [Change]) {
+  require column.is_part_of(damaged, whole)
+  claim column.is_part_of(after_writes(damaged, at, changes), after_writes(whole, at, changes))
+  decreases changes.size
+
+  if changes.first() is some(first) {
+    gaps_stay_gaps(after_write(damaged, at, first), after_write(whole, at, first), at, changes[1..])
+  }
+}
