@@ -168,3 +168,47 @@ proof fn gaps_stay_gaps(damaged: [u8?], whole: [u8?], at: Place, changes: [Chang
     gaps_stay_gaps(after_write(damaged, at, first), after_write(whole, at, first), at, changes[1..])
   }
 }
+
+// A byte is waiting to be written until the step that finishes its column.
+pub proof fn step_forgets_no_byte(
+  now: Controller,
+  next: Controller,
+  shown: Progress,
+  place: Place,
+) {
+  require now.steps_to(next, shown), now.will_write(place)
+  claim next.will_write(place) or (shown.is_finished() and shown.work.has_new_byte_for(place))
+
+  prove every at, task in now.tasks {
+    if at > 0 and task is :write(_) { next.tasks.has(task) }
+  }
+}
+
+pub proof fn fault_forgets_no_byte(now: Controller, next: Controller, fault: Fault, place: Place) {
+  require now.is_damaged_to(next, fault), now.will_write(place)
+  claim next.will_write(place)
+
+  prove every task in now.tasks {
+    if task is :write(_) { next.tasks.has(task) }
+  }
+}
+
+pub proof fn scrub_goes_on(now: Controller, next: Controller, shown: Progress) {
+  require now.is_scrubbing(), now.steps_to(next, shown)
+  claim next.is_scrubbing()
+
+  prove every task in next.tasks { now.tasks.has(task) }
+  prove every stripe, held in next.array.stripes {
+    every offset, bytes in held.columns {
+      not column.is_mismatched(bytes) or next.tasks.has(:scrub(stripe, offset))
+    }
+  } by {
+    place = Place { stripe, offset, disk: 0 }
+    if shown.latest_change() is not none { write_goes_on(now, next, shown, place) }
+    if now.tasks[0] == :scrub(stripe, offset) {
+      scrub.leaves_consistent(shown.work.changes, now.array, place)
+    } else {
+      prove bytes == now.array.column_at(place)
+    }
+  }
+}

@@ -1,9 +1,11 @@
 // What holds of every timeline that the page can show.
 import ./controller
+import ./health { health_of }
 import ./lab { Command, Lab }
+import ./layout { capacity }
 import ./rebuild
 import ./rebuild_proof
-import ./timeline { Moment, calls_for_rebuild, follows, is_unbroken }
+import ./timeline { Moment, Timeline, calls_for_rebuild, follows, is_unbroken }
 
 pub proof fn rebuild_is_running(before: Lab, after: Lab, command: Command) {
   require before.obeys_to(after, command)
@@ -37,5 +39,80 @@ pub proof fn rebuild_runs_its_course(moments: [Frozen<Moment>], from: Int, to: I
     if shown.latest_change() is some(change) {
       rebuild_proof.stays_under_way(start.array(), before.array(), now.array(), change)
     }
+  }
+}
+
+// Once a write has ended, no character is called "not written" unless the power has been cut since
+// that write began. Faults make no difference, and nor does anything that came before.
+pub proof fn a_write_leaves_nothing_out(timeline: Timeline, from: Int, to: Int) {
+  require 0 < from <= to < timeline.moments.size
+
+  spec moments = timeline.moments
+
+  require moments[from].event is :command(:start(:write(_))), not moments[to].lab.is_busy()
+  require every index in from..=to { moments[index].event != :command(:cut_power) }
+
+  claim every character in moments[to].lab.characters() { character.fate != :unwritten }
+
+  prove every position in 0..capacity {
+    moments[to].lab.ledger.earlier_values(position).is_empty()
+  } by {
+    stays_due(timeline, from, to, position)
+  }
+}
+
+// A position whose write hasn't finished is one that the controller will come to.
+spec fn is_due(lab: Lab, position: Int) -> Bool {
+  lab.ledger.earlier_values(position).is_empty()
+    or lab.controller.will_write(lab.array().layout.place_of(position))
+}
+
+proof fn stays_due(timeline: Timeline, from: Int, to: Int, position: Int) {
+  require 0 < from <= to < timeline.moments.size, 0 <= position < capacity
+
+  spec moments = timeline.moments
+
+  require moments[from].event is :command(:start(:write(_)))
+  require every index in from..=to { moments[index].event != :command(:cut_power) }
+
+  claim is_due(moments[to].lab, position)
+
+  decreases to
+
+  (before, now) = (moments[to - 1].lab, moments[to].lab)
+  place = now.array().layout.place_of(position)
+  prove follows(before, now, moments[to].event)
+  if from < to { stays_due(timeline, from, to - 1, position) }
+  if before.controller.will_write(place) {
+    match moments[to].event {
+      :step(shown) =>
+        controller.step_forgets_no_byte(before.controller, now.controller, shown, place)
+      :command(:cause(fault)) =>
+        controller.fault_forgets_no_byte(before.controller, now.controller, fault, place)
+      else => {}
+    }
+  }
+}
+
+// A scrub that nobody interrupts leaves no stripe mismatched, whatever had happened to the disks.
+pub proof fn a_scrub_leaves_no_mismatch(timeline: Timeline, from: Int, to: Int) {
+  require 0 < from <= to < timeline.moments.size
+
+  spec moments = timeline.moments
+
+  require moments[from].event == :command(:start(:scrub))
+  require every index in from + 1..=to { moments[index].event is :step(_) }
+
+  spec now = moments[to].lab
+  claim now.controller.is_scrubbing()
+  claim now.is_busy()
+    or every stripe in 0..now.array().stripes.size { health_of(now.array(), stripe) != :mismatched }
+
+  decreases to
+
+  prove follows(moments[to - 1].lab, now, moments[to].event)
+  if from < to and moments[to].event is :step(shown) {
+    a_scrub_leaves_no_mismatch(timeline, from, to - 1)
+    controller.scrub_goes_on(moments[to - 1].lab.controller, now.controller, shown)
   }
 }
