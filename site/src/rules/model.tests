@@ -1,0 +1,295 @@
+// A plain model of the disks, with no controller and no steps, and sums of its own. It says what
+// comes back after torn writes and flipped bits too, where the proofs promise little.
+import ./array { Fault }
+import ./lab { Job }
+import ./layout { Layout, Place }
+import ./ledger { Message }
+import ./timeline { Timeline }
+
+// `position` is which byte of the text this is, and none for parity.
+data Cell {
+  place: Place,
+  position: Int?,
+  byte: u8? = 0,
+  typed: u8 = 0,
+  earlier: List<u8> = [],
+  is_rebuilt: Bool = false,
+}
+
+// `power` is how many more changes can be made before the power is cut.
+data Model {
+  columns: List<List<Cell>>,
+  failed: Set<Int> = Set(),
+  lost: Set<Int> = Set(),
+  power: Int = 0,
+}
+
+type PowerCut {}
+
+fn blank(layout: Layout) -> Model {
+  var columns = List<List<Cell>>(), dealt = 0, parity_disk = layout.disk_count - 1
+  for stripe in 0..layout.stripe_count {
+    columns.grow_by(layout.block_size, [])
+    for disk in 0..layout.disk_count {
+      for offset in 0..layout.block_size {
+        position = if disk == parity_disk { none } else { some(dealt) }
+        if position is not none { dealt += 1 }
+        columns[stripe * layout.block_size + offset].push(Cell {
+          place: Place { stripe, offset, disk },
+          position,
+        })
+      }
+    }
+
+    if layout != :mirror { parity_disk = (parity_disk - 1).floor_mod(layout.disk_count) }
+  }
+
+  Model { columns }
+}
+
+fn use_power(edit power: Int) {
+  if power == 0 { fail PowerCut {} }
+  power -= 1
+}
+
+fn Cell.write(edit self, byte: u8, edit power: Int) {
+  use_power(edit power)
+  if @byte is not none { @byte = byte }
+  @is_rebuilt = false
+}
+
+fn sum(bytes: [u8?]) -> u8 {
+  var total: u8 = 0
+  for byte in bytes { total ^= byte else 0 }
+  total
+}
+
+fn Model.write(edit self, text: Message) {
+  for edit cells in @columns {
+    for edit cell in cells {
+      byte = text.bytes.get(cell.position else continue) else 0
+      if byte != cell.typed { cell.earlier.push(replace(edit cell.typed, byte)) }
+    }
+  }
+
+  for edit cells in @columns {
+    if cells.all(cell => cell.earlier.is_empty()) { continue }
+    keeps_text = cells.any(cell => cell.earlier.is_empty() and (cell.position else 24) < text.size)
+    if keeps_text { patch(edit cells, edit @power) } else { rewrite(edit cells, edit @power) }
+  }
+}
+
+fn parity_disk_of(cells: [Cell]) -> Int {
+  cells.find_where(cell => cell.position is none) else panic("every column has parity")
+}
+
+fn rewrite(edit cells: List<Cell>, edit power: Int) {
+  for edit cell in cells {
+    if cell.position is not none { cell.write(cell.typed, edit power) }
+  }
+
+  parity = sum(cells.map(cell => some(cell.typed)))
+  cells[parity_disk_of(cells)].write(parity, edit power)
+  for edit cell in cells { cell.earlier = [] }
+}
+
+fn patch(edit cells: List<Cell>, edit power: Int) {
+  parity_disk = parity_disk_of(cells)
+  for disk in 0..cells.size {
+    if cells[disk].earlier.is_empty() { continue }
+
+    // The byte that's replaced is read if it can be, and otherwise worked out.
+    bytes = cells.map(cell => cell.byte)
+    replaced = if bytes.count(it => it is none) == 1 and bytes[disk] is none {
+      some(sum(bytes))
+    } else {
+      bytes[disk]
+    }
+
+    typed = cells[disk].typed
+    cells[disk].write(typed, edit power)
+    if replaced is some(byte) and bytes[parity_disk] is some(parity) {
+      cells[parity_disk].write(parity ^ byte ^ typed, edit power)
+    }
+
+    cells[disk].earlier = []
+  }
+}
+
+fn Model.gaps_in(self, stripe: Int) -> List<Cell> {
+  @columns.flat_map(cells => cells.filter(it => it.place.stripe == stripe and it.byte is none))
+}
+
+fn Model.rebuild(edit self) {
+  for disk in 0..5 {
+    if @failed.has(disk) { use_power(edit @power) }
+    _ = @failed.swap_remove(disk)
+  }
+
+  for index in 0..@columns.size {
+    stripe = @columns[index][0].place.stripe
+    gaps = @gaps_in(stripe)
+    if gaps.any(gap => gap.place.disk != gaps[0].place.disk) and not @lost.has(stripe) {
+      use_power(edit @power)
+      @lost.add(stripe)
+    }
+
+    total = sum(@columns[index].map(cell => cell.byte))
+    for edit cell in @columns[index] {
+      if cell.byte is not none or @lost.has(stripe) { continue }
+      use_power(edit @power)
+      cell.byte = total
+      cell.is_rebuilt = true
+    }
+  }
+}
+
+fn Model.scrub(edit self) {
+  for edit cells in @columns {
+    parity = sum(cells.filter(cell => cell.position is not none).map(cell => cell.byte))
+    is_whole = cells.all(cell => cell.byte is not none)
+    edit stored = cells[parity_disk_of(cells)]
+    if is_whole and stored.byte != parity { stored.write(parity, edit @power) }
+  }
+}
+
+fn Model.suffer(edit self, fault: Fault) {
+  if fault is :fail_disk(disk) { @failed.add(disk) }
+  for edit cells in @columns {
+    for edit cell in cells {
+      (stripe, disk) = (cell.place.stripe, cell.place.disk)
+      if fault == :fail_disk(disk) or fault == :spoil_block(stripe, disk) { cell.byte = none }
+      if fault == :flip_bit(cell.place) {
+        cell.byte = cell.byte.map(byte => byte ^ 2)
+        cell.is_rebuilt = false
+      }
+    }
+  }
+}
+
+fn Model.fate(self, cell: Cell) -> ledger.Fate {
+  byte = cell.byte else return if @lost.has(cell.place.stripe) { :lost } else { :missing }
+  if byte == cell.typed {
+    return if cell.is_rebuilt { :rebuilt } else { :intact }
+  }
+
+  if cell.earlier.has(byte) { :unwritten } else { :wrong }
+}
+
+// Runs a job on both, and cuts the power if it's still going after that many changes.
+fn run(edit timeline: Timeline, edit model: Model, job: Job, changes: Int) {
+  is_accepted = timeline.give(:start(job))
+  expect is_accepted == model.has_use_for(job)
+  if not is_accepted { return }
+
+  var made = 0
+  while made < changes and timeline.cursor < timeline.end() {
+    timeline.seek(timeline.cursor + 1)
+    if timeline.now().progress()?.latest_step() is some(:change(_)) { made += 1 }
+  }
+
+  timeline.give(:cut_power)
+  model.power = changes
+  model.run(job) catch PowerCut {} {}
+}
+
+// A scrub needs a stripe with no gap. Any other job needs something to change.
+fn Model.has_use_for(self, job: Job) -> Bool {
+  if job == :scrub {
+    return @columns.any(cells => @gaps_in(cells[0].place.stripe).is_empty())
+  }
+
+  var unpowered = Model { ..self, power: 0 }
+  unpowered.run(job) catch PowerCut {} { return true }
+  false
+}
+
+fn Model.run(edit self, job: Job) {
+  match job {
+    :write(text) => @write(text)
+    :rebuild => @rebuild()
+    :scrub => @scrub()
+  }
+}
+
+// These share bytes, so that some columns are patched and some are written whole.
+const texts: List<Message> = [
+  "Payroll is due on Friday",
+  "Payroll is due on Monday",
+  "Pay day",
+  "Bay 7 is due",
+  "é🙂 is due",
+  "P",
+]
+
+type Small = Int where 0 <= it < 6
+type Changes = Int where 0 <= it < 12
+
+// A job that has no number of changes runs to its end.
+type Move =
+  | write(Small, Changes?)
+  | rebuild(Changes?)
+  | scrub(Changes?)
+  | fail_disk(Small)
+  | spoil(Small, Small)
+  | flip(Small, Small, Small)
+
+type Moves = List<Move> where it.size <= 24
+
+test "any experiment leaves the disks and the fates that the model does" (
+  layout: Layout,
+  moves: Moves,
+) {
+  var timeline = Timeline(layout), model = blank(layout)
+  for move in [Move.write(0, none)] + moves + [Move.rebuild(none)] {
+    make(edit timeline, edit model, move)
+    expect_same(timeline, model)
+  }
+}
+
+fn make(edit timeline: Timeline, edit model: Model, move: Move) {
+  layout = timeline.now().lab.array().layout
+  fault: Fault = match move {
+    :write(text, changes) =>
+      return run(edit timeline, edit model, :write(texts[text]), changes else 999)
+    :rebuild(changes) => return run(edit timeline, edit model, :rebuild, changes else 999)
+    :scrub(changes) => return run(edit timeline, edit model, :scrub, changes else 999)
+    :fail_disk(disk) => :fail_disk(disk % layout.disk_count)
+    :spoil(stripe, disk) => :spoil_block(stripe % layout.stripe_count, disk % layout.disk_count)
+    :flip(stripe, offset, disk) => :flip_bit(Place {
+      stripe: stripe % layout.stripe_count,
+      offset: offset % layout.block_size,
+      disk: disk % layout.disk_count,
+    })
+  }
+
+  timeline.give(:cause(fault))
+  model.suffer(fault)
+}
+
+fn expect_same(timeline: Timeline, model: Model) {
+  (array, told) = (timeline.now().lab.array(), timeline.now().lab.ledger)
+  for cells in model.columns {
+    for cell in cells {
+      expect array.byte(cell.place) == cell.byte
+      expect array.stripes[cell.place.stripe].is_lost == model.lost.has(cell.place.stripe)
+      if cell.position is some(position) and position < told.text.size {
+        expect told.fate_of(array, position) == model.fate(cell)
+      }
+    }
+  }
+}
+
+test "so does each tear of a write, followed by a retry, a scrub or nothing, and any one failure" {
+  layout = each(Layout.mirror, :parity_3, :parity_4, :parity_5)
+  var timeline = Timeline(layout), model = blank(layout)
+  make(edit timeline, edit model, :write(0, none))
+  make(edit timeline, edit model, :write(each(1, 3), each(0..8)))
+  if each(none, some(Move.write(1, none)), some(Move.scrub(none))) is some(remedy) {
+    make(edit timeline, edit model, remedy)
+  }
+
+  make(edit timeline, edit model, :fail_disk(each(0..layout.disk_count)))
+  make(edit timeline, edit model, :rebuild(none))
+  expect_same(timeline, model)
+}
