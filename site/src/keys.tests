@@ -42,3 +42,16 @@ test "the help pauses the playback, and closes again" {
   tab.click("Close")
   expect not tab.is_visible("Stripes and parity") and position(tab) == "Step 0 of 49"
 }
+
+test "the keys scrub, rebuild and skip ahead" {
+  tab = open_tab("/")
+  tab.press("s")
+  expect caption(tab).starts_with("Start a scrub")
+
+  // Each of the eight columns takes four reads and three exclusive-ors.
+  tab.press("shift+right")
+  expect position(tab) == "Step 106 of 106"
+  tab.click("Fail Disk 1")
+  tab.press("r")
+  expect caption(tab).starts_with("Start a rebuild")
+}

@@ -90,3 +90,35 @@ test "a byte whose parity disk has failed is written with no sum" {
   expect caption(tab) == "Writing without parity to Stripe 4, byte 1: Write “M” (4D) to Disk 2."
   expect tab.texts(css(".state")) == ["Idle"]
 }
+
+test "a rebuild explains each step, and marks its line of the sum" {
+  tab = open_tab("/")
+  tab.click("Fail Disk 2")
+  tab.click("Rebuild")
+  expect tab.texts(css(".state")) == ["Rebuilding"]
+
+  var steps = List<(Text, Text)>()
+  for _ in 0..7 {
+    tab.click("Step forward")
+    line = tab.texts(css(".working [aria-current=step] .label")).join("")
+    steps.push((line, tab.texts(css(".caption p")).join("")))
+  }
+
+  expect steps == [
+    ("", "Disk 2 is swapped for an empty one. Its blocks are missing until they're rebuilt."),
+    ("Disk 1", "Read “P” (50) from Disk 1."),
+    ("Disk 3", "Read “o” (6F) from Disk 3."),
+    ("So far", "50 ⊕ 6F = 3F. A bit is 1 wherever the two bytes differ."),
+    ("Parity", "Read the parity 46 from Disk 4."),
+    ("Result", "3F ⊕ 46 = 79. If the stripe was consistent, that's the missing byte."),
+    ("", "Write “y” (79) to Disk 2."),
+  ]
+}
+
+test "a power cut that tears nothing isn't said to have" {
+  tab = open_tab("/")
+  tab.type("Step", "7")
+  tab.click("Cut power")
+  expect caption(tab)
+    == "The power is cut: The controller has forgotten its job. The disks keep whatever had reached them."
+}

@@ -58,3 +58,25 @@ test "lost characters are counted as characters, and not as bytes" {
   expect tab.texts(css("tbody tr:has(td) td:first-child")) == ["1", "2"]
   expect tab.texts(css("td.symbol")) == ["é", "nothing", "!", "nothing"]
 }
+
+test "a character is missing until the rebuild reports it, and only then is it listed as lost" {
+  tab = open_tab("/")
+  tab.click("Spoil Disk 1, Stripe 2")
+  tab.click("Make this block unreadable")
+  tab.click("Fail Disk 3")
+  expect tab.texts(css(".faceplate button")) == ["Fail", "Fail", "Failed", "Fail"]
+  expect tab.attribute("Spoil Disk 1, Stripe 2", "aria-description") == "missing, missing"
+  expect tab.count(css(".characters [data-fate=missing]")) == 8 and tab.count(css("table")) == 0
+
+  rebuild(tab)
+  expect tab.texts(css(".characters [data-fate=rebuilt]")) == ["o", "l", "␣", "o", "i", "d"]
+  expect tab.texts(css(".characters [data-fate=lost]")) == ["×", "×"]
+  expect tab.attribute(css(".characters li:nth-child(7) b"), "data-tip")
+    == "Lost, on Disk 1 in Stripe 2"
+
+  why = "Lost: its stripe is missing more than one block"
+  expect tab.texts(css("tbody td")) == [
+    "7", "l", "nothing", "Disk 1, Stripe 2", why,
+    "8", "␣", "nothing", "Disk 1, Stripe 2", why,
+  ]
+}

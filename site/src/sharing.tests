@@ -24,3 +24,11 @@ test "a damaged link says so, and leaves a page that works" {
   expect tab.is_visible("That link is damaged, so here's a fresh start.")
   expect read_back(tab) == "Payroll is due on Friday"
 }
+
+test "an experiment that's too long for a link says so, and copies nothing" {
+  tab = open_tab("/?replay=mirror-999" + "-0.flip.0.0.0".repeat(60))
+  tab.click("Fail Disk 1")
+  tab.click("Copy link")
+  expect tab.is_visible("A link can hold only 60 commands. Try it on new disks.")
+  expect tab.copied() is none
+}

@@ -52,3 +52,13 @@ test "restarting a drill puts the sample back, and can be undone" {
   tab.click("Undo")
   expect read_back(tab) == "My own words"
 }
+
+test "undoing back to the end of a demonstration doesn't count as done" {
+  tab = open_tab("/")
+  tab.click("Show me")
+  wait(1m)
+  tab.click("Fail Disk 1")
+  expect not shows_lesson(tab)
+  tab.click("Undo")
+  expect shows_lesson(tab) and tab.is_visible("0 of 7 done")
+}

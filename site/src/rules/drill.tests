@@ -37,3 +37,46 @@ test "a power cut that tears nothing leaves no hole to close" {
   experiment.seek(experiment.end())
   expect not Drill.close_the_hole.is_met(experiment)
 }
+
+// Follows the cues on disks that hold the sample, to the end of the last job.
+fn attempt(cues: [Cue]) -> Timeline {
+  var experiment = timeline.play(:parity_4, [after_job(:start(:write(sample_text)))] + cues)
+    else panic("the cues are valid")
+  experiment.seek(experiment.end())
+  experiment
+}
+
+const torn_write = Drill.write_hole.solution()[..2]
+const rebuild = after_job(:start(:rebuild))
+
+fn spoil(stripe: Int, disk: Int) -> Cue { after_job(:cause(:spoil_block(stripe, disk))) }
+
+fn flip(offset: Int) -> Cue {
+  after_job(:cause(:flip_bit(Place { stripe: 0, offset, disk: 0 })))
+}
+
+test "losing a stripe takes just one failed disk, and just one stripe" {
+  expect not Drill.lose_a_stripe.is_met(attempt([spoil(0, 0), spoil(0, 1), rebuild]))
+  expect not Drill.lose_a_stripe.is_met(attempt([spoil(0, 0), spoil(1, 0), fail_disk(1), rebuild]))
+}
+
+test "two wrong characters don't spread the rot if two bits were flipped" {
+  expect not Drill.rot.is_met(attempt([flip(0), flip(1)]))
+}
+
+test "a torn write does no harm if it's the parity's disk that fails" {
+  expect not Drill.write_hole.is_met(attempt(torn_write + [fail_disk(0), rebuild]))
+}
+
+test "the hole isn't closed by a scrub that comes after the failure" {
+  cues = torn_write + [fail_disk(0), rebuild, after_job(:start(:scrub))]
+  expect not Drill.close_the_hole.is_met(attempt(cues))
+}
+
+test "a command that's ahead of the cursor doesn't count against a drill" {
+  var experiment = solved(:rot)
+  solved_at = experiment.cursor
+  experiment.give(flip(1).command)
+  experiment.seek(solved_at)
+  expect Drill.rot.is_met(experiment)
+}
