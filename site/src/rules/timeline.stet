@@ -52,6 +52,7 @@ pub fn Timeline.end(self) -> Int { @moments.size - 1 }
 // Rewinding changes nothing but the cursor.
 pub fn Timeline.seek(edit self, index: Int) {
   claim identical(@moments, old @moments)
+  claim if 0 <= index <= @end() { @cursor == index }
 
   @cursor = index.clamp(0, @end())
 }
@@ -86,7 +87,10 @@ pub fn Timeline.give(edit self, command: Command) -> ignorable Bool {
   claim if not result { identical(self, old self) }
   claim every index in 0..=old @cursor { identical(@moments.get(index), (old @moments).get(index)) }
   claim if not (old self).now().lab.is_busy() { result == (old self).now().lab.accepts(command) }
-  claim if result { @now().event == :command(command) }
+  claim if result {
+    @now().event == :command(command)
+      and every index in @cursor + 1..@moments.size { @moments[index].event is :step(_) }
+  }
 
   // The timeline ends with the rebuild done.
   claim if result and calls_for_rebuild((old self).now().lab, command) {
