@@ -250,7 +250,6 @@ pub fn Array.suffer(edit self, fault: Fault) {
   match fault {
     :fail_disk(disk) => {
       for stripe in 0..@stripes.size {
-        invariant @layout == old @layout and @has_failed == old @has_failed
         invariant every at, before in old @stripes {
           @stripes[at].is_lost == before.is_lost and every offset, bytes in before.columns {
             every other, byte in bytes {

@@ -43,8 +43,6 @@ pub proof fn gaps_mislead_nobody(damaged: [u8?], whole: [u8?], disk: Int, value:
   if 0 <= disk < whole.size and not has_other_gap(damaged, disk) {
     one_byte_differs(whole, damaged, disk)
   }
-
-  if not damaged.has(none) { prove damaged == whole }
 }
 
 pub proof fn zeros_are_consistent(column: [u8?]) {

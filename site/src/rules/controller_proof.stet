@@ -16,10 +16,7 @@ pub proof fn rebuild_outlasts_a_fault(now: Controller, next: Controller, fault: 
   require now.is_damaged_to(next, fault)
   claim if now.is_rebuilding() { next.is_rebuilding() }
 
-  if now.is_rebuilding() {
-    prove not rebuild.is_over(now.array)
-    prove not rebuild.is_over(next.array)
-  }
+  if now.is_rebuilding() { prove not rebuild.is_over(next.array) }
 }
 
 // The column as it'll be once any write that's half made has been finished.
@@ -92,7 +89,6 @@ proof fn write_goes_on(now: Controller, next: Controller, shown: Progress, place
   made = shown.taken - shown.work.sum_size() - 1
   left = shown.work.changes[made..]
   prove next.array.column_at(place) == after_write(now.array.column_at(place), place, left[0])
-  prove left[1..] == shown.work.changes[made + 1..]
   prove next.settled_column(place) == after_writes(now.array.column_at(place), place, left)
 }
 
@@ -109,7 +105,6 @@ proof fn repair_keeps(now: Array, next: Array, change: Change, place: Place, val
     :restore(to, _) if to.shares_column(place) => {
       prove every disk, byte in before { disk == to.disk or byte is not none } by {
         prove now.stripes[to.stripe].is_missing(to.disk)
-        prove if byte is none { now.stripes[to.stripe].is_missing(disk) }
       }
 
       column.one_byte_differs(before, after, to.disk)
@@ -131,8 +126,6 @@ pub proof fn gap_protects(
   require now.is_damaged_to(next, fault), fault is not :flip_bit(_), now.array.layout.has(place)
   require now.protects(place, wanted, held)
   claim next.protects(place, wanted, held)
-
-  prove every task in next.tasks { now.tasks.has(task) }
 
   (before, after) = (now.array.column_at(place), next.array.column_at(place))
   prove column.is_part_of(after, before)
@@ -178,19 +171,11 @@ pub proof fn step_forgets_no_byte(
 ) {
   require now.steps_to(next, shown), now.will_write(place)
   claim next.will_write(place) or (shown.is_finished() and shown.work.has_new_byte_for(place))
-
-  prove every at, task in now.tasks {
-    if at > 0 and task is :write(_) { next.tasks.has(task) }
-  }
 }
 
 pub proof fn fault_forgets_no_byte(now: Controller, next: Controller, fault: Fault, place: Place) {
   require now.is_damaged_to(next, fault), now.will_write(place)
   claim next.will_write(place)
-
-  prove every task in now.tasks {
-    if task is :write(_) { next.tasks.has(task) }
-  }
 }
 
 pub proof fn scrub_goes_on(now: Controller, next: Controller, shown: Progress) {

@@ -37,8 +37,6 @@ pub proof fn nothing_is_wrong_without_a_hazard(timeline: Timeline, at: Int) {
 
   prove every position in 0..now.ledger.text.size {
     now.ledger.fate_of(now.array(), position) != :wrong
-  } by {
-    prove is_safe(now, position)
   }
 
   prove every stripe, held in now.array().stripes {

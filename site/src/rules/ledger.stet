@@ -197,11 +197,12 @@ fn Ledger.character_at(self, array: Array, start: Int, wanted: Str) -> Character
   var bytes = List<u8>(), worst = start
   for position in start..start + wanted.size {
     invariant start <= worst < start + wanted.size and (worst < position or worst == start)
+
+    // `worst` is the worst so far, so its fate says whether any byte has been missing or changed.
     invariant every other in start..position {
       Int(@fate_of(array, other)) <= Int(@fate_of(array, worst))
     }
 
-    invariant bytes.size <= position - start
     invariant position == start
       or (bytes.size < position - start) == (@fate_of(array, worst) is :missing | :lost)
     invariant if @fate_of(array, worst) is :intact | :rebuilt {

@@ -67,19 +67,6 @@ pub proof fn losses_are_told(array: Array, end: Array, ledger: Ledger) {
       and (character.fate == :lost) == is_gone
       and (character.found is none) == is_gone
   }
-
-  prove every stripe in 0..array.stripes.size {
-    end.stripes[stripe].is_lost == array.misses_two_blocks(stripe)
-  } by {
-    if array.misses_two_blocks(stripe) { two_missing_blocks_are_reported(array, end, stripe) }
-  }
-
-  prove every position in 0..ledger.text.size {
-    place = array.layout.place_of(position)
-    ledger.fate_of(end, position) != :missing
-      and (ledger.fate_of(end, position) == :lost)
-        == (array.byte(place) is none and array.misses_two_blocks(place.stripe))
-  }
 }
 
 // However bad the damage or the parity, a rebuild never changes a byte that survived.
@@ -96,7 +83,6 @@ pub fn rebuilt(start: Array) -> Array {
 
   var array = start
   while rebuild.next_work(array) is some(work) {
-    invariant is_under_way(start, array)
     decreases array.repairs_left()
 
     spec now = array
@@ -161,10 +147,6 @@ proof fn stays_on_course(start: Array, now: Array, next: Array, change: Change, 
 
   if change is :restore(place, _) and place.stripe == stripe {
     prove is_repairable(start, stripe) and start.stripes[stripe].is_missing(place.disk)
-    prove every disk, byte in start.column_at(place) { now.column_at(place)[disk] == byte } by {
-      prove if byte is none { start.stripes[stripe].is_missing(disk) }
-    }
-
-    prove now.stripes[stripe].columns[place.offset] == start.stripes[stripe].columns[place.offset]
+    prove every disk, byte in start.column_at(place) { now.column_at(place)[disk] == byte }
   }
 }

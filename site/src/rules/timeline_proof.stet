@@ -34,7 +34,6 @@ pub proof fn rebuild_runs_its_course(moments: [Frozen<Moment>], from: Int, to: I
   if from < to and start.is_rebuilding() and moments[to].event is :step(shown) {
     rebuild_runs_its_course(moments, from, to - 1)
     before = moments[to - 1].lab
-    prove follows(before, now, :step(shown))
     controller.rebuild_goes_on(before.controller, now.controller, shown)
     if shown.latest_change() is some(change) {
       rebuild_proof.stays_under_way(start.array(), before.array(), now.array(), change)
@@ -110,7 +109,6 @@ pub proof fn a_scrub_leaves_no_mismatch(timeline: Timeline, from: Int, to: Int) 
 
   decreases to
 
-  prove follows(moments[to - 1].lab, now, moments[to].event)
   if from < to and moments[to].event is :step(shown) {
     a_scrub_leaves_no_mismatch(timeline, from, to - 1)
     controller.scrub_goes_on(moments[to - 1].lab.controller, now.controller, shown)

@@ -61,8 +61,6 @@ pub fn requests(layout: Layout, text: [u8], positions: [Int]) -> List<Request> {
     invariant covers(found, layout, positions, stripe, 0)
 
     for offset in 0..layout.block_size {
-      invariant covers(found, layout, positions, stripe, offset)
-
       found.append(requests_for_column(layout, text, positions, stripe, offset))
     }
   }

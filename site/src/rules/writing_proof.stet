@@ -119,7 +119,6 @@ proof fn one_byte_is_kept(before: [u8?], after: [u8?], new: Operand, parity_disk
   }
 
   column.two_bytes_differ(before, after, written_disk, parity_disk)
-  prove after.has(none) == before.has(none)
   if not column.has_other_gap(before, written_disk) {
     new_parity_is_safe(before, after, new, parity_disk, written_disk)
   }
