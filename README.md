@@ -27,29 +27,55 @@ Where the brief is silent, the page decides as follows.
 - In a lost stripe, the characters on surviving disks can still be read. The stripe stays lost until you rewind or take new disks.
 - A character shows as missing until it's rebuilt, though a real array would recalculate it for each read.
 - If a power cut leaves a character with its earlier value, it's "not written" rather than wrong.
+- A character is called rebuilt until a write or a flipped bit replaces it, even if that write's parity never follows.
+- A scrub needs at least one whole stripe, and then checks every column that has no gap. A column is the bytes at one offset of a stripe, one from each disk.
 - A fault strikes at once. A new write, rebuild or scrub begins after the running one has finished.
 - Text is stored as UTF-8, and a character of several bytes fares as badly as the worst of them.
 - The browser remembers which drills are done. An experiment lasts until a reload, unless you copy its link.
 
 ## What's proved
-These hold for every layout, and whatever the disks contain.
-- **Rules 1 and 2,** for a rebuild that runs to its end. Rule 1 leaves out a stripe that was already reported lost, and only a stripe that's missing two blocks is ever reported. The rebuild always ends, and never changes a byte that survived (`rebuild_proof.stet`).
-- **Rule 3.** A failed disk holds no bytes, every byte that the rebuild reads comes from a working disk, and what it writes is the exclusive-or of the survivors (`array.stet`, `rebuild.stet`). It's given only the array, so it can't reach the text.
-- A finished write of one byte reads back, and leaves the rest of its column recoverable, even with one disk missing. Parity that was consistent stays so (`writing_proof.stet`).
+These hold for every layout, of the same code that the page runs. Each moment of a timeline is proved to come from the one before by just the command or step that it shows (`timeline.stet`).
+
+**The rebuild** (`rebuild_proof.stet`, and `Timeline.give`)
+- **Rules 1 and 2,** whatever the disks contain, for a rebuild that runs to its end. If a fault strikes on the way, they hold of the disks as that fault left them. A rebuild never changes a byte that survived.
+- No code can fill a gap with anything but the exclusive-or of its column, or fill one at all in a stripe that's missing two blocks. Only such a stripe is ever lost (`array.stet`).
+- **Rule 3.** A failed disk holds no bytes, and every byte that the rebuild reads comes from a working disk (`rebuild.stet`). It's given only the array, so it can't reach the text.
+- An idle controller accepts a rebuild exactly when there's something to repair or report. Every job ends, and no step panics, short of running out of stack.
+
+**The harm** (`harm_proof.stet`)
+- Until a bit is flipped, or the power is cut between two writes to one column, no character is silently wrong and no stripe is mismatched. That holds through any number of writes, rebuilds, scrubs, failed disks, bad blocks and other power cuts, at any steps. It leaves out the moments between two writes to one column.
+
+**Writes and scrubs** (`writing.stet`, `writing_proof.stet`, `scrub.stet`, `timeline_proof.stet`)
+- A write asks for each byte that differs or whose last write never finished, with the text's own value, and for no others but padding. Once it has ended with no power cut, no character is "not written".
+- Writing a whole column leaves the new bytes with parity that matches, whatever was there. A finished write of one byte reads back, and leaves the rest of its column recoverable, even with one disk missing. Parity that was consistent stays so.
+- A scrub writes only to parity, only where it's wrong, and what it writes is the exclusive-or of the text beside it. One that nobody interrupts leaves no stripe mismatched.
+
+**The steps** (`work.stet`, `controller.stet`)
+- Every read and exclusive-or of a sum is taken once and in order, before anything is written, and the bytes that it reads are on the disks at that moment. A fault may start the sum again.
+- Each byte that's written is a new one or the sum's result. In a scrub it's the old parity with the result's bits changed, and that last exclusive-or isn't shown as a step.
+
+**What the apprentice is told** (`ledger.stet`, `health.stet`, `lab.stet`)
+- A byte is intact or rebuilt exactly when the disks hold what was typed, and rebuilt only if a rebuild was the last thing to put it there. One that's gone is lost if its stripe was reported, and otherwise missing. Any other is wrong, unless it's a value from before a write that hasn't finished.
+- Every byte belongs to one character, which fares as the worst of its bytes. Each stripe's label fits what its disks hold.
+- After a rebuild, a stripe is labeled lost exactly if it was missing two blocks, and a character exactly if a byte of it was missing there. No character is still called missing.
+
+**The rest**
 - No two bytes of the text share a place, and none is put where parity goes (`layout.stet`).
-- A byte is called intact or rebuilt exactly when the disks hold what was typed (`ledger.stet`).
-- A scrub writes only to parity, and a power cut changes nothing on the disks. Rewinding, or giving a command, never alters the moments up to the cursor.
+- A fault does just the damage that it names, and a power cut changes nothing on the disks. Rewinding, or giving a command, never alters the moments up to the cursor.
+
+The proofs stop at the values that the views are given. They cover only the calls that return, and take it that the small helpers in their claims do.
 
 ## What's only tested
-- That the controller, going a step at a time, ends where the proved rebuild does. They're compared under generated faults at generated steps.
-- Choosing which bytes to write, writing a whole column at once, faults in the middle of a write, and that a scrub's new parity is right.
-- Telling "wrong" from "not written", and combining bytes into characters.
-- The drills, the links, and all that the page draws and says. Page tests read the disks, sums and reports back, and compare them with answers worked out by hand.
+- Just which bytes come back wrong after a torn write or a flipped bit, and when a column is written whole rather than patched. Generated experiments are compared with a plain model that shares no code with the page (`model.tests`).
+- That parity rotates, and the order in which the text is dealt out.
+- Which commands are offered, apart from a rebuild while the controller is idle. That a command is valid when it's carried out is also checked at run time, as are the indexes that aren't proved in range.
+- What a wrong or unwritten character is shown as, and the cause that the damage report gives.
+- Playback, Undo, the drills, the links, and all that the page draws and says. Page tests read the disks, sums and reports back, and compare them with answers worked out by hand.
 
 ## The code
 | In site/src | What it has |
 |-|-|
-| rules/ | The disks, the controller, the ledger of what was typed, the timeline, the drills and the links. It has no vars or views |
+| rules/ | The disks, the controller, the ledger of what was typed, the timeline, the drills and the links. It has no vars or views, and the longer proofs are in its `_proof` files |
 | session, training, sharing, keys | The page's state, and what changes it |
 | narration, briefing, notation | The words |
 | views/ | The drawing, with a style sheet for each file |
