@@ -38,7 +38,7 @@ These hold for every layout, of the same code that the page runs. Each moment of
 
 **The rebuild** (`rebuild_proof.stet`, and `Timeline.give`)
 - **Rules 1 and 2,** whatever the disks contain, for a rebuild that runs to its end. If a fault strikes on the way, they hold of the disks as that fault left them. A rebuild never changes a byte that survived.
-- No code can fill a gap with anything but the exclusive-or of its column, or fill one at all in a stripe that's missing two blocks. Only such a stripe is ever lost (`array.stet`).
+- No code outside `array.stet` can fill a gap with anything but the exclusive-or of its column, or fill one at all in a stripe that's missing two blocks. Only such a stripe is ever lost.
 - **Rule 3.** A failed disk holds no bytes, and every byte that the rebuild reads comes from a working disk (`rebuild.stet`). It's given only the array, so it can't reach the text.
 - An idle controller accepts a rebuild exactly when there's something to repair or report. Every job ends, and no step panics, short of running out of stack.
 

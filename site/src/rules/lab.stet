@@ -81,7 +81,11 @@ spec fn Lab.starts(self, next: Lab, job: Job) -> Bool {
     :write(text) => @ledger.begins(next.ledger, text) and every position in 0..capacity {
       place = @array().layout.place_of(position)
       next.controller.writes_nothing_but(place, byte_of(text, position))
-        and if @ledger.needs_writing(position, text) { next.controller.will_write(place) }
+        and (if @ledger.needs_writing(position, text) {
+          next.controller.will_write(place)
+        } else {
+          position >= text.size or not next.controller.will_write(place)
+        })
     }
     :rebuild => next.ledger == @ledger and next.is_rebuilding()
     :scrub => next.ledger == @ledger and next.controller.is_scrubbing()
