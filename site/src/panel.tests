@@ -122,3 +122,15 @@ test "a power cut that tears nothing isn't said to have" {
   expect caption(tab)
     == "The power is cut: The controller has forgotten its job. The disks keep whatever had reached them."
 }
+
+test "the parity that a scrub writes is one that its working shows" {
+  tab = open_tab("/")
+  tab.click("Step back")
+  tab.click("Cut power")
+  tab.click("Spoil Disk 1, Stripe 4")
+  tab.click("Silently flip a bit in byte 2")
+  tab.click("Scrub")
+  tab.click("Skip ahead")
+  expect caption(tab) == "Checking Stripe 4, byte 2: Write the parity 6F to Disk 1."
+  expect working(tab).filter(line => line.ends_with("6F")) != []
+}
