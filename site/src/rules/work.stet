@@ -38,11 +38,12 @@ pub fn Work.new(
 }
 
 // A byte that's written is either a new one going to its own place, or the result of the sum. A
-// scrub's sum includes the old parity, so there the result is the bits of it that have to change.
+// scrub goes on to compare its answer with the old parity, so there it's a total along the way.
 pub spec fn follows_from(change: Change, purpose: Purpose, operands: [Operand]) -> Bool {
   match change {
-    :write(place, value) if purpose == :check_parity =>
-      operands.has(Operand { place, value: value ^ xor_all(operands) })
+    :write(_, value) if purpose == :check_parity => any count in 1..=operands.size {
+      value == xor_all(operands[..count])
+    }
     :write(place, value) =>
       value == xor_all(operands) or operands.has(Operand { place, value, is_new: true })
     :restore(_, value) => value == xor_all(operands)
