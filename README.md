@@ -52,7 +52,7 @@ These hold for every layout, of the same code that the page runs. Each moment of
 
 **The steps** (`work.stet`, `controller.stet`)
 - Every read and exclusive-or of a sum is taken once and in order, before anything is written, and the bytes that it reads are on the disks at that moment. A fault may start the sum again.
-- Each byte that's written is a new one or the sum's result. In a scrub it's the old parity with the result's bits changed, and that last exclusive-or isn't shown as a step.
+- Each byte that's written is a new one or the sum's result. In a scrub it's a total along the way, since the sum goes on to compare that with the old parity.
 
 **What the apprentice is told** (`ledger.stet`, `health.stet`, `lab.stet`)
 - A byte is intact or rebuilt exactly when the disks hold what was typed, and rebuilt only if a rebuild was the last thing to put it there. One that's gone is lost if its stripe was reported, and otherwise missing. Any other is wrong, unless it's a value from before a write that hasn't finished.

@@ -91,6 +91,7 @@ fn explain_xor(layout: Layout, current: Work, index: Int) -> Text {
   remark = match current.purpose {
     :patch_parity if not is_last => "Those are the bits that the new byte changes."
     :patch_parity => "Changing the same bits of the old parity gives the new one."
+    _ if current.has_expected_parity_at(index) => "That's what the parity should be."
     _ if not is_last => "A bit is 1 wherever the two bytes differ."
     :rebuild => "If the stripe was consistent, that's the missing byte."
     :check_parity if total == 0 => "Zero means that the {parity_name(layout)} matches."

@@ -132,5 +132,17 @@ test "the parity that a scrub writes is one that its working shows" {
   tab.click("Scrub")
   tab.click("Skip ahead")
   expect caption(tab) == "Checking Stripe 4, byte 2: Write the parity 6F to Disk 1."
-  expect working(tab).filter(line => line.ends_with("6F")) != []
+  expect working(tab) == [
+    "Disk 2 01110010 72",
+    "Disk 3 ⊕ 01100100 64",
+    "So far = 00010110 16",
+    "Disk 4 ⊕ 01111001 79",
+    "Expected = 01101111 6F",
+    "Parity ⊕ 00000010 02",
+    "Result = 01101101 6D",
+  ]
+
+  for _ in 0..3 { tab.click("Step back") }
+  expect caption(tab)
+    == "Checking Stripe 4, byte 2: 16 ⊕ 79 = 6F. That's what the parity should be."
 }

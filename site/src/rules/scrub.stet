@@ -3,7 +3,7 @@
 import ./array { Array, Change, after_writes }
 import ./column
 import ./layout { Place }
-import ./work { Work }
+import ./work { Operand, Work }
 
 // Whether these changes are the scrub of a whole column: none if it's consistent, and otherwise a
 // write of parity that's the exclusive-or of the text beside it.
@@ -41,14 +41,15 @@ pub fn work_for(array: Array, stripe: Int, offset: Int) -> Work? {
   parity = try bytes[place.disk]
   if bytes.has(none) { return none }
 
-  proof column.one_byte_differs(
-    bytes,
-    bytes[..place.disk] + [none] + bytes[place.disk + 1..],
-    place.disk,
-  )
-  operands = work.read_column(bytes, stripe, offset)
-  difference = work.xor_all(operands)
-  changes: List<Change> = if difference == 0 { [] } else { [:write(place, parity ^ difference)] }
+  var text: List<u8?> = copy bytes
+  text[place.disk] = none
+  proof column.one_byte_differs(bytes, text, place.disk)
+
+  // The parity is read last, so that the sum shows what it should be before the two are compared.
+  var operands = work.read_column(text, stripe, offset)
+  expected = work.xor_all(operands)
+  operands.push(Operand { place, value: parity })
+  changes: List<Change> = if parity == expected { [] } else { [:write(place, expected)] }
   Work(:check_parity, operands, changes)
 }
 

@@ -128,6 +128,11 @@ pub spec fn is_sum_of(steps: [Step], operands: [Operand]) -> Bool {
   is_complete and has_nothing_else and is_in_order
 }
 
+// Whether the total up to this operand is the one that a scrub compares with the old parity.
+pub fn Work.has_expected_parity_at(self, index: Int) -> Bool {
+  @purpose == :check_parity and index == @operands.size - 2
+}
+
 // How many reads and exclusive-ors there are.
 pub fn Work.sum_size(self) -> Int {
   @operands.count(operand => not operand.is_new) + max(@operands.size - 1, 0)

@@ -2,7 +2,7 @@
 import ../notation
 import ../rules/controller { Progress }
 import ../rules/layout { Layout }
-import ../rules/work { Operand }
+import ../rules/work { Operand, Work }
 
 type Role = read | new | total
 
@@ -55,13 +55,18 @@ fn lines(progress: Progress, layout: Layout) -> List<Line> {
     found.push(Line {
       role: :total,
       sign: "=",
-      label: if index == operands.size - 1 { "Result" } else { "So far" },
+      label: name_of_total(progress.work, index),
       value: if taken.has(:xor(index)) { work.xor_all(operands[..index + 1]) } else { none },
       is_current: latest == :xor(index),
     })
   }
 
   found
+}
+
+fn name_of_total(current: Work, index: Int) -> Text {
+  if current.has_expected_parity_at(index) { return "Expected" }
+  if index == current.operands.size - 1 { "Result" } else { "So far" }
 }
 
 fn source_of(operand: Operand, layout: Layout) -> Text {
