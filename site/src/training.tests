@@ -62,3 +62,12 @@ test "undoing back to the end of a demonstration doesn't count as done" {
   tab.click("Undo")
   expect shows_lesson(tab) and tab.is_visible("0 of 7 done")
 }
+
+test "the mirror's drill is done by failing the copy, too" {
+  tab = open_tab("/")
+  tab.click(css("[role=tab]", showing: "Trust the mirror"))
+  tab.click("Fail Disk 2")
+  tab.click("Rebuild")
+  wait(1m)
+  expect shows_lesson(tab) and tab.is_visible("1 of 7 done")
+}
