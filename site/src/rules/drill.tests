@@ -1,3 +1,5 @@
+import ./layout { capacity }
+
 fn solved(drill: Drill) -> Timeline {
   var shown = drill.demonstration()
   shown.seek(shown.end())
@@ -38,12 +40,16 @@ test "a power cut that tears nothing leaves no hole to close" {
   expect not Drill.close_the_hole.is_met(experiment)
 }
 
-// Follows the cues on disks that hold the sample, to the end of the last job.
-fn attempt(cues: [Cue]) -> Timeline {
-  var experiment = timeline.play(:parity_4, [after_job(:start(:write(sample_text)))] + cues)
-    else panic("the cues are valid")
+// Follows the cues on blank disks, to the end of the last job.
+fn follow(layout: Layout, cues: [Cue]) -> Timeline {
+  var experiment = timeline.play(layout, cues) else panic("the cues are valid")
   experiment.seek(experiment.end())
   experiment
+}
+
+// The same, on disks that hold the sample.
+fn attempt(cues: [Cue]) -> Timeline {
+  follow(:parity_4, [after_job(:start(:write(sample_text)))] + cues)
 }
 
 const torn_write = Drill.write_hole.solution()[..2]
@@ -79,4 +85,35 @@ test "a command that's ahead of the cursor doesn't count against a drill" {
   experiment.give(flip(1).command)
   experiment.seek(solved_at)
   expect Drill.rot.is_met(experiment)
+}
+
+type Disk = Int where 0 <= it < 5
+type Ending = Text where it.size < capacity
+
+test "losing any one disk and rebuilding it does a drill, whatever the text" (
+  layout: Layout,
+  ending: Ending,
+  disk: Disk,
+) {
+  cues = [after_job(:start(:write("P{ending}"))), fail_disk(disk % layout.disk_count), rebuild]
+  expect Drill.all.filter(drill => drill.is_met(follow(layout, cues)))
+    == [if layout == :mirror { Drill.mirror } else { Drill.lose_a_disk }]
+}
+
+test "a drill that asks for a rebuild isn't done if the power is cut before its end" {
+  text: Message = each(sample_text, "Hi")
+  faults: List<Cue> =
+    each([fail_disk(0)], [fail_disk(0), fail_disk(1)], [spoil(0, 0), spoil(1, 0), fail_disk(1)])
+  whole = follow(:parity_4, [after_job(:start(:write(text)))] + faults + [rebuild])
+  for index in 0..whole.end() {
+    var experiment = copy whole
+    experiment.seek(index)
+    experiment.give(:cut_power)
+    expect Drill.all.filter(drill => drill.is_met(experiment)) == []
+  }
+}
+
+test "losing a disk before there's any text does no drill" (layout: Layout) {
+  cues = [fail_disk(0), rebuild, after_job(:start(:write(sample_text)))]
+  expect Drill.all.all(drill => not drill.is_met(follow(layout, cues)))
 }
