@@ -61,15 +61,14 @@ pub fn Drill.is_met(self, experiment: Timeline) -> Bool {
   stripes = lab.array().stripes
   lost_stripes = stripes.count(stripe => stripe.is_lost)
   is_mirror = lab.array().layout == :mirror
-  is_recovered = past.failed_disks > 0
-    and count(lab, :rebuilt) > 0
-    and count(lab, :wrong) + count(lab, :missing) + count(lab, :lost) == 0
+  is_rebuild_over = not lab.accepts(:start(:rebuild))
+  is_recovered =
+    past.has_failed_with_text and is_rebuild_over and lost_stripes == 0 and count(lab, :wrong) == 0
   match self {
     :lose_a_disk => is_recovered and count(lab, :unwritten) == 0 and not is_mirror
     :mirror => is_recovered and count(lab, :unwritten) == 0 and is_mirror
-    :lose_a_stripe => past.failed_disks == 1 and lost_stripes == 1
-    :race =>
-      past.spoiled_blocks == 0 and 0 < lost_stripes < stripes.size and count(lab, :missing) == 0
+    :lose_a_stripe => past.failed_disks == 1 and is_rebuild_over and lost_stripes == 1
+    :race => past.spoiled_blocks == 0 and is_rebuild_over and 0 < lost_stripes < stripes.size
     :rot => past.flipped_bits == 1 and not past.has_torn_write and count(lab, :wrong) >= 2
     :write_hole => past.flipped_bits == 0 and count(lab, :wrong) > 0
     :close_the_hole => past.has_failed_since_scrub and is_recovered
@@ -82,6 +81,7 @@ fn count(lab: Lab, fate: Fate) -> Int {
 
 data Past {
   failed_disks: Int = 0,
+  has_failed_with_text: Bool = false,
   spoiled_blocks: Int = 0,
   flipped_bits: Int = 0,
   // These three can only come true in this order.
@@ -97,6 +97,7 @@ fn look_back(experiment: Timeline) -> Past {
     match command {
       :cause(:fail_disk(_)) => {
         past.failed_disks += 1
+        if not moment.lab.ledger.text.is_empty() { past.has_failed_with_text = true }
         past.has_failed_since_scrub = past.has_scrubbed_since
       }
       :cause(:spoil_block(_, _)) => past.spoiled_blocks += 1
