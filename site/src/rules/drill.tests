@@ -117,3 +117,8 @@ test "losing a disk before there's any text does no drill" (layout: Layout) {
   cues = [fail_disk(0), rebuild, after_job(:start(:write(sample_text)))]
   expect Drill.all.all(drill => not drill.is_met(follow(layout, cues)))
 }
+
+test "the hole isn't closed by a scrub that hadn't reached it when the disk failed" {
+  cues = [after_job(:start(:scrub)), Cue { steps: 0, command: fail_disk(0).command }, rebuild]
+  expect not Drill.close_the_hole.is_met(attempt(torn_write + cues))
+}
