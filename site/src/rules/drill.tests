@@ -1,3 +1,4 @@
+import ./lab { Job }
 import ./layout { capacity }
 
 fn solved(drill: Drill) -> Timeline {
@@ -121,4 +122,16 @@ test "losing a disk before there's any text does no drill" (layout: Layout) {
 test "the hole isn't closed by a scrub that hadn't reached it when the disk failed" {
   cues = [after_job(:start(:scrub)), Cue { steps: 0, command: fail_disk(0).command }, rebuild]
   expect not Drill.close_the_hole.is_met(attempt(torn_write + cues))
+}
+
+test "the hole is closed just when any disk could have failed and changed nothing" {
+  // The first write is torn in its last column, so giving it again mends the parity too.
+  torn = [after_job(:start(:write(sample_text))), Cue { steps: 47, command: :cut_power }]
+  var before = follow(:parity_4, torn + [after_job(:start(each(Job.scrub, :write(sample_text))))])
+  before.seek(max(before.end() - each(0, 1, 2, 99), before.previous_landmark()))
+  before.give(:cut_power)
+
+  outcomes = [0, 1, 2, 3].map(disk => follow(:parity_4, before.cues() + [fail_disk(disk), rebuild]))
+  is_safe = outcomes.all(after => after.now().lab.array() == before.now().lab.array())
+  for after in outcomes { expect Drill.close_the_hole.is_met(after) == is_safe }
 }
