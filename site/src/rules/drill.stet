@@ -71,7 +71,7 @@ pub fn Drill.is_met(self, experiment: Timeline) -> Bool {
     :race => past.spoiled_blocks == 0 and is_rebuild_over and 0 < lost_stripes < stripes.size
     :rot => past.flipped_bits == 1 and not past.has_torn_write and count(lab, :wrong) >= 2
     :write_hole => past.flipped_bits == 0 and count(lab, :wrong) > 0
-    :close_the_hole => past.has_failed_since_scrub and is_recovered
+    :close_the_hole => past.has_failed_once_safe and is_recovered
   }
 }
 
@@ -84,26 +84,25 @@ data Past {
   has_failed_with_text: Bool = false,
   spoiled_blocks: Int = 0,
   flipped_bits: Int = 0,
-  // These three can only come true in this order.
+  // These two can only come true in this order.
   has_torn_write: Bool = false,
-  has_scrubbed_since: Bool = false,
-  has_failed_since_scrub: Bool = false,
+  has_failed_once_safe: Bool = false,
 }
 
 fn look_back(experiment: Timeline) -> Past {
   var past = Past {}
-  for moment in experiment.moments[..experiment.cursor + 1] {
+  for index, moment in experiment.moments[..experiment.cursor + 1] {
     :command(command) = moment.event else continue
     match command {
       :cause(:fail_disk(_)) => {
         past.failed_disks += 1
         if not moment.lab.ledger.text.is_empty() { past.has_failed_with_text = true }
-        past.has_failed_since_scrub = past.has_scrubbed_since
+        was_safe = experiment.moments[index - 1].lab.array().stripes.all(it => it.is_consistent())
+        if past.has_torn_write and was_safe { past.has_failed_once_safe = true }
       }
       :cause(:spoil_block(_, _)) => past.spoiled_blocks += 1
       :cause(:flip_bit(_)) => past.flipped_bits += 1
       :cut_power => if moment.lab.array().has_mismatch() { past.has_torn_write = true }
-      :start(:scrub) => past.has_scrubbed_since = past.has_torn_write
       :start(_) => {}
     }
   }
