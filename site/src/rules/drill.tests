@@ -135,3 +135,8 @@ test "the hole is closed just when any disk could have failed and changed nothin
   is_safe = outcomes.all(after => after.now().lab.array() == before.now().lab.array())
   for after in outcomes { expect Drill.close_the_hole.is_met(after) == is_safe }
 }
+
+test "a power cut that tears nothing doesn't stop the rot from counting" {
+  cut_scrub = [after_job(:start(:scrub)), Cue { steps: 0, command: :cut_power }]
+  expect Drill.rot.is_met(attempt([flip(0)] + cut_scrub + [fail_disk(1), rebuild]))
+}
