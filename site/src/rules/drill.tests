@@ -140,3 +140,13 @@ test "a power cut that tears nothing doesn't stop the rot from counting" {
   cut_scrub = [after_job(:start(:scrub)), Cue { steps: 0, command: :cut_power }]
   expect Drill.rot.is_met(attempt([flip(0)] + cut_scrub + [fail_disk(1), rebuild]))
 }
+
+test "the rot has spread just when the flipped bit is what makes two characters wrong" {
+  // A torn write that's been scrubbed does no harm. One that's torn while a disk is out does.
+  history: List<Cue> =
+    each([], torn_write + [after_job(:start(:scrub))], [fail_disk(3)] + torn_write + [rebuild])
+  ending = [fail_disk(each(0..4)), rebuild]
+  (flipped, spared) = (attempt(history + [flip(each(0, 1))] + ending), attempt(history + ending))
+  harm = count(flipped.now().lab, :wrong) - count(spared.now().lab, :wrong)
+  expect Drill.rot.is_met(flipped) == (harm == 2)
+}
