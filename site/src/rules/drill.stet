@@ -69,8 +69,8 @@ pub fn Drill.is_met(self, experiment: Timeline) -> Bool {
     :mirror => is_recovered and count(lab, :unwritten) == 0 and is_mirror
     :lose_a_stripe => past.failed_disks == 1 and is_rebuild_over and lost_stripes == 1
     :race => past.spoiled_blocks == 0 and is_rebuild_over and 0 < lost_stripes < stripes.size
-    :rot => past.flipped_bits == 1 and not past.has_torn_write and count(lab, :wrong) >= 2
-    :write_hole => past.flipped_bits == 0 and count(lab, :wrong) > 0
+    :rot => past.flips is [flip] and count_wrong_beside(lab, flip) >= 2
+    :write_hole => past.flips.is_empty() and count(lab, :wrong) > 0
     :close_the_hole => past.has_failed_once_safe and is_recovered
   }
 }
@@ -79,13 +79,19 @@ fn count(lab: Lab, fate: Fate) -> Int {
   lab.characters().count(character => character.fate == fate)
 }
 
+// A flipped bit can only spread along its own column.
+fn count_wrong_beside(lab: Lab, flip: Place) -> Int {
+  lab.characters()
+    .count(character => character.fate == :wrong and character.place.shares_column(flip))
+}
+
 data Past {
   failed_disks: Int = 0,
   has_failed_with_text: Bool = false,
   spoiled_blocks: Int = 0,
-  flipped_bits: Int = 0,
+  flips: List<Place> = [],
   // These two can only come true in this order.
-  has_torn_write: Bool = false,
+  has_cut_while_mismatched: Bool = false,
   has_failed_once_safe: Bool = false,
 }
 
@@ -98,11 +104,11 @@ fn look_back(experiment: Timeline) -> Past {
         past.failed_disks += 1
         if not moment.lab.ledger.text.is_empty() { past.has_failed_with_text = true }
         was_safe = experiment.moments[index - 1].lab.array().stripes.all(it => it.is_consistent())
-        if past.has_torn_write and was_safe { past.has_failed_once_safe = true }
+        if past.has_cut_while_mismatched and was_safe { past.has_failed_once_safe = true }
       }
       :cause(:spoil_block(_, _)) => past.spoiled_blocks += 1
-      :cause(:flip_bit(_)) => past.flipped_bits += 1
-      :cut_power => if moment.lab.array().has_mismatch() { past.has_torn_write = true }
+      :cause(:flip_bit(place)) => past.flips.push(place)
+      :cut_power => if moment.lab.array().has_mismatch() { past.has_cut_while_mismatched = true }
       :start(_) => {}
     }
   }

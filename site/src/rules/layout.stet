@@ -15,7 +15,7 @@ pub table Layout | label: Str        | disk_count: Int | block_size: Int | strip
 // One byte of one disk. The offset counts from the start of its block.
 pub data Place { stripe: Int, offset: Int, disk: Int }
 
-pub spec fn Place.shares_column(self, other: Place) -> Bool {
+pub fn Place.shares_column(self, other: Place) -> Bool {
   @stripe == other.stripe and @offset == other.offset
 }
 
