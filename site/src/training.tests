@@ -71,3 +71,12 @@ test "the mirror's drill is done by failing the copy, too" {
   wait(1m)
   expect shows_lesson(tab) and tab.is_visible("1 of 7 done")
 }
+
+test "a scrub after a demonstration doesn't make it count as done" {
+  tab = open_tab("/")
+  tab.click("Show me")
+  wait(1m)
+  tab.click("Scrub")
+  wait(1m)
+  expect shows_lesson(tab) and tab.is_visible("0 of 7 done")
+}
