@@ -1,4 +1,6 @@
 import test_tabs { BrowserTab, css, open_tab, wait }
+import ./briefing { briefing }
+import ./rules/link
 import ./screen { health, position, read_back }
 
 with test_tabs
@@ -79,4 +81,40 @@ test "a scrub after a demonstration doesn't make it count as done" {
   tab.click("Scrub")
   wait(1m)
   expect shows_lesson(tab) and tab.is_visible("0 of 7 done")
+}
+
+test "no drill is earned by a command that adds nothing to someone else's solution" {
+  drill = each(Drill.all)
+  solution = link.encode(drill.demonstration()) else panic("it's short")
+
+  // A link opens with the first drill, so that one's solution comes by link.
+  tab = open_tab(if drill == :lose_a_disk { "/?replay={solution}" } else { "/" })
+  if drill != :lose_a_disk {
+    tab.click(css("[role=tab]", showing: briefing(drill).title))
+    tab.click("Show me")
+  }
+
+  tab.type("Step", "{drill.demonstration().end()}")
+  expect shows_lesson(tab)
+
+  // A new job waits for the running one, so it makes no difference if that's yet to end.
+  if each(false, true) { tab.click("Step back") }
+  tab.click("Scrub")
+  tab.click("Skip ahead")
+  expect shows_lesson(tab) and tab.is_visible("0 of 7 done")
+}
+
+test "a drill is earned by doing it after its demonstration, or by taking over halfway" {
+  tab = open_tab("/")
+  tab.click("Show me")
+  wait(1m)
+  if each(false, true) {
+    tab.click("Fail Disk 1")
+  } else {
+    tab.click("Go to step 50: Disk 2 fails")
+  }
+
+  tab.click("Rebuild")
+  wait(1m)
+  expect tab.is_visible("1 of 7 done")
 }
