@@ -17,8 +17,8 @@ pub var draft: Text = drill.sample_text
 pub var is_playing = false
 pub var speed = Speed.normal
 
-// Whether the timeline comes from the apprentice's latest command, and not from a load or an undo.
-pub var is_own_work = false
+// The last moment that came from a drill or a link. What follows it is the apprentice's own work.
+pub var handover = 0
 
 var history = undo.History<Timeline>.new(max_steps: 100)
 
@@ -75,7 +75,7 @@ pub fn give(command: Command) {
 
   switch_to(next)
   @is_playing = command is :start(_)
-  @is_own_work = true
+  @handover = min(@handover, @experiment.cursor - 1)
 }
 
 // Starts again with blank disks, and writes the draft to them if it fits.
@@ -84,20 +84,21 @@ pub fn start_over(layout: Layout) {
   is_writing = @message is some(text) and next.give(:start(:write(text)))
   switch_to(next)
   @is_playing = is_writing
+  @handover = 0
 }
 
 // Shows a timeline that was made elsewhere, and puts its last text in the field.
 pub fn load(take loaded: Timeline) {
   @draft = loaded.moments[loaded.end()].lab.ledger.text
-  @is_own_work = false
   switch_to(loaded)
+  @handover = @experiment.end()
 }
 
 // Brings back the timeline as it was before the last command, including any future it replaced.
 pub fn take_back() {
   pause()
-  @is_own_work = false
   @history.undo(edit @experiment)
+  @handover = @experiment.end()
 }
 
 fn switch_to(take next: Timeline) {

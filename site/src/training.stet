@@ -28,7 +28,7 @@ pub fn demonstrate() {
 
 // Watching a demonstration doesn't count as doing the drill.
 task note_success {
-  run while @is_met and session.is_own_work
+  run while @current.is_earned(session.experiment, session.handover)
 
   name: Text = @current.name
   @saved.change(done => if not done.names.has(name) { done.names.push(copy name) })

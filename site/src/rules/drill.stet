@@ -75,6 +75,22 @@ pub fn Drill.is_met(self, experiment: Timeline) -> Bool {
   }
 }
 
+// Whether the drill is met by what was done after `handover`, and not just still met from before.
+pub fn Drill.is_earned(self, experiment: Timeline, handover: Int) -> Bool {
+  if not @is_met(experiment) { return false }
+
+  var earlier = copy experiment
+  for index in handover..experiment.cursor {
+    earlier.seek(index)
+
+    // No drill is met while a job runs, so those moments say nothing about what the job achieved.
+    is_telling = index == handover or not earlier.now().lab.is_busy()
+    if is_telling and not @is_met(earlier) { return true }
+  }
+
+  false
+}
+
 fn count(lab: Lab, fate: Fate) -> Int {
   lab.characters().count(character => character.fate == fate)
 }
