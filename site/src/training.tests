@@ -118,3 +118,21 @@ test "a drill is earned by doing it after its demonstration, or by taking over h
   wait(1m)
   expect tab.is_visible("1 of 7 done")
 }
+
+test "a drill still counts after a slip has been undone" {
+  tab = open_tab("/")
+  tab.click("Fail Disk 1")
+  tab.click("Rebuild")
+  tab.click("Cut power")
+  tab.click("Undo")
+  tab.click("Skip ahead")
+  expect shows_lesson(tab) and tab.is_visible("1 of 7 done")
+}
+
+test "Undo brings back the words that opening a drill took out of the field" {
+  tab = open_tab("/")
+  tab.type("Text", "My own words")
+  tab.click(css("[role=tab]", showing: "Spread the rot"))
+  tab.click("Undo")
+  expect tab.value("Text") == "My own words"
+}
