@@ -136,3 +136,42 @@ test "Undo brings back the words that opening a drill took out of the field" {
   tab.click("Undo")
   expect tab.value("Text") == "My own words"
 }
+
+test "after any action and Undo, the page is as it was, and the drill can be finished" {
+  tab = open_tab("/")
+  tab.click("Fail Disk 1")
+  tab.click("Rebuild")
+  tab.click("Step forward")
+  tab.type("Text", "My own words")
+  before = tab.screen()
+
+  match each(
+    "Write",
+    "Fail Disk 2",
+    "Cut power",
+    "Scrub",
+    "New disks",
+    "Layout",
+    "Show me",
+    "Restart drill",
+    "Trust the mirror",
+  ) {
+    "Layout" => tab.type("Layout", "Mirror, 2 disks")
+    "Trust the mirror" => tab.click(css("[role=tab]", showing: "Trust the mirror"))
+    button => tab.click(button)
+  }
+
+  tab.click("Undo")
+  expect tab.screen() == before and tab.value("Text") == "My own words"
+  tab.click("Skip ahead")
+  expect tab.is_visible("1 of 7 done")
+}
+
+test "Undo leaves alone what has been typed since" {
+  tab = open_tab("/")
+  tab.type("Text", "Older words")
+  tab.click(each("Restart drill", "Fail Disk 1"))
+  tab.type("Text", "Newer words")
+  tab.click("Undo")
+  expect tab.value("Text") == "Newer words"
+}
