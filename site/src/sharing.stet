@@ -8,7 +8,7 @@ import ./session
 task open_link {
   text = router.query("replay") else return
   if link.decode(text) is some(experiment) {
-    session.load(experiment)
+    session.load(session.current_drill, experiment)
   } else {
     toasts.show("That link is damaged, so here's a fresh start.", kind: :warning)
   }

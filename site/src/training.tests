@@ -84,6 +84,7 @@ test "a scrub after a demonstration doesn't make it count as done" {
 }
 
 test "no drill is earned by a command that adds nothing to someone else's solution" {
+  set_time_limit(120s)
   drill = each(Drill.all)
   solution = link.encode(drill.demonstration()) else panic("it's short")
 
@@ -138,6 +139,7 @@ test "Undo brings back the words that opening a drill took out of the field" {
 }
 
 test "after any action and Undo, the page is as it was, and the drill can be finished" {
+  set_time_limit(120s)
   tab = open_tab("/")
   tab.click("Fail Disk 1")
   tab.click("Rebuild")

@@ -3,6 +3,7 @@ import icons { Icon }
 import widgets/tabs
 import ../briefing { briefing }
 import ../rules/drill { Drill }
+import ../session
 import ../training
 
 pub view Drills() {
@@ -17,8 +18,8 @@ pub view Drills() {
       aria-label="Drills"
       is_vertical={true}
       items={Drill.all}
-      selected={training.current}
-      on.select={if value != training.current { training.open(value) }}
+      selected={session.current_drill}
+      on.select={if value != session.current_drill { training.open(value) }}
     >
       view label(drill) {
         <span class="ordinal" class.done={training.is_done(drill)} aria-hidden="true">
@@ -28,7 +29,7 @@ pub view Drills() {
       }
     </tabs.Tabs>
     <tabs.Panel id="drills">
-      <Card drill={training.current} key={training.current.name}/>
+      <Card drill={session.current_drill} key={session.current_drill.name}/>
     </tabs.Panel>
   </aside>
 }
