@@ -80,3 +80,32 @@ test "a character is missing until the rebuild reports it, and only then is it l
     "8", "␣", "nothing", "Disk 1, Stripe 2", why,
   ]
 }
+
+test "a bit that flips a character back to its old value isn't blamed on the power cut" {
+  tab = open_tab("/")
+  tab.type("Text", "Rayroll is due on Friday")
+  tab.click("Write")
+  for _ in 0..5 { tab.click("Step forward") }
+  tab.click("Cut power")
+  expect verdict(tab) == "Every character is on the disks, just as it was typed."
+
+  tab.click("Spoil Disk 1, Stripe 1")
+  tab.click("Silently flip a bit in byte 1")
+  expect tab.texts(css("tbody td"))
+    == ["1", "R", "P", "Disk 1, Stripe 1", "Wrong: a bit flipped on the disk"]
+}
+
+test "a bit that has been flipped back isn't blamed for what the rebuild got wrong" {
+  tab = open_tab("/")
+  tab.click("Spoil Disk 4, Stripe 1")
+  tab.click("Silently flip a bit in byte 1")
+  tab.click("Fail Disk 1")
+  rebuild(tab)
+  for _ in 0..2 {
+    tab.click("Spoil Disk 1, Stripe 1")
+    tab.click("Silently flip a bit in byte 1")
+  }
+
+  expect tab.texts(css("tbody td"))
+    == ["1", "P", "R", "Disk 1, Stripe 1", "Wrong: rebuilt from a stale or spoiled block"]
+}
