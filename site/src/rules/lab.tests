@@ -1,4 +1,5 @@
 import ./layout { Place }
+import ./ledger { Fate }
 
 const friday: Message = "Payroll is due on Friday"
 
@@ -162,4 +163,24 @@ test "a character is told as its worst byte, even if the two are in different st
   lab.run(:rebuild)
   expect lab.fates() == ".....l"
   expect lab.characters()[5].place == Place { stripe: 1, offset: 0, disk: 0 }
+}
+
+test "a flipped bit makes its character wrong, and flipping it back undoes just that" {
+  // Each byte of the second text is one flip away from the first's.
+  var lab = holding("Payroll", layout: each(Layout.mirror, :parity_3, :parity_4, :parity_5))
+  lab.interrupt(:write("Rc\{pmnn"), each(0..12))
+  if each(none, some(0), some(1)) is some(disk) {
+    lab.obey(:cause(:fail_disk(disk)))
+    lab.run(:rebuild)
+  }
+
+  for position, before in lab.characters() {
+    var flipped = copy lab
+    flipped.obey(:cause(:flip_bit(before.place)))
+    after = flipped.characters()[position]
+    expect after.fate == if after.found == after.wanted { Fate.intact } else { Fate.wrong }
+
+    flipped.obey(:cause(:flip_bit(before.place)))
+    if before.found != before.wanted { expect flipped.characters()[position] == before }
+  }
 }
