@@ -55,7 +55,7 @@ These hold for every layout, of the same code that the page runs. Each moment of
 - Each byte that's written is a new one or the sum's result. In a scrub it's a total along the way, since the sum goes on to compare that with the old parity.
 
 **What the apprentice is told** (`ledger.stet`, `health.stet`, `lab.stet`)
-- A byte is intact or rebuilt exactly when the disks hold what was typed, and rebuilt only if a rebuild was the last thing to put it there. One that's gone is lost if its stripe was reported, and otherwise missing. Any other is wrong, unless it's a value from before a write that hasn't finished.
+- A byte is intact or rebuilt exactly when the disks hold what was typed, and rebuilt only if a rebuild was the last thing to put it there. One that's gone is lost if its stripe was reported, and otherwise missing. Any other is wrong, unless it's a value from before a write that hasn't finished, and no flipped bit made it so.
 - Every byte belongs to one character, which fares as the worst of its bytes. Each stripe's label fits what its disks hold.
 - After a rebuild, a stripe is labeled lost exactly if it was missing two blocks, and a character exactly if a byte of it was missing there. No character is still called missing.
 

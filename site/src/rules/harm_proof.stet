@@ -50,10 +50,12 @@ pub proof fn nothing_is_wrong_without_a_hazard(timeline: Timeline, at: Int) {
 // A position can only ever give what was typed, or what it held before a write that's unfinished.
 spec fn is_safe(lab: Lab, position: Int) -> Bool {
   (place, wanted) = (lab.array().layout.place_of(position), byte_of(lab.ledger.text, position))
-  lab.controller.protects(place, wanted, wanted)
+  is_protected = lab.controller.protects(place, wanted, wanted)
     or any held in lab.ledger.earlier_values(position) {
       lab.controller.protects(place, wanted, held)
     }
+
+  is_protected and not lab.ledger.is_flipped(position)
 }
 
 proof fn stays_safe(timeline: Timeline, at: Int, position: Int) {

@@ -22,7 +22,9 @@ pub fn Lab.new(layout: Layout) -> Lab { Lab { controller: Controller(layout) } }
 
 pub spec fn Lab.is_new(self) -> Bool {
   not @is_busy() and @array().is_blank() and @ledger.text == "" and every position in 0..capacity {
-    @ledger.earlier_values(position).is_empty() and not @ledger.is_rebuilt(position)
+    @ledger.earlier_values(position).is_empty()
+      and not @ledger.is_rebuilt(position)
+      and not @ledger.is_flipped(position)
   }
 }
 
@@ -71,6 +73,7 @@ pub spec fn Lab.obeys_to(self, next: Lab, command: Command) -> Bool {
         is_flipped = fault == :flip_bit(@array().layout.place_of(position))
         next.ledger.earlier_values(position) == @ledger.earlier_values(position)
           and next.ledger.is_rebuilt(position) == (@ledger.is_rebuilt(position) and not is_flipped)
+          and next.ledger.is_flipped(position) == (@ledger.is_flipped(position) != is_flipped)
       }
     :cut_power => next.array() == @array() and next.ledger == @ledger and not next.is_busy()
   }
@@ -101,7 +104,7 @@ pub fn Lab.obey(edit self, command: Command) {
     :cause(fault) => {
       @controller.suffer(fault)
       if fault is :flip_bit(place) and @array().layout.position_at(place) is some(position) {
-        @ledger.note_replaced(position)
+        @ledger.note_flipped(position)
       }
     }
     :cut_power => @controller.cut_power()
@@ -138,6 +141,10 @@ pub spec fn Lab.steps_to(self, next: Lab, shown: Progress) -> Bool {
           some(:write(to, _)) if to == place => false
           else => @ledger.is_rebuilt(position)
         }
+        and next.ledger.is_flipped(position) == match shown.latest_change() {
+          some(:restore(to, _) | :write(to, _)) if to == place => false
+          else => @ledger.is_flipped(position)
+        }
     }
 }
 
@@ -169,9 +176,9 @@ fn Lab.note_change(edit self, change: Change) {
   layout = @array().layout
   match change {
     :write(place, _) if layout.position_at(place) is some(position) =>
-      @ledger.note_replaced(position)
+      @ledger.note_put(position, is_rebuilt: false)
     :restore(place, _) if layout.position_at(place) is some(position) =>
-      @ledger.note_rebuilt(position)
+      @ledger.note_put(position, is_rebuilt: true)
     else => {}
   }
 }
@@ -181,6 +188,7 @@ fn Lab.note_finished(edit self, work: Work) {
   claim every position in 0..capacity {
     is_settled = work.has_new_byte_for(@array().layout.place_of(position))
     @ledger.is_rebuilt(position) == (old @ledger).is_rebuilt(position)
+      and @ledger.is_flipped(position) == (old @ledger).is_flipped(position)
       and @ledger.earlier_values(position)
         == if is_settled { [] } else { (old @ledger).earlier_values(position) }
   }

@@ -16,7 +16,12 @@ pub table Fate | label: Str {
 }
 
 // Until a write has finished, the array has promised nothing, and may give back an `earlier` value.
-data Entry { wanted: u8 = 0, earlier: List<u8> = [], is_rebuilt: Bool = false }
+data Entry {
+  wanted: u8 = 0,
+  earlier: List<u8> = [],
+  is_rebuilt: Bool = false,
+  is_flipped: Bool = false,
+}
 
 pub type Ledger {
   pub readonly text: Text = "",
@@ -34,6 +39,9 @@ pub spec fn Ledger.earlier_values(self, position: Int) -> [u8] { @entries[positi
 // Whether the latest thing to put a byte at this position was a rebuild.
 pub spec fn Ledger.is_rebuilt(self, position: Int) -> Bool { @entries[position].is_rebuilt }
 
+// Whether a bit has flipped, and not flipped back, since a write or a rebuild put the byte here.
+pub spec fn Ledger.is_flipped(self, position: Int) -> Bool { @entries[position].is_flipped }
+
 // A character of the text, whose bytes begin at `position`. `found` is what the disks hold for it.
 // The last three fields describe whichever of its bytes fared worst.
 pub data Character {
@@ -42,7 +50,7 @@ pub data Character {
   found: Text?,
   fate: Fate,
   place: Place,
-  is_rebuilt: Bool,
+  is_flipped: Bool,
 }
 
 pub fn Ledger.new() -> Ledger { Ledger {} }
@@ -74,6 +82,7 @@ pub spec fn Ledger.begins(self, next: Ledger, text: Str) -> Bool {
   next.text == text and every position in 0..capacity {
     replaced = byte_of(@text, position)
     next.is_rebuilt(position) == @is_rebuilt(position)
+      and next.is_flipped(position) == @is_flipped(position)
       and next.earlier_values(position)
         == if replaced == byte_of(text, position) {
           @earlier_values(position)
@@ -96,10 +105,18 @@ pub fn Ledger.begin_write(edit self, text: Message) {
 
 pub fn Ledger.note_write_finished(edit self, position: Int) { @entries[position].earlier = [] }
 
-pub fn Ledger.note_rebuilt(edit self, position: Int) { @entries[position].is_rebuilt = true }
+// A write or a rebuild has put a byte here, in place of whatever was there.
+pub fn Ledger.note_put(edit self, position: Int, is_rebuilt: Bool) {
+  edit entry = @entries[position]
+  entry.is_rebuilt = is_rebuilt
+  entry.is_flipped = false
+}
 
-// A write or a flipped bit has replaced whatever a rebuild had put here.
-pub fn Ledger.note_replaced(edit self, position: Int) { @entries[position].is_rebuilt = false }
+pub fn Ledger.note_flipped(edit self, position: Int) {
+  edit entry = @entries[position]
+  entry.is_rebuilt = false
+  entry.is_flipped = not entry.is_flipped
+}
 
 pub fn Ledger.fate_of(self, array: Array, position: Int) -> Fate {
   require 0 <= position < @text.size
@@ -114,16 +131,24 @@ pub fn Ledger.fate_of(self, array: Array, position: Int) -> Fate {
     == (byte is none and array.stripes[array.layout.place_of(position).stripe].is_lost)
   claim (result == :rebuilt) == (byte == @text[position] and @is_rebuilt(position))
 
-  // Any other value is called wrong, unless it was there before a write that hasn't finished.
+  // Any other value is called wrong, unless it was there before a write that hasn't finished, and
+  // isn't the work of a flipped bit.
   claim (result == :unwritten)
-    == (byte is some(found) and found != @text[position] and @earlier_values(position).has(found))
+    == (byte is some(found)
+      and found != @text[position]
+      and @earlier_values(position).has(found)
+      and not @is_flipped(position))
 
   place = array.layout.place_of(position)
   entry = @entries[position]
   match array.byte(place) {
     none => if array.stripes[place.stripe].is_lost { :lost } else { :missing }
     some(found) if found == entry.wanted => if entry.is_rebuilt { :rebuilt } else { :intact }
-    some(found) => if entry.earlier.has(found) { :unwritten } else { :wrong }
+    some(found) => if entry.earlier.has(found) and not entry.is_flipped {
+      :unwritten
+    } else {
+      :wrong
+    }
   }
 }
 
@@ -153,7 +178,7 @@ pub spec fn Ledger.is_fair(self, character: Character, array: Array) -> Bool {
     and (any position in start..end {
       @fate_of(array, position) == character.fate
         and array.layout.place_of(position) == character.place
-        and @is_rebuilt(position) == character.is_rebuilt
+        and @is_flipped(position) == character.is_flipped
     })
     and (character.found is none) == (character.fate is :missing | :lost)
     and if character.fate is :intact | :rebuilt { character.found == character.wanted }
@@ -219,6 +244,6 @@ fn Ledger.character_at(self, array: Array, start: Int, wanted: Str) -> Character
     found: if bytes.size == wanted.size { bytes.utf8_lossy() } else { none },
     fate: @fate_of(array, worst),
     place: array.layout.place_of(worst),
-    is_rebuilt: @entries[worst].is_rebuilt,
+    is_flipped: @entries[worst].is_flipped,
   }
 }

@@ -6,11 +6,14 @@ import ./layout { Layout, Place }
 import ./ledger { Message }
 import ./timeline { Timeline }
 
-// `position` is which byte of the text this is, and none for parity.
+// `position` is which byte of the text this is, and none for parity. `put` is what a write or a
+// rebuild last put there.
 data Cell {
   place: Place,
   position: Int?,
   byte: u8? = 0,
+  put: u8 = 0,
+  is_put_by_rebuild: Bool = false,
   typed: u8 = 0,
   earlier: List<u8> = [],
   is_rebuilt: Bool = false,
@@ -55,6 +58,8 @@ fn use_power(edit power: Int) {
 fn Cell.write(edit self, byte: u8, edit power: Int) {
   use_power(edit power)
   if @byte is not none { @byte = byte }
+  @put = byte
+  @is_put_by_rebuild = false
   @is_rebuilt = false
 }
 
@@ -139,6 +144,8 @@ fn Model.rebuild(edit self) {
       if cell.byte is not none or @lost.has(stripe) { continue }
       use_power(edit @power)
       cell.byte = total
+      cell.put = total
+      cell.is_put_by_rebuild = true
       cell.is_rebuilt = true
     }
   }
@@ -173,7 +180,7 @@ fn Model.fate(self, cell: Cell) -> ledger.Fate {
     return if cell.is_rebuilt { :rebuilt } else { :intact }
   }
 
-  if cell.earlier.has(byte) { :unwritten } else { :wrong }
+  if cell.earlier.has(byte) and byte == cell.put { :unwritten } else { :wrong }
 }
 
 // Runs a job on both, and cuts the power if it's still going after that many changes.
@@ -269,12 +276,19 @@ fn make(edit timeline: Timeline, edit model: Model, move: Move) {
 
 fn expect_same(timeline: Timeline, model: Model) {
   (array, told) = (timeline.now().lab.array(), timeline.now().lab.ledger)
+  wrong = told.characters(array).filter(character => character.fate == :wrong)
   for cells in model.columns {
     for cell in cells {
       expect array.byte(cell.place) == cell.byte
       expect array.stripes[cell.place.stripe].is_lost == model.lost.has(cell.place.stripe)
       if cell.position is some(position) and position < told.text.size {
         expect told.fate_of(array, position) == model.fate(cell)
+      }
+
+      // The damage report blames a flipped bit, or else the rebuild.
+      for character in wrong.filter(it => it.place == cell.place) {
+        expect character.is_flipped == (cell.byte != cell.put)
+        expect character.is_flipped or cell.is_put_by_rebuild
       }
     }
   }

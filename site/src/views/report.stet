@@ -73,9 +73,9 @@ fn casualties_among(characters: [Character]) -> List<Casualty> {
 
 fn cause_of(character: Character) -> Str {
   if character.fate == :lost { return "Lost: its stripe is missing more than one block" }
-  if character.is_rebuilt {
-    "Wrong: rebuilt from a stale or spoiled block"
-  } else {
+  if character.is_flipped {
     "Wrong: a bit flipped on the disk"
+  } else {
+    "Wrong: rebuilt from a stale or spoiled block"
   }
 }
