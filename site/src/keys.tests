@@ -1,4 +1,4 @@
-import test_tabs { open_tab, wait }
+import test_tabs { css, open_tab, wait }
 import ./screen { caption, position }
 
 with test_tabs
@@ -54,4 +54,13 @@ test "the keys scrub, rebuild and skip ahead" {
   tab.click("Fail Disk 1")
   tab.press("r")
   expect caption(tab).starts_with("Start a rebuild")
+}
+
+test "the keyboard can find out a character's fate, and where it's kept" {
+  tab = open_tab("/")
+  tab.click("Fail Disk 2")
+  tab.focus("Speed")
+  for _ in 0..3 { tab.press("tab") }
+  wait(1s)
+  expect tab.texts(css("[role=tooltip]")) == ["Missing, on Disk 2 in Stripe 1"]
 }
