@@ -64,3 +64,13 @@ test "the keyboard can find out a character's fate, and where it's kept" {
   wait(1s)
   expect tab.texts(css("[role=tooltip]")) == ["Missing, on Disk 2 in Stripe 1"]
 }
+
+test "whatever has a tooltip can take the focus" {
+  tab = open_tab("/")
+  tab.click("Fail Disk 1")
+  tab.click("Fail Disk 2")
+  tab.click("Rebuild")
+  tab.click("Skip ahead")
+  expect tab.count(css("[data-tip]")) > 24 and tab.count(css("table")) == 1
+  expect tab.texts(css(`[data-tip]:not(button):not([tabindex="0"])`)) == []
+}
