@@ -30,6 +30,7 @@ pub view Readback() {
 view Tile(character: Character) {
   <li class.space={character.found == " "}>
     <b
+      tabindex="0"
       data-fate={character.fate.name}
       data-tip="{character.fate.label}, on {notation.disk_name(character.place.disk)} in {notation.stripe_name(character.place.stripe)}"
     >
