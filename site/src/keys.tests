@@ -74,3 +74,12 @@ test "whatever has a tooltip can take the focus" {
   expect tab.count(css("[data-tip]")) > 24 and tab.count(css("table")) == 1
   expect tab.texts(css(`[data-tip]:not(button):not([tabindex="0"])`)) == []
 }
+
+test "opening a block's menu by any key pauses the playback, as the mouse does" {
+  tab = open_tab("/")
+  tab.click("Replay")
+  tab.press_in("Spoil Disk 1, Stripe 1", each("enter", "space", "down", "up"))
+  wait(10s)
+  expect tab.is_visible("Make this block unreadable")
+  expect position(tab) == "Step 0 of 49"
+}
