@@ -30,9 +30,11 @@ pub view Block(stripe: Int, disk: Int) {
   </menus.Menu>
 }
 
+// A key that opens the menu puts the focus on one of these, and that pauses as a press does.
 view Spoiler(fault: Fault, children: view()) {
   <menus.MenuItem
     disabled={not session.array.can_suffer(fault)}
+    on.focus={session.pause()}
     on.click={session.give(:cause(fault))}
   >
     <Icon name={notation.command_icon(:cause(fault))}/>
