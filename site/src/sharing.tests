@@ -1,4 +1,4 @@
-import test_tabs { open_tab }
+import test_tabs { open_tab, wait }
 import ./screen { position, read_back }
 
 with test_tabs
@@ -31,4 +31,14 @@ test "an experiment that's too long for a link says so, and copies nothing" {
   tab.click("Copy link")
   expect tab.is_visible("A link can hold only 60 commands. Try it on new disks.")
   expect tab.copied() is none
+}
+
+test "a text that differs only by a zero byte at its end can be written" {
+  tab = open_tab("/?replay=mirror-99-0.write.486900")
+  expect read_back(tab) == "Hi·"
+  tab.type("Text", "Hi")
+  expect not tab.is_disabled("Write")
+  tab.click("Write")
+  wait(10s)
+  expect read_back(tab) == "Hi" and tab.is_visible("Replay")
 }

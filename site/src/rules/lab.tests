@@ -184,3 +184,7 @@ test "a flipped bit makes its character wrong, and flipping it back undoes just 
     if before.found != before.wanted { expect flipped.characters()[position] == before }
   }
 }
+
+test "a text of one zero byte can be written to blank disks" {
+  expect holding("\x00").read_back() == "\x00"
+}
