@@ -45,6 +45,13 @@ pub fn Lab.accepts(self, command: Command) -> Bool {
     result == (not @is_busy() and not rebuild.is_over(@array()))
   }
 
+  // An idle lab refuses to write only the text that it has already written in full.
+  claim if command is :start(:write(text)) {
+    is_written = text == @ledger.text
+      and every position in 0..capacity { @ledger.earlier_values(position).is_empty() }
+    result == (not @is_busy() and not is_written)
+  }
+
   match command {
     :start(job) => not @is_busy() and @has_work_for(job)
     :cause(fault) => @array().can_suffer(fault)
