@@ -61,7 +61,8 @@ pub fn Lab.accepts(self, command: Command) -> Bool {
 
 fn Lab.has_work_for(self, job: Job) -> Bool {
   match job {
-    :write(text) => not @ledger.positions_to_write(text).is_empty()
+    // Zeros at the end of a text look like padding, so a new text may have no byte to change.
+    :write(text) => text != @ledger.text or not @ledger.positions_to_write(text).is_empty()
     :rebuild => rebuild.next_work(@array()) is not none
     :scrub => @array().stripes.any(stripe => stripe.is_whole())
   }
