@@ -29,6 +29,13 @@ pub fn work_for(array: Array, stripe: Int, offset: Int) -> Work? {
       and every operand in check.operands { not operand.is_new }
   }
 
+  // The sum is that of the whole column, and ends with the parity that's being checked.
+  claim if result is some(check) {
+    work.xor_all(check.operands) == column.xor_of(array.stripes[stripe].columns[offset])
+      and check.operands.last()?.place
+        == Place { stripe, offset, disk: array.layout.parity_disk(stripe) }
+  }
+
   // Only parity is ever rewritten.
   claim if result is some(check) {
     every change in check.changes {
