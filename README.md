@@ -9,6 +9,13 @@ It's written in Stet, whose pages are experimental. It has been tried only in Ch
     stet prove          # proves the claims
     stet release        # writes the site to site/dist
 
+## Questions for the owner
+The brief doesn't settle these, and the claims permit each of them.
+1. **Should more of a power cut's damage be called silently wrong?** Two cases are called "not written", and stay out of the damage report. A new "M" that reached its disk without its parity can be rebuilt as the old "F". And a cut between the two bytes of "ж", written over "é", leaves "Щ", which nobody typed. The page reasons that an unfinished write has promised nothing.
+2. **Should Write put back a character that's wrong or lost?** It sends only what differs from the last text, without looking at the disks, and a lost block takes no writes. So an apprentice can't restore from their own copy, short of rewinding or taking new disks. It could write every byte instead.
+3. **Should a flipped bit go unnoticed in the middle of a sum?** If it's one of the sum's bytes, the controller starts again and reads the new value. A real one would carry on with what it had read. Changing that means restating rule 1 for a rebuild that a flip interrupts.
+4. **Should an experiment outlast a reload, and should Undo have a Redo?** For now only a copied link keeps one, and only up to 60 commands.
+
 ## Using it
 - **Write** up to 24 bytes. Change the text and write again to see parity being patched.
 - **Play, step or drag** along the timeline. The controller shows its sums in binary.
@@ -26,12 +33,14 @@ Where the brief is silent, the page decides as follows.
 - A block that's half rebuilt still counts as missing. A missing byte takes no ordinary write.
 - In a lost stripe, the characters on surviving disks can still be read. The stripe stays lost until you rewind or take new disks.
 - A character shows as missing until it's rebuilt, though a real array would recalculate it for each read.
-- If a power cut leaves a character with its earlier value, it's "not written" rather than wrong.
+- A byte that has a value from before an unfinished write is "not written" rather than wrong, unless its own bit was flipped to make it so.
 - A character is called rebuilt until a write or a flipped bit replaces it, even if that write's parity never follows.
 - A scrub needs at least one whole stripe, and then checks every column that has no gap. A column is the bytes at one offset of a stripe, one from each disk.
 - A fault strikes at once. A new write, rebuild or scrub begins after the running one has finished.
 - Text is stored as UTF-8, and a character of several bytes fares as badly as the worst of them.
-- The browser remembers which drills are done. An experiment lasts until a reload, unless you copy its link.
+- A drill is done once it comes to be met after a command of your own, even if a demonstration or a link did the first part. One that asks for a rebuild needs it to reach its end.
+- Undo brings back the timeline and the drill that was open. It also brings back words that a drill or a link took out of the field, unless you've typed there since.
+- The browser remembers which drills are done.
 
 ## What's proved
 These hold for every layout, of the same code that the page runs. Each moment of a timeline is proved to come from the one before by just the command or step that it shows (`timeline.stet`).
@@ -43,10 +52,11 @@ These hold for every layout, of the same code that the page runs. Each moment of
 - An idle controller accepts a rebuild exactly when there's something to repair or report. Every job ends, and no step panics, short of running out of stack.
 
 **The harm** (`harm_proof.stet`)
-- Until a bit is flipped, or the power is cut between two writes to one column, no character is silently wrong and no stripe is mismatched. That holds through any number of writes, rebuilds, scrubs, failed disks, bad blocks and other power cuts, at any steps. It leaves out the moments between two writes to one column.
+- Until a bit is flipped, or the power is cut between two writes to one column, no character is silently wrong and no stripe is mismatched. That holds through any number of writes, rebuilds, scrubs, failed disks, bad blocks and other power cuts, at any steps. It leaves out the moments between two writes to one column. A character can still be "not written", and then may be half old and half new.
 
 **Writes and scrubs** (`writing.stet`, `writing_proof.stet`, `scrub.stet`, `timeline_proof.stet`)
-- A write asks for each byte that differs or whose last write never finished, with the text's own value, and for no others but padding. Once it has ended with no power cut, no character is "not written".
+- An idle controller accepts any text but the one that it has already written in full.
+- A write asks for each byte that differs from the last text or whose last write never finished, with the text's own value, and for no others but padding. Once it has ended with no power cut, no character is "not written".
 - Writing a whole column leaves the new bytes with parity that matches, whatever was there. A finished write of one byte reads back, and leaves the rest of its column recoverable, even with one disk missing. Parity that was consistent stays so.
 - A scrub writes only to parity, only where it's wrong, and what it writes is the exclusive-or of the text beside it. One that nobody interrupts leaves no stripe mismatched.
 
@@ -68,8 +78,8 @@ The proofs stop at the values that the views are given. They cover only the call
 ## What's only tested
 - Just which bytes come back wrong after a torn write or a flipped bit, and when a column is written whole rather than patched. Generated experiments are compared with a plain model that shares no code with the page (`model.tests`).
 - That parity rotates, and the order in which the text is dealt out.
-- Which commands are offered, apart from a rebuild while the controller is idle. That a command is valid when it's carried out is also checked at run time, as are the indexes that aren't proved in range.
-- What a wrong or unwritten character is shown as, and the cause that the damage report gives.
+- Which commands are offered, apart from a write or a rebuild while the controller is idle. That a command is valid when it's carried out is also checked at run time, as are the indexes that aren't proved in range.
+- What a wrong or unwritten character is shown as, and the cause that the damage report gives. The ledger's record of flipped bits, which decides that cause, is proved.
 - Playback, Undo, the drills, the links, and all that the page draws and says. Page tests read the disks, sums and reports back, and compare them with answers worked out by hand.
 
 ## The code
