@@ -1,0 +1,85 @@
+// What the page says of a text whose write was cut short.
+import test_tabs { BrowserTab, css, open_tab }
+import ./screen { read_back, tally }
+
+with test_tabs
+
+const friday = "Payroll is due on Friday"
+const monday = "Payroll is due on Monday"
+const stale = "Wrong: rebuilt from a stale or spoiled block"
+
+// Opens "Find the write hole", and writes a text to its end on new disks.
+fn holding(text: Str, layout: Str = "Parity, 4 disks") -> BrowserTab {
+  tab = open_tab("/")
+  tab.click(css("[role=tab]", showing: "Find the write hole"))
+  tab.type("Text", text)
+  if layout == "Parity, 4 disks" { tab.click("New disks") } else { tab.type("Layout", layout) }
+  tab.click("Skip ahead")
+  tab
+}
+
+fn begin_write(tab: BrowserTab, text: Str, steps: Int) {
+  tab.type("Text", text)
+  tab.click("Write")
+  for _ in 0..steps { tab.click("Step forward") }
+}
+
+fn cut_write(tab: BrowserTab, text: Str, steps: Int) {
+  begin_write(tab, text, steps)
+  tab.click("Cut power")
+}
+
+fn run(tab: BrowserTab, job: Str) {
+  tab.click(job)
+  tab.click("Skip ahead")
+}
+
+fn damage_report(tab: BrowserTab) -> List<Text> { tab.texts(css("tbody td")) }
+
+fn is_drill_met(tab: BrowserTab) -> Bool { tab.is_visible("That's it") }
+
+test "a character that reached its disk, and that a rebuild undid, is silently wrong" {
+  tab = holding(friday)
+  cut_write(tab, monday, 5)
+  tab.click("Fail Disk 2")
+  run(tab, "Rebuild")
+  expect read_back(tab) == friday
+  expect tally(tab) == ["17 intact", "4 rebuilt", "2 not written", "1 silently wrong"]
+  expect damage_report(tab) == ["19", "M", "F", "Disk 2, Stripe 4", stale]
+  expect is_drill_met(tab)
+
+  run(tab, "Write")
+  expect read_back(tab) == monday and tally(tab) == ["21 intact", "3 rebuilt"]
+}
+
+test "a character that hadn't reached its disk is still not written after a rebuild" {
+  tab = holding(friday)
+  cut_write(tab, monday, 4)
+  tab.click("Fail Disk 2")
+  run(tab, "Rebuild")
+  expect tally(tab) == ["17 intact", "4 rebuilt", "3 not written"]
+  expect tab.count(css("table")) == 0 and not is_drill_met(tab)
+}
+
+test "a write that was skipped, since its block was missing, hasn't reached its disk" {
+  tab = holding(friday)
+  tab.click("Fail Disk 2")
+  cut_write(tab, monday, 5)
+  run(tab, "Rebuild")
+  expect read_back(tab) == friday
+  expect tally(tab) == ["17 intact", "4 rebuilt", "3 not written"]
+}
+
+test "a mirror's stale copy undoes a character, but losing that copy does no harm" {
+  tab = holding("cat", layout: "Mirror, 2 disks")
+  cut_write(tab, "bat", 1)
+  disk = each(1, 2)
+  tab.click("Fail Disk {disk}")
+  run(tab, "Rebuild")
+  if disk == 1 {
+    expect read_back(tab) == "cat" and tally(tab) == ["2 rebuilt", "1 silently wrong"]
+    expect damage_report(tab) == ["1", "b", "c", "Disk 1, Stripe 1", stale]
+  } else {
+    expect read_back(tab) == "bat" and tally(tab) == ["3 intact"]
+  }
+}
