@@ -7,7 +7,7 @@ import ./ledger { Message }
 import ./timeline { Timeline }
 
 // `position` is which byte of the text this is, and none for parity. `put` is what a write or a
-// rebuild last put there.
+// rebuild last put there. `excused` is what earlier texts had there, until the new byte arrives.
 data Cell {
   place: Place,
   position: Int?,
@@ -15,7 +15,8 @@ data Cell {
   put: u8 = 0,
   is_put_by_rebuild: Bool = false,
   typed: u8 = 0,
-  earlier: List<u8> = [],
+  excused: List<u8> = [],
+  is_due: Bool = false,
   is_rebuilt: Bool = false,
 }
 
@@ -57,10 +58,19 @@ fn use_power(edit power: Int) {
 
 fn Cell.write(edit self, byte: u8, edit power: Int) {
   use_power(edit power)
-  if @byte is not none { @byte = byte }
+  if @byte is not none {
+    @byte = byte
+    @excused = []
+  }
+
   @put = byte
   @is_put_by_rebuild = false
   @is_rebuilt = false
+}
+
+fn Cell.finish(edit self) {
+  @is_due = false
+  @excused = []
 }
 
 fn sum(bytes: [u8?]) -> u8 {
@@ -73,13 +83,15 @@ fn Model.write(edit self, text: Message) {
   for edit cells in @columns {
     for edit cell in cells {
       byte = text.bytes.get(cell.position else continue) else 0
-      if byte != cell.typed { cell.earlier.push(replace(edit cell.typed, byte)) }
+      if byte == cell.typed { continue }
+      cell.excused.push(replace(edit cell.typed, byte))
+      cell.is_due = true
     }
   }
 
   for edit cells in @columns {
-    if cells.all(cell => cell.earlier.is_empty()) { continue }
-    keeps_text = cells.any(cell => cell.earlier.is_empty() and (cell.position else 24) < text.size)
+    if cells.all(cell => not cell.is_due) { continue }
+    keeps_text = cells.any(cell => not cell.is_due and (cell.position else 24) < text.size)
     if keeps_text { patch(edit cells, edit @power) } else { rewrite(edit cells, edit @power) }
   }
 }
@@ -95,13 +107,13 @@ fn rewrite(edit cells: List<Cell>, edit power: Int) {
 
   parity = sum(cells.map(cell => some(cell.typed)))
   cells[parity_disk_of(cells)].write(parity, edit power)
-  for edit cell in cells { cell.earlier = [] }
+  for edit cell in cells { cell.finish() }
 }
 
 fn patch(edit cells: List<Cell>, edit power: Int) {
   parity_disk = parity_disk_of(cells)
   for disk in 0..cells.size {
-    if cells[disk].earlier.is_empty() { continue }
+    if not cells[disk].is_due { continue }
 
     // The byte that's replaced is read if it can be, and otherwise worked out.
     bytes = cells.map(cell => cell.byte)
@@ -117,7 +129,7 @@ fn patch(edit cells: List<Cell>, edit power: Int) {
       cells[parity_disk].write(parity ^ byte ^ typed, edit power)
     }
 
-    cells[disk].earlier = []
+    cells[disk].finish()
   }
 }
 
@@ -147,6 +159,7 @@ fn Model.rebuild(edit self) {
       cell.put = total
       cell.is_put_by_rebuild = true
       cell.is_rebuilt = true
+      if total == cell.typed { cell.excused = [] }
     }
   }
 }
@@ -180,7 +193,7 @@ fn Model.fate(self, cell: Cell) -> ledger.Fate {
     return if cell.is_rebuilt { :rebuilt } else { :intact }
   }
 
-  if cell.earlier.has(byte) and byte == cell.put { :unwritten } else { :wrong }
+  if cell.excused.has(byte) and byte == cell.put { :unwritten } else { :wrong }
 }
 
 // Runs a job on both, and cuts the power if it's still going after that many changes.
