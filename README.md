@@ -34,6 +34,7 @@ Where the brief is silent, the page decides as follows.
 - In a lost stripe, the characters on surviving disks can still be read. The stripe stays lost until you rewind or take new disks.
 - A character shows as missing until it's rebuilt, though a real array would recalculate it for each read.
 - A byte that has a value from before an unfinished write is "not written" rather than wrong, unless its own bit was flipped to make it so.
+- Once the new byte has reached its own disk, by a write or a rebuild, the values from before it are wrong if they come back. A write that's skipped, because its block is missing, hasn't reached it.
 - A character is called rebuilt until a write or a flipped bit replaces it, even if that write's parity never follows.
 - A scrub needs at least one whole stripe, and then checks every column that has no gap. A column is the bytes at one offset of a stripe, one from each disk.
 - A fault strikes at once. A new write, rebuild or scrub begins after the running one has finished.

@@ -49,7 +49,7 @@ test "a character that reached its disk, and that a rebuild undid, is silently w
   expect is_drill_met(tab)
 
   run(tab, "Write")
-  expect read_back(tab) == monday and tally(tab) == ["21 intact", "3 rebuilt"]
+  expect read_back(tab) == monday and tally(tab) == ["20 intact", "4 rebuilt"]
 }
 
 test "a character that hadn't reached its disk is still not written after a rebuild" {

@@ -74,7 +74,9 @@ spec fn is_in_hand(progress: Progress?, tasks: [Task], array: Array) -> Bool {
       tasks[0] is :write(request)
         and writing.is_made_of(current.work, request)
         and every change in current.work.changes {
-          change is :write(place, _) and array.layout.has(place)
+          change is :write(place, _)
+            and array.layout.has(place)
+            and (array.layout.is_parity(place) or request.writes_to(place))
         }
     } else {
       is_right_for(current.work, tasks[0], array)

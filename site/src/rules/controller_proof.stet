@@ -51,6 +51,13 @@ pub proof fn step_protects(
     next.protects(place, wanted, wanted)
   }
 
+  // Once the wanted byte is on its disk, the one that it replaced can't come back.
+  claim if shown.latest_change() is some(:write(to, _) | :restore(to, _))
+      and to == place
+      and next.array.byte(place) == wanted {
+    next.protects(place, wanted, wanted)
+  }
+
   prove every task in next.tasks { now.tasks.has(task) }
   prove next.writes_nothing_but(place, wanted)
 

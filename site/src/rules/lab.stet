@@ -22,7 +22,7 @@ pub fn Lab.new(layout: Layout) -> Lab { Lab { controller: Controller(layout) } }
 
 pub spec fn Lab.is_new(self) -> Bool {
   not @is_busy() and @array().is_blank() and @ledger.text == "" and every position in 0..capacity {
-    @ledger.earlier_values(position).is_empty()
+    not @ledger.is_unfinished(position)
       and not @ledger.is_rebuilt(position)
       and not @ledger.is_flipped(position)
   }
@@ -48,7 +48,7 @@ pub fn Lab.accepts(self, command: Command) -> Bool {
   // An idle lab refuses to write only the text that it has already written in full.
   claim if command is :start(:write(text)) {
     is_written = text == @ledger.text
-      and every position in 0..capacity { @ledger.earlier_values(position).is_empty() }
+      and every position in 0..capacity { not @ledger.is_unfinished(position) }
     result == (not @is_busy() and not is_written)
   }
 
@@ -80,6 +80,7 @@ pub spec fn Lab.obeys_to(self, next: Lab, command: Command) -> Bool {
       and every position in 0..capacity {
         is_flipped = fault == :flip_bit(@array().layout.place_of(position))
         next.ledger.earlier_values(position) == @ledger.earlier_values(position)
+          and next.ledger.is_unfinished(position) == @ledger.is_unfinished(position)
           and next.ledger.is_rebuilt(position) == (@ledger.is_rebuilt(position) and not is_flipped)
           and next.ledger.is_flipped(position) == (@ledger.is_flipped(position) != is_flipped)
       }
@@ -142,8 +143,13 @@ pub spec fn Lab.steps_to(self, next: Lab, shown: Progress) -> Bool {
     and every position in 0..capacity {
       place = @array().layout.place_of(position)
       is_settled = shown.is_finished() and shown.work.has_new_byte_for(place)
+      has_landed = shown.latest_change() is some(:restore(to, _) | :write(to, _))
+        and to == place
+        and next.array().byte(place) == byte_of(@ledger.text, position)
       next.ledger.earlier_values(position)
-          == (if is_settled { [] } else { @ledger.earlier_values(position) })
+          == (if is_settled or has_landed { [] } else { @ledger.earlier_values(position) })
+        and next.ledger.is_unfinished(position)
+          == (@ledger.is_unfinished(position) and not is_settled)
         and next.ledger.is_rebuilt(position) == match shown.latest_change() {
           some(:restore(to, _)) if to == place => true
           some(:write(to, _)) if to == place => false
@@ -184,9 +190,9 @@ fn Lab.note_change(edit self, change: Change) {
   layout = @array().layout
   match change {
     :write(place, _) if layout.position_at(place) is some(position) =>
-      @ledger.note_put(position, is_rebuilt: false)
+      @ledger.note_put(position, @array().byte(place), is_rebuilt: false)
     :restore(place, _) if layout.position_at(place) is some(position) =>
-      @ledger.note_put(position, is_rebuilt: true)
+      @ledger.note_put(position, @array().byte(place), is_rebuilt: true)
     else => {}
   }
 }
@@ -197,6 +203,8 @@ fn Lab.note_finished(edit self, work: Work) {
     is_settled = work.has_new_byte_for(@array().layout.place_of(position))
     @ledger.is_rebuilt(position) == (old @ledger).is_rebuilt(position)
       and @ledger.is_flipped(position) == (old @ledger).is_flipped(position)
+      and @ledger.is_unfinished(position)
+        == ((old @ledger).is_unfinished(position) and not is_settled)
       and @ledger.earlier_values(position)
         == if is_settled { [] } else { (old @ledger).earlier_values(position) }
   }
@@ -208,8 +216,9 @@ fn Lab.note_finished(edit self, work: Work) {
         other.is_new and other.place == layout.place_of(position)
       }
 
-      @ledger.earlier_values(position)
-        == if is_settled { [] } else { (old @ledger).earlier_values(position) }
+      @ledger.is_unfinished(position) == ((old @ledger).is_unfinished(position) and not is_settled)
+        and @ledger.earlier_values(position)
+          == if is_settled { [] } else { (old @ledger).earlier_values(position) }
     }
 
     if operand.is_new and layout.position_at(operand.place) is some(position) {

@@ -68,6 +68,33 @@ test "a value left by an earlier interrupted write isn't called wrong" {
   expect lab.fates() == "u.."
 }
 
+test "a value from before a byte that landed isn't excused by a later write that didn't" {
+  var lab = holding("cat")
+  lab.interrupt(:write("bat"), 5)
+  lab.interrupt(:write("rat"), 0)
+  lab.obey(:cause(:fail_disk(0)))
+  lab.run(:rebuild)
+  expect lab.read_back() == "cat"
+  expect lab.fates() == "wr."
+}
+
+test "a new byte has reached its disk even if it was a rebuild that put it there" {
+  // Only the "b" lands, but swapping two bytes of a column leaves its parity as it was.
+  var lab = holding("a-b", layout: :parity_3)
+  lab.interrupt(:write("b-a"), 2)
+  expect lab.fates() == "..u"
+  lab.obey(:cause(:fail_disk(1)))
+  lab.run(:rebuild)
+  expect lab.fates() == "..r"
+
+  // Now a cut leaves the parity stale, and the next rebuild brings the old "b" back.
+  lab.interrupt(:write("a-a"), 2)
+  lab.obey(:cause(:fail_disk(1)))
+  lab.run(:rebuild)
+  expect lab.read_back() == "a-b"
+  expect lab.fates() == "..w"
+}
+
 test "an interrupted write can be given again, but a finished one has nothing to do" {
   var lab = Lab(:parity_4)
   lab.interrupt(:write(friday), 6)

@@ -15,10 +15,12 @@ pub table Fate | label: Str {
   lost         | "Lost"
 }
 
-// Until a write has finished, the array has promised nothing, and may give back an `earlier` value.
+// Until the wanted byte has reached its disk, the array may give back an `earlier` value. Its write
+// is unfinished for longer than that, since the parity has yet to follow.
 data Entry {
   wanted: u8 = 0,
   earlier: List<u8> = [],
+  is_unfinished: Bool = false,
   is_rebuilt: Bool = false,
   is_flipped: Bool = false,
 }
@@ -29,12 +31,16 @@ pub type Ledger {
 }
   claim @entries.size == capacity and @text.size <= capacity
   claim every position, entry in @entries { entry.wanted == byte_of(@text, position) }
+  claim every entry in @entries { entry.is_unfinished or entry.earlier.is_empty() }
 
 // Past the end of a text, the disks should hold zeros.
 pub spec fn byte_of(text: Str, position: Int) -> u8 { text.bytes.get(position) else 0 }
 
-// What a position was meant to hold before the writes to it that haven't finished.
+// What a position was meant to hold before the unfinished writes that haven't reached its disk.
 pub spec fn Ledger.earlier_values(self, position: Int) -> [u8] { @entries[position].earlier }
+
+// Whether a text has changed this position, and no write of it has finished since.
+pub spec fn Ledger.is_unfinished(self, position: Int) -> Bool { @entries[position].is_unfinished }
 
 // Whether the latest thing to put a byte at this position was a rebuild.
 pub spec fn Ledger.is_rebuilt(self, position: Int) -> Bool { @entries[position].is_rebuilt }
@@ -57,7 +63,7 @@ pub fn Ledger.new() -> Ledger { Ledger {} }
 
 // Whether a position differs from `text`, or its last write never finished.
 pub spec fn Ledger.needs_writing(self, position: Int, text: Str) -> Bool {
-  not @earlier_values(position).is_empty() or byte_of(@text, position) != byte_of(text, position)
+  @is_unfinished(position) or byte_of(@text, position) != byte_of(text, position)
 }
 
 pub fn Ledger.positions_to_write(self, text: Message) -> List<Int> {
@@ -70,7 +76,7 @@ pub fn Ledger.positions_to_write(self, text: Message) -> List<Int> {
       positions.has(other) == (other < position and @needs_writing(other, text))
     }
 
-    is_settled = entry.earlier.is_empty() and entry.wanted == (text.bytes.get(position) else 0)
+    is_settled = not entry.is_unfinished and entry.wanted == (text.bytes.get(position) else 0)
     if not is_settled { positions.push(position) }
   }
 
@@ -83,6 +89,7 @@ pub spec fn Ledger.begins(self, next: Ledger, text: Str) -> Bool {
     replaced = byte_of(@text, position)
     next.is_rebuilt(position) == @is_rebuilt(position)
       and next.is_flipped(position) == @is_flipped(position)
+      and next.is_unfinished(position) == @needs_writing(position, text)
       and next.earlier_values(position)
         == if replaced == byte_of(text, position) {
           @earlier_values(position)
@@ -97,17 +104,25 @@ pub fn Ledger.begin_write(edit self, text: Message) {
 
   for position, edit entry in @entries {
     byte = text.bytes.get(position) else 0
-    if byte != entry.wanted { entry.earlier.push(replace(edit entry.wanted, byte)) }
+    if byte != entry.wanted {
+      entry.earlier.push(replace(edit entry.wanted, byte))
+      entry.is_unfinished = true
+    }
   }
 
   @text = text
 }
 
-pub fn Ledger.note_write_finished(edit self, position: Int) { @entries[position].earlier = [] }
-
-// A write or a rebuild has put a byte here, in place of whatever was there.
-pub fn Ledger.note_put(edit self, position: Int, is_rebuilt: Bool) {
+pub fn Ledger.note_write_finished(edit self, position: Int) {
   edit entry = @entries[position]
+  entry.earlier = []
+  entry.is_unfinished = false
+}
+
+// A write or a rebuild has left `byte` here, which is none if a write was skipped.
+pub fn Ledger.note_put(edit self, position: Int, byte: u8?, is_rebuilt: Bool) {
+  edit entry = @entries[position]
+  if byte == entry.wanted { entry.earlier = [] }
   entry.is_rebuilt = is_rebuilt
   entry.is_flipped = false
 }
@@ -131,8 +146,8 @@ pub fn Ledger.fate_of(self, array: Array, position: Int) -> Fate {
     == (byte is none and array.stripes[array.layout.place_of(position).stripe].is_lost)
   claim (result == :rebuilt) == (byte == @text[position] and @is_rebuilt(position))
 
-  // Any other value is called wrong, unless it was there before a write that hasn't finished, and
-  // isn't the work of a flipped bit.
+  // Any other value is called wrong, unless it's from before a write that hasn't reached this disk,
+  // and isn't the work of a flipped bit.
   claim (result == :unwritten)
     == (byte is some(found)
       and found != @text[position]

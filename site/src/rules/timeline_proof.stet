@@ -53,16 +53,14 @@ pub proof fn a_write_leaves_nothing_out(timeline: Timeline, from: Int, to: Int) 
 
   claim every character in moments[to].lab.characters() { character.fate != :unwritten }
 
-  prove every position in 0..capacity {
-    moments[to].lab.ledger.earlier_values(position).is_empty()
-  } by {
+  prove every position in 0..capacity { not moments[to].lab.ledger.is_unfinished(position) } by {
     stays_due(timeline, from, to, position)
   }
 }
 
 // A position whose write hasn't finished is one that the controller will come to.
 spec fn is_due(lab: Lab, position: Int) -> Bool {
-  lab.ledger.earlier_values(position).is_empty()
+  not lab.ledger.is_unfinished(position)
     or lab.controller.will_write(lab.array().layout.place_of(position))
 }
 

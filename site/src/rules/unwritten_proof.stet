@@ -2,7 +2,7 @@
 // These claims go by the timeline, and not by what the ledger remembers of it.
 import ./layout { capacity }
 import ./ledger { byte_of }
-import ./timeline { Moment, Timeline }
+import ./timeline { Moment, Timeline, follows }
 
 // Whether this moment's step has just put the text's own byte for a position on its disk.
 spec fn has_just_landed(moment: Moment, position: Int) -> Bool {
@@ -31,4 +31,12 @@ pub proof fn a_landed_byte_stays_written(timeline: Timeline, from: Int, to: Int,
     now.ledger.fate_of(now.array(), position) != :unwritten
   }
 
+  claim now.ledger.earlier_values(position).is_empty()
+
+  decreases to
+
+  prove follows(moments[to - 1].lab, now, moments[to].event)
+  if from < to {
+    a_landed_byte_stays_written(timeline, from, to - 1, position)
+  }
 }
