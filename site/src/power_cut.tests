@@ -1,12 +1,13 @@
 // What the page says of a text whose write was cut short.
 import test_tabs { BrowserTab, css, open_tab }
-import ./screen { read_back, tally }
+import ./screen { health, read_back, tally }
 
 with test_tabs
 
 const friday = "Payroll is due on Friday"
 const monday = "Payroll is due on Monday"
 const stale = "Wrong: rebuilt from a stale or spoiled block"
+const half_written = "Wrong: the power was cut between its bytes"
 
 // Opens "Find the write hole", and writes a text to its end on new disks.
 fn holding(text: Str, layout: Str = "Parity, 4 disks") -> BrowserTab {
@@ -81,5 +82,53 @@ test "a mirror's stale copy undoes a character, but losing that copy does no har
     expect damage_report(tab) == ["1", "b", "c", "Disk 1, Stripe 1", stale]
   } else {
     expect read_back(tab) == "bat" and tally(tab) == ["3 intact"]
+  }
+}
+
+test "a character that a power cut left half written is silently wrong until it's written again" {
+  tab = holding("é")
+  begin_write(tab, "ж", 6)
+  expect read_back(tab) == "Щ" and tally(tab) == ["1 not written"]
+
+  tab.click("Cut power")
+  row: List<Text> = ["1", "ж", "Щ", "Disk 1, Stripe 1", half_written]
+  expect tally(tab) == ["1 silently wrong"] and damage_report(tab) == row
+  expect tab.attribute(css(".characters b"), "data-tip") == "Silently wrong, on Disk 1 in Stripe 1"
+  expect tab.texts(css(".verdict")) == [
+    "1 character is silently wrong: the array reports no error, and only your own copy shows it.",
+  ]
+  expect health(tab) == List.filled(4, "Consistent") and not is_drill_met(tab)
+
+  // The rack judges each byte alone.
+  expect tab.texts(css(".byte[data-fate=intact] small")) == ["D0"]
+  expect tab.texts(css(".byte[data-fate=unwritten] small")) == ["A9"]
+
+  tab.click("Scrub")
+  expect tally(tab) == ["1 silently wrong"]
+  tab.click("Skip ahead")
+  expect damage_report(tab) == row
+
+  tab.click("Write")
+  expect tally(tab) == ["1 not written"]
+  tab.click("Skip ahead")
+  expect read_back(tab) == "ж" and tally(tab) == ["1 intact"]
+}
+
+test "a character that still holds the old one is not written, even if they share a byte" {
+  tab = holding("é")
+  cut_write(tab, "ü", 2)
+  expect read_back(tab) == "é" and tally(tab) == ["1 not written"]
+  expect tab.count(css("table")) == 0
+}
+
+test "a character is judged by its places, wherever the old text's characters began" {
+  tab = holding("éa")
+  steps = each(3, 4)
+  cut_write(tab, "aé", steps)
+  if steps == 3 {
+    expect tally(tab) == ["1 intact", "1 not written"] and tab.count(css("table")) == 0
+  } else {
+    expect tally(tab) == ["1 intact", "1 silently wrong"]
+    expect damage_report(tab) == ["2", "é", "\u{FFFD}\u{FFFD}", "Disk 1, Stripe 1", half_written]
   }
 }
