@@ -98,6 +98,8 @@ pub fn Controller.new(layout: Layout) -> Controller { Controller { array: Array(
 
 pub fn Controller.is_busy(self) -> Bool { @progress is not none }
 
+pub fn Controller.is_writing(self) -> Bool { @tasks.any(task => task is :write(_)) }
+
 pub spec fn Controller.is_rebuilding(self) -> Bool { @tasks.first() == :rebuild }
 
 // Whether it has nothing to do but scrub, and will come to every column that's mismatched.

@@ -20,9 +20,11 @@ data Cell {
   is_rebuilt: Bool = false,
 }
 
-// `power` is how many more changes can be made before the power is cut.
+// `power` is how many more changes can be made before the power is cut. `history` is each text that
+// a write began on, after the blank disks' empty one.
 data Model {
   columns: List<List<Cell>>,
+  history: List<Text> = [""],
   failed: Set<Int> = Set(),
   lost: Set<Int> = Set(),
   power: Int = 0,
@@ -80,6 +82,7 @@ fn sum(bytes: [u8?]) -> u8 {
 }
 
 fn Model.write(edit self, text: Message) {
+  @history.push(text)
   for edit cells in @columns {
     for edit cell in cells {
       byte = text.bytes.get(cell.position else continue) else 0
@@ -196,6 +199,19 @@ fn Model.fate(self, cell: Cell) -> ledger.Fate {
   if cell.excused.has(byte) and byte == cell.put { :unwritten } else { :wrong }
 }
 
+// The cells of the character that has these positions, in the order of the text.
+fn Model.cells_of(self, start: Int, size: Int) -> List<Cell> {
+  @columns
+    .flat_map(cells => cells.filter(it => start <= (it.position else -1) < start + size))
+    .sorted_by(cell => cell.position else -1)
+}
+
+fn Model.once_had(self, cells: [Cell]) -> Bool {
+  @history.any(
+    text => cells.all(cell => cell.byte == (text.bytes.get(cell.position else -1) else 0))
+  )
+}
+
 // Runs a job on both, and cuts the power if it's still going after that many changes.
 fn run(edit timeline: Timeline, edit model: Model, job: Job, changes: Int) {
   is_accepted = timeline.give(:start(job))
@@ -242,6 +258,9 @@ const texts: List<Message> = [
   "P",
 ]
 
+// These share first bytes and last bytes, and their characters begin at different places.
+const wide_texts: List<Message> = ["é", "ж", "Щüa", "aéж€", "éé🙂🙃€", "жü🙃😎₭"]
+
 type Small = Int where 0 <= it < 6
 type Changes = Int where 0 <= it < 12
 
@@ -267,11 +286,19 @@ test "any experiment leaves the disks and the fates that the model does" (
   }
 }
 
-fn make(edit timeline: Timeline, edit model: Model, move: Move) {
+test "so does any experiment with characters of several bytes" (layout: Layout, moves: Moves) {
+  var timeline = Timeline(layout), model = blank(layout)
+  for move in moves {
+    make(edit timeline, edit model, move, choices: wide_texts)
+    expect_same(timeline, model)
+  }
+}
+
+fn make(edit timeline: Timeline, edit model: Model, move: Move, choices: [Message] = texts) {
   layout = timeline.now().lab.array().layout
   fault: Fault = match move {
     :write(text, changes) =>
-      return run(edit timeline, edit model, :write(texts[text]), changes else 999)
+      return run(edit timeline, edit model, :write(choices[text]), changes else 999)
     :rebuild(changes) => return run(edit timeline, edit model, :rebuild, changes else 999)
     :scrub(changes) => return run(edit timeline, edit model, :scrub, changes else 999)
     :fail_disk(disk) => :fail_disk(disk % layout.disk_count)
@@ -289,7 +316,6 @@ fn make(edit timeline: Timeline, edit model: Model, move: Move) {
 
 fn expect_same(timeline: Timeline, model: Model) {
   (array, told) = (timeline.now().lab.array(), timeline.now().lab.ledger)
-  wrong = told.characters(array).filter(character => character.fate == :wrong)
   for cells in model.columns {
     for cell in cells {
       expect array.byte(cell.place) == cell.byte
@@ -297,12 +323,20 @@ fn expect_same(timeline: Timeline, model: Model) {
       if cell.position is some(position) and position < told.text.size {
         expect told.fate_of(array, position) == model.fate(cell)
       }
+    }
+  }
 
-      // The damage report blames a flipped bit, or else the rebuild.
-      for character in wrong.filter(it => it.place == cell.place) {
-        expect character.is_flipped == (cell.byte != cell.put)
-        expect character.is_flipped or cell.is_put_by_rebuild
-      }
+  for character in timeline.now().lab.characters() {
+    cells = model.cells_of(character.position, character.wanted.size)
+    worst = cells.min_by(cell => -Int(model.fate(cell))) else panic("a character has a byte")
+    is_half_written = model.fate(worst) == :unwritten and not model.once_had(cells)
+    expect character.fate == if is_half_written { :wrong } else { model.fate(worst) }
+    expect character.place == worst.place
+
+    // The damage report blames a wrong byte on a flipped bit, or else on the rebuild.
+    if model.fate(worst) == :wrong {
+      expect character.is_flipped == (worst.byte != worst.put)
+      expect character.is_flipped or worst.is_put_by_rebuild
     }
   }
 }
@@ -319,4 +353,13 @@ test "so does each tear of a write, followed by a retry, a scrub or nothing, and
   make(edit timeline, edit model, :fail_disk(each(0..layout.disk_count)))
   make(edit timeline, edit model, :rebuild(none))
   expect_same(timeline, model)
+}
+
+test "so does each pair of cuts among characters of several bytes" {
+  layout = each(Layout.mirror, :parity_4)
+  var timeline = Timeline(layout), model = blank(layout)
+  for move in [Move.write(4, none), :write(5, each(0..12)), :write(each(2, 3), each(0..6))] {
+    make(edit timeline, edit model, move, choices: wide_texts)
+    expect_same(timeline, model)
+  }
 }

@@ -1,7 +1,8 @@
 // An apprentice reads "not written" as "nothing happened here", so that must never hide any harm.
 // These claims go by the timeline, and not by what the ledger remembers of it.
+import ./array { Array }
 import ./layout { capacity }
-import ./ledger { byte_of }
+import ./ledger { Character, byte_of }
 import ./timeline { Moment, Timeline, follows }
 
 // Whether this moment's step has just put the text's own byte for a position on its disk.
@@ -38,5 +39,29 @@ pub proof fn a_landed_byte_stays_written(timeline: Timeline, from: Int, to: Int,
   prove follows(moments[to - 1].lab, now, moments[to].event)
   if from < to {
     a_landed_byte_stays_written(timeline, from, to - 1, position)
+  }
+}
+
+// Whether a character's places hold just what `text` had there.
+spec fn is_left_from(character: Character, array: Array, text: Str) -> Bool {
+  every position in character.position..character.position + character.wanted.size {
+    array.byte(array.layout.place_of(position)) == byte_of(text, position)
+  }
+}
+
+// When no write is running, a character that's called not written holds just what one earlier text
+// had in its places. The first moment's text is empty, and stands for the blank disks.
+pub proof fn an_unwritten_character_is_an_old_one(timeline: Timeline, at: Int) {
+  require 0 <= at < timeline.moments.size
+
+  spec moments = timeline.moments
+  spec now = moments[at].lab
+
+  require not now.controller.is_writing()
+
+  claim every character in now.characters() {
+    if character.fate == :unwritten {
+      any index in 0..at { is_left_from(character, now.array(), moments[index].lab.ledger.text) }
+    }
   }
 }
