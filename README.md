@@ -39,6 +39,8 @@ Where the brief is silent, the page decides as follows.
 - A scrub needs at least one whole stripe, and then checks every column that has no gap. A column is the bytes at one offset of a stripe, one from each disk.
 - A fault strikes at once. A new write, rebuild or scrub begins after the running one has finished.
 - Text is stored as UTF-8, and a character of several bytes fares as badly as the worst of them.
+- When no write is running, a character is "not written" only if its bytes, all together, are what the blank disks or one earlier text had in those places. Any text whose write began on these disks counts, however long ago. Otherwise it's half written, which is silently wrong, and the damage report gives the place of its first unwritten byte. The rack still judges each byte alone.
+- A half-written character doesn't help to meet "Find the write hole" or "Spread the rot". Like any wrong character, it keeps "Close the hole" from being met.
 - A drill is done once it comes to be met after a command of your own, even if a demonstration or a link did the first part. One that asks for a rebuild needs it to reach its end.
 - Undo brings back the timeline and the drill that was open. It also brings back words that a drill or a link took out of the field, unless you've typed there since.
 - The browser remembers which drills are done.
@@ -53,11 +55,11 @@ These hold for every layout, of the same code that the page runs. Each moment of
 - An idle controller accepts a rebuild exactly when there's something to repair or report. Every job ends, and no step panics, short of running out of stack.
 
 **The harm** (`harm_proof.stet`)
-- Until a bit is flipped, or the power is cut between two writes to one column, no character is silently wrong and no stripe is mismatched. That holds through any number of writes, rebuilds, scrubs, failed disks, bad blocks and other power cuts, at any steps. It leaves out the moments between two writes to one column. A character can still be "not written", and then may be half old and half new.
+- Until a bit is flipped, or the power is cut between two writes to one column, no byte is silently wrong and no stripe is mismatched. That holds through any number of writes, rebuilds, scrubs, failed disks, bad blocks and other power cuts, at any steps. It leaves out the moments between two writes to one column. The only character that can be silently wrong until then is a half-written one.
 
 **Writes and scrubs** (`writing.stet`, `writing_proof.stet`, `scrub.stet`, `timeline_proof.stet`)
 - An idle controller accepts any text but the one that it has already written in full.
-- A write asks for each byte that differs from the last text or whose last write never finished, with the text's own value, and for no others but padding. Once it has ended with no power cut, no character is "not written".
+- A write asks for each byte that differs from the last text or whose last write never finished, with the text's own value, and for no others but padding. Once it has ended with no power cut, no character is "not written" or half written.
 - Writing a whole column leaves the new bytes with parity that matches, whatever was there. A finished write of one byte reads back, and leaves the rest of its column recoverable, even with one disk missing. Parity that was consistent stays so.
 - A scrub writes only to parity, only where it's wrong, and what it writes is the exclusive-or of the text beside it. One that nobody interrupts leaves no stripe mismatched.
 
@@ -65,9 +67,11 @@ These hold for every layout, of the same code that the page runs. Each moment of
 - Every read and exclusive-or of a sum is taken once and in order, before anything is written, and the bytes that it reads are on the disks at that moment. A fault may start the sum again.
 - Each byte that's written is a new one or the sum's result. In a scrub it's a total along the way, since the sum goes on to compare that with the old parity.
 
-**What the apprentice is told** (`ledger.stet`, `health.stet`, `lab.stet`)
-- A byte is intact or rebuilt exactly when the disks hold what was typed, and rebuilt only if a rebuild was the last thing to put it there. One that's gone is lost if its stripe was reported, and otherwise missing. Any other is wrong, unless it's a value from before a write that hasn't finished, and no flipped bit made it so.
-- Every byte belongs to one character, which fares as the worst of its bytes. Each stripe's label fits what its disks hold.
+**What the apprentice is told** (`ledger.stet`, `unwritten_proof.stet`, `health.stet`, `lab.stet`)
+- A byte is intact or rebuilt exactly when the disks hold what was typed, and rebuilt only if a rebuild was the last thing to put it there. One that's gone is lost if its stripe was reported, and otherwise missing. Any other is wrong, unless it's a value from before an unfinished write that hasn't reached its disk, and no flipped bit made it so.
+- A byte that has reached its disk is never again called "not written", unless a later text changes it.
+- When no write is running, a character that's called "not written" holds just what an earlier text or the blank disks had there. One that's called half written has several bytes, and no text so far has had them in those places.
+- Every byte belongs to one character, which fares as the worst of its bytes unless it's half written. Each stripe's label fits what its disks hold.
 - After a rebuild, a stripe is labeled lost exactly if it was missing two blocks, and a character exactly if a byte of it was missing there. No character is still called missing.
 
 **The rest**
@@ -80,7 +84,7 @@ The proofs stop at the values that the views are given. They cover only the call
 - Just which bytes come back wrong after a torn write or a flipped bit, and when a column is written whole rather than patched. Generated experiments are compared with a plain model that shares no code with the page (`model.tests`).
 - That parity rotates, and the order in which the text is dealt out.
 - Which commands are offered, apart from a write or a rebuild while the controller is idle. That a command is valid when it's carried out is also checked at run time, as are the indexes that aren't proved in range.
-- What a wrong or unwritten character is shown as, and the cause that the damage report gives. The ledger's record of flipped bits, which decides that cause, is proved.
+- What a wrong or unwritten character is shown as, and the cause that the damage report gives. What decides that cause is proved: the ledger's record of flipped bits, and which characters are half written.
 - Playback, Undo, the drills, the links, and all that the page draws and says. Page tests read the disks, sums and reports back, and compare them with answers worked out by hand.
 
 ## The code

@@ -1,7 +1,7 @@
 // Drills: something to bring about, a way to tell that it has happened, and a worked solution.
 import ./lab { Command, Lab }
 import ./layout { Layout, Place }
-import ./ledger { Fate, Message }
+import ./ledger { Character, Fate, Message }
 import ./timeline { Cue, Timeline }
 
 pub const sample_text: Message = "Payroll is due on Friday"
@@ -70,7 +70,7 @@ pub fn Drill.is_met(self, experiment: Timeline) -> Bool {
     :lose_a_stripe => past.failed_disks == 1 and is_rebuild_over and lost_stripes == 1
     :race => past.spoiled_blocks == 0 and is_rebuild_over and 0 < lost_stripes < stripes.size
     :rot => past.flips is [flip] and count_wrong_beside(lab, flip) >= 2
-    :write_hole => past.flips.is_empty() and count(lab, :wrong) > 0
+    :write_hole => past.flips.is_empty() and not garbled(lab).is_empty()
     :close_the_hole => past.has_failed_once_safe and is_recovered
   }
 }
@@ -95,10 +95,14 @@ fn count(lab: Lab, fate: Fate) -> Int {
   lab.characters().count(character => character.fate == fate)
 }
 
+// The characters that a flip or a rebuild made wrong. A half-written one took only a power cut.
+fn garbled(lab: Lab) -> List<Character> {
+  lab.characters().filter(character => character.fate == :wrong and not character.is_half_written)
+}
+
 // A flipped bit can only spread along its own column.
 fn count_wrong_beside(lab: Lab, flip: Place) -> Int {
-  lab.characters()
-    .count(character => character.fate == :wrong and character.place.shares_column(flip))
+  garbled(lab).count(character => character.place.shares_column(flip))
 }
 
 data Past {

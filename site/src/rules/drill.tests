@@ -150,3 +150,32 @@ test "the rot has spread just when the flipped bit is what makes two characters 
   harm = count(flipped.now().lab, :wrong) - count(spared.now().lab, :wrong)
   expect Drill.rot.is_met(flipped) == (harm == 2)
 }
+
+// The "ж" is left as "Щ", whose stale byte is the second of Disk 1, Stripe 1.
+fn half_written(steps: Int) -> List<Cue> {
+  [
+    after_job(:start(:write("éabcd"))),
+    after_job(:start(:write("жabcd"))),
+    Cue { steps, command: :cut_power },
+  ]
+}
+
+test "a half-written character isn't the write hole, even once it has been rebuilt" {
+  experiment = follow(:parity_4, half_written(6) + each([], [fail_disk(0), rebuild]))
+  expect count(experiment.now().lab, :wrong) == 1
+  expect Drill.all.filter(drill => drill.is_met(experiment)) == []
+}
+
+test "a half-written character doesn't spread the rot, though it's in the flipped bit's column" {
+  beside = after_job(:cause(:flip_bit(Place { stripe: 0, offset: 1, disk: 1 })))
+  cues = half_written(6) + [beside]
+  expect count(follow(:parity_4, cues).now().lab, :wrong) == 2
+  expect not Drill.rot.is_met(follow(:parity_4, cues))
+  expect Drill.rot.is_met(follow(:parity_4, cues + [fail_disk(2), rebuild]))
+}
+
+test "the hole isn't closed with nothing wrong until a half-written character is written again" {
+  cues = half_written(5) + [after_job(:start(:scrub)), fail_disk(1), rebuild]
+  expect not Drill.close_the_hole.is_met(follow(:parity_4, cues))
+  expect Drill.close_the_hole.is_met(follow(:parity_4, cues + [after_job(:start(:write("жabcd")))]))
+}

@@ -14,8 +14,9 @@ spec fn is_hazard(before: Lab, event: Event) -> Bool {
     or (event == :command(:cut_power) and before.controller.is_half_written())
 }
 
-// Until there has been one of those, no character is silently wrong and no stripe is mismatched.
-// That leaves out just the moments between two writes to one column.
+// Until there has been one of those, no byte is silently wrong and no stripe is mismatched, so a
+// character can be wrong only by being half written. That leaves out just the moments between two
+// writes to one column.
 pub proof fn nothing_is_wrong_without_a_hazard(timeline: Timeline, at: Int) {
   require 0 <= at < timeline.moments.size
 
@@ -25,7 +26,14 @@ pub proof fn nothing_is_wrong_without_a_hazard(timeline: Timeline, at: Int) {
   require every index in 1..=at { not is_hazard(moments[index - 1].lab, moments[index].event) }
   require not now.controller.is_half_written()
 
-  claim every character in now.characters() { character.fate != :wrong }
+  claim every position in 0..now.ledger.text.size {
+    now.ledger.fate_of(now.array(), position) != :wrong
+  }
+
+  claim every character in now.characters() {
+    character.fate != :wrong or character.is_half_written
+  }
+
   claim every stripe in 0..now.array().stripes.size {
     health_of(now.array(), stripe) != :mismatched
   }
@@ -33,10 +41,6 @@ pub proof fn nothing_is_wrong_without_a_hazard(timeline: Timeline, at: Int) {
   layout = now.array().layout
   prove every position in 0..capacity { is_safe(now, position) } by {
     stays_safe(timeline, at, position)
-  }
-
-  prove every position in 0..now.ledger.text.size {
-    now.ledger.fate_of(now.array(), position) != :wrong
   }
 
   prove every stripe, held in now.array().stripes {

@@ -21,16 +21,22 @@ pub type Lab {
 pub fn Lab.new(layout: Layout) -> Lab { Lab { controller: Controller(layout) } }
 
 pub spec fn Lab.is_new(self) -> Bool {
-  not @is_busy() and @array().is_blank() and @ledger.text == "" and every position in 0..capacity {
-    not @ledger.is_unfinished(position)
-      and not @ledger.is_rebuilt(position)
-      and not @ledger.is_flipped(position)
-  }
+  not @is_busy()
+    and @array().is_blank()
+    and @ledger.text == ""
+    and @ledger.earlier_texts.is_empty()
+    and every position in 0..capacity {
+      not @ledger.is_unfinished(position)
+        and not @ledger.is_rebuilt(position)
+        and not @ledger.is_flipped(position)
+    }
 }
 
 pub fn Lab.array(self) -> read Array { @controller.array }
 
-pub fn Lab.characters(self) -> List<Character> { @ledger.characters(@array()) }
+pub fn Lab.characters(self) -> List<Character> {
+  @ledger.characters(@array(), @controller.is_writing())
+}
 
 pub fn Lab.is_busy(self) -> Bool { @controller.is_busy() }
 
@@ -77,6 +83,7 @@ pub spec fn Lab.obeys_to(self, next: Lab, command: Command) -> Bool {
       and @starts(next, job)
     :cause(fault) => @controller.is_damaged_to(next.controller, fault)
       and next.ledger.text == @ledger.text
+      and next.ledger.earlier_texts == @ledger.earlier_texts
       and every position in 0..capacity {
         is_flipped = fault == :flip_bit(@array().layout.place_of(position))
         next.ledger.earlier_values(position) == @ledger.earlier_values(position)
@@ -140,6 +147,7 @@ fn Lab.start(edit self, job: Job) {
 pub spec fn Lab.steps_to(self, next: Lab, shown: Progress) -> Bool {
   @controller.steps_to(next.controller, shown)
     and next.ledger.text == @ledger.text
+    and next.ledger.earlier_texts == @ledger.earlier_texts
     and every position in 0..capacity {
       place = @array().layout.place_of(position)
       is_settled = shown.is_finished() and shown.work.has_new_byte_for(place)
@@ -199,6 +207,7 @@ fn Lab.note_change(edit self, change: Change) {
 
 fn Lab.note_finished(edit self, work: Work) {
   claim @controller == old @controller and @ledger.text == old @ledger.text
+  claim @ledger.earlier_texts == old @ledger.earlier_texts
   claim every position in 0..capacity {
     is_settled = work.has_new_byte_for(@array().layout.place_of(position))
     @ledger.is_rebuilt(position) == (old @ledger).is_rebuilt(position)

@@ -160,12 +160,15 @@ test "after a power cut at any step, a scrub makes it safe to lose any disk" (
   }
 
   if lab.is_busy() { lab.obey(:cut_power) }
-  before = lab.read_back()
+  (before, told) = (lab.read_back(), lab.characters())
   lab.run(:scrub)
   lab.obey(:cause(:fail_disk(disk % layout.disk_count)))
   lab.run(:rebuild)
   expect lab.read_back() == before
-  expect lab.characters().all(it => it.fate is :intact | :rebuilt | :unwritten)
+  for index, character in lab.characters() {
+    expect character.is_half_written == told[index].is_half_written
+    expect character.is_half_written or character.fate is :intact | :rebuilt | :unwritten
+  }
 }
 
 test "a rebuilt byte that's written over isn't called rebuilt, even if its parity never follows" {
@@ -210,6 +213,28 @@ test "a flipped bit makes its character wrong, and flipping it back undoes just 
     flipped.obey(:cause(:flip_bit(before.place)))
     if before.found != before.wanted { expect flipped.characters()[position] == before }
   }
+}
+
+test "a character that's begun on blank disks is half written, and one that isn't begun is not" {
+  // Two steps of a mirror write a byte and its copy.
+  var lab = Lab(:mirror)
+  lab.interrupt(:write("€€"), 4)
+  expect lab.fates() == "wu"
+  expect lab.characters()[0].place == Place { stripe: 0, offset: 2, disk: 0 }
+}
+
+test "a half-written character that happens to be an earlier text's is not written" {
+  var lab = holding("Щ")
+  lab.run(:write("é"))
+  lab.interrupt(:write("ж"), 6)
+  expect lab.read_back() == "Щ" and lab.fates() == "u"
+}
+
+test "a character is half written if its bytes are from two earlier texts, and none is new" {
+  var lab = holding("é")
+  lab.interrupt(:write("ж"), 6)
+  lab.interrupt(:write("Ā"), 0)
+  expect lab.read_back() == "Щ" and lab.fates() == "w"
 }
 
 test "a text of one zero byte can be written to blank disks" {

@@ -25,13 +25,20 @@ data Entry {
   is_flipped: Bool = false,
 }
 
+// The first of the earlier texts is the empty one, which stands for the blank disks.
 pub type Ledger {
   pub readonly text: Text = "",
+  pub readonly earlier_texts: List<Text> = [],
   entries: List<Entry> = List.filled(capacity, Entry {}),
 }
   claim @entries.size == capacity and @text.size <= capacity
   claim every position, entry in @entries { entry.wanted == byte_of(@text, position) }
   claim every entry in @entries { entry.is_unfinished or entry.earlier.is_empty() }
+  claim every position, entry in @entries {
+    every byte in entry.earlier {
+      any text in @earlier_texts { byte_of(text, position) == byte }
+    }
+  }
 
 // Past the end of a text, the disks should hold zeros.
 pub spec fn byte_of(text: Str, position: Int) -> u8 { text.bytes.get(position) else 0 }
@@ -49,7 +56,8 @@ pub spec fn Ledger.is_rebuilt(self, position: Int) -> Bool { @entries[position].
 pub spec fn Ledger.is_flipped(self, position: Int) -> Bool { @entries[position].is_flipped }
 
 // A character of the text, whose bytes begin at `position`. `found` is what the disks hold for it.
-// The last three fields describe whichever of its bytes fared worst.
+// `fate`, `place` and `is_flipped` describe the first of its bytes that fared worst. But one that's
+// half written is wrong although none of its bytes is, since together they're from no one text.
 pub data Character {
   key position: Int,
   wanted: Text,
@@ -57,6 +65,14 @@ pub data Character {
   fate: Fate,
   place: Place,
   is_flipped: Bool,
+  is_half_written: Bool,
+}
+
+// Whether its places hold just what `text` had there.
+pub spec fn Character.is_left_from(self, array: Array, text: Str) -> Bool {
+  every position in @position..@position + @wanted.size {
+    array.byte(array.layout.place_of(position)) == byte_of(text, position)
+  }
 }
 
 pub fn Ledger.new() -> Ledger { Ledger {} }
@@ -85,18 +101,20 @@ pub fn Ledger.positions_to_write(self, text: Message) -> List<Int> {
 
 // Whether `next` is this ledger once a write of `text` has begun.
 pub spec fn Ledger.begins(self, next: Ledger, text: Str) -> Bool {
-  next.text == text and every position in 0..capacity {
-    replaced = byte_of(@text, position)
-    next.is_rebuilt(position) == @is_rebuilt(position)
-      and next.is_flipped(position) == @is_flipped(position)
-      and next.is_unfinished(position) == @needs_writing(position, text)
-      and next.earlier_values(position)
-        == if replaced == byte_of(text, position) {
-          @earlier_values(position)
-        } else {
-          @earlier_values(position) + [replaced]
-        }
-  }
+  next.text == text
+    and next.earlier_texts == @earlier_texts + [@text]
+    and every position in 0..capacity {
+      replaced = byte_of(@text, position)
+      next.is_rebuilt(position) == @is_rebuilt(position)
+        and next.is_flipped(position) == @is_flipped(position)
+        and next.is_unfinished(position) == @needs_writing(position, text)
+        and next.earlier_values(position)
+          == if replaced == byte_of(text, position) {
+            @earlier_values(position)
+          } else {
+            @earlier_values(position) + [replaced]
+          }
+    }
 }
 
 pub fn Ledger.begin_write(edit self, text: Message) {
@@ -110,7 +128,7 @@ pub fn Ledger.begin_write(edit self, text: Message) {
     }
   }
 
-  @text = text
+  @earlier_texts.push(replace(edit @text, text))
 }
 
 pub fn Ledger.note_write_finished(edit self, position: Int) {
@@ -153,6 +171,9 @@ pub fn Ledger.fate_of(self, array: Array, position: Int) -> Fate {
       and found != @text[position]
       and @earlier_values(position).has(found)
       and not @is_flipped(position))
+  claim if result == :unwritten {
+    any text in @earlier_texts { byte == byte_of(text, position) }
+  }
 
   place = array.layout.place_of(position)
   entry = @entries[position]
@@ -184,24 +205,32 @@ pub fn Ledger.fate_at(self, array: Array, place: Place) -> Fate? {
   if position < @text.size { @fate_of(array, position) } else { none }
 }
 
-// Whether a character is told as the worst of its bytes, and shown as just what the disks hold.
-pub spec fn Ledger.is_fair(self, character: Character, array: Array) -> Bool {
+// Whether a character is told as the worst of its bytes, or else as half written, and is shown as
+// just what the disks hold.
+pub spec fn Ledger.is_fair(self, character: Character, array: Array, is_writing: Bool) -> Bool {
   (start, end) = (character.position, character.position + character.wanted.size)
+  worst = if character.is_half_written { Fate.unwritten } else { character.fate }
   0 <= start < end <= @text.size
     and character.wanted.bytes == @text.bytes[start..end]
-    and (every position in start..end { Int(@fate_of(array, position)) <= Int(character.fate) })
+    and (every position in start..end { Int(@fate_of(array, position)) <= Int(worst) })
     and (any position in start..end {
-      @fate_of(array, position) == character.fate
+      @fate_of(array, position) == worst
         and array.layout.place_of(position) == character.place
         and @is_flipped(position) == character.is_flipped
+        and every other in start..position { @fate_of(array, other) != worst }
     })
+    and character.is_half_written
+      == (worst == :unwritten
+        and not is_writing
+        and every text in @earlier_texts { not character.is_left_from(array, text) })
+    and (if character.is_half_written { character.fate == :wrong })
     and (character.found is none) == (character.fate is :missing | :lost)
     and if character.fate is :intact | :rebuilt { character.found == character.wanted }
 }
 
 // Reads the text back from the disks, and judges each character.
-pub fn Ledger.characters(self, array: Array) -> List<Character> {
-  claim every character in result { @is_fair(character, array) }
+pub fn Ledger.characters(self, array: Array, is_writing: Bool) -> List<Character> {
+  claim every character in result { @is_fair(character, array, is_writing) }
 
   // No byte of the text is left out, and none is told twice.
   claim result.flat_map(character => character.wanted.bytes) == @text.bytes
@@ -222,17 +251,17 @@ pub fn Ledger.characters(self, array: Array) -> List<Character> {
     }
 
     wanted = "{char}"
-    characters.push(@character_at(array, start, wanted))
+    characters.push(@character_at(array, start, wanted, is_writing))
     start += wanted.size
   }
 
   characters
 }
 
-fn Ledger.character_at(self, array: Array, start: Int, wanted: Str) -> Character {
+fn Ledger.character_at(self, array: Array, start: Int, wanted: Str, is_writing: Bool) -> Character {
   proved require 0 <= start < start + wanted.size <= @text.size
   proved require wanted.bytes == @text.bytes[start..start + wanted.size]
-  claim result.position == start and result.wanted == wanted and @is_fair(result, array)
+  claim result.position == start and result.wanted == wanted and @is_fair(result, array, is_writing)
 
   var bytes = List<u8>(), worst = start
   for position in start..start + wanted.size {
@@ -243,6 +272,7 @@ fn Ledger.character_at(self, array: Array, start: Int, wanted: Str) -> Character
       Int(@fate_of(array, other)) <= Int(@fate_of(array, worst))
     }
 
+    invariant every other in start..worst { @fate_of(array, other) != @fate_of(array, worst) }
     invariant position == start
       or (bytes.size < position - start) == (@fate_of(array, worst) is :missing | :lost)
     invariant if @fate_of(array, worst) is :intact | :rebuilt {
@@ -253,12 +283,27 @@ fn Ledger.character_at(self, array: Array, start: Int, wanted: Str) -> Character
     if Int(@fate_of(array, position)) > Int(@fate_of(array, worst)) { worst = position }
   }
 
+  fate = @fate_of(array, worst)
+  is_half_written = fate == :unwritten
+    and not is_writing
+    and not @earlier_texts.any(text => holds(array, text, start, start + wanted.size))
   Character {
     position: start,
     wanted,
     found: if bytes.size == wanted.size { bytes.utf8_lossy() } else { none },
-    fate: @fate_of(array, worst),
+    fate: if is_half_written { :wrong } else { fate },
     place: array.layout.place_of(worst),
     is_flipped: @entries[worst].is_flipped,
+    is_half_written,
   }
+}
+
+// Whether the disks hold this part of a text, with zeros past its end.
+fn holds(array: Array, text: Str, start: Int, end: Int) -> Bool {
+  for position in start..end {
+    byte = text.bytes.get(position) else 0
+    if array.byte(array.layout.place_of(position)) != byte { return false }
+  }
+
+  true
 }

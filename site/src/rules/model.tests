@@ -331,7 +331,7 @@ fn expect_same(timeline: Timeline, model: Model) {
     worst = cells.min_by(cell => -Int(model.fate(cell))) else panic("a character has a byte")
     is_half_written = model.fate(worst) == :unwritten and not model.once_had(cells)
     expect character.fate == if is_half_written { :wrong } else { model.fate(worst) }
-    expect character.place == worst.place
+    expect character.place == worst.place and character.is_half_written == is_half_written
 
     // The damage report blames a wrong byte on a flipped bit, or else on the rebuild.
     if model.fate(worst) == :wrong {

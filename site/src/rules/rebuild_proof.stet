@@ -57,7 +57,7 @@ pub proof fn losses_are_told(array: Array, end: Array, ledger: Ledger) {
     (health_of(end, stripe) == :lost) == array.misses_two_blocks(stripe)
   }
 
-  claim every character in ledger.characters(end) {
+  claim every character in ledger.characters(end, false) {
     is_gone = any position in character.position..character.position + character.wanted.size {
       place = array.layout.place_of(position)
       array.byte(place) is none and array.misses_two_blocks(place.stripe)

@@ -41,17 +41,20 @@ pub proof fn rebuild_runs_its_course(moments: [Frozen<Moment>], from: Int, to: I
   }
 }
 
-// Once a write has ended, no character is called "not written" unless the power has been cut since
-// that write began. Faults make no difference, and nor does anything that came before.
+// Once a write has ended, no character is "not written" or half written unless the power has been
+// cut since that write began. Faults make no difference, and nor does anything that came before.
 pub proof fn a_write_leaves_nothing_out(timeline: Timeline, from: Int, to: Int) {
   require 0 < from <= to < timeline.moments.size
 
   spec moments = timeline.moments
 
-  require moments[from].event is :command(:start(:write(_))), not moments[to].lab.is_busy()
+  require moments[from].event is :command(:start(:write(_))),
+    not moments[to].lab.controller.is_writing()
   require every index in from..=to { moments[index].event != :command(:cut_power) }
 
-  claim every character in moments[to].lab.characters() { character.fate != :unwritten }
+  claim every character in moments[to].lab.characters() {
+    character.fate != :unwritten and not character.is_half_written
+  }
 
   prove every position in 0..capacity { not moments[to].lab.ledger.is_unfinished(position) } by {
     stays_due(timeline, from, to, position)

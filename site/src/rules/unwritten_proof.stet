@@ -1,8 +1,7 @@
 // An apprentice reads "not written" as "nothing happened here", so that must never hide any harm.
 // These claims go by the timeline, and not by what the ledger remembers of it.
-import ./array { Array }
 import ./layout { capacity }
-import ./ledger { Character, byte_of }
+import ./ledger { byte_of }
 import ./timeline { Moment, Timeline, follows }
 
 // Whether this moment's step has just put the text's own byte for a position on its disk.
@@ -42,13 +41,6 @@ pub proof fn a_landed_byte_stays_written(timeline: Timeline, from: Int, to: Int,
   }
 }
 
-// Whether a character's places hold just what `text` had there.
-spec fn is_left_from(character: Character, array: Array, text: Str) -> Bool {
-  every position in character.position..character.position + character.wanted.size {
-    array.byte(array.layout.place_of(position)) == byte_of(text, position)
-  }
-}
-
 // When no write is running, a character that's called not written holds just what one earlier text
 // had in its places. The first moment's text is empty, and stands for the blank disks.
 pub proof fn an_unwritten_character_is_an_old_one(timeline: Timeline, at: Int) {
@@ -61,7 +53,52 @@ pub proof fn an_unwritten_character_is_an_old_one(timeline: Timeline, at: Int) {
 
   claim every character in now.characters() {
     if character.fate == :unwritten {
-      any index in 0..at { is_left_from(character, now.array(), moments[index].lab.ledger.text) }
+      any index in 0..at {
+        character.is_left_from(now.array(), moments[index].lab.ledger.text)
+      }
     }
+  }
+
+  earlier_texts_are_remembered(timeline, at)
+}
+
+// Nor is the alarm raised for nothing. A character that's called half written has several bytes,
+// and no text so far has had in its places what they now hold.
+pub proof fn a_half_written_character_was_never_typed(timeline: Timeline, at: Int) {
+  require 0 <= at < timeline.moments.size
+
+  spec moments = timeline.moments
+  spec now = moments[at].lab
+  claim every character in now.characters() {
+    if character.is_half_written {
+      character.wanted.size > 1 and every index in 0..=at {
+        not character.is_left_from(now.array(), moments[index].lab.ledger.text)
+      }
+    }
+  }
+
+  earlier_texts_are_remembered(timeline, at)
+}
+
+// The ledger has every text of the timeline so far, and no other.
+proof fn earlier_texts_are_remembered(timeline: Timeline, at: Int) {
+  require 0 <= at < timeline.moments.size
+
+  spec moments = timeline.moments
+  spec now = moments[at].lab
+  claim every text in now.ledger.earlier_texts {
+    any index in 0..at { moments[index].lab.ledger.text == text }
+  }
+
+  claim every index in 0..at {
+    text = moments[index].lab.ledger.text
+    text == now.ledger.text or now.ledger.earlier_texts.has(text)
+  }
+
+  decreases at
+
+  if at > 0 {
+    earlier_texts_are_remembered(timeline, at - 1)
+    prove follows(moments[at - 1].lab, now, moments[at].event)
   }
 }

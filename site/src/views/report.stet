@@ -73,6 +73,7 @@ fn casualties_among(characters: [Character]) -> List<Casualty> {
 
 fn cause_of(character: Character) -> Str {
   if character.fate == :lost { return "Lost: its stripe is missing more than one block" }
+  if character.is_half_written { return "Wrong: the power was cut between its bytes" }
   if character.is_flipped {
     "Wrong: a bit flipped on the disk"
   } else {
