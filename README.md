@@ -9,13 +9,6 @@ It's written in Stet, whose pages are experimental. It has been tried only in Ch
     stet prove          # proves the claims
     stet release        # writes the site to site/dist
 
-## Questions for the owner
-The brief doesn't settle these, and the claims permit each of them.
-1. **Should more of a power cut's damage be called silently wrong?** Two cases are called "not written", and stay out of the damage report. A new "M" that reached its disk without its parity can be rebuilt as the old "F". And a cut between the two bytes of "ж", written over "é", leaves "Щ", which nobody typed. The page reasons that an unfinished write has promised nothing.
-2. **Should Write put back a character that's wrong or lost?** It sends only what differs from the last text, without looking at the disks, and a lost block takes no writes. So an apprentice can't restore from their own copy, short of rewinding or taking new disks. It could write every byte instead.
-3. **Should a flipped bit go unnoticed in the middle of a sum?** If it's one of the sum's bytes, the controller starts again and reads the new value. A real one would carry on with what it had read. Changing that means restating rule 1 for a rebuild that a flip interrupts.
-4. **Should an experiment outlast a reload, and should Undo have a Redo?** For now only a copied link keeps one, and only up to 60 commands.
-
 ## Using it
 - **Write** up to 24 bytes. Change the text and write again to see parity being patched.
 - **Play, step or drag** along the timeline. The controller shows its sums in binary.
@@ -31,6 +24,8 @@ The brief doesn't settle these, and the claims permit each of them.
 Where the brief is silent, the page decides as follows.
 - A mirror is two disks, and its copy is treated as the parity of one block.
 - A block that's half rebuilt still counts as missing. A missing byte takes no ordinary write.
+- Write sends only what differs from the last text or was left unfinished. It doesn't look at the disks, so it doesn't otherwise put back a wrong or lost character.
+- A bit that flips in the middle of a sum, in one of its bytes, starts the sum again.
 - In a lost stripe, the characters on surviving disks can still be read. The stripe stays lost until you rewind or take new disks.
 - A character shows as missing until it's rebuilt, though a real array would recalculate it for each read.
 - A byte that has a value from before an unfinished write is "not written" rather than wrong, unless its own bit was flipped to make it so.
@@ -43,7 +38,8 @@ Where the brief is silent, the page decides as follows.
 - A half-written character doesn't help to meet "Find the write hole" or "Spread the rot". Like any wrong character, it keeps "Close the hole" from being met.
 - A drill is done once it comes to be met after a command of your own, even if a demonstration or a link did the first part. One that asks for a rebuild needs it to reach its end.
 - Undo brings back the timeline and the drill that was open. It also brings back words that a drill or a link took out of the field, unless you've typed there since.
-- The browser remembers which drills are done.
+- There's no Redo.
+- A reload keeps no experiment, so only a copied link does. The browser remembers which drills are done.
 
 ## What's proved
 These hold for every layout, of the same code that the page runs. Each moment of a timeline is proved to come from the one before by just the command or step that it shows (`timeline.stet`).

@@ -51,7 +51,7 @@ pub proof fn nothing_is_wrong_without_a_hazard(timeline: Timeline, at: Int) {
   }
 }
 
-// A position can only ever give what was typed, or what it held until that reaches its disk.
+// A position can only ever give what was typed, or an earlier value until that reaches its disk.
 spec fn is_safe(lab: Lab, position: Int) -> Bool {
   (place, wanted) = (lab.array().layout.place_of(position), byte_of(lab.ledger.text, position))
   is_protected = lab.controller.protects(place, wanted, wanted)
