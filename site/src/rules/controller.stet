@@ -154,8 +154,9 @@ pub fn Controller.start_scrub(edit self) {
   spec planned = tasks
   @start(tasks)
 
-  // The only columns that are dropped have a gap, and so can't be mismatched.
   prove every task in @tasks { task is :scrub(_, _) }
+
+  // The only columns that are dropped have a gap, and so can't be mismatched.
   prove every stripe, held in @array.stripes {
     every offset, bytes in held.columns { bytes.has(none) or @tasks.has(:scrub(stripe, offset)) }
   } by {

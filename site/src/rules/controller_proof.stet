@@ -15,8 +15,6 @@ pub proof fn rebuild_goes_on(now: Controller, next: Controller, shown: Progress)
 pub proof fn rebuild_outlasts_a_fault(now: Controller, next: Controller, fault: Fault) {
   require now.is_damaged_to(next, fault)
   claim if now.is_rebuilding() { next.is_rebuilding() }
-
-  if now.is_rebuilding() { prove not rebuild.is_over(next.array) }
 }
 
 // The column as it'll be once any write that's half made has been finished.
@@ -96,7 +94,6 @@ proof fn write_goes_on(now: Controller, next: Controller, shown: Progress, place
   made = shown.taken - shown.work.sum_size() - 1
   left = shown.work.changes[made..]
   prove next.array.column_at(place) == after_write(now.array.column_at(place), place, left[0])
-  prove next.settled_column(place) == after_writes(now.array.column_at(place), place, left)
 }
 
 // Neither a rebuild nor a scrub disturbs a byte that its column keeps.

@@ -51,13 +51,13 @@ pub proof fn two_missing_blocks_are_reported(array: Array, end: Array, stripe: I
 
 // What the apprentice is told afterward. A stripe is labeled lost exactly if it was missing two
 // blocks, and a character exactly if it had a byte in one of them. None is still called missing.
-pub proof fn losses_are_told(array: Array, end: Array, ledger: Ledger) {
+pub proof fn losses_are_told(array: Array, end: Array, ledger: Ledger, is_writing: Bool) {
   require is_rebuild_of(array, end)
   claim every stripe in 0..array.stripes.size {
     (health_of(end, stripe) == :lost) == array.misses_two_blocks(stripe)
   }
 
-  claim every character in ledger.characters(end, false) {
+  claim every character in ledger.characters(end, is_writing) {
     is_gone = any position in character.position..character.position + character.wanted.size {
       place = array.layout.place_of(position)
       array.byte(place) is none and array.misses_two_blocks(place.stripe)

@@ -130,7 +130,9 @@ fn record_rest_of_job(edit moments: List<Frozen<Moment>>) {
     invariant lab == moments[moments.size - 1].lab
     decreases (lab.controller.work_left(), lab.controller.steps_left())
 
+    spec before = lab
     progress = lab.step()
+    prove follows(before, lab, :step(progress))
     moments.push(Frozen.of(Moment { lab, event: :step(progress) }))
   }
 }
