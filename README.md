@@ -24,7 +24,7 @@ It's written in Stet, whose pages are experimental. It has been tried only in Ch
 Where the brief is silent, the page decides as follows.
 - A mirror is two disks, and its copy is treated as the parity of one block.
 - A block that's half rebuilt still counts as missing. A missing byte takes no ordinary write.
-- Write sends only what differs from the last text or was left unfinished. It doesn't look at the disks, so it doesn't otherwise put back a wrong or lost character.
+- Write sends only what differs from the last text or was left unfinished. Beyond that, it doesn't put back a wrong or lost character.
 - A bit that flips in the middle of a sum, in one of its bytes, starts the sum again.
 - In a lost stripe, the characters on surviving disks can still be read. The stripe stays lost until you rewind or take new disks.
 - A character shows as missing until it's rebuilt, though a real array would recalculate it for each read.
