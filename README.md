@@ -14,32 +14,58 @@ It's written in Stet, whose pages are experimental. It has been tried only in Ch
 - **Play, step or drag** along the timeline. The controller shows its sums in binary.
 - **Break something** at any step: fail a disk, cut the power, or press a block to make it unreadable or flip a bit in it. That replaces the rest of the timeline, and Undo brings it back.
 - **Rebuild** replaces failed disks and recalculates what's missing. **Scrub** rewrites parity that doesn't match.
-- **Seven drills** lead from one lost disk to the write hole, and each can be demonstrated. **Copy link** shares an experiment of up to 60 commands. **Help** lists the keys.
+- **Back up** copies the disks' text to the one tape. **Restore** wipes the disks and writes the tape back.
+- **Nine drills** lead from one lost disk to the write hole and the tape, and each can be demonstrated. **Copy link** shares an experiment of up to 60 commands. **Help** lists the keys.
 
 ## The rules
 1. A stripe with consistent parity and one missing block is always restored byte for byte.
 2. A stripe missing two blocks is reported lost and never guessed.
-3. The rebuild uses only surviving disks, without looking at the original text.
+3. The rebuild uses only surviving disks, without looking at the original text or the tape.
+4. A restore that nothing disturbs leaves exactly the tape's bytes on the disks, with every stripe consistent, whatever state they were in.
+5. Only a finished backup changes the tape. A backup uses only surviving disks, changes nothing on them, and guesses nothing.
+6. Until a bit is flipped, or the power is cut between two writes to one column, no byte is silently wrong.
 
 Where the brief is silent, the page decides as follows.
 - A mirror is two disks, and its copy is treated as the parity of one block.
 - A block that's half rebuilt still counts as missing. A missing byte takes no ordinary write.
 - Write sends only what differs from the last text or was left unfinished. Beyond that, it doesn't put back a wrong or lost character.
 - A bit that flips in the middle of a sum, in one of its bytes, starts the sum again.
-- In a lost stripe, the characters on surviving disks can still be read. The stripe stays lost until you rewind or take new disks.
+- In a lost stripe, the characters on surviving disks can still be read. The stripe stays lost until you restore, rewind or take new disks.
 - A character shows as missing until it's rebuilt, though a real array would recalculate it for each read.
 - A byte that has a value from before an unfinished write is "not written" rather than wrong, unless its own bit was flipped to make it so.
 - Once the new byte has reached its own disk, by a write or a rebuild, the values from before it are wrong if they come back. A write that's skipped, because its block is missing, hasn't reached it.
-- A character is called rebuilt until a write or a flipped bit replaces it, even if that write's parity never follows.
+- A character is called rebuilt or restored until something else replaces it, be that a flipped bit or a write, even if that write's parity never follows.
 - A scrub needs at least one whole stripe, and then checks every column that has no gap. A column is the bytes at one offset of a stripe, one from each disk.
-- A fault strikes at once. A new write, rebuild or scrub begins after the running one has finished.
-- Text is stored as UTF-8, and a character of several bytes fares as badly as the worst of them.
+- A fault strikes at once. A new job begins after the running one has finished.
+- Text is stored as UTF-8, and a character of several bytes fares as badly as the worst of them. The order is intact, rebuilt, restored, not written, not restored, silently wrong, missing and lost.
+- Where a character's bytes don't make one character, it's shown as a single "�". All zeros are shown as "·".
 - When no write is running, a character is "not written" only if its bytes, all together, are what the blank disks or one earlier text had in those places. Any text whose write began on these disks counts, however long ago. Otherwise it's half written, which is silently wrong, and the damage report gives the place of its first unwritten byte. The rack still judges each byte alone.
 - A half-written character doesn't help to meet "Find the write hole" or "Spread the rot". Like any wrong character, it keeps "Close the hole" from being met.
 - A drill is done once it comes to be met after a command of your own, even if a demonstration or a link did the first part. One that asks for a rebuild needs it to reach its end.
 - Undo brings back the timeline and the drill that was open. It also brings back words that a drill or a link took out of the field, unless you've typed there since.
 - There's no Redo.
 - A reload keeps no experiment, so only a copied link does. The browser remembers which drills are done.
+
+### The tape
+- New disks come with an empty tape, and Restore is offered once it's filled.
+- A backup copies all 24 places for text in order, padding included. A missing byte is worked out as a rebuild would, and stays missing on the disks. If its stripe is missing two blocks, the backup fails, and reports no stripe lost.
+- The new copy replaces the tape only at its final byte, so a failure or a power cut leaves the old one.
+- A restore's first step replaces every failed disk and sets every byte to zero. Then it writes every column whole, and faults and power cuts do to it what they do to a write.
+- A byte is "restored" if it's as typed, and a restore was the last to put it there.
+- It's "not restored" if it isn't as typed, and is the tape's byte or a zero that the tape's byte has yet to replace. It stays so, through rebuilds and later backups, until a write of it lands or finishes. A flipped bit never makes it so.
+- A byte that was silently wrong when it was copied, or was worked out wrong, comes back silently wrong.
+- After a restore, Write counts a byte as unfinished if it differs from the text at the backup, was unfinished then, or wasn't finished by the restore. It puts back no other wrong byte.
+- None of the first seven drills is met once a restore has begun.
+
+Where the ticket for the tape is silent, the page decides as follows.
+- Back up is always offered, even for blank disks or when it's bound to fail.
+- A byte that the restore brought back as typed, and that a later text changes, is "not written" until that write lands. The restore isn't blamed for it.
+- A byte that's worked out is judged as if a rebuild had put it there, and padding is judged against zero. A wrong copy that happens to be what the latest text has is "restored".
+- A backup judges each byte alone, so a half-written character comes back "not restored".
+- Where the tape's byte is zero, the restore's first step has put it there, so the reason is never that the restore didn't reach it.
+- Once the tape's byte has reached its disk, the zero before it is wrong if a rebuild brings it back.
+- A restore that's cut before its first step changes neither the disks nor what Write sends, but has begun as far as the drills go.
+- "Go to the tape" needs some text to have been written.
 
 ## What's proved
 These hold for every layout, of the same code that the page runs. Each moment of a timeline is proved to come from the one before by just the command or step that it shows (`timeline.stet`).
