@@ -40,12 +40,16 @@ pub fn glyph(byte: u8) -> Text? {
   if byte is ' '..='~' { visible("{Char(byte)}") } else { none }
 }
 
-// Gives a space or a control character a shape that can be seen.
+// Shows what one character's places hold as a single shape that can be seen.
 pub fn visible(text: Str) -> Text {
+  if text.bytes.all(byte => byte == 0) { return "·" }
+  if text.char_count() > 1 { return "\u{FFFD}" }
   if text == " " { return "␣" }
-  if text.bytes.all(byte => byte < ' ' or byte == 0x7f) { "·" } else { text }
+  if text[0] < ' ' or text[0] == 0x7f { "·" } else { text }
 }
 
 expect hex(10) == "0A"
 expect [glyph('a'), glyph(' '), glyph(0), glyph(0xc3)] == ["a", "␣", none, none]
 expect [visible("é"), visible("\n")] == ["é", "·"]
+expect [visible("🙂"), visible("\x00\x00\x00")] == ["🙂", "·"]
+expect visible(each("ab", "é\x00", "\x02\x00", "\u{FFFD}\u{FFFD}")) == "\u{FFFD}"

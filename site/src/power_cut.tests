@@ -129,6 +129,17 @@ test "a character is judged by its places, wherever the old text's characters be
     expect tally(tab) == ["1 intact", "1 not written"] and tab.count(css("table")) == 0
   } else {
     expect tally(tab) == ["1 intact", "1 silently wrong"]
-    expect damage_report(tab) == ["2", "é", "\u{FFFD}\u{FFFD}", "Disk 1, Stripe 1", half_written]
+    expect damage_report(tab) == ["2", "é", "\u{FFFD}", "Disk 1, Stripe 1", half_written]
   }
+}
+
+test "a broken emoji is shown as one mark, in its tile and in the damage report" {
+  tab = open_tab("/")
+  tab.type("Text", "a🙂")
+  tab.click("New disks")
+  expect read_back(tab) == "··"
+  for _ in 0..6 { tab.click("Step forward") }
+  tab.click("Cut power")
+  expect read_back(tab) == "a\u{FFFD}" and tally(tab) == ["1 intact", "1 silently wrong"]
+  expect damage_report(tab) == ["2", "🙂", "\u{FFFD}", "Disk 1, Stripe 1", half_written]
 }
