@@ -106,7 +106,7 @@ fn explain_xor(layout: Layout, current: Work, index: Int) -> Text {
 fn explain_change(array: Array, change: Change) -> Text {
   match change {
     :write(place, value) if array.byte(place) is none => "Skip writing {describe(array.layout, place, value)}, since its block on {disk_name(place.disk)} is missing."
-    :write(place, value) | :restore(place, value) =>
+    :write(place, value) | :refill(place, value) =>
       "Write {describe(array.layout, place, value)} to {disk_name(place.disk)}."
     :replace(disk) =>
       "{disk_name(disk)} is swapped for an empty one. Its blocks are missing until they're rebuilt."

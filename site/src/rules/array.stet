@@ -27,7 +27,7 @@ pub fn Stripe.is_consistent(self) -> Bool { @columns.all(bytes => column.is_cons
 // What the controller can do to the disks.
 pub type Change =
   | write(Place, u8)
-  | restore(Place, u8)
+  | refill(Place, u8)
   | replace(disk: Int)
   | report_lost(stripe: Int)
 
@@ -150,7 +150,7 @@ pub spec fn Array.allows(self, change: Change) -> Bool {
     :replace(disk) => 0 <= disk < @has_failed.size and @has_failed[disk]
     :report_lost(stripe) =>
       0 <= stripe < @stripes.size and not @stripes[stripe].is_lost and @misses_two_blocks(stripe)
-    :restore(place, value) => @layout.has(place)
+    :refill(place, value) => @layout.has(place)
       and @byte(place) is none
       and not @has_failed[place.disk]
       and not @stripes[place.stripe].is_lost
@@ -172,7 +172,7 @@ pub spec fn Array.becomes(self, after: Array, change: Change) -> Bool {
             place = Place { stripe, offset, disk }
             after.byte(place) == match change {
               :write(to, value) if to == place and byte is not none => value
-              :restore(to, value) if to == place and not @has_failed[disk] => value
+              :refill(to, value) if to == place and not @has_failed[disk] => value
               else => byte
             }
           }
@@ -194,7 +194,7 @@ spec fn repairs_left_in(stripe: Stripe) -> Int {
     + if stripe.is_lost { 0 } else { 1 }
 }
 
-// A byte that's missing takes no ordinary write, and only a rebuild can restore it. If a write
+// A byte that's missing takes no ordinary write, and only a rebuild can refill it. If a write
 // could fill it in, a stripe that's beyond repair might look repairable again.
 pub fn Array.apply(edit self, change: Change) {
   proved require @allows(change)
@@ -203,7 +203,7 @@ pub fn Array.apply(edit self, change: Change) {
 
   match change {
     :write(place, value) => if @byte(place) is not none { @set(place, value) }
-    :restore(place, value) => if not @has_failed[place.disk] { @set(place, value) }
+    :refill(place, value) => if not @has_failed[place.disk] { @set(place, value) }
     :replace(disk) => @has_failed[disk] = false
     :report_lost(stripe) => @stripes[stripe].is_lost = true
   }

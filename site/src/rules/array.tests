@@ -31,7 +31,7 @@ test "a missing byte can be restored but not written, and a half-restored block 
   array.suffer(:spoil_block(1, 2))
   array.apply(:write(place, 7))
   expect array.byte(place) is none
-  array.apply(:restore(place, 7))
+  array.apply(:refill(place, 7))
   expect array.byte(place) == 7
   expect array.missing_disks(1) == [2]
 }

@@ -42,7 +42,7 @@ pub data Transfer { place: Place, is_write: Bool }
 pub fn Progress.latest_transfer(self) -> Transfer? {
   match @latest_step() {
     :read(index) => Transfer { place: @work.operands[index].place, is_write: false }
-    :change(:write(place, _) | :restore(place, _)) => Transfer { place, is_write: true }
+    :change(:write(place, _) | :refill(place, _)) => Transfer { place, is_write: true }
     else => none
   }
 }

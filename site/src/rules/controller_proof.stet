@@ -50,7 +50,7 @@ pub proof fn step_protects(
   }
 
   // Once the wanted byte is on its disk, the one that it replaced can't come back.
-  claim if shown.latest_change() is some(:write(to, _) | :restore(to, _))
+  claim if shown.latest_change() is some(:write(to, _) | :refill(to, _))
       and to == place
       and next.array.byte(place) == wanted {
     next.protects(place, wanted, wanted)
@@ -106,7 +106,7 @@ proof fn repair_keeps(now: Array, next: Array, change: Change, place: Place, val
   claim if column.keeps(before, place.disk, value) { column.keeps(after, place.disk, value) }
 
   match change {
-    :restore(to, _) if to.shares_column(place) => {
+    :refill(to, _) if to.shares_column(place) => {
       prove every disk, byte in before { disk == to.disk or byte is not none } by {
         prove now.stripes[to.stripe].is_missing(to.disk)
       }

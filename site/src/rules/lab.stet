@@ -151,7 +151,7 @@ pub spec fn Lab.steps_to(self, next: Lab, shown: Progress) -> Bool {
     and every position in 0..capacity {
       place = @array().layout.place_of(position)
       is_settled = shown.is_finished() and shown.work.has_new_byte_for(place)
-      has_landed = shown.latest_change() is some(:restore(to, _) | :write(to, _))
+      has_landed = shown.latest_change() is some(:refill(to, _) | :write(to, _))
         and to == place
         and next.array().byte(place) == byte_of(@ledger.text, position)
       next.ledger.earlier_values(position)
@@ -159,12 +159,12 @@ pub spec fn Lab.steps_to(self, next: Lab, shown: Progress) -> Bool {
         and next.ledger.is_unfinished(position)
           == (@ledger.is_unfinished(position) and not is_settled)
         and next.ledger.is_rebuilt(position) == match shown.latest_change() {
-          some(:restore(to, _)) if to == place => true
+          some(:refill(to, _)) if to == place => true
           some(:write(to, _)) if to == place => false
           else => @ledger.is_rebuilt(position)
         }
         and next.ledger.is_flipped(position) == match shown.latest_change() {
-          some(:restore(to, _) | :write(to, _)) if to == place => false
+          some(:refill(to, _) | :write(to, _)) if to == place => false
           else => @ledger.is_flipped(position)
         }
     }
@@ -199,7 +199,7 @@ fn Lab.note_change(edit self, change: Change) {
   match change {
     :write(place, _) if layout.position_at(place) is some(position) =>
       @ledger.note_put(position, @array().byte(place), is_rebuilt: false)
-    :restore(place, _) if layout.position_at(place) is some(position) =>
+    :refill(place, _) if layout.position_at(place) is some(position) =>
       @ledger.note_put(position, @array().byte(place), is_rebuilt: true)
     else => {}
   }

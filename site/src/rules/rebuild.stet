@@ -41,6 +41,6 @@ fn recalculate_byte(array: Array, stripe: Int, disk: Int) -> Work {
   columns = array.stripes[stripe].columns
   offset = columns.find_where(bytes => bytes[disk] is none) else panic("the block is missing")
   operands = work.read_column(columns[offset], stripe, offset)
-  restore = Change.restore(Place { stripe, offset, disk }, work.xor_all(operands))
-  Work(:rebuild, operands, [restore])
+  refill = Change.refill(Place { stripe, offset, disk }, work.xor_all(operands))
+  Work(:rebuild, operands, [refill])
 }

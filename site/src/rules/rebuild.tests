@@ -15,9 +15,9 @@ test "a failed disk is replaced, and its first byte is read, exclusive-ored and 
   array.suffer(:fail_disk(1))
   expect next_work(array)?.steps() == [:change(:replace(1))]
   array.apply(:replace(1))
-  restore = Change.restore(Place { stripe: 0, offset: 0, disk: 1 }, 'B')
+  refill = Change.refill(Place { stripe: 0, offset: 0, disk: 1 }, 'B')
   expect next_work(array)?.steps()
-    == [:read(0), :read(1), :xor(1), :read(2), :xor(2), :change(restore)]
+    == [:read(0), :read(1), :xor(1), :read(2), :xor(2), :change(refill)]
 }
 
 test "any one disk comes back" {

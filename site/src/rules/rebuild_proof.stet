@@ -145,7 +145,7 @@ proof fn stays_on_course(start: Array, now: Array, next: Array, change: Change, 
   prove now.misses_two_blocks(stripe) == start.misses_two_blocks(stripe)
     or start.stripes[stripe].is_lost
 
-  if change is :restore(place, _) and place.stripe == stripe {
+  if change is :refill(place, _) and place.stripe == stripe {
     prove is_repairable(start, stripe) and start.stripes[stripe].is_missing(place.disk)
     prove every disk, byte in start.column_at(place) { now.column_at(place)[disk] == byte }
   }

@@ -8,7 +8,7 @@ import ./timeline { Moment, Timeline, follows }
 spec fn has_just_landed(moment: Moment, position: Int) -> Bool {
   place = moment.lab.array().layout.place_of(position)
   moment.event is :step(shown)
-    and shown.latest_change() is some(:write(to, _) | :restore(to, _))
+    and shown.latest_change() is some(:write(to, _) | :refill(to, _))
     and to == place
     and moment.lab.array().byte(place) == byte_of(moment.lab.ledger.text, position)
 }

@@ -46,7 +46,7 @@ pub spec fn follows_from(change: Change, purpose: Purpose, operands: [Operand]) 
     }
     :write(place, value) =>
       value == xor_all(operands) or operands.has(Operand { place, value, is_new: true })
-    :restore(_, value) => value == xor_all(operands)
+    :refill(_, value) => value == xor_all(operands)
     :replace(_) | :report_lost(_) => true
   }
 }

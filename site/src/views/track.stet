@@ -73,8 +73,8 @@ fn tick_kind(moment: Moment) -> TickKind {
   match progress.latest_step() {
     :read(_) => :read
     :xor(_) => :xor
-    :change(:write(place, _) | :restore(place, _)) if layout.is_parity(place) => :parity
-    :change(:write(_, _) | :restore(_, _)) => :write
+    :change(:write(place, _) | :refill(place, _)) if layout.is_parity(place) => :parity
+    :change(:write(_, _) | :refill(_, _)) => :write
     :change(_) => :report
   }
 }
