@@ -3,7 +3,7 @@ import ./notation { disk_name, hex, parity_name, stripe_name }
 import ./rules/array { Array, Change, Fault }
 import ./rules/controller { Progress }
 import ./rules/lab { Command }
-import ./rules/layout { Layout, Place }
+import ./rules/layout { Layout, Place, capacity }
 import ./rules/timeline { Moment }
 import ./rules/work { Operand, Work }
 
@@ -36,6 +36,8 @@ fn explain_command(array: Array, command: Command) -> Text {
       "The controller has only the surviving disks to go on. It never sees your text."
     :start(:scrub) =>
       "The controller reads every whole stripe, and rewrites any {parity} that doesn't match."
+    :start(:back_up) =>
+      "The controller copies what the disks hold, right or wrong. The tape changes only at the last byte."
     :cause(fault) => explain_fault(fault)
     :cut_power => if array.has_mismatch() {
       "The controller has forgotten its job, and doesn't know that a stripe no longer matches its {parity}."
@@ -58,6 +60,8 @@ fn work_title(layout: Layout, current: Work) -> Text {
   action = match current.purpose {
     :replace => return "Fitting a new disk"
     :report_lost => return "Reporting a loss"
+    :abandon_backup => return "Giving up the backup"
+    :back_up => "Backing up"
     :write_column => "Writing"
     :patch_parity => "Updating"
     :recalculate_parity => if layout == :mirror { "Updating" } else { "Working round a gap in" }
@@ -93,7 +97,7 @@ fn explain_xor(layout: Layout, current: Work, index: Int) -> Text {
     :patch_parity => "Changing the same bits of the old parity gives the new one."
     _ if current.has_expected_parity_at(index) => "That's what the parity should be."
     _ if not is_last => "A bit is 1 wherever the two bytes differ."
-    :rebuild => "If the stripe was consistent, that's the missing byte."
+    :rebuild | :back_up => "If the stripe was consistent, that's the missing byte."
     :check_parity if total == 0 => "Zero means that the {parity_name(layout)} matches."
     :check_parity => "That should be zero, so the controller blames the {parity_name(layout)}."
     else => "That's the parity."
@@ -111,7 +115,17 @@ fn explain_change(array: Array, change: Change) -> Text {
     :replace(disk) =>
       "{disk_name(disk)} is swapped for an empty one. Its blocks are missing until they're rebuilt."
     :report_lost(stripe) => "{stripe_name(stripe)} is missing {array.missing_disks(stripe).size} blocks, and can survive losing only one. It's reported lost, and nothing is guessed."
+    :back_up(place, value) => explain_copy(array, place, value)
+    :abandon_backup(stripe) => "{stripe_name(stripe)} is missing {array.missing_disks(stripe).size} blocks, so the backup has failed. Nothing is guessed, and the tape is as it was."
   }
+}
+
+fn explain_copy(array: Array, place: Place, value: u8) -> Text {
+  position = array.layout.position_at(place) else panic("only text is backed up")
+  var words = "Copy {describe(array.layout, place, value)} as byte {position + 1} of {capacity}."
+  if array.byte(place) is none { words.add(" It stays missing on {disk_name(place.disk)}.") }
+  if position == capacity - 1 { words.add(" The new copy now replaces the tape.") }
+  words
 }
 
 fn describe(layout: Layout, place: Place, value: u8) -> Text {

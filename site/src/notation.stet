@@ -16,6 +16,7 @@ pub fn command_name(command: Command) -> Text {
     :start(:write(text)) => "Write “{text}”"
     :start(:rebuild) => "Start a rebuild"
     :start(:scrub) => "Start a scrub"
+    :start(:back_up) => "Start a backup"
     :cause(:fail_disk(disk)) => "{disk_name(disk)} fails"
     :cause(:spoil_block(_, disk)) => "A block goes bad on {disk_name(disk)}"
     :cause(:flip_bit(place)) => "A bit flips on {disk_name(place.disk)}"
@@ -27,6 +28,7 @@ pub table command_icon(command: Command) -> icons.Drawing {
   :start(:write(_))          => icons.pen_line
   :start(:rebuild)           => icons.wrench
   :start(:scrub)             => icons.scan_search
+  :start(:back_up) => icons.cassette_tape
   :cause(:fail_disk(_))      => icons.flame
   :cause(:spoil_block(_, _)) => icons.ban
   :cause(:flip_bit(_))       => icons.binary

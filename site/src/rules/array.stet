@@ -24,12 +24,16 @@ pub fn Stripe.is_whole(self) -> Bool { @columns.all(bytes => bytes.all(byte => b
 
 pub fn Stripe.is_consistent(self) -> Bool { @columns.all(bytes => column.is_consistent(bytes)) }
 
-// What the controller can do to the disks.
+// What the controller can do to the disks. The last two are a backup's, and leave them as they are.
 pub type Change =
   | write(Place, u8)
   | refill(Place, u8)
   | replace(disk: Int)
   | report_lost(stripe: Int)
+  | back_up(Place, u8)
+  | abandon_backup(stripe: Int)
+
+pub spec fn Change.is_repair(self) -> Bool { self is :refill(_, _) | :replace(_) | :report_lost(_) }
 
 // What's left of the column at `at`, once these writes have been applied to it in turn.
 pub spec fn after_writes(bytes: [u8?], at: Place, changes: [Change]) -> [u8?] {
@@ -143,7 +147,8 @@ pub fn Array.missing_disks(self, stripe: Int) -> List<Int> {
 }
 
 // A gap may be filled only with the exclusive-or of its column, and only in a stripe that's missing
-// no other block. Only a stripe that's missing two may be reported lost.
+// no other block. Only a stripe that's missing two may be reported lost. A backup is held to the
+// same rules for a byte that it can't read.
 pub spec fn Array.allows(self, change: Change) -> Bool {
   match change {
     :write(place, _) => @layout.has(place)
@@ -156,7 +161,15 @@ pub spec fn Array.allows(self, change: Change) -> Bool {
       and not @stripes[place.stripe].is_lost
       and not @misses_two_blocks(place.stripe)
       and value == column.xor_of(@stripes[place.stripe].columns[place.offset])
+    :back_up(place, value) => @layout.has(place) and @recoverable_byte(place) == value
+    :abandon_backup(stripe) => 0 <= stripe < @stripes.size and @misses_two_blocks(stripe)
   }
+}
+
+// What the surviving disks give for a place, or none if that could only be guessed.
+pub spec fn Array.recoverable_byte(self, place: Place) -> u8? {
+  if @byte(place) is some(byte) { return byte }
+  if @misses_two_blocks(place.stripe) { none } else { column.xor_of(@column_at(place)) }
 }
 
 // Whether `after` is this array with that change made to it, and no other.
@@ -199,13 +212,14 @@ spec fn repairs_left_in(stripe: Stripe) -> Int {
 pub fn Array.apply(edit self, change: Change) {
   proved require @allows(change)
   claim (old self).becomes(self, change)
-  claim change is :write(_, _) or @repairs_left() < (old self).repairs_left()
+  claim if change.is_repair() { @repairs_left() < (old self).repairs_left() }
 
   match change {
     :write(place, value) => if @byte(place) is not none { @set(place, value) }
     :refill(place, value) => if not @has_failed[place.disk] { @set(place, value) }
     :replace(disk) => @has_failed[disk] = false
     :report_lost(stripe) => @stripes[stripe].is_lost = true
+    :back_up(_, _) | :abandon_backup(_) => {}
   }
 }
 

@@ -1,8 +1,10 @@
 // The controller runs one job at a time, a step at a time. It holds the bytes of a write until
-// they're on the disks, and has no other knowledge of the text.
+// they're on the disks, and those of a backup until it has them all. It has no other knowledge of
+// the text.
 import ./array { Array, Change, Fault, after_write, after_writes }
+import ./backup { Tape }
 import ./column
-import ./layout { Layout, Place }
+import ./layout { Layout, Place, capacity }
 import ./rebuild
 import ./scrub
 import ./work { Step, Work }
@@ -11,13 +13,14 @@ import ./writing_proof
 
 part controller_proof
 
-type Task = write(Request) | scrub(stripe: Int, offset: Int) | rebuild
+type Task = write(Request) | scrub(stripe: Int, offset: Int) | rebuild | back_up(copied: List<u8>)
 
 spec fn Task.fits(self, layout: Layout) -> Bool {
   match self {
     :write(request) => request.fits(layout)
     :scrub(stripe, offset) => layout.has(Place { stripe, offset, disk: 0 })
     :rebuild => true
+    :back_up(copied) => copied.size < capacity
   }
 }
 
@@ -56,12 +59,18 @@ fn Progress.has_begun_writing(self) -> Bool { @taken > @work.sum_size() }
 // `progress` belongs to the first task.
 pub type Controller {
   pub readonly array: Array,
+  pub readonly tape: Tape? = none,
   tasks: List<Task> = [],
   progress: Progress? = none,
 }
   claim every task in @tasks { task.fits(@array.layout) }
-  claim not @tasks.has(:rebuild) or @tasks.size == 1
+  claim is_one_job(@tasks)
   claim is_in_hand(@progress, @tasks, @array)
+
+// A rebuild or a backup is a single task.
+spec fn is_one_job(tasks: [Task]) -> Bool {
+  tasks.size == 1 or every task in tasks { task is not :rebuild | :back_up(_) }
+}
 
 // Until the first task's work begins to write, it's right for the disks as they are now, whatever
 // has befallen them. Only a write has more than one change, so only a write is ever half made.
@@ -91,6 +100,8 @@ spec fn is_right_for(planned: Work, task: Task, array: Array) -> Bool {
     :scrub(stripe, offset) => only_reads and scrub.mends(planned.changes, array, stripe, offset)
     :rebuild =>
       only_reads and planned.changes.size == 1 and rebuild.is_sound(array, planned.changes[0])
+    :back_up(copied) => only_reads
+      and planned.changes == [backup.change_at(array, array.layout.place_of(copied.size))]
   }
 }
 
@@ -101,6 +112,11 @@ pub fn Controller.is_busy(self) -> Bool { @progress is not none }
 pub fn Controller.is_writing(self) -> Bool { @tasks.any(task => task is :write(_)) }
 
 pub spec fn Controller.is_rebuilding(self) -> Bool { @tasks.first() == :rebuild }
+
+// The bytes that a backup has copied so far, or none if no backup is running.
+pub fn Controller.new_copy(self) -> read List<u8>? {
+  if @tasks.first() is some(:back_up(copied)) { copied } else { none }
+}
 
 // Whether it has nothing to do but scrub, and will come to every column that's mismatched.
 pub spec fn Controller.is_scrubbing(self) -> Bool {
@@ -125,7 +141,7 @@ pub spec fn Controller.writes_nothing_but(self, place: Place, value: u8) -> Bool
 
 pub fn Controller.start_write(edit self, requests: [Request]) {
   proved require every request in requests { request.fits(@array.layout) }
-  claim @array == old @array and not @is_half_written()
+  claim @array == old @array and @tape == old @tape and not @is_half_written()
   claim @tasks.size == requests.size
     and every at, request in requests { @tasks[at] == :write(request) }
 
@@ -133,14 +149,14 @@ pub fn Controller.start_write(edit self, requests: [Request]) {
 }
 
 pub fn Controller.start_rebuild(edit self) {
-  claim @array == old @array and not @is_half_written()
+  claim @array == old @array and @tape == old @tape and not @is_half_written()
   claim @is_rebuilding() == not rebuild.is_over(@array)
 
   @start([:rebuild])
 }
 
 pub fn Controller.start_scrub(edit self) {
-  claim @array == old @array and not @is_half_written() and @is_scrubbing()
+  claim @array == old @array and @tape == old @tape and not @is_half_written() and @is_scrubbing()
 
   var tasks = List<Task>()
   for stripe in 0..@array.layout.stripe_count {
@@ -164,6 +180,13 @@ pub fn Controller.start_scrub(edit self) {
   }
 }
 
+pub fn Controller.start_backup(edit self) {
+  claim @array == old @array and @tape == old @tape and not @is_half_written()
+  claim @new_copy() is some(copied) and copied.is_empty()
+
+  @start([:back_up([])])
+}
+
 // Whether `next` is this controller one step later, where `shown` is what that step shows.
 pub spec fn Controller.steps_to(self, next: Controller, shown: Progress) -> Bool {
   before = @progress else return false
@@ -176,18 +199,31 @@ pub spec fn Controller.steps_to(self, next: Controller, shown: Progress) -> Bool
   }
 
   goes_on = if shown.is_finished() {
-    waiting = if @is_rebuilding() { @tasks } else { @tasks[1..] }
-    drops_only_the_needless(waiting, next.tasks, next.array)
-      and if next.progress is some(first) { first.taken == 0 }
+    @moves_on_to(next, shown) and if next.progress is some(first) { first.taken == 0 }
   } else {
-    next.tasks == @tasks and next.progress == shown
+    next.tasks == @tasks and next.progress == shown and next.tape == @tape
   }
 
   is_next_step and is_as_shown and goes_on
 }
 
+// What becomes of the tasks and the tape when a piece of work is finished.
+spec fn Controller.moves_on_to(self, next: Controller, shown: Progress) -> Bool {
+  if @new_copy() is some(copied) and shown.latest_change() is some(:back_up(_, byte)) {
+    return if copied.size + 1 < capacity {
+      next.tape == @tape and next.new_copy() is some(longer) and longer == copied + [byte]
+    } else {
+      next.tasks.is_empty() and next.tape is some(filled) and filled == copied + [byte]
+    }
+  }
+
+  waiting = if @is_rebuilding() { @tasks } else { @tasks[1..] }
+  next.tape == @tape and drops_only_the_needless(waiting, next.tasks, next.array)
+}
+
 // Each step lowers `work_left`, or else `steps_left`, which is why every job ends.
 pub spec fn Controller.work_left(self) -> Int {
+  if @new_copy() is some(copied) { return capacity - copied.size }
   @tasks.size + if @is_rebuilding() { @array.repairs_left() } else { 0 }
 }
 
@@ -213,8 +249,7 @@ pub fn Controller.step(edit self) -> Progress {
   progress.taken += 1
 
   if progress.is_finished() {
-    // A rebuild stays at the head of the queue until it finds nothing more to do.
-    if @tasks[0] is not :rebuild { _ = @tasks.remove(0) }
+    move_on(edit @tasks, edit @tape, progress.work)
     @progress = plan(@array, edit @tasks)
   } else {
     @progress = progress
@@ -223,9 +258,27 @@ pub fn Controller.step(edit self) -> Progress {
   progress
 }
 
-// Whatever was in the controller's memory is gone, and the disks stay exactly as they are.
+// A rebuild stays at the head of the queue until it finds nothing more to do, and a backup until it
+// fails or has its final byte.
+fn move_on(edit tasks: List<Task>, edit tape: Tape?, finished: Work) {
+  match tasks[0] {
+    :rebuild => {}
+    :back_up(copied) if finished.changes[0] is :back_up(_, byte) => {
+      longer = copied + [byte]
+      if longer.size < capacity {
+        tasks[0] = :back_up(longer)
+      } else {
+        tape = longer
+        tasks.clear()
+      }
+    }
+    else => _ = tasks.remove(0)
+  }
+}
+
+// Whatever was in the controller's memory is gone. The disks and the tape stay exactly as they are.
 pub fn Controller.cut_power(edit self) {
-  claim @array == old @array and not @is_busy()
+  claim @array == old @array and @tape == old @tape and not @is_busy()
 
   @tasks = []
   @progress = none
@@ -234,6 +287,7 @@ pub fn Controller.cut_power(edit self) {
 // Whether `next` is this controller just after a fault.
 pub spec fn Controller.is_damaged_to(self, next: Controller, fault: Fault) -> Bool {
   @array.is_damaged_to(next.array, fault)
+    and next.tape == @tape
     and if @is_half_written() {
       next.tasks == @tasks and next.progress == @progress
     } else {
@@ -263,8 +317,8 @@ pub fn Controller.suffer(edit self, fault: Fault) {
 fn Controller.start(edit self, take tasks: List<Task>) {
   require not @is_busy()
   proved require every task in tasks { task.fits(@array.layout) }
-  proved require not tasks.has(:rebuild) or tasks.size == 1
-  claim @array == old @array and not @is_half_written()
+  proved require is_one_job(tasks)
+  claim @array == old @array and @tape == old @tape and not @is_half_written()
   claim drops_only_the_needless(old tasks, @tasks, @array)
 
   @tasks = tasks
@@ -294,7 +348,7 @@ spec fn drops_only_the_needless(before: [Task], after: [Task], array: Array) -> 
 
 spec fn needs_nothing(task: Task, array: Array) -> Bool {
   match task {
-    :write(_) => false
+    :write(_) | :back_up(_) => false
     :scrub(stripe, offset) =>
       task.fits(array.layout) and array.stripes[stripe].columns[offset].has(none)
     :rebuild => rebuild.is_over(array)
@@ -310,5 +364,6 @@ fn work_for(array: Array, task: Task) -> Work? {
     :write(request) => writing.work_for(array, request)
     :scrub(stripe, offset) => scrub.work_for(array, stripe, offset)
     :rebuild => rebuild.next_work(array)
+    :back_up(copied) => backup.work_for(array, copied.size)
   }
 }

@@ -149,3 +149,59 @@ test "so does a rebuild that starts from a torn write, wherever it tore and whic
   // The parity is stale after each changed byte has landed.
   expect tears == positions.size
 }
+
+fn backing_up(layout: Layout, faults: [Fault] = []) -> Controller {
+  var controller = filled(layout)
+  for fault in faults { controller.suffer(fault) }
+  controller.start_backup()
+  controller
+}
+
+fn Controller.tape_text(self) -> Text? { @tape.map(bytes => bytes.utf8_lossy()) }
+
+test "a backup reads and copies each byte, and fills the tape only at its last step" (
+  layout: Layout,
+) {
+  var controller = backing_up(layout)
+  controller.take_steps(47)
+  expect controller.tape is none and controller.new_copy()?.size == 23
+  expect controller.finish() == 1 and controller.tape_text() == "Payroll is due on Friday"
+  expect controller.array == filled(layout).array
+}
+
+test "a disk can fail at any step of a backup, and the tape is still right" {
+  var controller = backing_up(each(Layout.mirror, :parity_4))
+  controller.take_steps(each(0..48))
+  controller.suffer(:fail_disk(each(0, 1)))
+  damaged = copy controller.array
+  controller.finish()
+  expect controller.tape_text() == "Payroll is due on Friday" and controller.array == damaged
+}
+
+test "a bit that flips between a read and its copy is read again" {
+  var controller = backing_up(:parity_4)
+  controller.take_steps(1)
+  controller.suffer(:flip_bit(Place { stripe: 0, offset: 0, disk: 0 }))
+  expect controller.finish() == 48 and controller.tape_text() == "Rayroll is due on Friday"
+}
+
+test "a backup goes on until it needs a byte from a stripe that's missing two blocks" {
+  var controller = backing_up(:parity_4, faults: [:spoil_block(0, 2), :spoil_block(0, 3)])
+  expect controller.finish() == 4 * 2 + 1 and controller.tape is none
+
+  controller = backing_up(:parity_4)
+  controller.take_steps(6 * 2)
+  for disk in 0..4 { controller.suffer(:spoil_block(0, disk)) }
+  expect controller.finish() == 18 * 2 and controller.tape_text() == "Payroll is due on Friday"
+}
+
+test "a block that's half rebuilt still counts as missing for a backup" {
+  var controller = filled(:parity_4)
+  controller.suffer(:fail_disk(1))
+  controller.start_rebuild()
+  controller.take_steps(1 + 6)
+  controller.cut_power()
+  controller.suffer(:spoil_block(0, 0))
+  controller.start_backup()
+  expect controller.finish() == 1 and controller.tape is none
+}

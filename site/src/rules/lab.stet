@@ -7,7 +7,7 @@ import ./rebuild
 import ./work { Work }
 import ./writing
 
-pub type Job = write(Message) | rebuild | scrub
+pub type Job = write(Message) | rebuild | scrub | back_up
 
 // What an apprentice can do.
 pub type Command = start(Job) | cause(Fault) | cut_power
@@ -23,6 +23,7 @@ pub fn Lab.new(layout: Layout) -> Lab { Lab { controller: Controller(layout) } }
 pub spec fn Lab.is_new(self) -> Bool {
   not @is_busy()
     and @array().is_blank()
+    and @controller.tape is none
     and @ledger.text == ""
     and @ledger.earlier_texts.is_empty()
     and every position in 0..capacity {
@@ -71,6 +72,7 @@ fn Lab.has_work_for(self, job: Job) -> Bool {
     :write(text) => text != @ledger.text or not @ledger.positions_to_write(text).is_empty()
     :rebuild => rebuild.next_work(@array()) is not none
     :scrub => @array().stripes.any(stripe => stripe.is_whole())
+    :back_up => true
   }
 }
 
@@ -79,6 +81,7 @@ pub spec fn Lab.obeys_to(self, next: Lab, command: Command) -> Bool {
   match command {
     :start(job) => not @is_busy()
       and next.array() == @array()
+      and next.controller.tape == @controller.tape
       and not next.controller.is_half_written()
       and @starts(next, job)
     :cause(fault) => @controller.is_damaged_to(next.controller, fault)
@@ -91,7 +94,7 @@ pub spec fn Lab.obeys_to(self, next: Lab, command: Command) -> Bool {
           and next.ledger.is_rebuilt(position) == (@ledger.is_rebuilt(position) and not is_flipped)
           and next.ledger.is_flipped(position) == (@ledger.is_flipped(position) != is_flipped)
       }
-    :cut_power => next.array() == @array() and next.ledger == @ledger and not next.is_busy()
+    :cut_power => next.array() == @array() and next.controller.tape == @controller.tape and next.ledger == @ledger and not next.is_busy()
   }
 }
 
@@ -108,6 +111,7 @@ spec fn Lab.starts(self, next: Lab, job: Job) -> Bool {
     }
     :rebuild => next.ledger == @ledger and next.is_rebuilding()
     :scrub => next.ledger == @ledger and next.controller.is_scrubbing()
+    :back_up => next.ledger == @ledger and next.controller.new_copy()?.size == 0
   }
 }
 
@@ -140,6 +144,7 @@ fn Lab.start(edit self, job: Job) {
     }
     :rebuild => @controller.start_rebuild()
     :scrub => @controller.start_scrub()
+    :back_up => @controller.start_backup()
   }
 }
 

@@ -7,7 +7,7 @@ import ./work { Work }
 
 // Whether a change is one that a rebuild may make to this array.
 pub spec fn is_sound(array: Array, change: Change) -> Bool {
-  array.allows(change) and change is not :write(_, _)
+  array.allows(change) and change.is_repair()
 }
 
 pub spec fn is_over(array: Array) -> Bool {

@@ -16,6 +16,8 @@ pub type Purpose =
   | rebuild
   | report_lost
   | check_parity
+  | back_up
+  | abandon_backup
 
 pub type Work {
   pub readonly purpose: Purpose,
@@ -46,8 +48,8 @@ pub spec fn follows_from(change: Change, purpose: Purpose, operands: [Operand]) 
     }
     :write(place, value) =>
       value == xor_all(operands) or operands.has(Operand { place, value, is_new: true })
-    :refill(_, value) => value == xor_all(operands)
-    :replace(_) | :report_lost(_) => true
+    :refill(_, value) | :back_up(_, value) => value == xor_all(operands)
+    :replace(_) | :report_lost(_) | :abandon_backup(_) => true
   }
 }
 

@@ -18,6 +18,7 @@ pub view Panel() {
           some(:write(_)) => "Writing"
           some(:rebuild) => "Rebuilding"
           some(:scrub) => "Scrubbing"
+          some(:back_up) => "Backing up"
         }
       </span>
     </header>
