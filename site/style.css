@@ -18,6 +18,8 @@
   --write: #ffffff;
   --parity: #f5c451;
   --fault: #ff7a59;
+  --tape: #9db8ff;
+  --tape-fill: #1f2c5c;
 }
 
 [data-fate="intact"] { --fate: var(--foreground); --fate-fill: var(--secondary) }

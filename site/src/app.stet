@@ -11,6 +11,7 @@ import ./views/help { Help }
 import ./views/panel { Panel }
 import ./views/rack { Rack }
 import ./views/readback { Readback }
+import ./views/tape { TapeDrive }
 import ./views/text_form { TextForm }
 import ./views/transport { Transport }
 
@@ -48,6 +49,7 @@ view Page() {
       <div class="bench dark">
         <Rack/>
         <Panel/>
+        <TapeDrive/>
         <Transport/>
       </div>
       <Readback/>

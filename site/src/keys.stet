@@ -10,6 +10,7 @@ pub type Shortcut =
   | skip_ahead
   | rebuild
   | scrub
+  | back_up
   | cut_power
   | undo
 
@@ -21,6 +22,7 @@ pub const commands: List<Command<Shortcut>> = [
   Command { id: :skip_ahead, label: "Skip ahead", keys: "shift+right" },
   Command { id: :rebuild, label: "Rebuild", keys: "r" },
   Command { id: :scrub, label: "Scrub", keys: "s" },
+  Command { id: :back_up, label: "Back up", keys: "b" },
   Command { id: :cut_power, label: "Cut the power", keys: "c" },
   Command { id: :undo, label: "Undo", keys: "mod+z" },
 ]
@@ -34,6 +36,7 @@ pub fn run(shortcut: Shortcut) {
     :skip_ahead => session.seek(session.experiment.next_landmark())
     :rebuild => session.give(:start(:rebuild))
     :scrub => session.give(:start(:scrub))
+    :back_up => session.give(:start(:back_up))
     :cut_power => session.give(:cut_power)
     :undo => session.take_back()
   }

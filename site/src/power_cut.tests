@@ -1,6 +1,6 @@
 // What the page says of a text whose write was cut short.
 import test_tabs { BrowserTab, css, open_tab }
-import ./screen { health, read_back, tally }
+import ./screen { damage_report, health, is_drill_met, read_back, run, tally }
 
 with test_tabs
 
@@ -29,15 +29,6 @@ fn cut_write(tab: BrowserTab, text: Str, steps: Int) {
   begin_write(tab, text, steps)
   tab.click("Cut power")
 }
-
-fn run(tab: BrowserTab, job: Str) {
-  tab.click(job)
-  tab.click("Skip ahead")
-}
-
-fn damage_report(tab: BrowserTab) -> List<Text> { tab.texts(css("tbody td")) }
-
-fn is_drill_met(tab: BrowserTab) -> Bool { tab.is_visible("That's it") }
 
 test "a character that reached its disk, and that a rebuild undid, is silently wrong" {
   tab = holding(friday)

@@ -28,3 +28,16 @@ pub fn working(tab: BrowserTab) -> List<Text> {
     parts.filter(part => not part.is_empty()).join(" ")
   })
 }
+
+// Gives a job, and skips to its end.
+pub fn run(tab: BrowserTab, job: Str) {
+  tab.click(job)
+  tab.click("Skip ahead")
+}
+
+pub fn damage_report(tab: BrowserTab) -> List<Text> { tab.texts(css("tbody td")) }
+
+pub fn is_drill_met(tab: BrowserTab) -> Bool { tab.is_visible("That's it") }
+
+// The tape's bytes as characters, which is none of them if it's empty.
+pub fn on_tape(tab: BrowserTab) -> Text { tab.texts(css(".tape li b")).join("").replace("␣", " ") }

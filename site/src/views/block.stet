@@ -89,6 +89,7 @@ fn activity_at(place: Place) -> Activity? {
 
   progress = try session.moment.progress()
   anchor = (try progress.work.operands.first()).place
-  is_in_column = anchor.stripe == place.stripe and anchor.offset == place.offset
-  if is_in_column and session.moment.lab.is_busy() { :in_use } else { none }
+  is_plain_copy = progress.work.purpose == :back_up and progress.work.operands.size == 1
+  is_used = if is_plain_copy { anchor == place } else { anchor.shares_column(place) }
+  if is_used and session.moment.lab.is_busy() { :in_use } else { none }
 }

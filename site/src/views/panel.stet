@@ -54,7 +54,7 @@ pub view Panel() {
   </section>
 }
 
-view Order(command: Command, children: view(), ...button) {
+pub view Order(command: Command, children: view(), ...button) {
   <button ... disabled={not session.experiment.accepts(command)} on.click={session.give(command)}>
     <Icon name={notation.command_icon(command)}/>
     children()

@@ -7,6 +7,7 @@
 .ticks [data-kind="xor"] { height: 55%; color: var(--xor) }
 .ticks [data-kind="write"] { height: 85%; color: var(--write) }
 .ticks [data-kind="parity"] { height: 85%; color: var(--parity) }
+.ticks [data-kind="tape"] { height: 70%; color: var(--tape) }
 .ticks [data-kind="report"] { height: 85%; color: var(--fault) }
 
 .future { background: #121b26a8 }

@@ -65,7 +65,7 @@ fn markers(moments: [Frozen<Moment>]) -> List<Marker> {
   found
 }
 
-type TickKind = command | read | xor | write | parity | report
+type TickKind = command | read | xor | write | parity | tape | report
 
 fn tick_kind(moment: Moment) -> TickKind {
   progress = moment.progress() else return :command
@@ -75,6 +75,7 @@ fn tick_kind(moment: Moment) -> TickKind {
     :xor(_) => :xor
     :change(:write(place, _) | :refill(place, _)) if layout.is_parity(place) => :parity
     :change(:write(_, _) | :refill(_, _)) => :write
+    :change(:back_up(_, _)) => :tape
     :change(_) => :report
   }
 }
