@@ -21,7 +21,7 @@ pub fn caption(moment: Moment) -> Caption {
       detail: explain_command(array, command),
     }
     :step(progress) => Caption {
-      title: work_title(array.layout, progress.work),
+      title: work_title(array.layout, progress.work, moment.lab.is_restore_latest()),
       detail: explain_step(array, progress),
     }
   }
@@ -38,6 +38,8 @@ fn explain_command(array: Array, command: Command) -> Text {
       "The controller reads every whole stripe, and rewrites any {parity} that doesn't match."
     :start(:back_up) =>
       "The controller copies what the disks hold, right or wrong. The tape changes only at the last byte."
+    :start(:restore) =>
+      "The disks are wiped, and get what the tape has. Anything written since the backup will be gone."
     :cause(fault) => explain_fault(fault)
     :cut_power => if array.has_mismatch() {
       "The controller has forgotten its job, and doesn't know that a stripe no longer matches its {parity}."
@@ -56,13 +58,14 @@ fn explain_fault(fault: Fault) -> Text {
   }
 }
 
-fn work_title(layout: Layout, current: Work) -> Text {
+fn work_title(layout: Layout, current: Work, is_restore: Bool) -> Text {
   action = match current.purpose {
     :replace => return "Fitting a new disk"
     :report_lost => return "Reporting a loss"
     :abandon_backup => return "Giving up the backup"
     :back_up => "Backing up"
-    :write_column => "Writing"
+    :wipe => return "Wiping the disks"
+    :write_column => if is_restore { "Restoring" } else { "Writing" }
     :patch_parity => "Updating"
     :recalculate_parity => if layout == :mirror { "Updating" } else { "Working round a gap in" }
     :write_unprotected => "Writing without {parity_name(layout)} to"
@@ -115,6 +118,7 @@ fn explain_change(array: Array, change: Change) -> Text {
     :replace(disk) =>
       "{disk_name(disk)} is swapped for an empty one. Its blocks are missing until they're rebuilt."
     :report_lost(stripe) => "{stripe_name(stripe)} is missing {array.missing_disks(stripe).size} blocks, and can survive losing only one. It's reported lost, and nothing is guessed."
+    :wipe => "Any failed disk is replaced, and every byte is set to zero. Nothing is missing or lost now."
     :back_up(place, value) => explain_copy(array, place, value)
     :abandon_backup(stripe) => "{stripe_name(stripe)} is missing {array.missing_disks(stripe).size} blocks, so the backup has failed. Nothing is guessed, and the tape is as it was."
   }

@@ -17,6 +17,7 @@ pub fn command_name(command: Command) -> Text {
     :start(:rebuild) => "Start a rebuild"
     :start(:scrub) => "Start a scrub"
     :start(:back_up) => "Start a backup"
+    :start(:restore) => "Start a restore"
     :cause(:fail_disk(disk)) => "{disk_name(disk)} fails"
     :cause(:spoil_block(_, disk)) => "A block goes bad on {disk_name(disk)}"
     :cause(:flip_bit(place)) => "A bit flips on {disk_name(place.disk)}"
@@ -29,6 +30,7 @@ pub table command_icon(command: Command) -> icons.Drawing {
   :start(:rebuild)           => icons.wrench
   :start(:scrub)             => icons.scan_search
   :start(:back_up) => icons.cassette_tape
+  :start(:restore) => icons.archive_restore
   :cause(:fail_disk(_))      => icons.flame
   :cause(:spoil_block(_, _)) => icons.ban
   :cause(:flip_bit(_))       => icons.binary

@@ -30,6 +30,7 @@ pub type Change =
   | refill(Place, u8)
   | replace(disk: Int)
   | report_lost(stripe: Int)
+  | wipe
   | back_up(Place, u8)
   | abandon_backup(stripe: Int)
 
@@ -103,8 +104,8 @@ pub fn Array.new(layout: Layout) -> Array {
 }
 
 pub spec fn Array.is_blank(self) -> Bool {
-  every stripe in @stripes {
-    every bytes in stripe.columns {
+  not @has_failed.has(true) and every stripe in @stripes {
+    not stripe.is_lost and every bytes in stripe.columns {
       every byte in bytes { byte == 0 }
     }
   }
@@ -152,6 +153,7 @@ pub fn Array.missing_disks(self, stripe: Int) -> List<Int> {
 pub spec fn Array.allows(self, change: Change) -> Bool {
   match change {
     :write(place, _) => @layout.has(place)
+    :wipe => true
     :replace(disk) => 0 <= disk < @has_failed.size and @has_failed[disk]
     :report_lost(stripe) =>
       0 <= stripe < @stripes.size and not @stripes[stripe].is_lost and @misses_two_blocks(stripe)
@@ -174,6 +176,8 @@ pub spec fn Array.recoverable_byte(self, place: Place) -> u8? {
 
 // Whether `after` is this array with that change made to it, and no other.
 pub spec fn Array.becomes(self, after: Array, change: Change) -> Bool {
+  if change == :wipe { return after.layout == @layout and after.is_blank() }
+
   after.layout == @layout
     and (every disk, has_failed in @has_failed {
       after.has_failed[disk] == (has_failed and change != :replace(disk))
@@ -219,6 +223,7 @@ pub fn Array.apply(edit self, change: Change) {
     :refill(place, value) => if not @has_failed[place.disk] { @set(place, value) }
     :replace(disk) => @has_failed[disk] = false
     :report_lost(stripe) => @stripes[stripe].is_lost = true
+    :wipe => self = Array(@layout)
     :back_up(_, _) | :abandon_backup(_) => {}
   }
 }

@@ -13,13 +13,18 @@ import ./writing_proof
 
 part controller_proof
 
-type Task = write(Request) | scrub(stripe: Int, offset: Int) | rebuild | back_up(copied: List<u8>)
+type Task =
+  | write(Request)
+  | scrub(stripe: Int, offset: Int)
+  | rebuild
+  | back_up(copied: List<u8>)
+  | wipe
 
 spec fn Task.fits(self, layout: Layout) -> Bool {
   match self {
     :write(request) => request.fits(layout)
     :scrub(stripe, offset) => layout.has(Place { stripe, offset, disk: 0 })
-    :rebuild => true
+    :rebuild | :wipe => true
     :back_up(copied) => copied.size < capacity
   }
 }
@@ -67,9 +72,11 @@ pub type Controller {
   claim is_one_job(@tasks)
   claim is_in_hand(@progress, @tasks, @array)
 
-// A rebuild or a backup is a single task.
+// A rebuild or a backup is a single task, and only the first of a job's tasks can be a wipe.
 spec fn is_one_job(tasks: [Task]) -> Bool {
-  tasks.size == 1 or every task in tasks { task is not :rebuild | :back_up(_) }
+  tasks.size == 1 or every at, task in tasks {
+    task is :write(_) | :scrub(_, _) or (at == 0 and task == :wipe)
+  }
 }
 
 // Until the first task's work begins to write, it's right for the disks as they are now, whatever
@@ -102,6 +109,7 @@ spec fn is_right_for(planned: Work, task: Task, array: Array) -> Bool {
       only_reads and planned.changes.size == 1 and rebuild.is_sound(array, planned.changes[0])
     :back_up(copied) => only_reads
       and planned.changes == [backup.change_at(array, array.layout.place_of(copied.size))]
+    :wipe => only_reads and planned.changes == [:wipe]
   }
 }
 
@@ -112,6 +120,8 @@ pub fn Controller.is_busy(self) -> Bool { @progress is not none }
 pub fn Controller.is_writing(self) -> Bool { @tasks.any(task => task is :write(_)) }
 
 pub spec fn Controller.is_rebuilding(self) -> Bool { @tasks.first() == :rebuild }
+
+pub spec fn Controller.is_about_to_wipe(self) -> Bool { @tasks.first() == :wipe }
 
 // The bytes that a backup has copied so far, or none if no backup is running.
 pub fn Controller.new_copy(self) -> read List<u8>? {
@@ -185,6 +195,20 @@ pub fn Controller.start_backup(edit self) {
   claim @new_copy() is some(copied) and copied.is_empty()
 
   @start([:back_up([])])
+}
+
+// A restore is a wipe, and then an ordinary write of all that's on the tape.
+pub fn Controller.start_restore(edit self) {
+  require @tape is not none
+  claim @array == old @array and @tape == old @tape and not @is_half_written()
+  claim @is_about_to_wipe() and @tape is some(bytes) and every position in 0..capacity {
+    place = @array.layout.place_of(position)
+    @will_write(place) and @writes_nothing_but(place, bytes[position])
+  }
+
+  bytes = @tape else panic("there's a tape")
+  requests = writing.requests(@array.layout, bytes, List.filled_by(capacity, position => position))
+  @start([Task.wipe] + requests.map(request => Task.write(request)))
 }
 
 // Whether `next` is this controller one step later, where `shown` is what that step shows.
@@ -348,7 +372,7 @@ spec fn drops_only_the_needless(before: [Task], after: [Task], array: Array) -> 
 
 spec fn needs_nothing(task: Task, array: Array) -> Bool {
   match task {
-    :write(_) | :back_up(_) => false
+    :write(_) | :back_up(_) | :wipe => false
     :scrub(stripe, offset) =>
       task.fits(array.layout) and array.stripes[stripe].columns[offset].has(none)
     :rebuild => rebuild.is_over(array)
@@ -365,5 +389,6 @@ fn work_for(array: Array, task: Task) -> Work? {
     :scrub(stripe, offset) => scrub.work_for(array, stripe, offset)
     :rebuild => rebuild.next_work(array)
     :back_up(copied) => backup.work_for(array, copied.size)
+    :wipe => Work(:wipe, [], [:wipe])
   }
 }

@@ -101,19 +101,23 @@ test "a scrub mends stale parity, and skips a stripe that it can't check" {
 type Small = Int where 0 <= it < 6
 type Mishap = fail_disk(Small) | spoil_block(Small, Small) | flip_bit(Small, Small, Small)
 
+fn Controller.befall(edit self, mishap: Mishap) {
+  fault: Fault = match mishap {
+    :fail_disk(disk) => :fail_disk(disk)
+    :spoil_block(stripe, disk) => :spoil_block(stripe, disk)
+    :flip_bit(stripe, offset, disk) => :flip_bit(Place { stripe, offset, disk })
+  }
+
+  if @array.can_suffer(fault) { @suffer(fault) }
+}
+
 test "stepping through a rebuild ends where the proved rebuild does, whatever interrupts it" (
   layout: Layout,
   mishaps: List<(Mishap, Small)>,
 ) {
   var controller = filled(layout)
   for (mishap, steps) in mishaps {
-    fault: Fault = match mishap {
-      :fail_disk(disk) => :fail_disk(disk)
-      :spoil_block(stripe, disk) => :spoil_block(stripe, disk)
-      :flip_bit(stripe, offset, disk) => :flip_bit(Place { stripe, offset, disk })
-    }
-
-    if controller.array.can_suffer(fault) { controller.suffer(fault) }
+    controller.befall(mishap)
     if not controller.is_busy() { controller.start_rebuild() }
 
     var uninterrupted = copy controller
@@ -204,4 +208,34 @@ test "a block that's half rebuilt still counts as missing for a backup" {
   controller.suffer(:spoil_block(0, 0))
   controller.start_backup()
   expect controller.finish() == 1 and controller.tape is none
+}
+
+test "a restore wipes any damage, and then takes just the steps of a first write" (
+  layout: Layout,
+  mishaps: List<Mishap>,
+) {
+  var controller = backing_up(layout)
+  controller.finish()
+  for mishap in mishaps { controller.befall(mishap) }
+  controller.start_rebuild()
+  controller.finish()
+  for mishap in mishaps.reversed() { controller.befall(mishap) }
+
+  controller.start_restore()
+  expect controller.step().latest_step() == :change(:wipe) and controller.array == Array(layout)
+
+  var writer = Controller(layout)
+  writer.start_write(writing.requests(layout, "Payroll is due on Friday".bytes, every_position))
+  while writer.is_busy() { expect controller.step() == writer.step() }
+  expect not controller.is_busy() and controller.array == filled(layout).array
+}
+
+test "a disk can fail at any step of a restore, and a rebuild brings its bytes back" {
+  var controller = backing_up(:parity_4)
+  controller.finish()
+  controller.start_restore()
+  controller.take_steps(each(0..49))
+  controller.suffer(:fail_disk(each(0, 3)))
+  controller.finish()
+  expect rebuild_proof.rebuilt(controller.array) == filled(:parity_4).array
 }

@@ -7,7 +7,7 @@ import ./rebuild
 import ./work { Work }
 import ./writing
 
-pub type Job = write(Message) | rebuild | scrub | back_up
+pub type Job = write(Message) | rebuild | scrub | back_up | restore
 
 // What an apprentice can do.
 pub type Command = start(Job) | cause(Fault) | cut_power
@@ -15,7 +15,7 @@ pub type Command = start(Job) | cause(Fault) | cut_power
 pub type Lab {
   pub readonly controller: Controller,
   pub readonly ledger: Ledger = Ledger(),
-  latest_job: Job? = none,
+  pub readonly latest_job: Job? = none,
 }
 
 pub fn Lab.new(layout: Layout) -> Lab { Lab { controller: Controller(layout) } }
@@ -36,8 +36,14 @@ pub spec fn Lab.is_new(self) -> Bool {
 pub fn Lab.array(self) -> read Array { @controller.array }
 
 pub fn Lab.characters(self) -> List<Character> {
-  @ledger.characters(@array(), @controller.is_writing())
+  @ledger.characters(@array(), @is_writing())
 }
+
+// A restore writes too, but not the text.
+pub fn Lab.is_writing(self) -> Bool { @controller.is_writing() and not @is_restore_latest() }
+
+// Whether the job that's running, or else the last one that ran, is a restore.
+pub fn Lab.is_restore_latest(self) -> Bool { @latest_job == :restore }
 
 pub fn Lab.is_busy(self) -> Bool { @controller.is_busy() }
 
@@ -51,6 +57,9 @@ pub fn Lab.accepts(self, command: Command) -> Bool {
   claim if command == :start(:rebuild) {
     result == (not @is_busy() and not rebuild.is_over(@array()))
   }
+
+  claim if command == :start(:back_up) { result == not @is_busy() }
+  claim if command == :start(:restore) { result == (not @is_busy() and @controller.tape is not none) }
 
   // An idle lab refuses to write only the text that it has already written in full.
   claim if command is :start(:write(text)) {
@@ -73,12 +82,14 @@ fn Lab.has_work_for(self, job: Job) -> Bool {
     :rebuild => rebuild.next_work(@array()) is not none
     :scrub => @array().stripes.any(stripe => stripe.is_whole())
     :back_up => true
+    :restore => @controller.tape is not none
   }
 }
 
 // Whether `next` is this lab just after a command.
 pub spec fn Lab.obeys_to(self, next: Lab, command: Command) -> Bool {
-  match command {
+  latest_job = if command is :start(job) { some(job) } else { @latest_job }
+  next.latest_job == latest_job and match command {
     :start(job) => not @is_busy()
       and next.array() == @array()
       and next.controller.tape == @controller.tape
@@ -112,6 +123,13 @@ spec fn Lab.starts(self, next: Lab, job: Job) -> Bool {
     :rebuild => next.ledger == @ledger and next.is_rebuilding()
     :scrub => next.ledger == @ledger and next.controller.is_scrubbing()
     :back_up => next.ledger == @ledger and next.controller.new_copy()?.size == 0
+    :restore => next.ledger == @ledger
+      and next.controller.is_about_to_wipe()
+      and @controller.tape is some(bytes)
+      and every position in 0..capacity {
+        place = @array().layout.place_of(position)
+        next.controller.will_write(place) and next.controller.writes_nothing_but(place, bytes[position])
+      }
   }
 }
 
@@ -145,12 +163,14 @@ fn Lab.start(edit self, job: Job) {
     :rebuild => @controller.start_rebuild()
     :scrub => @controller.start_scrub()
     :back_up => @controller.start_backup()
+    :restore => @controller.start_restore()
   }
 }
 
 // Whether `next` is this lab one step later.
 pub spec fn Lab.steps_to(self, next: Lab, shown: Progress) -> Bool {
   @controller.steps_to(next.controller, shown)
+    and next.latest_job == @latest_job
     and next.ledger.text == @ledger.text
     and next.ledger.earlier_texts == @ledger.earlier_texts
     and every position in 0..capacity {

@@ -41,6 +41,7 @@ fn spell(command: Command) -> Text {
     :start(:rebuild) => "rebuild"
     :start(:scrub) => "scrub"
     :start(:back_up) => "backup"
+    :start(:restore) => "restore"
     :cause(:fail_disk(disk)) => "fail.{disk}"
     :cause(:spoil_block(stripe, disk)) => "spoil.{stripe}.{disk}"
     :cause(:flip_bit(place)) => "flip.{place.stripe}.{place.offset}.{place.disk}"
@@ -57,6 +58,7 @@ fn read_command(words: [Str]) -> Command? {
     ["rebuild"] => :start(:rebuild)
     ["scrub"] => :start(:scrub)
     ["backup"] => :start(:back_up)
+    ["restore"] => :start(:restore)
     ["fail", disk] => :cause(:fail_disk(try disk.to_int()))
     ["spoil", stripe, disk] => :cause(:spoil_block(try stripe.to_int(), try disk.to_int()))
     ["flip", stripe, offset, disk] => :cause(:flip_bit(Place {

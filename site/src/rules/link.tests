@@ -18,6 +18,7 @@ test "a link that makes no sense is refused" {
     "mirror-x",
     "mirror-0-",
     "mirror-0-0.cut",
+    "mirror-0-0.restore",
     "mirror-0-0.write.4869-0.melt",
     "mirror-0-0.fail.2",
     "mirror-0-0.write.",

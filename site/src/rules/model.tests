@@ -245,7 +245,7 @@ fn Model.run(edit self, job: Job) {
     :write(text) => @write(text)
     :rebuild => @rebuild()
     :scrub => @scrub()
-    :back_up => panic("the model has no tape yet")
+    :back_up | :restore => panic("the model has no tape yet")
   }
 }
 

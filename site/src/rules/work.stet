@@ -4,7 +4,7 @@ import ./array { Array, Change }
 import ./column
 import ./layout { Place }
 
-// A new byte comes from the text that's being written. Any other is read from its place.
+// A new byte comes from the text or the tape that's being written. Any other is read from its place.
 pub data Operand { place: Place, value: u8, is_new: Bool = false }
 
 pub type Purpose =
@@ -18,6 +18,7 @@ pub type Purpose =
   | check_parity
   | back_up
   | abandon_backup
+  | wipe
 
 pub type Work {
   pub readonly purpose: Purpose,
@@ -49,7 +50,7 @@ pub spec fn follows_from(change: Change, purpose: Purpose, operands: [Operand]) 
     :write(place, value) =>
       value == xor_all(operands) or operands.has(Operand { place, value, is_new: true })
     :refill(_, value) | :back_up(_, value) => value == xor_all(operands)
-    :replace(_) | :report_lost(_) | :abandon_backup(_) => true
+    :replace(_) | :report_lost(_) | :abandon_backup(_) | :wipe => true
   }
 }
 

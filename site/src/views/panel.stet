@@ -19,6 +19,7 @@ pub view Panel() {
           some(:rebuild) => "Rebuilding"
           some(:scrub) => "Scrubbing"
           some(:back_up) => "Backing up"
+          some(:restore) => "Restoring"
         }
       </span>
     </header>
@@ -30,7 +31,7 @@ pub view Panel() {
     </div>
     <div class="working">
       if session.moment.progress() is some(progress) {
-        <Worksheet progress={progress} layout={session.array.layout}/>
+        <Worksheet progress={progress} layout={session.array.layout} is_restore={session.moment.lab.is_restore_latest()}/>
       }
     </div>
     <div class="orders">
