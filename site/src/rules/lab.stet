@@ -2,7 +2,7 @@
 import ./array { Array, Change, Fault }
 import ./controller { Controller, Progress }
 import ./layout { Layout, capacity }
-import ./ledger { Character, Ledger, Message, byte_of }
+import ./ledger { Character, Copied, Ledger, Leftover, Message, Origin, byte_of }
 import ./rebuild
 import ./work { Work }
 import ./writing
@@ -28,16 +28,17 @@ pub spec fn Lab.is_new(self) -> Bool {
     and @ledger.earlier_texts.is_empty()
     and every position in 0..capacity {
       not @ledger.is_unfinished(position)
-        and not @ledger.is_rebuilt(position)
+        and @ledger.origin(position) == :ordinary
+        and @ledger.leftover(position) == Leftover {}
+        and @ledger.copying[position] == Copied {}
+        and @ledger.taped[position] == Copied {}
         and not @ledger.is_flipped(position)
     }
 }
 
 pub fn Lab.array(self) -> read Array { @controller.array }
 
-pub fn Lab.characters(self) -> List<Character> {
-  @ledger.characters(@array(), @is_writing())
-}
+pub fn Lab.characters(self) -> List<Character> { @ledger.characters(@array(), @is_writing()) }
 
 // A restore writes too, but not the text.
 pub fn Lab.is_writing(self) -> Bool { @controller.is_writing() and not @is_restore_latest() }
@@ -59,7 +60,9 @@ pub fn Lab.accepts(self, command: Command) -> Bool {
   }
 
   claim if command == :start(:back_up) { result == not @is_busy() }
-  claim if command == :start(:restore) { result == (not @is_busy() and @controller.tape is not none) }
+  claim if command == :start(:restore) {
+    result == (not @is_busy() and @controller.tape is not none)
+  }
 
   // An idle lab refuses to write only the text that it has already written in full.
   claim if command is :start(:write(text)) {
@@ -98,14 +101,20 @@ pub spec fn Lab.obeys_to(self, next: Lab, command: Command) -> Bool {
     :cause(fault) => @controller.is_damaged_to(next.controller, fault)
       and next.ledger.text == @ledger.text
       and next.ledger.earlier_texts == @ledger.earlier_texts
+      and @ledger.has_same_copies(next.ledger)
       and every position in 0..capacity {
         is_flipped = fault == :flip_bit(@array().layout.place_of(position))
         next.ledger.earlier_values(position) == @ledger.earlier_values(position)
           and next.ledger.is_unfinished(position) == @ledger.is_unfinished(position)
-          and next.ledger.is_rebuilt(position) == (@ledger.is_rebuilt(position) and not is_flipped)
+          and next.ledger.leftover(position) == @ledger.leftover(position)
+          and next.ledger.origin(position)
+            == (if is_flipped { :ordinary } else { @ledger.origin(position) })
           and next.ledger.is_flipped(position) == (@ledger.is_flipped(position) != is_flipped)
       }
-    :cut_power => next.array() == @array() and next.controller.tape == @controller.tape and next.ledger == @ledger and not next.is_busy()
+    :cut_power => next.array() == @array()
+      and next.controller.tape == @controller.tape
+      and next.ledger == @ledger
+      and not next.is_busy()
   }
 }
 
@@ -128,7 +137,8 @@ spec fn Lab.starts(self, next: Lab, job: Job) -> Bool {
       and @controller.tape is some(bytes)
       and every position in 0..capacity {
         place = @array().layout.place_of(position)
-        next.controller.will_write(place) and next.controller.writes_nothing_but(place, bytes[position])
+        next.controller.will_write(place)
+          and next.controller.writes_nothing_but(place, bytes[position])
       }
   }
 }
@@ -173,26 +183,52 @@ pub spec fn Lab.steps_to(self, next: Lab, shown: Progress) -> Bool {
     and next.latest_job == @latest_job
     and next.ledger.text == @ledger.text
     and next.ledger.earlier_texts == @ledger.earlier_texts
-    and every position in 0..capacity {
-      place = @array().layout.place_of(position)
-      is_settled = shown.is_finished() and shown.work.has_new_byte_for(place)
-      has_landed = shown.latest_change() is some(:refill(to, _) | :write(to, _))
-        and to == place
-        and next.array().byte(place) == byte_of(@ledger.text, position)
-      next.ledger.earlier_values(position)
-          == (if is_settled or has_landed { [] } else { @ledger.earlier_values(position) })
-        and next.ledger.is_unfinished(position)
-          == (@ledger.is_unfinished(position) and not is_settled)
-        and next.ledger.is_rebuilt(position) == match shown.latest_change() {
-          some(:refill(to, _)) if to == place => true
-          some(:write(to, _)) if to == place => false
-          else => @ledger.is_rebuilt(position)
-        }
-        and next.ledger.is_flipped(position) == match shown.latest_change() {
-          some(:refill(to, _) | :write(to, _)) if to == place => false
-          else => @ledger.is_flipped(position)
-        }
+    and (if shown.latest_change() is some(:back_up(place, byte)) {
+      @array().layout.position_at(place) is some(position)
+        and @ledger.copies(next.ledger, position, byte, @array().byte(place) is not none)
+    } else {
+      @ledger.has_same_copies(next.ledger)
+    })
+    and if shown.latest_change() == :wipe {
+      @ledger.wipes(next.ledger)
+    } else {
+      every position in 0..capacity { @keeps_track(next, shown, position) }
     }
+}
+
+// What a step other than a wipe does to the ledger's entry for a position.
+spec fn Lab.keeps_track(self, next: Lab, shown: Progress, position: Int) -> Bool {
+  (before, after, place) = (@ledger, next.ledger, @array().layout.place_of(position))
+  put_by: Origin? = match shown.latest_change() {
+    some(:refill(to, _)) if to == place => :rebuild
+    some(:write(to, _)) if to == place => if @is_restore_latest() { :restore } else { :ordinary }
+    else => none
+  }
+
+  put = if put_by is none { none } else { next.array().byte(place) }
+  has_landed = put == byte_of(before.text, position)
+  is_settled = shown.is_finished() and shown.work.has_new_byte_for(place)
+  leftover = if is_settled and @is_restore_latest() {
+    Leftover { from_tape: before.differing_copy(position) }
+  } else if is_settled or has_landed {
+    Leftover {}
+  } else if before.leftover(position).is_from_tape(put) {
+    Leftover { ..before.leftover(position), is_wiped: false }
+  } else {
+    before.leftover(position)
+  }
+
+  after.leftover(position) == leftover
+    and after.earlier_values(position)
+      == (if is_settled or has_landed { [] } else { before.earlier_values(position) })
+    and after.is_unfinished(position)
+      == (if is_settled {
+        @is_restore_latest() and before.is_ahead_of_tape(position)
+      } else {
+        before.is_unfinished(position)
+      })
+    and after.origin(position) == (put_by else before.origin(position))
+    and after.is_flipped(position) == (before.is_flipped(position) and put_by is none)
 }
 
 pub fn Lab.step(edit self) -> ignorable Progress {
@@ -222,25 +258,42 @@ pub fn Lab.finish_job(edit self) {
 fn Lab.note_change(edit self, change: Change) {
   layout = @array().layout
   match change {
-    :write(place, _) if layout.position_at(place) is some(position) =>
-      @ledger.note_put(position, @array().byte(place), is_rebuilt: false)
+    :write(place, _) if layout.position_at(place) is some(position) => {
+      origin: Origin = if @is_restore_latest() { :restore } else { :ordinary }
+      @ledger.note_put(position, @array().byte(place), origin)
+    }
     :refill(place, _) if layout.position_at(place) is some(position) =>
-      @ledger.note_put(position, @array().byte(place), is_rebuilt: true)
+      @ledger.note_put(position, @array().byte(place), :rebuild)
+    :back_up(place, byte) if layout.position_at(place) is some(position) =>
+      @ledger.note_copied(position, byte, @array().byte(place) is not none)
+    :wipe => @ledger.note_wiped()
     else => {}
   }
 }
 
+// Whether `next` is this lab's ledger once the write of a position is finished, if `is_settled`.
+spec fn Lab.settles(self, next: Ledger, position: Int, is_settled: Bool) -> Bool {
+  next.origin(position) == @ledger.origin(position)
+    and next.is_flipped(position) == @ledger.is_flipped(position)
+    and if is_settled {
+      from_tape = if @is_restore_latest() { @ledger.differing_copy(position) } else { none }
+      next.earlier_values(position).is_empty()
+        and next.leftover(position) == Leftover { from_tape }
+        and next.is_unfinished(position)
+          == (@is_restore_latest() and @ledger.is_ahead_of_tape(position))
+    } else {
+      next.earlier_values(position) == @ledger.earlier_values(position)
+        and next.leftover(position) == @ledger.leftover(position)
+        and next.is_unfinished(position) == @ledger.is_unfinished(position)
+    }
+}
+
 fn Lab.note_finished(edit self, work: Work) {
-  claim @controller == old @controller and @ledger.text == old @ledger.text
-  claim @ledger.earlier_texts == old @ledger.earlier_texts
+  claim @controller == old @controller and @latest_job == old @latest_job
+  claim @ledger.text == old @ledger.text and @ledger.earlier_texts == old @ledger.earlier_texts
+  claim @ledger.has_same_copies(old @ledger)
   claim every position in 0..capacity {
-    is_settled = work.has_new_byte_for(@array().layout.place_of(position))
-    @ledger.is_rebuilt(position) == (old @ledger).is_rebuilt(position)
-      and @ledger.is_flipped(position) == (old @ledger).is_flipped(position)
-      and @ledger.is_unfinished(position)
-        == ((old @ledger).is_unfinished(position) and not is_settled)
-      and @ledger.earlier_values(position)
-        == if is_settled { [] } else { (old @ledger).earlier_values(position) }
+    (old self).settles(@ledger, position, work.has_new_byte_for(@array().layout.place_of(position)))
   }
 
   layout = @array().layout
@@ -250,13 +303,11 @@ fn Lab.note_finished(edit self, work: Work) {
         other.is_new and other.place == layout.place_of(position)
       }
 
-      @ledger.is_unfinished(position) == ((old @ledger).is_unfinished(position) and not is_settled)
-        and @ledger.earlier_values(position)
-          == if is_settled { [] } else { (old @ledger).earlier_values(position) }
+      (old self).settles(@ledger, position, is_settled)
     }
 
     if operand.is_new and layout.position_at(operand.place) is some(position) {
-      @ledger.note_write_finished(position)
+      @ledger.note_write_finished(position, @is_restore_latest())
     }
   }
 }

@@ -23,10 +23,18 @@ fn Lab.interrupt(edit self, job: Job, steps: Int) {
 fn Lab.read_back(self) -> Text { @characters().map(it => it.found else "?").join("") }
 
 // Gives a letter for each character's fate, and a dot for one that's intact.
-fn Lab.fates(self) -> Text {
-  @characters()
-    .map(it => if it.fate == :intact { "." } else { it.fate.name.first_bytes(1) })
-    .join("")
+fn Lab.fates(self) -> Text { @characters().map(letter).join("") }
+
+// A restore leaves "t" if it's as typed, "n" if the tape doesn't have it, "z" for a zero that it
+// didn't reach, and "b" for a bad copy.
+fn letter(character: Character) -> Text {
+  match character.fate {
+    :intact => "."
+    :restored => "t"
+    :unrestored => if character.is_from_tape { "n" } else { "z" }
+    _ if character.is_miscopied() => "b"
+    else => character.fate.name.first_bytes(1)
+  }
 }
 
 test "a failed disk's characters are missing, and then rebuilt" {
@@ -239,4 +247,135 @@ test "a character is half written if its bytes are from two earlier texts, and n
 
 test "a text of one zero byte can be written to blank disks" {
   expect holding("\x00").read_back() == "\x00"
+}
+
+fn backed_up(text: Message) -> Lab {
+  var lab = holding(text)
+  lab.run(:back_up)
+  lab
+}
+
+fn Lab.flip(edit self, position: Int) {
+  @obey(:cause(:flip_bit(@array().layout.place_of(position))))
+}
+
+fn Lab.rebuild_disk(edit self, disk: Int) {
+  @obey(:cause(:fail_disk(disk)))
+  @run(:rebuild)
+}
+
+test "a byte stays not restored through backups and unlanded writes, until a write of it lands" {
+  var lab = backed_up("cat")
+  lab.run(:write("bat"))
+  lab.run(:restore)
+  lab.run(:back_up)
+  expect lab.fates() == "ntt"
+  lab.run(:restore)
+  lab.interrupt(:write("rat"), 4)
+  expect lab.fates() == "ntt"
+
+  // Once the "r" has landed, the "c" that stale parity brings back is wrong.
+  lab.interrupt(:write("rat"), 5)
+  expect lab.fates() == ".tt"
+  lab.rebuild_disk(0)
+  expect lab.read_back() == "cat" and lab.fates() == "wrt"
+}
+
+test "a restored byte that a later text changes is not written, and can be half written" {
+  var lab = backed_up("é")
+  lab.run(:restore)
+  lab.interrupt(:write("ж"), 0)
+  expect lab.fates() == "u"
+  lab.interrupt(:write("ж"), 6)
+  expect lab.read_back() == "Щ" and lab.fates() == "w"
+}
+
+test "a zero that a restore didn't reach stays so, until a later tape is what has it" {
+  var lab = backed_up("cat")
+  lab.interrupt(:restore, 1 + 6)
+  lab.rebuild_disk(0)
+  lab.run(:back_up)
+  expect lab.fates() == "rzt"
+  lab.run(:restore)
+  expect lab.fates() == "tnt"
+}
+
+test "a zero is wrong if it comes back after the tape's byte has replaced it" {
+  var lab = backed_up("cat")
+  lab.run(:write(each("cat", "bat")))
+  lab.interrupt(:restore, 1 + 3)
+  lab.rebuild_disk(0)
+  expect lab.fates() == "wzz"
+}
+
+test "a restore that's cut before its first step changes nothing" {
+  var lab = backed_up("cat")
+  lab.run(:write("é"))
+  lab.interrupt(:write("ж"), 6)
+  before = copy lab
+  lab.obey(:start(:restore))
+  expect lab.characters() == before.characters()
+  lab.obey(:cut_power)
+  expect lab.array() == before.array() and lab.ledger == before.ledger
+}
+
+test "a flipped bit never makes a byte not restored" {
+  // The "c" is one flip away from the tape's "a".
+  var lab = backed_up("at")
+  lab.run(:write("ct"))
+  lab.run(:restore)
+  lab.run(:write("ct"))
+  lab.flip(0)
+  expect lab.read_back() == "at" and lab.fates() == "wt"
+}
+
+test "a bad copy stays one through rebuilds and backups, unless it's what is typed by then" {
+  var lab = holding("cat")
+  lab.flip(0)
+  lab.run(:back_up)
+  lab.run(:restore)
+  lab.rebuild_disk(0)
+  expect lab.fates() == "brt"
+  lab.run(:back_up)
+  lab.run(:restore)
+  expect lab.fates() == "btt"
+  lab.run(:write("aat"))
+  lab.run(:restore)
+  expect lab.fates() == "ttt"
+}
+
+test "a backup that doesn't finish has no say in how the tape is judged" {
+  var lab = backed_up("cat")
+  lab.flip(0)
+  lab.interrupt(:back_up, 47)
+  lab.run(:restore)
+  expect lab.fates() == "ttt" and not lab.accepts(:start(:write("cat")))
+}
+
+test "a flipped byte that has gone missing is worked out right" {
+  var lab = holding("cat")
+  lab.interrupt(:write("bat"), 0)
+  lab.flip(0)
+  lab.obey(:cause(:fail_disk(0)))
+  lab.run(:back_up)
+  lab.run(:restore)
+  expect lab.read_back() == "cat" and lab.fates() == "ntt"
+}
+
+test "a byte whose parity hadn't followed at the backup is restored, and still unfinished" {
+  var lab = holding("cat")
+  lab.interrupt(:write("bat"), 5)
+  lab.run(:back_up)
+  lab.run(:write("bat"))
+  lab.run(:restore)
+  expect lab.fates() == "ttt" and lab.ledger.positions_to_write("bat") == [0]
+}
+
+test "writing a shorter text again clears what the tape put past its end" {
+  var lab = backed_up(friday)
+  lab.run(:write("Pay"))
+  lab.run(:restore)
+  expect lab.fates() == "ttt"
+  lab.run(:write("Pay"))
+  expect lab.array() == holding("Pay").array()
 }

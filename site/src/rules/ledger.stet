@@ -9,10 +9,34 @@ pub type Message = Text where 1 <= it.size <= capacity
 pub table Fate | label: Str {
   intact       | "Intact"
   rebuilt      | "Rebuilt"
+  restored | "Restored"
   unwritten    | "Not written"
+  unrestored | "Not restored"
   wrong        | "Silently wrong"
   missing      | "Missing"
   lost         | "Lost"
+}
+
+pub fn Fate.is_as_typed(self) -> Bool { self is :intact | :rebuilt | :restored }
+
+// What last put a byte in its place. A write or a flipped bit leaves an ordinary one.
+pub type Origin = ordinary | rebuild | restore
+
+// A byte that a backup copied, and how its position stood at the time.
+pub data Copied { byte: u8 = 0, typed: u8 = 0, is_unfinished: Bool = false, is_wrong: Bool = false }
+
+// What a restore may have left in place of the wanted byte: another one from the tape, or the zero
+// that the tape's byte has yet to replace.
+pub data Leftover { from_tape: Copied? = none, is_wiped: Bool = false }
+
+pub fn Leftover.is_from_tape(self, byte: u8?) -> Bool {
+  @from_tape is some(copied) and byte == copied.byte
+}
+
+// Whether a value is there for no worse reason than that the restore didn't bring the wanted one.
+pub spec fn Leftover.excuses(self, byte: u8) -> Bool {
+  if @from_tape is some(copied) and byte == copied.byte { return not copied.is_wrong }
+  @is_wiped and byte == 0
 }
 
 // Until the wanted byte has reached its disk, the array may give back an `earlier` value. Its write
@@ -20,18 +44,23 @@ pub table Fate | label: Str {
 data Entry {
   wanted: u8 = 0,
   earlier: List<u8> = [],
+  leftover: Leftover = Leftover {},
   is_unfinished: Bool = false,
-  is_rebuilt: Bool = false,
+  origin: Origin = :ordinary,
   is_flipped: Bool = false,
 }
 
-// The first of the earlier texts is the empty one, which stands for the blank disks.
+// The first of the earlier texts is the empty one, which stands for the blank disks. `copying` is
+// filled in as a backup goes along, and becomes `taped` if that finishes.
 pub type Ledger {
   pub readonly text: Text = "",
   pub readonly earlier_texts: List<Text> = [],
+  pub readonly copying: List<Copied> = List.filled(capacity, Copied {}),
+  pub readonly taped: List<Copied> = List.filled(capacity, Copied {}),
   entries: List<Entry> = List.filled(capacity, Entry {}),
 }
   claim @entries.size == capacity and @text.size <= capacity
+  claim @copying.size == capacity and @taped.size == capacity
   claim every position, entry in @entries { entry.wanted == byte_of(@text, position) }
   claim every entry in @entries { entry.is_unfinished or entry.earlier.is_empty() }
   claim every position, entry in @entries {
@@ -39,6 +68,15 @@ pub type Ledger {
       any text in @earlier_texts { byte_of(text, position) == byte }
     }
   }
+  // Write sends again whatever is not restored.
+  claim every entry in @entries {
+    entry.is_unfinished or (not entry.leftover.is_wiped and entry.leftover.from_tape?.is_wrong != false)
+  }
+  claim (every copied in @copying { is_explained(copied) }) and every copied in @taped { is_explained(copied) }
+
+spec fn is_explained(copied: Copied) -> Bool {
+  copied.byte == copied.typed or copied.is_unfinished or copied.is_wrong
+}
 
 // Past the end of a text, the disks should hold zeros.
 pub spec fn byte_of(text: Str, position: Int) -> u8 { text.bytes.get(position) else 0 }
@@ -46,18 +84,28 @@ pub spec fn byte_of(text: Str, position: Int) -> u8 { text.bytes.get(position) e
 // What a position was meant to hold before the unfinished writes that haven't reached its disk.
 pub spec fn Ledger.earlier_values(self, position: Int) -> [u8] { @entries[position].earlier }
 
-// Whether a text has changed this position, and no write of it has finished since.
+pub spec fn Ledger.leftover(self, position: Int) -> Leftover { @entries[position].leftover }
+
+// Whether a text has changed this position or a restore left it undone, and no write of it has
+// finished since.
 pub spec fn Ledger.is_unfinished(self, position: Int) -> Bool { @entries[position].is_unfinished }
 
-// Whether the latest thing to put a byte at this position was a rebuild.
-pub spec fn Ledger.is_rebuilt(self, position: Int) -> Bool { @entries[position].is_rebuilt }
+pub spec fn Ledger.origin(self, position: Int) -> Origin { @entries[position].origin }
 
-// Whether a bit has flipped, and not flipped back, since a write or a rebuild put the byte here.
+// Whether a bit has flipped, and not flipped back, since a job put the byte here.
 pub spec fn Ledger.is_flipped(self, position: Int) -> Bool { @entries[position].is_flipped }
 
+// Whether a value that no flipped bit made would be as typed, not restored or not written.
+pub spec fn Ledger.accounts_for(self, position: Int, byte: u8) -> Bool {
+  byte == byte_of(@text, position)
+    or @leftover(position).excuses(byte)
+    or (@earlier_values(position).has(byte) and not @leftover(position).is_from_tape(byte))
+}
+
 // A character of the text, whose bytes begin at `position`. `found` is what the disks hold for it.
-// `fate`, `place` and `is_flipped` describe the first of its bytes that fared worst. But one that's
-// half written is wrong although none of its bytes is, since together they're from no one text.
+// `fate`, `place`, `is_flipped` and `is_from_tape` describe the first of its bytes that fared worst.
+// But one that's half written is wrong although none of its bytes is, since together they're from
+// no one text.
 pub data Character {
   key position: Int,
   wanted: Text,
@@ -65,8 +113,11 @@ pub data Character {
   fate: Fate,
   place: Place,
   is_flipped: Bool,
+  is_from_tape: Bool,
   is_half_written: Bool,
 }
+
+pub fn Character.is_miscopied(self) -> Bool { @fate == :wrong and @is_from_tape and not @is_flipped }
 
 // Whether its places hold just what `text` had there.
 pub spec fn Character.is_left_from(self, array: Array, text: Str) -> Bool {
@@ -99,13 +150,19 @@ pub fn Ledger.positions_to_write(self, text: Message) -> List<Int> {
   positions
 }
 
+pub spec fn Ledger.has_same_copies(self, other: Ledger) -> Bool {
+  other.copying == @copying and other.taped == @taped
+}
+
 // Whether `next` is this ledger once a write of `text` has begun.
 pub spec fn Ledger.begins(self, next: Ledger, text: Str) -> Bool {
   next.text == text
     and next.earlier_texts == @earlier_texts + [@text]
+    and @has_same_copies(next)
     and every position in 0..capacity {
       replaced = byte_of(@text, position)
-      next.is_rebuilt(position) == @is_rebuilt(position)
+      next.origin(position) == @origin(position)
+        and next.leftover(position) == @leftover(position)
         and next.is_flipped(position) == @is_flipped(position)
         and next.is_unfinished(position) == @needs_writing(position, text)
         and next.earlier_values(position)
@@ -131,24 +188,109 @@ pub fn Ledger.begin_write(edit self, text: Message) {
   @earlier_texts.push(replace(edit @text, text))
 }
 
-pub fn Ledger.note_write_finished(edit self, position: Int) {
-  edit entry = @entries[position]
-  entry.earlier = []
-  entry.is_unfinished = false
+// The tape's byte for a position, unless that's just what was typed.
+pub fn Ledger.differing_copy(self, position: Int) -> Copied? {
+  if @taped[position].byte == @entries[position].wanted { none } else { @taped[position] }
 }
 
-// A write or a rebuild has left `byte` here, which is none if a write was skipped.
-pub fn Ledger.note_put(edit self, position: Int, byte: u8?, is_rebuilt: Bool) {
+// Whether a position will need writing even after a restore has finished it.
+pub fn Ledger.is_ahead_of_tape(self, position: Int) -> Bool {
+  @taped[position].is_unfinished or @taped[position].typed != @entries[position].wanted
+}
+
+pub fn Ledger.note_write_finished(edit self, position: Int, is_restore: Bool) {
+  from_tape = if is_restore { @differing_copy(position) } else { none }
+  is_unfinished = is_restore and @is_ahead_of_tape(position)
   edit entry = @entries[position]
-  if byte == entry.wanted { entry.earlier = [] }
-  entry.is_rebuilt = is_rebuilt
+  entry.earlier = []
+  entry.leftover = Leftover { from_tape }
+  entry.is_unfinished = is_unfinished
+}
+
+// A job has left `byte` here, which is none if a write was skipped.
+pub fn Ledger.note_put(edit self, position: Int, byte: u8?, origin: Origin) {
+  edit entry = @entries[position]
+  if byte == entry.wanted {
+    entry.earlier = []
+    entry.leftover = Leftover {}
+  }
+
+  if entry.leftover.is_from_tape(byte) { entry.leftover.is_wiped = false }
+  entry.origin = origin
   entry.is_flipped = false
 }
 
 pub fn Ledger.note_flipped(edit self, position: Int) {
   edit entry = @entries[position]
-  entry.is_rebuilt = false
+  entry.origin = :ordinary
   entry.is_flipped = not entry.is_flipped
+}
+
+// Whether `next` is this ledger once a backup has copied a byte. One that couldn't be read, and was
+// worked out, is judged as if a rebuild had put it there.
+pub spec fn Ledger.copies(self, next: Ledger, position: Int, byte: u8, is_read: Bool) -> Bool {
+  typed = byte_of(@text, position)
+  is_wrong = not @accounts_for(position, byte) or (byte != typed and is_read and @is_flipped(position))
+  copied = Copied { byte, typed, is_unfinished: @is_unfinished(position), is_wrong }
+  next.taped == (if position == capacity - 1 { next.copying } else { @taped })
+    and every other, before in @copying {
+      next.copying[other] == if other == position { copied } else { before }
+    }
+}
+
+pub fn Ledger.note_copied(edit self, position: Int, byte: u8, is_read: Bool) {
+  require 0 <= position < capacity
+  claim (old self).copies(self, position, byte, is_read)
+
+  entry = @entries[position]
+  @copying[position] = Copied {
+    byte,
+    typed: entry.wanted,
+    is_unfinished: entry.is_unfinished,
+    is_wrong: entry.judge(byte, is_read and entry.is_flipped) == :wrong,
+  }
+
+  if position == capacity - 1 { @taped = @copying }
+}
+
+// Whether `next` is this ledger once a restore has wiped the disks. No older value can come back.
+pub spec fn Ledger.wipes(self, next: Ledger) -> Bool {
+  every position, copied in @taped {
+    next.leftover(position) == Leftover { from_tape: @differing_copy(position), is_wiped: copied.byte != 0 }
+      and next.earlier_values(position).is_empty()
+      and next.is_unfinished(position)
+      and next.origin(position) == :restore
+      and not next.is_flipped(position)
+  }
+}
+
+pub fn Ledger.note_wiped(edit self) {
+  claim (old self).wipes(self)
+
+  @entries = List.filled_by(capacity, position => Entry {
+    wanted: @entries[position].wanted,
+    leftover: Leftover { from_tape: @differing_copy(position), is_wiped: @taped[position].byte != 0 },
+    is_unfinished: true,
+    origin: :restore,
+  })
+}
+
+fn Entry.judge(self, found: u8, is_flipped: Bool) -> Fate {
+  if found == @wanted {
+    return match @origin {
+      :ordinary => :intact
+      :rebuild => :rebuilt
+      :restore => :restored
+    }
+  }
+
+  if is_flipped { return :wrong }
+  if @leftover.from_tape is some(copied) and found == copied.byte {
+    return if copied.is_wrong { :wrong } else { :unrestored }
+  }
+
+  if @leftover.is_wiped and found == 0 { return :unrestored }
+  if @earlier.has(found) { :unwritten } else { :wrong }
 }
 
 pub fn Ledger.fate_of(self, array: Array, position: Int) -> Fate {
@@ -156,20 +298,28 @@ pub fn Ledger.fate_of(self, array: Array, position: Int) -> Fate {
   spec byte = array.byte(array.layout.place_of(position))
 
   // A byte is passed as good exactly when the disks hold what was typed.
-  claim (result is :intact | :rebuilt) == (byte == @text[position])
+  claim (result is :intact | :rebuilt | :restored) == (byte == @text[position])
   claim (result is :missing | :lost) == (byte is none)
 
   // It's called lost exactly when it's gone and its stripe has been reported.
   claim (result == :lost)
     == (byte is none and array.stripes[array.layout.place_of(position).stripe].is_lost)
-  claim (result == :rebuilt) == (byte == @text[position] and @is_rebuilt(position))
+  claim (result == :rebuilt) == (byte == @text[position] and @origin(position) == :rebuild)
+  claim (result == :restored) == (byte == @text[position] and @origin(position) == :restore)
 
-  // Any other value is called wrong, unless it's from before a write that hasn't reached this disk,
-  // and isn't the work of a flipped bit.
+  // Any other value is called wrong, unless a restore left it or it's from before a write that
+  // hasn't reached this disk, and it isn't the work of a flipped bit.
+  claim (result == :unrestored)
+    == (byte is some(found)
+      and found != @text[position]
+      and @leftover(position).excuses(found)
+      and not @is_flipped(position))
   claim (result == :unwritten)
     == (byte is some(found)
       and found != @text[position]
       and @earlier_values(position).has(found)
+      and not @leftover(position).excuses(found)
+      and not @leftover(position).is_from_tape(found)
       and not @is_flipped(position))
   claim if result == :unwritten {
     any text in @earlier_texts { byte == byte_of(text, position) }
@@ -179,12 +329,7 @@ pub fn Ledger.fate_of(self, array: Array, position: Int) -> Fate {
   entry = @entries[position]
   match array.byte(place) {
     none => if array.stripes[place.stripe].is_lost { :lost } else { :missing }
-    some(found) if found == entry.wanted => if entry.is_rebuilt { :rebuilt } else { :intact }
-    some(found) => if entry.earlier.has(found) and not entry.is_flipped {
-      :unwritten
-    } else {
-      :wrong
-    }
+    some(found) => entry.judge(found, entry.is_flipped)
   }
 }
 
@@ -217,6 +362,7 @@ pub spec fn Ledger.is_fair(self, character: Character, array: Array, is_writing:
       @fate_of(array, position) == worst
         and array.layout.place_of(position) == character.place
         and @is_flipped(position) == character.is_flipped
+        and @leftover(position).is_from_tape(array.byte(character.place)) == character.is_from_tape
         and every other in start..position { @fate_of(array, other) != worst }
     })
     and character.is_half_written
@@ -225,7 +371,7 @@ pub spec fn Ledger.is_fair(self, character: Character, array: Array, is_writing:
         and every text in @earlier_texts { not character.is_left_from(array, text) })
     and (if character.is_half_written { character.fate == :wrong })
     and (character.found is none) == (character.fate is :missing | :lost)
-    and if character.fate is :intact | :rebuilt { character.found == character.wanted }
+    and if character.fate.is_as_typed() { character.found == character.wanted }
 }
 
 // Reads the text back from the disks, and judges each character.
@@ -275,7 +421,7 @@ fn Ledger.character_at(self, array: Array, start: Int, wanted: Str, is_writing: 
     invariant every other in start..worst { @fate_of(array, other) != @fate_of(array, worst) }
     invariant position == start
       or (bytes.size < position - start) == (@fate_of(array, worst) is :missing | :lost)
-    invariant if @fate_of(array, worst) is :intact | :rebuilt {
+    invariant if @fate_of(array, worst).is_as_typed() {
       bytes == @text.bytes[start..position]
     }
 
@@ -287,13 +433,15 @@ fn Ledger.character_at(self, array: Array, start: Int, wanted: Str, is_writing: 
   is_half_written = fate == :unwritten
     and not is_writing
     and not @earlier_texts.any(text => holds(array, text, start, start + wanted.size))
+  place = array.layout.place_of(worst)
   Character {
     position: start,
     wanted,
     found: if bytes.size == wanted.size { bytes.utf8_lossy() } else { none },
     fate: if is_half_written { :wrong } else { fate },
-    place: array.layout.place_of(worst),
+    place,
     is_flipped: @entries[worst].is_flipped,
+    is_from_tape: @entries[worst].leftover.is_from_tape(array.byte(place)),
     is_half_written,
   }
 }

@@ -35,21 +35,24 @@ fn verdict(characters: [Character]) -> Text {
 
   if not sentences.is_empty() { return sentences.join(" ") }
   rebuilt = characters.count(character => character.fate == :rebuilt)
-  if rebuilt == 0 {
-    return "Every character is on the disks, just as it was typed."
+  restored = characters.count(character => character.fate == :restored)
+  match (restored, rebuilt) {
+    (0, 0) => "Every character is on the disks, just as it was typed."
+    (0, _) => "Every character came back, {rebuilt} of them from the surviving disks alone."
+    (_, 0) => "Every character came back, {restored} of them from the tape."
+    else => "Every character came back, {restored} of them from the tape and {rebuilt} from the surviving disks."
   }
-
-  "Every character came back, {rebuilt} of them from the surviving disks alone."
 }
 
 fn problem(fate: Fate, count: Int) -> Text? {
   subject = count.with_noun("character is", "characters are")
   match fate {
-    :intact | :rebuilt => none
+    :intact | :rebuilt | :restored => none
     :lost => "{subject} lost, and the array says so."
     :missing => "Missing blocks held {count.with_noun("character", "characters")}. Rebuild to see what comes back."
     :wrong =>
       "{subject} silently wrong: the array reports no error, and only your own copy shows it."
+    :unrestored => "{subject} not restored: a restore brings back only what it writes from the tape."
     :unwritten => "{subject} not written, because the power was cut."
   }
 }
@@ -57,7 +60,7 @@ fn problem(fate: Fate, count: Int) -> Text? {
 fn casualties_among(characters: [Character]) -> List<Casualty> {
   var casualties = List<Casualty>()
   for index, character in characters {
-    if character.fate is not :lost | :wrong { continue }
+    if character.fate is not :lost | :wrong | :unrestored { continue }
     place = character.place
     casualties.push(Casualty {
       number: index + 1,
@@ -73,6 +76,11 @@ fn casualties_among(characters: [Character]) -> List<Casualty> {
 
 fn cause_of(character: Character) -> Str {
   if character.fate == :lost { return "Lost: its stripe is missing more than one block" }
+  if character.fate == :unrestored {
+    return if character.is_from_tape { "Not restored: the tape doesn't have it" } else { "Not restored: the restore didn't reach it" }
+  }
+
+  if character.is_miscopied() { return "Wrong: the backup copied a wrong byte" }
   if character.is_half_written { return "Wrong: the power was cut between its bytes" }
   if character.is_flipped {
     "Wrong: a bit flipped on the disk"
