@@ -24,7 +24,9 @@
 
 [data-fate="intact"] { --fate: var(--foreground); --fate-fill: var(--secondary) }
 [data-fate="rebuilt"] { --fate: light-dark(#0b6b3a, #6ee7a0); --fate-fill: light-dark(#d3f5df, #143d2a) }
+[data-fate="restored"] { --fate: light-dark(#2742a8, var(--tape)); --fate-fill: light-dark(#dde5ff, var(--tape-fill)) }
 [data-fate="unwritten"] { --fate: var(--muted-foreground); --fate-fill: transparent }
+[data-fate="unrestored"] { --fate: light-dark(#7a1fa2, #e9b3ff); --fate-fill: light-dark(#f5defe, #43204f) }
 [data-fate="wrong"] { --fate: #ffffff; --fate-fill: #c81e5b }
 [data-fate="missing"] { --fate: light-dark(#a33a16, #ff9a7e); --fate-fill: light-dark(#ffe9e0, #33201d) }
 [data-fate="lost"] {

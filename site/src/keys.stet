@@ -11,6 +11,7 @@ pub type Shortcut =
   | rebuild
   | scrub
   | back_up
+  | restore
   | cut_power
   | undo
 
@@ -23,6 +24,7 @@ pub const commands: List<Command<Shortcut>> = [
   Command { id: :rebuild, label: "Rebuild", keys: "r" },
   Command { id: :scrub, label: "Scrub", keys: "s" },
   Command { id: :back_up, label: "Back up", keys: "b" },
+  Command { id: :restore, label: "Restore from tape", keys: "t" },
   Command { id: :cut_power, label: "Cut the power", keys: "c" },
   Command { id: :undo, label: "Undo", keys: "mod+z" },
 ]
@@ -37,6 +39,7 @@ pub fn run(shortcut: Shortcut) {
     :rebuild => session.give(:start(:rebuild))
     :scrub => session.give(:start(:scrub))
     :back_up => session.give(:start(:back_up))
+    :restore => session.give(:start(:restore))
     :cut_power => session.give(:cut_power)
     :undo => session.take_back()
   }

@@ -2,7 +2,7 @@
 import ./notation { disk_name, hex, parity_name, stripe_name }
 import ./rules/array { Array, Change, Fault }
 import ./rules/controller { Progress }
-import ./rules/lab { Command }
+import ./rules/lab { Command, Lab }
 import ./rules/layout { Layout, Place, capacity }
 import ./rules/timeline { Moment }
 import ./rules/work { Operand, Work }
@@ -18,7 +18,7 @@ pub fn caption(moment: Moment) -> Caption {
     }
     :command(command) => Caption {
       title: notation.command_name(command),
-      detail: explain_command(array, command),
+      detail: explain_command(moment.lab, command),
     }
     :step(progress) => Caption {
       title: work_title(array.layout, progress.work, moment.lab.is_restore_latest()),
@@ -27,7 +27,8 @@ pub fn caption(moment: Moment) -> Caption {
   }
 }
 
-fn explain_command(array: Array, command: Command) -> Text {
+fn explain_command(lab: Lab, command: Command) -> Text {
+  array = lab.array()
   parity = parity_name(array.layout)
   match command {
     :start(:write(_)) =>
@@ -41,6 +42,8 @@ fn explain_command(array: Array, command: Command) -> Text {
     :start(:restore) =>
       "The disks are wiped, and get what the tape has. Anything written since the backup will be gone."
     :cause(fault) => explain_fault(fault)
+    :cut_power if lab.latest_job == :back_up =>
+      "The controller has forgotten its job and its unfinished copy. The tape is as it was."
     :cut_power => if array.has_mismatch() {
       "The controller has forgotten its job, and doesn't know that a stripe no longer matches its {parity}."
     } else {

@@ -35,6 +35,8 @@ pub fn run(tab: BrowserTab, job: Str) {
   tab.click("Skip ahead")
 }
 
+pub fn verdict(tab: BrowserTab) -> Text { tab.texts(css(".verdict")).join("") }
+
 pub fn damage_report(tab: BrowserTab) -> List<Text> { tab.texts(css("tbody td")) }
 
 pub fn is_drill_met(tab: BrowserTab) -> Bool { tab.is_visible("That's it") }

@@ -1,11 +1,17 @@
 // Backing up to the tape, and restoring from it.
 import test_tabs { BrowserTab, css, open_tab }
-import ./screen { caption, health, on_tape, position, run, tally, working }
+import ./screen {
+  caption, damage_report, disk, health, on_tape, position, read_back, run, tally, verdict, working,
+}
 
 with test_tabs
 
 const friday = "Payroll is due on Friday"
 const monday = "Payroll is due on Monday"
+const not_on_tape = "Not restored: the tape doesn't have it"
+const not_reached = "Not restored: the restore didn't reach it"
+const bad_copy = "Wrong: the backup copied a wrong byte"
+const all_consistent: List<Text> = List.filled(4, "Consistent")
 
 fn cursor(tab: BrowserTab) -> Int { tab.value("Step").to_int() else panic("it's a slider") }
 
@@ -77,6 +83,8 @@ test "a backup that's cut or fails leaves the old tape" {
   write(tab, monday)
   begin(tab, "Back up", 47)
   tab.click("Cut power")
+  expect caption(tab)
+    == "The power is cut: The controller has forgotten its job and its unfinished copy. The tape is as it was."
   expect on_tape(tab) == friday
 
   spoil_stripe_2(tab)
@@ -96,4 +104,150 @@ test "new disks come with an empty tape, and Undo brings the old one back" {
   expect on_tape(tab) == friday
   tab.click("Undo")
   expect on_tape(tab) == ""
+}
+
+test "a restore brings back a lost stripe, and a link to it opens on the same disks and tape" {
+  tab = open_tab("/")
+  expect tab.is_disabled("Restore")
+  expect count_steps(tab, "Back up") == 48 and on_tape(tab) == friday
+  spoil_stripe_2(tab)
+  run(tab, "Rebuild")
+  expect tally(tab) == ["16 intact", "4 rebuilt", "4 lost"]
+
+  expect count_steps(tab, "Restore") == 49
+  expect tally(tab) == ["24 restored"] and health(tab) == all_consistent
+  expect tab.count(css("table")) == 0 and tab.count(css(".byte[data-fate=restored]")) == 24
+  expect verdict(tab) == "Every character came back, 24 of them from the tape."
+
+  tab.click("Copy link")
+  (_, query) = (tab.copied() else "").cut('?')
+  friend = open_tab("/?{query else ""}", browser: "friend")
+  expect on_tape(friend) == friday and tally(friend) == ["24 restored"]
+  for number in 1..=4 { expect disk(friend, number) == disk(tab, number) }
+}
+
+test "a restore explains its wipe, and then shows the tape's bytes in its sums" {
+  tab = open_tab("/")
+  run(tab, "Back up")
+  tab.click("Fail Disk 2")
+  tab.press("t")
+  expect caption(tab).starts_with("Start a restore") and tab.texts(css(".state")) == ["Restoring"]
+  tab.click("Step forward")
+  expect caption(tab)
+    == "Wiping the disks: Any failed disk is replaced, and every byte is set to zero. Nothing is missing or lost now."
+  expect disk(tab, 2) == "· · · · 00 00 · ·" and not tab.is_disabled("Fail Disk 2")
+  expect tally(tab) == ["24 not restored"]
+
+  for _ in 0..3 { tab.click("Step forward") }
+  expect caption(tab) == "Restoring Stripe 1, byte 1: Write “P” (50) to Disk 1."
+  expect working(tab)[..2] == ["Tape “P” 01010000 50", "Tape “y” ⊕ 01111001 79"]
+}
+
+test "what was written after the backup is not restored, until it's written again" {
+  tab = open_tab("/")
+  run(tab, "Back up")
+  write(tab, monday)
+  run(tab, "Restore")
+  rows: List<Text> = [
+    "19", "M", "F", "Disk 2, Stripe 4", not_on_tape,
+    "20", "o", "r", "Disk 2, Stripe 4", not_on_tape,
+    "21", "n", "i", "Disk 3, Stripe 4", not_on_tape,
+  ]
+  expect read_back(tab) == friday and tally(tab) == ["21 restored", "3 not restored"]
+  expect damage_report(tab) == rows
+  expect tab.texts(css(".byte[data-fate=unrestored] b")) == ["F", "r", "i"]
+  expect verdict(tab)
+    == "3 characters are not restored: a restore brings back only what it writes from the tape."
+
+  tab.click("Fail Disk 2")
+  run(tab, "Rebuild")
+  expect tally(tab) == ["4 rebuilt", "17 restored", "3 not restored"] and damage_report(tab) == rows
+  expect count_steps(tab, "Write") == 18
+  expect tab.texts(css(".characters [data-fate=intact]")) == ["M", "o", "n"]
+  expect on_tape(tab) == friday
+}
+
+fn flip_the_p(tab: BrowserTab) {
+  tab.click("Spoil Disk 1, Stripe 1")
+  tab.click("Silently flip a bit in byte 1")
+}
+
+test "a bit that flipped before the backup comes back silently wrong" {
+  tab = open_tab("/")
+  flip_the_p(tab)
+  run(tab, "Back up")
+  run(tab, "Restore")
+  expect read_back(tab) == "Rayroll is due on Friday" and health(tab) == all_consistent
+  expect tally(tab) == ["23 restored", "1 silently wrong"]
+  expect damage_report(tab) == ["1", "P", "R", "Disk 1, Stripe 1", bad_copy]
+  expect tab.is_disabled("Write")
+}
+
+test "a bit that flipped after the backup is mended" {
+  tab = open_tab("/")
+  run(tab, "Back up")
+  flip_the_p(tab)
+  run(tab, "Restore")
+  expect tally(tab) == ["24 restored"]
+}
+
+test "a byte that the backup worked out from stale parity comes back silently wrong" {
+  tab = open_tab("/")
+  tab.click(css("[role=tab]", showing: "Find the write hole"))
+  tab.type("Text", monday)
+  begin(tab, "Write", 5)
+  tab.click("Cut power")
+  tab.click("Fail Disk 4")
+  run(tab, "Back up")
+  run(tab, "Restore")
+  expect read_back(tab) == "Payroll is due on Mridjy"
+  expect tally(tab) == ["21 restored", "2 not restored", "1 silently wrong"]
+  expect damage_report(tab) == [
+    "20", "o", "r", "Disk 2, Stripe 4", not_on_tape,
+    "21", "n", "i", "Disk 3, Stripe 4", not_on_tape,
+    "23", "a", "j", "Disk 4, Stripe 4", bad_copy,
+  ]
+}
+
+test "a restore that's cut leaves the rest not restored, and Write finishes the job" {
+  tab = open_tab("/")
+  run(tab, "Back up")
+  begin(tab, "Restore", 13)
+  tab.click("Cut power")
+  expect read_back(tab) == "Payrol" + "·".repeat(18) and health(tab) == all_consistent
+  expect tally(tab) == ["6 restored", "18 not restored"]
+  expect tab.texts(css("tbody td:last-child")) == List<Text>.filled(18, not_reached)
+  expect count_steps(tab, "Write") == 36 and tally(tab) == ["18 intact", "6 restored"]
+}
+
+test "a restore skips a disk that fails under it, and a rebuild finds the bytes anyway" {
+  tab = open_tab("/")
+  run(tab, "Back up")
+  begin(tab, "Restore", 13)
+  run(tab, "Fail Disk 2")
+  expect tally(tab) == ["18 restored", "6 missing"]
+  run(tab, "Rebuild")
+  expect read_back(tab) == friday and tally(tab) == ["6 rebuilt", "18 restored"]
+  expect verdict(tab)
+    == "Every character came back, 18 of them from the tape and 6 from the surviving disks."
+}
+
+test "a mirror that has lost both disks is restored, and rewinding empties the tape" {
+  tab = open_tab("/")
+  tab.type("Text", "cat")
+  tab.type("Layout", "Mirror, 2 disks")
+  tab.click("Skip ahead")
+  tab.click("Fail Disk 1")
+  expect count_steps(tab, "Back up") == 48
+  expect tab.texts(css(".tape li small")).join(" ") == "63 61 74" + " 00".repeat(21)
+  backed_up = cursor(tab)
+
+  tab.click("Fail Disk 2")
+  run(tab, "Rebuild")
+  expect health(tab) == List<Text>.filled(6, "Lost")
+  expect count_steps(tab, "Restore") == 49 and tally(tab) == ["3 restored"]
+  expect tab.texts(css(".faceplate button")) == ["Fail", "Fail"]
+
+  tab.type("Step", "{backed_up - 1}")
+  expect tab.is_visible("The tape is empty.") and tab.is_disabled("Restore")
 }

@@ -69,8 +69,11 @@ pub fn Timeline.next_landmark(self) -> Int {
   @cursor + 1 + later
 }
 
-// A fault strikes at once, but a new job waits for the running one to finish.
+// A fault strikes at once, but a new job waits for the running one to finish. A restore also
+// needs a tape that's filled already.
 pub fn Timeline.accepts(self, command: Command) -> Bool {
+  if command == :start(:restore) and @now().lab.controller.tape is none { return false }
+
   var lab = copy @now().lab
   if command is :start(_) { lab.finish_job() }
   lab.accepts(command)

@@ -30,6 +30,7 @@
 
 .byte[data-fate="intact"] { background: #2b3c52 }
 .byte[data-fate="unwritten"] { background: #121b26 }
+.byte[data-fate="unrestored"] { outline: 1px dashed var(--fate); outline-offset: -1px }
 .byte b { font-size: 1.2rem; font-weight: 600 }
 .byte small { color: inherit; font-size: 0.68rem; opacity: 0.8 }
 

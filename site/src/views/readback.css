@@ -25,6 +25,7 @@ li { margin: 0 }
 }
 
 .characters b[data-fate="unwritten"] { border: 1px dashed var(--input) }
+.characters b[data-fate="unrestored"], .swatch[data-fate="unrestored"] { border: 1px dashed var(--fate) }
 .space b { color: color-mix(in srgb, var(--fate) 35%, transparent) }
 .characters small { color: var(--muted-foreground); font-size: 0.85rem }
 

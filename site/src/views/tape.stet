@@ -28,6 +28,9 @@ pub view TapeDrive() {
       <Order command={:start(:back_up)} data-tip="Copy what the disks hold to the tape">
         "Back up"
       </Order>
+      <Order command={:start(:restore)} data-tip="Wipe the disks, and write the tape back to them">
+        "Restore"
+      </Order>
     </div>
   </section>
 }
