@@ -6,8 +6,9 @@ import ./layout { Layout, Place }
 import ./ledger { Message }
 import ./timeline { Timeline }
 
-// `position` is which byte of the text this is, and none for parity. `put` is what a write or a
-// rebuild last put there. `excused` is what earlier texts had there, until the new byte arrives.
+// `position` is which byte of the text this is, and none for parity. `put` is what a job last put
+// there. `excused` is what earlier texts had there, until the new byte arrives. `stand_in` is what
+// a restore brought instead of the typed byte, and `is_zeroed` lasts until the tape's byte arrives.
 data Cell {
   place: Place,
   position: Int?,
@@ -18,15 +19,20 @@ data Cell {
   excused: List<u8> = [],
   is_due: Bool = false,
   is_rebuilt: Bool = false,
+  is_restored: Bool = false,
+  stand_in: u8? = none,
+  is_bad_copy: Bool = false,
+  is_zeroed: Bool = false,
 }
 
 // `power` is how many more changes can be made before the power is cut. `history` is each text that
-// a write began on, after the blank disks' empty one.
+// a write began on, after the blank disks' empty one. `tape` is each cell as the backup found it.
 data Model {
   columns: List<List<Cell>>,
   history: List<Text> = [""],
   failed: Set<Int> = Set(),
   lost: Set<Int> = Set(),
+  tape: List<Cell> = [],
   power: Int = 0,
 }
 
@@ -62,17 +68,26 @@ fn Cell.write(edit self, byte: u8, edit power: Int) {
   use_power(edit power)
   if @byte is not none {
     @byte = byte
-    @excused = []
+    @arrive(byte)
   }
 
   @put = byte
   @is_put_by_rebuild = false
   @is_rebuilt = false
+  @is_restored = false
+}
+
+fn Cell.arrive(edit self, byte: u8) {
+  if byte == @typed or byte == @stand_in { @is_zeroed = false }
+  if byte == @typed {
+    @excused = []
+    @stand_in = none
+  }
 }
 
 fn Cell.finish(edit self) {
   @is_due = false
-  @excused = []
+  @arrive(@typed)
 }
 
 fn sum(bytes: [u8?]) -> u8 {
@@ -162,7 +177,8 @@ fn Model.rebuild(edit self) {
       cell.put = total
       cell.is_put_by_rebuild = true
       cell.is_rebuilt = true
-      if total == cell.typed { cell.excused = [] }
+      cell.is_restored = false
+      cell.arrive(total)
     }
   }
 }
@@ -176,6 +192,58 @@ fn Model.scrub(edit self) {
   }
 }
 
+fn Model.back_up(edit self) {
+  var tape = List<Cell>()
+  for cell in @cells_of(0, 24) {
+    use_power(edit @power)
+    var found = copy cell
+    if cell.byte is none {
+      if @gaps_in(cell.place.stripe).any(gap => gap.place.disk != cell.place.disk) { return }
+      cells = @columns.first_where(it => it.has(cell)) else panic("a cell is in a column")
+      found.put = sum(cells.map(it => it.byte))
+      found.byte = found.put
+    }
+
+    tape.push(found)
+  }
+
+  @tape = tape
+}
+
+fn Model.restore(edit self) {
+  use_power(edit @power)
+  @failed = Set()
+  @lost = Set()
+  is_bad = @tape.map(cell => @fate(cell) == :wrong)
+  for edit cells in @columns {
+    for edit cell in cells {
+      cell = Cell { place: cell.place, position: cell.position, typed: cell.typed }
+      position = cell.position else continue
+      byte = @tape[position].byte
+      cell.stand_in = if byte == cell.typed { none } else { byte }
+      cell.is_bad_copy = is_bad[position]
+      cell.is_zeroed = byte != 0
+      cell.is_restored = true
+      cell.is_due = true
+    }
+  }
+
+  for edit cells in @columns {
+    for edit cell in cells {
+      taped = @tape[cell.position else continue]
+      cell.write(taped.byte else panic("the tape has no gaps"), edit @power)
+      cell.is_restored = true
+    }
+
+    parity = sum(cells.map(cell => cell.byte))
+    cells[parity_disk_of(cells)].write(parity, edit @power)
+    for edit cell in cells {
+      taped = @tape[cell.position else continue]
+      cell.is_due = taped.is_due or taped.typed != cell.typed
+    }
+  }
+}
+
 fn Model.suffer(edit self, fault: Fault) {
   if fault is :fail_disk(disk) { @failed.add(disk) }
   for edit cells in @columns {
@@ -185,6 +253,7 @@ fn Model.suffer(edit self, fault: Fault) {
       if fault == :flip_bit(cell.place) {
         cell.byte = cell.byte.map(byte => byte ^ 2)
         cell.is_rebuilt = false
+        cell.is_restored = false
       }
     }
   }
@@ -193,10 +262,12 @@ fn Model.suffer(edit self, fault: Fault) {
 fn Model.fate(self, cell: Cell) -> ledger.Fate {
   byte = cell.byte else return if @lost.has(cell.place.stripe) { :lost } else { :missing }
   if byte == cell.typed {
-    return if cell.is_rebuilt { :rebuilt } else { :intact }
+    return if cell.is_rebuilt { :rebuilt } else if cell.is_restored { :restored } else { :intact }
   }
 
-  if cell.excused.has(byte) and byte == cell.put { :unwritten } else { :wrong }
+  if byte != cell.put or (byte == cell.stand_in and cell.is_bad_copy) { return :wrong }
+  if byte == cell.stand_in or (byte == 0 and cell.is_zeroed) { return :unrestored }
+  if cell.excused.has(byte) { :unwritten } else { :wrong }
 }
 
 // The cells of the character that has these positions, in the order of the text.
@@ -229,8 +300,10 @@ fn run(edit timeline: Timeline, edit model: Model, job: Job, changes: Int) {
   model.run(job) catch PowerCut {} {}
 }
 
-// A scrub needs a stripe with no gap. Any other job needs something to change.
+// A scrub needs a stripe with no gap, and a restore a tape. Any other job needs something to
+// change.
 fn Model.has_use_for(self, job: Job) -> Bool {
+  if job == :restore { return not @tape.is_empty() }
   if job == :scrub {
     return @columns.any(cells => @gaps_in(cells[0].place.stripe).is_empty())
   }
@@ -245,7 +318,8 @@ fn Model.run(edit self, job: Job) {
     :write(text) => @write(text)
     :rebuild => @rebuild()
     :scrub => @scrub()
-    :back_up | :restore => panic("the model has no tape yet")
+    :back_up => @back_up()
+    :restore => @restore()
   }
 }
 
@@ -295,6 +369,41 @@ test "so does any experiment with characters of several bytes" (layout: Layout, 
   }
 }
 
+type JobChanges = Int where 0 <= it < 34
+type TapeMove = back_up(JobChanges?) | restore(JobChanges?) | other(Move)
+type TapeMoves = List<TapeMove> where it.size <= 16
+
+test "so does any experiment with the tape" (layout: Layout, moves: TapeMoves, is_wide: Bool) {
+  set_time_limit(120s)
+  var timeline = Timeline(layout), model = blank(layout)
+  start: List<TapeMove> = [:other(:write(4, none)), :back_up(none)]
+  for move in start + moves + [TapeMove.other(:rebuild(none)), :back_up(none), :restore(none)] {
+    match move {
+      :back_up(changes) => run(edit timeline, edit model, :back_up, changes else 999)
+      :restore(changes) => run(edit timeline, edit model, :restore, changes else 999)
+      :other(other) =>
+        make(edit timeline, edit model, other, choices: if is_wide { wide_texts } else { texts })
+    }
+
+    expect_same(timeline, model)
+  }
+}
+
+test "so does each tear of a restore, followed by any one failure, a new backup and a write" {
+  layout = each(Layout.mirror, :parity_4)
+  var timeline = Timeline(layout), model = blank(layout)
+  make(edit timeline, edit model, :write(0, none))
+  run(edit timeline, edit model, :back_up, 999)
+  text = each(0, 3)
+  make(edit timeline, edit model, :write(text, none))
+  run(edit timeline, edit model, :restore, each(0..7))
+  make(edit timeline, edit model, :fail_disk(each(0..layout.disk_count)))
+  for job in [Job.back_up, :rebuild, :restore, :write(texts[text])] {
+    run(edit timeline, edit model, job, 999)
+    expect_same(timeline, model)
+  }
+}
+
 fn make(edit timeline: Timeline, edit model: Model, move: Move, choices: [Message] = texts) {
   layout = timeline.now().lab.array().layout
   fault: Fault = match move {
@@ -317,6 +426,8 @@ fn make(edit timeline: Timeline, edit model: Model, move: Move, choices: [Messag
 
 fn expect_same(timeline: Timeline, model: Model) {
   (array, told) = (timeline.now().lab.array(), timeline.now().lab.ledger)
+  tape: List<u8> = timeline.now().lab.controller.tape else []
+  expect tape == model.tape.filter_map(cell => cell.byte)
   for cells in model.columns {
     for cell in cells {
       expect array.byte(cell.place) == cell.byte
@@ -334,10 +445,16 @@ fn expect_same(timeline: Timeline, model: Model) {
     expect character.fate == if is_half_written { :wrong } else { model.fate(worst) }
     expect character.place == worst.place and character.is_half_written == is_half_written
 
-    // The damage report blames a wrong byte on a flipped bit, or else on the rebuild.
+    // The damage report blames a wrong byte on a flipped bit, on the backup, or else on the
+    // rebuild.
     if model.fate(worst) == :wrong {
       expect character.is_flipped == (worst.byte != worst.put)
-      expect character.is_flipped or worst.is_put_by_rebuild
+      expect character.is_miscopied() == (worst.byte == worst.put and worst.byte == worst.stand_in)
+      expect character.is_flipped or character.is_miscopied() or worst.is_put_by_rebuild
+    }
+
+    if model.fate(worst) == :unrestored {
+      expect character.is_from_tape == (worst.byte == worst.stand_in)
     }
   }
 }

@@ -42,6 +42,8 @@ type Move =
   | write(Small)
   | rebuild
   | scrub
+  | back_up
+  | restore
   | fail_disk(Small)
   | spoil(Small, Small)
   | cut_power
@@ -55,6 +57,8 @@ test "any experiment can be played again from its cues" (layout: Layout, moves: 
         timeline.give(:start(:write(["a", "bay 7", "bay 9", "é", "Payroll is due", "🙂!"][number])))
       :rebuild => timeline.give(:start(:rebuild))
       :scrub => timeline.give(:start(:scrub))
+      :back_up => timeline.give(:start(:back_up))
+      :restore => timeline.give(:start(:restore))
       :fail_disk(disk) => timeline.give(:cause(:fail_disk(disk)))
       :spoil(stripe, disk) => timeline.give(:cause(:spoil_block(stripe, disk)))
       :cut_power => timeline.give(:cut_power)
