@@ -47,5 +47,17 @@ pub fn briefing(drill: Drill) -> Briefing {
       hint: "Scrub after the power cut, while every disk is still working.",
       lesson: "A scrub makes the parity match the data again, but it needs every disk. Run one after any power cut, before something else fails.",
     }
+    :go_to_the_tape => Briefing {
+      title: "Go to the tape",
+      goal: "Have a rebuild report a stripe lost. Then end with none lost, and every character as you typed it.",
+      hint: "Press Back up before you break anything. Then fail two disks, rebuild, and restore.",
+      lesson: "An array is no backup: it survives one failure, and no more. The tape survives them all, but only if it was made beforehand, and it has nothing that was written since.",
+    }
+    :back_up_the_rot => Briefing {
+      title: "Back up the rot",
+      goal: "Get back a character that the backup copied wrong.",
+      hint: "Press a block to flip a bit in one of its characters. Then back up, and restore.",
+      lesson: "A backup believes whatever it reads, and replaces the good tape with what it found. It can't save you from damage that nobody had noticed.",
+    }
   }
 }

@@ -1,7 +1,8 @@
 // Backing up to the tape, and restoring from it.
 import test_tabs { BrowserTab, css, open_tab }
 import ./screen {
-  caption, damage_report, disk, health, on_tape, position, read_back, run, tally, verdict, working,
+  caption, damage_report, disk, health, is_drill_met, on_tape, position, read_back, run, tally,
+  verdict, working,
 }
 
 with test_tabs
@@ -119,11 +120,25 @@ test "a restore brings back a lost stripe, and a link to it opens on the same di
   expect tab.count(css("table")) == 0 and tab.count(css(".byte[data-fate=restored]")) == 24
   expect verdict(tab) == "Every character came back, 24 of them from the tape."
 
+  // The drill that's open is "Lose a disk".
+  expect not is_drill_met(tab)
+
   tab.click("Copy link")
   (_, query) = (tab.copied() else "").cut('?')
   friend = open_tab("/?{query else ""}", browser: "friend")
   expect on_tape(friend) == friday and tally(friend) == ["24 restored"]
   for number in 1..=4 { expect disk(friend, number) == disk(tab, number) }
+}
+
+test "restoring a lost stripe does the tape's drill" {
+  tab = open_tab("/")
+  tab.click(css("[role=tab]", showing: "Go to the tape"))
+  run(tab, "Back up")
+  spoil_stripe_2(tab)
+  run(tab, "Rebuild")
+  expect not is_drill_met(tab)
+  run(tab, "Restore")
+  expect is_drill_met(tab) and tab.is_visible("1 of 9 done")
 }
 
 test "a restore explains its wipe, and then shows the tape's bytes in its sums" {
@@ -174,13 +189,14 @@ fn flip_the_p(tab: BrowserTab) {
 
 test "a bit that flipped before the backup comes back silently wrong" {
   tab = open_tab("/")
+  tab.click(css("[role=tab]", showing: "Back up the rot"))
   flip_the_p(tab)
   run(tab, "Back up")
   run(tab, "Restore")
   expect read_back(tab) == "Rayroll is due on Friday" and health(tab) == all_consistent
   expect tally(tab) == ["23 restored", "1 silently wrong"]
   expect damage_report(tab) == ["1", "P", "R", "Disk 1, Stripe 1", bad_copy]
-  expect tab.is_disabled("Write")
+  expect tab.is_disabled("Write") and is_drill_met(tab)
 }
 
 test "a bit that flipped after the backup is mended" {
@@ -200,7 +216,7 @@ test "a byte that the backup worked out from stale parity comes back silently wr
   tab.click("Fail Disk 4")
   run(tab, "Back up")
   run(tab, "Restore")
-  expect read_back(tab) == "Payroll is due on Mridjy"
+  expect read_back(tab) == "Payroll is due on Mridjy" and not is_drill_met(tab)
   expect tally(tab) == ["21 restored", "2 not restored", "1 silently wrong"]
   expect damage_report(tab) == [
     "20", "o", "r", "Disk 2, Stripe 4", not_on_tape,

@@ -11,13 +11,13 @@ test "doing a drill shows its lesson, is remembered, and leads to the next" {
   tab = open_tab("/")
   tab.click("Fail Disk 1")
   tab.click("Rebuild")
-  expect not shows_lesson(tab) and tab.is_visible("0 of 7 done")
+  expect not shows_lesson(tab) and tab.is_visible("0 of 9 done")
   wait(1m)
-  expect shows_lesson(tab) and tab.is_visible("1 of 7 done")
+  expect shows_lesson(tab) and tab.is_visible("1 of 9 done")
   tab.click("Next drill")
   expect not shows_lesson(tab) and tab.count(css(".disk")) == 2
   tab.reload()
-  expect tab.is_visible("1 of 7 done")
+  expect tab.is_visible("1 of 9 done")
 }
 
 test "a demonstration plays to the lesson, but doesn't count as done" {
@@ -26,7 +26,7 @@ test "a demonstration plays to the lesson, but doesn't count as done" {
   tab.click("Show me")
   wait(1m)
   expect read_back(tab) == "Rayrmll is due on Friday"
-  expect shows_lesson(tab) and tab.is_visible("0 of 7 done")
+  expect shows_lesson(tab) and tab.is_visible("0 of 9 done")
 }
 
 test "following the write hole's hint does the drill" {
@@ -41,7 +41,7 @@ test "following the write hole's hint does the drill" {
   tab.click("Fail Disk 4")
   tab.click("Rebuild")
   wait(1m)
-  expect shows_lesson(tab) and tab.is_visible("1 of 7 done")
+  expect shows_lesson(tab) and tab.is_visible("1 of 9 done")
 }
 
 test "restarting a drill puts the sample back, and can be undone" {
@@ -62,7 +62,7 @@ test "undoing back to the end of a demonstration doesn't count as done" {
   tab.click("Fail Disk 1")
   expect not shows_lesson(tab)
   tab.click("Undo")
-  expect shows_lesson(tab) and tab.is_visible("0 of 7 done")
+  expect shows_lesson(tab) and tab.is_visible("0 of 9 done")
 }
 
 test "the mirror's drill is done by failing the copy, too" {
@@ -71,7 +71,7 @@ test "the mirror's drill is done by failing the copy, too" {
   tab.click("Fail Disk 2")
   tab.click("Rebuild")
   wait(1m)
-  expect shows_lesson(tab) and tab.is_visible("1 of 7 done")
+  expect shows_lesson(tab) and tab.is_visible("1 of 9 done")
 }
 
 test "a scrub after a demonstration doesn't make it count as done" {
@@ -80,7 +80,7 @@ test "a scrub after a demonstration doesn't make it count as done" {
   wait(1m)
   tab.click("Scrub")
   wait(1m)
-  expect shows_lesson(tab) and tab.is_visible("0 of 7 done")
+  expect shows_lesson(tab) and tab.is_visible("0 of 9 done")
 }
 
 test "no drill is earned by a command that adds nothing to someone else's solution" {
@@ -102,7 +102,7 @@ test "no drill is earned by a command that adds nothing to someone else's soluti
   if each(false, true) { tab.click("Step back") }
   tab.click("Scrub")
   tab.click("Skip ahead")
-  expect shows_lesson(tab) and tab.is_visible("0 of 7 done")
+  expect shows_lesson(tab) and tab.is_visible("0 of 9 done")
 }
 
 test "a drill is earned by doing it after its demonstration, or by taking over halfway" {
@@ -117,7 +117,7 @@ test "a drill is earned by doing it after its demonstration, or by taking over h
 
   tab.click("Rebuild")
   wait(1m)
-  expect tab.is_visible("1 of 7 done")
+  expect tab.is_visible("1 of 9 done")
 }
 
 test "a drill still counts after a slip has been undone" {
@@ -127,7 +127,7 @@ test "a drill still counts after a slip has been undone" {
   tab.click("Cut power")
   tab.click("Undo")
   tab.click("Skip ahead")
-  expect shows_lesson(tab) and tab.is_visible("1 of 7 done")
+  expect shows_lesson(tab) and tab.is_visible("1 of 9 done")
 }
 
 test "Undo brings back the words that opening a drill took out of the field" {
@@ -166,7 +166,7 @@ test "after any action and Undo, the page is as it was, and the drill can be fin
   tab.click("Undo")
   expect tab.screen() == before and tab.value("Text") == "My own words"
   tab.click("Skip ahead")
-  expect tab.is_visible("1 of 7 done")
+  expect tab.is_visible("1 of 9 done")
 }
 
 test "Undo leaves alone what has been typed since" {

@@ -6,7 +6,16 @@ import ./timeline { Cue, Timeline }
 
 pub const sample_text: Message = "Payroll is due on Friday"
 
-pub type Drill = lose_a_disk | mirror | lose_a_stripe | race | rot | write_hole | close_the_hole
+pub type Drill =
+  | lose_a_disk
+  | mirror
+  | lose_a_stripe
+  | race
+  | rot
+  | write_hole
+  | close_the_hole
+  | go_to_the_tape
+  | back_up_the_rot
 
 // The sample text, fully written.
 pub fn Drill.setup(self) -> Timeline {
@@ -30,6 +39,7 @@ fn Drill.layout(self) -> Layout {
 
 fn Drill.solution(self) -> List<Cue> {
   rebuild = after_job(:start(:rebuild))
+  (back_up, restore) = (after_job(:start(:back_up)), after_job(:start(:restore)))
   first_byte = Place { stripe: 0, offset: 0, disk: 0 }
 
   // Five steps into this write, the M is on its disk but its parity isn't.
@@ -45,6 +55,8 @@ fn Drill.solution(self) -> List<Cue> {
     :rot => [after_job(:cause(:flip_bit(first_byte))), fail_disk(2), rebuild]
     :write_hole => torn_write + [fail_disk(3), rebuild]
     :close_the_hole => torn_write + [after_job(:start(:scrub)), fail_disk(3), rebuild]
+    :go_to_the_tape => [back_up] + Drill.lose_a_stripe.solution() + [restore]
+    :back_up_the_rot => [after_job(:cause(:flip_bit(first_byte))), back_up, restore]
   }
 }
 
@@ -65,6 +77,11 @@ pub fn Drill.is_met(self, experiment: Timeline) -> Bool {
   is_recovered =
     past.has_failed_with_text and is_rebuild_over and lost_stripes == 0 and count(lab, :wrong) == 0
   match self {
+    :go_to_the_tape => past.has_restored_after_loss and lost_stripes == 0 and is_all_as_typed(lab)
+    :back_up_the_rot => lab.characters().any(character => character.is_miscopied())
+
+    // The other drills are about what the array can do by itself.
+    _ if past.has_begun_restore => false
     :lose_a_disk => is_recovered and count(lab, :unwritten) == 0 and not is_mirror
     :mirror => is_recovered and count(lab, :unwritten) == 0 and is_mirror
     :lose_a_stripe => past.failed_disks == 1 and is_rebuild_over and lost_stripes == 1
@@ -95,6 +112,10 @@ fn count(lab: Lab, fate: Fate) -> Int {
   lab.characters().count(character => character.fate == fate)
 }
 
+fn is_all_as_typed(lab: Lab) -> Bool {
+  not lab.ledger.text.is_empty() and lab.characters().all(character => character.fate.is_as_typed())
+}
+
 // The characters that a flip or a rebuild made wrong. A half-written one took only a power cut.
 fn garbled(lab: Lab) -> List<Character> {
   lab.characters().filter(character => character.fate == :wrong and not character.is_half_written)
@@ -110,6 +131,8 @@ data Past {
   has_failed_with_text: Bool = false,
   spoiled_blocks: Int = 0,
   flips: List<Place> = [],
+  has_begun_restore: Bool = false,
+  has_restored_after_loss: Bool = false,
   // These two can only come true in this order.
   has_cut_while_mismatched: Bool = false,
   has_failed_once_safe: Bool = false,
@@ -129,6 +152,12 @@ fn look_back(experiment: Timeline) -> Past {
       :cause(:spoil_block(_, _)) => past.spoiled_blocks += 1
       :cause(:flip_bit(place)) => past.flips.push(place)
       :cut_power => if moment.lab.array().has_mismatch() { past.has_cut_while_mismatched = true }
+      :start(:restore) => {
+        past.has_begun_restore = true
+
+        // Only a rebuild reports a stripe lost, and only a restore clears that.
+        if moment.lab.array().stripes.any(it => it.is_lost) { past.has_restored_after_loss = true }
+      }
       :start(_) => {}
     }
   }

@@ -179,3 +179,51 @@ test "the hole isn't closed with nothing wrong until a half-written character is
   expect not Drill.close_the_hole.is_met(follow(:parity_4, cues))
   expect Drill.close_the_hole.is_met(follow(:parity_4, cues + [after_job(:start(:write("жabcd")))]))
 }
+
+const back_up = after_job(:start(:back_up))
+const restore = after_job(:start(:restore))
+const lose_all: List<Cue> = [fail_disk(0), fail_disk(1), rebuild]
+
+fn drills_met(cues: [Cue]) -> List<Drill> {
+  experiment = attempt(cues)
+  Drill.all.filter(drill => drill.is_met(experiment))
+}
+
+test "a backup doesn't spoil one of the first seven drills, but a restore that has begun does" {
+  drill = each(Drill.all[..7])
+  cues = drill.setup().cues() + [back_up] + drill.solution()
+  expect drill.is_met(follow(drill.layout(), cues))
+
+  cut = [restore, Cue { steps: 0, command: :cut_power }]
+  expect not drill.is_met(follow(drill.layout(), cues + cut))
+  again = drill.setup().cues() + [back_up, restore] + drill.solution()
+  expect not drill.is_met(follow(drill.layout(), again))
+}
+
+test "going to the tape takes a loss that a rebuild reported" {
+  expect drills_met([back_up] + lose_all + [restore]) == [:go_to_the_tape]
+  expect drills_met([back_up, fail_disk(0), fail_disk(1), restore]) == []
+  expect drills_met([back_up, restore] + lose_all) == []
+}
+
+test "going to the tape isn't done until every character is as typed, and no stripe is lost" {
+  monday = torn_write[0]
+  expect drills_met([back_up, monday] + lose_all + [restore]) == []
+  expect drills_met([back_up, monday] + lose_all + [restore, monday]) == [:go_to_the_tape]
+  expect drills_met([back_up] + lose_all + [restore, fail_disk(0)]) == []
+
+  // The text is too short to reach the stripe that's lost at the end.
+  short: List<Cue> = [after_job(:start(:write("Hi"))), back_up] + lose_all + [restore]
+  expect drills_met(short + [spoil(3, 0), spoil(3, 1), rebuild]) == []
+}
+
+test "going to the tape with no text does no drill" {
+  expect not Drill.go_to_the_tape.is_met(follow(:parity_4, [back_up] + lose_all + [restore]))
+}
+
+test "the rot is backed up only if it was the backup that copied a wrong byte" {
+  expect drills_met([flip(0), back_up]) == []
+  expect drills_met([back_up, flip(0), restore]) == []
+  expect drills_met([back_up, restore, flip(0)]) == []
+  expect drills_met(torn_write + [fail_disk(3), back_up, restore]) == [:back_up_the_rot]
+}
