@@ -83,3 +83,15 @@ test "opening a block's menu by any key pauses the playback, as the mouse does" 
   expect tab.is_visible("Make this block unreadable")
   expect position(tab) == "Step 0 of 49"
 }
+
+test "the help explains the tape, and every fate" {
+  tab = open_tab("/")
+  tab.click("Help")
+  expect tab.is_visible("The tape") and tab.is_visible("Restore from tape")
+  expect tab.texts(css(".fates dt")) == [
+    "Intact", "Rebuilt", "Restored", "Not written", "Not restored", "Silently wrong", "Missing",
+    "Lost",
+  ]
+  expect tab.texts(css(".fates [data-fate=unrestored] + dd"))
+    == ["The tape doesn't have it, or the restore didn't reach it."]
+}

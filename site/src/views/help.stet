@@ -2,6 +2,7 @@
 import widgets/dialog
 import widgets/shortcuts
 import ../keys
+import ../rules/ledger { Fate }
 
 pub view Help(on.close) {
   <dialog.Dialog class="help" aria-label="How it works" on.close={on.close()}>
@@ -25,6 +26,17 @@ pub view Help(on.close) {
         <p>
           "The page marks wrong bytes and mismatched stripes for you. The controller can't see those marks, or the text that you typed."
         </p>
+        <h3>"The tape"</h3>
+        <p>
+          "An array is no backup. Back up copies what the disks hold, right or wrong, and replaces the tape at its last byte. Restore wipes the disks and writes the tape back, so whatever was written since is gone."
+        </p>
+        <h3>"What comes back"</h3>
+        <dl class="fates">
+          for fate in Fate.all {
+            <dt data-fate={fate.name}>{fate.label}</dt>
+            <dd>{meaning(fate)}</dd>
+          }
+        </dl>
       </div>
       <div>
         <h3>"On the timeline"</h3>
@@ -33,11 +45,23 @@ pub view Help(on.close) {
           <li style.color="var(--xor)">"Exclusive-or"</li>
           <li style.color="var(--write)">"Write text"</li>
           <li style.color="var(--parity)">"Write parity or a copy"</li>
-          <li style.color="var(--fault)">"Fit a disk, or report a loss"</li>
+          <li style.color="var(--tape)">"Copy for the tape"</li>
+          <li style.color="var(--fault)">"Fit or wipe disks, or report a loss or a failed backup"</li>
         </ul>
         <h3>"Keys"</h3>
         <shortcuts.Sheet commands={keys.commands}/>
       </div>
     </div>
   </dialog.Dialog>
+}
+
+table meaning(fate: Fate) -> Str {
+  :intact => "As you typed it."
+  :rebuilt => "As you typed it, and put there by a rebuild."
+  :restored => "As you typed it, and put there by a restore."
+  :unwritten => "Its write hasn't reached the disk."
+  :unrestored => "The tape doesn't have it, or the restore didn't reach it."
+  :wrong => "Not what you typed, and the array can't tell."
+  :missing => "Its block can't be read, but a rebuild may find it."
+  :lost => "Its stripe is beyond any rebuild."
 }
