@@ -69,10 +69,11 @@ pub fn Timeline.next_landmark(self) -> Int {
   @cursor + 1 + later
 }
 
-// A fault strikes at once, but a new job waits for the running one to finish. A restore also
-// needs a tape that's filled already.
+// A fault strikes at once, but a new job waits for the running one to finish.
 pub fn Timeline.accepts(self, command: Command) -> Bool {
-  if command == :start(:restore) and @now().lab.controller.tape is none { return false }
+  // These don't depend on what the running job leaves, so there's no need to run it ahead.
+  if command == :start(:back_up) { return true }
+  if command == :start(:restore) { return @now().lab.controller.tape is not none }
 
   var lab = copy @now().lab
   if command is :start(_) { lab.finish_job() }
