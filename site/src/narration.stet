@@ -37,10 +37,8 @@ fn explain_command(lab: Lab, command: Command) -> Text {
       "The controller has only the surviving disks to go on. It never sees your text."
     :start(:scrub) =>
       "The controller reads every whole stripe, and rewrites any {parity} that doesn't match."
-    :start(:back_up) =>
-      "The controller copies what the disks hold, right or wrong. The tape changes only at the last byte."
-    :start(:restore) =>
-      "The disks are wiped, and get what the tape has. Anything written since the backup will be gone."
+    :start(:back_up) => "The controller copies what the disks hold, right or wrong. The tape changes only at the last byte."
+    :start(:restore) => "The disks are wiped, and get what the tape has. Anything written since the backup will be gone."
     :cause(fault) => explain_fault(fault)
     :cut_power if lab.latest_job == :back_up =>
       "The controller has forgotten its job and its unfinished copy. The tape is as it was."
@@ -121,7 +119,8 @@ fn explain_change(array: Array, change: Change) -> Text {
     :replace(disk) =>
       "{disk_name(disk)} is swapped for an empty one. Its blocks are missing until they're rebuilt."
     :report_lost(stripe) => "{stripe_name(stripe)} is missing {array.missing_disks(stripe).size} blocks, and can survive losing only one. It's reported lost, and nothing is guessed."
-    :wipe => "Any failed disk is replaced, and every byte is set to zero. Nothing is missing or lost now."
+    :wipe =>
+      "Any failed disk is replaced, and every byte is set to zero. Nothing is missing or lost now."
     :back_up(place, value) => explain_copy(array, place, value)
     :abandon_backup(stripe) => "{stripe_name(stripe)} is missing {array.missing_disks(stripe).size} blocks, so the backup has failed. Nothing is guessed, and the tape is as it was."
   }

@@ -29,8 +29,8 @@ pub table command_icon(command: Command) -> icons.Drawing {
   :start(:write(_))          => icons.pen_line
   :start(:rebuild)           => icons.wrench
   :start(:scrub)             => icons.scan_search
-  :start(:back_up) => icons.cassette_tape
-  :start(:restore) => icons.archive_restore
+  :start(:back_up)           => icons.cassette_tape
+  :start(:restore)           => icons.archive_restore
   :cause(:fail_disk(_))      => icons.flame
   :cause(:spoil_block(_, _)) => icons.ban
   :cause(:flip_bit(_))       => icons.binary

@@ -1,5 +1,5 @@
-// The backup. Like the rebuild, it's given only the array, so it copies what the disks hold, whether
-// or not that's what was typed.
+// The backup. Like the rebuild, it's given only the array, so it copies what the disks hold,
+// whether or not that's what was typed.
 import ./array { Array, Change }
 import ./layout { Place, capacity }
 import ./work { Operand, Work }

@@ -9,9 +9,9 @@ pub type Message = Text where 1 <= it.size <= capacity
 pub table Fate | label: Str {
   intact       | "Intact"
   rebuilt      | "Rebuilt"
-  restored | "Restored"
+  restored     | "Restored"
   unwritten    | "Not written"
-  unrestored | "Not restored"
+  unrestored   | "Not restored"
   wrong        | "Silently wrong"
   missing      | "Missing"
   lost         | "Lost"
@@ -70,9 +70,11 @@ pub type Ledger {
   }
   // Write sends again whatever is not restored.
   claim every entry in @entries {
-    entry.is_unfinished or (not entry.leftover.is_wiped and entry.leftover.from_tape?.is_wrong != false)
+    entry.is_unfinished
+      or (not entry.leftover.is_wiped and entry.leftover.from_tape?.is_wrong != false)
   }
-  claim (every copied in @copying { is_explained(copied) }) and every copied in @taped { is_explained(copied) }
+  claim (every copied in @copying { is_explained(copied) })
+    and every copied in @taped { is_explained(copied) }
 
 spec fn is_explained(copied: Copied) -> Bool {
   copied.byte == copied.typed or copied.is_unfinished or copied.is_wrong
@@ -103,9 +105,9 @@ pub spec fn Ledger.accounts_for(self, position: Int, byte: u8) -> Bool {
 }
 
 // A character of the text, whose bytes begin at `position`. `found` is what the disks hold for it.
-// `fate`, `place`, `is_flipped` and `is_from_tape` describe the first of its bytes that fared worst.
-// But one that's half written is wrong although none of its bytes is, since together they're from
-// no one text.
+// `fate`, `place`, `is_flipped` and `is_from_tape` describe the first of its bytes that fared
+// worst. But one that's half written is wrong although none of its bytes is, since together they're
+// from no one text.
 pub data Character {
   key position: Int,
   wanted: Text,
@@ -117,7 +119,9 @@ pub data Character {
   is_half_written: Bool,
 }
 
-pub fn Character.is_miscopied(self) -> Bool { @fate == :wrong and @is_from_tape and not @is_flipped }
+pub fn Character.is_miscopied(self) -> Bool {
+  @fate == :wrong and @is_from_tape and not @is_flipped
+}
 
 // Whether its places hold just what `text` had there.
 pub spec fn Character.is_left_from(self, array: Array, text: Str) -> Bool {
@@ -230,7 +234,8 @@ pub fn Ledger.note_flipped(edit self, position: Int) {
 // worked out, is judged as if a rebuild had put it there.
 pub spec fn Ledger.copies(self, next: Ledger, position: Int, byte: u8, is_read: Bool) -> Bool {
   typed = byte_of(@text, position)
-  is_wrong = not @accounts_for(position, byte) or (byte != typed and is_read and @is_flipped(position))
+  is_wrong =
+    not @accounts_for(position, byte) or (byte != typed and is_read and @is_flipped(position))
   copied = Copied { byte, typed, is_unfinished: @is_unfinished(position), is_wrong }
   next.taped == (if position == capacity - 1 { next.copying } else { @taped })
     and every other, before in @copying {
@@ -256,7 +261,8 @@ pub fn Ledger.note_copied(edit self, position: Int, byte: u8, is_read: Bool) {
 // Whether `next` is this ledger once a restore has wiped the disks. No older value can come back.
 pub spec fn Ledger.wipes(self, next: Ledger) -> Bool {
   every position, copied in @taped {
-    next.leftover(position) == Leftover { from_tape: @differing_copy(position), is_wiped: copied.byte != 0 }
+    next.leftover(position)
+        == Leftover { from_tape: @differing_copy(position), is_wiped: copied.byte != 0 }
       and next.earlier_values(position).is_empty()
       and next.is_unfinished(position)
       and next.origin(position) == :restore
@@ -269,7 +275,10 @@ pub fn Ledger.note_wiped(edit self) {
 
   @entries = List.filled_by(capacity, position => Entry {
     wanted: @entries[position].wanted,
-    leftover: Leftover { from_tape: @differing_copy(position), is_wiped: @taped[position].byte != 0 },
+    leftover: Leftover {
+      from_tape: @differing_copy(position),
+      is_wiped: @taped[position].byte != 0,
+    },
     is_unfinished: true,
     origin: :restore,
   })
@@ -421,9 +430,7 @@ fn Ledger.character_at(self, array: Array, start: Int, wanted: Str, is_writing: 
     invariant every other in start..worst { @fate_of(array, other) != @fate_of(array, worst) }
     invariant position == start
       or (bytes.size < position - start) == (@fate_of(array, worst) is :missing | :lost)
-    invariant if @fate_of(array, worst).is_as_typed() {
-      bytes == @text.bytes[start..position]
-    }
+    invariant if @fate_of(array, worst).is_as_typed() { bytes == @text.bytes[start..position] }
 
     if array.byte(array.layout.place_of(position)) is some(byte) { bytes.push(byte) }
     if Int(@fate_of(array, position)) > Int(@fate_of(array, worst)) { worst = position }

@@ -4,7 +4,8 @@ import ./array { Array, Change }
 import ./column
 import ./layout { Place }
 
-// A new byte comes from the text or the tape that's being written. Any other is read from its place.
+// A new byte comes from the text or the tape that's being written. Any other is read from its
+// place.
 pub data Operand { place: Place, value: u8, is_new: Bool = false }
 
 pub type Purpose =

@@ -46,7 +46,9 @@ pub view Help(on.close) {
           <li style.color="var(--write)">"Write text"</li>
           <li style.color="var(--parity)">"Write parity or a copy"</li>
           <li style.color="var(--tape)">"Copy for the tape"</li>
-          <li style.color="var(--fault)">"Fit or wipe disks, or report a loss or a failed backup"</li>
+          <li style.color="var(--fault)">
+            "Fit or wipe disks, or report a loss or a failed backup"
+          </li>
         </ul>
         <h3>"Keys"</h3>
         <shortcuts.Sheet commands={keys.commands}/>
@@ -56,12 +58,12 @@ pub view Help(on.close) {
 }
 
 table meaning(fate: Fate) -> Str {
-  :intact => "As you typed it."
-  :rebuilt => "As you typed it, and put there by a rebuild."
-  :restored => "As you typed it, and put there by a restore."
-  :unwritten => "Its write hasn't reached the disk."
+  :intact     => "As you typed it."
+  :rebuilt    => "As you typed it, and put there by a rebuild."
+  :restored   => "As you typed it, and put there by a restore."
+  :unwritten  => "Its write hasn't reached the disk."
   :unrestored => "The tape doesn't have it, or the restore didn't reach it."
-  :wrong => "Not what you typed, and the array can't tell."
-  :missing => "Its block can't be read, but a rebuild may find it."
-  :lost => "Its stripe is beyond any rebuild."
+  :wrong      => "Not what you typed, and the array can't tell."
+  :missing    => "Its block can't be read, but a rebuild may find it."
+  :lost       => "Its stripe is beyond any rebuild."
 }

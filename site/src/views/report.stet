@@ -52,7 +52,8 @@ fn problem(fate: Fate, count: Int) -> Text? {
     :missing => "Missing blocks held {count.with_noun("character", "characters")}. Rebuild to see what comes back."
     :wrong =>
       "{subject} silently wrong: the array reports no error, and only your own copy shows it."
-    :unrestored => "{subject} not restored: a restore brings back only what it writes from the tape."
+    :unrestored =>
+      "{subject} not restored: a restore brings back only what it writes from the tape."
     :unwritten => "{subject} not written, because the power was cut."
   }
 }
@@ -77,7 +78,11 @@ fn casualties_among(characters: [Character]) -> List<Casualty> {
 fn cause_of(character: Character) -> Str {
   if character.fate == :lost { return "Lost: its stripe is missing more than one block" }
   if character.fate == :unrestored {
-    return if character.is_from_tape { "Not restored: the tape doesn't have it" } else { "Not restored: the restore didn't reach it" }
+    return if character.is_from_tape {
+      "Not restored: the tape doesn't have it"
+    } else {
+      "Not restored: the restore didn't reach it"
+    }
   }
 
   if character.is_miscopied() { return "Wrong: the backup copied a wrong byte" }

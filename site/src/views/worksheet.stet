@@ -72,7 +72,11 @@ fn name_of_total(current: Work, index: Int) -> Text {
 fn source_of(operand: Operand, layout: Layout, is_restore: Bool) -> Text {
   if operand.is_new {
     origin = if is_restore { "Tape" } else { "New" }
-    return if notation.glyph(operand.value) is some(glyph) { "{origin} “{glyph}”" } else { "{origin} byte" }
+    return if notation.glyph(operand.value) is some(glyph) {
+      "{origin} “{glyph}”"
+    } else {
+      "{origin} byte"
+    }
   }
 
   if layout != :mirror and layout.is_parity(operand.place) {
