@@ -216,6 +216,7 @@ spec fn repairs_left_in(stripe: Stripe) -> Int {
 pub fn Array.apply(edit self, change: Change) {
   proved require @allows(change)
   claim (old self).becomes(self, change)
+  claim if change is :back_up(_, _) | :abandon_backup(_) { identical(self, old self) }
   claim if change.is_repair() { @repairs_left() < (old self).repairs_left() }
 
   match change {

@@ -7,7 +7,7 @@ import ./column
 import ./layout { Layout, Place, capacity }
 import ./rebuild
 import ./scrub
-import ./work { Step, Work }
+import ./work { Operand, Step, Work }
 import ./writing { Request }
 import ./writing_proof
 
@@ -90,9 +90,10 @@ spec fn is_in_hand(progress: Progress?, tasks: [Task], array: Array) -> Bool {
       tasks[0] is :write(request)
         and writing.is_made_of(current.work, request)
         and every change in current.work.changes {
-          change is :write(place, _)
+          change is :write(place, value)
             and array.layout.has(place)
-            and (array.layout.is_parity(place) or request.writes_to(place))
+            and (array.layout.is_parity(place)
+              or request.new_bytes().has(Operand { place, value, is_new: true }))
         }
     } else {
       is_right_for(current.work, tasks[0], array)
@@ -109,7 +110,7 @@ spec fn is_right_for(planned: Work, task: Task, array: Array) -> Bool {
       only_reads and planned.changes.size == 1 and rebuild.is_sound(array, planned.changes[0])
     :back_up(copied) => only_reads
       and planned.changes == [backup.change_at(array, array.layout.place_of(copied.size))]
-    :wipe => only_reads and planned.changes == [:wipe]
+    :wipe => planned.operands.is_empty() and planned.changes == [:wipe]
   }
 }
 
@@ -218,6 +219,7 @@ pub spec fn Controller.steps_to(self, next: Controller, shown: Progress) -> Bool
 
   // During a sum, the disks hold the bytes that it reads.
   is_as_shown = match shown.latest_change() {
+    some(:back_up(_, _) | :abandon_backup(_)) => next.array == @array
     some(change) => @array.becomes(next.array, change)
     none => next.array == @array and shown.work.reads_from(@array)
   }

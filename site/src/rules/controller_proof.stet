@@ -17,6 +17,70 @@ pub proof fn rebuild_outlasts_a_fault(now: Controller, next: Controller, fault: 
   claim if now.is_rebuilding() { next.is_rebuilding() }
 }
 
+// A step belongs to the job that's running, and never turns it into another.
+pub proof fn job_goes_on(now: Controller, next: Controller, shown: Progress) {
+  require now.steps_to(next, shown)
+  claim now.is_about_to_wipe() == (shown.latest_change() == :wipe) and not next.is_about_to_wipe()
+  claim if now.is_about_to_wipe() {
+    not next.is_half_written() and every operand in shown.work.operands { not operand.is_new }
+  }
+
+  claim if next.is_writing() { now.is_writing() }
+  claim if now.is_writing() { shown.latest_change() is none | some(:write(_, _) | :wipe) }
+  claim if any operand in shown.work.operands { operand.is_new } { now.is_writing() }
+  claim if now.new_copy() is none {
+    next.new_copy() is none
+      and next.tape == now.tape
+      and shown.latest_change() is not some(:back_up(_, _))
+  }
+}
+
+pub proof fn job_outlasts_a_fault(now: Controller, next: Controller, fault: Fault) {
+  require now.is_damaged_to(next, fault)
+  claim next.is_about_to_wipe() == now.is_about_to_wipe() and next.is_writing() == now.is_writing()
+  claim next.new_copy() == now.new_copy()
+  claim every task in next.tasks { now.tasks.has(task) }
+}
+
+// A backup's step leaves the disks alone. It copies just what they give for the next place, or
+// else gives up, and the tape changes only once the copy is complete.
+pub proof fn backup_goes_on(now: Controller, next: Controller, shown: Progress, copied: [u8]) {
+  require now.steps_to(next, shown), now.new_copy() is some(so_far) and so_far == copied
+  claim next.array == now.array and copied.size < capacity and not now.is_half_written()
+
+  spec place = now.array.layout.place_of(copied.size)
+  claim shown.latest_change()
+    == if shown.is_finished() { some(backup.change_at(now.array, place)) } else { none }
+  claim if not shown.is_finished() {
+    next.new_copy() == now.new_copy() and next.tape == now.tape
+  } else if now.array.recoverable_byte(place) is some(byte) {
+    if copied.size + 1 < capacity {
+      next.tape == now.tape and next.new_copy() is some(longer) and longer == copied + [byte]
+    } else {
+      not next.is_busy() and next.tape is some(filled) and filled == copied + [byte]
+    }
+  } else {
+    not next.is_busy() and next.tape == now.tape
+  }
+}
+
+// After a wipe, a place holds zero until the write that's waiting for it.
+pub proof fn wipe_protects(
+  now: Controller,
+  next: Controller,
+  shown: Progress,
+  place: Place,
+  wanted: u8,
+) {
+  require now.steps_to(next, shown), now.is_about_to_wipe(), now.array.layout.has(place)
+  require now.writes_nothing_but(place, wanted)
+  claim next.array.is_blank() and next.protects(place, wanted, 0)
+
+  job_goes_on(now, next, shown)
+  prove every task in next.tasks { now.tasks.has(task) }
+  column.zeros_are_consistent(next.array.column_at(place))
+}
+
 // The column as it'll be once any write that's half made has been finished.
 spec fn Controller.settled_column(self, place: Place) -> [u8?] {
   bytes = @array.column_at(place)
@@ -43,7 +107,7 @@ pub proof fn step_protects(
   held: u8,
 ) {
   require now.steps_to(next, shown), now.array.layout.holds_text(place)
-  require now.protects(place, wanted, held)
+  require now.protects(place, wanted, held), not now.is_about_to_wipe()
   claim next.protects(place, wanted, held)
   claim if shown.is_finished() and shown.work.has_new_byte_for(place) {
     next.protects(place, wanted, wanted)
@@ -56,7 +120,16 @@ pub proof fn step_protects(
     next.protects(place, wanted, wanted)
   }
 
-  prove every task in next.tasks { now.tasks.has(task) }
+  // A write puts nothing else there, and a rebuild only what the column held.
+  claim if next.array.byte(place) is some(byte) {
+    match shown.latest_change() {
+      some(:write(to, _)) if to == place => byte == wanted
+      some(:refill(to, _)) if to == place => byte == wanted or byte == held
+      else => true
+    }
+  }
+
+  prove every task in next.tasks { now.tasks.has(task) or task is :back_up(_) }
   prove next.writes_nothing_but(place, wanted)
 
   (before, after) = (now.array.column_at(place), next.array.column_at(place))
@@ -69,6 +142,7 @@ pub proof fn step_protects(
           writing_proof.write_is_safe(now.array, request, shown.work.changes, place, held)
         }
       }
+      :back_up(_) => prove not now.is_half_written() and not next.is_half_written() and after == before
       else => {
         prove not now.is_half_written() and not next.is_half_written()
         repair_keeps(now.array, next.array, change, place, wanted)
@@ -98,7 +172,10 @@ proof fn write_goes_on(now: Controller, next: Controller, shown: Progress, place
 
 // Neither a rebuild nor a scrub disturbs a byte that its column keeps.
 proof fn repair_keeps(now: Array, next: Array, change: Change, place: Place, value: u8) {
-  require now.layout.holds_text(place), now.allows(change), now.becomes(next, change)
+  require now.layout.holds_text(place),
+    now.allows(change),
+    now.becomes(next, change),
+    change != :wipe
   require if change is :write(to, _) { column.is_mismatched(now.column_at(to)) }
 
   spec before = now.column_at(place)

@@ -97,6 +97,8 @@ pub spec fn Lab.obeys_to(self, next: Lab, command: Command) -> Bool {
       and next.array() == @array()
       and next.controller.tape == @controller.tape
       and not next.controller.is_half_written()
+      and (next.controller.new_copy() is not none) == (job == :back_up)
+      and next.controller.is_about_to_wipe() == (job == :restore)
       and @starts(next, job)
     :cause(fault) => @controller.is_damaged_to(next.controller, fault)
       and next.ledger.text == @ledger.text
@@ -133,7 +135,6 @@ spec fn Lab.starts(self, next: Lab, job: Job) -> Bool {
     :scrub => next.ledger == @ledger and next.controller.is_scrubbing()
     :back_up => next.ledger == @ledger and next.controller.new_copy()?.size == 0
     :restore => next.ledger == @ledger
-      and next.controller.is_about_to_wipe()
       and @controller.tape is some(bytes)
       and every position in 0..capacity {
         place = @array().layout.place_of(position)
@@ -184,7 +185,8 @@ pub spec fn Lab.steps_to(self, next: Lab, shown: Progress) -> Bool {
     and next.ledger.text == @ledger.text
     and next.ledger.earlier_texts == @ledger.earlier_texts
     and (if shown.latest_change() is some(:back_up(place, byte)) {
-      @array().layout.position_at(place) is some(position)
+      @array().layout.has(place)
+        and @array().layout.position_at(place) is some(position)
         and @ledger.copies(next.ledger, position, byte, @array().byte(place) is not none)
     } else {
       @ledger.has_same_copies(next.ledger)

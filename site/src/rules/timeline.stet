@@ -131,14 +131,26 @@ fn record_rest_of_job(edit moments: List<Frozen<Moment>>) {
 
   var lab = moments[moments.size - 1].lab
   while lab.is_busy() {
-    invariant lab == moments[moments.size - 1].lab
+    invariant lab == moments[moments.size - 1].lab and is_unbroken(moments)
     decreases (lab.controller.work_left(), lab.controller.steps_left())
 
     spec before = lab
     progress = lab.step()
     prove follows(before, lab, :step(progress))
+    spec earlier = moments
     moments.push(Frozen.of(Moment { lab, event: :step(progress) }))
+    proof stays_unbroken(earlier, moments)
   }
+}
+
+proof fn stays_unbroken(earlier: [Frozen<Moment>], moments: [Frozen<Moment>]) {
+  spec last = earlier.size
+
+  require last > 0, moments.size == last + 1, identical(moments[..last], earlier)
+  require is_unbroken(earlier),
+    follows(earlier[last - 1].lab, moments[last].lab, moments[last].event)
+
+  claim is_unbroken(moments)
 }
 
 // Returns the cues that `play` needs in order to make this timeline again.

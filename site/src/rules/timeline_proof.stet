@@ -5,7 +5,7 @@ import ./lab { Command, Lab }
 import ./layout { capacity }
 import ./rebuild
 import ./rebuild_proof
-import ./timeline { Moment, Timeline, calls_for_rebuild, follows, is_unbroken }
+import ./timeline { Event, Moment, Timeline, calls_for_rebuild, follows, is_unbroken }
 
 pub proof fn rebuild_is_running(before: Lab, after: Lab, command: Command) {
   require before.obeys_to(after, command)
@@ -13,6 +13,26 @@ pub proof fn rebuild_is_running(before: Lab, after: Lab, command: Command) {
 
   if command is :cause(fault) {
     controller.rebuild_outlasts_a_fault(before.controller, after.controller, fault)
+  }
+}
+
+// Only its own command begins a restore or a backup.
+pub proof fn same_job_goes_on(before: Lab, now: Lab, event: Event) {
+  require follows(before, now, event)
+  claim event is :command(:start(_)) or now.latest_job == before.latest_job
+  claim if now.controller.is_about_to_wipe() {
+    before.controller.is_about_to_wipe() or event == :command(:start(:restore))
+  }
+
+  claim if event is :step(shown) {
+    before.controller.is_about_to_wipe() == (shown.latest_change() == :wipe)
+  }
+
+  match event {
+    :step(shown) => controller.job_goes_on(before.controller, now.controller, shown)
+    :command(:cause(fault)) =>
+      controller.job_outlasts_a_fault(before.controller, now.controller, fault)
+    else => {}
   }
 }
 
@@ -56,17 +76,26 @@ pub proof fn a_write_leaves_nothing_out(timeline: Timeline, from: Int, to: Int) 
     character.fate != :unwritten and not character.is_half_written
   }
 
-  prove every position in 0..capacity { not moments[to].lab.ledger.is_unfinished(position) } by {
+  // Nor is any "not restored", unless there has been a restore since.
+  claim if has_no_restore(moments, from, to) {
+    every character in moments[to].lab.characters() { character.fate != :unrestored }
+  }
+
+  prove every position in 0..capacity {
+    moments[to].lab.ledger.earlier_values(position).is_empty()
+      and if has_no_restore(moments, from, to) {
+        not moments[to].lab.ledger.is_unfinished(position)
+      }
+  } by {
     stays_due(timeline, from, to, position)
   }
 }
 
-// A position whose write hasn't finished is one that the controller will come to.
-spec fn is_due(lab: Lab, position: Int) -> Bool {
-  not lab.ledger.is_unfinished(position)
-    or lab.controller.will_write(lab.array().layout.place_of(position))
+pub spec fn has_no_restore(moments: [Frozen<Moment>], from: Int, to: Int) -> Bool {
+  every index in from..=to { moments[index].event != :command(:start(:restore)) }
 }
 
+// A position whose write hasn't finished is one that the controller will come to.
 proof fn stays_due(timeline: Timeline, from: Int, to: Int, position: Int) {
   require 0 < from <= to < timeline.moments.size, 0 <= position < capacity
 
@@ -75,14 +104,21 @@ proof fn stays_due(timeline: Timeline, from: Int, to: Int, position: Int) {
   require moments[from].event is :command(:start(:write(_)))
   require every index in from..=to { moments[index].event != :command(:cut_power) }
 
-  claim is_due(moments[to].lab, position)
+  spec now = moments[to].lab
+  spec place = now.array().layout.place_of(position)
+  claim now.controller.will_write(place) or now.ledger.earlier_values(position).is_empty()
+  claim if has_no_restore(moments, from, to) {
+    not now.is_restore_latest()
+      and not now.controller.is_about_to_wipe()
+      and (now.controller.will_write(place) or not now.ledger.is_unfinished(position))
+  }
 
   decreases to
 
-  (before, now) = (moments[to - 1].lab, moments[to].lab)
-  place = now.array().layout.place_of(position)
+  before = moments[to - 1].lab
   prove follows(before, now, moments[to].event)
   if from < to { stays_due(timeline, from, to - 1, position) }
+  same_job_goes_on(before, now, moments[to].event)
   if before.controller.will_write(place) {
     match moments[to].event {
       :step(shown) =>

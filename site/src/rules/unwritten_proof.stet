@@ -49,7 +49,7 @@ pub proof fn an_unwritten_character_is_an_old_one(timeline: Timeline, at: Int) {
   spec moments = timeline.moments
   spec now = moments[at].lab
 
-  require not now.controller.is_writing()
+  require not now.is_writing()
 
   claim every character in now.characters() {
     if character.fate == :unwritten {
