@@ -4,7 +4,7 @@ import ./column
 import ./controller
 import ./health { health_of }
 import ./layout { Place, capacity, no_two_bytes_share_a_place }
-import ./timeline { Timeline, follows }
+import ./timeline { Event, Timeline, follows }
 
 // Only a finished backup changes the tape, whatever else happens.
 pub proof fn only_a_finished_backup_changes_the_tape(timeline: Timeline, at: Int) {
@@ -160,12 +160,78 @@ proof fn stays_bound_for(timeline: Timeline, from: Int, to: Int, position: Int, 
   }
 }
 
-// The bytes that the ledger judges are those that were copied.
+spec fn is_wipe(event: Event) -> Bool { event is :step(shown) and shown.latest_change() == :wipe }
+
+// "Not restored" can't hide other harm. Such a byte is a zero, or just what the tape had for it at
+// the latest wipe, which is at `from`. If there has been no wipe, no byte is called that.
+pub proof fn an_unrestored_byte_is_a_restores_doing(
+  timeline: Timeline,
+  from: Int,
+  to: Int,
+  position: Int,
+) {
+  require 0 <= from <= to < timeline.moments.size, 0 <= position < capacity
+
+  spec moments = timeline.moments
+  spec now = moments[to].lab
+
+  require from == 0 or is_wipe(moments[from].event)
+  require every index in from + 1..=to { not is_wipe(moments[index].event) }
+
+  spec found = now.array().byte(now.array().layout.place_of(position))
+  spec tape = moments[from].lab.controller.tape
+  claim if position < now.ledger.text.size
+      and now.ledger.fate_of(now.array(), position) == :unrestored {
+    from > 0 and tape is some(bytes) and (found == 0 or found == bytes[position])
+  }
+
+  leftover_is_from_the_wipe(timeline, from, to, position)
+}
+
+proof fn leftover_is_from_the_wipe(timeline: Timeline, from: Int, to: Int, position: Int) {
+  require 0 <= from <= to < timeline.moments.size, 0 <= position < capacity
+
+  spec moments = timeline.moments
+  spec now = moments[to].lab
+
+  require from == 0 or is_wipe(moments[from].event)
+  require every index in from + 1..=to { not is_wipe(moments[index].event) }
+
+  spec leftover = now.ledger.leftover(position)
+  spec is_restoring = now.is_restore_latest()
+    and now.controller.is_writing()
+    and not now.controller.is_about_to_wipe()
+  claim if leftover.is_wiped or leftover.from_tape is not none or is_restoring {
+    from > 0
+      and moments[from].lab.controller.tape is some(bytes)
+      and (if leftover.from_tape is some(copied) { copied.byte == bytes[position] })
+      and if is_restoring { now.ledger.taped[position].byte == bytes[position] }
+  }
+
+  decreases to
+
+  if to > 0 {
+    before = moments[to - 1].lab
+    prove follows(before, now, moments[to].event)
+    if from < to { leftover_is_from_the_wipe(timeline, from, to - 1, position) }
+    the_ledger_knows_the_tape(timeline, to - 1, position)
+    match moments[to].event {
+      :step(shown) => controller.job_goes_on(before.controller, now.controller, shown)
+      :command(:cause(fault)) =>
+        controller.job_outlasts_a_fault(before.controller, now.controller, fault)
+      else => {}
+    }
+  }
+}
+
+// The bytes that the ledger judges are those that were copied, and a wipe always has a tape behind
+// it.
 pub proof fn the_ledger_knows_the_tape(timeline: Timeline, at: Int, position: Int) {
   require 0 <= at < timeline.moments.size, 0 <= position < capacity
 
   spec moments = timeline.moments
   spec now = moments[at].lab
+  claim if now.controller.is_about_to_wipe() { now.controller.tape is not none }
   claim if now.controller.tape is some(bytes) { bytes[position] == now.ledger.taped[position].byte }
   claim if now.controller.new_copy() is some(copied) and position < copied.size {
     copied[position] == now.ledger.copying[position].byte
