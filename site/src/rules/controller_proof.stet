@@ -77,8 +77,6 @@ pub proof fn wipe_protects(
   claim next.array.is_blank() and next.protects(place, wanted, 0)
 
   job_goes_on(now, next, shown)
-  prove every task in next.tasks { now.tasks.has(task) }
-  column.zeros_are_consistent(next.array.column_at(place))
 }
 
 // The column as it'll be once any write that's half made has been finished.

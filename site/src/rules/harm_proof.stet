@@ -46,8 +46,6 @@ pub proof fn nothing_is_wrong_without_a_hazard(timeline: Timeline, at: Int) {
     stays_safe(timeline, at, position)
     prove every held: u8 {
       if is_safe_with(now, position, held) { gives_nothing_wrong(now, position) }
-    } by {
-      is_kept(now, position, held)
     }
   }
 
@@ -163,11 +161,9 @@ proof fn step_is_safe(before: Lab, now: Lab, shown: Progress, position: Int, hel
     before.steps_to(now, shown)
   claim is_safe(now, position)
 
-  place = before.array().layout.place_of(position)
-  controller.job_goes_on(before.controller, now.controller, shown)
   if before.controller.is_about_to_wipe() {
     wipe_is_safe(before, now, shown, position, held)
-  } else if before.controller.new_copy() is some(copied) {
+  } else if before.controller.new_copy() is not none {
     copy_is_safe(before, now, shown, position, held)
   } else {
     put_is_safe(before, now, shown, position, held)
@@ -190,7 +186,6 @@ proof fn wipe_is_safe(before: Lab, now: Lab, shown: Progress, position: Int, hel
     place,
     before.ledger.taped[position].byte,
   )
-  column.zeros_are_consistent(now.array().column_at(place))
 }
 
 proof fn copy_is_safe(before: Lab, now: Lab, shown: Progress, position: Int, held: u8) {

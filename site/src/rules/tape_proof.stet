@@ -24,12 +24,6 @@ pub proof fn only_a_finished_backup_changes_the_tape(timeline: Timeline, at: Int
   }
 
   prove follows(before, now, moments[at].event)
-  if moments[at].event is :step(shown) {
-    controller.job_goes_on(before.controller, now.controller, shown)
-    if before.controller.new_copy() is some(copied) {
-      controller.backup_goes_on(before.controller, now.controller, shown, copied)
-    }
-  }
 }
 
 // A backup that nobody interrupts leaves the disks as they were. It fills the tape with what they

@@ -27,13 +27,6 @@ pub proof fn same_job_goes_on(before: Lab, now: Lab, event: Event) {
   claim if event is :step(shown) {
     before.controller.is_about_to_wipe() == (shown.latest_change() == :wipe)
   }
-
-  match event {
-    :step(shown) => controller.job_goes_on(before.controller, now.controller, shown)
-    :command(:cause(fault)) =>
-      controller.job_outlasts_a_fault(before.controller, now.controller, fault)
-    else => {}
-  }
 }
 
 // From any step of a rebuild, and for as long as nobody interferes, the disks stay on course. When
