@@ -152,6 +152,7 @@ test "after any action and Undo, the page is as it was, and the drill can be fin
     "Fail Disk 2",
     "Cut power",
     "Scrub",
+    "Back up",
     "New disks",
     "Layout",
     "Show me",
