@@ -34,7 +34,7 @@ Where the brief is silent, the page decides as follows.
 - A character shows as missing until it's rebuilt, though a real array would recalculate it for each read.
 - A byte that has a value from before an unfinished write is "not written" rather than wrong, unless its own bit was flipped to make it so.
 - Once the new byte has reached its own disk, by a write or a rebuild, the values from before it are wrong if they come back. A write that's skipped, because its block is missing, hasn't reached it.
-- A character is called rebuilt or restored until something else replaces it, be that a flipped bit or a write, even if that write's parity never follows.
+- A character is called rebuilt or restored until a job or a flipped bit replaces it, even by a write whose parity never follows.
 - A scrub needs at least one whole stripe, and then checks every column that has no gap. A column is the bytes at one offset of a stripe, one from each disk.
 - A fault strikes at once. A new job begins after the running one has finished.
 - Text is stored as UTF-8, and a character of several bytes fares as badly as the worst of them. The order is intact, rebuilt, restored, not written, not restored, silently wrong, missing and lost.
@@ -47,7 +47,7 @@ Where the brief is silent, the page decides as follows.
 - A reload keeps no experiment, so only a copied link does. The browser remembers which drills are done.
 
 ### The tape
-- New disks come with an empty tape, and Restore is offered once it's filled.
+- New disks come with an empty tape, and Restore is offered once it's filled, so it can't be queued behind the first backup.
 - A backup copies all 24 places for text in order, padding included. A missing byte is worked out as a rebuild would, and stays missing on the disks. If its stripe is missing two blocks, the backup fails, and reports no stripe lost.
 - The new copy replaces the tape only at its final byte, so a failure or a power cut leaves the old one.
 - A restore's first step replaces every failed disk and sets every byte to zero. Then it writes every column whole, and faults and power cuts do to it what they do to a write.
@@ -72,16 +72,22 @@ These hold for every layout, of the same code that the page runs. Each moment of
 
 **The rebuild** (`rebuild_proof.stet`, and `Timeline.give`)
 - **Rules 1 and 2,** whatever the disks contain, for a rebuild that runs to its end. If a fault strikes on the way, they hold of the disks as that fault left them. A rebuild never changes a byte that survived.
-- No code outside `array.stet` can fill a gap with anything but the exclusive-or of its column, or fill one at all in a stripe that's missing two blocks. Only such a stripe is ever lost.
-- **Rule 3.** A failed disk holds no bytes, and every byte that the rebuild reads comes from a working disk (`rebuild.stet`). It's given only the array, so it can't reach the text.
+- Short of wiping every disk, no code outside `array.stet` can fill a gap with anything but the exclusive-or of its column, or fill one at all in a stripe that's missing two blocks. Only such a stripe is ever lost.
+- **Rule 3.** A failed disk holds no bytes, and every byte that the rebuild reads comes from a working disk (`rebuild.stet`). It's given only the array, so it can't reach the text or the tape.
 - An idle controller accepts a rebuild exactly when there's something to repair or report. Every job ends, and no step panics, short of running out of stack.
 
+**The tape** (`tape_proof.stet`, `backup.stet`, `controller_proof.stet`)
+- **Rule 4,** with every disk working at the end.
+- **Rule 5.** The tape changes only at the step that copies a backup's 24th byte, whatever faults and power cuts there are. No step of a backup changes the disks, and every byte that it reads comes from a working one. Each byte that it copies is on its disk just then, or is the exclusive-or of its column in a stripe that's missing no other block. It's given only the array, so it can't reach the text.
+- A backup that nobody interrupts fills the tape with all 24 bytes, unless one of them could only be guessed. Then it leaves the old tape.
+- An idle controller always accepts a backup, and accepts a restore exactly when the tape is filled.
+
 **The harm** (`harm_proof.stet`)
-- Until a bit is flipped, or the power is cut between two writes to one column, no byte is silently wrong and no stripe is mismatched. That holds through any number of writes, rebuilds, scrubs, failed disks, bad blocks and other power cuts, at any steps. It leaves out the moments between two writes to one column. The only character that can be silently wrong until then is a half-written one.
+- **Rule 6.** Until a bit is flipped, or the power is cut between two writes to one column, no byte is silently wrong and no stripe is mismatched. That holds through any number of writes, rebuilds, scrubs, backups, restores, failed disks, bad blocks and other power cuts, at any steps. It leaves out the moments between two writes to one column. The only character that can be silently wrong until then is a half-written one.
 
 **Writes and scrubs** (`writing.stet`, `writing_proof.stet`, `scrub.stet`, `timeline_proof.stet`)
 - An idle controller accepts any text but the one that it has already written in full.
-- A write asks for each byte that differs from the last text or whose last write never finished, with the text's own value, and for no others but padding. Once it has ended with no power cut, no character is "not written" or half written.
+- A write asks for each byte that differs from the last text or whose last write never finished, with the text's own value, and for no others but padding. Once it has ended with no power cut, no character is "not written" or half written. Nor is any "not restored", until the next restore.
 - Writing a whole column leaves the new bytes with parity that matches, whatever was there. A finished write of one byte reads back, and leaves the rest of its column recoverable, even with one disk missing. Parity that was consistent stays so.
 - A scrub writes only to parity, only where it's wrong, and what it writes is the exclusive-or of the text beside it. One that nobody interrupts leaves no stripe mismatched.
 
@@ -90,7 +96,8 @@ These hold for every layout, of the same code that the page runs. Each moment of
 - Each byte that's written is a new one or the sum's result. In a scrub it's a total along the way, since the sum goes on to compare that with the old parity.
 
 **What the apprentice is told** (`ledger.stet`, `unwritten_proof.stet`, `health.stet`, `lab.stet`)
-- A byte is intact or rebuilt exactly when the disks hold what was typed, and rebuilt only if a rebuild was the last thing to put it there. One that's gone is lost if its stripe was reported, and otherwise missing. Any other is wrong, unless it's a value from before an unfinished write that hasn't reached its disk, and no flipped bit made it so.
+- A byte is intact, rebuilt or restored exactly when the disks hold what was typed, and rebuilt or restored only if that job was the last thing to put it there. One that's gone is lost if its stripe was reported, and otherwise missing. Any other is wrong, unless a restore left it or it's a value from before an unfinished write that hasn't reached its disk, and no flipped bit made it so.
+- A byte that's called "not restored" is a zero, or just what the tape had for it at the latest restore. None is called that before a restore's first step.
 - A byte that has reached its disk is never again called "not written", unless a later text changes it.
 - When no write is running, a character that's called "not written" holds just what an earlier text or the blank disks had there. One that's called half written has several bytes, and no text so far has had them in those places.
 - Every byte belongs to one character, which fares as the worst of its bytes unless it's half written. Each stripe's label fits what its disks hold.
@@ -103,18 +110,19 @@ These hold for every layout, of the same code that the page runs. Each moment of
 The proofs stop at the values that the views are given. They cover only the calls that return, and take it that the small helpers in their claims do.
 
 ## What's only tested
-- Just which bytes come back wrong after a torn write or a flipped bit, and when a column is written whole rather than patched. Generated experiments are compared with a plain model that shares no code with the page (`model.tests`).
+- Just which bytes come back wrong after a torn write or a flipped bit, how long one stays "not restored", which bytes Write sends after a restore, and when a column is written whole rather than patched. Generated experiments are compared with a plain model that shares no code with the page (`model.tests`).
+- That a restore takes just the steps of a write, in the same order.
 - That parity rotates, and the order in which the text is dealt out.
-- Which commands are offered, apart from a write or a rebuild while the controller is idle. That a command is valid when it's carried out is also checked at run time, as are the indexes that aren't proved in range.
-- What a wrong or unwritten character is shown as, and the cause that the damage report gives. What decides that cause is proved: the ledger's record of flipped bits, and which characters are half written.
+- Which commands are offered, apart from a write, a rebuild, a backup or a restore while the controller is idle. That a command is valid when it's carried out is also checked at run time, as are the indexes that aren't proved in range.
+- What a character that isn't as typed is shown as, and the cause that the damage report gives. What decides that cause is proved: the ledger's record of flipped bits and of what was copied, and which characters are half written.
 - Playback, Undo, the drills, the links, and all that the page draws and says. Page tests read the disks, sums and reports back, and compare them with answers worked out by hand.
 
 ## The code
 | In site/src | What it has |
 |-|-|
-| rules/ | The disks, the controller, the ledger of what was typed, the timeline, the drills and the links. It has no vars or views, and the longer proofs are in its `_proof` files |
+| rules/ | The disks, the tape, the controller, the ledger of what was typed, the timeline, the drills and the links. It has no vars or views, and the longer proofs are in its `_proof` files |
 | session, training, sharing, keys | The page's state, and what changes it |
 | narration, briefing, notation | The words |
 | views/ | The drawing, with a style sheet for each file |
 
-The page uses Stet's look, icons, menus, tabs, dialog, toasts, tooltips, shortcuts and undo, and extra/data_table for the damage report. It leaves two parts that might have fitted. The rack isn't a data_table, since it's a picture of disks whose rows mustn't be sorted or turned into cards. The text that comes back isn't a diff_view, since that compares lines and words, and here each character has a fate of its own.
+The page uses Stet's look, icons, menus, tabs, dialog, toasts, tooltips, shortcuts and undo, and extra/data_table for the damage report. It leaves two parts that might have fitted. The rack and the tape aren't data_tables, since they're pictures whose bytes mustn't be sorted or turned into cards. The text that comes back isn't a diff_view, since that compares lines and words, and here each character has a fate of its own.
