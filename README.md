@@ -15,6 +15,7 @@ It's written in Stet, whose pages are experimental. It has been tried only in Ch
 - **Break something** at any step: fail a disk, cut the power, or press a block to make it unreadable or flip a bit in it. That replaces the rest of the timeline, and Undo brings it back.
 - **Rebuild** replaces failed disks and recalculates what's missing. **Scrub** rewrites parity that doesn't match.
 - **Back up** copies the disks' text to the one tape. **Restore** wipes the disks and writes the tape back.
+- **Stop job** calls off the running job, without the harm that a power cut can do to parity.
 - **Nine drills** lead from one lost disk to the write hole and the tape, and each can be demonstrated. **Copy link** shares an experiment of up to 60 commands. **Help** lists the keys.
 
 ## The rules
@@ -24,6 +25,7 @@ It's written in Stet, whose pages are experimental. It has been tried only in Ch
 4. A restore that nothing disturbs leaves exactly the tape's bytes on the disks, with every stripe consistent, whatever state they were in.
 5. Only a finished backup changes the tape. A backup uses only surviving disks, changes nothing on them, and guesses nothing.
 6. Until a bit is flipped, or the power is cut between two writes to one column, no byte is silently wrong.
+7. Stopping a job undoes nothing that had reached the disks, and never changes the tape.
 
 Where the brief is silent, the page decides as follows.
 - A mirror is two disks, and its copy is treated as the parity of one block.
@@ -49,7 +51,7 @@ Where the brief is silent, the page decides as follows.
 ### The tape
 - New disks come with an empty tape, and Restore is offered once it's filled, so it can't be queued behind the first backup.
 - A backup copies all 24 places for text in order, padding included. A missing byte is worked out as a rebuild would, and stays missing on the disks. If its stripe is missing two blocks, the backup fails, and reports no stripe lost.
-- The new copy replaces the tape only at its final byte, so a failure or a power cut leaves the old one.
+- The new copy replaces the tape only at its final byte, so a failure, a stop or a power cut leaves the old one.
 - A restore's first step replaces every failed disk and sets every byte to zero. Then it writes every column whole, and faults and power cuts do to it what they do to a write.
 - A byte is "restored" if it's as typed, and a restore was the last to put it there.
 - It's "not restored" if it isn't as typed, and is the tape's byte or a zero that the tape's byte has yet to replace. It stays so, through rebuilds and later backups, until a write of it lands or finishes. A flipped bit never makes it so.
@@ -57,7 +59,7 @@ Where the brief is silent, the page decides as follows.
 - After a restore, Write counts a byte as unfinished if it differs from the text at the backup, was unfinished then, or wasn't finished by the restore. It puts back no other wrong byte.
 - None of the first seven drills is met once a restore has begun.
 
-Where the ticket for the tape is silent, the page decides as follows.
+The ticket for the tape was silent on these, and the owner has since confirmed them.
 - Back up is always offered, even for blank disks or when it's bound to fail.
 - A byte that the restore brought back as typed, and that a later text changes, is "not written" until that write lands. The restore isn't blamed for it.
 - A byte that's worked out is judged as if a rebuild had put it there, and padding is judged against zero. A wrong copy that happens to be what the latest text has is "restored".
@@ -66,6 +68,15 @@ Where the ticket for the tape is silent, the page decides as follows.
 - Once the tape's byte has reached its disk, the zero before it is wrong if a rebuild brings it back.
 - A restore that's cut before its first step changes neither the disks nor what Write sends, but has begun as far as the drills go.
 - "Go to the tape" needs some text to have been written.
+
+### Stopping a job
+**For the owner to check:** the ticket has a job stop at the step that's shown. Between two writes to one column, that would leave the parity stale with no power cut, which breaks rule 6. So at just those steps, a write or a restore first finishes that column. That's at most four more steps, and they're on the timeline before the stop. If it was the job's last column, the job is complete, and the stop is still marked.
+
+- Stop job is offered whenever a job is running. It drops the rest of the job, and leaves the controller idle.
+- What a stopped write or restore hadn't reached is "not written" or "not restored", as after a power cut, and Write sends it. A character of several bytes can be left half written.
+- A stopped rebuild leaves the rest missing, and Rebuild carries on from there. A stopped scrub or backup starts from the top next time.
+- No drill counts a stop as a power cut, and its mark on the timeline isn't colored as a fault.
+- The verdict and the damage report say that a write "was interrupted", whichever did it. Every reason is shown whole, at any width.
 
 ## What's proved
 These hold for every layout, of the same code that the page runs. Each moment of a timeline is proved to come from the one before by just the command or step that it shows (`timeline.stet`).
