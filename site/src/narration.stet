@@ -2,7 +2,7 @@
 import ./notation { disk_name, hex, parity_name, stripe_name }
 import ./rules/array { Array, Change, Fault }
 import ./rules/controller { Progress }
-import ./rules/lab { Command, Lab }
+import ./rules/lab { Command, Job, Lab }
 import ./rules/layout { Layout, Place, capacity }
 import ./rules/timeline { Moment }
 import ./rules/work { Operand, Work }
@@ -47,6 +47,16 @@ fn explain_command(lab: Lab, command: Command) -> Text {
     } else {
       "The controller has forgotten its job. The disks keep whatever had reached them."
     }
+    :stop_job => explain_stop(lab.latest_job else panic("only a job can be stopped"), parity)
+  }
+}
+
+fn explain_stop(job: Job, parity: Str) -> Text {
+  match job {
+    :write(_) | :restore => "Unlike a power cut, a stop waits until what was written has its {parity}. Write sends anything that's left."
+    :rebuild => "The disks keep whatever had been rebuilt. Rebuild carries on from there."
+    :scrub => "The disks keep whatever had been mended. The next scrub starts from the top."
+    :back_up => "The unfinished copy is dropped, and the tape is as it was. The next backup starts from the top."
   }
 }
 

@@ -22,6 +22,7 @@ pub fn command_name(command: Command) -> Text {
     :cause(:spoil_block(_, disk)) => "A block goes bad on {disk_name(disk)}"
     :cause(:flip_bit(place)) => "A bit flips on {disk_name(place.disk)}"
     :cut_power => "The power is cut"
+    :stop_job => "The job is stopped"
   }
 }
 
@@ -35,6 +36,7 @@ pub table command_icon(command: Command) -> icons.Drawing {
   :cause(:spoil_block(_, _)) => icons.ban
   :cause(:flip_bit(_))       => icons.binary
   :cut_power                 => icons.zap_off
+  :stop_job                  => icons.circle_stop
 }
 
 pub fn hex(byte: u8) -> Text { byte.hex(2).upper_ascii() }

@@ -303,7 +303,7 @@ fn move_on(edit tasks: List<Task>, edit tape: Tape?, finished: Work) {
 }
 
 // Whatever was in the controller's memory is gone. The disks and the tape stay exactly as they are.
-pub fn Controller.cut_power(edit self) {
+pub fn Controller.drop_job(edit self) {
   claim @array == old @array and @tape == old @tape and not @is_busy()
 
   @tasks = []
@@ -322,7 +322,7 @@ pub spec fn Controller.is_damaged_to(self, next: Controller, fault: Fault) -> Bo
 }
 
 // Whether some of a column's writes have been made, and some haven't.
-pub spec fn Controller.is_half_written(self) -> Bool {
+pub fn Controller.is_half_written(self) -> Bool {
   @progress is some(current) and current.has_begun_writing()
 }
 

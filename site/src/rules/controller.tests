@@ -51,7 +51,7 @@ test "a power cut leaves the parity stale only between the two writes" {
   steps = each(0..6)
   var controller = patching()
   controller.take_steps(steps)
-  controller.cut_power()
+  controller.drop_job()
   expect controller.array.stripes[3].is_consistent() == (steps != 5)
 }
 
@@ -90,7 +90,7 @@ test "a second failure during a rebuild loses just the stripes that weren't fini
 test "a scrub mends stale parity, and skips a stripe that it can't check" {
   var controller = patching()
   controller.take_steps(5)
-  controller.cut_power()
+  controller.drop_job()
   controller.suffer(:spoil_block(0, 0))
   controller.start_scrub()
   expect controller.finish() == 6 * 7 + 1
@@ -141,7 +141,7 @@ test "so does a rebuild that starts from a torn write, wherever it tore and whic
     tears += 1
     for disk in 0..layout.disk_count {
       var torn = copy writer
-      torn.cut_power()
+      torn.drop_job()
       torn.suffer(:fail_disk(disk))
       expected = rebuild_proof.rebuilt(torn.array)
       torn.start_rebuild()
@@ -204,7 +204,7 @@ test "a block that's half rebuilt still counts as missing for a backup" {
   controller.suffer(:fail_disk(1))
   controller.start_rebuild()
   controller.take_steps(1 + 6)
-  controller.cut_power()
+  controller.drop_job()
   controller.suffer(:spoil_block(0, 0))
   controller.start_backup()
   expect controller.finish() == 1 and controller.tape is none

@@ -158,7 +158,7 @@ fn look_back(experiment: Timeline) -> Past {
         // Only a rebuild reports a stripe lost, and only a restore clears that.
         if moment.lab.array().stripes.any(it => it.is_lost) { past.has_restored_after_loss = true }
       }
-      :start(_) => {}
+      :start(_) | :stop_job => {}
     }
   }
 

@@ -75,6 +75,12 @@ test "a torn write does no harm if it's the parity's disk that fails" {
   expect not Drill.write_hole.is_met(attempt(torn_write + [fail_disk(0), rebuild]))
 }
 
+test "stopping a write at any step leaves no hole to find or to close" {
+  stopped = [torn_write[0], Cue { steps: each(0..18), command: :stop_job }]
+  experiment = attempt(stopped + [fail_disk(3), rebuild])
+  expect not Drill.write_hole.is_met(experiment) and not Drill.close_the_hole.is_met(experiment)
+}
+
 test "the hole isn't closed by a scrub that comes after the failure" {
   cues = torn_write + [fail_disk(0), rebuild, after_job(:start(:scrub))]
   expect not Drill.close_the_hole.is_met(attempt(cues))
@@ -101,7 +107,8 @@ test "losing any one disk and rebuilding it does a drill, whatever the text" (
     == [if layout == :mirror { Drill.mirror } else { Drill.lose_a_disk }]
 }
 
-test "a drill that asks for a rebuild isn't done if the power is cut before its end" {
+test "a drill that asks for a rebuild isn't done if it's cut or stopped before its end" {
+  interruption = each(Command.cut_power, :stop_job)
   text: Message = each(sample_text, "Hi")
   faults: List<Cue> =
     each([fail_disk(0)], [fail_disk(0), fail_disk(1)], [spoil(0, 0), spoil(1, 0), fail_disk(1)])
@@ -109,7 +116,7 @@ test "a drill that asks for a rebuild isn't done if the power is cut before its 
   for index in 0..whole.end() {
     var experiment = copy whole
     experiment.seek(index)
-    experiment.give(:cut_power)
+    experiment.give(interruption)
     expect Drill.all.filter(drill => drill.is_met(experiment)) == []
   }
 }

@@ -10,7 +10,7 @@ import ./writing
 pub type Job = write(Message) | rebuild | scrub | back_up | restore
 
 // What an apprentice can do.
-pub type Command = start(Job) | cause(Fault) | cut_power
+pub type Command = start(Job) | cause(Fault) | cut_power | stop_job
 
 pub type Lab {
   pub readonly controller: Controller,
@@ -74,7 +74,7 @@ pub fn Lab.accepts(self, command: Command) -> Bool {
   match command {
     :start(job) => not @is_busy() and @has_work_for(job)
     :cause(fault) => @array().can_suffer(fault)
-    :cut_power => @is_busy()
+    :cut_power | :stop_job => @is_busy()
   }
 }
 
@@ -113,10 +113,11 @@ pub spec fn Lab.obeys_to(self, next: Lab, command: Command) -> Bool {
             == (if is_flipped { :ordinary } else { @ledger.origin(position) })
           and next.ledger.is_flipped(position) == (@ledger.is_flipped(position) != is_flipped)
       }
-    :cut_power => next.array() == @array()
+    :cut_power | :stop_job => next.array() == @array()
       and next.controller.tape == @controller.tape
       and next.ledger == @ledger
       and not next.is_busy()
+      and if command == :stop_job { not @controller.is_half_written() }
   }
 }
 
@@ -144,8 +145,9 @@ spec fn Lab.starts(self, next: Lab, job: Job) -> Bool {
   }
 }
 
+// A stop is obeyed only between columns, and the job may have ended while it waited for that.
 pub fn Lab.obey(edit self, command: Command) {
-  require @accepts(command)
+  require if command == :stop_job { not @controller.is_half_written() } else { @accepts(command) }
   claim (old self).obeys_to(self, command)
 
   match command {
@@ -156,7 +158,7 @@ pub fn Lab.obey(edit self, command: Command) {
         @ledger.note_flipped(position)
       }
     }
-    :cut_power => @controller.cut_power()
+    :cut_power | :stop_job => @controller.drop_job()
   }
 }
 

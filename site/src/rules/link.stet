@@ -46,6 +46,7 @@ fn spell(command: Command) -> Text {
     :cause(:spoil_block(stripe, disk)) => "spoil.{stripe}.{disk}"
     :cause(:flip_bit(place)) => "flip.{place.stripe}.{place.offset}.{place.disk}"
     :cut_power => "cut"
+    :stop_job => "stop"
   }
 }
 
@@ -67,6 +68,7 @@ fn read_command(words: [Str]) -> Command? {
       disk: try disk.to_int(),
     }))
     ["cut"] => :cut_power
+    ["stop"] => :stop_job
     else => none
   }
 }

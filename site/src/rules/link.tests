@@ -18,6 +18,8 @@ test "a link that makes no sense is refused" {
     "mirror-x",
     "mirror-0-",
     "mirror-0-0.cut",
+    "mirror-0-0.stop",
+    "mirror-0-0.write.4869-4.stop",
     "mirror-0-0.restore",
     "mirror-0-0.write.4869-0.melt",
     "mirror-0-0.fail.2",
@@ -42,4 +44,9 @@ test "the longest link can be made and opened, but not one command more" {
   experiment.seek(experiment.end())
   experiment.give(:start(:scrub))
   expect encode(experiment) is none
+}
+
+test "a stop at any step reads back, even one that let the job finish" {
+  stopped = decode("mirror-9-0.write.4869-{each(0..4)}.stop") else panic("the write is running")
+  expect decode(encode(stopped) else "") == stopped
 }

@@ -104,7 +104,10 @@ pub fn Timeline.give(edit self, command: Command) -> ignorable Bool {
   if not @accepts(command) { return false }
 
   @moments.truncate(@cursor + 1)
-  if command is :start(_) { record_rest_of_job(edit @moments) }
+  if command is :start(_) { record_rest_of(:job, edit @moments) }
+
+  // Stopping between two writes to one column would open the write hole, as a power cut does.
+  if command == :stop_job { record_rest_of(:column, edit @moments) }
   var lab = @moments[@moments.size - 1].lab
   spec before = lab
 
@@ -114,23 +117,32 @@ pub fn Timeline.give(edit self, command: Command) -> ignorable Bool {
   proof timeline_proof.rebuild_is_running(before, after, command)
   @moments.push(Frozen.of(Moment { lab, event: :command(command) }))
   @cursor = @moments.size - 1
-  record_rest_of_job(edit @moments)
+  record_rest_of(:job, edit @moments)
   prove @moments[@cursor].lab == after
   proof timeline_proof.rebuild_runs_its_course(@moments, @cursor, @moments.size - 1)
   true
 }
 
-fn record_rest_of_job(edit moments: List<Frozen<Moment>>) {
+type Stretch = job | column
+
+fn is_amid(stretch: Stretch, lab: Lab) -> Bool {
+  match stretch {
+    :job => lab.is_busy()
+    :column => lab.controller.is_half_written()
+  }
+}
+
+fn record_rest_of(stretch: Stretch, edit moments: List<Frozen<Moment>>) {
   require not moments.is_empty()
   proved require is_unbroken(moments)
   claim never panics except ["deep recursion"]
   claim terminates
   claim moments.size >= (old moments).size and identical(moments[..(old moments).size], old moments)
   claim every index in (old moments).size..moments.size { moments[index].event is :step(_) }
-  claim is_unbroken(moments) and not moments[moments.size - 1].lab.is_busy()
+  claim is_unbroken(moments) and not is_amid(stretch, moments[moments.size - 1].lab)
 
   var lab = moments[moments.size - 1].lab
-  while lab.is_busy() {
+  while is_amid(stretch, lab) {
     invariant lab == moments[moments.size - 1].lab and is_unbroken(moments)
     decreases (lab.controller.work_left(), lab.controller.steps_left())
 
@@ -156,11 +168,15 @@ proof fn stays_unbroken(earlier: [Frozen<Moment>], moments: [Frozen<Moment>]) {
 // Returns the cues that `play` needs in order to make this timeline again.
 pub fn Timeline.cues(self) -> List<Cue> {
   var cues = List<Cue>(), steps = 0
-  for moment in @moments {
+  for index, moment in @moments {
     match moment.event {
       :begin => {}
       :step(_) => steps += 1
-      :command(command) => cues.push(Cue { steps: replace(edit steps, 0), command })
+      :command(command) => {
+        // A stop that comes after the job's last step was asked for before that step.
+        if command == :stop_job and not @moments[index - 1].lab.is_busy() { steps -= 1 }
+        cues.push(Cue { steps: replace(edit steps, 0), command })
+      }
     }
   }
 
