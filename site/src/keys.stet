@@ -12,6 +12,7 @@ pub type Shortcut =
   | scrub
   | back_up
   | restore
+  | stop_job
   | cut_power
   | undo
 
@@ -25,6 +26,7 @@ pub const commands: List<Command<Shortcut>> = [
   Command { id: :scrub, label: "Scrub", keys: "s" },
   Command { id: :back_up, label: "Back up", keys: "b" },
   Command { id: :restore, label: "Restore from tape", keys: "t" },
+  Command { id: :stop_job, label: "Stop the job", keys: "x" },
   Command { id: :cut_power, label: "Cut the power", keys: "c" },
   Command { id: :undo, label: "Undo", keys: "mod+z" },
 ]
@@ -40,6 +42,7 @@ pub fn run(shortcut: Shortcut) {
     :scrub => session.give(:start(:scrub))
     :back_up => session.give(:start(:back_up))
     :restore => session.give(:start(:restore))
+    :stop_job => session.give(:stop_job)
     :cut_power => session.give(:cut_power)
     :undo => session.take_back()
   }

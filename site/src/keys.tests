@@ -95,3 +95,9 @@ test "the help explains the tape, and every fate" {
   expect tab.texts(css(".fates [data-fate=unrestored] + dd"))
     == ["The tape doesn't have it, or the restore didn't reach it."]
 }
+
+test "the help explains Stop job, and lists its key" {
+  tab = open_tab("/")
+  tab.click("Help")
+  expect tab.is_visible("Stopping a job") and tab.is_visible("Stop the job")
+}

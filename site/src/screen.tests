@@ -43,3 +43,23 @@ pub fn is_drill_met(tab: BrowserTab) -> Bool { tab.is_visible("That's it") }
 
 // The tape's bytes as characters, which is none of them if it's empty.
 pub fn on_tape(tab: BrowserTab) -> Text { tab.texts(css(".tape li b")).join("").replace("␣", " ") }
+
+pub fn cursor(tab: BrowserTab) -> Int { tab.value("Step").to_int() else panic("it's a slider") }
+
+// Runs a job to its end, and returns how many steps came after its command.
+pub fn count_steps(tab: BrowserTab, job: Str) -> Int {
+  tab.click(job)
+  start = cursor(tab)
+  tab.click("Skip ahead")
+  cursor(tab) - start
+}
+
+pub fn begin(tab: BrowserTab, job: Str, steps: Int) {
+  tab.click(job)
+  tab.type("Step", "{cursor(tab) + steps}")
+}
+
+pub fn write(tab: BrowserTab, text: Str) {
+  tab.type("Text", text)
+  run(tab, "Write")
+}

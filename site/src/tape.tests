@@ -1,8 +1,8 @@
 // Backing up to the tape, and restoring from it.
 import test_tabs { BrowserTab, css, open_tab }
 import ./screen {
-  caption, damage_report, disk, health, is_drill_met, on_tape, position, read_back, run, tally,
-  verdict, working,
+  begin, caption, count_steps, cursor, damage_report, disk, health, is_drill_met, on_tape, position,
+  read_back, run, tally, verdict, working, write,
 }
 
 with test_tabs
@@ -13,26 +13,6 @@ const not_on_tape = "Not restored: the tape doesn't have it"
 const not_reached = "Not restored: the restore didn't reach it"
 const bad_copy = "Wrong: the backup copied a wrong byte"
 const all_consistent: List<Text> = List.filled(4, "Consistent")
-
-fn cursor(tab: BrowserTab) -> Int { tab.value("Step").to_int() else panic("it's a slider") }
-
-// Runs a job to its end, and returns how many steps came after its command.
-fn count_steps(tab: BrowserTab, job: Str) -> Int {
-  tab.click(job)
-  start = cursor(tab)
-  tab.click("Skip ahead")
-  cursor(tab) - start
-}
-
-fn begin(tab: BrowserTab, job: Str, steps: Int) {
-  tab.click(job)
-  tab.type("Step", "{cursor(tab) + steps}")
-}
-
-fn write(tab: BrowserTab, text: Str) {
-  tab.type("Text", text)
-  run(tab, "Write")
-}
 
 fn spoil_stripe_2(tab: BrowserTab) {
   tab.click("Fail Disk 2")

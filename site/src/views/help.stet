@@ -26,6 +26,10 @@ pub view Help(on.close) {
         <p>
           "The page marks wrong bytes and mismatched stripes for you. The controller can't see those marks, or the text that you typed."
         </p>
+        <h3>"Stopping a job"</h3>
+        <p>
+          "Stop job calls off the running job, undoes nothing, and leaves the tape as it was. Unlike a power cut, it first takes any steps that are needed to give a written byte its parity or copy. Write and Rebuild then do what's left, but a scrub or a backup starts from the top."
+        </p>
         <h3>"The tape"</h3>
         <p>
           "An array is no backup. Back up copies what the disks hold, right or wrong, and replaces the tape at its last byte. Restore wipes the disks and writes the tape back, so whatever was written since is gone."

@@ -21,8 +21,8 @@ h2 { display: flex; align-items: center; gap: 0.35rem; margin: 0; color: var(--d
 h3 { margin: 0 0 0.15rem; font-size: 0.98rem; overflow-wrap: anywhere }
 p { margin: 0; color: #c9d4e0; font-size: 0.9rem; line-height: 1.35 }
 
-.orders { display: flex; gap: 0.35rem }
-.orders button { flex: auto; padding-inline: 0.45rem; white-space: nowrap }
+.orders { display: grid; grid-template-columns: 1fr 1fr; gap: 0.35rem }
+.orders button { padding-inline: 0.45rem; white-space: nowrap }
 .hazard:enabled { color: var(--fault) }
 
 @media (width < 56rem) {

@@ -52,6 +52,9 @@ pub view Panel() {
       >
         "Scrub"
       </Order>
+      <Order command={:stop_job} data-tip="Call the job off, without cutting the power">
+        "Stop job"
+      </Order>
       <Order command={:cut_power} class="hazard" data-tip="Interrupt the job at this step">
         "Cut power"
       </Order>

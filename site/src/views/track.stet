@@ -32,7 +32,7 @@ pub view Track() {
       name = notation.command_name(marker.command)
       <button
         class="plain marker"
-        class.fault={marker.command is not :start(_)}
+        class.fault={marker.command is :cause(_) | :cut_power}
         style.left="{marker.left}%"
         aria-label="Go to step {marker.index}: {name}"
         data-tip={name}
