@@ -7,7 +7,7 @@ with test_tabs
 const friday = "Payroll is due on Friday"
 const monday = "Payroll is due on Monday"
 const stale = "Wrong: rebuilt from a stale or spoiled block"
-const half_written = "Wrong: the power was cut between its bytes"
+const half_written = "Wrong: the write was interrupted between its bytes"
 
 // Opens "Find the write hole", and writes a text to its end on new disks.
 fn holding(text: Str, layout: Str = "Parity, 4 disks") -> BrowserTab {

@@ -31,7 +31,7 @@ test "the write hole is reported against the character that it hit" {
   tab.click("Fail Disk 4")
   rebuild(tab)
   expect verdict(tab)
-    == "1 character is silently wrong: the array reports no error, and only your own copy shows it. 2 characters are not written, because the power was cut."
+    == "1 character is silently wrong: the array reports no error, and only your own copy shows it. 2 characters are not written, because the write was interrupted."
   expect tab.texts(css("tbody td"))
     == ["23", "a", "j", "Disk 4, Stripe 4", "Wrong: rebuilt from a stale or spoiled block"]
 }

@@ -1,8 +1,8 @@
 // Stopping a job without cutting the power.
 import test_tabs { BrowserTab, css, open_tab, wait }
 import ./screen {
-  begin, caption, count_steps, cursor, health, is_drill_met, on_tape, position, read_back, run,
-  tally, write,
+  begin, caption, count_steps, cursor, damage_report, health, is_drill_met, on_tape, position,
+  read_back, run, tally, verdict, write,
 }
 
 with test_tabs
@@ -41,6 +41,32 @@ test "a backup is called off when a disk fails, and the rebuild begins at once" 
     expect shown.is_visible("Go to step 63: Start a rebuild")
     expect shown.attribute(css(".marker.fault"), "data-tip") == "Disk 2 fails"
   }
+}
+
+test "a write that's stopped or cut is said to have been interrupted, and Write finishes it" {
+  tab = open_tab("/")
+  tab.type("Text", monday)
+  begin(tab, "Write", 8)
+  tab.click(each("Stop job", "Cut power"))
+  expect position(tab) == "Step 59 of 59" and read_back(tab) == "Payroll is due on Mriday"
+  expect verdict(tab) == "2 characters are not written, because the write was interrupted."
+  expect count_steps(tab, "Write") == 12 and tally(tab) == ["24 intact"]
+}
+
+test "a stop between the bytes of a character leaves it half written" {
+  tab = open_tab("/")
+  tab.type("Text", "a🙂")
+  begin(tab, "New disks", 6)
+  tab.click("Stop job")
+  expect damage_report(tab) == [
+    "2",
+    "🙂",
+    "\u{FFFD}",
+    "Disk 1, Stripe 1",
+    "Wrong: the write was interrupted between its bytes",
+  ]
+  run(tab, "Write")
+  expect tally(tab) == ["2 intact"]
 }
 
 test "a stopped rebuild carries on from where it was" {

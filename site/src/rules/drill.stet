@@ -116,7 +116,7 @@ fn is_all_as_typed(lab: Lab) -> Bool {
   not lab.ledger.text.is_empty() and lab.characters().all(character => character.fate.is_as_typed())
 }
 
-// The characters that a flip or a rebuild made wrong. A half-written one took only a power cut.
+// The characters that a flip or a rebuild made wrong. A half-written one was only interrupted.
 fn garbled(lab: Lab) -> List<Character> {
   lab.characters().filter(character => character.fate == :wrong and not character.is_half_written)
 }

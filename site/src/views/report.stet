@@ -54,7 +54,7 @@ fn problem(fate: Fate, count: Int) -> Text? {
       "{subject} silently wrong: the array reports no error, and only your own copy shows it."
     :unrestored =>
       "{subject} not restored: a restore brings back only what it writes from the tape."
-    :unwritten => "{subject} not written, because the power was cut."
+    :unwritten => "{subject} not written, because the write was interrupted."
   }
 }
 
@@ -86,7 +86,7 @@ fn cause_of(character: Character) -> Str {
   }
 
   if character.is_miscopied() { return "Wrong: the backup copied a wrong byte" }
-  if character.is_half_written { return "Wrong: the power was cut between its bytes" }
+  if character.is_half_written { return "Wrong: the write was interrupted between its bytes" }
   if character.is_flipped {
     "Wrong: a bit flipped on the disk"
   } else {
