@@ -1,5 +1,5 @@
 import test_tabs { BrowserTab, css, open_tab, wait }
-import ./screen { verdict }
+import ./screen { begin, verdict }
 
 with test_tabs
 
@@ -107,4 +107,21 @@ test "a bit that has been flipped back isn't blamed for what the rebuild got wro
 
   expect tab.texts(css("tbody td"))
     == ["1", "P", "R", "Disk 1, Stripe 1", "Wrong: rebuilt from a stale or spoiled block"]
+}
+
+test "the longest reason and the controller's buttons can be read whole, at any width" {
+  set_time_limit(120s)
+  tab = open_tab("/")
+  tab.type("Text", "a🙂")
+  begin(tab, "New disks", 6)
+  tab.click("Cut power")
+  (reason, buttons) = (css("tbody td:last-child"), css(".orders button"))
+  for width in [320, 390, 660, 700, 770, 800, 900, 1366] {
+    tab.resize(width, 800)
+    expect tab.texts(reason) == ["Wrong: the write was interrupted between its bytes"]
+    expect tab.texts(buttons) == ["Rebuild", "Scrub", "Stop job", "Cut power"]
+    for part in [reason, css("div:has(> table)"), buttons, css(".orders"), css("html")] {
+      expect not tab.overflows_horizontally(part)
+    }
+  }
 }

@@ -15,7 +15,7 @@ pub view Report(characters: List<Character>) {
     data_table.column("typed", "Typed", sortable: false, width: 110, cell_class: "symbol"),
     data_table.column("found", "Came back", sortable: false, width: 110, cell_class: "symbol"),
     data_table.column("place", "Where", width: 160),
-    data_table.column("cause", "Why"),
+    data_table.column("cause", "Why", cell_class: "wrap"),
   ]
   live table =
     data_table.table(@casualties, casualty => "{casualty.number}", @columns, is_paged: false)
