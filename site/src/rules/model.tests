@@ -25,18 +25,21 @@ data Cell {
   is_zeroed: Bool = false,
 }
 
-// `power` is how many more changes can be made before the power is cut. `history` is each text that
-// a write began on, after the blank disks' empty one. `tape` is each cell as the backup found it.
+// `history` is each text that a write began on, after the blank disks' empty one. `tape` is each
+// cell as the backup found it.
 data Model {
   columns: List<List<Cell>>,
   history: List<Text> = [""],
   failed: Set<Int> = Set(),
   lost: Set<Int> = Set(),
   tape: List<Cell> = [],
-  power: Int = 0,
+  power: Power = Power {},
 }
 
-type PowerCut {}
+// How many more changes can be made before the power is cut, or the job is stopped.
+data Power { changes: Int = 0, is_stop: Bool = false }
+
+type Interrupted {}
 
 fn blank(layout: Layout) -> Model {
   var columns = List<List<Cell>>(), dealt = 0, parity_disk = layout.disk_count - 1
@@ -59,12 +62,17 @@ fn blank(layout: Layout) -> Model {
   Model { columns }
 }
 
-fn use_power(edit power: Int) {
-  if power == 0 { fail PowerCut {} }
-  power -= 1
+fn use_power(edit power: Power) {
+  if power.changes == 0 { fail Interrupted {} }
+  power.changes -= 1
 }
 
-fn Cell.write(edit self, byte: u8, edit power: Int) {
+// Once the first of a column's writes is made, a stop waits for the rest.
+fn Power.begin_column(edit self, writes: Int) {
+  if @is_stop and @changes > 0 { @changes = max(@changes, writes) }
+}
+
+fn Cell.write(edit self, byte: u8, edit power: Power) {
   use_power(edit power)
   if @byte is not none {
     @byte = byte
@@ -118,7 +126,8 @@ fn parity_disk_of(cells: [Cell]) -> Int {
   cells.find_where(cell => cell.position is none) else panic("every column has parity")
 }
 
-fn rewrite(edit cells: List<Cell>, edit power: Int) {
+fn rewrite(edit cells: List<Cell>, edit power: Power) {
+  power.begin_column(cells.size)
   for edit cell in cells {
     if cell.position is not none { cell.write(cell.typed, edit power) }
   }
@@ -128,7 +137,7 @@ fn rewrite(edit cells: List<Cell>, edit power: Int) {
   for edit cell in cells { cell.finish() }
 }
 
-fn patch(edit cells: List<Cell>, edit power: Int) {
+fn patch(edit cells: List<Cell>, edit power: Power) {
   parity_disk = parity_disk_of(cells)
   for disk in 0..cells.size {
     if not cells[disk].is_due { continue }
@@ -141,6 +150,7 @@ fn patch(edit cells: List<Cell>, edit power: Int) {
       bytes[disk]
     }
 
+    if replaced is not none and bytes[parity_disk] is not none { power.begin_column(2) }
     typed = cells[disk].typed
     cells[disk].write(typed, edit power)
     if replaced is some(byte) and bytes[parity_disk] is some(parity) {
@@ -229,6 +239,7 @@ fn Model.restore(edit self) {
   }
 
   for edit cells in @columns {
+    @power.begin_column(cells.size)
     for edit cell in cells {
       taped = @tape[cell.position else continue]
       cell.write(taped.byte else panic("the tape has no gaps"), edit @power)
@@ -283,8 +294,8 @@ fn Model.once_had(self, cells: [Cell]) -> Bool {
   )
 }
 
-// Runs a job on both, and cuts the power if it's still going after that many changes.
-fn run(edit timeline: Timeline, edit model: Model, job: Job, changes: Int) {
+// Runs a job on both, and cuts the power or stops it if it's still going after that many changes.
+fn run(edit timeline: Timeline, edit model: Model, job: Job, changes: Int, is_stop: Bool = false) {
   is_accepted = timeline.give(:start(job))
   expect is_accepted == model.has_use_for(job)
   if not is_accepted { return }
@@ -295,9 +306,9 @@ fn run(edit timeline: Timeline, edit model: Model, job: Job, changes: Int) {
     if timeline.now().progress()?.latest_step() is some(:change(_)) { made += 1 }
   }
 
-  timeline.give(:cut_power)
-  model.power = changes
-  model.run(job) catch PowerCut {} {}
+  timeline.give(if is_stop { :stop_job } else { :cut_power })
+  model.power = Power { changes, is_stop }
+  model.run(job) catch Interrupted {} {}
 }
 
 // A scrub needs a stripe with no gap, and a restore a tape. Any other job needs something to
@@ -308,8 +319,8 @@ fn Model.has_use_for(self, job: Job) -> Bool {
     return @columns.any(cells => @gaps_in(cells[0].place.stripe).is_empty())
   }
 
-  var unpowered = Model { ..self, power: 0 }
-  unpowered.run(job) catch PowerCut {} { return true }
+  var unpowered = Model { ..self, power: Power {} }
+  unpowered.run(job) catch Interrupted {} { return true }
   false
 }
 
@@ -385,6 +396,40 @@ test "so does any experiment with the tape" (layout: Layout, moves: TapeMoves, i
         make(edit timeline, edit model, other, choices: if is_wide { wide_texts } else { texts })
     }
 
+    expect_same(timeline, model)
+  }
+}
+
+const jobs: List<Job> = [:rebuild, :scrub, :back_up, :restore, :write(texts[1]), :write(texts[4])]
+
+type StopMove = stop(Small, JobChanges) | other(Move)
+type StopMoves = List<StopMove> where it.size <= 16
+
+test "so does any experiment in which jobs are stopped" (layout: Layout, moves: StopMoves) {
+  set_time_limit(120s)
+  var timeline = Timeline(layout), model = blank(layout)
+  for job in [Job.write(texts[0]), :back_up] { run(edit timeline, edit model, job, 999) }
+  for move in moves + [StopMove.other(:rebuild(none))] {
+    match move {
+      :stop(job, changes) => run(edit timeline, edit model, jobs[job], changes, is_stop: true)
+      :other(other) => make(edit timeline, edit model, other)
+    }
+
+    expect_same(timeline, model)
+  }
+}
+
+test "so does each stop of each job, with or without a failed disk, and the job given again" {
+  set_time_limit(120s)
+  layout = each(Layout.mirror, :parity_4)
+  var timeline = Timeline(layout), model = blank(layout)
+  for first in [Job.write(texts[0]), :back_up] { run(edit timeline, edit model, first, 999) }
+  if each(false, true) { make(edit timeline, edit model, :fail_disk(1)) }
+  job = each(jobs)
+  run(edit timeline, edit model, job, each(0..7), is_stop: true)
+  expect_same(timeline, model)
+  for next in [Job.rebuild, job] {
+    run(edit timeline, edit model, next, 999)
     expect_same(timeline, model)
   }
 }
