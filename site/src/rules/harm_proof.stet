@@ -12,6 +12,7 @@ import ./tape_proof
 import ./timeline { Event, Timeline, follows }
 
 // The two things that can: a flipped bit, and a power cut between two writes to one column.
+// Stopping a job isn't one of them.
 spec fn is_hazard(before: Lab, event: Event) -> Bool {
   event is :command(:cause(:flip_bit(_)))
     or (event == :command(:cut_power) and before.controller.is_half_written())

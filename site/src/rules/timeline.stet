@@ -101,8 +101,20 @@ pub fn Timeline.give(edit self, command: Command) -> ignorable Bool {
     rebuild_proof.is_rebuild_of(@now().lab.array(), @moments[@end()].lab.array())
   }
 
+  // Any running job can be stopped. That waits for nothing but a half-written column, undoes
+  // nothing, and leaves the tape as it was at the cursor.
+  claim if command == :stop_job { result == (old self).now().lab.is_busy() }
+  claim if result and command == :stop_job {
+    timeline_proof.only_finishes_a_column(@moments, old @cursor, @cursor - 1)
+      and @now().lab.array() == @moments[@cursor - 1].lab.array()
+      and @now().lab.controller.tape == (old self).now().lab.controller.tape
+      and @cursor == @end()
+      and not @now().lab.is_busy()
+  }
+
   if not @accepts(command) { return false }
 
+  spec given_at = @cursor
   @moments.truncate(@cursor + 1)
   if command is :start(_) { record_rest_of(:job, edit @moments) }
 
@@ -120,6 +132,7 @@ pub fn Timeline.give(edit self, command: Command) -> ignorable Bool {
   record_rest_of(:job, edit @moments)
   prove @moments[@cursor].lab == after
   proof timeline_proof.rebuild_runs_its_course(@moments, @cursor, @moments.size - 1)
+  proof timeline_proof.a_column_leaves_the_tape(@moments, given_at, @cursor - 1)
   true
 }
 
@@ -139,6 +152,7 @@ fn record_rest_of(stretch: Stretch, edit moments: List<Frozen<Moment>>) {
   claim terminates
   claim moments.size >= (old moments).size and identical(moments[..(old moments).size], old moments)
   claim every index in (old moments).size..moments.size { moments[index].event is :step(_) }
+  claim every index in (old moments).size..moments.size { is_amid(stretch, moments[index - 1].lab) }
   claim is_unbroken(moments) and not is_amid(stretch, moments[moments.size - 1].lab)
 
   var lab = moments[moments.size - 1].lab

@@ -54,8 +54,31 @@ pub proof fn rebuild_runs_its_course(moments: [Frozen<Moment>], from: Int, to: I
   }
 }
 
-// Once a write has ended, no character is "not written" or half written unless the power has been
-// cut since that write began. Faults make no difference, and nor does anything that came before.
+// Whether all that happens after `from`, up to `to`, is that a half-written column goes on.
+pub spec fn only_finishes_a_column(moments: [Frozen<Moment>], from: Int, to: Int) -> Bool {
+  from <= to and every index in from + 1..=to {
+    moments[index - 1].lab.controller.is_half_written() and moments[index].event is :step(_)
+  }
+}
+
+// The steps that a stop waits for don't touch the tape.
+pub proof fn a_column_leaves_the_tape(moments: [Frozen<Moment>], from: Int, to: Int) {
+  require is_unbroken(moments), 0 <= from <= to < moments.size
+  claim if only_finishes_a_column(moments, from, to) {
+    moments[to].lab.controller.tape == moments[from].lab.controller.tape
+  }
+
+  decreases to
+
+  if from < to {
+    a_column_leaves_the_tape(moments, from, to - 1)
+    prove follows(moments[to - 1].lab, moments[to].lab, moments[to].event)
+  }
+}
+
+// Once a write has ended, no character is "not written" or half written unless there has been a
+// power cut or a stop since that write began. Faults make no difference, and nor does anything that
+// came before.
 pub proof fn a_write_leaves_nothing_out(timeline: Timeline, from: Int, to: Int) {
   require 0 < from <= to < timeline.moments.size
 
@@ -63,7 +86,7 @@ pub proof fn a_write_leaves_nothing_out(timeline: Timeline, from: Int, to: Int) 
 
   require moments[from].event is :command(:start(:write(_))),
     not moments[to].lab.controller.is_writing()
-  require every index in from..=to { moments[index].event != :command(:cut_power) }
+  require every index in from..=to { moments[index].event is not :command(:cut_power | :stop_job) }
 
   claim every character in moments[to].lab.characters() {
     character.fate != :unwritten and not character.is_half_written
@@ -95,7 +118,7 @@ proof fn stays_due(timeline: Timeline, from: Int, to: Int, position: Int) {
   spec moments = timeline.moments
 
   require moments[from].event is :command(:start(:write(_)))
-  require every index in from..=to { moments[index].event != :command(:cut_power) }
+  require every index in from..=to { moments[index].event is not :command(:cut_power | :stop_job) }
 
   spec now = moments[to].lab
   spec place = now.array().layout.place_of(position)
