@@ -178,7 +178,6 @@ pub fn Controller.start_scrub(edit self) {
     every offset in 0..@array.layout.block_size { tasks.has(:scrub(stripe, offset)) }
   }
 
-  spec planned = tasks
   @start(tasks)
 
   prove every task in @tasks { task is :scrub(_, _) }
@@ -186,8 +185,6 @@ pub fn Controller.start_scrub(edit self) {
   // The only columns that are dropped have a gap, and so can't be mismatched.
   prove every stripe, held in @array.stripes {
     every offset, bytes in held.columns { bytes.has(none) or @tasks.has(:scrub(stripe, offset)) }
-  } by {
-    prove planned.has(:scrub(stripe, offset))
   }
 }
 
