@@ -89,16 +89,21 @@ These hold for every layout, of the same code that the page runs. Each moment of
 
 **The tape** (`tape_proof.stet`, `backup.stet`, `controller_proof.stet`)
 - **Rule 4,** with every disk working at the end.
-- **Rule 5.** The tape changes only at the step that copies a backup's 24th byte, whatever faults and power cuts there are. No step of a backup changes the disks, and every byte that it reads comes from a working one. Each byte that it copies is on its disk just then, or is the exclusive-or of its column in a stripe that's missing no other block. It's given only the array, so it can't reach the text.
+- **Rule 5.** The tape changes only at the step that copies a backup's 24th byte, whatever faults, stops and power cuts there are. No step of a backup changes the disks, and every byte that it reads comes from a working one. Each byte that it copies is on its disk just then, or is the exclusive-or of its column in a stripe that's missing no other block. It's given only the array, so it can't reach the text.
 - A backup that nobody interrupts fills the tape with all 24 bytes, unless one of them could only be guessed. Then it leaves the old tape.
 - An idle controller always accepts a backup, and accepts a restore exactly when the tape is filled.
 
+**Stopping** (`Timeline.give`, `Lab.obey`)
+- A stop is accepted exactly when a job is running. It ends the timeline, with the controller idle.
+- It never falls between two writes to one column, and waits for no steps but the rest of such a column.
+- **Rule 7.** The disks stay as the job's last step left them, and the tape as it was when the stop was asked for.
+
 **The harm** (`harm_proof.stet`)
-- **Rule 6.** Until a bit is flipped, or the power is cut between two writes to one column, no byte is silently wrong and no stripe is mismatched. That holds through any number of writes, rebuilds, scrubs, backups, restores, failed disks, bad blocks and other power cuts, at any steps. It leaves out the moments between two writes to one column. The only character that can be silently wrong until then is a half-written one.
+- **Rule 6.** Until a bit is flipped, or the power is cut between two writes to one column, no byte is silently wrong and no stripe is mismatched. That holds through any number of writes, rebuilds, scrubs, backups, restores, failed disks, bad blocks, stops and other power cuts, at any steps. It leaves out the moments between two writes to one column. The only character that can be silently wrong until then is a half-written one.
 
 **Writes and scrubs** (`writing.stet`, `writing_proof.stet`, `scrub.stet`, `timeline_proof.stet`)
 - An idle controller accepts any text but the one that it has already written in full.
-- A write asks for each byte that differs from the last text or whose last write never finished, with the text's own value, and for no others but padding. Once it has ended with no power cut, no character is "not written" or half written. Nor is any "not restored", until the next restore.
+- A write asks for each byte that differs from the last text or whose last write never finished, with the text's own value, and for no others but padding. Once it has ended with no power cut or stop, no character is "not written" or half written. Nor is any "not restored", until the next restore.
 - Writing a whole column leaves the new bytes with parity that matches, whatever was there. A finished write of one byte reads back, and leaves the rest of its column recoverable, even with one disk missing. Parity that was consistent stays so.
 - A scrub writes only to parity, only where it's wrong, and what it writes is the exclusive-or of the text beside it. One that nobody interrupts leaves no stripe mismatched.
 
@@ -122,11 +127,12 @@ The proofs stop at the values that the views are given. They cover only the call
 
 ## What's only tested
 - Just which bytes come back wrong after a torn write or a flipped bit, how long one stays "not restored", which bytes Write sends after a restore, and when a column is written whole rather than patched. Generated experiments are compared with a plain model that shares no code with the page (`model.tests`).
+- Where each job begins again after a stop, and that a stop waits for at most four steps.
 - That a restore takes just the steps of a write, in the same order.
 - That parity rotates, and the order in which the text is dealt out.
-- Which commands are offered, apart from a write, a rebuild, a backup or a restore while the controller is idle. That a command is valid when it's carried out is also checked at run time, as are the indexes that aren't proved in range.
+- Which commands are offered, apart from a stop, and a write, a rebuild, a backup or a restore while the controller is idle. That a command is valid when it's carried out is also checked at run time, as are the indexes that aren't proved in range.
 - What a character that isn't as typed is shown as, and the cause that the damage report gives. What decides that cause is proved: the ledger's record of flipped bits and of what was copied, and which characters are half written.
-- Playback, Undo, the drills, the links, and all that the page draws and says. Page tests read the disks, sums and reports back, and compare them with answers worked out by hand.
+- Playback, Undo, the drills, the links, and all that the page draws and says. Page tests read the disks, sums and reports back, and compare them with answers worked out by hand. That the longest reason and the controller's buttons fit is measured in Chromium, at eight widths from 320 to 1366 pixels.
 
 ## The code
 | In site/src | What it has |
