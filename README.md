@@ -81,11 +81,13 @@ The ticket for the tape was silent on these, and the owner has since confirmed t
 ## What's proved
 These hold for every layout, of the same code that the page runs. Each moment of a timeline is proved to come from the one before by just the command or step that it shows (`timeline.stet`).
 
+Every job believes what it reads from the disks or the tape, whether or not that's what was typed. Only rule 6 promises that no byte is silently wrong. That promise ends when a bit is flipped, or the power is cut between two writes to one column, and a later scrub or restore doesn't renew it.
+
 **The rebuild** (`rebuild_proof.stet`, and `Timeline.give`)
 - **Rules 1 and 2,** whatever the disks contain, for a rebuild that runs to its end. If a fault strikes on the way, they hold of the disks as that fault left them. A rebuild never changes a byte that survived.
-- Short of wiping every disk, no code outside `array.stet` can fill a gap with anything but the exclusive-or of its column, or fill one at all in a stripe that's missing two blocks. Only such a stripe is ever lost.
+- A missing byte is only ever filled with the exclusive-or of its column, and never in a stripe that's missing two blocks. Only such a stripe is ever lost. The one other way to fill a gap is a restore, which wipes every disk.
 - **Rule 3.** A failed disk holds no bytes, and every byte that the rebuild reads comes from a working disk (`rebuild.stet`). It's given only the array, so it can't reach the text or the tape.
-- An idle controller accepts a rebuild exactly when there's something to repair or report. Every job ends, and no step panics, short of running out of stack.
+- An idle controller accepts a rebuild exactly when a disk has failed, or a block is missing from a stripe that isn't yet reported lost. Every job ends, and no step panics, short of running out of stack.
 
 **The tape** (`tape_proof.stet`, `backup.stet`, `controller_proof.stet`)
 - **Rule 4,** with every disk working at the end.
@@ -95,35 +97,39 @@ These hold for every layout, of the same code that the page runs. Each moment of
 
 **Stopping** (`Timeline.give`, `Lab.obey`)
 - A stop is accepted exactly when a job is running. It ends the timeline, with the controller idle.
-- It never falls between two writes to one column, and waits for no steps but the rest of such a column.
-- **Rule 7.** The disks stay as the job's last step left them, and the tape as it was when the stop was asked for.
+- If it's asked for between two writes to one column, that column is finished first. Otherwise it takes effect at once.
+- **Rule 7.** The disks stay as the last step before the stop left them, and the tape as it was when the stop was asked for.
 
 **The harm** (`harm_proof.stet`)
-- **Rule 6.** Until a bit is flipped, or the power is cut between two writes to one column, no byte is silently wrong and no stripe is mismatched. That holds through any number of writes, rebuilds, scrubs, backups, restores, failed disks, bad blocks, stops and other power cuts, at any steps. It leaves out the moments between two writes to one column. The only character that can be silently wrong until then is a half-written one.
+- **Rule 6.** Until a bit is flipped, or the power is cut between two writes to one column, no byte is silently wrong and no stripe is mismatched. That holds through any number of writes, rebuilds, scrubs, backups, restores, failed disks, bad blocks, stops and other power cuts, at any steps. It leaves out the moments between two writes to one column.
+- That rule is about bytes. A stop or any power cut can still leave a character of several bytes half written, which is silently wrong. While the rule holds, no other character is.
 
 **Writes and scrubs** (`writing.stet`, `writing_proof.stet`, `scrub.stet`, `timeline_proof.stet`)
 - An idle controller accepts any text but the one that it has already written in full.
 - A write asks for each byte that differs from the last text or whose last write never finished, with the text's own value, and for no others but padding. Once it has ended with no power cut or stop, no character is "not written" or half written. Nor is any "not restored", until the next restore.
-- Writing a whole column leaves the new bytes with parity that matches, whatever was there. A finished write of one byte reads back, and leaves the rest of its column recoverable, even with one disk missing. Parity that was consistent stays so.
-- A scrub writes only to parity, only where it's wrong, and what it writes is the exclusive-or of the text beside it. One that nobody interrupts leaves no stripe mismatched.
+- Writing a whole column leaves the new bytes with parity that matches, whatever values were there. A missing byte stays missing.
+- After a finished write of one byte, a read or a rebuild gives the new byte, even with one disk missing. The rest of the column's text comes back as it would have before. Parity that was consistent stays so, but parity that a power cut left stale can stay stale, even when the write is sent again.
+- A scrub writes only to parity, only where it's wrong, and what it writes is the exclusive-or of the text beside it. One that nobody interrupts leaves every whole stripe consistent. A stripe that's missing a block can keep its stale parity, and is never labeled mismatched.
 
 **The steps** (`work.stet`, `controller.stet`)
 - Every read and exclusive-or of a sum is taken once and in order, before anything is written, and the bytes that it reads are on the disks at that moment. A fault may start the sum again.
 - Each byte that's written is a new one or the sum's result. In a scrub it's a total along the way, since the sum goes on to compare that with the old parity.
 
 **What the apprentice is told** (`ledger.stet`, `unwritten_proof.stet`, `health.stet`, `lab.stet`)
-- A byte is intact, rebuilt or restored exactly when the disks hold what was typed, and rebuilt or restored only if that job was the last thing to put it there. One that's gone is lost if its stripe was reported, and otherwise missing. Any other is wrong, unless a restore left it or it's a value from before an unfinished write that hasn't reached its disk, and no flipped bit made it so.
+- A byte is intact, rebuilt or restored exactly when the disks hold what was typed. It's rebuilt or restored only if that job was the last thing to put it there.
+- A byte that's gone is lost if its stripe was reported, and otherwise missing.
+- Any other byte is wrong, with two exceptions. It's "not restored" if a restore left it and it wasn't wrong when it was copied. It's "not written" if it's from before an unfinished write that hasn't reached its disk. Neither applies if a flipped bit made it so.
 - A byte that's called "not restored" is a zero, or just what the tape had for it at the latest restore. None is called that before a restore's first step.
 - A byte that has reached its disk is never again called "not written", unless a later text changes it.
 - When no write is running, a character that's called "not written" holds just what an earlier text or the blank disks had there. One that's called half written has several bytes, and no text so far has had them in those places.
 - Every byte belongs to one character, which fares as the worst of its bytes unless it's half written. Each stripe's label fits what its disks hold.
-- After a rebuild, a stripe is labeled lost exactly if it was missing two blocks, and a character exactly if a byte of it was missing there. No character is still called missing.
+- After a rebuild that runs to its end, a stripe is labeled lost exactly if it was missing two blocks, and a character exactly if a byte of it was missing there. No character is still called missing.
 
 **The rest**
 - No two bytes of the text share a place, and none is put where parity goes (`layout.stet`).
 - A fault does just the damage that it names, and a power cut changes nothing on the disks. Rewinding, or giving a command, never alters the moments up to the cursor.
 
-The proofs stop at the values that the views are given. They cover only the calls that return, and take it that the small helpers in their claims do.
+The proofs cover the values that the page is given to show, and not how it draws them. Apart from a job's steps, they don't rule out a crash or an endless loop, either in the code or in the helpers that the claims use.
 
 ## What's only tested
 - Just which bytes come back wrong after a torn write or a flipped bit, how long one stays "not restored", which bytes Write sends after a restore, and when a column is written whole rather than patched. Generated experiments are compared with a plain model that shares no code with the page (`model.tests`).
