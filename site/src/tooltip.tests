@@ -1,6 +1,8 @@
 // A character's tooltip, while the steps go by under it.
 import test_tabs { BrowserTab, css, open_tab, role, wait }
-import ./screen { read_back }
+import ./rules/ledger { Fate }
+import ./rules/link
+import ./screen { cursor, read_back }
 
 with test_tabs
 
@@ -33,4 +35,42 @@ test "a tooltip doesn't say that a character is missing once it's rebuilt" {
   tab.hover(tile(1))
   wait(1s)
   expect tooltip(tab) == ["Rebuilt, on Disk 1 in Stripe 1"]
+}
+
+// The second character of "cat" meets every fate, and is then cut off by a text of one letter.
+const every_fate = "parity_3-0-0.write.636174-99.backup-99.flip.0.1.0-0.flip.0.1.0-0.fail.0"
+  + "-0.rebuild-99.fail.0-0.fail.1-0.rebuild-99.restore-99.write.63"
+
+test "whenever a character's fate changes, its tooltip gives the new one or closes" {
+  set_time_limit(120s)
+  experiment = link.decode(every_fate) else panic("the link is valid")
+  fates = experiment.moments.map(moment => moment.lab.characters().get(1)?.fate)
+  expect Fate.all.all(fate => fates.has(fate))
+
+  tab = open_tab("/?replay={every_fate}")
+  is_by_keyboard = each(false, true)
+  for step in 1..fates.size {
+    before = fates[step - 1] else continue
+    if fates[step] == before { continue }
+
+    tab.type("Step", "{step - 1}")
+    tab.click("Play")
+    if is_by_keyboard { tab.press_in(tile(1), "tab") } else { tab.hover(tile(2)) }
+    wait(350ms)
+    expect tooltip(tab) == ["{before.label}, on Disk 1 in Stripe 1"]
+
+    while cursor(tab) < step { wait(150ms) }
+    now_true = fates[step].map(after => "{after.label}, on Disk 1 in Stripe 1")
+    expect tooltip(tab).all(words => words == now_true)
+    if is_by_keyboard and fates[step] is not none { expect tab.is_focused(tile(2)) }
+    tab.click("Pause")
+  }
+}
+
+test "a tooltip that's still true stays open while other fates change" {
+  tab = open_tab("/")
+  tab.click("Replay")
+  tab.hover("Skip ahead")
+  wait(10s)
+  expect read_back(tab).starts_with("Payrol") and tooltip(tab) == ["Skip ahead"]
 }
