@@ -42,6 +42,7 @@ Where the brief is silent, the page decides as follows.
 - Text is stored as UTF-8, and a character of several bytes fares as badly as the worst of them. The order is intact, rebuilt, restored, not written, not restored, silently wrong, missing and lost.
 - Where a character's bytes don't make one character, it's shown as a single "�". All zeros are shown as "·".
 - When no write is running, a character is "not written" only if its bytes, all together, are what the blank disks or one earlier text had in those places. Any text whose write began on these disks counts, however long ago. Otherwise it's half written, which is silently wrong, and the damage report gives the place of its first unwritten byte. The rack still judges each byte alone.
+- Whatever the page says of a character's fate is true of the step that's shown. So its tooltip closes if playback changes its fate.
 - A half-written character doesn't help to meet "Find the write hole" or "Spread the rot". Like any wrong character, it keeps "Close the hole" from being met.
 - A drill is done once it comes to be met after a command of your own, even if a demonstration or a link did the first part. One that asks for a rebuild needs it to reach its end.
 - Undo brings back the timeline and the drill that was open. It also brings back words that a drill or a link took out of the field, unless you've typed there since.

@@ -2,7 +2,6 @@ import icons { Icon }
 import site
 import widgets/shortcuts
 import widgets/toasts
-import widgets/tooltips
 import ./keys
 import ./session
 import ./sharing
@@ -13,6 +12,7 @@ import ./views/rack { Rack }
 import ./views/readback { Readback }
 import ./views/tape { TapeDrive }
 import ./views/text_form { TextForm }
+import ./views/tips { Tips }
 import ./views/transport { Transport }
 
 const config = site.Config { base: "./" }
@@ -55,7 +55,7 @@ view Page() {
       <Readback/>
     </main>
     if @is_help_open { <Help on.close={@is_help_open = false}/> }
-    <tooltips.Tooltips/>
+    <Tips/>
     <toasts.ToastList/>
   </div>
 }
