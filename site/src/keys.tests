@@ -101,3 +101,23 @@ test "the help explains Stop job, and lists its key" {
   tab.click("Help")
   expect tab.is_visible("Stopping a job") and tab.is_visible("Stop the job")
 }
+
+test "the keys go on working after a layout or a speed is chosen" {
+  tab = open_tab("/")
+  tab.type("Layout", "Parity, 3 disks")
+  wait(2s)
+  expect tab.is_focused("Layout") and position(tab) == "Step 3 of 49"
+  tab.press("p")
+  wait(10s)
+  expect tab.value("Layout") == "parity_3" and position(tab) == "Step 3 of 49"
+  tab.press("right")
+  expect position(tab) == "Step 4 of 49"
+  tab.press("left")
+  expect tab.value("Layout") == "parity_3" and position(tab) == "Step 3 of 49"
+
+  tab.type("Speed", "Slow")
+  tab.press("c")
+  expect caption(tab).starts_with("The power is cut") and tab.value("Speed") == "slow"
+  tab.press("down")
+  expect tab.value("Speed") == "normal"
+}
