@@ -1,4 +1,5 @@
-import test_tabs { css, open_tab, wait }
+import test_tabs { BrowserTab, css, open_tab, wait }
+import ./keys
 import ./screen { caption, position }
 
 with test_tabs
@@ -120,4 +121,52 @@ test "the keys go on working after a layout or a speed is chosen" {
   expect caption(tab).starts_with("The power is cut") and tab.value("Speed") == "slow"
   tab.press("down")
   expect tab.value("Speed") == "normal"
+}
+
+// What a key can change.
+fn state(tab: BrowserTab) -> List<Text> {
+  ["Step", "Layout", "Speed"].map(field => tab.value(field)) + tab.texts(css(".caption, .play"))
+}
+
+// Each key in Help has to do the same in these controls as it does when nothing has the focus.
+fn expect_keys_work_in(controls: [Text], experiment: Str) {
+  key = keys.commands[each(0..keys.commands.size)].keys.replace("mod", "ctrl")
+  tab = open_tab("/?replay={experiment}")
+  tab.resize(390, 800)
+  tab.press(key)
+  unfocused = state(tab)
+  for control in controls {
+    tab.reload()
+    tab.press_in(control, key)
+    expect (control, state(tab)) == (control, unfocused)
+  }
+}
+
+test "the keys work in every kind of control but the text field" {
+  set_time_limit(120s)
+  controls: List<Text> = [
+    "Layout",
+    "Speed",
+    "Step",
+    "Help",
+    "Lose a disk",
+    "Spoil Disk 1, Stripe 1",
+  ]
+
+  // In the middle of a scrub, with a filled tape and a bad block, every key has something to do.
+  expect_keys_work_in(controls, "parity_4-70-0.write.636174-99.backup-99.spoil.1.0-0.scrub")
+}
+
+test "the keys work in the list that sorts a phone's damage report" {
+  set_time_limit(120s)
+  expect_keys_work_in(["Sort by"], "parity_4-99-0.write.636174-99.backup-99.flip.0.0.0-0.spoil.1.0")
+}
+
+test "an open list keeps its keys" {
+  tab = open_tab("/")
+  tab.resize(1366, 768)
+  tab.click("Speed")
+  tab.press("s")
+  tab.press("enter")
+  expect tab.value("Speed") == "slow" and position(tab) == "Step 49 of 49"
 }
