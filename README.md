@@ -45,6 +45,7 @@ Where the brief is silent, the page decides as follows.
 - Whatever the page says of a character's fate is true of the step that's shown. So its tooltip closes if playback changes its fate.
 - A half-written character doesn't help to meet "Find the write hole" or "Spread the rot". Like any wrong character, it keeps "Close the hole" from being met.
 - A drill is done once it comes to be met after a command of your own, even if a demonstration or a link did the first part. One that asks for a rebuild needs it to reach its end.
+- The keys in Help work while a drop-down list is closed, and never change its choice. Up and Down still choose from it. An open list and the text field keep their keys.
 - Undo brings back the timeline and the drill that was open. It also brings back words that a drill or a link took out of the field, unless you've typed there since.
 - There's no Redo.
 - A reload keeps no experiment, so only a copied link does. The browser remembers which drills are done.

@@ -1,4 +1,5 @@
 import icons { Icon }
+import page
 import site
 import widgets/shortcuts
 import widgets/toasts
@@ -26,10 +27,16 @@ view Page() {
     @is_help_open = true
   }
 
-  <div
-    class="page"
-    on.keydown={if @listener.press(event, keys.commands) is some(shortcut) { keys.run(shortcut) }}
-  >
+  // The listener leaves a drop-down list its keys, as it does a text field. Only an open one needs
+  // them.
+  fn press(key: KeyEvent) {
+    in_text_field = key.in_text_field and not page.exists("select:focus:not(:is(:open))")
+    if @listener.press(KeyEvent { ..key, in_text_field }, keys.commands) is some(shortcut) {
+      keys.run(shortcut)
+    }
+  }
+
+  <div class="page" on.keydown={press(event)}>
     <header>
       <Icon name={icons.hard_drive} class="logo"/>
       <hgroup>
