@@ -247,3 +247,46 @@ test "a mirror that has lost both disks is restored, and rewinding empties the t
   tab.type("Step", "{backed_up - 1}")
   expect tab.is_visible("The tape is empty.") and tab.is_disabled("Restore")
 }
+
+// "é" is C3 A9 and "ж" is D0 B6, so a write of one over the other passes through "Щ", or D0 A9.
+fn half_write_over_a_restore(tab: BrowserTab, interruption: Str) {
+  write(tab, "é")
+  run(tab, "Back up")
+  write(tab, "ж")
+  run(tab, "Restore")
+  expect damage_report(tab) == ["1", "ж", "é", "Disk 1, Stripe 1", not_on_tape]
+  begin(tab, "Write", 6)
+  tab.click(interruption)
+}
+
+test "a character that's half written over a restored one is silently wrong" {
+  tab = open_tab("/")
+  tab.click(css("[role=tab]", showing: "Back up the rot"))
+  half_write_over_a_restore(tab, each("Stop job", "Cut power"))
+  expect tally(tab) == ["1 silently wrong"] and not is_drill_met(tab)
+  expect damage_report(tab)
+    == ["1", "ж", "Щ", "Disk 1, Stripe 1", "Wrong: the write was interrupted between its bytes"]
+  expect tab.count(css(".byte[data-fate=unrestored]")) == 1
+  expect tab.count(css(".byte[data-fate=wrong]")) == 0
+
+  run(tab, "Write")
+  expect read_back(tab) == "ж" and tally(tab) == ["1 intact"]
+}
+
+test "a half-written character is not restored once it has come back from the tape" {
+  tab = open_tab("/")
+  half_write_over_a_restore(tab, "Stop job")
+  run(tab, "Back up")
+  expect tally(tab) == ["1 silently wrong"]
+  run(tab, "Restore")
+  expect damage_report(tab) == ["1", "ж", "Щ", "Disk 1, Stripe 1", not_on_tape]
+}
+
+test "a character that a restore stopped in the middle of is not restored" {
+  tab = open_tab("/")
+  write(tab, "é")
+  run(tab, "Back up")
+  begin(tab, "Restore", 7)
+  tab.click("Stop job")
+  expect damage_report(tab) == ["1", "é", "\u{FFFD}", "Disk 1, Stripe 1", not_reached]
+}
