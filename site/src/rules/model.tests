@@ -26,13 +26,14 @@ data Cell {
 }
 
 // `history` is each text that a write began on, after the blank disks' empty one. `tape` is each
-// cell as the backup found it.
+// cell as the backup found it, and `restored_from` is the tape as the latest restore found it.
 data Model {
   columns: List<List<Cell>>,
   history: List<Text> = [""],
   failed: Set<Int> = Set(),
   lost: Set<Int> = Set(),
   tape: List<Cell> = [],
+  restored_from: List<Cell> = [],
   power: Power = Power {},
 }
 
@@ -224,6 +225,7 @@ fn Model.restore(edit self) {
   use_power(edit @power)
   @failed = Set()
   @lost = Set()
+  @restored_from = @tape
   is_bad = @tape.map(cell => @fate(cell) == :wrong)
   for edit cells in @columns {
     for edit cell in cells {
@@ -292,6 +294,17 @@ fn Model.once_had(self, cells: [Cell]) -> Bool {
   @history.any(
     text => cells.all(cell => cell.byte == (text.bytes.get(cell.position else -1) else 0))
   )
+}
+
+fn Model.is_half_written(self, cells: [Cell], worst: ledger.Fate) -> Bool {
+  is_restores_doing = cells.all(
+    cell => cell.byte == 0 or cell.byte == @restored_from.get(cell.position else -1)?.byte
+  )
+  match worst {
+    :unwritten => not @once_had(cells)
+    :unrestored => not is_restores_doing and not @once_had(cells)
+    else => false
+  }
 }
 
 // Runs a job on both, and cuts the power or stops it if it's still going after that many changes.
@@ -486,7 +499,7 @@ fn expect_same(timeline: Timeline, model: Model) {
   for character in timeline.now().lab.characters() {
     cells = model.cells_of(character.position, character.wanted.size)
     worst = cells.min_by(cell => -Int(model.fate(cell))) else panic("a character has a byte")
-    is_half_written = model.fate(worst) == :unwritten and not model.once_had(cells)
+    is_half_written = model.is_half_written(cells, model.fate(worst))
     expect character.fate == if is_half_written { :wrong } else { model.fate(worst) }
     expect character.place == worst.place and character.is_half_written == is_half_written
 
@@ -498,6 +511,7 @@ fn expect_same(timeline: Timeline, model: Model) {
       expect character.is_flipped or character.is_miscopied() or worst.is_put_by_rebuild
     }
 
+    if is_half_written { expect not character.is_miscopied() }
     if model.fate(worst) == :unrestored {
       expect character.is_from_tape == (worst.byte == worst.stand_in)
     }
@@ -523,6 +537,27 @@ test "so does each pair of cuts among characters of several bytes" {
   var timeline = Timeline(layout), model = blank(layout)
   for move in [Move.write(4, none), :write(5, each(0..12)), :write(each(2, 3), each(0..6))] {
     make(edit timeline, edit model, move, choices: wide_texts)
+    expect_same(timeline, model)
+  }
+}
+
+test "so does each cut of a write over a restore, among characters of several bytes" {
+  set_time_limit(120s)
+  layout = each(Layout.mirror, :parity_4)
+  var timeline = Timeline(layout), model = blank(layout)
+  (taped, typed) = each((0, 1), (2, 1), (4, 5), (3, 4))
+  jobs_and_changes: List<(Job, Int)> = [
+    (:write(wide_texts[taped]), 999),
+    (:back_up, 999),
+    (:write(wide_texts[typed]), 999),
+    (:restore, each(1, 3, 5, 999)),
+    (:write(wide_texts[each(typed, 2)]), each(0..6)),
+    (:back_up, 999),
+    (:restore, 0),
+    (:restore, 999),
+  ]
+  for (job, changes) in jobs_and_changes {
+    run(edit timeline, edit model, job, changes)
     expect_same(timeline, model)
   }
 }

@@ -4,7 +4,9 @@ import ./column
 import ./controller
 import ./health { health_of }
 import ./layout { Place, capacity, no_two_bytes_share_a_place }
+import ./ledger { Character }
 import ./timeline { Event, Timeline, follows }
+import ./unwritten_proof
 
 // Only a finished backup changes the tape, whatever else happens.
 pub proof fn only_a_finished_backup_changes_the_tape(timeline: Timeline, at: Int) {
@@ -180,6 +182,37 @@ pub proof fn an_unrestored_byte_is_a_restores_doing(
   }
 
   leftover_is_from_the_wipe(timeline, from, to, position)
+}
+
+// Nor can it hide a mixture of bytes. When no write is running, a character that's called not
+// restored is made of zeros and that tape's bytes, or is just what one earlier text had there.
+pub proof fn an_unrestored_character_is_no_mixture(timeline: Timeline, from: Int, to: Int) {
+  require 0 <= from <= to < timeline.moments.size
+
+  spec moments = timeline.moments
+  spec now = moments[to].lab
+
+  require from == 0 or is_wipe(moments[from].event), not now.is_writing()
+  require every index in from + 1..=to { not is_wipe(moments[index].event) }
+
+  spec tape = moments[from].lab.controller.tape
+  claim every character in now.characters() {
+    if character.fate == :unrestored {
+      (tape is some(bytes) and is_zeros_and_tape(character, now.array(), bytes))
+        or any index in 0..to {
+          character.is_left_from(now.array(), moments[index].lab.ledger.text)
+        }
+    }
+  }
+
+  unwritten_proof.earlier_texts_are_remembered(timeline, to)
+}
+
+spec fn is_zeros_and_tape(character: Character, array: Array, tape: [u8]) -> Bool {
+  every position in character.position..character.position + character.wanted.size {
+    found = array.byte(array.layout.place_of(position))
+    found == 0 or found == tape[position]
+  }
 }
 
 proof fn leftover_is_from_the_wipe(timeline: Timeline, from: Int, to: Int, position: Int) {

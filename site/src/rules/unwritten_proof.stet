@@ -81,7 +81,7 @@ pub proof fn a_half_written_character_was_never_typed(timeline: Timeline, at: In
 }
 
 // The ledger has every text of the timeline so far, and no other.
-proof fn earlier_texts_are_remembered(timeline: Timeline, at: Int) {
+pub proof fn earlier_texts_are_remembered(timeline: Timeline, at: Int) {
   require 0 <= at < timeline.moments.size
 
   spec moments = timeline.moments
