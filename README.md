@@ -43,7 +43,7 @@ Where the brief is silent, the page decides as follows.
 - Where a character's bytes don't make one character, it's shown as a single "�". All zeros are shown as "·".
 - When no write is running, a character is "not written" only if its bytes, all together, are what the blank disks or one earlier text had in those places. Any text whose write began on these disks counts, however long ago. Otherwise it's half written, which is silently wrong, and the damage report gives the place of its first unwritten byte. The rack still judges each byte alone.
 - Whatever the page says of a character's fate is true of the step that's shown. So its tooltip closes if playback changes its fate.
-- A half-written character doesn't help to meet "Find the write hole" or "Spread the rot". Like any wrong character, it keeps "Close the hole" from being met.
+- A half-written character doesn't help to meet "Find the write hole", "Spread the rot" or "Back up the rot". Like any wrong character, it keeps "Close the hole" from being met.
 - A drill is done once it comes to be met after a command of your own, even if a demonstration or a link did the first part. One that asks for a rebuild needs it to reach its end.
 - The keys in Help work while a drop-down list is closed, and never change its choice. Up and Down still choose from it. An open list and the text field keep their keys.
 - Undo brings back the timeline and the drill that was open. It also brings back words that a drill or a link took out of the field, unless you've typed there since.
@@ -57,6 +57,7 @@ Where the brief is silent, the page decides as follows.
 - A restore's first step replaces every failed disk and sets every byte to zero. Then it writes every column whole, and faults and power cuts do to it what they do to a write.
 - A byte is "restored" if it's as typed, and a restore was the last to put it there.
 - It's "not restored" if it isn't as typed, and is the tape's byte or a zero that the tape's byte has yet to replace. It stays so, through rebuilds and later backups, until a write of it lands or finishes. A flipped bit never makes it so.
+- When no write is running, a character is "not restored" only if each of its bytes is zero or what the latest restore's tape had there, or if together they're what one earlier text had there. Otherwise it's half written, even if a flipped bit made the mixture, and the damage report gives the place of its first byte that's not restored. The rack still judges each byte alone.
 - A byte that was silently wrong when it was copied, or was worked out wrong, comes back silently wrong.
 - After a restore, Write counts a byte as unfinished if it differs from the text at the backup, was unfinished then, or wasn't finished by the restore. It puts back no other wrong byte.
 - None of the first seven drills is met once a restore has begun.
@@ -68,7 +69,7 @@ The ticket for the tape was silent on these, and the owner has since confirmed t
 - A backup judges each byte alone, so a half-written character comes back "not restored".
 - Where the tape's byte is zero, the restore's first step has put it there, so the reason is never that the restore didn't reach it.
 - Once the tape's byte has reached its disk, the zero before it is wrong if a rebuild brings it back.
-- A restore that's cut before its first step changes neither the disks nor what Write sends, but has begun as far as the drills go.
+- A restore that's cut before its first step changes neither the disks, the fates nor what Write sends, but has begun as far as the drills go.
 - "Go to the tape" needs some text to have been written.
 
 ### Stopping a job
@@ -95,6 +96,7 @@ Every job believes what it reads from the disks or the tape, whether or not that
 - **Rule 4,** with every disk working at the end.
 - **Rule 5.** The tape changes only at the step that copies a backup's 24th byte, whatever faults, stops and power cuts there are. No step of a backup changes the disks, and every byte that it reads comes from a working one. Each byte that it copies is on its disk just then, or is the exclusive-or of its column in a stripe that's missing no other block. It's given only the array, so it can't reach the text.
 - A backup that nobody interrupts fills the tape with all 24 bytes, unless one of them could only be guessed. Then it leaves the old tape.
+- A restore that has ended leaves no character half written, unless a bit has flipped, a job has been interrupted or a write has begun since it started.
 - An idle controller always accepts a backup, and accepts a restore exactly when the tape is filled.
 
 **Stopping** (`Timeline.give`, `Lab.obey`)
@@ -108,7 +110,7 @@ Every job believes what it reads from the disks or the tape, whether or not that
 
 **Writes and scrubs** (`writing.stet`, `writing_proof.stet`, `scrub.stet`, `timeline_proof.stet`)
 - An idle controller accepts any text but the one that it has already written in full.
-- A write asks for each byte that differs from the last text or whose last write never finished, with the text's own value, and for no others but padding. Once it has ended with no power cut or stop, no character is "not written" or half written. Nor is any "not restored", until the next restore.
+- A write asks for each byte that differs from the last text or whose last write never finished, with the text's own value, and for no others but padding. Once it has ended with no power cut or stop, no character is "not written". Nor is any "not restored" or half written, until the next restore.
 - Writing a whole column leaves the new bytes with parity that matches, whatever values were there. A missing byte stays missing.
 - After a finished write of one byte, a read or a rebuild gives the new byte, even with one disk missing. The rest of the column's text comes back as it would have before. Parity that was consistent stays so, but parity that a power cut left stale can stay stale, even when the write is sent again.
 - A scrub writes only to parity, only where it's wrong, and what it writes is the exclusive-or of the text beside it. One that nobody interrupts leaves every whole stripe consistent. A stripe that's missing a block can keep its stale parity, and is never labeled mismatched.
@@ -117,13 +119,14 @@ Every job believes what it reads from the disks or the tape, whether or not that
 - Every read and exclusive-or of a sum is taken once and in order, before anything is written, and the bytes that it reads are on the disks at that moment. A fault may start the sum again.
 - Each byte that's written is a new one or the sum's result. In a scrub it's a total along the way, since the sum goes on to compare that with the old parity.
 
-**What the apprentice is told** (`ledger.stet`, `unwritten_proof.stet`, `health.stet`, `lab.stet`)
+**What the apprentice is told** (`ledger.stet`, `unwritten_proof.stet`, `tape_proof.stet`, `health.stet`, `lab.stet`)
 - A byte is intact, rebuilt or restored exactly when the disks hold what was typed. It's rebuilt or restored only if that job was the last thing to put it there.
 - A byte that's gone is lost if its stripe was reported, and otherwise missing.
 - Any other byte is wrong, with two exceptions. It's "not restored" if a restore left it and it wasn't wrong when it was copied. It's "not written" if it's from before an unfinished write that hasn't reached its disk. Neither applies if a flipped bit made it so.
 - A byte that's called "not restored" is a zero, or just what the tape had for it at the latest restore. None is called that before a restore's first step.
 - A byte that has reached its disk is never again called "not written", unless a later text changes it.
-- When no write is running, a character that's called "not written" holds just what an earlier text or the blank disks had there. One that's called half written has several bytes, and no text so far has had them in those places.
+- When no write is running, a character that's called "not written" holds just what an earlier text or the blank disks had there. One that's called "not restored" holds that too, or else only zeros and the bytes that the tape had at the latest restore.
+- A character that's called half written has several bytes, and no text so far has had them in those places. If one of them is "not restored", they aren't all zeros and that tape's bytes.
 - Every byte belongs to one character, which fares as the worst of its bytes unless it's half written. Each stripe's label fits what its disks hold.
 - After a rebuild that runs to its end, a stripe is labeled lost exactly if it was missing two blocks, and a character exactly if a byte of it was missing there. No character is still called missing.
 

@@ -104,6 +104,7 @@ pub spec fn Lab.obeys_to(self, next: Lab, command: Command) -> Bool {
       and next.ledger.text == @ledger.text
       and next.ledger.earlier_texts == @ledger.earlier_texts
       and @ledger.has_same_copies(next.ledger)
+      and next.ledger.restored_from == @ledger.restored_from
       and every position in 0..capacity {
         is_flipped = fault == :flip_bit(@array().layout.place_of(position))
         next.ledger.earlier_values(position) == @ledger.earlier_values(position)
@@ -196,7 +197,8 @@ pub spec fn Lab.steps_to(self, next: Lab, shown: Progress) -> Bool {
     and if shown.latest_change() == :wipe {
       @ledger.wipes(next.ledger)
     } else {
-      every position in 0..capacity { @keeps_track(next, shown, position) }
+      next.ledger.restored_from == @ledger.restored_from
+        and every position in 0..capacity { @keeps_track(next, shown, position) }
     }
 }
 
@@ -295,7 +297,7 @@ spec fn Lab.settles(self, next: Ledger, position: Int, is_settled: Bool) -> Bool
 fn Lab.note_finished(edit self, work: Work) {
   claim @controller == old @controller and @latest_job == old @latest_job
   claim @ledger.text == old @ledger.text and @ledger.earlier_texts == old @ledger.earlier_texts
-  claim @ledger.has_same_copies(old @ledger)
+  claim @ledger.has_same_copies(old @ledger) and @ledger.restored_from == old @ledger.restored_from
   claim every position in 0..capacity {
     (old self).settles(@ledger, position, work.has_new_byte_for(@array().layout.place_of(position)))
   }

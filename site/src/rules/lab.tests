@@ -379,3 +379,20 @@ test "writing a shorter text again clears what the tape put past its end" {
   lab.run(:write("Pay"))
   expect lab.array() == holding("Pay").array()
 }
+
+test "a mixture of the tape's bytes and new ones is not restored if an earlier text had it" {
+  first: Message = each("Щ", "Ы")
+  var lab = holding(first)
+  for job in [Job.write("é"), :back_up, :write("ж"), :restore] { lab.run(job) }
+  lab.interrupt(:write("ж"), 6)
+  expect lab.read_back() == "Щ" and lab.fates() == if first == "Щ" { "n" } else { "w" }
+}
+
+test "a bit that flips one of the tape's bytes into the typed one leaves its character half written" {
+  // The tape has D2 A9, and the text is D0 AB.
+  var lab = backed_up("ҩ")
+  lab.run(:write("Ы"))
+  lab.run(:restore)
+  lab.flip(0)
+  expect lab.read_back() == "Щ" and lab.characters()[0].is_half_written
+}

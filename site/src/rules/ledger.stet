@@ -51,16 +51,18 @@ data Entry {
 }
 
 // The first of the earlier texts is the empty one, which stands for the blank disks. `copying` is
-// filled in as a backup goes along, and becomes `taped` if that finishes.
+// filled in as a backup goes along, and becomes `taped` if that finishes. `restored_from` is
+// what `taped` was at the latest restore's wipe.
 pub type Ledger {
   pub readonly text: Text = "",
   pub readonly earlier_texts: List<Text> = [],
   pub readonly copying: List<Copied> = List.filled(capacity, Copied {}),
   pub readonly taped: List<Copied> = List.filled(capacity, Copied {}),
+  pub readonly restored_from: List<Copied> = List.filled(capacity, Copied {}),
   entries: List<Entry> = List.filled(capacity, Entry {}),
 }
   claim @entries.size == capacity and @text.size <= capacity
-  claim @copying.size == capacity and @taped.size == capacity
+  claim @copying.size == capacity and @taped.size == capacity and @restored_from.size == capacity
   claim every position, entry in @entries { entry.wanted == byte_of(@text, position) }
   claim every entry in @entries { entry.is_unfinished or entry.earlier.is_empty() }
   claim every position, entry in @entries {
@@ -107,7 +109,7 @@ pub spec fn Ledger.accounts_for(self, position: Int, byte: u8) -> Bool {
 // A character of the text, whose bytes begin at `position`. `found` is what the disks hold for it.
 // `fate`, `place`, `is_flipped` and `is_from_tape` describe the first of its bytes that fared
 // worst. But one that's half written is wrong although none of its bytes is, since together they're
-// from no one text.
+// from no one text, and aren't what a restore left.
 pub data Character {
   key position: Int,
   wanted: Text,
@@ -120,13 +122,21 @@ pub data Character {
 }
 
 pub fn Character.is_miscopied(self) -> Bool {
-  @fate == :wrong and @is_from_tape and not @is_flipped
+  @fate == :wrong and @is_from_tape and not @is_flipped and not @is_half_written
 }
 
 // Whether its places hold just what `text` had there.
 pub spec fn Character.is_left_from(self, array: Array, text: Str) -> Bool {
   every position in @position..@position + @wanted.size {
     array.byte(array.layout.place_of(position)) == byte_of(text, position)
+  }
+}
+
+// Whether each of its places holds a zero, or what `tape` had there.
+pub spec fn Character.is_left_by_restore(self, array: Array, tape: [Copied]) -> Bool {
+  every position in @position..@position + @wanted.size {
+    found = array.byte(array.layout.place_of(position))
+    found == 0 or found == tape[position].byte
   }
 }
 
@@ -163,6 +173,7 @@ pub spec fn Ledger.begins(self, next: Ledger, text: Str) -> Bool {
   next.text == text
     and next.earlier_texts == @earlier_texts + [@text]
     and @has_same_copies(next)
+    and next.restored_from == @restored_from
     and every position in 0..capacity {
       replaced = byte_of(@text, position)
       next.origin(position) == @origin(position)
@@ -260,7 +271,7 @@ pub fn Ledger.note_copied(edit self, position: Int, byte: u8, is_read: Bool) {
 
 // Whether `next` is this ledger once a restore has wiped the disks. No older value can come back.
 pub spec fn Ledger.wipes(self, next: Ledger) -> Bool {
-  every position, copied in @taped {
+  next.restored_from == @taped and every position, copied in @taped {
     next.leftover(position)
         == Leftover { from_tape: @differing_copy(position), is_wiped: copied.byte != 0 }
       and next.earlier_values(position).is_empty()
@@ -273,6 +284,7 @@ pub spec fn Ledger.wipes(self, next: Ledger) -> Bool {
 pub fn Ledger.note_wiped(edit self) {
   claim (old self).wipes(self)
 
+  @restored_from = @taped
   @entries = List.filled_by(capacity, position => Entry {
     wanted: @entries[position].wanted,
     leftover: Leftover {
@@ -363,7 +375,14 @@ pub fn Ledger.fate_at(self, array: Array, place: Place) -> Fate? {
 // just what the disks hold.
 pub spec fn Ledger.is_fair(self, character: Character, array: Array, is_writing: Bool) -> Bool {
   (start, end) = (character.position, character.position + character.wanted.size)
-  worst = if character.is_half_written { Fate.unwritten } else { character.fate }
+  worst = if not character.is_half_written {
+    character.fate
+  } else if any position in start..end { @fate_of(array, position) == :unrestored } {
+    Fate.unrestored
+  } else {
+    Fate.unwritten
+  }
+
   0 <= start < end <= @text.size
     and character.wanted.bytes == @text.bytes[start..end]
     and (every position in start..end { Int(@fate_of(array, position)) <= Int(worst) })
@@ -375,7 +394,8 @@ pub spec fn Ledger.is_fair(self, character: Character, array: Array, is_writing:
         and every other in start..position { @fate_of(array, other) != worst }
     })
     and character.is_half_written
-      == (worst == :unwritten
+      == ((worst == :unwritten
+          or (worst == :unrestored and not character.is_left_by_restore(array, @restored_from)))
         and not is_writing
         and every text in @earlier_texts { not character.is_left_from(array, text) })
     and (if character.is_half_written { character.fate == :wrong })
@@ -437,8 +457,15 @@ fn Ledger.character_at(self, array: Array, start: Int, wanted: Str, is_writing: 
   }
 
   fate = @fate_of(array, worst)
-  is_half_written = fate == :unwritten
-    and not is_writing
+  prove if fate is :unwritten | :unrestored {
+    (fate == :unrestored)
+      == any position in start..start + wanted.size { @fate_of(array, position) == :unrestored }
+  }
+
+  is_half_written = not is_writing
+    and (fate == :unwritten
+      or (fate == :unrestored
+        and not holds_zeros_or(array, @restored_from, start, start + wanted.size)))
     and not @earlier_texts.any(text => holds(array, text, start, start + wanted.size))
   place = array.layout.place_of(worst)
   Character {
@@ -451,6 +478,22 @@ fn Ledger.character_at(self, array: Array, start: Int, wanted: Str, is_writing: 
     is_from_tape: @entries[worst].leftover.is_from_tape(array.byte(place)),
     is_half_written,
   }
+}
+
+// Whether each of these positions holds a zero or the tape's byte.
+fn holds_zeros_or(array: Array, tape: [Copied], start: Int, end: Int) -> Bool {
+  proved require 0 <= start <= end <= capacity, tape.size == capacity
+  claim result == every position in start..end {
+    found = array.byte(array.layout.place_of(position))
+    found == 0 or found == tape[position].byte
+  }
+
+  for position in start..end {
+    found = array.byte(array.layout.place_of(position))
+    if found != 0 and found != tape[position].byte { return false }
+  }
+
+  true
 }
 
 // Whether the disks hold this part of a text, with zeros past its end.

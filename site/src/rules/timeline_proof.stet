@@ -76,9 +76,8 @@ pub proof fn a_column_leaves_the_tape(moments: [Frozen<Moment>], from: Int, to: 
   }
 }
 
-// Once a write has ended, no character is "not written" or half written unless there has been a
-// power cut or a stop since that write began. Faults make no difference, and nor does anything that
-// came before.
+// Once a write has ended, no character is "not written" unless there has been a power cut or a stop
+// since that write began. Faults make no difference, and nor does anything that came before.
 pub proof fn a_write_leaves_nothing_out(timeline: Timeline, from: Int, to: Int) {
   require 0 < from <= to < timeline.moments.size
 
@@ -88,13 +87,16 @@ pub proof fn a_write_leaves_nothing_out(timeline: Timeline, from: Int, to: Int) 
     not moments[to].lab.controller.is_writing()
   require every index in from..=to { moments[index].event is not :command(:cut_power | :stop_job) }
 
-  claim every character in moments[to].lab.characters() {
-    character.fate != :unwritten and not character.is_half_written
+  claim every character in moments[to].lab.characters() { character.fate != :unwritten }
+  claim every position in 0..moments[to].lab.ledger.text.size {
+    moments[to].lab.ledger.fate_of(moments[to].lab.array(), position) != :unwritten
   }
 
-  // Nor is any "not restored", unless there has been a restore since.
+  // Nor is any "not restored" or half written, unless there has been a restore since.
   claim if has_no_restore(moments, from, to) {
-    every character in moments[to].lab.characters() { character.fate != :unrestored }
+    every character in moments[to].lab.characters() {
+      character.fate != :unrestored and not character.is_half_written
+    }
   }
 
   prove every position in 0..capacity {

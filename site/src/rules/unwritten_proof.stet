@@ -2,6 +2,7 @@
 // These claims go by the timeline, and not by what the ledger remembers of it.
 import ./layout { capacity }
 import ./ledger { byte_of }
+import ./tape_proof
 import ./timeline { Moment, Timeline, follows }
 
 // Whether this moment's step has just put the text's own byte for a position on its disk.
@@ -78,6 +79,13 @@ pub proof fn a_half_written_character_was_never_typed(timeline: Timeline, at: In
   }
 
   earlier_texts_are_remembered(timeline, at)
+  prove every position in 0..capacity {
+    if now.ledger.leftover(position).from_tape is some(copied) {
+      copied.byte == now.ledger.restored_from[position].byte
+    }
+  } by {
+    tape_proof.leftover_is_from_the_wipe(timeline, at, position)
+  }
 }
 
 // The ledger has every text of the timeline so far, and no other.
