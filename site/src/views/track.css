@@ -1,5 +1,5 @@
 .track { position: relative; flex: 1 1 14rem; height: 3.1rem }
-.ticks, .future, .track input { position: absolute; inset: auto 0 0; height: 1.6rem }
+.ticks, .future { position: absolute; inset: auto 0 0; height: 1.6rem }
 .ticks { display: flex; align-items: end; border-bottom: 1px solid var(--seam) }
 .ticks i { flex: 1; min-width: 0; background: linear-gradient(currentColor 0 0) center / 65% 100% no-repeat }
 .ticks [data-kind="command"] { height: 100%; background-size: 1px 100%; color: var(--dim) }
@@ -22,7 +22,23 @@
   box-shadow: 0 0 0 2px #121b26, 0 0 10px 2px #fff6;
 }
 
-.track input { margin: 0 auto; min-height: 0; opacity: 0; appearance: none; cursor: ew-resize }
+/* The slider covers all of the playhead, which overhangs the ticks. Its padding leaves the thumb to
+   run from the middle of the first tick to the middle of the last. */
+.track input {
+  position: absolute;
+  inset: auto -4px -6px;
+  width: calc(100% + 8px);
+  max-width: none;
+  height: calc(1.6rem + 9px);
+  min-height: 0;
+  margin: 0;
+  padding: 0 calc(var(--half-tick) + 3.5px);
+  border-radius: 0;
+  opacity: 0;
+  appearance: none;
+  cursor: ew-resize;
+}
+
 .track input::-webkit-slider-thumb { width: 1px; border: 0; appearance: none }
 .track input::-moz-range-thumb { width: 1px; border: 0 }
 .track:has(input:focus-visible) .ticks { outline: 2px solid var(--ring); outline-offset: 3px }

@@ -25,7 +25,7 @@ pub view Track() {
       min="0"
       max={@moments.size - 1}
       value={session.experiment.cursor}
-      style.width="{100.0 - 100.0 / F64(@moments.size)}%"
+      style.--half-tick="{middle_of(0, @moments.size)}%"
       on.input={session.seek(value)}
     />
     for marker in markers(@moments) {
