@@ -14,9 +14,18 @@ h2 { display: flex; align-items: center; gap: 0.35rem; margin: 0; color: var(--d
 .state { padding: 0 0.55rem; border-radius: 1rem; background: var(--chassis); color: var(--dim); font-size: 0.78rem }
 .state.busy { background: var(--read); color: var(--bench); font-weight: 600 }
 
-/* These keep their heights, so that nothing jumps from one step to the next. */
-.caption { min-height: 4.6rem }
-.working { flex: 1; min-height: 10.4rem }
+/* What this shows has no say in its height, so the buttons stay put from step to step. It has room
+   for a caption and the longest sum, which is a scrub's. The padding is for the current line's ring. */
+.display {
+  flex: 1;
+  min-height: calc(5.75rem + max(7, 2 * var(--disks) - 1) * (1.2rem + 4px));
+  margin-inline: -1px;
+  padding-inline: 1px;
+  contain: size;
+  overflow-y: auto;
+}
+
+.caption { min-height: 4.6rem; margin-bottom: 0.5rem }
 
 h3 { margin: 0 0 0.15rem; font-size: 0.98rem; overflow-wrap: anywhere }
 p { margin: 0; color: #c9d4e0; font-size: 0.9rem; line-height: 1.35 }

@@ -24,19 +24,21 @@ pub view Panel() {
       </span>
     </header>
 
-    // During playback, the steps come too quickly to be read aloud.
-    <div class="caption" aria-live={if session.is_playing { "off" } else { "polite" }}>
-      <h3>{@caption.title}</h3>
-      <p>{@caption.detail}</p>
-    </div>
-    <div class="working">
-      if session.moment.progress() is some(progress) {
-        <Worksheet
-          progress={progress}
-          layout={session.array.layout}
-          is_restore={session.moment.lab.is_restore_latest()}
-        />
-      }
+    <div class="display" style.--disks={session.array.layout.disk_count}>
+      // During playback, the steps come too quickly to be read aloud.
+      <div class="caption" aria-live={if session.is_playing { "off" } else { "polite" }}>
+        <h3>{@caption.title}</h3>
+        <p>{@caption.detail}</p>
+      </div>
+      <div class="working">
+        if session.moment.progress() is some(progress) {
+          <Worksheet
+            progress={progress}
+            layout={session.array.layout}
+            is_restore={session.moment.lab.is_restore_latest()}
+          />
+        }
+      </div>
     </div>
     <div class="orders">
       <Order

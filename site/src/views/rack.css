@@ -31,7 +31,8 @@
 .faceplate { display: flex; flex-wrap: wrap; align-items: center; gap: 0.25rem 0.4rem; padding-inline-start: 0.2rem }
 .faceplate b { flex: 99; font-size: 0.85rem; white-space: nowrap }
 
-.faceplate button { flex: auto; min-height: 1.5rem; padding: 0 0.5rem; border: 1px solid #ff7a5966; background: none; color: var(--fault) }
+/* "Fail" and "Failed" ask for the same room, so that a failure never changes how this wraps. */
+.faceplate button { flex: 1 1 2.5rem; min-width: 0; min-height: 1.5rem; padding: 0 0.5rem; border: 1px solid #ff7a5966; background: none; color: var(--fault) }
 .faceplate button:enabled:hover { background: var(--fault); color: var(--bench) }
 .faceplate button:disabled { border-color: transparent; padding-inline: 0; opacity: 1 }
 

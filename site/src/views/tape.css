@@ -8,7 +8,8 @@
   border-top: 1px solid var(--seam);
 }
 
-header { line-height: 1.3 }
+/* This has room for a backup's count, so that nothing jumps when one begins. */
+header { display: grid; align-content: center; height: 2.3rem; line-height: 1.3 }
 h2 { display: flex; align-items: center; gap: 0.35rem; margin: 0; font-size: 0.85rem }
 header small { color: var(--tape); font-size: 0.75rem; white-space: nowrap }
 

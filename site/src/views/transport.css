@@ -20,7 +20,16 @@
 
 .pace { display: flex; align-items: center; gap: 0.6rem }
 .pace select { width: auto }
-.position { min-width: 5.8rem; color: var(--dim); font-variant-numeric: tabular-nums; text-align: end }
+
+/* A long number spills into the gap before it, and moves nothing. */
+.position {
+  display: flex;
+  justify-content: end;
+  width: 5.8rem;
+  color: var(--dim);
+  font-variant-numeric: tabular-nums;
+  white-space: nowrap;
+}
 
 @media (width < 40rem) {
   .transport { justify-content: space-between; gap: 0.6rem 0.25rem; padding-inline: 0.6rem }
