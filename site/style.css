@@ -3,6 +3,9 @@
 @palette { color: #0e7c9c; gray: cool }
 
 :root {
+  /* A long report brings a scroll bar with it, which mustn't push the buttons aside. */
+  scrollbar-gutter: stable;
+
   --radius: 8px;
   --mono: ui-monospace, "SF Mono", "Cascadia Mono", Menlo, Consolas, "DejaVu Sans Mono", monospace;
 

@@ -1,6 +1,7 @@
 .page {
   display: grid;
   grid-template-columns: 15rem minmax(0, 1fr);
+  align-content: start;
   gap: 1rem 1.25rem;
   max-width: 92rem;
   margin-inline: auto;

@@ -21,6 +21,16 @@ const config = site.Config { base: "./" }
 view Page() {
   var listener = shortcuts.Listener()
   var is_help_open = false
+  var least_height = 0.0
+
+  // The report comes and goes from step to step. If that made the page too short for how far it's
+  // scrolled, the browser would scroll back, and move the buttons from under the mouse.
+  task keep_scroll {
+    loop {
+      await Window.wait_for(["scroll", "resize"])
+      @least_height = height_to_keep() else 0.0
+    }
+  }
 
   fn open_help() {
     session.pause()
@@ -36,7 +46,7 @@ view Page() {
     }
   }
 
-  <div class="page" on.keydown={press(event)}>
+  <div class="page" style.min-height="{@least_height}px" on.keydown={press(event)}>
     <header>
       <Icon name={icons.hard_drive} class="logo"/>
       <hgroup>
@@ -65,4 +75,11 @@ view Page() {
     <Tips/>
     <toasts.ToastList/>
   </div>
+}
+
+// How much of the page lies above the window's bottom edge, or none if the bench is out of sight.
+fn height_to_keep() -> F64? {
+  (whole, bench) = (try page.rect(".page"), try page.rect(".bench"))
+  if bench.y + bench.height <= 0.0 { return none }
+  min(whole.height, F64(Window.size().1) - whole.y)
 }
