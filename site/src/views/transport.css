@@ -21,11 +21,11 @@
 .pace { display: flex; align-items: center; gap: 0.6rem }
 .pace select { width: auto }
 
-/* A long number spills into the gap before it, and moves nothing. */
+/* This has room for four digits. A longer number spills to the left, and moves nothing. */
 .position {
   display: flex;
   justify-content: end;
-  width: 5.8rem;
+  width: 6.5rem;
   color: var(--dim);
   font-variant-numeric: tabular-nums;
   white-space: nowrap;
