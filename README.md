@@ -2,7 +2,7 @@
 
 A web page for apprentices at a data center. Type a short text, spread it over toy disks by mirroring or rotating parity, and step through every read, exclusive-or and write. Then rewind, break something, and see which characters the rebuild returns, which it loses, and which come back silently wrong.
 
-It's written in Stet, whose pages are experimental. It has been tried only in Chromium.
+It's written in Stet, whose pages are experimental. It has been tried only in Chromium, and isn't made for high contrast's forced colors.
 
     stet run --watch    # serves it at http://127.0.0.1:8080 (needs Node 22.15 or later)
     stet test           # runs the tests
@@ -44,11 +44,14 @@ Where the brief is silent, the page decides as follows.
 - When no write is running, a character is "not written" only if its bytes, all together, are what the blank disks or one earlier text had in those places. Any text whose write began on these disks counts, however long ago. Otherwise it's half written, which is silently wrong, and the damage report gives the place of its first unwritten byte. The rack still judges each byte alone.
 - Whatever the page says of a character's fate is true of the step that's shown. So its tooltip closes if playback changes its fate.
 - A half-written character doesn't help to meet "Find the write hole", "Spread the rot" or "Back up the rot". Like any wrong character, it keeps "Close the hole" from being met.
-- A drill is done once it comes to be met after a command of your own, even if a demonstration or a link did the first part. One that asks for a rebuild needs it to reach its end.
+- A drill is done once it comes to be met after a command of your own, even if a demonstration or a link did the first part. One that asks for a rebuild needs it to reach its end, except that "Go to the tape" needs only the report of a lost stripe.
 - The keys in Help work while a drop-down list is closed, and never change its choice. Up and Down still choose from it. An open list and the text field keep their keys.
 - Undo brings back the timeline and the drill that was open. It also brings back words that a drill or a link took out of the field, unless you've typed there since.
-- There's no Redo.
+- Undo keeps 100 actions, and there's no Redo.
 - A reload keeps no experiment, so only a copied link does. The browser remembers which drills are done.
+- A link that's cut short may open as a shorter experiment, with no warning.
+- All of the playhead drags, at any step, and a click on any tick goes to that step.
+- For one layout and window size, the controller's buttons and the playback buttons stay put from step to step, unless a drill's card changes above them. So a report that goes away can leave blank room at the foot of a scrolled page.
 
 ### The tape
 - New disks come with an empty tape, and Restore is offered once it's filled, so it can't be queued behind the first backup.
@@ -73,9 +76,8 @@ The ticket for the tape was silent on these, and the owner has since confirmed t
 - "Go to the tape" needs some text to have been written.
 
 ### Stopping a job
-**For the owner to check:** the ticket has a job stop at the step that's shown. Between two writes to one column, that would leave the parity stale with no power cut, which breaks rule 6. So at just those steps, a write or a restore first finishes that column. That's at most four more steps, and they're on the timeline before the stop. If it was the job's last column, the job is complete, and the stop is still marked.
-
 - Stop job is offered whenever a job is running. It drops the rest of the job, and leaves the controller idle.
+- A stop first finishes a column that's partly written, since stale parity with no power cut would break rule 6. That's at most four more steps, and they're on the timeline before the stop. If it was the job's last column, the job is complete, and the stop is still marked.
 - What a stopped write or restore hadn't reached is "not written" or "not restored", as after a power cut, and Write sends it. A character of several bytes can be left half written.
 - A stopped rebuild leaves the rest missing, and Rebuild carries on from there. A stopped scrub or backup starts from the top next time.
 - No drill counts a stop as a power cut, and its mark on the timeline isn't colored as a fault.
@@ -144,6 +146,7 @@ The proofs cover the values that the page is given to show, and not how it draws
 - Which commands are offered, apart from a stop, and a write, a rebuild, a backup or a restore while the controller is idle. That a command is valid when it's carried out is also checked at run time, as are the indexes that aren't proved in range.
 - What a character that isn't as typed is shown as, and the cause that the damage report gives. What decides that cause is proved: the ledger's record of flipped bits and of what was copied, and which characters are half written.
 - Playback, Undo, the drills, the links, and all that the page draws and says. Page tests read the disks, sums and reports back, and compare them with answers worked out by hand. That the longest reason and the controller's buttons fit is measured in Chromium, at eight widths from 320 to 1366 pixels.
+- That a tooltip never outlasts the fate that it gives, that the keys work in every kind of control, that the playhead drags, and that no step moves a button. The last two are measured in Chromium, at chosen widths and steps.
 
 ## The code
 | In site/src | What it has |
