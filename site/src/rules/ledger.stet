@@ -375,6 +375,8 @@ pub fn Ledger.fate_at(self, array: Array, place: Place) -> Fate? {
 // just what the disks hold.
 pub spec fn Ledger.is_fair(self, character: Character, array: Array, is_writing: Bool) -> Bool {
   (start, end) = (character.position, character.position + character.wanted.size)
+  if not 0 <= start < end <= @text.size { return false }
+
   worst = if not character.is_half_written {
     character.fate
   } else if any position in start..end { @fate_of(array, position) == :unrestored } {
@@ -383,8 +385,7 @@ pub spec fn Ledger.is_fair(self, character: Character, array: Array, is_writing:
     Fate.unwritten
   }
 
-  0 <= start < end <= @text.size
-    and character.wanted.bytes == @text.bytes[start..end]
+  character.wanted.bytes == @text.bytes[start..end]
     and (every position in start..end { Int(@fate_of(array, position)) <= Int(worst) })
     and (any position in start..end {
       @fate_of(array, position) == worst

@@ -396,9 +396,7 @@ proof fn stays_unmixed(timeline: Timeline, from: Int, to: Int, position: Int) {
       }
       :command(:cause(fault)) => {
         controller.job_outlasts_a_fault(before.controller, now.controller, fault)
-        if before.controller.is_about_to_wipe() {
-          controller.fault_forgets_no_byte(before.controller, now.controller, fault, place)
-        } else {
+        if not before.controller.is_about_to_wipe() {
           controller.gap_protects(before.controller, now.controller, fault, place, byte, 0)
         }
       }
