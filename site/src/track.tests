@@ -48,7 +48,9 @@ const experiments: List<Text> = [
 test "all of the playhead drags, at the ends and between them" {
   set_time_limit(120s)
   tab = open_tab("/?replay={each(experiments)}")
-  tab.resize(each(390, 1366), 1400)
+
+  // All of the bench has to show, or pointing at it scrolls the page after it has been measured.
+  tab.resize(each(390, 1366), 1800)
   end = tab.count(css(".ticks i")) - 1
   ticks = tab.bounding_box(css(".ticks"))
   is_by_touch = each(false, true)
