@@ -61,6 +61,7 @@ Where the brief is silent, the page decides as follows.
 - A byte is "restored" if it's as typed, and a restore was the last to put it there.
 - It's "not restored" if it isn't as typed, and is the tape's byte or a zero that the tape's byte has yet to replace. It stays so, through rebuilds and later backups, until a write of it lands or finishes. A flipped bit never makes it so.
 - When no write is running, a character is "not restored" only if each of its bytes is zero or what the latest restore's tape had there, or if together they're what one earlier text had there. Otherwise it's half written, even if a flipped bit made the mixture, and the damage report gives the place of its first byte that's not restored. The rack still judges each byte alone.
+- A mixture that a flipped bit made has no reason of its own. The damage report speaks of an interrupted write, though there was none.
 - A byte that was silently wrong when it was copied, or was worked out wrong, comes back silently wrong.
 - After a restore, Write counts a byte as unfinished if it differs from the text at the backup, was unfinished then, or wasn't finished by the restore. It puts back no other wrong byte.
 - None of the first seven drills is met once a restore has begun.
