@@ -1,11 +1,11 @@
 import test_tabs { css, open_tab }
-import ./screen { disk, health, read_back, tally }
+import ./screen { disk, friday, health, read_back, run, tally, write }
 
 with test_tabs
 
 test "the page opens with a text spread over four disks, and parity that rotates" {
   tab = open_tab("/")
-  expect read_back(tab) == "Payroll is due on Friday"
+  expect read_back(tab) == friday
   expect tally(tab) == ["24 intact"]
 
   // For example, the first parity byte is P ^ y ^ o, or 50 ^ 79 ^ 6F.
@@ -28,9 +28,7 @@ test "a mirror holds the same bytes on both disks" {
 
 test "a shorter text clears the end of the longer one" {
   tab = open_tab("/")
-  tab.type("Text", "Pay")
-  tab.click("Write")
-  tab.click("Skip ahead")
+  write(tab, "Pay")
   expect read_back(tab) == "Pay"
   expect disk(tab, 2) == "y · · · 00 00 · ·"
 }
@@ -54,7 +52,7 @@ test "switching layouts leaves nothing of the old one behind" {
   ] {
     tab.type("Layout", name)
     tab.click("Skip ahead")
-    expect tab.count(css(".byte")) == bytes and read_back(tab) == "Payroll is due on Friday"
+    expect tab.count(css(".byte")) == bytes and read_back(tab) == friday
   }
 }
 
@@ -70,8 +68,7 @@ test "the widest array fits a phone, with its damage report" {
   tab.type("Layout", "Parity, 5 disks")
   tab.click("Fail Disk 1")
   tab.click("Fail Disk 2")
-  tab.click("Rebuild")
-  tab.click("Skip ahead")
+  run(tab, "Rebuild")
   expect tab.count(css("table")) == 1 and not tab.overflows_horizontally(css("html"))
 }
 

@@ -1,5 +1,8 @@
 import test_tabs { css, open_tab, wait }
-import ./screen { caption, disk, health, position, read_back, tally, working }
+import ./screen {
+  caption, disk, flip_bit, friday, health, make_unreadable, position, read_back, run, tally,
+  working,
+}
 
 with test_tabs
 
@@ -31,8 +34,7 @@ test "a failed disk is rebuilt byte for byte" {
 
 test "an unreadable block beside a failed disk loses that stripe alone" {
   tab = open_tab("/")
-  tab.click("Spoil Disk 1, Stripe 2")
-  tab.click("Make this block unreadable")
+  make_unreadable(tab, "Disk 1, Stripe 2")
   tab.click("Fail Disk 4")
   expect health(tab) == ["1 missing", "2+ missing", "1 missing", "1 missing"]
   tab.click("Rebuild")
@@ -45,8 +47,7 @@ test "an unreadable block beside a failed disk loses that stripe alone" {
 
 test "a flipped bit spreads to the rebuilt disk, and the stripe then looks consistent" {
   tab = open_tab("/")
-  tab.click("Spoil Disk 1, Stripe 1")
-  tab.click("Silently flip a bit in byte 2")
+  flip_bit(tab, "Disk 1, Stripe 1", 2)
   expect read_back(tab) == "Pcyroll is due on Friday" and health(tab)[0] == "Mismatched"
   tab.click("Fail Disk 2")
   tab.click("Rebuild")
@@ -77,7 +78,7 @@ test "a write skips a disk that has failed under it, and the rebuild finds the b
   expect tab.count(css(".bus.live")) == 0
   tab.click("Rebuild")
   wait(1m)
-  expect read_back(tab) == "Payroll is due on Friday"
+  expect read_back(tab) == friday
 }
 
 test "a rebuild that loses power picks up where it stopped" {
@@ -113,13 +114,10 @@ test "reaching for a block pauses the playback" {
 
 test "the disks mark just the bytes that were rebuilt, wrong or lost" {
   tab = open_tab("/")
-  tab.click("Spoil Disk 1, Stripe 1")
-  tab.click("Silently flip a bit in byte 1")
-  tab.click("Spoil Disk 3, Stripe 4")
-  tab.click("Make this block unreadable")
+  flip_bit(tab, "Disk 1, Stripe 1", 1)
+  make_unreadable(tab, "Disk 3, Stripe 4")
   tab.click("Fail Disk 2")
-  tab.click("Rebuild")
-  tab.click("Skip ahead")
+  run(tab, "Rebuild")
   expect caption(tab)
     == "Reporting a loss: Stripe 4 is missing 2 blocks, and can survive losing only one. It's reported lost, and nothing is guessed."
   expect tab.texts(css(".byte[data-fate=wrong] b")) == ["R", "\{"]

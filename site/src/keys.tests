@@ -70,8 +70,7 @@ test "whatever has a tooltip can take the focus" {
   tab = open_tab("/")
   tab.click("Fail Disk 1")
   tab.click("Fail Disk 2")
-  tab.click("Rebuild")
-  tab.click("Skip ahead")
+  screen.run(tab, "Rebuild")
   expect tab.count(css("[data-tip]")) > 24 and tab.count(css("table")) == 1
   expect tab.texts(css(`[data-tip]:not(button):not([tabindex="0"])`)) == []
 }

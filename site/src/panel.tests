@@ -1,5 +1,5 @@
 import test_tabs { css, open_tab }
-import ./screen { caption, working }
+import ./screen { caption, flip_bit, run, working, write }
 
 with test_tabs
 
@@ -50,8 +50,7 @@ test "changing one character reads, patches and writes its parity" {
 
 test "a scrub outlines the column that it's checking, and says whether its parity matches" {
   tab = open_tab("/")
-  tab.click("Spoil Disk 1, Stripe 1")
-  tab.click("Silently flip a bit in byte 2")
+  flip_bit(tab, "Disk 1, Stripe 1", 2)
   tab.click("Scrub")
   for _ in 0..7 { tab.click("Step forward") }
   expect caption(tab)
@@ -67,9 +66,7 @@ test "a scrub outlines the column that it's checking, and says whether its parit
 test "a byte for a failed disk is summed with its neighbors, and only the result is written" {
   tab = open_tab("/")
   tab.click("Fail Disk 2")
-  tab.type("Text", "Payroll is due on Mriday")
-  tab.click("Write")
-  tab.click("Skip ahead")
+  write(tab, "Payroll is due on Mriday")
   expect working(tab) == [
     "Disk 3 01101001 69",
     "Disk 4 ⊕ 01100001 61",
@@ -127,10 +124,8 @@ test "the parity that a scrub writes is one that its working shows" {
   tab = open_tab("/")
   tab.click("Step back")
   tab.click("Cut power")
-  tab.click("Spoil Disk 1, Stripe 4")
-  tab.click("Silently flip a bit in byte 2")
-  tab.click("Scrub")
-  tab.click("Skip ahead")
+  flip_bit(tab, "Disk 1, Stripe 4", 2)
+  run(tab, "Scrub")
   expect caption(tab) == "Checking Stripe 4, byte 2: Write the parity 6F to Disk 1."
   expect working(tab) == [
     "Disk 2 01110010 72",

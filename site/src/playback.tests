@@ -1,5 +1,5 @@
 import test_tabs { css, open_tab, wait }
-import ./screen { disk, position, read_back, tally }
+import ./screen { disk, monday, position, read_back, tally }
 
 with test_tabs
 
@@ -58,11 +58,11 @@ test "stepping by hand stops the playback" {
 test "a write that's given in the middle of another waits for it" {
   tab = open_tab("/")
   tab.type("Step", "7")
-  tab.type("Text", "Payroll is due on Monday")
+  tab.type("Text", monday)
   tab.click("Write")
   expect position(tab) == "Step 50 of 68"
   wait(1m)
-  expect read_back(tab) == "Payroll is due on Monday"
+  expect read_back(tab) == monday
 }
 
 test "new disks with no text to write leave nothing to play" {

@@ -1,28 +1,20 @@
 // What the page says of a text whose write was cut short.
 import test_tabs { BrowserTab, css, open_tab }
-import ./screen { damage_report, health, is_drill_met, read_back, run, tally }
+import ./screen {
+  begin_write, damage_report, friday, half_written, health, is_drill_met, monday, open_drill,
+  read_back, run, stale, tally,
+}
 
 with test_tabs
-
-const friday = "Payroll is due on Friday"
-const monday = "Payroll is due on Monday"
-const stale = "Wrong: rebuilt from a stale or spoiled block"
-const half_written = "Wrong: the write was interrupted between its bytes"
 
 // Opens "Find the write hole", and writes a text to its end on new disks.
 fn holding(text: Str, layout: Str = "Parity, 4 disks") -> BrowserTab {
   tab = open_tab("/")
-  tab.click(css("[role=tab]", showing: "Find the write hole"))
+  open_drill(tab, "Find the write hole")
   tab.type("Text", text)
   if layout == "Parity, 4 disks" { tab.click("New disks") } else { tab.type("Layout", layout) }
   tab.click("Skip ahead")
   tab
-}
-
-fn begin_write(tab: BrowserTab, text: Str, steps: Int) {
-  tab.type("Text", text)
-  tab.click("Write")
-  for _ in 0..steps { tab.click("Step forward") }
 }
 
 fn cut_write(tab: BrowserTab, text: Str, steps: Int) {

@@ -1,12 +1,10 @@
-import test_tabs { BrowserTab, css, open_tab, wait }
-import ./screen { begin, verdict }
+import test_tabs { css, open_tab, wait }
+import ./screen {
+  begin, begin_write, damage_report, flip_bit, half_written, make_unreadable, monday, run, stale,
+  verdict,
+}
 
 with test_tabs
-
-fn rebuild(tab: BrowserTab) {
-  tab.click("Rebuild")
-  tab.click("Skip ahead")
-}
 
 test "the verdict follows a disk from failure to recovery, and waits for the rebuild to end" {
   tab = open_tab("/")
@@ -24,25 +22,21 @@ test "the verdict follows a disk from failure to recovery, and waits for the reb
 
 test "the write hole is reported against the character that it hit" {
   tab = open_tab("/")
-  tab.type("Text", "Payroll is due on Monday")
-  tab.click("Write")
-  for _ in 0..5 { tab.click("Step forward") }
+  begin_write(tab, monday, 5)
   tab.click("Cut power")
   tab.click("Fail Disk 4")
-  rebuild(tab)
+  run(tab, "Rebuild")
   expect verdict(tab)
     == "1 character is silently wrong: the array reports no error, and only your own copy shows it. 2 characters are not written, because the write was interrupted."
-  expect tab.texts(css("tbody td"))
-    == ["23", "a", "j", "Disk 4, Stripe 4", "Wrong: rebuilt from a stale or spoiled block"]
+  expect damage_report(tab) == ["23", "a", "j", "Disk 4, Stripe 4", stale]
 }
 
 test "a bit that flips after a rebuild isn't blamed on the rebuild" {
   tab = open_tab("/")
   tab.click("Fail Disk 1")
-  rebuild(tab)
-  tab.click("Spoil Disk 1, Stripe 1")
-  tab.click("Silently flip a bit in byte 1")
-  expect tab.texts(css("tbody td"))
+  run(tab, "Rebuild")
+  flip_bit(tab, "Disk 1, Stripe 1", 1)
+  expect damage_report(tab)
     == ["1", "P", "R", "Disk 1, Stripe 1", "Wrong: a bit flipped on the disk"]
 }
 
@@ -52,7 +46,7 @@ test "lost characters are counted as characters, and not as bytes" {
   tab.type("Layout", "Mirror, 2 disks")
   tab.click("Fail Disk 1")
   tab.click("Fail Disk 2")
-  rebuild(tab)
+  run(tab, "Rebuild")
   expect verdict(tab) == "2 characters are lost, and the array says so."
   expect tab.texts(css("tbody tr:has(td) td:first-child")) == ["1", "2"]
   expect tab.texts(css("td.symbol")) == ["é", "nothing", "!", "nothing"]
@@ -60,21 +54,20 @@ test "lost characters are counted as characters, and not as bytes" {
 
 test "a character is missing until the rebuild reports it, and only then is it listed as lost" {
   tab = open_tab("/")
-  tab.click("Spoil Disk 1, Stripe 2")
-  tab.click("Make this block unreadable")
+  make_unreadable(tab, "Disk 1, Stripe 2")
   tab.click("Fail Disk 3")
   expect tab.texts(css(".faceplate button")) == ["Fail", "Fail", "Failed", "Fail"]
   expect tab.attribute("Spoil Disk 1, Stripe 2", "aria-description") == "missing, missing"
   expect tab.count(css(".characters [data-fate=missing]")) == 8 and tab.count(css("table")) == 0
 
-  rebuild(tab)
+  run(tab, "Rebuild")
   expect tab.texts(css(".characters [data-fate=rebuilt]")) == ["o", "l", "␣", "o", "i", "d"]
   expect tab.texts(css(".characters [data-fate=lost]")) == ["×", "×"]
   expect tab.attribute(css(".characters li:nth-child(7) b"), "data-tip")
     == "Lost, on Disk 1 in Stripe 2"
 
   why = "Lost: its stripe is missing more than one block"
-  expect tab.texts(css("tbody td")) == [
+  expect damage_report(tab) == [
     "7", "l", "nothing", "Disk 1, Stripe 2", why,
     "8", "␣", "nothing", "Disk 1, Stripe 2", why,
   ]
@@ -82,31 +75,23 @@ test "a character is missing until the rebuild reports it, and only then is it l
 
 test "a bit that flips a character back to its old value isn't blamed on the power cut" {
   tab = open_tab("/")
-  tab.type("Text", "Rayroll is due on Friday")
-  tab.click("Write")
-  for _ in 0..5 { tab.click("Step forward") }
+  begin_write(tab, "Rayroll is due on Friday", 5)
   tab.click("Cut power")
   expect verdict(tab) == "Every character is on the disks, just as it was typed."
 
-  tab.click("Spoil Disk 1, Stripe 1")
-  tab.click("Silently flip a bit in byte 1")
-  expect tab.texts(css("tbody td"))
+  flip_bit(tab, "Disk 1, Stripe 1", 1)
+  expect damage_report(tab)
     == ["1", "R", "P", "Disk 1, Stripe 1", "Wrong: a bit flipped on the disk"]
 }
 
 test "a bit that has been flipped back isn't blamed for what the rebuild got wrong" {
   tab = open_tab("/")
-  tab.click("Spoil Disk 4, Stripe 1")
-  tab.click("Silently flip a bit in byte 1")
+  flip_bit(tab, "Disk 4, Stripe 1", 1)
   tab.click("Fail Disk 1")
-  rebuild(tab)
-  for _ in 0..2 {
-    tab.click("Spoil Disk 1, Stripe 1")
-    tab.click("Silently flip a bit in byte 1")
-  }
+  run(tab, "Rebuild")
+  for _ in 0..2 { flip_bit(tab, "Disk 1, Stripe 1", 1) }
 
-  expect tab.texts(css("tbody td"))
-    == ["1", "P", "R", "Disk 1, Stripe 1", "Wrong: rebuilt from a stale or spoiled block"]
+  expect damage_report(tab) == ["1", "P", "R", "Disk 1, Stripe 1", stale]
 }
 
 test "the longest reason and the controller's buttons can be read whole, at any width" {
@@ -118,7 +103,7 @@ test "the longest reason and the controller's buttons can be read whole, at any 
   (reason, buttons) = (css("tbody td:last-child"), css(".orders button"))
   for width in [320, 390, 660, 700, 770, 800, 900, 1366] {
     tab.resize(width, 800)
-    expect tab.texts(reason) == ["Wrong: the write was interrupted between its bytes"]
+    expect tab.texts(reason) == [half_written]
     expect tab.texts(buttons) == ["Rebuild", "Scrub", "Stop job", "Cut power"]
     for part in [reason, css("div:has(> table)"), buttons, css(".orders"), css("html")] {
       expect not tab.overflows_horizontally(part)

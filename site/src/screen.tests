@@ -1,5 +1,18 @@
-// Ways for the page tests to read the screen.
-import test_tabs { BrowserTab, css }
+// What the page tests share: some words, ways to read the screen, and ways to work the controls.
+import test_tabs { BrowserTab, css, open_tab }
+
+// The page opens with the first of these written. Three bytes of Stripe 4 differ in the second.
+pub const friday = "Payroll is due on Friday"
+pub const monday = "Payroll is due on Monday"
+
+pub const all_consistent: List<Text> = List.filled(4, "Consistent")
+
+// Reasons in the damage report.
+pub const not_on_tape = "Not restored: the tape doesn't have it"
+pub const not_reached = "Not restored: the restore didn't reach it"
+pub const bad_copy = "Wrong: the backup copied a wrong byte"
+pub const half_written = "Wrong: the write was interrupted between its bytes"
+pub const stale = "Wrong: rebuilt from a stale or spoiled block"
 
 // The characters under "What comes back".
 pub fn read_back(tab: BrowserTab) -> Text {
@@ -29,12 +42,6 @@ pub fn working(tab: BrowserTab) -> List<Text> {
   })
 }
 
-// Gives a job, and skips to its end.
-pub fn run(tab: BrowserTab, job: Str) {
-  tab.click(job)
-  tab.click("Skip ahead")
-}
-
 pub fn verdict(tab: BrowserTab) -> Text { tab.texts(css(".verdict")).join("") }
 
 pub fn damage_report(tab: BrowserTab) -> List<Text> { tab.texts(css("tbody td")) }
@@ -46,6 +53,12 @@ pub fn on_tape(tab: BrowserTab) -> Text { tab.texts(css(".tape li b")).join("").
 
 pub fn cursor(tab: BrowserTab) -> Int { tab.value("Step").to_int() else panic("it's a slider") }
 
+// Gives a job, and skips to its end.
+pub fn run(tab: BrowserTab, job: Str) {
+  tab.click(job)
+  tab.click("Skip ahead")
+}
+
 // Runs a job to its end, and returns how many steps came after its command.
 pub fn count_steps(tab: BrowserTab, job: Str) -> Int {
   tab.click(job)
@@ -54,6 +67,7 @@ pub fn count_steps(tab: BrowserTab, job: Str) -> Int {
   cursor(tab) - start
 }
 
+// Gives a job, and pauses that many steps after its command.
 pub fn begin(tab: BrowserTab, job: Str, steps: Int) {
   tab.click(job)
   tab.type("Step", "{cursor(tab) + steps}")
@@ -62,4 +76,29 @@ pub fn begin(tab: BrowserTab, job: Str, steps: Int) {
 pub fn write(tab: BrowserTab, text: Str) {
   tab.type("Text", text)
   run(tab, "Write")
+}
+
+pub fn begin_write(tab: BrowserTab, text: Str, steps: Int) {
+  tab.type("Text", text)
+  begin(tab, "Write", steps)
+}
+
+// A block is named as on the page, as in "Disk 1, Stripe 2", and its bytes count from one.
+pub fn flip_bit(tab: BrowserTab, block: Str, byte: Int) {
+  tab.click("Spoil {block}")
+  tab.click("Silently flip a bit in byte {byte}")
+}
+
+pub fn make_unreadable(tab: BrowserTab, block: Str) {
+  tab.click("Spoil {block}")
+  tab.click("Make this block unreadable")
+}
+
+pub fn open_drill(tab: BrowserTab, title: Str) { tab.click(css("[role=tab]", showing: title)) }
+
+// Copies the link, and opens it in another browser.
+pub fn open_copied_link(tab: BrowserTab) -> BrowserTab {
+  tab.click("Copy link")
+  (_, query) = (tab.copied() else "").cut('?')
+  open_tab("/?{query else ""}", browser: "friend")
 }

@@ -1,5 +1,5 @@
 import test_tabs { open_tab, wait }
-import ./screen { position, read_back }
+import ./screen { friday, open_copied_link, position, read_back }
 
 with test_tabs
 
@@ -8,21 +8,18 @@ test "a link opens at the same moment, with the same future" {
   tab.click("Fail Disk 2")
   tab.click("Rebuild")
   for _ in 0..7 { tab.click("Step forward") }
-  tab.click("Copy link")
+  friend = open_copied_link(tab)
   expect tab.is_visible("Copied a link to this moment.")
-
-  (_, query) = (tab.copied() else "").cut('?')
-  friend = open_tab("/?{query else ""}", browser: "friend")
   expect position(friend) == "Step 58 of 100"
   expect read_back(friend) == "Pay?oll ?? due on ??iday"
   friend.click("Skip ahead")
-  expect read_back(friend) == "Payroll is due on Friday"
+  expect read_back(friend) == friday
 }
 
 test "a damaged link says so, and leaves a page that works" {
   tab = open_tab("/?replay=parity_4-3-0.fail.9")
   expect tab.is_visible("That link is damaged, so here's a fresh start.")
-  expect read_back(tab) == "Payroll is due on Friday"
+  expect read_back(tab) == friday
 }
 
 test "an experiment that's too long for a link says so, and copies nothing" {

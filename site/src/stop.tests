@@ -1,21 +1,12 @@
 // Stopping a job without cutting the power.
-import test_tabs { BrowserTab, css, open_tab, wait }
+import test_tabs { css, open_tab, wait }
 import ./screen {
-  begin, caption, count_steps, cursor, damage_report, health, is_drill_met, on_tape, position,
-  read_back, run, tally, verdict, write,
+  all_consistent, begin, begin_write, caption, count_steps, cursor, damage_report, flip_bit, friday,
+  half_written, health, is_drill_met, monday, not_reached, on_tape, open_copied_link, open_drill,
+  position, read_back, run, tally, verdict, write,
 }
 
 with test_tabs
-
-const friday = "Payroll is due on Friday"
-const monday = "Payroll is due on Monday"
-const all_consistent: List<Text> = List.filled(4, "Consistent")
-
-fn open_copied_link(tab: BrowserTab) -> BrowserTab {
-  tab.click("Copy link")
-  (_, query) = (tab.copied() else "").cut('?')
-  open_tab("/?{query else ""}", browser: "friend")
-}
 
 test "there's no job to stop while the controller is idle" {
   tab = open_tab("/")
@@ -45,8 +36,7 @@ test "a backup is called off when a disk fails, and the rebuild begins at once" 
 
 test "a write that's stopped or cut is said to have been interrupted, and Write finishes it" {
   tab = open_tab("/")
-  tab.type("Text", monday)
-  begin(tab, "Write", 8)
+  begin_write(tab, monday, 8)
   tab.click(each("Stop job", "Cut power"))
   expect position(tab) == "Step 59 of 59" and read_back(tab) == "Payroll is due on Mriday"
   expect verdict(tab) == "2 characters are not written, because the write was interrupted."
@@ -58,13 +48,7 @@ test "a stop between the bytes of a character leaves it half written" {
   tab.type("Text", "a🙂")
   begin(tab, "New disks", 6)
   tab.click("Stop job")
-  expect damage_report(tab) == [
-    "2",
-    "🙂",
-    "\u{FFFD}",
-    "Disk 1, Stripe 1",
-    "Wrong: the write was interrupted between its bytes",
-  ]
+  expect damage_report(tab) == ["2", "🙂", "\u{FFFD}", "Disk 1, Stripe 1", half_written]
   run(tab, "Write")
   expect tally(tab) == ["2 intact"]
 }
@@ -99,16 +83,14 @@ test "a stopped restore leaves the rest not restored, and Write sends it" {
   tab.click("Stop job")
   expect read_back(tab) == "Payrol" + "·".repeat(18)
   expect tally(tab) == ["6 restored", "18 not restored"]
-  expect tab.texts(css("tbody td:last-child"))
-    == List<Text>.filled(18, "Not restored: the restore didn't reach it")
+  expect tab.texts(css("tbody td:last-child")) == List<Text>.filled(18, not_reached)
   expect count_steps(tab, "Write") == 36 and tally(tab) == ["18 intact", "6 restored"]
 }
 
 test "a stopped scrub starts from the top, and doesn't count as a power cut" {
   tab = open_tab("/")
-  tab.click(css("[role=tab]", showing: "Close the hole"))
-  tab.click("Spoil Disk 4, Stripe 1")
-  tab.click("Silently flip a bit in byte 1")
+  open_drill(tab, "Close the hole")
+  flip_bit(tab, "Disk 4, Stripe 1", 1)
   begin(tab, "Scrub", 3)
   button = each("Stop job", "Cut power")
   tab.click(button)
@@ -125,8 +107,7 @@ test "a stopped scrub starts from the top, and doesn't count as a power cut" {
 
 test "a stop between a byte and its parity writes the parity first, and opens no write hole" {
   tab = open_tab("/")
-  tab.type("Text", monday)
-  begin(tab, "Write", 5)
+  begin_write(tab, monday, 5)
   expect health(tab)[3] == "Mismatched"
   tab.click("Stop job")
   expect caption(tab)

@@ -1,23 +1,17 @@
 // Backing up to the tape, and restoring from it.
 import test_tabs { BrowserTab, css, open_tab }
 import ./screen {
-  begin, caption, count_steps, cursor, damage_report, disk, health, is_drill_met, on_tape, position,
-  read_back, run, tally, verdict, working, write,
+  all_consistent, bad_copy, begin, begin_write, caption, count_steps, cursor, damage_report, disk,
+  flip_bit, friday, half_written, health, is_drill_met, make_unreadable, monday, not_on_tape,
+  not_reached, on_tape, open_copied_link, open_drill, position, read_back, run, tally, verdict,
+  working, write,
 }
 
 with test_tabs
 
-const friday = "Payroll is due on Friday"
-const monday = "Payroll is due on Monday"
-const not_on_tape = "Not restored: the tape doesn't have it"
-const not_reached = "Not restored: the restore didn't reach it"
-const bad_copy = "Wrong: the backup copied a wrong byte"
-const all_consistent: List<Text> = List.filled(4, "Consistent")
-
 fn spoil_stripe_2(tab: BrowserTab) {
   tab.click("Fail Disk 2")
-  tab.click("Spoil Disk 1, Stripe 2")
-  tab.click("Make this block unreadable")
+  make_unreadable(tab, "Disk 1, Stripe 2")
 }
 
 test "a backup explains each step, and fills the tape at its last" {
@@ -103,16 +97,14 @@ test "a restore brings back a lost stripe, and a link to it opens on the same di
   // The drill that's open is "Lose a disk".
   expect not is_drill_met(tab)
 
-  tab.click("Copy link")
-  (_, query) = (tab.copied() else "").cut('?')
-  friend = open_tab("/?{query else ""}", browser: "friend")
+  friend = open_copied_link(tab)
   expect on_tape(friend) == friday and tally(friend) == ["24 restored"]
   for number in 1..=4 { expect disk(friend, number) == disk(tab, number) }
 }
 
 test "restoring a lost stripe does the tape's drill" {
   tab = open_tab("/")
-  tab.click(css("[role=tab]", showing: "Go to the tape"))
+  open_drill(tab, "Go to the tape")
   run(tab, "Back up")
   spoil_stripe_2(tab)
   run(tab, "Rebuild")
@@ -162,15 +154,10 @@ test "what was written after the backup is not restored, until it's written agai
   expect on_tape(tab) == friday
 }
 
-fn flip_the_p(tab: BrowserTab) {
-  tab.click("Spoil Disk 1, Stripe 1")
-  tab.click("Silently flip a bit in byte 1")
-}
-
 test "a bit that flipped before the backup comes back silently wrong" {
   tab = open_tab("/")
-  tab.click(css("[role=tab]", showing: "Back up the rot"))
-  flip_the_p(tab)
+  open_drill(tab, "Back up the rot")
+  flip_bit(tab, "Disk 1, Stripe 1", 1)
   run(tab, "Back up")
   run(tab, "Restore")
   expect read_back(tab) == "Rayroll is due on Friday" and health(tab) == all_consistent
@@ -182,16 +169,15 @@ test "a bit that flipped before the backup comes back silently wrong" {
 test "a bit that flipped after the backup is mended" {
   tab = open_tab("/")
   run(tab, "Back up")
-  flip_the_p(tab)
+  flip_bit(tab, "Disk 1, Stripe 1", 1)
   run(tab, "Restore")
   expect tally(tab) == ["24 restored"]
 }
 
 test "a byte that the backup worked out from stale parity comes back silently wrong" {
   tab = open_tab("/")
-  tab.click(css("[role=tab]", showing: "Find the write hole"))
-  tab.type("Text", monday)
-  begin(tab, "Write", 5)
+  open_drill(tab, "Find the write hole")
+  begin_write(tab, monday, 5)
   tab.click("Cut power")
   tab.click("Fail Disk 4")
   run(tab, "Back up")
@@ -261,11 +247,10 @@ fn half_write_over_a_restore(tab: BrowserTab, interruption: Str) {
 
 test "a character that's half written over a restored one is silently wrong" {
   tab = open_tab("/")
-  tab.click(css("[role=tab]", showing: "Back up the rot"))
+  open_drill(tab, "Back up the rot")
   half_write_over_a_restore(tab, each("Stop job", "Cut power"))
   expect tally(tab) == ["1 silently wrong"] and not is_drill_met(tab)
-  expect damage_report(tab)
-    == ["1", "ж", "Щ", "Disk 1, Stripe 1", "Wrong: the write was interrupted between its bytes"]
+  expect damage_report(tab) == ["1", "ж", "Щ", "Disk 1, Stripe 1", half_written]
   expect tab.count(css(".byte[data-fate=unrestored]")) == 1
   expect tab.count(css(".byte[data-fate=wrong]")) == 0
 

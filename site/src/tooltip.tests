@@ -2,7 +2,7 @@
 import test_tabs { BrowserTab, css, open_tab, role, wait }
 import ./rules/ledger { Fate }
 import ./rules/link
-import ./screen { cursor, read_back }
+import ./screen { cursor, open_drill, read_back }
 
 with test_tabs
 
@@ -12,7 +12,7 @@ fn tooltip(tab: BrowserTab) -> List<Text> { tab.texts(role(:tooltip)) }
 
 test "a tooltip doesn't say that a character is intact once it has turned wrong" {
   tab = open_tab("/")
-  tab.click(css("[role=tab]", showing: "Spread the rot"))
+  open_drill(tab, "Spread the rot")
   tab.click("Show me")
   tab.hover(tile(1))
   wait(400ms)

@@ -1,38 +1,36 @@
-import test_tabs { BrowserTab, css, open_tab, wait }
+import test_tabs { css, open_tab, wait }
 import ./briefing { briefing }
 import ./rules/link
-import ./screen { health, position, read_back }
+import ./screen { friday, health, is_drill_met, monday, open_drill, position, read_back, run }
 
 with test_tabs
-
-fn shows_lesson(tab: BrowserTab) -> Bool { tab.is_visible("That's it") }
 
 test "doing a drill shows its lesson, is remembered, and leads to the next" {
   tab = open_tab("/")
   tab.click("Fail Disk 1")
   tab.click("Rebuild")
-  expect not shows_lesson(tab) and tab.is_visible("0 of 9 done")
+  expect not is_drill_met(tab) and tab.is_visible("0 of 9 done")
   wait(1m)
-  expect shows_lesson(tab) and tab.is_visible("1 of 9 done")
+  expect is_drill_met(tab) and tab.is_visible("1 of 9 done")
   tab.click("Next drill")
-  expect not shows_lesson(tab) and tab.count(css(".disk")) == 2
+  expect not is_drill_met(tab) and tab.count(css(".disk")) == 2
   tab.reload()
   expect tab.is_visible("1 of 9 done")
 }
 
 test "a demonstration plays to the lesson, but doesn't count as done" {
   tab = open_tab("/")
-  tab.click(css("[role=tab]", showing: "Spread the rot"))
+  open_drill(tab, "Spread the rot")
   tab.click("Show me")
   wait(1m)
   expect read_back(tab) == "Rayrmll is due on Friday"
-  expect shows_lesson(tab) and tab.is_visible("0 of 9 done")
+  expect is_drill_met(tab) and tab.is_visible("0 of 9 done")
 }
 
 test "following the write hole's hint does the drill" {
   tab = open_tab("/")
-  tab.click(css("[role=tab]", showing: "Find the write hole"))
-  tab.type("Text", "Payroll is due on Monday")
+  open_drill(tab, "Find the write hole")
+  tab.type("Text", monday)
   tab.click("Write")
   wait(1m)
   tab.click("Step back")
@@ -41,7 +39,7 @@ test "following the write hole's hint does the drill" {
   tab.click("Fail Disk 4")
   tab.click("Rebuild")
   wait(1m)
-  expect shows_lesson(tab) and tab.is_visible("1 of 9 done")
+  expect is_drill_met(tab) and tab.is_visible("1 of 9 done")
 }
 
 test "restarting a drill puts the sample back, and can be undone" {
@@ -50,7 +48,7 @@ test "restarting a drill puts the sample back, and can be undone" {
   tab.click("New disks")
   wait(1m)
   tab.click("Restart drill")
-  expect position(tab) == "Step 49 of 49" and tab.value("Text") == "Payroll is due on Friday"
+  expect position(tab) == "Step 49 of 49" and tab.value("Text") == friday
   tab.click("Undo")
   expect read_back(tab) == "My own words"
 }
@@ -60,18 +58,18 @@ test "undoing back to the end of a demonstration doesn't count as done" {
   tab.click("Show me")
   wait(1m)
   tab.click("Fail Disk 1")
-  expect not shows_lesson(tab)
+  expect not is_drill_met(tab)
   tab.click("Undo")
-  expect shows_lesson(tab) and tab.is_visible("0 of 9 done")
+  expect is_drill_met(tab) and tab.is_visible("0 of 9 done")
 }
 
 test "the mirror's drill is done by failing the copy, too" {
   tab = open_tab("/")
-  tab.click(css("[role=tab]", showing: "Trust the mirror"))
+  open_drill(tab, "Trust the mirror")
   tab.click("Fail Disk 2")
   tab.click("Rebuild")
   wait(1m)
-  expect shows_lesson(tab) and tab.is_visible("1 of 9 done")
+  expect is_drill_met(tab) and tab.is_visible("1 of 9 done")
 }
 
 test "a scrub after a demonstration doesn't make it count as done" {
@@ -80,7 +78,7 @@ test "a scrub after a demonstration doesn't make it count as done" {
   wait(1m)
   tab.click("Scrub")
   wait(1m)
-  expect shows_lesson(tab) and tab.is_visible("0 of 9 done")
+  expect is_drill_met(tab) and tab.is_visible("0 of 9 done")
 }
 
 test "no drill is earned by a command that adds nothing to someone else's solution" {
@@ -91,18 +89,17 @@ test "no drill is earned by a command that adds nothing to someone else's soluti
   // A link opens with the first drill, so that one's solution comes by link.
   tab = open_tab(if drill == :lose_a_disk { "/?replay={solution}" } else { "/" })
   if drill != :lose_a_disk {
-    tab.click(css("[role=tab]", showing: briefing(drill).title))
+    open_drill(tab, briefing(drill).title)
     tab.click("Show me")
   }
 
   tab.type("Step", "{drill.demonstration().end()}")
-  expect shows_lesson(tab)
+  expect is_drill_met(tab)
 
   // A new job waits for the running one, so it makes no difference if that's yet to end.
   if each(false, true) { tab.click("Step back") }
-  tab.click("Scrub")
-  tab.click("Skip ahead")
-  expect shows_lesson(tab) and tab.is_visible("0 of 9 done")
+  run(tab, "Scrub")
+  expect is_drill_met(tab) and tab.is_visible("0 of 9 done")
 }
 
 test "a drill is earned by doing it after its demonstration, or by taking over halfway" {
@@ -127,13 +124,13 @@ test "a drill still counts after a slip has been undone" {
   tab.click("Cut power")
   tab.click("Undo")
   tab.click("Skip ahead")
-  expect shows_lesson(tab) and tab.is_visible("1 of 9 done")
+  expect is_drill_met(tab) and tab.is_visible("1 of 9 done")
 }
 
 test "Undo brings back the words that opening a drill took out of the field" {
   tab = open_tab("/")
   tab.type("Text", "My own words")
-  tab.click(css("[role=tab]", showing: "Spread the rot"))
+  open_drill(tab, "Spread the rot")
   tab.click("Undo")
   expect tab.value("Text") == "My own words"
 }
@@ -160,7 +157,7 @@ test "after any action and Undo, the page is as it was, and the drill can be fin
     "Trust the mirror",
   ) {
     "Layout" => tab.type("Layout", "Mirror, 2 disks")
-    "Trust the mirror" => tab.click(css("[role=tab]", showing: "Trust the mirror"))
+    "Trust the mirror" => open_drill(tab, "Trust the mirror")
     button => tab.click(button)
   }
 
