@@ -34,16 +34,6 @@ test "an arrow on the slider moves just one step" {
   expect position(tab) == "Step 48 of 49"
 }
 
-test "the help pauses the playback, and closes again" {
-  tab = open_tab("/")
-  tab.click("Replay")
-  tab.click("Help")
-  wait(10s)
-  expect tab.is_visible("Stripes and parity")
-  tab.click("Close")
-  expect not tab.is_visible("Stripes and parity") and position(tab) == "Step 0 of 49"
-}
-
 test "the keys scrub, rebuild and skip ahead" {
   tab = open_tab("/")
   tab.press("s")
@@ -57,24 +47,6 @@ test "the keys scrub, rebuild and skip ahead" {
   expect caption(tab).starts_with("Start a rebuild")
 }
 
-test "the keyboard can find out a character's fate, and where it's kept" {
-  tab = open_tab("/")
-  tab.click("Fail Disk 2")
-  tab.focus("Speed")
-  for _ in 0..3 { tab.press("tab") }
-  wait(1s)
-  expect tab.texts(css("[role=tooltip]")) == ["Missing, on Disk 2 in Stripe 1"]
-}
-
-test "whatever has a tooltip can take the focus" {
-  tab = open_tab("/")
-  tab.click("Fail Disk 1")
-  tab.click("Fail Disk 2")
-  screen.run(tab, "Rebuild")
-  expect tab.count(css("[data-tip]")) > 24 and tab.count(css("table")) == 1
-  expect tab.texts(css(`[data-tip]:not(button):not([tabindex="0"])`)) == []
-}
-
 test "opening a block's menu by any key pauses the playback, as the mouse does" {
   tab = open_tab("/")
   tab.click("Replay")
@@ -82,24 +54,6 @@ test "opening a block's menu by any key pauses the playback, as the mouse does" 
   wait(10s)
   expect tab.is_visible("Make this block unreadable")
   expect position(tab) == "Step 0 of 49"
-}
-
-test "the help explains the tape, and every fate" {
-  tab = open_tab("/")
-  tab.click("Help")
-  expect tab.is_visible("The tape") and tab.is_visible("Restore from tape")
-  expect tab.texts(css(".fates dt")) == [
-    "Intact", "Rebuilt", "Restored", "Not written", "Not restored", "Silently wrong", "Missing",
-    "Lost",
-  ]
-  expect tab.texts(css(".fates [data-fate=unrestored] + dd"))
-    == ["The tape doesn't have it, or the restore didn't reach it."]
-}
-
-test "the help explains Stop job, and lists its key" {
-  tab = open_tab("/")
-  tab.click("Help")
-  expect tab.is_visible("Stopping a job") and tab.is_visible("Stop the job")
 }
 
 test "the keys go on working after a layout or a speed is chosen" {

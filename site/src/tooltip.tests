@@ -1,8 +1,8 @@
-// A character's tooltip, while the steps go by under it.
+// The tooltips, and above all a character's while the steps go by under it.
 import test_tabs { BrowserTab, css, open_tab, role, wait }
 import ./rules/ledger { Fate }
 import ./rules/link
-import ./screen { cursor, open_drill, read_back }
+import ./screen { cursor, open_drill, read_back, run }
 
 with test_tabs
 
@@ -73,4 +73,22 @@ test "a tooltip that's still true stays open while other fates change" {
   tab.hover("Skip ahead")
   wait(10s)
   expect read_back(tab).starts_with("Payrol") and tooltip(tab) == ["Skip ahead"]
+}
+
+test "the keyboard can find out a character's fate, and where it's kept" {
+  tab = open_tab("/")
+  tab.click("Fail Disk 2")
+  tab.focus("Speed")
+  for _ in 0..3 { tab.press("tab") }
+  wait(1s)
+  expect tooltip(tab) == ["Missing, on Disk 2 in Stripe 1"]
+}
+
+test "whatever has a tooltip can take the focus" {
+  tab = open_tab("/")
+  tab.click("Fail Disk 1")
+  tab.click("Fail Disk 2")
+  run(tab, "Rebuild")
+  expect tab.count(css("[data-tip]")) > 24 and tab.count(css("table")) == 1
+  expect tab.texts(css(`[data-tip]:not(button):not([tabindex="0"])`)) == []
 }
