@@ -104,6 +104,19 @@ test "Undo brings back the future that a fault replaced" {
   expect position(tab) == "Step 10 of 49" and tab.is_disabled("Undo")
 }
 
+test "Undo keeps 100 actions" {
+  set_time_limit(120s)
+  tab = open_tab("/")
+  for _ in 0..101 { tab.press("b") }
+  for _ in 0..100 {
+    expect not tab.is_disabled("Undo")
+    tab.press("ctrl+z")
+  }
+
+  expect tab.is_disabled("Undo") and position(tab) == "Step 50 of 98"
+  expect caption(tab).starts_with("Start a backup")
+}
+
 test "reaching for a block pauses the playback" {
   tab = open_tab("/")
   tab.click("Replay")

@@ -1,8 +1,8 @@
 // What the page says of a text whose write was cut short.
 import test_tabs { BrowserTab, css, open_tab }
 import ./screen {
-  begin_write, damage_report, friday, half_written, health, is_drill_met, monday, open_drill,
-  read_back, run, stale, tally,
+  begin, begin_write, caption, damage_report, friday, half_written, health, is_drill_met, monday,
+  open_drill, position, read_back, run, stale, tally,
 }
 
 with test_tabs
@@ -125,4 +125,32 @@ test "a broken emoji is shown as one mark, in its tile and in the damage report"
   tab.click("Cut power")
   expect read_back(tab) == "a\u{FFFD}" and tally(tab) == ["1 intact", "1 silently wrong"]
   expect damage_report(tab) == ["2", "🙂", "\u{FFFD}", "Disk 1, Stripe 1", half_written]
+}
+
+test "writing a torn text again leaves its parity stale" {
+  tab = open_tab("/")
+  cut_write(tab, monday, 5)
+  run(tab, "Write")
+  expect position(tab) == "Step 75 of 75" and tally(tab) == ["24 intact"]
+  expect health(tab)[3] == "Mismatched"
+
+  tab.click("Fail Disk 4")
+  run(tab, "Rebuild")
+  expect read_back(tab) == "Payroll is due on Mondjy"
+  expect tally(tab) == ["18 intact", "5 rebuilt", "1 silently wrong"]
+}
+
+test "a mirror's torn write, and the scrub that mends it, speak of a copy and not of parity" {
+  tab = holding("cat", layout: "Mirror, 2 disks")
+  cut_write(tab, "bat", 1)
+  expect caption(tab)
+    == "The power is cut: The controller has forgotten its job, and doesn't know that a stripe no longer matches its copy."
+
+  begin(tab, "Scrub", 3)
+  expect caption(tab)
+    == "Checking Stripe 1, byte 1: 62 ⊕ 63 = 01. That should be zero, so the controller blames the copy."
+  expect health(tab)[0] == "Mismatched"
+  tab.click("Step forward")
+  expect caption(tab) == "Checking Stripe 1, byte 1: Write the copy 62 to Disk 2."
+  expect health(tab)[0] == "Consistent"
 }

@@ -1,5 +1,5 @@
 import test_tabs { open_tab, wait }
-import ./screen { friday, open_copied_link, position, read_back }
+import ./screen { friday, open_copied_link, position, read_back, tally }
 
 with test_tabs
 
@@ -20,6 +20,21 @@ test "a damaged link says so, and leaves a page that works" {
   tab = open_tab("/?replay=parity_4-3-0.fail.9")
   expect tab.is_visible("That link is damaged, so here's a fresh start.")
   expect read_back(tab) == friday
+}
+
+test "a link that's cut short opens as a shorter experiment, unless a command is broken" {
+  warning = "That link is damaged, so here's a fresh start."
+  start = "/?replay=parity_4-999-0.write.636174-99.fail.0"
+  tab = open_tab("{start}-0.rebuild")
+  expect read_back(tab) == "cat" and position(tab) == "Step 64 of 64"
+  expect tally(tab) == ["1 intact", "2 rebuilt"]
+
+  tab.visit(start)
+  expect read_back(tab) == "??t" and position(tab) == "Step 14 of 14"
+  expect not tab.is_visible(warning)
+
+  tab.visit("{start}-0.reb")
+  expect tab.is_visible(warning) and read_back(tab) == friday
 }
 
 test "an experiment that's too long for a link says so, and copies nothing" {

@@ -142,3 +142,19 @@ test "a job can be stopped while it plays" {
   wait(1m)
   expect position(tab) == "Step {shown + 1} of {shown + 1}" and tab.is_visible("Replay")
 }
+
+test "a rebuild that's stopped does for the tape's drill once it has reported a stripe lost" {
+  tab = open_tab("/")
+  open_drill(tab, "Go to the tape")
+  run(tab, "Back up")
+  tab.click("Fail Disk 1")
+  tab.click("Fail Disk 2")
+
+  // The first two steps replace the disks.
+  (steps, first_stripe) = each((2, "2+ missing"), (3, "Lost"))
+  begin(tab, "Rebuild", steps)
+  tab.click("Stop job")
+  expect health(tab) == [first_stripe, "2+ missing", "2+ missing", "2+ missing"]
+  run(tab, "Restore")
+  expect tally(tab) == ["24 restored"] and is_drill_met(tab) == (first_stripe == "Lost")
+}

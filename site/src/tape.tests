@@ -275,3 +275,38 @@ test "a character that a restore stopped in the middle of is not restored" {
   tab.click("Stop job")
   expect damage_report(tab) == ["1", "é", "\u{FFFD}", "Disk 1, Stripe 1", not_reached]
 }
+
+test "a mixture that a flipped bit made is blamed on a write, until the bit flips back" {
+  tab = open_tab("/")
+  write(tab, "🙂")
+  run(tab, "Back up")
+  write(tab, "😀")
+  run(tab, "Restore")
+  row: List<Text> = ["1", "😀", "🙂", "Disk 2, Stripe 1", not_on_tape]
+  expect read_back(tab) == "🙂" and damage_report(tab) == row
+
+  flip_bit(tab, "Disk 2, Stripe 1", 2)
+  expect read_back(tab) == "🙀" and tally(tab) == ["1 silently wrong"]
+  expect damage_report(tab) == ["1", "😀", "🙀", "Disk 2, Stripe 1", half_written]
+
+  flip_bit(tab, "Disk 2, Stripe 1", 2)
+  expect tally(tab) == ["1 not restored"] and damage_report(tab) == row
+}
+
+test "a restore waits for a running backup, and gets its tape, unless that's stopped first" {
+  tab = open_tab("/")
+  run(tab, "Back up")
+  flip_bit(tab, "Disk 1, Stripe 1", 1)
+  begin(tab, "Back up", 3)
+  tab.click("Restore")
+  expect position(tab) == "Step 149 of 198"
+  tab.click("Skip ahead")
+  expect read_back(tab) == "Rayroll is due on Friday"
+  expect damage_report(tab) == ["1", "P", "R", "Disk 1, Stripe 1", bad_copy]
+
+  tab.click("Undo")
+  expect position(tab) == "Step 103 of 148" and on_tape(tab) == friday
+  tab.click("Stop job")
+  run(tab, "Restore")
+  expect tally(tab) == ["24 restored"]
+}
