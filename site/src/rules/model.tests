@@ -1,7 +1,9 @@
 // A plain model of the disks, with no controller and no steps, and sums of its own. It says what
-// comes back after torn writes and flipped bits too, where the proofs promise little.
+// comes back after torn writes and flipped bits too, where the proofs promise little. The model
+// comes first in this file, then `Trial`, which runs it beside the page's own code, and then the
+// tests.
 import ./array { Fault }
-import ./lab { Job }
+import ./lab { Command, Job }
 import ./layout { Layout, Place }
 import ./ledger { Message }
 import ./timeline { Timeline }
@@ -37,8 +39,9 @@ data Model {
   power: Power = Power {},
 }
 
-// How many more changes can be made before the power is cut, or the job is stopped.
-data Power { changes: Int = 0, is_stop: Bool = false }
+// How many more changes can be made before the power is cut, or the job is stopped. That's none if
+// nothing will interrupt it.
+data Power { changes: Int? = none, is_stop: Bool = false }
 
 type Interrupted {}
 
@@ -64,13 +67,14 @@ fn blank(layout: Layout) -> Model {
 }
 
 fn use_power(edit power: Power) {
-  if power.changes == 0 { fail Interrupted {} }
-  power.changes -= 1
+  changes = power.changes else return
+  if changes == 0 { fail Interrupted {} }
+  power.changes = changes - 1
 }
 
 // Once the first of a column's writes is made, a stop waits for the rest.
 fn Power.begin_column(edit self, writes: Int) {
-  if @is_stop and @changes > 0 { @changes = max(@changes, writes) }
+  if @is_stop and @changes is some(changes) and changes > 0 { @changes = max(changes, writes) }
 }
 
 fn Cell.write(edit self, byte: u8, edit power: Power) {
@@ -307,36 +311,6 @@ fn Model.is_half_written(self, cells: [Cell], worst: ledger.Fate) -> Bool {
   }
 }
 
-// Runs a job on both, and cuts the power or stops it if it's still going after that many changes.
-fn run(edit timeline: Timeline, edit model: Model, job: Job, changes: Int, is_stop: Bool = false) {
-  is_accepted = timeline.give(:start(job))
-  expect is_accepted == model.has_use_for(job)
-  if not is_accepted { return }
-
-  var made = 0
-  while made < changes and timeline.cursor < timeline.end() {
-    timeline.seek(timeline.cursor + 1)
-    if timeline.now().progress()?.latest_step() is some(:change(_)) { made += 1 }
-  }
-
-  timeline.give(if is_stop { :stop_job } else { :cut_power })
-  model.power = Power { changes, is_stop }
-  model.run(job) catch Interrupted {} {}
-}
-
-// A scrub needs a stripe with no gap, and a restore a tape. Any other job needs something to
-// change.
-fn Model.has_use_for(self, job: Job) -> Bool {
-  if job == :restore { return not @tape.is_empty() }
-  if job == :scrub {
-    return @columns.any(cells => @gaps_in(cells[0].place.stripe).is_empty())
-  }
-
-  var unpowered = Model { ..self, power: Power {} }
-  unpowered.run(job) catch Interrupted {} { return true }
-  false
-}
-
 fn Model.run(edit self, job: Job) {
   match job {
     :write(text) => @write(text)
@@ -347,8 +321,21 @@ fn Model.run(edit self, job: Job) {
   }
 }
 
+// A scrub needs a stripe with no gap, and a restore a tape. Any other job needs something to
+// change.
+fn Model.has_use_for(self, job: Job) -> Bool {
+  if job == :restore { return not @tape.is_empty() }
+  if job == :scrub {
+    return @columns.any(cells => @gaps_in(cells[0].place.stripe).is_empty())
+  }
+
+  var unpowered = Model { ..self, power: Power { changes: 0 } }
+  unpowered.run(job) catch Interrupted {} { return true }
+  false
+}
+
 // These share bytes, so that some columns are patched and some are written whole.
-const texts: List<Message> = [
+const plain_texts: List<Message> = [
   "Payroll is due on Friday",
   "Payroll is due on Monday",
   "Pay day",
@@ -361,203 +348,248 @@ const texts: List<Message> = [
 const wide_texts: List<Message> = ["é", "ж", "Щüa", "aéж€", "éé🙂🙃€", "жü🙃😎₭"]
 
 type Small = Int where 0 <= it < 6
-type Changes = Int where 0 <= it < 12
 
-// A job that has no number of changes runs to its end.
+// A restore of four disks makes 33 changes.
+type Changes = Int where 0 <= it < 34
+
+// A job is cut or stopped if it's still going after that many changes.
+type Ending = finish | cut(Changes) | stop(Changes)
+
+// A write names its text by number, and a fault's numbers wrap round to fit the layout.
 type Move =
-  | write(Small, Changes?)
-  | rebuild(Changes?)
-  | scrub(Changes?)
+  | write(Small, Ending)
+  | rebuild(Ending)
+  | scrub(Ending)
+  | back_up(Ending)
+  | restore(Ending)
   | fail_disk(Small)
   | spoil(Small, Small)
   | flip(Small, Small, Small)
 
-type Moves = List<Move> where it.size <= 24
+// One experiment, made on the page's timeline and on the model.
+data Trial { timeline: Timeline, model: Model, texts: List<Message> }
 
-test "any experiment leaves the disks and the fates that the model does" (
-  layout: Layout,
-  moves: Moves,
-) {
-  var timeline = Timeline(layout), model = blank(layout)
-  for move in [Move.write(0, none)] + moves + [Move.rebuild(none)] {
-    make(edit timeline, edit model, move)
-    expect_same(timeline, model)
-  }
+fn Trial.new(layout: Layout, take texts: List<Message> = plain_texts) -> Trial {
+  Trial { timeline: Timeline(layout), model: blank(layout), texts }
 }
 
-test "so does any experiment with characters of several bytes" (layout: Layout, moves: Moves) {
-  var timeline = Timeline(layout), model = blank(layout)
-  for move in moves {
-    make(edit timeline, edit model, move, choices: wide_texts)
-    expect_same(timeline, model)
-  }
-}
-
-type JobChanges = Int where 0 <= it < 34
-type TapeMove = back_up(JobChanges?) | restore(JobChanges?) | other(Move)
-type TapeMoves = List<TapeMove> where it.size <= 16
-
-test "so does any experiment with the tape" (layout: Layout, moves: TapeMoves, is_wide: Bool) {
-  set_time_limit(120s)
-  var timeline = Timeline(layout), model = blank(layout)
-  start: List<TapeMove> = [:other(:write(4, none)), :back_up(none)]
-  for move in start + moves + [TapeMove.other(:rebuild(none)), :back_up(none), :restore(none)] {
-    match move {
-      :back_up(changes) => run(edit timeline, edit model, :back_up, changes else 999)
-      :restore(changes) => run(edit timeline, edit model, :restore, changes else 999)
-      :other(other) =>
-        make(edit timeline, edit model, other, choices: if is_wide { wide_texts } else { texts })
-    }
-
-    expect_same(timeline, model)
-  }
-}
-
-const jobs: List<Job> = [:rebuild, :scrub, :back_up, :restore, :write(texts[1]), :write(texts[4])]
-
-type StopMove = stop(Small, JobChanges) | other(Move)
-type StopMoves = List<StopMove> where it.size <= 16
-
-test "so does any experiment in which jobs are stopped" (layout: Layout, moves: StopMoves) {
-  set_time_limit(120s)
-  var timeline = Timeline(layout), model = blank(layout)
-  for job in [Job.write(texts[0]), :back_up] { run(edit timeline, edit model, job, 999) }
-  for move in moves + [StopMove.other(:rebuild(none))] {
-    match move {
-      :stop(job, changes) => run(edit timeline, edit model, jobs[job], changes, is_stop: true)
-      :other(other) => make(edit timeline, edit model, other)
-    }
-
-    expect_same(timeline, model)
-  }
-}
-
-test "so does each stop of each job, with or without a failed disk, and the job given again" {
-  set_time_limit(120s)
-  layout = each(Layout.mirror, :parity_4)
-  var timeline = Timeline(layout), model = blank(layout)
-  for first in [Job.write(texts[0]), :back_up] { run(edit timeline, edit model, first, 999) }
-  if each(false, true) { make(edit timeline, edit model, :fail_disk(1)) }
-  job = each(jobs)
-  run(edit timeline, edit model, job, each(0..7), is_stop: true)
-  expect_same(timeline, model)
-  for next in [Job.rebuild, job] {
-    run(edit timeline, edit model, next, 999)
-    expect_same(timeline, model)
-  }
-}
-
-test "so does each tear of a restore, followed by any one failure, a new backup and a write" {
-  layout = each(Layout.mirror, :parity_4)
-  var timeline = Timeline(layout), model = blank(layout)
-  make(edit timeline, edit model, :write(0, none))
-  run(edit timeline, edit model, :back_up, 999)
-  text = each(0, 3)
-  make(edit timeline, edit model, :write(text, none))
-  run(edit timeline, edit model, :restore, each(0..7))
-  make(edit timeline, edit model, :fail_disk(each(0..layout.disk_count)))
-  for job in [Job.back_up, :rebuild, :restore, :write(texts[text])] {
-    run(edit timeline, edit model, job, 999)
-    expect_same(timeline, model)
-  }
-}
-
-fn make(edit timeline: Timeline, edit model: Model, move: Move, choices: [Message] = texts) {
-  layout = timeline.now().lab.array().layout
-  fault: Fault = match move {
-    :write(text, changes) =>
-      return run(edit timeline, edit model, :write(choices[text]), changes else 999)
-    :rebuild(changes) => return run(edit timeline, edit model, :rebuild, changes else 999)
-    :scrub(changes) => return run(edit timeline, edit model, :scrub, changes else 999)
-    :fail_disk(disk) => :fail_disk(disk % layout.disk_count)
-    :spoil(stripe, disk) => :spoil_block(stripe % layout.stripe_count, disk % layout.disk_count)
-    :flip(stripe, offset, disk) => :flip_bit(Place {
+// Makes a move on both, and expects that they still agree.
+fn Trial.make(edit self, move: Move) {
+  layout = @timeline.now().lab.array().layout
+  match move {
+    :write(text, ending) => @run(:write(@texts[text]), ending)
+    :rebuild(ending) => @run(:rebuild, ending)
+    :scrub(ending) => @run(:scrub, ending)
+    :back_up(ending) => @run(:back_up, ending)
+    :restore(ending) => @run(:restore, ending)
+    :fail_disk(disk) => @suffer(:fail_disk(disk % layout.disk_count))
+    :spoil(stripe, disk) =>
+      @suffer(:spoil_block(stripe % layout.stripe_count, disk % layout.disk_count))
+    :flip(stripe, offset, disk) => @suffer(:flip_bit(Place {
       stripe: stripe % layout.stripe_count,
       offset: offset % layout.block_size,
       disk: disk % layout.disk_count,
-    })
+    }))
   }
 
-  timeline.give(:cause(fault))
-  model.suffer(fault)
+  @expect_same()
 }
 
-fn expect_same(timeline: Timeline, model: Model) {
-  (array, told) = (timeline.now().lab.array(), timeline.now().lab.ledger)
-  tape: List<u8> = timeline.now().lab.controller.tape else []
-  expect tape == model.tape.filter_map(cell => cell.byte)
-  for cells in model.columns {
+fn Trial.make_all(edit self, moves: [Move]) {
+  for move in moves { @make(move) }
+}
+
+fn Trial.suffer(edit self, fault: Fault) {
+  @timeline.give(:cause(fault))
+  @model.suffer(fault)
+}
+
+fn Trial.run(edit self, job: Job, ending: Ending) {
+  is_accepted = @timeline.give(:start(job))
+  expect is_accepted == @model.has_use_for(job)
+  if not is_accepted { return }
+
+  match ending {
+    :finish => @timeline.seek(@timeline.end())
+    :cut(changes) => @interrupt(changes, :cut_power)
+    :stop(changes) => @interrupt(changes, :stop_job)
+  }
+
+  @model.power = match ending {
+    :finish => Power {}
+    :cut(changes) => Power { changes }
+    :stop(changes) => Power { changes, is_stop: true }
+  }
+
+  @model.run(job) catch Interrupted {} {}
+}
+
+fn Trial.interrupt(edit self, changes: Changes, command: Command) {
+  var made = 0
+  while made < changes and @timeline.cursor < @timeline.end() {
+    @timeline.seek(@timeline.cursor + 1)
+    if @timeline.now().progress()?.latest_step() is some(:change(_)) { made += 1 }
+  }
+
+  @timeline.give(command)
+}
+
+fn Trial.expect_same(self) {
+  (array, told) = (@timeline.now().lab.array(), @timeline.now().lab.ledger)
+  tape: List<u8> = @timeline.now().lab.controller.tape else []
+  expect tape == @model.tape.filter_map(cell => cell.byte)
+  for cells in @model.columns {
     for cell in cells {
       expect array.byte(cell.place) == cell.byte
-      expect array.stripes[cell.place.stripe].is_lost == model.lost.has(cell.place.stripe)
+      expect array.stripes[cell.place.stripe].is_lost == @model.lost.has(cell.place.stripe)
       if cell.position is some(position) and position < told.text.size {
-        expect told.fate_of(array, position) == model.fate(cell)
+        expect told.fate_of(array, position) == @model.fate(cell)
       }
     }
   }
 
-  for character in timeline.now().lab.characters() {
-    cells = model.cells_of(character.position, character.wanted.size)
-    worst = cells.min_by(cell => -Int(model.fate(cell))) else panic("a character has a byte")
-    is_half_written = model.is_half_written(cells, model.fate(worst))
-    expect character.fate == if is_half_written { :wrong } else { model.fate(worst) }
+  for character in @timeline.now().lab.characters() {
+    cells = @model.cells_of(character.position, character.wanted.size)
+    worst = cells.min_by(cell => -Int(@model.fate(cell))) else panic("a character has a byte")
+    is_half_written = @model.is_half_written(cells, @model.fate(worst))
+    expect character.fate == if is_half_written { :wrong } else { @model.fate(worst) }
     expect character.place == worst.place and character.is_half_written == is_half_written
 
     // The damage report blames a wrong byte on a flipped bit, on the backup, or else on the
     // rebuild.
-    if model.fate(worst) == :wrong {
+    if @model.fate(worst) == :wrong {
       expect character.is_flipped == (worst.byte != worst.put)
       expect character.is_miscopied() == (worst.byte == worst.put and worst.byte == worst.stand_in)
       expect character.is_flipped or character.is_miscopied() or worst.is_put_by_rebuild
     }
 
     if is_half_written { expect not character.is_miscopied() }
-    if model.fate(worst) == :unrestored {
+    if @model.fate(worst) == :unrestored {
       expect character.is_from_tape == (worst.byte == worst.stand_in)
     }
   }
 }
 
-test "so does each tear of a write, followed by a retry, a scrub or nothing, and any one failure" {
-  layout = each(Layout.mirror, :parity_3, :parity_4, :parity_5)
-  var timeline = Timeline(layout), model = blank(layout)
-  make(edit timeline, edit model, :write(0, none))
-  make(edit timeline, edit model, :write(each(1, 3), each(0..8)))
-  if each(none, some(Move.write(1, none)), some(Move.scrub(none))) is some(remedy) {
-    make(edit timeline, edit model, remedy)
-  }
-
-  make(edit timeline, edit model, :fail_disk(each(0..layout.disk_count)))
-  make(edit timeline, edit model, :rebuild(none))
-  expect_same(timeline, model)
-}
-
-test "so does each pair of cuts among characters of several bytes" {
-  layout = each(Layout.mirror, :parity_4)
-  var timeline = Timeline(layout), model = blank(layout)
-  for move in [Move.write(4, none), :write(5, each(0..12)), :write(each(2, 3), each(0..6))] {
-    make(edit timeline, edit model, move, choices: wide_texts)
-    expect_same(timeline, model)
-  }
-}
-
-test "so does each cut of a write over a restore, among characters of several bytes" {
-  set_time_limit(120s)
-  layout = each(Layout.mirror, :parity_4)
-  var timeline = Timeline(layout), model = blank(layout)
-  (taped, typed) = each((0, 1), (2, 1), (4, 5), (3, 4))
-  jobs_and_changes: List<(Job, Int)> = [
-    (:write(wide_texts[taped]), 999),
-    (:back_up, 999),
-    (:write(wide_texts[typed]), 999),
-    (:restore, each(1, 3, 5, 999)),
-    (:write(wide_texts[each(typed, 2)]), each(0..6)),
-    (:back_up, 999),
-    (:restore, 0),
-    (:restore, 999),
+// Each kind of job, with the same ending. There are two writes, which share few bytes.
+fn jobs(ending: Ending) -> List<Move> {
+  [
+    :rebuild(ending),
+    :scrub(ending),
+    :back_up(ending),
+    :restore(ending),
+    :write(1, ending),
+    :write(4, ending),
   ]
-  for (job, changes) in jobs_and_changes {
-    run(edit timeline, edit model, job, changes)
-    expect_same(timeline, model)
+}
+
+type Moves = List<Move> where it.size <= 24
+
+test "the model agrees on any experiment" (layout: Layout, moves: Moves) {
+  var trial = Trial(layout)
+  trial.make(:write(0, :finish))
+  trial.make_all(moves)
+  trial.make(:rebuild(:finish))
+}
+
+test "the model agrees on any experiment with characters of several bytes" (
+  layout: Layout,
+  moves: Moves,
+) {
+  var trial = Trial(layout, texts: wide_texts)
+  trial.make_all(moves)
+}
+
+// A move may be followed by a backup, and then by a restore, so that these are most of the jobs.
+type TapeRounds = List<(Move, Ending?, Ending?)> where it.size <= 16
+
+test "the model agrees on any experiment that's full of backups and restores" (
+  layout: Layout,
+  rounds: TapeRounds,
+  is_wide: Bool,
+) {
+  set_time_limit(120s)
+  var trial = Trial(layout, texts: if is_wide { wide_texts } else { plain_texts })
+  trial.make_all([:write(4, :finish), :back_up(:finish)])
+  for (move, backup, restore) in rounds {
+    trial.make(move)
+    if backup is some(ending) { trial.make(:back_up(ending)) }
+    if restore is some(ending) { trial.make(:restore(ending)) }
   }
+
+  trial.make_all([:rebuild(:finish), :back_up(:finish), :restore(:finish)])
+}
+
+// Each move is followed by one of the jobs, which is stopped.
+type StopRounds = List<(Move, Small, Changes)> where it.size <= 16
+
+test "the model agrees on any experiment that's full of stopped jobs" (
+  layout: Layout,
+  rounds: StopRounds,
+) {
+  set_time_limit(120s)
+  var trial = Trial(layout)
+  trial.make_all([:write(0, :finish), :back_up(:finish)])
+  for (move, job, changes) in rounds { trial.make_all([move, jobs(:stop(changes))[job]]) }
+  trial.make(:rebuild(:finish))
+}
+
+test "the model agrees on each stop of each job, with or without a failed disk, and on a retry" {
+  set_time_limit(120s)
+  var trial = Trial(each(Layout.mirror, :parity_4))
+  trial.make_all([:write(0, :finish), :back_up(:finish)])
+  if each(false, true) { trial.make(:fail_disk(1)) }
+  job = each(0..6)
+  trial.make_all([jobs(:stop(each(0..7)))[job], :rebuild(:finish), jobs(:finish)[job]])
+}
+
+test "the model agrees on each tear of a write, a retry, a scrub or neither, and any one failure" {
+  set_time_limit(120s)
+  layout = each(Layout.mirror, :parity_3, :parity_4, :parity_5)
+  var trial = Trial(layout)
+  trial.make_all([:write(0, :finish), :write(each(1, 3), :cut(each(0..8)))])
+  remedy: List<Move> = each([], [Move.write(1, :finish)], [Move.scrub(:finish)])
+  trial.make_all(remedy)
+  trial.make_all([:fail_disk(each(0..layout.disk_count)), :rebuild(:finish)])
+}
+
+test "the model agrees on each tear of a restore, any one failure, a new backup and a write" {
+  layout = each(Layout.mirror, :parity_4)
+  text = each(0, 3)
+  var trial = Trial(layout)
+  trial.make_all([
+    :write(0, :finish),
+    :back_up(:finish),
+    :write(text, :finish),
+    :restore(:cut(each(0..7))),
+    :fail_disk(each(0..layout.disk_count)),
+    :back_up(:finish),
+    :rebuild(:finish),
+    :restore(:finish),
+    :write(text, :finish),
+  ])
+}
+
+test "the model agrees on each pair of cuts among characters of several bytes" {
+  var trial = Trial(each(Layout.mirror, :parity_4), texts: wide_texts)
+  trial.make_all([
+    :write(4, :finish),
+    :write(5, :cut(each(0..12))),
+    :write(each(2, 3), :cut(each(0..6))),
+  ])
+}
+
+test "the model agrees on each cut of a write over a restore, among characters of several bytes" {
+  set_time_limit(120s)
+  var trial = Trial(each(Layout.mirror, :parity_4), texts: wide_texts)
+  (taped, typed) = each((0, 1), (2, 1), (4, 5), (3, 4))
+  trial.make_all([
+    :write(taped, :finish),
+    :back_up(:finish),
+    :write(typed, :finish),
+    :restore(each(Ending.cut(1), :cut(3), :cut(5), :finish)),
+    :write(each(typed, 2), :cut(each(0..6))),
+    :back_up(:finish),
+    :restore(:cut(0)),
+    :restore(:finish),
+  ])
 }
