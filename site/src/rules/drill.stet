@@ -1,7 +1,8 @@
 // Drills: something to bring about, a way to tell that it has happened, and a worked solution.
+import ./character { Character }
 import ./lab { Command, Lab }
 import ./layout { Layout, Place }
-import ./ledger { Character, Fate, Message }
+import ./ledger { Fate, Message }
 import ./timeline { Cue, Timeline }
 
 pub const sample_text: Message = "Payroll is due on Friday"

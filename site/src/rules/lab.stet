@@ -1,8 +1,9 @@
 // The whole experiment at one moment: the controller with its disks, and the ledger beside it.
 import ./array { Array, Change, Fault }
+import ./character { Character }
 import ./controller { Controller, Progress }
 import ./layout { Layout, capacity }
-import ./ledger { Character, Copied, Ledger, Leftover, Message, Origin, byte_of }
+import ./ledger { Copied, Ledger, Leftover, Message, Origin, byte_of }
 import ./rebuild
 import ./work { Work }
 import ./writing
@@ -38,7 +39,9 @@ pub spec fn Lab.is_new(self) -> Bool {
 
 pub fn Lab.array(self) -> read Array { @controller.array }
 
-pub fn Lab.characters(self) -> List<Character> { @ledger.characters(@array(), @is_writing()) }
+pub fn Lab.characters(self) -> List<Character> {
+  character.judge_all(@ledger, @array(), @is_writing())
+}
 
 // A restore writes too, but not the text.
 pub fn Lab.is_writing(self) -> Bool { @controller.is_writing() and not @is_restore_latest() }

@@ -1,5 +1,6 @@
 // What a whole rebuild achieves. `Timeline.give` claims that the page's own is one of these.
 import ./array { Array, Change, Stripe }
+import ./character { judge_all }
 import ./column
 import ./health { health_of }
 import ./layout { Place }
@@ -57,7 +58,7 @@ pub proof fn losses_are_told(array: Array, end: Array, ledger: Ledger, is_writin
     (health_of(end, stripe) == :lost) == array.misses_two_blocks(stripe)
   }
 
-  claim every character in ledger.characters(end, is_writing) {
+  claim every character in judge_all(ledger, end, is_writing) {
     is_gone = any position in character.position..character.position + character.wanted.size {
       place = array.layout.place_of(position)
       array.byte(place) is none and array.misses_two_blocks(place.stripe)

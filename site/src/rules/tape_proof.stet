@@ -1,11 +1,12 @@
 // What a backup and a restore achieve, in every timeline that the page can show.
 import ./array { Array }
+import ./character { Character }
 import ./column
 import ./controller
 import ./health { health_of }
 import ./lab { Lab }
 import ./layout { Place, capacity, no_two_bytes_share_a_place }
-import ./ledger { Character, Leftover }
+import ./ledger { Leftover }
 import ./timeline { Event, Timeline, follows }
 import ./unwritten_proof
 

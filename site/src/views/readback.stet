@@ -1,6 +1,7 @@
 // The text as the disks would give it back now, a character at a time.
 import ../notation
-import ../rules/ledger { Character, Fate }
+import ../rules/character { Character }
+import ../rules/ledger { Fate }
 import ../session
 import ./report { Report }
 

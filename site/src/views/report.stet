@@ -2,7 +2,8 @@
 import fields
 import extra/data_table
 import ../notation
-import ../rules/ledger { Character, Fate }
+import ../rules/character { Character }
+import ../rules/ledger { Fate }
 
 pub data Casualty { number: Int, typed: Text, found: Text, place: Text, cause: Text }
 
