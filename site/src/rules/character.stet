@@ -1,26 +1,30 @@
-// What comes back, a character at a time. The ledger judges each byte alone, and this puts the
-// bytes of a character together.
+// What comes back, a character at a time. The ledger judges each byte alone, and this puts a
+// character's bytes together.
 import ./array { Array }
 import ./layout { Place, capacity }
 import ./ledger { Copied, Fate, Ledger, byte_of }
 
+// Why a character is lost, not restored or silently wrong. No other fate has a cause.
+pub type Cause =
+  | lost_stripe
+  | not_on_tape
+  | not_reached
+  | flipped
+  | miscopied
+  | misrebuilt
+  | half_written
+
 // A character of the text, whose bytes begin at `position`. `found` is what the disks hold for it.
-// `fate`, `place`, `is_flipped` and `is_from_tape` describe the first of its bytes that fared
-// worst. But one that's half written is wrong although none of its bytes is, since together they're
-// from no one text, and aren't what a restore left.
+// `fate`, `cause` and `place` are those of the first of its bytes that fared worst. But one that's
+// half written is wrong although none of its bytes is, since together they're from no one text, and
+// aren't what a restore left.
 pub data Character {
   key position: Int,
   wanted: Text,
   found: Text?,
   fate: Fate,
+  cause: Cause?,
   place: Place,
-  is_flipped: Bool,
-  is_from_tape: Bool,
-  is_half_written: Bool,
-}
-
-pub fn Character.is_miscopied(self) -> Bool {
-  @fate == :wrong and @is_from_tape and not @is_flipped and not @is_half_written
 }
 
 // Whether its places hold just what `text` had there.
@@ -44,7 +48,8 @@ pub spec fn is_fair(character: Character, ledger: Ledger, array: Array, is_writi
   (start, end) = (character.position, character.position + character.wanted.size)
   if not 0 <= start < end <= ledger.text.size { return false }
 
-  worst = if not character.is_half_written {
+  is_half_written = character.cause == :half_written
+  worst = if not is_half_written {
     character.fate
   } else if any position in start..end { ledger.fate_of(array, position) == :unrestored } {
     Fate.unrestored
@@ -57,20 +62,35 @@ pub spec fn is_fair(character: Character, ledger: Ledger, array: Array, is_writi
     and (any position in start..end {
       ledger.fate_of(array, position) == worst
         and array.layout.place_of(position) == character.place
-        and ledger.is_flipped(position) == character.is_flipped
-        and ledger.leftover(position).is_from_tape(array.byte(character.place))
-          == character.is_from_tape
+        and is_true_cause(character.cause, ledger, array, position)
         and every other in start..position { ledger.fate_of(array, other) != worst }
     })
-    and character.is_half_written
+    and is_half_written
       == ((worst == :unwritten
           or (worst == :unrestored
             and not character.is_left_by_restore(array, ledger.restored_from)))
         and not is_writing
         and every text in ledger.earlier_texts { not character.is_left_from(array, text) })
-    and (if character.is_half_written { character.fate == :wrong })
+    and (if is_half_written { character.fate == :wrong })
     and (character.found is none) == (character.fate is :missing | :lost)
     and if character.fate.is_as_typed() { character.found == character.wanted }
+}
+
+// What each cause says of a character's worst byte.
+spec fn is_true_cause(cause: Cause?, ledger: Ledger, array: Array, position: Int) -> Bool {
+  fate = ledger.fate_of(array, position)
+  is_flipped = ledger.is_flipped(position)
+  is_from_tape = ledger.leftover(position).is_from_tape(array.byte(array.layout.place_of(position)))
+  match cause {
+    none => fate is not :lost | :unrestored | :wrong
+    some(:lost_stripe) => fate == :lost
+    some(:not_on_tape) => fate == :unrestored and is_from_tape
+    some(:not_reached) => fate == :unrestored and not is_from_tape
+    some(:flipped) => fate == :wrong and is_flipped
+    some(:miscopied) => fate == :wrong and not is_flipped and is_from_tape
+    some(:misrebuilt) => fate == :wrong and not is_flipped and not is_from_tape
+    some(:half_written) => fate is :unwritten | :unrestored
+  }
 }
 
 // Reads the text back from the disks, and judges each character.
@@ -112,56 +132,81 @@ fn character_at(
 ) -> Character {
   proved require 0 <= start < start + wanted.size <= ledger.text.size
   proved require wanted.bytes == ledger.text.bytes[start..start + wanted.size]
-  claim result.position == start
-    and result.wanted == wanted
-    and is_fair(result, ledger, array, is_writing)
+  claim result.position == start and result.wanted == wanted
+  claim is_fair(result, ledger, array, is_writing)
 
-  var bytes = List<u8>(), worst = start
-  for position in start..start + wanted.size {
-    invariant start <= worst < start + wanted.size and (worst < position or worst == start)
+  end = start + wanted.size
+  (position, worst) = worst_byte(ledger, array, start, end)
+  place = array.layout.place_of(position)
 
-    // `worst` is the worst so far, so its fate says whether any byte has been missing or changed.
-    invariant every other in start..position {
-      Int(ledger.fate_of(array, other)) <= Int(ledger.fate_of(array, worst))
-    }
-
-    invariant every other in start..worst {
-      ledger.fate_of(array, other) != ledger.fate_of(array, worst)
-    }
-
-    invariant position == start
-      or (bytes.size < position - start) == (ledger.fate_of(array, worst) is :missing | :lost)
-    invariant if ledger.fate_of(array, worst).is_as_typed() {
-      bytes == ledger.text.bytes[start..position]
-    }
-
-    if array.byte(array.layout.place_of(position)) is some(byte) { bytes.push(byte) }
-    if Int(ledger.fate_of(array, position)) > Int(ledger.fate_of(array, worst)) { worst = position }
+  // A write that's running may be about to finish the character.
+  (fate, cause) = if not is_writing and is_mixture(ledger, array, start, end, worst) {
+    (Fate.wrong, some(Cause.half_written))
+  } else {
+    is_from_tape = ledger.leftover(position).is_from_tape(array.byte(place))
+    (worst, cause_of(worst, ledger.is_flipped(position), is_from_tape))
   }
 
-  fate = ledger.fate_of(array, worst)
-  prove if fate is :unwritten | :unrestored {
-    (fate == :unrestored) == any position in start..start + wanted.size {
-      ledger.fate_of(array, position) == :unrestored
-    }
+  found = bytes_at(array, start, end).map(bytes => bytes.utf8_lossy())
+  Character { position: start, wanted, found, fate, cause, place }
+}
+
+table cause_of(fate: Fate, is_flipped: Bool, is_from_tape: Bool) -> Cause? {
+  :lost       | _     | _     => :lost_stripe
+  :unrestored | _     | true  => :not_on_tape
+  :unrestored | _     | false => :not_reached
+  :wrong      | true  | _     => :flipped
+  :wrong      | false | true  => :miscopied
+  :wrong      | false | false => :misrebuilt
+  _           | _     | _     => none
+}
+
+// Returns the first of these positions that fared worst, and its fate.
+fn worst_byte(ledger: Ledger, array: Array, start: Int, end: Int) -> (Int, Fate) {
+  proved require 0 <= start < end <= ledger.text.size
+  claim start <= result.0 < end and result.1 == ledger.fate_of(array, result.0)
+  claim every other in start..end { Int(ledger.fate_of(array, other)) <= Int(result.1) }
+  claim every other in start..result.0 { ledger.fate_of(array, other) != result.1 }
+
+  var worst_at = start, worst = ledger.fate_of(array, start)
+  for position in start + 1..end {
+    invariant start <= worst_at < position and worst == ledger.fate_of(array, worst_at)
+    invariant every other in start..position { Int(ledger.fate_of(array, other)) <= Int(worst) }
+    invariant every other in start..worst_at { ledger.fate_of(array, other) != worst }
+
+    fate = ledger.fate_of(array, position)
+    if Int(fate) > Int(worst) { (worst_at, worst) = (position, fate) }
   }
 
-  is_half_written = not is_writing
-    and (fate == :unwritten
-      or (fate == :unrestored
-        and not holds_zeros_or(array, ledger.restored_from, start, start + wanted.size)))
-    and not ledger.earlier_texts.any(text => holds(array, text, start, start + wanted.size))
-  place = array.layout.place_of(worst)
-  Character {
-    position: start,
-    wanted,
-    found: if bytes.size == wanted.size { bytes.utf8_lossy() } else { none },
-    fate: if is_half_written { :wrong } else { fate },
-    place,
-    is_flipped: ledger.is_flipped(worst),
-    is_from_tape: ledger.leftover(worst).is_from_tape(array.byte(place)),
-    is_half_written,
+  (worst_at, worst)
+}
+
+// Returns none if any of them is missing.
+fn bytes_at(array: Array, start: Int, end: Int) -> List<u8>? {
+  proved require 0 <= start <= end <= capacity
+  claim (result is none)
+    == any position in start..end { array.byte(array.layout.place_of(position)) is none }
+  claim if result is some(bytes) {
+    bytes.size == end - start
+      and every at, byte in bytes { array.byte(array.layout.place_of(start + at)) == byte }
   }
+
+  var bytes = List<u8>()
+  for position in start..end { bytes.push(try array.byte(array.layout.place_of(position))) }
+  bytes
+}
+
+// Whether bytes that can each be excused alone are, together, neither an earlier text's nor what a
+// restore left.
+fn is_mixture(ledger: Ledger, array: Array, start: Int, end: Int, worst: Fate) -> Bool {
+  proved require 0 <= start <= end <= capacity
+
+  if worst is not :unwritten | :unrestored { return false }
+  if worst == :unrestored and holds_zeros_or(array, ledger.restored_from, start, end) {
+    return false
+  }
+
+  not ledger.earlier_texts.any(text => holds(array, text, start, end))
 }
 
 // Whether each of these positions holds a zero or the tape's byte.

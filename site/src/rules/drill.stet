@@ -79,7 +79,7 @@ pub fn Drill.is_met(self, experiment: Timeline) -> Bool {
     past.has_failed_with_text and is_rebuild_over and lost_stripes == 0 and count(lab, :wrong) == 0
   match self {
     :go_to_the_tape => past.has_restored_after_loss and lost_stripes == 0 and is_all_as_typed(lab)
-    :back_up_the_rot => lab.characters().any(character => character.is_miscopied())
+    :back_up_the_rot => lab.characters().any(character => character.cause == :miscopied)
 
     // The other drills are about what the array can do by itself.
     _ if past.has_begun_restore => false
@@ -119,7 +119,8 @@ fn is_all_as_typed(lab: Lab) -> Bool {
 
 // The characters that a flip or a rebuild made wrong. A half-written one was only interrupted.
 fn garbled(lab: Lab) -> List<Character> {
-  lab.characters().filter(character => character.fate == :wrong and not character.is_half_written)
+  lab.characters()
+    .filter(character => character.fate == :wrong and character.cause != :half_written)
 }
 
 // A flipped bit can only spread along its own column.

@@ -35,7 +35,7 @@ pub proof fn nothing_is_wrong_without_a_hazard(timeline: Timeline, at: Int) {
   }
 
   claim every character in now.characters() {
-    character.fate != :wrong or character.is_half_written
+    character.fate != :wrong or character.cause == :half_written
   }
 
   claim every stripe in 0..now.array().stripes.size {

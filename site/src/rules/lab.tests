@@ -28,11 +28,12 @@ fn Lab.fates(self) -> Text { @characters().map(letter).join("") }
 // A restore leaves "t" if it's as typed, "n" if the tape doesn't have it, "z" for a zero that it
 // didn't reach, and "b" for a bad copy.
 fn letter(character: Character) -> Text {
-  match character.fate {
-    :intact => "."
-    :restored => "t"
-    :unrestored => if character.is_from_tape { "n" } else { "z" }
-    _ if character.is_miscopied() => "b"
+  match (character.fate, character.cause) {
+    (:intact, _) => "."
+    (:restored, _) => "t"
+    (:unrestored, some(:not_on_tape)) => "n"
+    (:unrestored, some(:not_reached)) => "z"
+    (:wrong, some(:miscopied)) => "b"
     else => character.fate.name.first_bytes(1)
   }
 }
@@ -174,8 +175,8 @@ test "after a power cut at any step, a scrub makes it safe to lose any disk" (
   lab.run(:rebuild)
   expect lab.read_back() == before
   for index, character in lab.characters() {
-    expect character.is_half_written == told[index].is_half_written
-    expect character.is_half_written or character.fate is :intact | :rebuilt | :unwritten
+    expect character.cause == told[index].cause
+    expect character.cause == :half_written or character.fate is :intact | :rebuilt | :unwritten
   }
 }
 
@@ -394,5 +395,5 @@ test "a bit that flips one of the tape's bytes into the typed one leaves its cha
   lab.run(:write("Ы"))
   lab.run(:restore)
   lab.flip(0)
-  expect lab.read_back() == "Щ" and lab.characters()[0].is_half_written
+  expect lab.read_back() == "Щ" and lab.characters()[0].cause == :half_written
 }

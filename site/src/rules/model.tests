@@ -3,6 +3,7 @@
 // comes first in this file, then `Trial`, which runs it beside the page's own code, and then the
 // tests.
 import ./array { Fault }
+import ./character { Cause }
 import ./lab { Command, Job }
 import ./layout { Layout, Place }
 import ./ledger { Message }
@@ -287,6 +288,17 @@ fn Model.fate(self, cell: Cell) -> ledger.Fate {
   if cell.excused.has(byte) { :unwritten } else { :wrong }
 }
 
+// The damage report blames a wrong byte on a flipped bit, on the backup, or else on the rebuild.
+fn Model.cause(self, cell: Cell) -> Cause? {
+  match @fate(cell) {
+    :lost => :lost_stripe
+    :unrestored => if cell.byte == cell.stand_in { :not_on_tape } else { :not_reached }
+    :wrong if cell.byte != cell.put => :flipped
+    :wrong => if cell.byte == cell.stand_in { :miscopied } else { :misrebuilt }
+    else => none
+  }
+}
+
 // The cells of the character that has these positions, in the order of the text.
 fn Model.cells_of(self, start: Int, size: Int) -> List<Cell> {
   @columns
@@ -453,20 +465,12 @@ fn Trial.expect_same(self) {
     worst = cells.min_by(cell => -Int(@model.fate(cell))) else panic("a character has a byte")
     is_half_written = @model.is_half_written(cells, @model.fate(worst))
     expect character.fate == if is_half_written { :wrong } else { @model.fate(worst) }
-    expect character.place == worst.place and character.is_half_written == is_half_written
+    expect character.place == worst.place
+    expect character.cause
+      == if is_half_written { some(Cause.half_written) } else { @model.cause(worst) }
 
-    // The damage report blames a wrong byte on a flipped bit, on the backup, or else on the
-    // rebuild.
-    if @model.fate(worst) == :wrong {
-      expect character.is_flipped == (worst.byte != worst.put)
-      expect character.is_miscopied() == (worst.byte == worst.put and worst.byte == worst.stand_in)
-      expect character.is_flipped or character.is_miscopied() or worst.is_put_by_rebuild
-    }
-
-    if is_half_written { expect not character.is_miscopied() }
-    if @model.fate(worst) == :unrestored {
-      expect character.is_from_tape == (worst.byte == worst.stand_in)
-    }
+    // The rebuild is blamed only for a byte that it put there.
+    if character.cause == :misrebuilt { expect worst.is_put_by_rebuild }
   }
 }
 

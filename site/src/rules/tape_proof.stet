@@ -210,7 +210,7 @@ pub proof fn an_unrestored_character_is_no_mixture(timeline: Timeline, from: Int
 
   // One that's made of zeros and that tape's bytes is never called half written instead.
   claim every character in now.characters() {
-    if character.is_half_written
+    if character.cause == :half_written
         and now.ledger.fate_at(now.array(), character.place) == :unrestored {
       tape is some(bytes) and not is_zeros_and_tape(character, now.array(), bytes)
     }
@@ -347,7 +347,7 @@ pub proof fn a_restore_leaves_nothing_half_written(timeline: Timeline, from: Int
   require moments[from].event == :command(:start(:restore)), not now.controller.is_writing()
   require every index in from + 1..=to { not may_mix_bytes(moments[index].event) }
 
-  claim every character in now.characters() { not character.is_half_written }
+  claim every character in now.characters() { character.cause != :half_written }
 
   prove every position in 0..capacity {
     now.ledger.earlier_values(position).is_empty()

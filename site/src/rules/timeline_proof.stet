@@ -95,7 +95,7 @@ pub proof fn a_write_leaves_nothing_out(timeline: Timeline, from: Int, to: Int) 
   // Nor is any "not restored" or half written, unless there has been a restore since.
   claim if has_no_restore(moments, from, to) {
     every character in moments[to].lab.characters() {
-      character.fate != :unrestored and not character.is_half_written
+      character.fate != :unrestored and character.cause != :half_written
     }
   }
 

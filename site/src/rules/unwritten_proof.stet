@@ -71,7 +71,7 @@ pub proof fn a_half_written_character_was_never_typed(timeline: Timeline, at: In
   spec moments = timeline.moments
   spec now = moments[at].lab
   claim every character in now.characters() {
-    if character.is_half_written {
+    if character.cause == :half_written {
       character.wanted.size > 1 and every index in 0..=at {
         not character.is_left_from(now.array(), moments[index].lab.ledger.text)
       }

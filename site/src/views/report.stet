@@ -2,7 +2,7 @@
 import fields
 import extra/data_table
 import ../notation
-import ../rules/character { Character }
+import ../rules/character { Cause, Character }
 import ../rules/ledger { Fate }
 
 pub data Casualty { number: Int, typed: Text, found: Text, place: Text, cause: Text }
@@ -62,35 +62,26 @@ fn problem(fate: Fate, count: Int) -> Text? {
 fn casualties_among(characters: [Character]) -> List<Casualty> {
   var casualties = List<Casualty>()
   for index, character in characters {
-    if character.fate is not :lost | :wrong | :unrestored { continue }
+    cause = character.cause else continue
     place = character.place
     casualties.push(Casualty {
       number: index + 1,
       typed: notation.visible(character.wanted),
       found: character.found.map(found => notation.visible(found)) else "nothing",
       place: "{notation.disk_name(place.disk)}, {notation.stripe_name(place.stripe)}",
-      cause: cause_of(character),
+      cause: reason(cause),
     })
   }
 
   casualties
 }
 
-fn cause_of(character: Character) -> Str {
-  if character.fate == :lost { return "Lost: its stripe is missing more than one block" }
-  if character.fate == :unrestored {
-    return if character.is_from_tape {
-      "Not restored: the tape doesn't have it"
-    } else {
-      "Not restored: the restore didn't reach it"
-    }
-  }
-
-  if character.is_miscopied() { return "Wrong: the backup copied a wrong byte" }
-  if character.is_half_written { return "Wrong: the write was interrupted between its bytes" }
-  if character.is_flipped {
-    "Wrong: a bit flipped on the disk"
-  } else {
-    "Wrong: rebuilt from a stale or spoiled block"
-  }
+table reason(cause: Cause) -> Str {
+  :lost_stripe  => "Lost: its stripe is missing more than one block"
+  :not_on_tape  => "Not restored: the tape doesn't have it"
+  :not_reached  => "Not restored: the restore didn't reach it"
+  :flipped      => "Wrong: a bit flipped on the disk"
+  :miscopied    => "Wrong: the backup copied a wrong byte"
+  :misrebuilt   => "Wrong: rebuilt from a stale or spoiled block"
+  :half_written => "Wrong: the write was interrupted between its bytes"
 }
