@@ -2,7 +2,7 @@
 // character's bytes together.
 import ./array { Array }
 import ./layout { Place, capacity }
-import ./ledger { Copied, Fate, Ledger, byte_of }
+import ./ledger { Fate, Ledger, byte_of }
 
 // Why a character is lost, not restored or silently wrong. No other fate has a cause.
 pub type Cause =
@@ -35,10 +35,10 @@ pub spec fn Character.is_left_from(self, array: Array, text: Str) -> Bool {
 }
 
 // Whether each of its places holds a zero, or what `tape` had there.
-pub spec fn Character.is_left_by_restore(self, array: Array, tape: [Copied]) -> Bool {
+pub spec fn Character.is_left_by_restore(self, array: Array, tape: [u8]) -> Bool {
   every position in @position..@position + @wanted.size {
     found = array.byte(array.layout.place_of(position))
-    found == 0 or found == tape[position].byte
+    found == 0 or found == tape[position]
   }
 }
 
@@ -138,6 +138,10 @@ fn character_at(
   end = start + wanted.size
   (position, worst) = worst_byte(ledger, array, start, end)
   place = array.layout.place_of(position)
+  prove if worst is :unwritten | :unrestored {
+    (worst == :unrestored)
+      == any other in start..end { ledger.fate_of(array, other) == :unrestored }
+  }
 
   // A write that's running may be about to finish the character.
   (fate, cause) = if not is_writing and is_mixture(ledger, array, start, end, worst) {
@@ -147,7 +151,9 @@ fn character_at(
     (worst, cause_of(worst, ledger.is_flipped(position), is_from_tape))
   }
 
-  found = bytes_at(array, start, end).map(bytes => bytes.utf8_lossy())
+  bytes = bytes_at(array, start, end)
+  prove if worst.is_as_typed() { bytes is some(held) and held == wanted.bytes }
+  found = bytes.map(it => it.utf8_lossy())
   Character { position: start, wanted, found, fate, cause, place }
 }
 
@@ -210,16 +216,16 @@ fn is_mixture(ledger: Ledger, array: Array, start: Int, end: Int, worst: Fate) -
 }
 
 // Whether each of these positions holds a zero or the tape's byte.
-fn holds_zeros_or(array: Array, tape: [Copied], start: Int, end: Int) -> Bool {
+fn holds_zeros_or(array: Array, tape: [u8], start: Int, end: Int) -> Bool {
   proved require 0 <= start <= end <= capacity, tape.size == capacity
   claim result == every position in start..end {
     found = array.byte(array.layout.place_of(position))
-    found == 0 or found == tape[position].byte
+    found == 0 or found == tape[position]
   }
 
   for position in start..end {
     found = array.byte(array.layout.place_of(position))
-    if found != 0 and found != tape[position].byte { return false }
+    if found != 0 and found != tape[position] { return false }
   }
 
   true

@@ -107,7 +107,6 @@ pub spec fn Lab.obeys_to(self, next: Lab, command: Command) -> Bool {
       and next.ledger.text == @ledger.text
       and next.ledger.earlier_texts == @ledger.earlier_texts
       and @ledger.has_same_copies(next.ledger)
-      and next.ledger.restored_from == @ledger.restored_from
       and every position in 0..capacity {
         is_flipped = fault == :flip_bit(@array().layout.place_of(position))
         next.ledger.earlier_values(position) == @ledger.earlier_values(position)
@@ -190,18 +189,15 @@ pub spec fn Lab.steps_to(self, next: Lab, shown: Progress) -> Bool {
     and next.latest_job == @latest_job
     and next.ledger.text == @ledger.text
     and next.ledger.earlier_texts == @ledger.earlier_texts
-    and (if shown.latest_change() is some(:back_up(place, byte)) {
-      @array().layout.has(place)
+    and match shown.latest_change() {
+      some(:wipe) => @ledger.wipes(next.ledger)
+      some(:back_up(place, byte)) => @array().layout.has(place)
         and @array().layout.position_at(place) is some(position)
         and @ledger.copies(next.ledger, position, byte, @array().byte(place) is not none)
-    } else {
-      @ledger.has_same_copies(next.ledger)
-    })
-    and if shown.latest_change() == :wipe {
-      @ledger.wipes(next.ledger)
-    } else {
-      next.ledger.restored_from == @ledger.restored_from
-        and every position in 0..capacity { @keeps_track(next, shown, position) }
+      else => @ledger.has_same_copies(next.ledger)
+    }
+    and if shown.latest_change() != :wipe {
+      every position in 0..capacity { @keeps_track(next, shown, position) }
     }
 }
 
@@ -300,7 +296,7 @@ spec fn Lab.settles(self, next: Ledger, position: Int, is_settled: Bool) -> Bool
 fn Lab.note_finished(edit self, work: Work) {
   claim @controller == old @controller and @latest_job == old @latest_job
   claim @ledger.text == old @ledger.text and @ledger.earlier_texts == old @ledger.earlier_texts
-  claim @ledger.has_same_copies(old @ledger) and @ledger.restored_from == old @ledger.restored_from
+  claim @ledger.has_same_copies(old @ledger)
   claim every position in 0..capacity {
     (old self).settles(@ledger, position, work.has_new_byte_for(@array().layout.place_of(position)))
   }

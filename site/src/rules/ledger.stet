@@ -51,14 +51,14 @@ data Entry {
 }
 
 // The first of the earlier texts is the empty one, which stands for the blank disks. `copying` is
-// filled in as a backup goes along, and becomes `taped` if that finishes. `restored_from` is
-// what `taped` was at the latest restore's wipe.
+// filled in as a backup goes along, and becomes `taped` if that finishes. `restored_from` is the
+// tape's bytes as they were at the latest restore's wipe.
 pub type Ledger {
   pub readonly text: Text = "",
   pub readonly earlier_texts: List<Text> = [],
   pub readonly copying: List<Copied> = List.filled(capacity, Copied {}),
   pub readonly taped: List<Copied> = List.filled(capacity, Copied {}),
-  pub readonly restored_from: List<Copied> = List.filled(capacity, Copied {}),
+  pub readonly restored_from: List<u8> = List.filled(capacity, u8(0)),
   entries: List<Entry> = List.filled(capacity, Entry {}),
 }
   claim @entries.size == capacity and @text.size <= capacity
@@ -130,8 +130,9 @@ pub fn Ledger.positions_to_write(self, text: Message) -> List<Int> {
   positions
 }
 
+// Whether the two agree on all that backups have copied and restores have begun from.
 pub spec fn Ledger.has_same_copies(self, other: Ledger) -> Bool {
-  other.copying == @copying and other.taped == @taped
+  other.copying == @copying and other.taped == @taped and other.restored_from == @restored_from
 }
 
 // Whether `next` is this ledger once a write of `text` has begun.
@@ -139,7 +140,6 @@ pub spec fn Ledger.begins(self, next: Ledger, text: Str) -> Bool {
   next.text == text
     and next.earlier_texts == @earlier_texts + [@text]
     and @has_same_copies(next)
-    and next.restored_from == @restored_from
     and every position in 0..capacity {
       replaced = byte_of(@text, position)
       next.origin(position) == @origin(position)
@@ -215,6 +215,7 @@ pub spec fn Ledger.copies(self, next: Ledger, position: Int, byte: u8, is_read: 
     not @accounts_for(position, byte) or (byte != typed and is_read and @is_flipped(position))
   copied = Copied { byte, typed, is_unfinished: @is_unfinished(position), is_wrong }
   next.taped == (if position == capacity - 1 { next.copying } else { @taped })
+    and next.restored_from == @restored_from
     and every other, before in @copying {
       next.copying[other] == if other == position { copied } else { before }
     }
@@ -237,8 +238,9 @@ pub fn Ledger.note_copied(edit self, position: Int, byte: u8, is_read: Bool) {
 
 // Whether `next` is this ledger once a restore has wiped the disks. No older value can come back.
 pub spec fn Ledger.wipes(self, next: Ledger) -> Bool {
-  next.restored_from == @taped and every position, copied in @taped {
-    next.leftover(position)
+  next.copying == @copying and next.taped == @taped and every position, copied in @taped {
+    next.restored_from[position] == copied.byte
+      and next.leftover(position)
         == Leftover { from_tape: @differing_copy(position), is_wiped: copied.byte != 0 }
       and next.earlier_values(position).is_empty()
       and next.is_unfinished(position)
@@ -250,7 +252,7 @@ pub spec fn Ledger.wipes(self, next: Ledger) -> Bool {
 pub fn Ledger.note_wiped(edit self) {
   claim (old self).wipes(self)
 
-  @restored_from = @taped
+  @restored_from = @taped.map(copied => copied.byte)
   @entries = List.filled_by(capacity, position => Entry {
     wanted: @entries[position].wanted,
     leftover: Leftover {

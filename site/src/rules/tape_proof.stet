@@ -242,7 +242,7 @@ spec fn knows_the_wipe(timeline: Timeline, from: Int, to: Int, position: Int) ->
     now.ledger.leftover(position) == Leftover {} and not is_past_its_wipe(now)
   } else {
     timeline.moments[from].lab.controller.tape is some(bytes)
-      and now.ledger.restored_from[position].byte == bytes[position]
+      and now.ledger.restored_from[position] == bytes[position]
   }
 }
 
@@ -279,7 +279,7 @@ pub proof fn leftover_is_from_the_wipe(timeline: Timeline, at: Int, position: In
 
   spec moments = timeline.moments
   spec now = moments[at].lab
-  spec byte = now.ledger.restored_from[position].byte
+  spec byte = now.ledger.restored_from[position]
   claim if now.ledger.leftover(position).from_tape is some(copied) { copied.byte == byte }
   claim if is_past_its_wipe(now) { now.ledger.taped[position].byte == byte }
 
@@ -352,7 +352,7 @@ pub proof fn a_restore_leaves_nothing_half_written(timeline: Timeline, from: Int
   prove every position in 0..capacity {
     now.ledger.earlier_values(position).is_empty()
       and if now.array().byte(now.array().layout.place_of(position)) is some(found) {
-        found == 0 or found == now.ledger.restored_from[position].byte
+        found == 0 or found == now.ledger.restored_from[position]
       }
   } by {
     stays_unmixed(timeline, from, to, position)
@@ -375,7 +375,7 @@ proof fn stays_unmixed(timeline: Timeline, from: Int, to: Int, position: Int) {
       and now.controller.writes_nothing_but(place, now.ledger.taped[position].byte)
   } else {
     now.ledger.earlier_values(position).is_empty()
-      and now.controller.protects(place, now.ledger.restored_from[position].byte, 0)
+      and now.controller.protects(place, now.ledger.restored_from[position], 0)
   }
 
   decreases to
@@ -385,7 +385,7 @@ proof fn stays_unmixed(timeline: Timeline, from: Int, to: Int, position: Int) {
   the_ledger_knows_the_tape(timeline, to - 1, position)
   if from < to {
     stays_unmixed(timeline, from, to - 1, position)
-    byte = now.ledger.restored_from[position].byte
+    byte = now.ledger.restored_from[position]
     match moments[to].event {
       :step(shown) => {
         controller.job_goes_on(before.controller, now.controller, shown)

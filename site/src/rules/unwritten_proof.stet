@@ -81,7 +81,7 @@ pub proof fn a_half_written_character_was_never_typed(timeline: Timeline, at: In
   earlier_texts_are_remembered(timeline, at)
   prove every position in 0..capacity {
     if now.ledger.leftover(position).from_tape is some(copied) {
-      copied.byte == now.ledger.restored_from[position].byte
+      copied.byte == now.ledger.restored_from[position]
     }
   } by {
     tape_proof.leftover_is_from_the_wipe(timeline, at, position)
