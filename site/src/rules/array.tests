@@ -25,7 +25,7 @@ test "a flipped bit can still be read, and shows only in the parity" {
   expect array.stripes[1].is_whole() and not array.stripes[1].is_consistent()
 }
 
-test "a missing byte can be restored but not written, and a half-restored block is still missing" {
+test "a missing byte can be rebuilt but not written, and a half-rebuilt block is still missing" {
   var array = Array(:parity_4)
   array.apply(:write(Place { ..place, disk: 0 }, 7))
   array.suffer(:spoil_block(1, 2))

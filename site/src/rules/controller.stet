@@ -152,7 +152,7 @@ pub spec fn Controller.writes_nothing_but(self, place: Place, value: u8) -> Bool
 
 pub fn Controller.start_write(edit self, requests: [Request]) {
   proved require every request in requests { request.fits(@array.layout) }
-  claim @array == old @array and @tape == old @tape and not @is_half_written()
+  claim @array == old @array and @tape == old @tape and not @is_mid_column()
   claim @tasks.size == requests.size
     and every at, request in requests { @tasks[at] == :write(request) }
 
@@ -160,14 +160,14 @@ pub fn Controller.start_write(edit self, requests: [Request]) {
 }
 
 pub fn Controller.start_rebuild(edit self) {
-  claim @array == old @array and @tape == old @tape and not @is_half_written()
+  claim @array == old @array and @tape == old @tape and not @is_mid_column()
   claim @is_rebuilding() == not rebuild.is_over(@array)
 
   @start([:rebuild])
 }
 
 pub fn Controller.start_scrub(edit self) {
-  claim @array == old @array and @tape == old @tape and not @is_half_written() and @is_scrubbing()
+  claim @array == old @array and @tape == old @tape and not @is_mid_column() and @is_scrubbing()
 
   var tasks = List<Task>()
   for stripe in 0..@array.layout.stripe_count {
@@ -189,7 +189,7 @@ pub fn Controller.start_scrub(edit self) {
 }
 
 pub fn Controller.start_backup(edit self) {
-  claim @array == old @array and @tape == old @tape and not @is_half_written()
+  claim @array == old @array and @tape == old @tape and not @is_mid_column()
   claim @new_copy() is some(copied) and copied.is_empty()
 
   @start([:back_up([])])
@@ -198,7 +198,7 @@ pub fn Controller.start_backup(edit self) {
 // A restore is a wipe, and then an ordinary write of all that's on the tape.
 pub fn Controller.start_restore(edit self) {
   require @tape is not none
-  claim @array == old @array and @tape == old @tape and not @is_half_written()
+  claim @array == old @array and @tape == old @tape and not @is_mid_column()
   claim @is_about_to_wipe() and @tape is some(bytes) and every position in 0..capacity {
     place = @array.layout.place_of(position)
     @will_write(place) and @writes_nothing_but(place, bytes[position])
@@ -311,15 +311,15 @@ pub fn Controller.drop_job(edit self) {
 pub spec fn Controller.is_damaged_to(self, next: Controller, fault: Fault) -> Bool {
   @array.is_damaged_to(next.array, fault)
     and next.tape == @tape
-    and if @is_half_written() {
+    and if @is_mid_column() {
       next.tasks == @tasks and next.progress == @progress
     } else {
-      drops_only_the_needless(@tasks, next.tasks, next.array) and not next.is_half_written()
+      drops_only_the_needless(@tasks, next.tasks, next.array) and not next.is_mid_column()
     }
 }
 
 // Whether some of a column's writes have been made, and some haven't.
-pub fn Controller.is_half_written(self) -> Bool {
+pub fn Controller.is_mid_column(self) -> Bool {
   @progress is some(current) and current.has_begun_writing()
 }
 
@@ -341,7 +341,7 @@ fn Controller.start(edit self, take tasks: List<Task>) {
   require not @is_busy()
   proved require every task in tasks { task.fits(@array.layout) }
   proved require is_one_job(tasks)
-  claim @array == old @array and @tape == old @tape and not @is_half_written()
+  claim @array == old @array and @tape == old @tape and not @is_mid_column()
   claim drops_only_the_needless(old tasks, @tasks, @array)
 
   @tasks = tasks

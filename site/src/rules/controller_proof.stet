@@ -22,7 +22,7 @@ pub proof fn job_goes_on(now: Controller, next: Controller, shown: Progress) {
   require now.steps_to(next, shown)
   claim now.is_about_to_wipe() == (shown.latest_change() == :wipe) and not next.is_about_to_wipe()
   claim if now.is_about_to_wipe() {
-    not next.is_half_written() and every operand in shown.work.operands { not operand.is_new }
+    not next.is_mid_column() and every operand in shown.work.operands { not operand.is_new }
   }
 
   claim if next.is_writing() { now.is_writing() }
@@ -46,7 +46,7 @@ pub proof fn job_outlasts_a_fault(now: Controller, next: Controller, fault: Faul
 // else gives up, and the tape changes only once the copy is complete.
 pub proof fn backup_goes_on(now: Controller, next: Controller, shown: Progress, copied: [u8]) {
   require now.steps_to(next, shown), now.new_copy() is some(so_far) and so_far == copied
-  claim next.array == now.array and copied.size < capacity and not now.is_half_written()
+  claim next.array == now.array and copied.size < capacity and not now.is_mid_column()
 
   spec place = now.array.layout.place_of(copied.size)
   claim shown.latest_change()
@@ -90,7 +90,7 @@ spec fn Controller.settled_column(self, place: Place) -> [u8?] {
 // Whether a place can only ever give `wanted`, or else `held` until its write has begun.
 pub spec fn Controller.protects(self, place: Place, wanted: u8, held: u8) -> Bool {
   bytes = @settled_column(place)
-  is_under_way = @is_half_written() and @tasks[0] is :write(request) and request.writes_to(place)
+  is_under_way = @is_mid_column() and @tasks[0] is :write(request) and request.writes_to(place)
   @writes_nothing_but(place, wanted)
     and (column.keeps(bytes, place.disk, wanted)
       or (not is_under_way and column.keeps(bytes, place.disk, held)))
@@ -135,20 +135,20 @@ pub proof fn step_protects(
     match now.tasks[0] {
       :write(request) => {
         write_goes_on(now, next, shown, place)
-        if not now.is_half_written() {
+        if not now.is_mid_column() {
           writing_proof.write_is_safe(now.array, request, shown.work.changes, place, wanted)
           writing_proof.write_is_safe(now.array, request, shown.work.changes, place, held)
         }
       }
-      :back_up(_) => prove not now.is_half_written() and not next.is_half_written() and after == before
+      :back_up(_) => prove not now.is_mid_column() and not next.is_mid_column() and after == before
       else => {
-        prove not now.is_half_written() and not next.is_half_written()
+        prove not now.is_mid_column() and not next.is_mid_column()
         repair_keeps(now.array, next.array, change, place, wanted)
         repair_keeps(now.array, next.array, change, place, held)
       }
     }
   } else {
-    prove not now.is_half_written() and not next.is_half_written()
+    prove not now.is_mid_column() and not next.is_mid_column()
   }
 }
 
@@ -157,7 +157,7 @@ proof fn write_goes_on(now: Controller, next: Controller, shown: Progress, place
   require now.steps_to(next, shown), now.array.layout.has(place)
   require shown.latest_change() is some(:write(_, _))
   claim next.settled_column(place)
-    == if now.is_half_written() {
+    == if now.is_mid_column() {
       now.settled_column(place)
     } else {
       after_writes(now.array.column_at(place), place, shown.work.changes)

@@ -15,7 +15,7 @@ import ./timeline { Event, Timeline, follows }
 // Stopping a job isn't one of them.
 spec fn is_hazard(before: Lab, event: Event) -> Bool {
   event is :command(:cause(:flip_bit(_)))
-    or (event == :command(:cut_power) and before.controller.is_half_written())
+    or (event == :command(:cut_power) and before.controller.is_mid_column())
 }
 
 // Until there has been one of those, no byte is silently wrong and no stripe is mismatched, so a
@@ -28,7 +28,7 @@ pub proof fn nothing_is_wrong_without_a_hazard(timeline: Timeline, at: Int) {
   spec now = moments[at].lab
 
   require every index in 1..=at { not is_hazard(moments[index - 1].lab, moments[index].event) }
-  require not now.controller.is_half_written()
+  require not now.controller.is_mid_column()
 
   claim every position in 0..now.ledger.text.size {
     now.ledger.fate_of(now.array(), position) != :wrong
@@ -76,7 +76,7 @@ spec fn is_safe_with(lab: Lab, position: Int, held: u8) -> Bool {
     (lab.ledger, lab.array().layout.place_of(position), bound_for(lab, position))
   is_protected = if lab.controller.is_about_to_wipe() {
     lab.is_restore_latest()
-      and not lab.controller.is_half_written()
+      and not lab.controller.is_mid_column()
       and lab.controller.writes_nothing_but(place, told.taped[position].byte)
       and column.keeps(lab.array().column_at(place), place.disk, held)
   } else {
@@ -107,7 +107,7 @@ spec fn bound_for(lab: Lab, position: Int) -> u8 {
 // Between columns, the disks hold a position to one value, which isn't a wrong one.
 proof fn is_kept(lab: Lab, position: Int, held: u8) {
   require 0 <= position < capacity, is_safe_with(lab, position, held)
-  require not lab.controller.is_half_written()
+  require not lab.controller.is_mid_column()
 
   spec place = lab.array().layout.place_of(position)
   spec kept = kept_value(lab, position, held)

@@ -99,7 +99,7 @@ pub spec fn Lab.obeys_to(self, next: Lab, command: Command) -> Bool {
     :start(job) => not @is_busy()
       and next.array() == @array()
       and next.controller.tape == @controller.tape
-      and not next.controller.is_half_written()
+      and not next.controller.is_mid_column()
       and (next.controller.new_copy() is not none) == (job == :back_up)
       and next.controller.is_about_to_wipe() == (job == :restore)
       and @starts(next, job)
@@ -120,7 +120,7 @@ pub spec fn Lab.obeys_to(self, next: Lab, command: Command) -> Bool {
       and next.controller.tape == @controller.tape
       and next.ledger == @ledger
       and not next.is_busy()
-      and if command == :stop_job { not @controller.is_half_written() }
+      and if command == :stop_job { not @controller.is_mid_column() }
   }
 }
 
@@ -150,7 +150,7 @@ spec fn Lab.starts(self, next: Lab, job: Job) -> Bool {
 
 // A stop is obeyed only between columns, and the job may have ended while it waited for that.
 pub fn Lab.obey(edit self, command: Command) {
-  require if command == :stop_job { not @controller.is_half_written() } else { @accepts(command) }
+  require if command == :stop_job { not @controller.is_mid_column() } else { @accepts(command) }
   claim (old self).obeys_to(self, command)
 
   match command {

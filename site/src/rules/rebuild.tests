@@ -10,7 +10,7 @@ fn sample() -> Array {
   array
 }
 
-test "a failed disk is replaced, and its first byte is read, exclusive-ored and restored" {
+test "a failed disk is replaced, and its first byte is read, exclusive-ored and rebuilt" {
   var array = sample()
   array.suffer(:fail_disk(1))
   expect next_work(array)?.steps() == [:change(:replace(1))]

@@ -17,9 +17,9 @@ pub spec fn is_under_way(start: Array, now: Array) -> Bool {
     and every stripe in 0..start.stripes.size { is_on_course(start, now, stripe) }
 }
 
-// A stripe with consistent parity and one missing block is restored byte for byte, whatever state
+// A stripe with consistent parity and one missing block is rebuilt byte for byte, whatever state
 // the other stripes are in.
-pub proof fn one_missing_block_is_restored(
+pub proof fn one_missing_block_is_rebuilt(
   original: Stripe,
   array: Array,
   end: Array,

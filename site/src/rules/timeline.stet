@@ -101,7 +101,7 @@ pub fn Timeline.give(edit self, command: Command) -> ignorable Bool {
     rebuild_proof.is_rebuild_of(@now().lab.array(), @moments[@end()].lab.array())
   }
 
-  // Any running job can be stopped. That waits for nothing but a half-written column, undoes
+  // Any running job can be stopped. That waits for nothing but the rest of a column, undoes
   // nothing, and leaves the tape as it was at the cursor.
   claim if command == :stop_job { result == (old self).now().lab.is_busy() }
   claim if result and command == :stop_job {
@@ -141,7 +141,7 @@ type Stretch = job | column
 fn is_amid(stretch: Stretch, lab: Lab) -> Bool {
   match stretch {
     :job => lab.is_busy()
-    :column => lab.controller.is_half_written()
+    :column => lab.controller.is_mid_column()
   }
 }
 

@@ -54,10 +54,10 @@ pub proof fn rebuild_runs_its_course(moments: [Frozen<Moment>], from: Int, to: I
   }
 }
 
-// Whether all that happens after `from`, up to `to`, is that a half-written column goes on.
+// Whether all that happens after `from`, up to `to`, is that a column's writes go on.
 pub spec fn only_finishes_a_column(moments: [Frozen<Moment>], from: Int, to: Int) -> Bool {
   from <= to and every index in from + 1..=to {
-    moments[index - 1].lab.controller.is_half_written() and moments[index].event is :step(_)
+    moments[index - 1].lab.controller.is_mid_column() and moments[index].event is :step(_)
   }
 }
 
