@@ -65,12 +65,17 @@ fn after_job(command: Command) -> Cue { Cue { steps: Int.max_value(), command } 
 
 fn fail_disk(disk: Int) -> Cue { after_job(:cause(:fail_disk(disk))) }
 
+// The other drills are about what the array can do by itself.
+fn Drill.allows_restore(self) -> Bool { self is :go_to_the_tape | :back_up_the_rot }
+
 // Only what has happened up to the cursor counts.
 pub fn Drill.is_met(self, experiment: Timeline) -> Bool {
   lab = experiment.now().lab
   if lab.is_busy() { return false }
 
   past = look_back(experiment)
+  if past.has_begun_restore and not @allows_restore() { return false }
+
   stripes = lab.array().stripes
   lost_stripes = stripes.count(stripe => stripe.is_lost)
   is_mirror = lab.array().layout == :mirror
@@ -78,11 +83,6 @@ pub fn Drill.is_met(self, experiment: Timeline) -> Bool {
   is_recovered =
     past.has_failed_with_text and is_rebuild_over and lost_stripes == 0 and count(lab, :wrong) == 0
   match self {
-    :go_to_the_tape => past.has_restored_after_loss and lost_stripes == 0 and is_all_as_typed(lab)
-    :back_up_the_rot => lab.characters().any(character => character.cause == :miscopied)
-
-    // The other drills are about what the array can do by itself.
-    _ if past.has_begun_restore => false
     :lose_a_disk => is_recovered and count(lab, :unwritten) == 0 and not is_mirror
     :mirror => is_recovered and count(lab, :unwritten) == 0 and is_mirror
     :lose_a_stripe => past.failed_disks == 1 and is_rebuild_over and lost_stripes == 1
@@ -90,6 +90,8 @@ pub fn Drill.is_met(self, experiment: Timeline) -> Bool {
     :rot => past.flips is [flip] and count_wrong_beside(lab, flip) >= 2
     :write_hole => past.flips.is_empty() and not garbled(lab).is_empty()
     :close_the_hole => past.has_failed_once_safe and is_recovered
+    :go_to_the_tape => past.has_restored_after_loss and lost_stripes == 0 and is_all_as_typed(lab)
+    :back_up_the_rot => lab.characters().any(character => character.cause == :miscopied)
   }
 }
 
