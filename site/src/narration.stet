@@ -21,7 +21,7 @@ pub fn caption(moment: Moment) -> Caption {
       detail: explain_command(moment.lab, command),
     }
     :step(progress) => Caption {
-      title: work_title(array.layout, progress.work, moment.lab.is_restore_latest()),
+      title: work_title(array.layout, progress.work),
       detail: explain_step(array, progress),
     }
   }
@@ -69,14 +69,14 @@ fn explain_fault(fault: Fault) -> Text {
   }
 }
 
-fn work_title(layout: Layout, current: Work, is_restore: Bool) -> Text {
+fn work_title(layout: Layout, current: Work) -> Text {
   action = match current.purpose {
     :replace => return "Fitting a new disk"
     :report_lost => return "Reporting a loss"
     :abandon_backup => return "Giving up the backup"
     :back_up => "Backing up"
     :wipe => return "Wiping the disks"
-    :write_column => if is_restore { "Restoring" } else { "Writing" }
+    :write_column => if current.source() == :tape { "Restoring" } else { "Writing" }
     :patch_parity => "Updating"
     :recalculate_parity => if layout == :mirror { "Updating" } else { "Working round a gap in" }
     :write_unprotected => "Writing without {parity_name(layout)} to"

@@ -21,7 +21,7 @@ pub fn work_for(array: Array, position: Int) -> Work {
 
   // Every byte that it uses is read from a disk that's working.
   claim result.reads_from(array) and every operand in result.operands {
-    not operand.is_new and not array.has_failed[operand.place.disk]
+    not operand.is_new() and not array.has_failed[operand.place.disk]
   }
 
   place = array.layout.place_of(position)

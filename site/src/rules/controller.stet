@@ -7,7 +7,7 @@ import ./column
 import ./layout { Layout, Place, capacity }
 import ./rebuild
 import ./scrub
-import ./work { Operand, Step, Work }
+import ./work { Source, Step, Work }
 import ./writing { Request }
 import ./writing_proof
 
@@ -26,6 +26,15 @@ spec fn Task.fits(self, layout: Layout) -> Bool {
     :scrub(stripe, offset) => layout.has(Place { stripe, offset, disk: 0 })
     :rebuild | :wipe => true
     :back_up(copied) => copied.size < capacity
+  }
+}
+
+// A wipe is the start of a restore.
+fn Task.source(self) -> Source? {
+  match self {
+    :write(request) => request.source()
+    :wipe => :tape
+    :scrub(_, _) | :rebuild | :back_up(_) => none
   }
 }
 
@@ -72,10 +81,12 @@ pub type Controller {
   claim is_one_job(@tasks)
   claim is_in_hand(@progress, @tasks, @array)
 
-// A rebuild or a backup is a single task, and only the first of a job's tasks can be a wipe.
+// A rebuild or a backup is a single task, and only the first of a job's tasks can be a wipe. All of
+// a job's new bytes have one source.
 spec fn is_one_job(tasks: [Task]) -> Bool {
   tasks.size == 1 or every at, task in tasks {
-    task is :write(_) | :scrub(_, _) or (at == 0 and task == :wipe)
+    (task is :write(_) | :scrub(_, _) or (at == 0 and task == :wipe))
+      and task.source() == tasks[0].source()
   }
 }
 
@@ -93,7 +104,7 @@ spec fn is_in_hand(progress: Progress?, tasks: [Task], array: Array) -> Bool {
           change is :write(place, value)
             and array.layout.has(place)
             and (array.layout.is_parity(place)
-              or request.new_bytes().has(Operand { place, value, is_new: true }))
+              or work.has_new_byte(request.new_bytes(), place, value))
         }
     } else {
       is_right_for(current.work, tasks[0], array)
@@ -101,7 +112,7 @@ spec fn is_in_hand(progress: Progress?, tasks: [Task], array: Array) -> Bool {
 }
 
 spec fn is_right_for(planned: Work, task: Task, array: Array) -> Bool {
-  only_reads = every operand in planned.operands { not operand.is_new }
+  only_reads = every operand in planned.operands { not operand.is_new() }
   planned.reads_from(array) and match task {
     :write(request) =>
       writing.carries_out(planned.changes, request, array) and writing.is_made_of(planned, request)
@@ -118,7 +129,12 @@ pub fn Controller.new(layout: Layout) -> Controller { Controller { array: Array(
 
 pub fn Controller.is_busy(self) -> Bool { @progress is not none }
 
-pub fn Controller.is_writing(self) -> Bool { @tasks.any(task => task is :write(_)) }
+// Where the running job's new bytes come from, or none if it's neither a write nor a restore.
+pub fn Controller.source(self) -> Source? { @tasks.first()?.source() }
+
+pub fn Controller.is_writing(self) -> Bool { @source() == :text }
+
+pub spec fn Controller.is_restoring(self) -> Bool { @source() == :tape }
 
 pub spec fn Controller.is_rebuilding(self) -> Bool { @tasks.first() == :rebuild }
 
@@ -139,6 +155,8 @@ pub spec fn Controller.is_scrubbing(self) -> Bool {
 }
 
 pub spec fn Controller.will_write(self, place: Place) -> Bool {
+  claim if result { @source() is not none }
+
   any task in @tasks { task is :write(request) and request.writes_to(place) }
 }
 
@@ -151,7 +169,10 @@ pub spec fn Controller.writes_nothing_but(self, place: Place, value: u8) -> Bool
 }
 
 pub fn Controller.start_write(edit self, requests: [Request]) {
-  proved require every request in requests { request.fits(@array.layout) }
+  proved require every request in requests {
+    request.fits(@array.layout) and request.source() == :text
+  }
+
   claim @array == old @array and @tape == old @tape and not @is_mid_column()
   claim @tasks.size == requests.size
     and every at, request in requests { @tasks[at] == :write(request) }
@@ -205,7 +226,8 @@ pub fn Controller.start_restore(edit self) {
   }
 
   bytes = @tape else panic("there's a tape")
-  requests = writing.requests(@array.layout, bytes, List.filled_by(capacity, position => position))
+  requests =
+    writing.requests(@array.layout, :tape, bytes, List.filled_by(capacity, position => position))
   @start([Task.wipe] + requests.map(request => Task.write(request)))
 }
 
@@ -266,6 +288,9 @@ pub fn Controller.step(edit self) -> Progress {
   claim terminates
   claim (old self).steps_to(self, result)
   claim @is_nearer_its_end(old self)
+  claim every operand in result.work.operands {
+    not operand.is_new() or @array.layout.has(operand.place)
+  }
 
   var progress = @progress.take() else panic("only a busy controller can take a step")
   if progress.work.steps()[progress.taken] is :change(change) { @array.apply(change) }

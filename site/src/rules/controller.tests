@@ -1,5 +1,6 @@
 import ./layout { Place }
 import ./rebuild_proof
+import ./work { Operand }
 
 const every_position = List.filled_by(24, position => position)
 
@@ -22,7 +23,9 @@ fn Controller.take_steps(edit self, count: Int) {
 
 fn filled(layout: Layout) -> Controller {
   var controller = Controller(layout)
-  controller.start_write(writing.requests(layout, "Payroll is due on Friday".bytes, every_position))
+  controller.start_write(
+    writing.requests(layout, :text, "Payroll is due on Friday".bytes, every_position)
+  )
   controller.finish()
   controller
 }
@@ -31,7 +34,7 @@ fn filled(layout: Layout) -> Controller {
 // writes.
 fn patching() -> Controller {
   var controller = filled(:parity_4)
-  controller.start_write(writing.requests(:parity_4, "Payroll is due on Mriday".bytes, [18]))
+  controller.start_write(writing.requests(:parity_4, :text, "Payroll is due on Mriday".bytes, [18]))
   controller
 }
 
@@ -132,7 +135,7 @@ test "so does a rebuild that starts from a torn write, wherever it tore and whic
   (text, positions) = ("P135790 is d2e on Friday", [1, 2, 3, 4, 5, 6, 12])
   layout = each(Layout.mirror, :parity_3, :parity_4, :parity_5)
   var writer = filled(layout)
-  writer.start_write(writing.requests(layout, text.bytes, positions))
+  writer.start_write(writing.requests(layout, :text, text.bytes, positions))
   var tears = 0
   while writer.is_busy() {
     _ = writer.step()
@@ -210,6 +213,12 @@ test "a block that's half rebuilt still counts as missing for a backup" {
   expect controller.finish() == 1 and controller.tape is none
 }
 
+// The same step, with the tape as the source of its new bytes.
+fn from_the_tape(step: Progress) -> Progress {
+  operands = step.work.operands.map(it => Operand { ..it, source: it.source.map(_ => Source.tape) })
+  Progress { ..step, work: Work(step.work.purpose, operands, step.work.changes) }
+}
+
 test "a restore wipes any damage, and then takes just the steps of a first write" (
   layout: Layout,
   mishaps: List<Mishap>,
@@ -225,8 +234,10 @@ test "a restore wipes any damage, and then takes just the steps of a first write
   expect controller.step().latest_step() == :change(:wipe) and controller.array == Array(layout)
 
   var writer = Controller(layout)
-  writer.start_write(writing.requests(layout, "Payroll is due on Friday".bytes, every_position))
-  while writer.is_busy() { expect controller.step() == writer.step() }
+  writer.start_write(
+    writing.requests(layout, :text, "Payroll is due on Friday".bytes, every_position)
+  )
+  while writer.is_busy() { expect controller.step() == from_the_tape(writer.step()) }
   expect not controller.is_busy() and controller.array == filled(layout).array
 }
 

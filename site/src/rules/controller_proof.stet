@@ -22,12 +22,12 @@ pub proof fn job_goes_on(now: Controller, next: Controller, shown: Progress) {
   require now.steps_to(next, shown)
   claim now.is_about_to_wipe() == (shown.latest_change() == :wipe) and not next.is_about_to_wipe()
   claim if now.is_about_to_wipe() {
-    not next.is_mid_column() and every operand in shown.work.operands { not operand.is_new }
+    not next.is_mid_column() and every operand in shown.work.operands { not operand.is_new() }
   }
 
-  claim if next.is_writing() { now.is_writing() }
-  claim if now.is_writing() { shown.latest_change() is none | some(:write(_, _) | :wipe) }
-  claim if any operand in shown.work.operands { operand.is_new } { now.is_writing() }
+  claim next.source() == now.source() or not next.is_busy()
+  claim if now.source() is not none { shown.latest_change() is none | some(:write(_, _) | :wipe) }
+  claim now.is_about_to_wipe() or shown.work.source() == now.source()
   claim if now.new_copy() is none {
     next.new_copy() is none
       and next.tape == now.tape
@@ -37,7 +37,7 @@ pub proof fn job_goes_on(now: Controller, next: Controller, shown: Progress) {
 
 pub proof fn job_outlasts_a_fault(now: Controller, next: Controller, fault: Fault) {
   require now.is_damaged_to(next, fault)
-  claim next.is_about_to_wipe() == now.is_about_to_wipe() and next.is_writing() == now.is_writing()
+  claim next.is_about_to_wipe() == now.is_about_to_wipe() and next.source() == now.source()
   claim next.new_copy() == now.new_copy()
   claim every task in next.tasks { now.tasks.has(task) }
 }

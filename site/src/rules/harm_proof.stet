@@ -75,13 +75,12 @@ spec fn is_safe_with(lab: Lab, position: Int, held: u8) -> Bool {
   (told, place, bound) =
     (lab.ledger, lab.array().layout.place_of(position), bound_for(lab, position))
   is_protected = if lab.controller.is_about_to_wipe() {
-    lab.is_restore_latest()
-      and not lab.controller.is_mid_column()
+    not lab.controller.is_mid_column()
       and lab.controller.writes_nothing_but(place, told.taped[position].byte)
       and column.keeps(lab.array().column_at(place), place.disk, held)
   } else {
     lab.controller.protects(place, bound, held)
-      and if is_restoring(lab) {
+      and if lab.is_restoring() {
         told.leftover(position).from_tape == told.differing_copy(position)
       }
   }
@@ -94,10 +93,8 @@ spec fn is_safe_with(lab: Lab, position: Int, held: u8) -> Bool {
     and if told.leftover(position).from_tape is some(copied) { not copied.is_wrong }
 }
 
-spec fn is_restoring(lab: Lab) -> Bool { lab.is_restore_latest() and lab.controller.is_writing() }
-
 spec fn bound_for(lab: Lab, position: Int) -> u8 {
-  if is_restoring(lab) {
+  if lab.is_restoring() {
     lab.ledger.taped[position].byte
   } else {
     byte_of(lab.ledger.text, position)

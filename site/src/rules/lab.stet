@@ -5,7 +5,7 @@ import ./controller { Controller, Progress }
 import ./layout { Layout, capacity }
 import ./ledger { Copied, Ledger, Leftover, Message, Origin, byte_of }
 import ./rebuild
-import ./work { Work }
+import ./work { Source, Work }
 import ./writing
 
 pub type Job = write(Message) | rebuild | scrub | back_up | restore
@@ -43,17 +43,15 @@ pub fn Lab.characters(self) -> List<Character> {
   character.judge_all(@ledger, @array(), @is_writing())
 }
 
-// A restore writes too, but not the text.
-pub fn Lab.is_writing(self) -> Bool { @controller.is_writing() and not @is_restore_latest() }
-
-// Whether the job that's running, or else the last one that ran, is a restore.
-pub fn Lab.is_restore_latest(self) -> Bool { @latest_job == :restore }
-
 pub fn Lab.is_busy(self) -> Bool { @controller.is_busy() }
 
 pub fn Lab.running_job(self) -> Job? {
   if @is_busy() { @latest_job } else { none }
 }
+
+pub fn Lab.is_writing(self) -> Bool { @controller.is_writing() }
+
+pub spec fn Lab.is_restoring(self) -> Bool { @controller.is_restoring() }
 
 pub spec fn Lab.is_rebuilding(self) -> Bool { @controller.is_rebuilding() }
 
@@ -102,6 +100,8 @@ pub spec fn Lab.obeys_to(self, next: Lab, command: Command) -> Bool {
       and not next.controller.is_mid_column()
       and (next.controller.new_copy() is not none) == (job == :back_up)
       and next.controller.is_about_to_wipe() == (job == :restore)
+      and next.is_restoring() == (job == :restore)
+      and (job is :write(_) or not next.is_writing())
       and @starts(next, job)
     :cause(fault) => @controller.is_damaged_to(next.controller, fault)
       and next.ledger.text == @ledger.text
@@ -172,7 +172,8 @@ fn Lab.start(edit self, job: Job) {
   @latest_job = job
   match job {
     :write(text) => {
-      requests = writing.requests(@array().layout, text.bytes, @ledger.positions_to_write(text))
+      positions = @ledger.positions_to_write(text)
+      requests = writing.requests(@array().layout, :text, text.bytes, positions)
       @ledger.begin_write(text)
       @controller.start_write(requests)
     }
@@ -206,16 +207,17 @@ spec fn Lab.keeps_track(self, next: Lab, shown: Progress, position: Int) -> Bool
   (before, after, place) = (@ledger, next.ledger, @array().layout.place_of(position))
   put_by: Origin? = match shown.latest_change() {
     some(:refill(to, _)) if to == place => :rebuild
-    some(:write(to, _)) if to == place => if @is_restore_latest() { :restore } else { :ordinary }
+    some(:write(to, _)) if to == place => if shown.work.source() == :tape {
+      :restore
+    } else {
+      :ordinary
+    }
     else => none
   }
 
   put = if put_by is none { none } else { next.array().byte(place) }
   has_landed = put == byte_of(before.text, position)
-  is_settled = shown.is_finished() and shown.work.has_new_byte_for(place)
-  leftover = if is_settled and @is_restore_latest() {
-    Leftover { from_tape: before.differing_copy(position) }
-  } else if is_settled or has_landed {
+  leftover = if has_landed {
     Leftover {}
   } else if before.leftover(position).is_from_tape(put) {
     Leftover { ..before.leftover(position), is_wiped: false }
@@ -223,17 +225,17 @@ spec fn Lab.keeps_track(self, next: Lab, shown: Progress, position: Int) -> Bool
     before.leftover(position)
   }
 
-  after.leftover(position) == leftover
-    and after.earlier_values(position)
-      == (if is_settled or has_landed { [] } else { before.earlier_values(position) })
-    and after.is_unfinished(position)
-      == (if is_settled {
-        @is_restore_latest() and before.is_ahead_of_tape(position)
-      } else {
-        before.is_unfinished(position)
-      })
-    and after.origin(position) == (put_by else before.origin(position))
+  is_settled = shown.is_finished() and shown.work.has_new_byte_for(place)
+  after.origin(position) == (put_by else before.origin(position))
     and after.is_flipped(position) == (before.is_flipped(position) and put_by is none)
+    and if is_settled {
+      shown.work.source() is some(source) and before.finishes(after, position, source)
+    } else {
+      after.leftover(position) == leftover
+        and after.earlier_values(position)
+          == (if has_landed { [] } else { before.earlier_values(position) })
+        and after.is_unfinished(position) == before.is_unfinished(position)
+    }
 }
 
 pub fn Lab.step(edit self) -> ignorable Progress {
@@ -244,7 +246,7 @@ pub fn Lab.step(edit self) -> ignorable Progress {
   claim @controller.is_nearer_its_end(old @controller)
 
   progress = @controller.step()
-  if progress.latest_step() is :change(change) { @note_change(change) }
+  if progress.latest_step() is :change(change) { @note_change(change, progress.work) }
   if progress.is_finished() { @note_finished(progress.work) }
   progress
 }
@@ -260,11 +262,11 @@ pub fn Lab.finish_job(edit self) {
   }
 }
 
-fn Lab.note_change(edit self, change: Change) {
+fn Lab.note_change(edit self, change: Change, work: Work) {
   layout = @array().layout
   match change {
     :write(place, _) if layout.position_at(place) is some(position) => {
-      origin: Origin = if @is_restore_latest() { :restore } else { :ordinary }
+      origin: Origin = if work.source() == :tape { :restore } else { :ordinary }
       @ledger.note_put(position, @array().byte(place), origin)
     }
     :refill(place, _) if layout.position_at(place) is some(position) =>
@@ -276,16 +278,13 @@ fn Lab.note_change(edit self, change: Change) {
   }
 }
 
-// Whether `next` is this lab's ledger once the write of a position is finished, if `is_settled`.
-spec fn Lab.settles(self, next: Ledger, position: Int, is_settled: Bool) -> Bool {
+// Whether `next` is this lab's ledger once a position's byte from `source` has been written, or
+// has that position as it was if there's no source.
+spec fn Lab.settles(self, next: Ledger, position: Int, source: Source?) -> Bool {
   next.origin(position) == @ledger.origin(position)
     and next.is_flipped(position) == @ledger.is_flipped(position)
-    and if is_settled {
-      from_tape = if @is_restore_latest() { @ledger.differing_copy(position) } else { none }
-      next.earlier_values(position).is_empty()
-        and next.leftover(position) == Leftover { from_tape }
-        and next.is_unfinished(position)
-          == (@is_restore_latest() and @ledger.is_ahead_of_tape(position))
+    and if source is some(written) {
+      @ledger.finishes(next, position, written)
     } else {
       next.earlier_values(position) == @ledger.earlier_values(position)
         and next.leftover(position) == @ledger.leftover(position)
@@ -298,21 +297,23 @@ fn Lab.note_finished(edit self, work: Work) {
   claim @ledger.text == old @ledger.text and @ledger.earlier_texts == old @ledger.earlier_texts
   claim @ledger.has_same_copies(old @ledger)
   claim every position in 0..capacity {
-    (old self).settles(@ledger, position, work.has_new_byte_for(@array().layout.place_of(position)))
+    is_settled = work.has_new_byte_for(@array().layout.place_of(position))
+    (old self).settles(@ledger, position, if is_settled { work.source() } else { none })
   }
 
+  source = work.source() else return
   layout = @array().layout
   for done, operand in work.operands {
     invariant every position in 0..capacity {
       is_settled = any other in work.operands[..done] {
-        other.is_new and other.place == layout.place_of(position)
+        other.is_new() and other.place == layout.place_of(position)
       }
 
-      (old self).settles(@ledger, position, is_settled)
+      (old self).settles(@ledger, position, if is_settled { source } else { none })
     }
 
-    if operand.is_new and layout.position_at(operand.place) is some(position) {
-      @ledger.note_write_finished(position, @is_restore_latest())
+    if operand.is_new() and layout.position_at(operand.place) is some(position) {
+      @ledger.note_finished(position, source)
     }
   }
 }

@@ -2,6 +2,7 @@
 // each byte its fate, and the controller never sees it.
 import ./array { Array }
 import ./layout { Place, capacity }
+import ./work { Source }
 
 pub type Message = Text where 1 <= it.size <= capacity
 
@@ -179,12 +180,25 @@ pub fn Ledger.is_ahead_of_tape(self, position: Int) -> Bool {
   @taped[position].is_unfinished or @taped[position].typed != @entries[position].wanted
 }
 
-pub fn Ledger.note_write_finished(edit self, position: Int, is_restore: Bool) {
-  from_tape = if is_restore { @differing_copy(position) } else { none }
-  is_unfinished = is_restore and @is_ahead_of_tape(position)
+// Whether `next` has a position as it is once its byte from `source` has been written, parity and
+// all.
+pub spec fn Ledger.finishes(self, next: Ledger, position: Int, source: Source) -> Bool {
+  next.earlier_values(position).is_empty() and match source {
+    :text => next.leftover(position) == Leftover {} and not next.is_unfinished(position)
+    :tape => next.leftover(position) == Leftover { from_tape: @differing_copy(position) }
+      and next.is_unfinished(position) == @is_ahead_of_tape(position)
+  }
+}
+
+pub fn Ledger.note_finished(edit self, position: Int, source: Source) {
+  (leftover, is_unfinished) = match source {
+    :text => (Leftover {}, false)
+    :tape => (Leftover { from_tape: @differing_copy(position) }, @is_ahead_of_tape(position))
+  }
+
   edit entry = @entries[position]
   entry.earlier = []
-  entry.leftover = Leftover { from_tape }
+  entry.leftover = leftover
   entry.is_unfinished = is_unfinished
 }
 

@@ -23,7 +23,7 @@ pub fn next_work(array: Array) -> Work? {
   // Every byte that it uses is read from a disk that's working.
   claim if result is some(next) {
     next.reads_from(array) and every operand in next.operands {
-      not operand.is_new and not array.has_failed[operand.place.disk]
+      not operand.is_new() and not array.has_failed[operand.place.disk]
     }
   }
 

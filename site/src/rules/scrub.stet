@@ -26,7 +26,7 @@ pub fn work_for(array: Array, stripe: Int, offset: Int) -> Work? {
   claim if result is some(check) {
     mends(check.changes, array, stripe, offset)
       and check.reads_from(array)
-      and every operand in check.operands { not operand.is_new }
+      and every operand in check.operands { not operand.is_new() }
   }
 
   // The sum is that of the whole column, and ends with the parity that's being checked.

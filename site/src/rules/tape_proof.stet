@@ -231,7 +231,7 @@ spec fn is_zeros_and_tape(character: Character, array: Array, tape: [u8]) -> Boo
 
 // Whether a restore has wiped the disks, and is still writing to them.
 spec fn is_past_its_wipe(lab: Lab) -> Bool {
-  lab.is_restore_latest() and lab.controller.is_writing() and not lab.controller.is_about_to_wipe()
+  lab.is_restoring() and not lab.controller.is_about_to_wipe()
 }
 
 // Whether the ledger at `to` has the tape's byte as it was at the wipe, or no trace of a restore if
@@ -344,7 +344,7 @@ pub proof fn a_restore_leaves_nothing_half_written(timeline: Timeline, from: Int
   spec moments = timeline.moments
   spec now = moments[to].lab
 
-  require moments[from].event == :command(:start(:restore)), not now.controller.is_writing()
+  require moments[from].event == :command(:start(:restore)), not now.is_restoring()
   require every index in from + 1..=to { not may_mix_bytes(moments[index].event) }
 
   claim every character in now.characters() { character.cause != :half_written }
@@ -370,6 +370,7 @@ proof fn stays_unmixed(timeline: Timeline, from: Int, to: Int, position: Int) {
 
   spec now = moments[to].lab
   spec place = now.array().layout.place_of(position)
+  claim not now.is_writing()
   claim if now.controller.is_about_to_wipe() {
     now.controller.will_write(place)
       and now.controller.writes_nothing_but(place, now.ledger.taped[position].byte)

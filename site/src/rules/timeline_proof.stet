@@ -16,16 +16,27 @@ pub proof fn rebuild_is_running(before: Lab, after: Lab, command: Command) {
   }
 }
 
-// Only its own command begins a restore or a backup.
+// Only its own command begins a job, and no step or fault turns it into another.
 pub proof fn same_job_goes_on(before: Lab, now: Lab, event: Event) {
   require follows(before, now, event)
+
+  spec was = before.controller
+  spec next = now.controller
   claim event is :command(:start(_)) or now.latest_job == before.latest_job
-  claim if now.controller.is_about_to_wipe() {
-    before.controller.is_about_to_wipe() or event == :command(:start(:restore))
+  claim event is :command(:start(_)) or next.source() == was.source() or not next.is_busy()
+  claim if next.is_about_to_wipe() {
+    event == :command(:start(:restore)) or (was.is_about_to_wipe() and event is not :step(_))
   }
 
   claim if event is :step(shown) {
-    before.controller.is_about_to_wipe() == (shown.latest_change() == :wipe)
+    was.is_about_to_wipe() == (shown.latest_change() == :wipe)
+      and (was.is_about_to_wipe() or shown.work.source() == was.source())
+  }
+
+  match event {
+    :step(shown) => controller.job_goes_on(was, next, shown)
+    :command(:cause(fault)) => controller.job_outlasts_a_fault(was, next, fault)
+    else => {}
   }
 }
 
@@ -83,8 +94,7 @@ pub proof fn a_write_leaves_nothing_out(timeline: Timeline, from: Int, to: Int) 
 
   spec moments = timeline.moments
 
-  require moments[from].event is :command(:start(:write(_))),
-    not moments[to].lab.controller.is_writing()
+  require moments[from].event is :command(:start(:write(_))), not moments[to].lab.is_writing()
   require every index in from..=to { moments[index].event is not :command(:cut_power | :stop_job) }
 
   claim every character in moments[to].lab.characters() { character.fate != :unwritten }
@@ -124,11 +134,10 @@ proof fn stays_due(timeline: Timeline, from: Int, to: Int, position: Int) {
 
   spec now = moments[to].lab
   spec place = now.array().layout.place_of(position)
-  claim now.controller.will_write(place) or now.ledger.earlier_values(position).is_empty()
+  spec is_due = now.is_writing() and now.controller.will_write(place)
+  claim is_due or now.ledger.earlier_values(position).is_empty()
   claim if has_no_restore(moments, from, to) {
-    not now.is_restore_latest()
-      and not now.controller.is_about_to_wipe()
-      and (now.controller.will_write(place) or not now.ledger.is_unfinished(position))
+    not now.is_restoring() and (is_due or not now.ledger.is_unfinished(position))
   }
 
   decreases to

@@ -4,9 +4,19 @@ import ./array { Array, Change }
 import ./column
 import ./layout { Place }
 
-// A new byte comes from the text or the tape that's being written. Any other is read from its
-// place.
-pub data Operand { place: Place, value: u8, is_new: Bool = false }
+// Where new bytes come from. A write's are the text's, and a restore's are the tape's.
+pub type Source = text | tape
+
+// A byte with no source isn't new, and is read from its place.
+pub data Operand { place: Place, value: u8, source: Source? = none }
+
+pub fn Operand.is_new(self) -> Bool { @source is not none }
+
+pub spec fn has_new_byte(operands: [Operand], place: Place, value: u8) -> Bool {
+  any operand in operands {
+    operand.is_new() and operand.place == place and operand.value == value
+  }
+}
 
 pub type Purpose =
   | write_column
@@ -28,7 +38,7 @@ pub type Work {
 }
   // The sum that the apprentice steps through is what gets written.
   claim every change in @changes { follows_from(change, @purpose, @operands) }
-  claim not @changes.is_empty() or any operand in @operands { not operand.is_new }
+  claim not @changes.is_empty() or any operand in @operands { not operand.is_new() }
 
 pub fn Work.new(
   purpose: Purpose,
@@ -36,7 +46,7 @@ pub fn Work.new(
   take changes: List<Change>,
 ) -> Work {
   proved require every change in changes { follows_from(change, purpose, operands) }
-  proved require not changes.is_empty() or any operand in operands { not operand.is_new }
+  proved require not changes.is_empty() or any operand in operands { not operand.is_new() }
 
   Work { purpose, operands, changes }
 }
@@ -48,8 +58,7 @@ pub spec fn follows_from(change: Change, purpose: Purpose, operands: [Operand]) 
     :write(_, value) if purpose == :check_parity => any count in 1..=operands.size {
       value == xor_all(operands[..count])
     }
-    :write(place, value) =>
-      value == xor_all(operands) or operands.has(Operand { place, value, is_new: true })
+    :write(place, value) => value == xor_all(operands) or has_new_byte(operands, place, value)
     :refill(_, value) | :back_up(_, value) => value == xor_all(operands)
     :replace(_) | :report_lost(_) | :abandon_backup(_) | :wipe => true
   }
@@ -58,13 +67,24 @@ pub spec fn follows_from(change: Change, purpose: Purpose, operands: [Operand]) 
 // Whether each byte that's said to be read is on the disks, at the place that's given for it.
 pub spec fn Work.reads_from(self, array: Array) -> Bool {
   every operand in @operands {
-    operand.is_new
+    operand.is_new()
       or (array.layout.has(operand.place) and array.byte(operand.place) == operand.value)
   }
 }
 
+// Where its new bytes come from, or none if it only reads.
+pub fn Work.source(self) -> Source? {
+  claim if result is none {
+    every operand in @operands { not operand.is_new() }
+  } else {
+    any operand in @operands { operand.source == result }
+  }
+
+  @operands.first_where(operand => operand.is_new())?.source
+}
+
 pub spec fn Work.has_new_byte_for(self, place: Place) -> Bool {
-  any operand in @operands { operand.is_new and operand.place == place }
+  any operand in @operands { operand.is_new() and operand.place == place }
 }
 
 // A read or an exclusive-or names its operand by index.
@@ -82,7 +102,7 @@ pub fn read_column(bytes: [u8?], stripe: Int, offset: Int) -> List<Operand> {
   claim xor_all(result) == column.xor_of(bytes)
   claim every operand in result {
     place = operand.place
-    not operand.is_new
+    not operand.is_new()
       and place.stripe == stripe
       and place.offset == offset
       and 0 <= place.disk < bytes.size
@@ -117,12 +137,12 @@ spec fn rank(step: Step) -> Int {
 // Whether `steps` is the whole sum of `operands`, with nothing left out, added or repeated.
 pub spec fn is_sum_of(steps: [Step], operands: [Operand]) -> Bool {
   is_complete = every index, operand in operands {
-    (operand.is_new or steps.has(:read(index))) and (index == 0 or steps.has(:xor(index)))
+    (operand.is_new() or steps.has(:read(index))) and (index == 0 or steps.has(:xor(index)))
   }
 
   has_nothing_else = every step in steps {
     match step {
-      :read(index) => 0 <= index < operands.size and not operands[index].is_new
+      :read(index) => 0 <= index < operands.size and not operands[index].is_new()
       :xor(index) => 0 < index < operands.size
       :change(_) => false
     }
@@ -139,7 +159,7 @@ pub fn Work.has_expected_parity_at(self, index: Int) -> Bool {
 
 // How many reads and exclusive-ors there are.
 pub fn Work.sum_size(self) -> Int {
-  @operands.count(operand => not operand.is_new) + max(@operands.size - 1, 0)
+  @operands.count(operand => not operand.is_new()) + max(@operands.size - 1, 0)
 }
 
 // The whole sum comes first, and then each change in turn.
@@ -150,9 +170,9 @@ pub fn Work.steps(self) -> List<Step> {
 
   var steps = List<Step>()
   for index, operand in @operands {
-    invariant steps.size == @operands[..index].count(it => not it.is_new) + max(index - 1, 0)
+    invariant steps.size == @operands[..index].count(it => not it.is_new()) + max(index - 1, 0)
 
-    if not operand.is_new { steps.push(:read(index)) }
+    if not operand.is_new() { steps.push(:read(index)) }
     if index > 0 { steps.push(:xor(index)) }
   }
 

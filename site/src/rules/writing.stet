@@ -1,9 +1,9 @@
-// Writing text. The data always reaches its disk a step before the parity does, and a power cut
-// between the two leaves the parity stale. That gap is known as the write hole.
+// Writing the text, or the tape. The data always reaches its disk a step before the parity does,
+// and a power cut between the two leaves the parity stale. That gap is known as the write hole.
 import ./array { Array, Change }
 import ./column
 import ./layout { Layout, Place, capacity, no_two_bytes_share_a_place }
-import ./work { Operand, Work }
+import ./work { Operand, Source, Work }
 
 // Each operand is a new byte and the place that it's bound for.
 pub type Request = whole_column(List<Operand>) | one_byte(Operand)
@@ -11,14 +11,22 @@ pub type Request = whole_column(List<Operand>) | one_byte(Operand)
 // A request is for text, and one for a whole column has a byte for each disk but the parity's.
 pub spec fn Request.fits(self, layout: Layout) -> Bool {
   match self {
-    :one_byte(byte) => byte.is_new and layout.holds_text(byte.place)
+    :one_byte(byte) => byte.is_new() and layout.holds_text(byte.place)
     :whole_column(bytes) => bytes.size == layout.disk_count - 1 and every slot, byte in bytes {
-      byte.is_new
+      byte.is_new()
+        and byte.source == bytes[0].source
         and layout.holds_text(byte.place)
         and byte.place.shares_column(bytes[0].place)
         and byte.place.disk
           == if slot < layout.parity_disk(byte.place.stripe) { slot } else { slot + 1 }
     }
+  }
+}
+
+pub fn Request.source(self) -> Source? {
+  match self {
+    :whole_column(bytes) => bytes.first()?.source
+    :one_byte(byte) => byte.source
   }
 }
 
@@ -45,9 +53,11 @@ pub spec fn is_called_for(request: Request, layout: Layout, text: [u8], position
 
 // Returns the requests that put `text` on the disks, given the positions that need writing. Past
 // the end of the text, those positions are cleared to zero.
-pub fn requests(layout: Layout, text: [u8], positions: [Int]) -> List<Request> {
+pub fn requests(layout: Layout, source: Source, text: [u8], positions: [Int]) -> List<Request> {
   claim every request in result {
-    request.fits(layout) and is_called_for(request, layout, text, positions)
+    request.fits(layout)
+      and request.source() == source
+      and is_called_for(request, layout, text, positions)
   }
 
   claim every position in 0..capacity {
@@ -61,7 +71,7 @@ pub fn requests(layout: Layout, text: [u8], positions: [Int]) -> List<Request> {
     invariant covers(found, layout, positions, stripe, 0)
 
     for offset in 0..layout.block_size {
-      found.append(requests_for_column(layout, text, positions, stripe, offset))
+      found.append(requests_for_column(layout, source, text, positions, stripe, offset))
     }
   }
 
@@ -87,6 +97,7 @@ spec fn covers(
 
 fn requests_for_column(
   layout: Layout,
+  source: Source,
   text: [u8],
   positions: [Int],
   stripe: Int,
@@ -94,7 +105,9 @@ fn requests_for_column(
 ) -> List<Request> {
   require layout.has(Place { stripe, offset, disk: 0 })
   claim every request in result {
-    request.fits(layout) and is_called_for(request, layout, text, positions)
+    request.fits(layout)
+      and request.source() == source
+      and is_called_for(request, layout, text, positions)
   }
 
   claim every position in 0..capacity {
@@ -113,9 +126,9 @@ fn requests_for_column(
   if due.is_empty() { return [] }
 
   if held.all(position => due.has(position) or position >= text.size) {
-    [:whole_column(held.map(position => new_byte(layout, text, position)))]
+    [:whole_column(held.map(position => new_byte(layout, source, text, position)))]
   } else {
-    singles = due.map(position => Request.one_byte(new_byte(layout, text, position)))
+    singles = due.map(position => Request.one_byte(new_byte(layout, source, text, position)))
     prove every at, position in due { singles[at].writes_to(layout.place_of(position)) }
     prove every position in due {
       any request in singles { request.writes_to(layout.place_of(position)) }
@@ -152,10 +165,10 @@ fn positions_in_column(layout: Layout, stripe: Int, offset: Int) -> List<Int> {
   held
 }
 
-fn new_byte(layout: Layout, text: [u8], position: Int) -> Operand {
+fn new_byte(layout: Layout, source: Source, text: [u8], position: Int) -> Operand {
   require 0 <= position < capacity
 
-  Operand { place: layout.place_of(position), value: text.get(position) else 0, is_new: true }
+  Operand { place: layout.place_of(position), value: text.get(position) else 0, source }
 }
 
 // Whether these changes carry out a request: the new bytes first, and then any parity.
@@ -186,7 +199,9 @@ spec fn carries_out_one(changes: [Change], new: Operand, array: Array) -> Bool {
 // Whether the work's new bytes are just those of the request.
 pub spec fn is_made_of(planned: Work, request: Request) -> Bool {
   (every byte in request.new_bytes() { planned.operands.has(byte) })
-    and every operand in planned.operands { not operand.is_new or request.new_bytes().has(operand) }
+    and every operand in planned.operands {
+      not operand.is_new() or request.new_bytes().has(operand)
+    }
 }
 
 pub fn work_for(array: Array, request: Request) -> Work {
@@ -202,7 +217,7 @@ pub fn work_for(array: Array, request: Request) -> Work {
 
 // When every byte of a column is new, the parity can be worked out without reading anything.
 fn write_column(layout: Layout, bytes: [Operand]) -> Work {
-  proved require every byte in bytes { byte.is_new }
+  proved require every byte in bytes { byte.is_new() }
 
   var changes = bytes.map(byte => Change.write(byte.place, byte.value))
   changes.push(:write(layout.parity_for(bytes[0].place), work.xor_all(bytes)))
@@ -219,7 +234,7 @@ pub spec fn is_new_parity(bytes: [u8?], new: Operand, parity_disk: Int, parity: 
 }
 
 pub fn write_byte(array: Array, new: Operand) -> Work {
-  proved require new.is_new
+  proved require new.is_new()
   require array.layout.has(new.place), new.place != array.layout.parity_for(new.place)
   claim carries_out_one(result.changes, new, array) and result.reads_from(array)
   claim is_made_of(result, :one_byte(new))
@@ -232,7 +247,7 @@ pub fn write_byte(array: Array, new: Operand) -> Work {
 // The usual way is to take the old byte out of the parity, and put the new one in. A mirror has no
 // use for that, since it can just write the byte twice.
 fn patch_parity(array: Array, new: Operand) -> Work? {
-  proved require new.is_new
+  proved require new.is_new()
 
   if array.layout == :mirror { return none }
 
@@ -246,7 +261,7 @@ fn patch_parity(array: Array, new: Operand) -> Work? {
 
 // Without the old byte, the parity can be worked out afresh if the rest of the column is there.
 fn recalculate_parity(array: Array, new: Operand) -> Work? {
-  proved require new.is_new
+  proved require new.is_new()
   require array.layout.has(new.place), new.place != array.layout.parity_for(new.place)
   spec bytes = array.column_at(new.place)
   spec parity_at = array.layout.parity_for(new.place)

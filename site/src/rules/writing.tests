@@ -1,6 +1,6 @@
 fn carry_out(edit array: Array, text: Str, positions: [Int]) -> List<work.Purpose> {
   var purposes = List<work.Purpose>()
-  for request in requests(array.layout, text.bytes, positions) {
+  for request in requests(array.layout, :text, text.bytes, positions) {
     next = work_for(array, request)
     purposes.push(next.purpose)
     for change in next.changes { array.apply(change) }

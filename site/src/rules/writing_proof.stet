@@ -127,7 +127,7 @@ proof fn one_byte_is_kept(before: [u8?], after: [u8?], new: Operand, parity_disk
 // The column gives back the new byte and its old neighbors, even if one disk, `gap`, is missing
 // throughout. Parity that was consistent still is.
 pub fn written(start: Array, new: Operand, gap: Int) -> Array {
-  require new.is_new
+  require new.is_new()
   require start.layout.has(new.place), new.place != start.layout.parity_for(new.place)
   require every disk, byte in start.column_at(new.place) { disk == gap or byte is not none }
   spec before = start.column_at(new.place)

@@ -32,11 +32,7 @@ pub view Panel() {
       </div>
       <div class="working">
         if session.moment.progress() is some(progress) {
-          <Worksheet
-            progress={progress}
-            layout={session.array.layout}
-            is_restore={session.moment.lab.is_restore_latest()}
-          />
+          <Worksheet progress={progress} layout={session.array.layout}/>
         }
       </div>
     </div>

@@ -9,9 +9,9 @@ type Role = read | new | total
 // A line that the controller hasn't reached has no value yet.
 data Line { role: Role, sign: Text, label: Text, value: u8?, is_current: Bool }
 
-pub view Worksheet(progress: Progress, layout: Layout, is_restore: Bool) {
+pub view Worksheet(progress: Progress, layout: Layout) {
   <ol aria-label="Working">
-    for index, line in lines(progress, layout, is_restore) key index { <Row line={line}/> }
+    for index, line in lines(progress, layout) key index { <Row line={line}/> }
   </ol>
 }
 
@@ -37,16 +37,16 @@ view Row(line: Line) {
   </li>
 }
 
-fn lines(progress: Progress, layout: Layout, is_restore: Bool) -> List<Line> {
+fn lines(progress: Progress, layout: Layout) -> List<Line> {
   (operands, taken, latest) =
     (progress.work.operands, progress.steps_taken(), progress.latest_step())
   var found = List<Line>()
   for index, operand in operands {
     found.push(Line {
-      role: if operand.is_new { :new } else { :read },
+      role: if operand.is_new() { :new } else { :read },
       sign: if index > 0 { "⊕" } else { "" },
-      label: source_of(operand, layout, is_restore),
-      value: if operand.is_new or taken.has(:read(index)) { operand.value } else { none },
+      label: name_of(operand, layout),
+      value: if operand.is_new() or taken.has(:read(index)) { operand.value } else { none },
       is_current: latest == :read(index),
     })
 
@@ -69,19 +69,15 @@ fn name_of_total(current: Work, index: Int) -> Text {
   if index == current.operands.size - 1 { "Result" } else { "So far" }
 }
 
-fn source_of(operand: Operand, layout: Layout, is_restore: Bool) -> Text {
-  if operand.is_new {
-    origin = if is_restore { "Tape" } else { "New" }
-    return if notation.glyph(operand.value) is some(glyph) {
-      "{origin} “{glyph}”"
-    } else {
-      "{origin} byte"
-    }
+fn name_of(operand: Operand, layout: Layout) -> Text {
+  match operand.source {
+    some(:text) => "New {name_of_byte(operand.value)}"
+    some(:tape) => "Tape {name_of_byte(operand.value)}"
+    none if layout != :mirror and layout.is_parity(operand.place) => "Parity"
+    none => notation.disk_name(operand.place.disk)
   }
+}
 
-  if layout != :mirror and layout.is_parity(operand.place) {
-    "Parity"
-  } else {
-    notation.disk_name(operand.place.disk)
-  }
+fn name_of_byte(value: u8) -> Text {
+  if notation.glyph(value) is some(glyph) { "“{glyph}”" } else { "byte" }
 }
