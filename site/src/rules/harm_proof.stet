@@ -8,7 +8,7 @@ import ./health { health_of }
 import ./lab { Command, Lab }
 import ./layout { Place, capacity }
 import ./ledger { byte_of }
-import ./tape_proof
+import ./ledger_proof
 import ./timeline { Event, Timeline, follows }
 
 // The two things that can: a flipped bit, and a power cut between two writes to one column.
@@ -140,7 +140,7 @@ proof fn stays_safe(timeline: Timeline, at: Int, position: Int) {
     stays_safe(timeline, at - 1, position)
     before = moments[at - 1].lab
     prove follows(before, now, moments[at].event)
-    tape_proof.the_ledger_knows_the_tape(timeline, at - 1, position)
+    ledger_proof.copies_of_the_tape_agree(timeline, at - 1, position)
     prove every held: u8 {
       if is_safe_with(before, position, held) { is_safe(now, position) }
     } by {

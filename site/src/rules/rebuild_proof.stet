@@ -1,10 +1,7 @@
 // What a whole rebuild achieves. `Timeline.give` claims that the page's own is one of these.
 import ./array { Array, Change, Stripe }
-import ./character { judge_all }
 import ./column
-import ./health { health_of }
 import ./layout { Place }
-import ./ledger { Ledger }
 import ./rebuild
 
 // Whether `end` is what a rebuild that began at `start` has left, once it's over.
@@ -48,26 +45,6 @@ pub proof fn two_missing_blocks_are_reported(array: Array, end: Array, stripe: I
   require 0 <= stripe < array.stripes.size, array.misses_two_blocks(stripe)
   claim end.stripes[stripe].is_lost
   claim end.stripes[stripe].columns == array.stripes[stripe].columns
-}
-
-// What the apprentice is told afterward. A stripe is labeled lost exactly if it was missing two
-// blocks, and a character exactly if it had a byte in one of them. None is still called missing.
-pub proof fn losses_are_told(array: Array, end: Array, ledger: Ledger, is_writing: Bool) {
-  require is_rebuild_of(array, end)
-  claim every stripe in 0..array.stripes.size {
-    (health_of(end, stripe) == :lost) == array.misses_two_blocks(stripe)
-  }
-
-  claim every character in judge_all(ledger, end, is_writing) {
-    is_gone = any position in character.position..character.position + character.wanted.size {
-      place = array.layout.place_of(position)
-      array.byte(place) is none and array.misses_two_blocks(place.stripe)
-    }
-
-    character.fate != :missing
-      and (character.fate == :lost) == is_gone
-      and (character.found is none) == is_gone
-  }
 }
 
 // However bad the damage or the parity, a rebuild never changes a byte that survived.

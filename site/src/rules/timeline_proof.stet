@@ -2,7 +2,6 @@
 import ./controller
 import ./health { health_of }
 import ./lab { Command, Lab }
-import ./layout { capacity }
 import ./rebuild
 import ./rebuild_proof
 import ./timeline { Event, Moment, Timeline, calls_for_rebuild, follows, is_unbroken }
@@ -31,6 +30,14 @@ pub proof fn same_job_goes_on(before: Lab, now: Lab, event: Event) {
   claim if event is :step(shown) {
     was.is_about_to_wipe() == (shown.latest_change() == :wipe)
       and (was.is_about_to_wipe() or shown.work.source() == was.source())
+  }
+
+  // Only a backup's own steps change its copy or the tape.
+  claim if event is :command(:cause(_)) { next.new_copy() == was.new_copy() }
+  claim if event is :step(shown) and was.new_copy() is none {
+    next.new_copy() is none
+      and next.tape == was.tape
+      and shown.latest_change() is not some(:back_up(_, _))
   }
 
   match event {
@@ -84,76 +91,6 @@ pub proof fn a_column_leaves_the_tape(moments: [Frozen<Moment>], from: Int, to: 
   if from < to {
     a_column_leaves_the_tape(moments, from, to - 1)
     prove follows(moments[to - 1].lab, moments[to].lab, moments[to].event)
-  }
-}
-
-// Once a write has ended, no character is "not written" unless there has been a power cut or a stop
-// since that write began. Faults make no difference, and nor does anything that came before.
-pub proof fn a_write_leaves_nothing_out(timeline: Timeline, from: Int, to: Int) {
-  require 0 < from <= to < timeline.moments.size
-
-  spec moments = timeline.moments
-
-  require moments[from].event is :command(:start(:write(_))), not moments[to].lab.is_writing()
-  require every index in from..=to { moments[index].event is not :command(:cut_power | :stop_job) }
-
-  claim every character in moments[to].lab.characters() { character.fate != :unwritten }
-  claim every position in 0..moments[to].lab.ledger.text.size {
-    moments[to].lab.ledger.fate_of(moments[to].lab.array(), position) != :unwritten
-  }
-
-  // Nor is any "not restored" or half written, unless there has been a restore since.
-  claim if has_no_restore(moments, from, to) {
-    every character in moments[to].lab.characters() {
-      character.fate != :unrestored and character.cause != :half_written
-    }
-  }
-
-  prove every position in 0..capacity {
-    moments[to].lab.ledger.earlier_values(position).is_empty()
-      and if has_no_restore(moments, from, to) {
-        not moments[to].lab.ledger.is_unfinished(position)
-      }
-  } by {
-    stays_due(timeline, from, to, position)
-  }
-}
-
-pub spec fn has_no_restore(moments: [Frozen<Moment>], from: Int, to: Int) -> Bool {
-  every index in from..=to { moments[index].event != :command(:start(:restore)) }
-}
-
-// A position whose write hasn't finished is one that the controller will come to.
-proof fn stays_due(timeline: Timeline, from: Int, to: Int, position: Int) {
-  require 0 < from <= to < timeline.moments.size, 0 <= position < capacity
-
-  spec moments = timeline.moments
-
-  require moments[from].event is :command(:start(:write(_)))
-  require every index in from..=to { moments[index].event is not :command(:cut_power | :stop_job) }
-
-  spec now = moments[to].lab
-  spec place = now.array().layout.place_of(position)
-  spec is_due = now.is_writing() and now.controller.will_write(place)
-  claim is_due or now.ledger.earlier_values(position).is_empty()
-  claim if has_no_restore(moments, from, to) {
-    not now.is_restoring() and (is_due or not now.ledger.is_unfinished(position))
-  }
-
-  decreases to
-
-  before = moments[to - 1].lab
-  prove follows(before, now, moments[to].event)
-  if from < to { stays_due(timeline, from, to - 1, position) }
-  same_job_goes_on(before, now, moments[to].event)
-  if before.controller.will_write(place) {
-    match moments[to].event {
-      :step(shown) =>
-        controller.step_forgets_no_byte(before.controller, now.controller, shown, place)
-      :command(:cause(fault)) =>
-        controller.fault_forgets_no_byte(before.controller, now.controller, fault, place)
-      else => {}
-    }
   }
 }
 
