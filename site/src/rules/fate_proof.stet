@@ -308,10 +308,10 @@ proof fn stays_unmixed(timeline: Timeline, from: Int, to: Int, position: Int) {
   ledger_proof.copies_of_the_tape_agree(timeline, to - 1, position)
   if from < to {
     stays_unmixed(timeline, from, to - 1, position)
+    same_job_goes_on(before, now, moments[to].event)
     byte = now.ledger.restored_from[position]
     match moments[to].event {
       :step(shown) => {
-        controller.job_goes_on(before.controller, now.controller, shown)
         if before.controller.is_about_to_wipe() {
           controller.wipe_protects(before.controller, now.controller, shown, place, byte)
         } else {
@@ -319,7 +319,6 @@ proof fn stays_unmixed(timeline: Timeline, from: Int, to: Int, position: Int) {
         }
       }
       :command(:cause(fault)) => {
-        controller.job_outlasts_a_fault(before.controller, now.controller, fault)
         if not before.controller.is_about_to_wipe() {
           controller.gap_protects(before.controller, now.controller, fault, place, byte, 0)
         }

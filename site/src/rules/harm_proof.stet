@@ -42,7 +42,6 @@ pub proof fn nothing_is_wrong_without_a_hazard(timeline: Timeline, at: Int) {
     health_of(now.array(), stripe) != :mismatched
   }
 
-  layout = now.array().layout
   prove every position in 0..capacity { gives_nothing_wrong(now, position) } by {
     stays_safe(timeline, at, position)
     prove every held: u8 {
@@ -53,8 +52,7 @@ pub proof fn nothing_is_wrong_without_a_hazard(timeline: Timeline, at: Int) {
   prove every stripe, held in now.array().stripes {
     every offset, bytes in held.columns { not column.is_mismatched(bytes) }
   } by {
-    place = Place { stripe, offset, disk: if layout.parity_disk(stripe) == 0 { 1 } else { 0 } }
-    if layout.position_at(place) is some(position) { prove gives_nothing_wrong(now, position) }
+    prove gives_nothing_wrong(now, now.array().layout.a_position_in(stripe, offset))
   }
 }
 

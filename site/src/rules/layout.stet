@@ -70,3 +70,14 @@ pub proof fn no_two_bytes_share_a_place(layout: Layout, position: Int) {
   require 0 <= position < capacity
   claim layout.position_at(layout.place_of(position)) == position
 }
+
+// Every column holds some text, so what's proved of each position's column is true of them all.
+pub spec fn Layout.a_position_in(self, stripe: Int, offset: Int) -> Int {
+  require @has(Place { stripe, offset, disk: 0 })
+  claim 0 <= result < capacity
+    and @place_of(result).shares_column(Place { stripe, offset, disk: 0 })
+
+  // Any disk will do but the one with the parity, which has no position.
+  disk = if @parity_disk(stripe) == 0 { 1 } else { 0 }
+  @position_at(Place { stripe, offset, disk }) else 0
+}

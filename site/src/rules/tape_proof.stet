@@ -3,7 +3,7 @@ import ./array { Array }
 import ./column
 import ./controller
 import ./health { health_of }
-import ./layout { Place, capacity }
+import ./layout { capacity }
 import ./timeline { Timeline, follows }
 
 // Only a finished backup changes the tape, whatever else happens.
@@ -102,15 +102,8 @@ pub proof fn a_restore_leaves_the_tape_on_the_disks(timeline: Timeline, from: In
     prove every stripe, held in array.stripes {
       every offset, found in held.columns { column.is_consistent(found) }
     } by {
-      place = Place {
-        stripe,
-        offset,
-        disk: if array.layout.parity_disk(stripe) == 0 { 1 } else { 0 },
-      }
-
-      if array.layout.position_at(place) is some(position) {
-        prove array.byte(place) == bytes[position]
-      }
+      position = array.layout.a_position_in(stripe, offset)
+      prove array.byte(array.layout.place_of(position)) == bytes[position]
     }
 
     prove column.is_consistent(array.stripes[0].columns[0])

@@ -124,8 +124,11 @@ proof fn one_byte_is_kept(before: [u8?], after: [u8?], new: Operand, parity_disk
   }
 }
 
-// The column gives back the new byte and its old neighbors, even if one disk, `gap`, is missing
-// throughout. Parity that was consistent still is.
+// Once one byte has been written, its column gives back the new byte and its old neighbors, even if
+// one disk, `gap`, is missing throughout. Parity that was consistent still is.
+//
+// Nothing calls this. It's here for its claims, which README.md gives as proved. It's an ordinary
+// function, and not a lemma, so that they're about the page's own `write_byte` and `apply`.
 pub fn written(start: Array, new: Operand, gap: Int) -> Array {
   require new.is_new()
   require start.layout.has(new.place), new.place != start.layout.parity_for(new.place)
