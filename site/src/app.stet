@@ -1,7 +1,5 @@
 import icons { Icon }
-import page
 import site
-import widgets/shortcuts
 import widgets/toasts
 import ./keys
 import ./session
@@ -11,6 +9,7 @@ import ./views/help { Help }
 import ./views/panel { Panel }
 import ./views/rack { Rack }
 import ./views/readback { Readback }
+import ./views/scroll_keeper { ScrollKeeper }
 import ./views/tape { TapeDrive }
 import ./views/text_form { TextForm }
 import ./views/tips { Tips }
@@ -19,34 +18,14 @@ import ./views/transport { Transport }
 const config = site.Config { base: "./" }
 
 view Page() {
-  var listener = shortcuts.Listener()
   var is_help_open = false
-  var least_height = 0.0
-
-  // The report comes and goes from step to step. If that made the page too short for how far it's
-  // scrolled, the browser would scroll back, and move the buttons from under the mouse.
-  task keep_scroll {
-    loop {
-      await Window.wait_for(["scroll", "resize"])
-      @least_height = height_to_keep() else 0.0
-    }
-  }
 
   fn open_help() {
     session.pause()
     @is_help_open = true
   }
 
-  // The listener leaves a drop-down list its keys, as it does a text field. Only an open one needs
-  // them.
-  fn press(key: KeyEvent) {
-    in_text_field = key.in_text_field and not page.exists("select:focus:not(:is(:open))")
-    if @listener.press(KeyEvent { ..key, in_text_field }, keys.commands) is some(shortcut) {
-      keys.run(shortcut)
-    }
-  }
-
-  <div class="page" style.min-height="{@least_height}px" on.keydown={press(event)}>
+  <ScrollKeeper class="page" watched=".bench" on.keydown={keys.press(event)}>
     <header>
       <Icon name={icons.hard_drive} class="logo"/>
       <hgroup>
@@ -74,12 +53,5 @@ view Page() {
     if @is_help_open { <Help on.close={@is_help_open = false}/> }
     <Tips/>
     <toasts.ToastList/>
-  </div>
-}
-
-// How much of the page lies above the window's bottom edge, or none if the bench is out of sight.
-fn height_to_keep() -> F64? {
-  (whole, bench) = (try page.rect(".page"), try page.rect(".bench"))
-  if bench.y + bench.height <= 0.0 { return none }
-  min(whole.height, F64(Window.size().1) - whole.y)
+  </ScrollKeeper>
 }

@@ -1,4 +1,5 @@
 // The keyboard shortcuts.
+import page
 import widgets/shortcuts { Command }
 import ./session
 
@@ -31,7 +32,18 @@ pub const commands: List<Command<Shortcut>> = [
   Command { id: :undo, label: "Undo", keys: "mod+z" },
 ]
 
-pub fn run(shortcut: Shortcut) {
+var listener = shortcuts.Listener()
+
+// The listener leaves a drop-down list its keys, as it does a text field. Only an open one needs
+// them.
+pub fn press(key: KeyEvent) {
+  in_text_field = key.in_text_field and not page.exists("select:focus:not(:is(:open))")
+  if @listener.press(KeyEvent { ..key, in_text_field }, commands) is some(shortcut) {
+    run(shortcut)
+  }
+}
+
+fn run(shortcut: Shortcut) {
   match shortcut {
     :play => session.toggle_playing()
     :back => session.step_by(-1)
