@@ -15,10 +15,17 @@ h2 { display: flex; align-items: center; gap: 0.35rem; margin: 0; color: var(--d
 .state.busy { background: var(--read); color: var(--bench); font-weight: 600 }
 
 /* What this shows has no say in its height, so the buttons stay put from step to step. It has room
-   for a caption and the longest sum, which is a scrub's. The padding is for the current line's ring. */
+   for a caption and the longest sum. The padding is for the current line's ring. */
 .display {
+  /* The longest sum is a scrub's, with a line for each disk and a total after all but the first.
+     A smaller array gets as much room as the four disks that the page opens with. */
+  --sum-lines: calc(2 * max(4, var(--disks)) - 1);
+
+  /* This is a line of worksheet.css, with its padding and the gap below it. */
+  --sum-line-height: calc(1.2rem + 2px + 2px);
+
   flex: 1;
-  min-height: calc(5.75rem + max(7, 2 * var(--disks) - 1) * (1.2rem + 4px));
+  min-height: calc(5.75rem + var(--sum-lines) * var(--sum-line-height));
   margin-inline: -1px;
   padding-inline: 1px;
   contain: size;

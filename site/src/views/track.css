@@ -22,25 +22,29 @@
   box-shadow: 0 0 0 2px #121b26, 0 0 10px 2px #fff6;
 }
 
-/* The slider covers all of the playhead, which overhangs the ticks. Its padding leaves the thumb to
-   run from the middle of the first tick to the middle of the last. */
+/* The slider covers all of the playhead, which overhangs the ticks. Its padding leaves the thumb's
+   middle to run from the middle of the first tick to the middle of the last. */
 .track input {
+  /* That's half of the playhead's width, and its dark outline. */
+  --overhang: calc(2px + 2px);
+  --thumb-width: 1px;
+
   position: absolute;
-  inset: auto -4px -6px;
-  width: calc(100% + 8px);
+  inset: auto calc(-1 * var(--overhang)) -6px;
+  width: calc(100% + 2 * var(--overhang));
   max-width: none;
   height: calc(1.6rem + 9px);
   min-height: 0;
   margin: 0;
-  padding: 0 calc(var(--half-tick) + 3.5px);
+  padding: 0 calc(var(--overhang) + var(--half-tick) - var(--thumb-width) / 2);
   border-radius: 0;
   opacity: 0;
   appearance: none;
   cursor: ew-resize;
 }
 
-.track input::-webkit-slider-thumb { width: 1px; border: 0; appearance: none }
-.track input::-moz-range-thumb { width: 1px; border: 0 }
+.track input::-webkit-slider-thumb { width: var(--thumb-width); border: 0; appearance: none }
+.track input::-moz-range-thumb { width: var(--thumb-width); border: 0 }
 .track:has(input:focus-visible) .ticks { outline: 2px solid var(--ring); outline-offset: 3px }
 
 .marker {
