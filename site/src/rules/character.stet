@@ -138,10 +138,6 @@ fn character_at(
   end = start + wanted.size
   (position, worst) = worst_byte(ledger, array, start, end)
   place = array.layout.place_of(position)
-  prove if worst is :unwritten | :unrestored {
-    (worst == :unrestored)
-      == any other in start..end { ledger.fate_of(array, other) == :unrestored }
-  }
 
   // A write that's running may be about to finish the character.
   (fate, cause) = if not is_writing and is_mixture(ledger, array, start, end, worst) {
@@ -176,10 +172,6 @@ fn worst_byte(ledger: Ledger, array: Array, start: Int, end: Int) -> (Int, Fate)
 
   var worst_at = start, worst = ledger.fate_of(array, start)
   for position in start + 1..end {
-    invariant start <= worst_at < position and worst == ledger.fate_of(array, worst_at)
-    invariant every other in start..position { Int(ledger.fate_of(array, other)) <= Int(worst) }
-    invariant every other in start..worst_at { ledger.fate_of(array, other) != worst }
-
     fate = ledger.fate_of(array, position)
     if Int(fate) > Int(worst) { (worst_at, worst) = (position, fate) }
   }

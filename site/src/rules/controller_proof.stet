@@ -207,7 +207,6 @@ pub proof fn gap_protects(
   claim next.protects(place, wanted, held)
 
   (before, after) = (now.array.column_at(place), next.array.column_at(place))
-  prove column.is_part_of(after, before)
   if now.progress is some(current) and current.has_begun_writing() {
     gaps_stay_gaps(
       after,

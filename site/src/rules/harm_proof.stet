@@ -44,9 +44,6 @@ pub proof fn nothing_is_wrong_without_a_hazard(timeline: Timeline, at: Int) {
 
   prove every position in 0..capacity { gives_nothing_wrong(now, position) } by {
     stays_safe(timeline, at, position)
-    prove every held: u8 {
-      if is_safe_with(now, position, held) { gives_nothing_wrong(now, position) }
-    }
   }
 
   prove every stripe, held in now.array().stripes {

@@ -133,7 +133,6 @@ proof fn stays_bound_for(timeline: Timeline, from: Int, to: Int, position: Int, 
   decreases to
 
   before = moments[to - 1].lab.controller
-  prove follows(moments[to - 1].lab, moments[to].lab, moments[to].event)
   if from < to and moments[to].event is :step(shown) {
     stays_bound_for(timeline, from, to - 1, position, byte)
     controller.job_goes_on(before, now, shown)

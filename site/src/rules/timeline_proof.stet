@@ -40,6 +40,7 @@ pub proof fn same_job_goes_on(before: Lab, now: Lab, event: Event) {
       and shown.latest_change() is not some(:back_up(_, _))
   }
 
+  // Any other command starts a job or drops one, and `obeys_to` says what that leaves.
   match event {
     :step(shown) => controller.job_goes_on(was, next, shown)
     :command(:cause(fault)) => controller.job_outlasts_a_fault(was, next, fault)
