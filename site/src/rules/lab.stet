@@ -248,6 +248,14 @@ pub fn Lab.step(edit self) -> ignorable Progress {
   progress = @controller.step()
   if progress.latest_step() is :change(change) { @note_change(change, progress.work) }
   if progress.is_finished() { @note_finished(progress.work) }
+
+  // Stated by itself, this is much quicker to prove.
+  prove if progress.latest_change() != :wipe {
+    every position in 0..capacity { (old self).keeps_track(self, progress, position) }
+  } by {
+    cases progress.is_finished()
+  }
+
   progress
 }
 

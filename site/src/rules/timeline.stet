@@ -127,7 +127,12 @@ pub fn Timeline.give(edit self, command: Command) -> ignorable Bool {
   lab.obey(command)
   spec after = lab
   proof timeline_proof.rebuild_is_running(before, after, command)
+
+  // These steps spare the prover a long search for why the timeline is still unbroken.
+  prove follows(before, after, :command(command))
+  spec earlier = @moments
   @moments.push(Frozen.of(Moment { lab, event: :command(command) }))
+  proof stays_unbroken(earlier, @moments)
   @cursor = @moments.size - 1
   record_rest_of(:job, edit @moments)
   prove @moments[@cursor].lab == after
