@@ -6,6 +6,7 @@ import ./screen {
 
 with test_tabs
 
+// This is the example in README.md.
 test "a failed disk is rebuilt byte for byte" {
   tab = open_tab("/")
   before = disk(tab, 2)
@@ -28,7 +29,7 @@ test "a failed disk is rebuilt byte for byte" {
   expect disk(tab, 2) == "y ? ? ? ? ? ? ?"
 
   tab.click("Skip ahead")
-  expect disk(tab, 2) == before
+  expect disk(tab, 2) == before and read_back(tab) == friday
   expect tally(tab) == ["18 intact", "6 rebuilt"]
 }
 
