@@ -130,7 +130,7 @@ test "stepping through a rebuild ends where the proved rebuild does, whatever in
   }
 }
 
-test "so does a rebuild that starts from a torn write, wherever it tore and whichever disk failed" {
+test "a rebuild after any torn write ends where the proved rebuild does, whichever disk failed" {
   // This text has columns that are written whole, patched, and left alone.
   (text, positions) = ("P135790 is d2e on Friday", [1, 2, 3, 4, 5, 6, 12])
   layout = each(Layout.mirror, :parity_3, :parity_4, :parity_5)
